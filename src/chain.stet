@@ -1,0 +1,82 @@
+// The chain file, which lists the stages and says how long the battery lasts.
+import json { Json }
+import system
+import time
+import ./budget { Allowance, Millis }
+
+const name_characters = ascii_set_where(c => c is 'a'..='z' | 'A'..='Z' | '0'..='9' | '-' | '_')
+
+// A stage's name becomes a part of its files' names.
+type Name = Text where is_name(it), "has to be 1 to 200 letters, digits, - or _"
+type Words = List<Text> where it.size > 0, "has to name a program"
+type Seconds = time.Seconds where it >= 0s, "can't be negative"
+type ByteCount = Int where 1 <= it <= 1 << 56
+
+fn is_name(text: Str) -> Bool {
+  1 <= text.size <= 200 and text.bytes.all(c => name_characters.has(c))
+}
+
+pub data ChainFile is Json {
+  deadline_seconds: Seconds,
+  save_seconds: Seconds = 5s,
+  backlog_bytes: ByteCount = 32 << 20,
+  stages: List<StageEntry>,
+  files: List<Path> = [],
+}
+
+pub data StageEntry {
+  name: Name,
+  command: Words,
+  finish_seconds: Seconds? = none,
+  grace_seconds: Seconds = 1s,
+}
+
+pub data Stage { name: Text, command: List<Text>, allowance: Allowance }
+
+// The first stage is the source, and the last is the final writer.
+pub data Chain {
+  stages: List<Stage>,
+  deadline: Millis,     // from the start of the countdown
+  save_time: Millis,    // the end of the countdown, which is kept for saving and reporting
+  backlog_limit: Size,  // how much may wait for a stage before the one above it is held back
+}
+
+pub type Problem = too_few_stages | repeated_name(Text) | deadline_too_short(needed: Millis)
+
+Problem is Shown {
+  fn text(self) -> LogLine {
+    match self {
+      :too_few_stages => "a chain needs at least two stages: a source and a writer"
+      :repeated_name(name) => "two stages are named {name}"
+      :deadline_too_short(needed) =>
+        "the deadline is too short, since stopping and saving can take {Duration.from_ms(needed)}"
+    }
+  }
+}
+
+pub fn ChainFile.chain(self) -> Chain {
+  // A chain that's accepted has time for every stage's minimum, and for saving.
+  claim if succeeds {
+    result.stages.sum(stage => stage.allowance.finish + stage.allowance.grace + budget.kill_time)
+        + result.save_time
+      <= result.deadline
+  }
+
+  if @stages.size < 2 { fail Problem.too_few_stages }
+
+  var stages = List<Stage>(), needed = @save_seconds.ms()
+  for position, entry in @stages {
+    if stages.any(stage => stage.name == entry.name) { fail Problem.repeated_name(entry.name) }
+
+    // How long the writer takes to flush can't be measured beforehand, so its default is generous.
+    usual_finish = if position == @stages.size - 1 { @deadline_seconds / 5 } else { 2s }
+    finish = entry.finish_seconds else usual_finish
+    allowance = Allowance { finish: finish.ms(), grace: entry.grace_seconds.ms() }
+    stages.push(Stage { name: entry.name, command: entry.command, allowance })
+    needed += allowance.minimum()
+  }
+
+  deadline = @deadline_seconds.ms()
+  if needed > deadline { fail Problem.deadline_too_short(needed) }
+  Chain { stages, deadline, save_time: @save_seconds.ms(), backlog_limit: @backlog_bytes }
+}
