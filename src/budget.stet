@@ -13,3 +13,100 @@ pub data Allowance {
 }
 
 pub fn Allowance.minimum(self) -> Millis { @finish + @grace + kill_time }
+
+// What a running stage asks for. `backlog_time` is how long its waiting input should take it.
+pub data Demand { allowance: Allowance, backlog_time: Millis }
+
+// When a stage that's still running is asked to stop, and the latest that it's killed.
+pub data Cutoff { ask_at: Int, kill_by: Int }
+
+// Returns how much of the `spare` time, which is what's left beyond every stage's minimum, goes to
+// the stage whose turn it is. `own` is its backlog time, and `between` is the total for the stages
+// between it and the writer. `stage_count` includes it and the writer.
+//
+// The writer's backlog is served first and in full. The others share the rest by their backlogs,
+// and if that's more than they need, all the stages share the surplus equally.
+fn extra_time(
+  spare: Millis,
+  own: Millis,
+  between: Millis,
+  writer: Millis,
+  stage_count: Int,
+) -> Millis {
+  require stage_count >= 2
+
+  claim result <= max(spare - writer, 0)
+  claim if own + between + writer <= spare { own <= result <= spare - between - writer }
+
+  rest = max(spare - writer, 0)
+  wanted = own + between
+  if wanted <= rest { return own + (rest - wanted) / stage_count }
+  Int(i128(rest) * own / wanted)
+}
+
+// A stage that starts its turn with more time never gets less of it.
+pub proof fn saved_time_passes_down(
+  spare: Millis,
+  more: Millis,
+  own: Millis,
+  between: Millis,
+  writer: Millis,
+  stage_count: Int,
+) {
+  require stage_count >= 2 and spare <= more
+
+  claim extra_time(spare, own, between, writer, stage_count)
+    <= extra_time(more, own, between, writer, stage_count)
+}
+
+// The least time that these stages need, one after another.
+pub spec fn minimums(demands: [Demand]) -> Int {
+  demands.sum(demand => demand.allowance.finish + demand.allowance.grace + kill_time)
+}
+
+// Returns the cutoff of a stage that takes all the time that it can. It leaves just their minimums
+// to the `later` stages, which have to be gone by `stop_by`.
+pub fn last_cutoff(own: Allowance, later: [Demand], stop_by: Millis) -> Cutoff {
+  claim result.kill_by + kill_time + minimums(later) == stop_by
+  claim result.ask_at + own.grace == result.kill_by
+
+  kill_by = stop_by - later.sum(demand => demand.allowance.minimum()) - kill_time
+  Cutoff { ask_at: kill_by - own.grace, kill_by }
+}
+
+// Returns the cutoff of the stage whose turn it has been since `turn_began`. The last of the
+// `later` stages is the final writer.
+pub fn turn_cutoff(own: Demand, later: [Demand], turn_began: Millis, stop_by: Millis) -> Cutoff {
+  // However slow this stage is, the later ones keep their minimums, and it gets its grace period.
+  claim result.kill_by + kill_time + minimums(later) == stop_by
+  claim result.ask_at + own.allowance.grace <= result.kill_by
+
+  // It gets more than its own minimum only if that leaves the writer time for its whole backlog.
+  claim if later.last() is some(writer) and result.ask_at > turn_began + own.allowance.finish {
+    result.ask_at + own.allowance.grace + kill_time + minimums(later) + writer.backlog_time
+      <= stop_by
+  }
+
+  // If there's time for everything, it isn't cut short.
+  claim if turn_began
+        + minimums([own])
+        + minimums(later)
+        + own.backlog_time
+        + later.sum(demand => demand.backlog_time)
+      <= stop_by {
+    result.ask_at >= turn_began + own.backlog_time + own.allowance.finish
+  }
+
+  // The last stage gets all the time that's left.
+  claim if later.is_empty() { result.ask_at + own.allowance.grace + kill_time == stop_by }
+
+  latest = last_cutoff(own.allowance, later, stop_by)
+  writer = later.last() else return latest
+  earliest = turn_began + own.allowance.finish
+  if earliest >= latest.ask_at { return latest }
+
+  between = later[..later.size - 1].sum(demand => demand.backlog_time)
+  spare = latest.ask_at - earliest
+  extra = extra_time(spare, own.backlog_time, between, writer.backlog_time, later.size + 1)
+  Cutoff { ..latest, ask_at: earliest + extra }
+}
