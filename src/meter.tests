@@ -1,0 +1,41 @@
+// Plays a stage that reads `speed` bytes in each millisecond, from a pipe that's kept full.
+fn Meter.keep_full(edit self, time: Millis, speed: Size) {
+  @record_write(pipe_capacity - @in_pipe)
+  for _ in 0..time / 10 {
+    @observe(@observed_at + 10, is_pipe_empty: false)
+    @record_write(speed * 10)
+  }
+}
+
+test "a backlog's time is its size over the speed, and half as much again" {
+  var meter = Meter.new()
+  meter.keep_full(900, speed: 100)
+  expect meter.time_to_read(1_000_000 - pipe_capacity) == 15_000
+}
+
+test "time spent waiting for input doesn't make a stage look slow" {
+  var meter = Meter.new()
+  meter.observe(3_600_000, is_pipe_empty: true)
+  meter.keep_full(900, speed: 100)
+  expect meter.time_to_read(1_000_000 - pipe_capacity) == 15_000
+}
+
+test "a stage that slows down is soon measured at its new speed" {
+  var meter = Meter.new()
+  meter.keep_full(60_000, speed: 5000)
+  meter.keep_full(3000, speed: 100)
+  expect meter.time_to_read(1_000_000 - pipe_capacity) == 15_000
+}
+
+test "a stage that stops reading needs longer and longer" {
+  var meter = Meter.new()
+  meter.record_write(least_bytes_read)
+  meter.observe(1000, is_pipe_empty: false)
+  expect meter.time_to_read(0) == 1500
+
+  meter.observe(8000, is_pipe_empty: false)
+  expect meter.time_to_read(0) == 12_000
+
+  meter.observe(8010, is_pipe_empty: true)
+  expect meter.time_to_read(0) == 0
+}

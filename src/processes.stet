@@ -1,0 +1,172 @@
+// The chain's processes, and the pipes that connect each of them to the supervisor.
+import exec
+import net
+import system
+import tasks
+import unix
+import ./chain { Stage }
+
+pub type Exit = exited(code: Int) | killed(signal: Int)
+
+// `left_strays` says that some of the stage's descendants outlived it, and had to be killed.
+pub data Ending { exit: Exit, left_strays: Bool = false }
+
+// Stages are numbered from 0. The first has no input pipe, and the last has no output pipe.
+pub port Processes {
+  // Appends what the stage has written, up to a pipeful. Returns false once its output has ended.
+  read_output(stage: Size, edit into: List<u8>) -> Bool
+
+  // Returns how many of the bytes its input pipe had room for.
+  write_input(stage: Size, bytes: [u8]) -> Size
+    guarded claim result <= bytes.size
+
+  is_input_empty(stage: Size) -> Bool
+  close_input(stage: Size)
+
+  // Closes the input pipe of a stage that has ended, and returns what it left there.
+  take_back_input(stage: Size) -> List<u8>
+  ask_to_stop(stage: Size)
+  kill(stage: Size)
+
+  // Says how the stage ended, once it and all its descendants are gone. It says so only once.
+  reap(stage: Size) within forever -> running | ended(Ending)
+
+  // Waits until one of these outputs has bytes or one of these inputs has room, or for `time`.
+  wait(outputs: [Size], inputs: [Size], time: Duration) within forever -> woke
+}
+
+const read_size = 65_536
+
+// The supervisor keeps the end that the stage reads, too. That's how it sees whether the pipe has
+// been emptied, and gets back what the stage didn't read.
+type Pipe { read_end: net.Conn, write_end: net.Conn }
+
+type Process { child: exec.Child, input: Pipe?, output: net.ConnId? }
+
+// Dropping this kills whatever is still running.
+pub type Launched { processes: List<Process> }
+
+pub data LaunchError { stage: Text, reason: Text }
+
+// Starts the source last, so that no reading is taken unless the whole chain is there to receive
+// it. `log_of` names the file for a stage's messages, and `output` gets what the last stage prints.
+pub fn launch(stages: [Stage], log_of: fn(Str) -> Path, output: Path) -> Launched {
+  var processes = List<Process>()
+  for position, stage in reverse stages {
+    input = if position > 0 { open_pipe(stage) } else { none }
+    destination: exec.Stdio = if position < stages.size - 1 {
+      :pipe
+    } else {
+      :file(output, :append)
+    }
+
+    processes.push(start(stage, input, destination, log_of(stage.name)))
+  }
+
+  processes.reverse()
+  Launched { processes }
+}
+
+fn open_pipe(stage: Stage) -> Pipe {
+  match Exec.pipe() {
+    :ok(read_end, write_end) => Pipe { read_end, write_end }
+    :failed(cause) => fail LaunchError { stage: stage.name, reason: "{cause}" }
+  }
+}
+
+fn start(stage: Stage, take input: Pipe?, output: exec.Stdio, log: Path) -> Process {
+  options = exec.Start {
+    input: if input is some(pipe) { :conn(pipe.read_end.id()) } else { :discard },
+    output,
+    error: :file(log, :append),
+    // A tree takes in every descendant, even one that starts a session of its own. Those that
+    // outlive the stage get its grace period to exit, and a kill reaches them at once.
+    group: :tree(Duration.from_ms(stage.allowance.grace)),
+    input_permit: exec.any_input(),
+  }
+
+  match exec.start(exec.any_program(stage.command[0], stage.command[1..]), options) {
+    :started(child) => {
+      stream = Exec.stream(child, :output)
+      Process { child, input, output: stream }
+    }
+    :not_runnable => fail LaunchError { stage: stage.name, reason: "it isn't a program" }
+    :failed(cause) => fail LaunchError { stage: stage.name, reason: "{cause}" }
+  }
+}
+
+fn Launched.input(self, stage: Size) -> read Pipe {
+  @processes[stage].input else panic("the source has no input")
+}
+
+fn Launched.output(self, stage: Size) -> net.ConnId {
+  @processes[stage].output else panic("the writer's output isn't relayed")
+}
+
+// Signaling fails only for a stage that's already gone or beyond our rights. Either way, `reap`
+// tells the supervisor what became of it.
+fn Launched.signal(self, stage: Size, kind: unix.SignalKind) {
+  _ = Exec.signal(@processes[stage].child, kind, group: true)
+}
+
+pub Launched is Processes {
+  fn read_output(self, stage: Size, edit into: List<u8>) -> Bool {
+    into.reserve(read_size)
+    match Net.read_some(@output(stage), edit into, read_size) {
+      :ok(_) => true
+      :closed | :broken => false
+    }
+  }
+
+  fn write_input(self, stage: Size, bytes: [u8]) -> Size {
+    match Net.write_some(@input(stage).write_end, bytes) {
+      :sent(count) => count
+      :closed | :secured => panic("a pipe can be written while we hold its other end")
+    }
+  }
+
+  fn is_input_empty(self, stage: Size) -> Bool { Net.peek(@input(stage).read_end) is :quiet }
+
+  fn close_input(self, stage: Size) { Net.close(@input(stage).write_end) }
+
+  fn take_back_input(self, stage: Size) -> List<u8> {
+    pipe = @input(stage)
+    Net.close(pipe.write_end)
+    var unread = List<u8>()
+    while Net.read_some(pipe.read_end, edit unread, read_size) is :ok(count) and count > 0 {}
+    unread
+  }
+
+  // A stage that's suspended can't act on SIGTERM until it's continued.
+  fn ask_to_stop(self, stage: Size) {
+    @signal(stage, :term)
+    @signal(stage, :cont)
+  }
+
+  fn kill(self, stage: Size) { @signal(stage, :kill) }
+
+  fn reap(self, stage: Size) -> Processes.reap {
+    child = @processes[stage].child
+    if not Exec.has_ended(child) { return :running }
+    left_strays = Exec.killed_leftovers(child)
+    match exec.wait_for_end(child) {
+      :exited(code) => :ended(Ending { exit: :exited(code), left_strays })
+      :killed(signal) => :ended(Ending { exit: :killed(signal), left_strays })
+      :timed_out => :running
+      :gone => panic("a stage is reaped only once")
+    }
+  }
+
+  // This doesn't wait for the children themselves, since a suspended one would always be ready.
+  fn wait(self, outputs: [Size], inputs: [Size], time: Duration) -> Processes.wait {
+    var pipes = List<exec.Awaited>()
+    for stage in outputs { pipes.push(:readable(@output(stage))) }
+    for stage in inputs { pipes.push(:writable(@input(stage).write_end.id())) }
+
+    if pipes.is_empty() or tasks.limit_waits(time, () => Exec.wait_for_any(pipes)) is :unknown {
+      _ = tasks.sleep(time)
+    }
+
+    :woke
+  }
+}
