@@ -1,0 +1,94 @@
+// A simulated chain, whose pipes hold what real ones do. Time passes only in `wait`.
+import ./budget { Millis }
+import ./meter { pipe_capacity }
+import ./processes { Ending, Exit, Processes }
+
+// How a stage behaves. The source makes up its bytes, and every other stage copies its input.
+pub data Behavior {
+  speed: Size = 100,     // bytes in each millisecond
+  finish: Millis = 0,    // how long it runs on once its input has ended
+  supply: Size? = none,  // for a source, how many bytes it has
+  crashes_at: Millis? = none,
+}
+
+pub data FakeStage {
+  behavior: Behavior,
+  input: List<u8> = [],    // what's in its input pipe
+  output: List<u8> = [],   // what's in its output pipe
+  handled: List<u8> = [],  // all that it has read, and written
+  input_closed_at: Millis? = none,
+  exit: Exit? = none,
+}
+
+pub shared type FakeProcesses { pub stages: List<FakeStage> = [], pub now: Millis = 0 }
+
+pub fn FakeProcesses.launch(edit self, behaviors: [Behavior]) {
+  @stages = behaviors.map(behavior => FakeStage { behavior })
+}
+
+// A source's bytes don't repeat soon, so one that's out of place is noticed.
+const readings = List.filled_by(pipe_capacity + 251, at => u8(at % 251))
+
+fn FakeStage.work(edit self, now: Millis, time: Millis, is_source: Bool, is_writer: Bool) {
+  if @behavior.crashes_at is some(at) and now >= at {
+    @exit = :exited(1)
+    return
+  }
+
+  most = min(@behavior.speed * time, pipe_capacity - @output.size)
+  if is_source { @take_readings(now, most) }
+  count = min(most, @input.size)
+  @handled.extend(@input[..count])
+  if not is_writer { @output.extend(@input[..count]) }
+  @input.remove_range(0, count)
+
+  if @input_closed_at is some(at) and now >= at + @behavior.finish { @exit = :exited(0) }
+}
+
+fn FakeStage.take_readings(edit self, now: Millis, most: Int) {
+  if @input_closed_at is not none { return }
+  count = if @behavior.supply is some(supply) { min(most, supply - @handled.size) } else { most }
+  @input.extend(readings[@handled.size % 251..][..count])
+  if @handled.size + count == @behavior.supply { @input_closed_at = now }
+}
+
+pub FakeProcesses is Processes {
+  fn read_output(edit self, stage: Size, edit into: List<u8>) -> Bool {
+    output = replace(edit @stages[stage].output, [])
+    into.extend(output)
+    not output.is_empty() or @stages[stage].exit is none
+  }
+
+  fn write_input(edit self, stage: Size, bytes: [u8]) -> Size {
+    edit fake = @stages[stage]
+    if fake.input_closed_at is not none { panic("the pipe is closed") }
+    count = min(bytes.size, pipe_capacity - fake.input.size)
+    fake.input.extend(bytes[..count])
+    count
+  }
+
+  fn is_input_empty(self, stage: Size) -> Bool { @stages[stage].input.is_empty() }
+
+  fn close_input(edit self, stage: Size) { @stages[stage].input_closed_at = @now }
+
+  fn take_back_input(edit self, stage: Size) -> List<u8> { replace(edit @stages[stage].input, []) }
+
+  fn ask_to_stop(edit self, stage: Size) { @stages[stage].exit = :killed(15) }
+
+  fn kill(edit self, stage: Size) { @stages[stage].exit = :killed(9) }
+
+  fn reap(self, stage: Size) -> Processes.reap {
+    if @stages[stage].exit is some(exit) { :ended(Ending { exit }) } else { :running }
+  }
+
+  fn wait(edit self, _outputs: [Size], _inputs: [Size], time: Duration) -> Processes.wait {
+    @now += time.ms()
+    last = @stages.size - 1
+    for position in 0..=last {
+      edit fake = @stages[position]
+      if fake.exit is none { fake.work(@now, time.ms(), position == 0, position == last) }
+    }
+
+    :woke
+  }
+}
