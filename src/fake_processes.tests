@@ -3,12 +3,16 @@ import ./budget { Millis }
 import ./meter { pipe_capacity }
 import ./processes { Ending, Exit, Processes }
 
+// What a stage does at SIGTERM. One that's `stuck` in a disk call survives SIGKILL too.
+pub type Temper = obeys | ignores | stuck
+
 // How a stage behaves. The source makes up its bytes, and every other stage copies its input.
 pub data Behavior {
   speed: Size = 100,     // bytes in each millisecond
   finish: Millis = 0,    // how long it runs on once its input has ended
   supply: Size? = none,  // for a source, how many bytes it has
   crashes_at: Millis? = none,
+  temper: Temper = :obeys,
 }
 
 pub data FakeStage {
@@ -17,6 +21,8 @@ pub data FakeStage {
   output: List<u8> = [],   // what's in its output pipe
   handled: List<u8> = [],  // all that it has read, and written
   input_closed_at: Millis? = none,
+  asked_at: List<Millis> = [],
+  killed_at: Millis? = none,
   exit: Exit? = none,
 }
 
@@ -34,6 +40,8 @@ fn FakeStage.work(edit self, now: Millis, time: Millis, is_source: Bool, is_writ
     @exit = :exited(1)
     return
   }
+
+  if @killed_at is not none { return }
 
   most = min(@behavior.speed * time, pipe_capacity - @output.size)
   if is_source { @take_readings(now, most) }
@@ -73,9 +81,23 @@ pub FakeProcesses is Processes {
 
   fn take_back_input(edit self, stage: Size) -> List<u8> { replace(edit @stages[stage].input, []) }
 
-  fn ask_to_stop(edit self, stage: Size) { @stages[stage].exit = :killed(15) }
+  // A source takes the signal as the end of its input.
+  fn ask_to_stop(edit self, stage: Size) {
+    edit fake = @stages[stage]
+    fake.asked_at.push(@now)
+    if fake.behavior.temper is not :obeys { return }
+    if stage == 0 and fake.input_closed_at is none {
+      fake.input_closed_at = @now
+    } else {
+      fake.exit = :killed(15)
+    }
+  }
 
-  fn kill(edit self, stage: Size) { @stages[stage].exit = :killed(9) }
+  fn kill(edit self, stage: Size) {
+    edit fake = @stages[stage]
+    fake.killed_at = @now
+    if fake.behavior.temper is not :stuck { fake.exit = :killed(9) }
+  }
 
   fn reap(self, stage: Size) -> Processes.reap {
     if @stages[stage].exit is some(exit) { :ended(Ending { exit }) } else { :running }

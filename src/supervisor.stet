@@ -1,6 +1,7 @@
-// Relays every pipe of a running chain.
-import ./budget { Millis }
+// Relays every pipe of a running chain, and stops its stages when the countdown says so.
+import ./budget { Cutoff, Demand, Millis }
 import ./chain { Chain, Stage }
+import ./countdown { Cause, Countdown, Force }
 import ./link { Link }
 import ./processes { Ending, Processes }
 
@@ -14,18 +15,26 @@ type Member {
   stage: Stage,
   input: Link?,  // none for the source
   is_output_open: Bool,
+  force: Force = :unforced,
   end: End? = none,
 }
 
-data End { at: Millis, ending: Ending }
+// `ending` is none for a stage that was still there after it was killed.
+data End { at: Millis, ending: Ending? }
 
-pub type Supervisor { members: List<Member>, backlog_limit: Size }
+pub type Supervisor {
+  members: List<Member>,
+  backlog_limit: Size,
+  time_to_stop: Millis,
+  pub readonly countdown: Countdown? = none,
+}
 
 // What became of one stage.
 pub data Outcome {
   name: Text,
   ended_at: Millis,
-  ending: Ending,
+  ending: Ending?,  // none if it was still there after it was killed
+  force: Force,
   received: Int,          // how many bytes the stage above wrote for it
   undelivered: List<u8>,  // the last of those, which it never read
   was_input_open: Bool,   // it ended before its input did
@@ -39,15 +48,36 @@ pub fn Supervisor.new(plan: Chain) -> Supervisor {
     members.push(Member { stage, input, is_output_open: position < plan.stages.size - 1 })
   }
 
-  Supervisor { members, backlog_limit: plan.backlog_limit }
+  time_to_stop = plan.deadline - plan.save_time
+  Supervisor { members, backlog_limit: plan.backlog_limit, time_to_stop }
 }
 
 fn Member.is_running(self) -> Bool { @end is none }
 
+// A stage that has overrun gets no more input. Nor is its pipe closed, since it would then take a
+// part of its input for the whole.
+fn Member.is_fed(self) -> Bool { @input is not none and @force is :unforced }
+
 pub fn Supervisor.is_done(self) -> Bool { not @members.any(member => member.is_running()) }
+
+fn Member.demand(self) -> Demand {
+  Demand { allowance: @stage.allowance, backlog_time: @input?.backlog_time() else 0 }
+}
+
+// Tells the source to stop. Only the first call counts, since the battery doesn't start over.
+pub fn Supervisor.start_countdown(edit self, take cause: Cause, now: Millis) {
+  if @countdown is not none { return }
+  @countdown = Countdown.start(cause, now, @time_to_stop)
+  if @members[0].is_running() { Processes.ask_to_stop(0) }
+}
 
 // Does all that can be done without waiting.
 pub fn Supervisor.step(edit self, now: Millis) {
+  @relay(now)
+  @enforce_cutoffs(now)
+}
+
+fn Supervisor.relay(edit self, now: Millis) {
   for position in 0..@members.size {
     if not @members[position].is_running() { continue }
     if Processes.reap(position) is :ended(ending) {
@@ -55,12 +85,38 @@ pub fn Supervisor.step(edit self, now: Millis) {
       continue
     }
 
-    if position > 0 {
+    if @members[position].is_fed() {
       can_receive_more = @members[position - 1].is_running()
       @link_into(position).deliver(now, can_receive_more)
     }
 
     if @wants_output(position) { _ = @collect_output(position) }
+  }
+}
+
+fn Supervisor.enforce_cutoffs(edit self, now: Millis) {
+  var running = List<Size>()
+  for position, member in @members {
+    if member.is_running() { running.push(position) }
+  }
+
+  first = running.first() else return
+  edit clock = @countdown else return
+  cutoffs = clock.cutoffs(now, first, running.map(position => @members[position].demand()))
+  for at, position in running { @enforce(position, cutoffs[at], now) }
+}
+
+// This takes several steps at once if the supervisor was held up, as by being suspended.
+fn Supervisor.enforce(edit self, position: Size, cutoff: Cutoff, now: Millis) {
+  grace = @members[position].stage.allowance.grace
+  while @members[position].force.next(now, cutoff, grace) is some(force) {
+    @members[position].force = force
+    match force {
+      :asked(_) => Processes.ask_to_stop(position)
+      :killed(_) => Processes.kill(position)
+      :abandoned => @finish(position, End { at: now, ending: none })
+      :unforced => panic("force is never taken back")
+    }
   }
 }
 
@@ -70,7 +126,7 @@ pub fn Supervisor.wait(self) {
   for position, member in @members {
     if not member.is_running() { continue }
     if @wants_output(position) { outputs.push(position) }
-    if member.input is some(input) and not input.queued().is_empty() { inputs.push(position) }
+    if member.is_fed() and not @link_into(position).queued().is_empty() { inputs.push(position) }
   }
 
   _ = Processes.wait(outputs, inputs, Duration.from_ms(tick))
@@ -80,12 +136,13 @@ pub fn Supervisor.wait(self) {
 pub fn Supervisor.into_outcomes(take self) -> List<Outcome> {
   var outcomes = List<Outcome>()
   for member in take @members {
-    Member { stage, input, is_output_open, end } = take member
+    Member { stage, input, is_output_open, force, end } = take member
     End { at, ending } = end else panic("every stage has ended")
     outcomes.push(Outcome {
       name: stage.name,
       ended_at: at,
       ending,
+      force,
       received: input?.received else 0,
       was_input_open: input is some(link) and not link.is_closed,
       undelivered: if take input is some(link) { link.take_undelivered() } else { [] },
@@ -101,8 +158,10 @@ fn Supervisor.link_into(self, position: Size) -> edit Link {
 }
 
 // A stage is held back while the next one's backlog is full, as it would be by an ordinary pipe.
+// The countdown doubles the limit, so that a stage that was being held back can flush and exit.
 fn Supervisor.wants_output(self, position: Size) -> Bool {
-  @members[position].is_output_open and @link_into(position + 1).queued().size < @backlog_limit
+  limit = if @countdown is none { @backlog_limit } else { 2 * @backlog_limit }
+  @members[position].is_output_open and @link_into(position + 1).queued().size < limit
 }
 
 // Moves some of a stage's output to the next stage's backlog, and returns how many bytes.
@@ -127,4 +186,9 @@ fn Supervisor.collect_last_output(edit self, position: Size) {
 fn Supervisor.finish(edit self, position: Size, end: End) {
   @collect_last_output(position)
   @members[position].end = end
+
+  // The stages above this one now have nowhere to send their output.
+  if @members[..position].any(member => member.is_running()) {
+    @start_countdown(:stage_ended(@members[position].stage.name), end.at)
+  }
 }

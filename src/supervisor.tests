@@ -1,5 +1,5 @@
 import ./budget { Allowance }
-import ./fake_processes { Behavior, FakeProcesses }
+import ./fake_processes { Behavior, FakeProcesses, Temper }
 
 with Processes = FakeProcesses {}
 
@@ -10,21 +10,26 @@ fn chain_of(count: Size) -> Chain {
   Chain { stages, deadline: 11_000, save_time: 1000, backlog_limit: 200_000 }
 }
 
-fn run_chain(behaviors: [Behavior]) -> List<Outcome> {
+fn run_chain(behaviors: [Behavior], signals_at: [Millis] = []) -> List<Outcome> {
   Processes.launch(behaviors)
   var supervisor = Supervisor.new(chain_of(behaviors.size))
   loop {
+    if signals_at.has(Processes.now) { supervisor.start_countdown(:signal(:pwr), Processes.now) }
     supervisor.step(Processes.now)
     if supervisor.is_done() { return supervisor.into_outcomes() }
     supervisor.wait()
   }
 }
 
+fn Outcome.finished_by_itself(self) -> Bool {
+  @ending?.exit == :exited(0) and @force is :unforced and not @was_input_open
+}
+
 test "a source that runs out ends the chain, however long that takes" {
   outcomes = run_chain([Behavior { supply: 300_000 }, Behavior { speed: 10 }, Behavior {}])
   expect Processes.stages[2].handled.size == 300_000
   expect Processes.stages[2].handled == Processes.stages[0].handled
-  expect outcomes.all(outcome => outcome.ending.exit == :exited(0) and not outcome.was_input_open)
+  expect outcomes.all(outcome => outcome.finished_by_itself())
 }
 
 test "a full backlog holds the stage above it back" {
@@ -38,6 +43,117 @@ test "a full backlog holds the stage above it back" {
 test "what a crashed stage hadn't read is recovered, and what it wrote is still delivered" {
   crashing = Behavior { speed: 10, crashes_at: 2000 }
   outcomes = run_chain([Behavior { supply: 100_000 }, crashing, Behavior {}])
-  expect outcomes[1].ending.exit == :exited(1) and outcomes[1].was_input_open
+  expect outcomes[1].ending?.exit == :exited(1) and outcomes[1].was_input_open
   expect Processes.stages[2].handled + outcomes[1].undelivered == Processes.stages[0].handled
+}
+
+test "a signal stops the source, and the stages finish one after another" {
+  slow_to_finish = Behavior { finish: 300 }
+  outcomes = run_chain([slow_to_finish, slow_to_finish, slow_to_finish], signals_at: [1000])
+  expect Processes.stages.map(fake => fake.asked_at) == [[1000], [], []]
+  expect outcomes.map(outcome => outcome.ended_at) == [1300, 1600, 1900]
+  expect Processes.stages[2].handled == Processes.stages[0].handled
+}
+
+test "a stage that overruns is asked to stop, and killed after its grace period" {
+  stubborn = Behavior { speed: 1, temper: :ignores }
+  outcomes = run_chain([Behavior {}, stubborn, Behavior { finish: 500 }], signals_at: [1000])
+  expect Processes.stages[1].asked_at == [9500] and Processes.stages[1].killed_at == 9750
+  expect Processes.stages[1].input_closed_at is none
+  expect outcomes[2].finished_by_itself()
+  expect Processes.stages[2].handled + outcomes[1].undelivered == Processes.stages[0].handled
+}
+
+test "a slow stage is stopped in time for the writer to get through its backlog" {
+  // Given all the time that it could use, the middle stage would swamp the writer.
+  behaviors = [
+    Behavior { speed: 1000 },
+    Behavior { speed: 40 },
+    Behavior { speed: 20, finish: 500 },
+  ]
+  outcomes = run_chain(behaviors, signals_at: [3000])
+  expect outcomes[1].force is :asked(_)
+  expect outcomes[2].finished_by_itself() and outcomes[2].undelivered.is_empty()
+}
+
+test "the writer can use the time that the others saved" {
+  outcomes = run_chain([Behavior {}, Behavior {}, Behavior { finish: 9000 }], signals_at: [1000])
+  expect outcomes.all(outcome => outcome.finished_by_itself())
+}
+
+test "a source that won't stop gets only its share of the time" {
+  behaviors = [Behavior { temper: :ignores }, Behavior { finish: 2900 }, Behavior { finish: 2900 }]
+  outcomes = run_chain(behaviors, signals_at: [0])
+  expect Processes.stages[0].asked_at == [0, 2840] and outcomes[0].force is :killed(_)
+  expect outcomes[1].finished_by_itself() and outcomes[2].finished_by_itself()
+}
+
+test "a stage that survives the kill doesn't hold up the writer" {
+  stuck = Behavior { speed: 0, temper: :stuck }
+  outcomes = run_chain([Behavior {}, stuck, Behavior { finish: 500 }], signals_at: [1000])
+  expect outcomes[1].ending is none and outcomes[2].finished_by_itself()
+}
+
+test "a second signal doesn't put off the deadline" {
+  outcomes = run_chain([Behavior {}, Behavior { speed: 0 }], signals_at: [1000, 6000])
+  expect outcomes[1].ended_at <= 11_000 and Processes.stages[0].asked_at == [1000]
+}
+
+test "a crash starts the countdown if it leaves a stage with nowhere to write" {
+  outcomes = run_chain([Behavior {}, Behavior { crashes_at: 2000 }, Behavior {}])
+  expect Processes.stages[0].asked_at == [2000] and outcomes[0].finished_by_itself()
+}
+
+test "a supervisor that wakes too late stops everything at once" {
+  stubborn = Behavior { temper: :ignores }
+  Processes.launch([stubborn, stubborn, stubborn])
+  var supervisor = Supervisor.new(chain_of(3))
+  supervisor.start_countdown(:signal(:pwr), 0)
+  supervisor.step(9800)
+  expect Processes.stages.all(fake => not fake.asked_at.is_empty() and fake.killed_at is not none)
+}
+
+table Pace | speed: Size {
+  stalled  | 0
+  crawling | 3
+  slow     | 30
+  quick    | 200
+}
+
+type Tenths = Int where 0 <= it <= 60
+data Quirks { pace: Pace, finish: Tenths, crashes_at: Tenths?, temper: Temper }
+type Middle = List<Quirks> where it.size <= 3
+
+fn Quirks.behavior(self) -> Behavior {
+  crashes_at: Millis? = if @crashes_at is some(tenths) { tenths * 100 } else { none }
+  Behavior { speed: @pace.speed, finish: @finish * 100, crashes_at, temper: @temper }
+}
+
+test "whatever the stages do, they're stopped in time and every byte is accounted for" (
+  source: Quirks,
+  middle: Middle,
+  writer: Quirks,
+  signal: Tenths,
+) {
+  set_time_limit(120s)
+  var behaviors: List<Behavior> = [source.behavior()]
+  for quirks in middle { behaviors.push(quirks.behavior()) }
+  behaviors.push(writer.behavior())
+  outcomes = run_chain(behaviors, signals_at: [signal * 100])
+
+  fakes = Processes.stages
+  for position, fake in fakes {
+    expect outcomes[position].ended_at <= signal * 100 + 10_000
+    expect fake.exit is not none or fake.killed_at is not none
+    if fake.killed_at is some(at) { expect fake.asked_at.any(asked => asked < at) }
+    if position == 0 { continue }
+
+    expect fake.handled + outcomes[position].undelivered == fakes[position - 1].handled
+    if fake.input_closed_at is not none { expect fake.handled == fakes[position - 1].handled }
+  }
+
+  // A writer that keeps up, and finishes in the time that it's allowed, is never cut short.
+  if writer.pace is :quick and writer.finish <= 4 and writer.crashes_at is none {
+    expect outcomes[outcomes.size - 1].finished_by_itself()
+  }
 }

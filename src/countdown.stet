@@ -1,0 +1,74 @@
+// Decides whose turn it is to finish, and when a stage that overruns is asked to stop or killed.
+import unix
+import ./budget { Cutoff, Demand, Millis }
+
+// How long a killed stage is waited for. That's a little under the time that's budgeted for it,
+// since each step may be taken a tick late.
+const patience = budget.kill_time - 50
+
+pub type Cause = signal(unix.SignalKind) | stage_ended(name: Text)
+
+// The turn belongs to the first stage that's still running. `backlog_time` runs from `began`, so it
+// includes the work that the stage has done since.
+data Turn { stage: Size, began: Millis, backlog_time: Millis = 0 }
+
+pub type Countdown {
+  pub readonly cause: Cause,
+  pub readonly began: Millis,
+  stop_by: Millis,
+  turn: Turn? = none,
+}
+
+pub fn Countdown.start(take cause: Cause, now: Millis, time_to_stop: Millis) -> Countdown {
+  Countdown { cause, began: now, stop_by: now + time_to_stop }
+}
+
+// Returns a cutoff for each of the running stages, whose `demands` are in the chain's order.
+// `first` is the position in the chain of the first of them.
+//
+// The time is divided afresh at each call, so a cutoff moves as backlogs and speeds change.
+pub fn Countdown.cutoffs(edit self, now: Millis, first: Size, demands: [Demand]) -> List<Cutoff> {
+  require not demands.is_empty()
+
+  claim result.size == demands.size
+  claim every cutoff in result { cutoff.kill_by + budget.kill_time <= @stop_by }
+
+  var turn = Turn { stage: first, began: now }
+  if @turn is some(current) and current.stage == first { turn = current }
+  if demands[0].backlog_time > 0 {
+    turn.backlog_time = now - turn.began + demands[0].backlog_time
+  }
+
+  @turn = turn
+
+  own = Demand { ..demands[0], backlog_time: turn.backlog_time }
+  var cutoffs: List<Cutoff> = [budget.turn_cutoff(own, demands[1..], turn.began, @stop_by)]
+  for at in 1..demands.size {
+    cutoffs.push(budget.last_cutoff(demands[at].allowance, demands[at + 1..], @stop_by))
+  }
+
+  cutoffs
+}
+
+// How far the supervisor has gone to stop a stage that overran.
+pub type Force = unforced | asked(at: Millis) | killed(at: Millis) | abandoned
+
+// Returns the next thing to do about a stage that's still running, if that's due.
+pub fn Force.next(self, now: Millis, cutoff: Cutoff, grace: Millis) -> Force? {
+  // A stage is left alone until its time is up, and is never killed without being asked first.
+  claim if self is :unforced and now < cutoff.ask_at and now < cutoff.kill_by { result is none }
+  claim if result is some(:killed(_)) {
+    self is :asked(at) and (now >= at + grace or now >= cutoff.kill_by)
+  }
+
+  // Once it's time for the kill, nothing short of that will do.
+  claim if now >= cutoff.kill_by and self is :unforced { result == :asked(now) }
+  claim if now >= cutoff.kill_by and self is :asked(_) { result == :killed(now) }
+
+  match self {
+    :unforced if now >= min(cutoff.ask_at, cutoff.kill_by) => :asked(now)
+    :asked(at) if now >= min(at + grace, cutoff.kill_by) => :killed(now)
+    :killed(at) if now >= at + patience => :abandoned
+    :unforced | :asked(_) | :killed(_) | :abandoned => none
+  }
+}
