@@ -1,0 +1,142 @@
+// Words the report: which stages were clean, where data may be missing and what reached the disk.
+import unix
+import ./budget { Millis }
+import ./countdown { Countdown }
+import ./supervisor { Outcome }
+import ./verdict { Concern }
+
+// What's known of a file. `synced` holds its size.
+pub type DiskState = synced(Int) | unconfirmed | failed(reason: Text)
+pub data FileState { name: Text, state: DiskState }
+
+// `saved` is the file for its undelivered input, if it had any.
+pub data StageReport { outcome: Outcome, saved: FileState? }
+
+pub data Report {
+  countdown: Countdown?,
+  deadline: Millis,
+  stages: List<StageReport>,
+  files: List<FileState>,  // what the final writer wrote
+  made_at: Millis,
+}
+
+pub fn Report.is_all_well(self) -> Bool {
+  claim result
+    == (@stages.all(stage => verdict.concerns(stage.outcome).is_empty())
+      and @files.all(file => file.state is :synced(_)))
+
+  @suspects().is_empty()
+}
+
+// The stages and files where data may be missing.
+fn Report.suspects(self) -> List<Text> {
+  var names = List<Text>()
+  for stage in @stages {
+    if not verdict.concerns(stage.outcome).is_empty() { names.push(stage.outcome.name) }
+  }
+
+  for file in @files {
+    if file.state is not :synced(_) { names.push(file.name) }
+  }
+
+  names
+}
+
+pub fn Report.text(self) -> Text {
+  var lines = @timing()
+  lines.push("")
+  for position, stage in @stages { lines.append(stage.lines(is_source: position == 0)) }
+
+  lines.append(["", "On disk:"])
+  for file in @files { lines.push("  {file.name}: {file.state.text()}") }
+
+  lines.push("")
+  lines.push(
+    if @is_all_well() {
+      "Every stage was clean, and every file is on disk."
+    } else {
+      "Data may be missing at: {@suspects().join(", ")}."
+    }
+  )
+
+  lines.join("\n") + "\n"
+}
+
+fn Report.timing(self) -> List<Text> {
+  clock = @countdown else return ["The chain ended by itself, with no countdown."]
+  cause = match clock.cause {
+    :signal(kind) => signal_name(kind.number)
+    :stage_ended(name) => "The early end of {name}"
+  }
+
+  last_end = @stages.map(stage => stage.outcome.ended_at).max() else panic("a chain has stages")
+  var lines: List<Text> = [
+    "{cause} started a countdown of {seconds(@deadline)}.",
+    "The last stage's turn ended after {seconds(last_end - clock.began)}.",
+  ]
+
+  late = @made_at - clock.began - @deadline
+  if late > 0 {
+    lines.push("This report was made {seconds(late)} after the deadline.")
+  }
+
+  lines
+}
+
+fn StageReport.lines(self, is_source: Bool) -> List<Text> {
+  concerns = verdict.concerns(@outcome)
+  var heading = "{@outcome.name}: {if concerns.is_empty() { "clean" } else { "NOT CLEAN" }}"
+  if not is_source {
+    read_count = @outcome.received - @outcome.undelivered.size
+    heading.add(", read {read_count.with_commas()} of {byte_count(@outcome.received)}")
+  }
+
+  var lines: List<Text> = [heading]
+  for concern in concerns { lines.push("  {@explain(concern)}") }
+  lines
+}
+
+fn StageReport.explain(self, concern: Concern) -> Text {
+  match concern {
+    :overran => "It overran and was asked to stop, so what it was working on may be missing."
+    :survived_kill => "It was still there after SIGKILL, and may not have stopped."
+    :failed(code) => "It exited with code {code}, so its output may be incomplete."
+    :ended_by_signal(number) =>
+      "It was ended by {signal_name(number)}, so what it had buffered is lost."
+    :ended_before_input =>
+      "It ended before its input did, so it may have dropped some that it read."
+    :left_strays =>
+      "Processes that it started had to be killed, and their output may be incomplete."
+    :output_held_open => "Something still held its output open, and any later output is lost."
+    :left_input_unread => @explain_unread()
+  }
+}
+
+fn StageReport.explain_unread(self) -> Text {
+  file = @saved else panic("undelivered input always has a file")
+  fate = match file.state {
+    :synced(_) => "saved in {file.name}"
+    :unconfirmed | :failed(_) => "NOT SAVED in {file.name}: {file.state.text()}"
+  }
+
+  "The last {byte_count(@outcome.undelivered.size)} of its input went unread: {fate}"
+}
+
+fn DiskState.text(self) -> Text {
+  match self {
+    :synced(size) => "{byte_count(size)}, synced"
+    :unconfirmed => "not confirmed"
+    :failed(reason) => reason
+  }
+}
+
+pub fn signal_name(number: Int) -> Text {
+  kind = unix.SignalKind.of_number(number) else return "signal {number}"
+  "SIG{kind.name.upper_ascii()}"
+}
+
+pub fn seconds(time: Millis) -> Text { "{time / 1000}.{(time % 1000 / 10).zero_pad(2)} s" }
+
+fn byte_count(count: Int) -> Text {
+  "{count.with_commas()} {if count == 1 { "byte" } else { "bytes" }}"
+}

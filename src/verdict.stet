@@ -1,0 +1,50 @@
+// Decides whether a stage was clean, and if not, where its data may be missing.
+import ./supervisor { Outcome }
+
+pub type Concern =
+  | overran
+  | survived_kill
+  | failed(code: Int)
+  | ended_by_signal(number: Int)
+  | ended_before_input
+  | left_strays
+  | output_held_open
+  | left_input_unread
+
+// A stage is clean if there are none.
+pub fn concerns(outcome: Outcome) -> List<Concern> {
+  claim result.is_empty()
+    == (outcome.undelivered.is_empty()
+      and not outcome.was_input_open
+      and not outcome.was_output_open
+      and outcome.force is :unforced
+      and outcome.ending is some(ending)
+      and ending.exit is :exited(0)
+      and not ending.left_strays)
+
+  // Input that was never read is always pointed out, whatever else went wrong.
+  claim result.has(:left_input_unread) == (outcome.undelivered.size > 0)
+
+  var found = List<Concern>()
+  if outcome.force is not :unforced {
+    found.push(:overran)
+  } else if outcome.was_input_open {
+    found.push(:ended_before_input)
+  }
+
+  if outcome.ending is some(ending) {
+    match ending.exit {
+      :exited(0) => {}
+      :exited(code) => found.push(:failed(code))
+      :killed(number) => found.push(:ended_by_signal(number))
+    }
+
+    if ending.left_strays { found.push(:left_strays) }
+  } else {
+    found.push(:survived_kill)
+  }
+
+  if outcome.was_output_open { found.push(:output_held_open) }
+  if not outcome.undelivered.is_empty() { found.push(:left_input_unread) }
+  found
+}
