@@ -1,36 +1,72 @@
-// drain run CHAIN
+// drain run CHAIN --out FOLDER
 //
 // Supervises a chain of programs, and shuts it down stage by stage before a deadline.
 import cli
 import io
 import settings
+import sockets
+import tasks
 import ./chain { ChainFile }
+import ./processes
+import ./report { Report }
+import ./run_folder { RunFolder }
+import ./session { Session }
 
 // Shuts down a chain of programs, stage by stage, before the battery dies.
 type Action =
-  | run(chain: cli.File)  // launch a chain, and supervise it until it has stopped
+  | run(chain: cli.File, RunOptions)  // launch a chain, and supervise it until it has stopped
+
+data RunOptions {
+  out: cli.File,  // where to make a folder for this run's report and undelivered input
+}
 
 Action is cli.Cli
+RunOptions is cli.Cli { out as "--out FOLDER" }
 
+const all_well: u8 = 0
+const data_may_be_missing: u8 = 1
 const could_not_start: u8 = 2
+const report_not_saved: u8 = 3
 
 fn load_chain_file() -> ChainFile {
   settings.load(() => {
-    :run(file) = cli.given<Action>()
+    :run(file, _) = cli.given<Action>()
     settings.read_json<ChainFile>(file.path())
   })
 }
 
-fn run() -> u8 {
+fn run(runs: Path, signals: sockets.SignalQueue) -> u8 {
   file = load_chain_file() catch e { return io.report(could_not_start, "drain: {e}") }
   plan = file.chain() catch e { return io.report(could_not_start, "drain: {e}") }
-  Console.print(plan.stages.map(stage => stage.name).join(" | "))
-  0
+  processes.check_programs(plan.stages) catch e { return io.report(could_not_start, "drain: {e}") }
+  folder = RunFolder.create(runs) catch e { return io.report(could_not_start, "drain: {e}") }
+  summary = Session.new(plan, file.files, folder).run(signals) catch e {
+    return io.report(could_not_start, "drain: {e}")
+  }
+
+  publish(summary, folder)
+}
+
+fn publish(summary: Report, folder: RunFolder) -> u8 {
+  text = summary.text()
+  folder.save_report(text) catch e {
+    print_copy(text)
+    return io.report(report_not_saved, "drain: the report wasn't saved: {e}")
+  }
+
+  print_copy(text)
+  if summary.is_all_well() { all_well } else { data_may_be_missing }
+}
+
+// The terminal may be gone or paused by now, and that says nothing about the data.
+fn print_copy(report_text: Str) {
+  tasks.limit_waits(1s, () => io.write_stdout(report_text)) catch _ {}
 }
 
 fn main() -> u8 {
   action = cli.read<Action>("drain") catch e { return cli.report(e) }
   match action {
-    :run(_) => run()
+    :run(_, options) =>
+      sockets.receive_signals(session.caught_signals, signals => run(options.out.path(), signals))
   }
 }

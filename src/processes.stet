@@ -46,7 +46,22 @@ type Process { child: exec.Child, input: Pipe?, output: net.ConnId? }
 // Dropping this kills whatever is still running.
 pub type Launched { processes: List<Process> }
 
-pub data LaunchError { stage: Text, reason: Text }
+pub data LaunchError { stage: Text, reason: LogLine }
+
+LaunchError is Shown {
+  fn text(self) -> LogLine { "can't start the stage {@stage}: {@reason}" }
+}
+
+fn command_of(stage: Stage) -> Command { exec.any_program(stage.command[0], stage.command[1..]) }
+
+// Finds a mistyped program before any stage has started, and perhaps replaced a file.
+pub fn check_programs(stages: [Stage]) {
+  for stage in stages {
+    exec.check_exists(command_of(stage)) catch e {
+      fail LaunchError { stage: stage.name, reason: "{stage.command[0]}: {e}" }
+    }
+  }
+}
 
 // Starts the source last, so that no reading is taken unless the whole chain is there to receive
 // it. `log_of` names the file for a stage's messages, and `output` gets what the last stage prints.
@@ -85,7 +100,7 @@ fn start(stage: Stage, take input: Pipe?, output: exec.Stdio, log: Path) -> Proc
     input_permit: exec.any_input(),
   }
 
-  match exec.start(exec.any_program(stage.command[0], stage.command[1..]), options) {
+  match exec.start(command_of(stage), options) {
     :started(child) => {
       stream = Exec.stream(child, :output)
       Process { child, input, output: stream }

@@ -1,0 +1,65 @@
+// Each run has a folder of its own, for its report, its stages' logs and their undelivered input.
+import io
+import ./report { FileState, StageReport }
+import ./supervisor { Outcome }
+
+// This stands in for the report until there is one, in case the battery dies first.
+const unfinished_report =
+  "This run hasn't finished. If it's no longer running, data may be missing at every stage.\n"
+
+pub type RunFolder { pub readonly path: Path }
+
+// Makes the next numbered folder in `runs`, so that no run overwrites what an earlier one saved.
+pub fn RunFolder.create(runs: Path) -> RunFolder {
+  io.make_folders(runs)
+  _lock = io.lock("{runs}/")
+  numbers = io.list_names(runs).filter_map(name => name.to_u64())
+  number = i128(numbers.max() else 0) + 1
+  name = "{number}".pad_start(4, '0')
+  folder = RunFolder { path: "{runs}/{name}" }
+  io.make_folders(folder.path)
+  folder.save_report(unfinished_report)
+  folder
+}
+
+pub fn RunFolder.log_of(self, stage: Str) -> Path { "{@path}/{stage}.log" }
+
+// The file for whatever the final writer prints.
+pub fn RunFolder.output(self) -> Path { "{@path}/output" }
+
+pub fn RunFolder.save_report(self, text: Str) { io.save("{@path}/report.txt", text) }
+
+// A failure goes in the result, so that it doesn't keep the other stages' input from being saved.
+pub fn RunFolder.save_undelivered(self, take outcome: Outcome) -> StageReport {
+  claim (result.saved is none) == result.outcome.undelivered.is_empty()
+  claim if result.saved is some(file) and file.state is :synced(_) {
+    io.save(data: result.outcome.undelivered) returned _
+  }
+
+  if outcome.undelivered.is_empty() { return StageReport { outcome, saved: none } }
+
+  path: Path = "{@path}/{outcome.name}.undelivered"
+  name = "{path.display()}"
+  io.save(path, outcome.undelivered) catch e {
+    return StageReport { outcome, saved: FileState { name, state: :failed("{e.reason}") } }
+  }
+
+  size = outcome.undelivered.size
+  StageReport { outcome, saved: FileState { name, state: :synced(size) } }
+}
+
+// Forces a file that a stage wrote out to the disk, along with its name.
+pub fn confirm(path: Path) -> FileState {
+  name = "{path.display()}"
+  size = sync(path) catch e { return FileState { name, state: :failed("{e.reason}") } }
+  FileState { name, state: :synced(size) }
+}
+
+// The size is read first, so that it counts only bytes that the sync covers.
+fn sync(path: Path) -> Size {
+  file = io.open(path)
+  size = file.size()
+  file.sync()
+  io.sync_parent(path)
+  size
+}

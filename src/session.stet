@@ -1,0 +1,84 @@
+// One run of a chain, from its launch to its report.
+import exec
+import net
+import sockets
+import unix
+import ./budget { Millis }
+import ./chain { Chain }
+import ./processes { Processes }
+import ./report { FileState, Report }
+import ./run_folder { RunFolder }
+import ./supervisor { Supervisor }
+
+// Each of these starts the countdown, apart from Ctrl-Z's SIGTSTP. That one is caught only so that
+// it can't suspend the supervisor while the battery runs down.
+pub const caught_signals: List<unix.SignalKind> = [:pwr, :term, :int, :hup, :tstp]
+
+pub type Session { plan: Chain, files: List<Path>, folder: RunFolder, began: MonotonicTime }
+
+// `files` are the ones that the final writer writes.
+pub fn Session.new(take plan: Chain, files: [Path], take folder: RunFolder) -> Session {
+  Session { plan, files: files + [folder.output()], folder, began: Clock.monotonic() }
+}
+
+fn Session.now(self) -> Millis { (Clock.monotonic() - @began).ms() }
+
+// Returns once every stage has stopped, and all that can be saved has been.
+pub fn Session.run(self, signals: sockets.SignalQueue) -> Report {
+  launched = processes.launch(@plan.stages, name => @folder.log_of(name), @folder.output())
+  with Processes = launched { @save(@supervise(signals)) }
+}
+
+// Nothing here touches the disk, so a slow one can't keep a stage running past the deadline.
+fn Session.supervise(self, signals: sockets.SignalQueue) -> Supervisor {
+  claim never uses files
+
+  notices = Notices.open()
+  notices.show("running as process {Process.pid()}, and saving in {@folder.path.display()}")
+
+  var supervisor = Supervisor.new(@plan), has_announced = false
+  loop {
+    if signals.next(wait: 0s) is some(kind) and kind is not :tstp {
+      supervisor.start_countdown(:signal(kind), @now())
+    }
+
+    supervisor.step(@now())
+    if not has_announced and supervisor.countdown is not none {
+      notices.show("shutting down within {report.seconds(@plan.deadline)}")
+      has_announced = true
+    }
+
+    if supervisor.is_done() { return supervisor }
+    supervisor.wait()
+  }
+}
+
+// The undelivered input goes first, since it's nowhere else. Syncing the writer's files may take
+// longer than the battery lasts, so a first report is saved before that.
+fn Session.save(self, take supervisor: Supervisor) -> Report {
+  countdown = supervisor.countdown
+  var stages = List<report.StageReport>()
+  for outcome in take supervisor.into_outcomes() { stages.push(@folder.save_undelivered(outcome)) }
+
+  files = @files.map(path => FileState { name: "{path.display()}", state: :unconfirmed })
+  var summary = Report { countdown, deadline: @plan.deadline, stages, files, made_at: @now() }
+
+  // The final report replaces this one, and a failure to save that one is reported.
+  @folder.save_report(summary.text()) catch _ {}
+
+  summary.files = @files.map(run_folder.confirm)
+  summary.made_at = @now()
+  summary
+}
+
+// Progress messages on standard error. One that doesn't fit there at once is dropped, since waiting
+// for a paused terminal or a stalled reader would hold up the countdown.
+type Notices { stream: net.ConnId? }
+
+fn Notices.open() -> Notices {
+  Notices { stream: if Exec.standard_stream(:error) is :ok(stream) { stream } else { none } }
+}
+
+fn Notices.show(self, message: Str) {
+  if @stream is some(stream) { _ = Net.write_some(stream, "drain: {message}\n") }
+}
