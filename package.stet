@@ -2,7 +2,7 @@ stet 55 sha384:26ddffcae810c9e652173bd82c143449b901fbec22662ef3d37be99e9c436ea6b
 
 // All that this program may access. The stages are the operator's programs, and have their rights.
 limits src/main.stet
-  may read args, config
+  may read $1, config
   may edit $--out
   may run anything
   only src/processes may use exec.any_program

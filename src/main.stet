@@ -1,4 +1,5 @@
 // drain run CHAIN --out FOLDER
+// drain sample STAGE
 //
 // Supervises a chain of programs, and shuts it down stage by stage before a deadline.
 import cli
@@ -10,14 +11,34 @@ import ./chain { ChainFile }
 import ./processes
 import ./report { Report }
 import ./run_folder { RunFolder }
+import ./samples { Rate }
 import ./session { Session }
 
 // Shuts down a chain of programs, stage by stage, before the battery dies.
 type Action =
   | run(chain: cli.File, RunOptions)  // launch a chain, and supervise it until it has stopped
+  | sample(Sample)                    // be one of the sample stages
 
 data RunOptions {
   out: cli.File,  // where to make a folder for this run's report and undelivered input
+}
+
+type Sample =
+  | sonar(SonarOptions)      // print made-up depth readings until SIGTERM
+  | despike(DespikeOptions)  // take false echoes out of the readings
+  | record(RecordOptions)    // add the readings to a file
+
+data SonarOptions {
+  rate: Rate = 1000,  // readings in each second
+}
+
+data DespikeOptions {
+  rate: Rate?,  // act as a slow stage, which handles only N readings in each second
+}
+
+data RecordOptions {
+  out: cli.File,  // the file to add to
+  rate: Rate?,    // act as a slow stage, which handles only N readings in each second
 }
 
 Action is cli.Cli
@@ -30,7 +51,7 @@ const report_not_saved: u8 = 3
 
 fn load_chain_file() -> ChainFile {
   settings.load(() => {
-    :run(file, _) = cli.given<Action>()
+    :run(file, _) = cli.given<Action>() else panic("only `run` reads a chain file")
     settings.read_json<ChainFile>(file.path())
   })
 }
@@ -63,10 +84,24 @@ fn print_copy(report_text: Str) {
   tasks.limit_waits(1s, () => io.write_stdout(report_text)) catch _ {}
 }
 
+fn run_sample(sample: Sample) {
+  match sample {
+    :sonar(options) => samples.sonar(options.rate)
+    :despike(options) => samples.despike(options.rate)
+    :record(options) => samples.record(options.out.path(), options.rate)
+  }
+}
+
 fn main() -> u8 {
   action = cli.read<Action>("drain") catch e { return cli.report(e) }
   match action {
-    :run(_, options) =>
-      sockets.receive_signals(session.caught_signals, signals => run(options.out.path(), signals))
+    :run(_, options) => {
+      runs = options.out.path()
+      sockets.receive_signals(session.caught_signals, signals => run(runs, signals))
+    }
+    :sample(sample) => {
+      run_sample(sample) catch e { return io.report(data_may_be_missing, "drain: {e}") }
+      all_well
+    }
   }
 }

@@ -125,3 +125,16 @@ test "a mistake in the chain file is explained" {
     }
   })
 }
+
+test "the sample stages pass readings on, and mark their end" {
+  with_chain("", () => {
+    expect run_command("sample despike", input: "1,50\n2,9\n3,52\n").stdout == "1,50\n2,50\n3,52\n"
+    expect run_command("sample despike", input: "fish\n").exit_code == 1
+
+    for _ in 0..2 {
+      expect run_command("sample record --out out --rate 5", input: "1,50\n").exit_code == 0
+    }
+
+    expect read_file("out") == "1,50\n# end of 1 readings\n".repeat(2)
+  })
+}

@@ -1,0 +1,105 @@
+// Made-up stages, for trying the supervisor out. A reading is a line of "ping,depth", in cm.
+import io
+import sockets
+import tasks
+
+// Lines in each second.
+pub type Rate = Int where 1 <= it
+
+pub data BadReading { line: Text }
+
+BadReading is Shown {
+  fn text(self) -> LogLine { "expected a ping and a depth, but got {@line}" }
+}
+
+data Reading { ping: Int, depth: Int }
+
+fn Reading.line(self) -> Text { "{@ping},{@depth}\n" }
+
+fn Reading.parse(line: [u8]) -> Reading? {
+  (ping, depth) = line.cut(',')
+  Reading { ping: try ping.to_int(), depth: try (try depth).to_int() }
+}
+
+// Holds a stage to its rate, if it has one.
+type Pace { rate: Rate?, due: MonotonicTime }
+
+fn Pace.new(rate: Rate?) -> Pace { Pace { rate, due: Clock.monotonic() } }
+
+fn Pace.wait_for_turn(edit self) {
+  rate = @rate else return
+  now = Clock.monotonic()
+
+  // A sleep that ran over is made up for, but time spent idle isn't.
+  @due = max(@due, now - 20ms) + 1s / rate
+  if @due > now { _ = tasks.sleep(@due - now) }
+}
+
+// The seabed rises and falls by 10 m, and every 37th ping echoes off a fish instead.
+fn sounding(ping: Int) -> Reading {
+  seabed = 42_000 + (ping % 2000 - 1000).abs()
+  Reading { ping, depth: if ping % 37 == 0 { seabed / 4 } else { seabed } }
+}
+
+// Takes readings until SIGTERM, and then says how many it took.
+pub fn sonar(rate: Rate) {
+  sockets.receive_signals([:term], signals => {
+    var pace = Pace.new(rate), count = 0
+    while signals.next(wait: 0s) is none {
+      count += 1
+      io.write_stdout(sounding(count).line())
+      pace.wait_for_turn()
+    }
+
+    Log.line("took {count} readings")
+  })
+}
+
+// Replaces each depth with the median of it and its two neighbors. So it always holds one reading
+// back, which is lost unless it sees the end of its input.
+type Despiker { previous_depth: Int? = none, held: Reading? = none }
+
+// Returns the reading before `next`, now that both its neighbors are known.
+fn Despiker.push(edit self, next: Reading) -> Reading? {
+  current = try replace(edit @held, next)
+  previous = replace(edit @previous_depth, current.depth) else return current
+  Reading { ..current, depth: [previous, current.depth, next.depth].sorted()[1] }
+}
+
+pub fn despike(rate: Rate?) {
+  var pace = Pace.new(rate), despiker = Despiker {}
+  io.each_stdin_line(line => {
+    reading = Reading.parse(line) else fail BadReading { line: line.utf8_lossy() }
+    if despiker.push(reading) is some(ready) { io.write_stdout(ready.line()) }
+    pace.wait_for_turn()
+  })
+
+  if despiker.held is some(last) { io.write_stdout(last.line()) }
+}
+
+// Adds its input to a file, and then a line that shows that the input was complete.
+pub fn record(path: Path, rate: Rate?) {
+  file = io.open_to_write(path)
+  var pace = Pace.new(rate), count = 0
+  io.each_stdin_line(line => {
+    file.add(concat([line, "\n"]))
+    count += 1
+    pace.wait_for_turn()
+  })
+
+  file.add("# end of {count} readings\n")
+  file.sync()
+}
+
+test "a fish is taken out of the seabed" {
+  var despiker = Despiker {}, depths = List<Int>()
+  for ping in 36..=38 {
+    if despiker.push(sounding(ping)) is some(ready) { depths.push(ready.depth) }
+  }
+
+  expect sounding(37).depth == 10_740 and depths == [42_964, 42_962]
+  expect despiker.held == sounding(38)
+}
+
+expect Reading.parse("7,42000") == Reading { ping: 7, depth: 42_000 }
+expect Reading.parse(each("", "7", "7,", "x,1")) is none
