@@ -1,0 +1,66 @@
+# What the scripts share. Each runs in an empty folder, with the built program in $PROGRAM.
+
+fail() {
+  echo "$*"
+  cat out err 2>/dev/null
+  exit 1
+}
+
+# Writes chain.json, whose stages are the scripts NAME.sh. The first argument is its other fields.
+write_chain() {
+  fields=$1
+  shift
+  stages=
+  for name in "$@"; do
+    stages="$stages${stages:+,}{\"name\": \"$name\", \"command\": [\"sh\", \"$name.sh\"],
+      \"finish_seconds\": 1, \"grace_seconds\": 0.5}"
+  done
+  echo "{$fields, \"stages\": [$stages]}" > chain.json
+}
+
+start_chain() {
+  rm -rf runs
+  "$PROGRAM" run "${1:-chain.json}" --out runs > out 2> err &
+  supervisor=$!
+  trap 'kill -KILL "$supervisor" 2>/dev/null || true' EXIT
+}
+
+# Waits up to 30 s for a command to succeed.
+await() {
+  tries=0
+  until "$@"; do
+    tries=$((tries + 1))
+    [ "$tries" -lt 600 ] || fail "gave up waiting for: $*"
+    sleep 0.05
+  done
+}
+
+now_ms() { echo $(($(date +%s%N) / 1000000)); }
+
+lose_power() {
+  power_lost_at=$(now_ms)
+  kill -s PWR "$supervisor"
+}
+
+expect_exit() {
+  code=0
+  wait "$supervisor" || code=$?
+  trap - EXIT
+  [ "$code" = "$1" ] || fail "expected exit code $1, but got $code"
+}
+
+expect_within_ms() {
+  elapsed=$(($(now_ms) - power_lost_at))
+  [ "$elapsed" -le "$1" ] || fail "took $elapsed ms, and the deadline was $1 ms"
+}
+
+expect_report() {
+  grep -qF -- "$1" runs/0001/report.txt || fail "the report doesn't say: $1"
+}
+
+# The file lists process IDs.
+expect_gone() {
+  for pid in $(cat "$1"); do
+    if kill -0 "$pid" 2>/dev/null; then fail "process $pid is still running"; fi
+  done
+}

@@ -1,0 +1,41 @@
+#!/bin/sh
+# With real pipes, whatever a stage didn't read is saved, to the byte.
+set -e
+. "$(dirname "$0")/helpers.sh"
+
+seq 100000 > readings
+echo 'cat readings; touch sent' > source.sh
+
+# A stage that overruns, and ignores SIGTERM, leaves input in both its pipe and its backlog.
+echo 'trap "touch asked" TERM; dd bs=1 count=1000; touch stalled; while :; do sleep 1; done' > slow.sh
+echo 'cat > written; sleep 0.5; touch flushed' > writer.sh
+write_chain '"deadline_seconds": 9, "save_seconds": 3' source slow writer
+start_chain
+await test -e sent -a -e stalled
+sleep 0.2
+lose_power
+expect_exit 1
+expect_within_ms 9000
+[ -e asked ] || fail "the stage was killed without being asked to stop"
+[ -e flushed ] || fail "the writer didn't get its time"
+cat written runs/0001/slow.undelivered | cmp - readings
+expect_report "ended by SIGKILL"
+expect_report "writer: clean, read 1,000 of 1,000 bytes"
+
+# Everything fits in the pipe and the writer exits with 0, but it leaves one byte there.
+echo 'printf abc' > source.sh
+echo 'dd bs=1 count=2' > writer.sh
+write_chain '"deadline_seconds": 9, "save_seconds": 3' source writer
+start_chain
+expect_exit 1
+expect_report "writer: NOT CLEAN, read 2 of 3 bytes"
+[ "$(cat runs/0001/output runs/0001/writer.undelivered)" = abc ] || fail "a byte is lost"
+
+# A crash starts the countdown, and the source's last words are saved.
+echo 'trap "echo last; exit 0" TERM; echo first; while :; do sleep 0.1; done' > source.sh
+echo 'read line; exit 7' > writer.sh
+start_chain
+expect_exit 1
+expect_report "The early end of writer started a countdown"
+expect_report "exited with code 7"
+[ "$(cat runs/0001/writer.undelivered)" = last ] || fail "the source's last line is lost"
