@@ -62,7 +62,7 @@ test "a signal ends a stalled chain in time, and what's saved survives the batte
     expect process.wait_for_exit(20s) == 1
 
     power_loss()
-    expect saved_report().contains("saved in runs/0001/record.undelivered")
+    expect saved_report().contains("unread: saved in runs/0001/record.undelivered")
     expect (read_file("runs/0001/record.undelivered") else "").ends_with("ping\n".repeat(20_000))
   })
 }
@@ -81,6 +81,20 @@ test "input that couldn't be saved isn't said to be" {
     set_disk_fault(each(:full, :error), checks_next_run: false)
     process.signal(:pwr)
     expect process.wait_for_exit(20s) == 3 and process.stdout().contains("NOT SAVED")
+  })
+}
+
+test "on a slow disk, saving goes on past the deadline and the report says so" {
+  with_chain(two_stages, () => {
+    process = start_stalled_chain()
+    set_disk_fault(:slow(3s), checks_next_run: false)
+    process.signal(:pwr)
+    wait(15s)
+    expect Exec.signals.has(:kill)
+
+    expect process.wait_for_exit(10m) == 1
+    expect saved_report().contains("after the deadline")
+    expect saved_report().contains("saved in runs/0001/record.undelivered")
   })
 }
 
