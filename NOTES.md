@@ -18,3 +18,23 @@
 5. Time that one stage doesn't use passes down the chain.
 6. A stage that overruns is asked to stop before it's killed.
 7. A stage is called clean only if its input pipe was emptied and it exited properly.
+
+## Other rules
+- Only the first signal counts. Later ones neither restart the countdown nor hurry it.
+- Ctrl-Z is ignored, so that the supervisor isn't suspended while the battery runs down.
+- If the supervisor itself is killed, as by SIGKILL or SIGQUIT, the stages are killed and their
+  backlogs are lost. Until a run ends, its report.txt says that data may be missing everywhere.
+- A source that ends by itself starts no countdown, and the rest of the chain takes as long as it
+  needs. A stage that ends while an earlier one is still running does start it.
+- A stage that ends before its input does isn't clean, even with exit code 0 and an empty pipe.
+- Each stage is judged by itself, so one can be clean below a stage that lost data.
+- SIGTERM goes to a stage's whole process group, with SIGCONT in case it's suspended. A source that
+  overruns gets a second SIGTERM before it's killed.
+- A stage's descendants get its grace period to exit after it has. Any that are left are killed, and
+  the stage isn't clean.
+- A stage that's still there 0.2 s after SIGKILL is reported, and the chain goes on without it.
+- Progress inside a pipe's 64 KiB can't be seen, so the backlog time of a very slow stage is
+  overestimated. The byte counts in the report are exact.
+- If a stage's program is missing, no stage is started. The source is always started last.
+- A first report is saved before the writer's files are synced, and lists them as "not confirmed".
+- Messages and the printed report are dropped if nobody is reading them. report.txt is the record.
