@@ -13,13 +13,15 @@ pub data Behavior {
   supply: Size? = none,  // for a source, how many bytes it has
   crashes_at: Millis? = none,
   temper: Temper = :obeys,
+  holds_until: Millis = 0,  // it writes nothing before then, unless its input has ended
 }
 
 pub data FakeStage {
   behavior: Behavior,
   input: List<u8> = [],    // what's in its input pipe
   output: List<u8> = [],   // what's in its output pipe
-  handled: List<u8> = [],  // all that it has read, and written
+  handled: List<u8> = [],  // all that it has read
+  held: Size = 0,          // how many of the last of those it has yet to write
   input_closed_at: Millis? = none,
   asked_at: List<Millis> = [],
   killed_at: Millis? = none,
@@ -47,10 +49,19 @@ fn FakeStage.work(edit self, now: Millis, time: Millis, is_source: Bool, is_writ
   if is_source { @take_readings(now, most) }
   count = min(most, @input.size)
   @handled.extend(@input[..count])
-  if not is_writer { @output.extend(@input[..count]) }
   @input.remove_range(0, count)
+  if not is_writer { @held += count }
+  if now >= @behavior.holds_until or @input_closed_at is not none { @write_held() }
 
-  if @input_closed_at is some(at) and now >= at + @behavior.finish { @exit = :exited(0) }
+  if @held == 0 and @input_closed_at is some(at) and now >= at + @behavior.finish {
+    @exit = :exited(0)
+  }
+}
+
+fn FakeStage.write_held(edit self) {
+  count = min(@held, pipe_capacity - @output.size)
+  @output.extend(@handled.last_items(@held)[..count])
+  @held -= count
 }
 
 fn FakeStage.take_readings(edit self, now: Millis, most: Int) {

@@ -11,8 +11,12 @@ fn chain_of(count: Size) -> Chain {
 }
 
 fn run_chain(behaviors: [Behavior], signals_at: [Millis] = []) -> List<Outcome> {
+  run_plan(chain_of(behaviors.size), behaviors, signals_at)
+}
+
+fn run_plan(plan: Chain, behaviors: [Behavior], signals_at: [Millis]) -> List<Outcome> {
   Processes.launch(behaviors)
-  var supervisor = Supervisor.new(chain_of(behaviors.size))
+  var supervisor = Supervisor.new(plan)
   loop {
     if signals_at.has(Processes.now) { supervisor.start_countdown(:signal(:pwr), Processes.now) }
     supervisor.step(Processes.now)
@@ -111,6 +115,48 @@ test "a supervisor that wakes too late stops everything at once" {
   supervisor.start_countdown(:signal(:pwr), 0)
   supervisor.step(9800)
   expect Processes.stages.all(fake => not fake.asked_at.is_empty() and fake.killed_at is not none)
+}
+
+// Like `sort`, this writes nothing until its input has ended.
+const sorter = Behavior { speed: 5000, holds_until: Int.max_value() }
+
+// Runs a sonar, a despiker, a third stage and a recorder, with the default allowances for a 30 s
+// deadline. That leaves 14.25 s spare. The signal comes after 5 s.
+fn run_survey(behaviors: [Behavior]) -> List<Outcome> {
+  var plan = Chain { ..chain_of(4), deadline: 30_000, save_time: 2000, backlog_limit: 32 << 20 }
+  for edit stage in plan.stages { stage.allowance = Allowance { finish: 2000, grace: 1000 } }
+  plan.stages[3].allowance.finish = 6000
+  run_plan(plan, behaviors, signals_at: [5000])
+}
+
+// A stage that handles this many 12-byte readings in each second.
+fn at_rate(rate: Size) -> Behavior { Behavior { speed: rate * 12 / 1000 } }
+
+test "a slow stage above a sort gets half of the spare time, and the writer finishes" {
+  outcomes = run_survey([at_rate(20_000), at_rate(2000), sorter, at_rate(2500)])
+  fakes = Processes.stages
+  expect fakes[1].asked_at == [(outcomes[0].ended_at + 2000 + 7125).round_up(tick)]
+  expect outcomes.map(outcome => outcome.finished_by_itself()) == [true, false, true, true]
+  expect fakes[3].handled + outcomes[1].undelivered == fakes[0].handled
+  expect 20_400 <= outcomes[3].ended_at - 5000 <= 20_600
+}
+
+test "a stage above a sort that needs less than half of the spare time finishes" {
+  outcomes = run_survey([at_rate(4000), at_rate(2000), sorter, at_rate(2500)])
+  expect outcomes.all(outcome => outcome.finished_by_itself())
+  expect 5000 <= outcomes[1].ended_at - 5000 <= 5100
+}
+
+test "with nothing holding, a slow stage may have all the spare time" {
+  _ = run_survey([at_rate(20_000), at_rate(2000), Behavior {}, Behavior {}])
+  expect Processes.stages[1].asked_at == [5000 + 16_250]
+}
+
+test "a stage isn't capped for holding its own output" {
+  slow_sorter = Behavior { ..sorter, speed: at_rate(2000).speed }
+  outcomes = run_survey([at_rate(7000), slow_sorter, Behavior { speed: 5000 }, Behavior {}])
+  expect outcomes.all(outcome => outcome.finished_by_itself())
+  expect 12_500 <= outcomes[1].ended_at - 5000 <= 12_700
 }
 
 table Pace | speed: Size {
