@@ -22,6 +22,8 @@ pub data FakeStage {
   output: List<u8> = [],   // what's in its output pipe
   handled: List<u8> = [],  // all that it has read
   held: Size = 0,          // how many of the last of those it has yet to write
+  first_input_at: Millis? = none,
+  first_output_at: Millis? = none,
   input_closed_at: Millis? = none,
   asked_at: List<Millis> = [],
   killed_at: Millis? = none,
@@ -75,6 +77,10 @@ pub FakeProcesses is Processes {
   fn read_output(edit self, stage: Size, edit into: List<u8>) -> Bool {
     output = replace(edit @stages[stage].output, [])
     into.extend(output)
+    if not output.is_empty() and @stages[stage].first_output_at is none {
+      @stages[stage].first_output_at = @now
+    }
+
     not output.is_empty() or @stages[stage].exit is none
   }
 
@@ -83,6 +89,7 @@ pub FakeProcesses is Processes {
     if fake.input_closed_at is not none { panic("the pipe is closed") }
     count = min(bytes.size, pipe_capacity - fake.input.size)
     fake.input.extend(bytes[..count])
+    if count > 0 and fake.first_input_at is none { fake.first_input_at = @now }
     count
   }
 

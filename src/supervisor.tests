@@ -203,3 +203,59 @@ test "whatever the stages do, they're stopped in time and every byte is accounte
     expect outcomes[outcomes.size - 1].finished_by_itself()
   }
 }
+
+// When a stage first writes: at once, after so many tenths of a second, or when its input ends.
+type Release = at_once | after(Tenths) | at_the_end
+data Holder { quirks: Quirks, release: Release }
+type Holders = List<Holder> where 1 <= it.size <= 3
+
+fn Holder.behavior(self) -> Behavior {
+  holds_until = match @release {
+    :at_once => 0
+    :after(tenths) => tenths * 100
+    :at_the_end => sorter.holds_until
+  }
+
+  Behavior { ..@quirks.behavior(), holds_until }
+}
+
+fn was_holding(outcomes: [Outcome], position: Size, at: Millis) -> Bool {
+  fake = Processes.stages[position]
+  was_sent_input = fake.first_input_at is some(sent) and sent <= at
+  has_written = fake.first_output_at is some(wrote) and wrote <= at
+  outcomes[position].ended_at > at and was_sent_input and not has_written
+}
+
+test "a turn that's spent above a holding stage leaves half of the spare time to those below" (
+  pace: Pace,
+  temper: Temper,
+  below: Holders,
+  signal: Tenths,
+) {
+  set_time_limit(120s)
+  var behaviors: List<Behavior> = [Behavior {}, Behavior { speed: pace.speed, temper }]
+  for holder in below { behaviors.push(holder.behavior()) }
+  behaviors.push(Behavior {})
+  outcomes = run_chain(behaviors, signals_at: [signal * 100])
+
+  writer = outcomes.size - 1
+  var began = Processes.stages[0].asked_at[0]
+  stop_by = began + 10_000
+  for position, outcome in outcomes[..writer] {
+    ended = outcome.ended_at
+    if ended <= began { continue }
+    if outcomes[writer].ended_at <= ended { break }  // No time is kept for a writer that has ended.
+
+    // Each stage's minimum is 1 s.
+    later_minimums = 1000 * outcomes[position + 1..].count(later => later.ended_at > began)
+    spare = stop_by - began - 1000 - later_minimums
+    for between in position + 1..writer {
+      if was_holding(outcomes, between, began) and was_holding(outcomes, between, ended) {
+        expect 2 * (stop_by - ended - later_minimums) >= spare
+      }
+    }
+
+    // The turn after an abandoned stage's begins at the next step.
+    began = if outcome.force is :abandoned { ended + tick } else { ended }
+  }
+}
