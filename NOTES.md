@@ -14,7 +14,9 @@
 2. No byte goes missing between two stages. The next stage either read it, in order, or it's saved
    for later.
 3. A stage's input is closed only once everything upstream has been delivered to it.
-4. A slow early stage never eats the time that the final writer needs.
+4. A slow early stage never eats the time that the final writer needs. Nobody can know what the
+   writer needs for output that a stage is holding, so there the rule is that a stage whose turn is
+   capped leaves at least half of the spare time to the stages below it.
 5. Time that one stage doesn't use passes down the chain.
 6. A stage that overruns is asked to stop before it's killed.
 7. A stage is called clean only if its input pipe was emptied and it exited properly.

@@ -74,6 +74,22 @@ time from the start of the current turn is given out in this order.
 This is worked out again every 10 ms. So a writer that falls behind brings the current cutoff
 forward, and time that one stage doesn't use goes to those after it.
 
+### When a stage holds its output
+A stage such as `sort` writes nothing until its input ends, so the writer has no backlog to show how
+long it will need. A stage is *holding* if it's running, has been sent input, and has written nothing.
+
+A stage's turn is *capped* if, as that turn begins, a stage between it and the running writer is
+holding. It then gets at most its finish time and half of the *spare time*, or its share as above if
+that's less. Spare time is what's left at the start of the turn, after saving and every running
+stage's minimum. The time that's kept back passes down the chain.
+
+The cap lifts once all those holding stages have written something or ended, or the writer has
+ended. A turn that began uncapped stays uncapped.
+
+Half may not be enough for the writer, and a stage that writes a header before holding the rest
+isn't noticed. In either case, raise the writer's `finish_seconds` to cover writing all that may be
+held. That's a part of its minimum, which no earlier stage can take.
+
 ## What's proved
 These are about the functions that decide. That the supervisor gives them the right facts, and acts
 on their answers, is only tested.

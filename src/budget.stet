@@ -110,3 +110,18 @@ pub fn turn_cutoff(own: Demand, later: [Demand], turn_began: Millis, stop_by: Mi
   extra = extra_time(spare, own.backlog_time, between, writer.backlog_time, later.size + 1)
   Cutoff { ..latest, ask_at: earliest + extra }
 }
+
+// Returns the latest that a stage whose turn is capped is asked to stop. The `later` stages are
+// those that were running as its turn began.
+pub fn capped_ask_at(own: Allowance, later: [Demand], turn_began: Millis, stop_by: Millis) -> Int {
+  spec spare = stop_by - turn_began - (own.finish + own.grace + kill_time) - minimums(later)
+
+  claim if spare >= 0 { result == turn_began + own.finish + spare / 2 }
+
+  // Even if it has to be killed, the later stages keep their minimums and half of the spare time.
+  claim 2 * (stop_by - (result + own.grace + kill_time) - minimums(later)) >= max(spare, 0)
+
+  earliest = turn_began + own.finish
+  latest = last_cutoff(own, later, stop_by).ask_at
+  if earliest >= latest { latest } else { earliest + (latest - earliest) / 2 }
+}

@@ -10,7 +10,16 @@ pub type Cause = signal(unix.SignalKind) | stage_ended(name: Text)
 
 // The turn belongs to the first stage that's still running. `backlog_time` runs from `began`, so it
 // includes the work that the stage has done since.
-data Turn { stage: Size, began: Millis, backlog_time: Millis = 0 }
+//
+// What a holding stage will write isn't in any backlog yet, so nobody knows how long the writer
+// needs for it. A turn is therefore capped for as long as it has any `holders`.
+data Turn {
+  stage: Size,
+  began: Millis,
+  backlog_time: Millis = 0,
+  holders: List<Size>,  // the stages above the writer that have been holding ever since `began`
+  capped_ask_at: Int,
+}
 
 pub type Countdown {
   pub readonly cause: Cause,
@@ -24,17 +33,29 @@ pub fn Countdown.start(take cause: Cause, now: Millis, time_to_stop: Millis) -> 
 }
 
 // Returns a cutoff for each of the running stages, whose `demands` are in the chain's order.
-// `first` is the position in the chain of the first of them.
+// `first` is the position in the chain of the first of them. `holders` has the positions of the
+// holding stages between it and the writer, and is empty if the writer has ended.
 //
 // The time is divided afresh at each call, so a cutoff moves as backlogs and speeds change.
-pub fn Countdown.cutoffs(edit self, now: Millis, first: Size, demands: [Demand]) -> List<Cutoff> {
+pub fn Countdown.cutoffs(
+  edit self,
+  now: Millis,
+  first: Size,
+  demands: [Demand],
+  holders: [Size],
+) -> List<Cutoff> {
   require not demands.is_empty()
 
   claim result.size == demands.size
   claim every cutoff in result { cutoff.kill_by + budget.kill_time <= @stop_by }
 
-  var turn = Turn { stage: first, began: now }
-  if @turn is some(current) and current.stage == first { turn = current }
+  var turn = if @turn is some(current) and current.stage == first {
+    Turn { ..current, holders: current.holders.filter(holder => holders.has(holder)) }
+  } else {
+    capped_ask_at = budget.capped_ask_at(demands[0].allowance, demands[1..], now, @stop_by)
+    Turn { stage: first, began: now, holders, capped_ask_at }
+  }
+
   if demands[0].backlog_time > 0 {
     turn.backlog_time = now - turn.began + demands[0].backlog_time
   }
@@ -42,7 +63,12 @@ pub fn Countdown.cutoffs(edit self, now: Millis, first: Size, demands: [Demand])
   @turn = turn
 
   own = Demand { ..demands[0], backlog_time: turn.backlog_time }
-  var cutoffs: List<Cutoff> = [budget.turn_cutoff(own, demands[1..], turn.began, @stop_by)]
+  var own_cutoff = budget.turn_cutoff(own, demands[1..], turn.began, @stop_by)
+  if not turn.holders.is_empty() {
+    own_cutoff.ask_at = min(own_cutoff.ask_at, turn.capped_ask_at)
+  }
+
+  var cutoffs: List<Cutoff> = [own_cutoff]
   for at in 1..demands.size {
     cutoffs.push(budget.last_cutoff(demands[at].allowance, demands[at + 1..], @stop_by))
   }

@@ -101,9 +101,31 @@ fn Supervisor.enforce_cutoffs(edit self, now: Millis) {
   }
 
   first = running.first() else return
+  holders = @holders_below(first)
   edit clock = @countdown else return
-  cutoffs = clock.cutoffs(now, first, running.map(position => @members[position].demand()))
+  demands = running.map(position => @members[position].demand())
+  cutoffs = clock.cutoffs(now, first, demands, holders)
   for at, position in running { @enforce(position, cutoffs[at], now) }
+}
+
+// Returns the holding stages between this one and the writer, or none once the writer has ended.
+fn Supervisor.holders_below(self, position: Size) -> List<Size> {
+  writer = @members.size - 1
+  if not @members[writer].is_running() { return [] }
+
+  var holders = List<Size>()
+  for between in position + 1..writer {
+    if @is_holding(between) { holders.push(between) }
+  }
+
+  holders
+}
+
+// A stage is holding if it's running, has been sent input, and has written nothing.
+fn Supervisor.is_holding(self, position: Size) -> Bool {
+  @members[position].is_running()
+    and @link_into(position).received > 0
+    and @link_into(position + 1).received == 0
 }
 
 // This takes several steps at once if the supervisor was held up, as by being suspended.

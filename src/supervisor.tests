@@ -135,7 +135,9 @@ fn at_rate(rate: Size) -> Behavior { Behavior { speed: rate * 12 / 1000 } }
 test "a slow stage above a sort gets half of the spare time, and the writer finishes" {
   outcomes = run_survey([at_rate(20_000), at_rate(2000), sorter, at_rate(2500)])
   fakes = Processes.stages
-  expect fakes[1].asked_at == [(outcomes[0].ended_at + 2000 + 7125).round_up(tick)]
+
+  // The sonar takes 10 ms of the spare time to stop.
+  expect outcomes[0].ended_at == 5010 and fakes[1].asked_at == [5010 + 2000 + 14_240 / 2]
   expect outcomes.map(outcome => outcome.finished_by_itself()) == [true, false, true, true]
   expect fakes[3].handled + outcomes[1].undelivered == fakes[0].handled
   expect 20_400 <= outcomes[3].ended_at - 5000 <= 20_600
@@ -157,6 +159,49 @@ test "a stage isn't capped for holding its own output" {
   outcomes = run_survey([at_rate(7000), slow_sorter, Behavior { speed: 5000 }, Behavior {}])
   expect outcomes.all(outcome => outcome.finished_by_itself())
   expect 12_500 <= outcomes[1].ended_at - 5000 <= 12_700
+}
+
+// Returns when a slow stage above these is asked to stop. Its turn begins at 1010, and all have
+// to be gone by 11,000. With three stages below it, 5,990 ms are spare.
+fn slow_stage_asked_at(below: [Behavior]) -> Millis {
+  above: List<Behavior> = [Behavior { speed: 1000 }, Behavior { speed: 1 }]
+  _ = run_chain(above + below, signals_at: [1000])
+  Processes.stages[1].asked_at[0]
+}
+
+const capped_ask = (1010 + 500 + 5990 / 2).round_up(tick)
+const uncapped_ask = 1010 + 500 + 5990
+
+test "the cap lifts once the holding stage has written something" {
+  below = [Behavior {}, Behavior { holds_until: 3000 }, Behavior {}]
+  expect slow_stage_asked_at(below) == uncapped_ask
+}
+
+test "the cap lifts once the holding stage or the writer has ended" {
+  below = each(
+    [Behavior {}, Behavior { ..sorter, crashes_at: 3000 }, Behavior { finish: 9000 }],
+    [sorter, Behavior {}, Behavior { crashes_at: 3000 }],
+  )
+
+  // The stage that ended no longer needs its minimum.
+  expect slow_stage_asked_at(below) == uncapped_ask + 1000
+}
+
+test "a stage that starts holding during a turn doesn't keep the cap on" {
+  below = [Behavior { holds_until: 3000 }, sorter, Behavior {}]
+  expect slow_stage_asked_at(below) == uncapped_ask
+}
+
+test "the cap stays where it began when another stage ends" {
+  below = [sorter, Behavior { crashes_at: 3000 }, Behavior { finish: 9000 }]
+  expect slow_stage_asked_at(below) == capped_ask
+}
+
+test "a turn that began uncapped stays uncapped" {
+  late_starter = Behavior { speed: 1, holds_until: 2000 }
+  behaviors = [Behavior { speed: 1000 }, late_starter, sorter, Behavior {}, Behavior {}]
+  _ = run_chain(behaviors, signals_at: [1000])
+  expect Processes.stages[1].asked_at == [uncapped_ask]
 }
 
 table Pace | speed: Size {
