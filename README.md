@@ -98,8 +98,11 @@ on their answers, is only tested.
   stop before it's killed, and once its time to be killed has come, the kill is ordered.
 - A stage's cutoff leaves every later stage its minimum. It's later than the stage's own minimum
   only if the writer still has its whole backlog time. That time is an estimate, and is only tested.
-- If there's time for every backlog, a stage gets all of its own. More spare time never makes its
-  share smaller, and the last stage gets all that's left.
+- Before any cap, a stage gets all of its own backlog time if there's time for every backlog. More
+  spare time never makes that share smaller, and the last stage gets all that's left.
+- A capped turn's cutoff leaves the later stages their minimums and at least half of the spare time,
+  even if the stage has to be killed. A turn is capped just while some stage has been holding ever
+  since it began. Finding the holding stages above a running writer is only tested.
 - A backlog gives up its bytes in the order that they came. A stage's input is closed only when no
   more can come, its backlog is empty and its pipe was seen to be empty.
 - A stage is clean exactly when it read all its input, didn't end early or overrun, exited with 0,
@@ -108,10 +111,12 @@ on their answers, is only tested.
 
 ## What's only tested
 - On simulated stages that stall, crash, ignore signals or survive a kill: that all are stopped or
-  killed in time, and that each byte is either read by the next stage or kept for saving.
+  killed in time, and that each byte is either read by the next stage or kept for saving. Where some
+  hold their output, that a capped turn really ends with half of the spare time left.
 - On a simulated machine: power cuts, a full, failing or slow disk, and two runs at once.
 - On real processes: that strays in sessions of their own are killed, that unread input is saved to
-  the byte, that a blocked terminal delays no stop, and that a gigabyte passes through unchanged.
+  the byte, that a blocked terminal delays no stop, that a gigabyte passes through unchanged, and
+  that a writer finishes below a slow stage and a `sort`.
 
 drain can't see inside a stage. What a stopped stage had read and not yet written is reported as
 possibly missing, and isn't saved.

@@ -49,6 +49,29 @@ pub fn Countdown.cutoffs(
   claim result.size == demands.size
   claim every cutoff in result { cutoff.kill_by + budget.kill_time <= @stop_by }
 
+  // A turn's cap is fixed as it begins. After that it can lose holders, but never gains one.
+  claim @turn is some(turn)
+    and turn.stage == first
+    and if old @turn is some(before) and before.stage == first {
+      turn.began == before.began
+        and turn.capped_ask_at == before.capped_ask_at
+        and every stage: Size {
+          turn.holders.has(stage) == (before.holders.has(stage) and holders.has(stage))
+        }
+    } else {
+      turn.began == now
+        and turn.capped_ask_at
+          == budget.capped_ask_at(demands[0].allowance, demands[1..], now, @stop_by)
+        and turn.holders == holders
+    }
+
+  // The cap applies just while the turn has holders, and only ever brings its cutoff forward.
+  claim if @turn is some(turn) {
+    demand = Demand { ..demands[0], backlog_time: turn.backlog_time }
+    usual = budget.turn_cutoff(demand, demands[1..], turn.began, @stop_by).ask_at
+    result[0].ask_at == if turn.holders.is_empty() { usual } else { min(usual, turn.capped_ask_at) }
+  }
+
   var turn = if @turn is some(current) and current.stage == first {
     Turn { ..current, holders: current.holders.filter(holder => holders.has(holder)) }
   } else {
