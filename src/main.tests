@@ -109,6 +109,15 @@ test "a file that the writer should have written is checked" {
   })
 }
 
+test "a folder isn't called synced" {
+  with_chain(two_stages.replace("20,", `20, "files": ["lines"],`), () => {
+    write_file("lines/partaa", "1,2\n")
+    result = run_command(run_chain)
+    expect result.stdout.contains("  lines: is a folder, so its files are not confirmed\n")
+    expect result.exit_code == 1 and result.stdout.ends_with("Data may be missing at: lines.\n")
+  })
+}
+
 test "runs at the same time get folders of their own, after the earlier ones" {
   with_chain(two_stages, () => {
     write_file("runs/0007/record.undelivered", "precious")

@@ -58,6 +58,12 @@ expect_report() {
   grep -qF -- "$1" runs/0001/report.txt || fail "the report doesn't say: $1"
 }
 
+# Standard input has the whole report.
+expect_whole_report() {
+  diff - out || fail "the printed report is wrong"
+  cmp out runs/0001/report.txt || fail "the saved report isn't the printed one"
+}
+
 # The file lists process IDs.
 expect_gone() {
   for pid in $(cat "$1"); do

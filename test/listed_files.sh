@@ -1,0 +1,60 @@
+#!/bin/sh
+# Of the entries under `files`, only real files are called synced.
+set -e
+. "$(dirname "$0")/helpers.sh"
+
+echo 'seq 100000' > sonar.sh
+echo 'mkdir -p lines; split -l 50000 - lines/part; ln -s lines today' > record.sh
+
+start_with_files() {
+  rm -rf lines today
+  write_chain "\"deadline_seconds\": 9, \"save_seconds\": 1, \"files\": [$1]" sonar record
+  start_chain
+}
+
+start_with_files '"lines"'
+expect_exit 1
+expect_whole_report <<'END'
+The chain ended by itself, with no countdown.
+
+sonar: clean
+record: clean, read 588,895 of 588,895 bytes
+
+On disk:
+  lines: is a folder, so its files are not confirmed
+  runs/0001/output: 0 bytes, synced
+
+Data may be missing at: lines.
+END
+
+start_with_files '"today", "lines/partaa"'
+expect_exit 1
+expect_whole_report <<'END'
+The chain ended by itself, with no countdown.
+
+sonar: clean
+record: clean, read 588,895 of 588,895 bytes
+
+On disk:
+  today: is a folder, so its files are not confirmed
+  lines/partaa: 288,894 bytes, synced
+  runs/0001/output: 0 bytes, synced
+
+Data may be missing at: today.
+END
+
+start_with_files '"lines/partaa", "lines/partab"'
+expect_exit 0
+expect_whole_report <<'END'
+The chain ended by itself, with no countdown.
+
+sonar: clean
+record: clean, read 588,895 of 588,895 bytes
+
+On disk:
+  lines/partaa: 288,894 bytes, synced
+  lines/partab: 300,001 bytes, synced
+  runs/0001/output: 0 bytes, synced
+
+Every stage was clean, and every file is on disk.
+END
