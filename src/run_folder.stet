@@ -50,6 +50,12 @@ pub fn RunFolder.save_undelivered(self, take outcome: Outcome) -> StageReport {
 
 // Forces a file that a stage wrote out to the disk, along with its name.
 pub fn confirm(path: Path) -> FileState {
+  // Only a file is called synced, and only with a size that it had before a sync that succeeded.
+  claim if result.state is :synced(size) {
+    any io.File.stat(_) returned stat { stat.kind is :file and stat.size == size }
+      and after io.File.stat(file) returned _ { io.File.sync(file) returned _ }
+  }
+
   name = "{path.display()}"
   size = sync(path) catch e { return FileState { name, state: :failed("{e.reason}") } }
   FileState { name, state: :synced(size) }
