@@ -20,6 +20,8 @@
 5. Time that one stage doesn't use passes down the chain.
 6. A stage that overruns is asked to stop before it's killed.
 7. A stage is called clean only if its input pipe was emptied and it exited properly.
+8. The report calls an entry synced only if it's a file and the bytes that it counts were forced to
+   disk.
 
 ## Other rules
 - Only the first signal counts. Later ones neither restart the countdown nor hurry it.

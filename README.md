@@ -60,6 +60,11 @@ It's JSON, as in [samples/survey.json](samples/survey.json). Paths start from th
 | `finish_seconds` | 2, and for the writer a fifth of the deadline | How long it needs once its input has ended |
 | `grace_seconds` | 1 | The time from SIGTERM to SIGKILL |
 
+List the files themselves under `files`. An entry that's a folder when the report is made, or a link
+to one, reads "NAME: is a folder, so its files are not confirmed". It's named under "Data may be
+missing at", and the exit code is 1. The other entries are still synced and reported. A pipe or a
+device, such as /dev/null, is never called synced either.
+
 ## How the time is divided
 The stages take turns to finish, from the source down, and all of them keep working meanwhile. The
 time from the start of the current turn is given out in this order.
@@ -108,12 +113,15 @@ on their answers, is only tested.
 - A stage is clean exactly when it read all its input, didn't end early or overrun, exited with 0,
   left no process to be killed and left its output closed. Undelivered input is marked as saved only
   after its save has succeeded.
+- An entry under `files` is marked as synced only if it's a file, and a sync of it succeeded after
+  the size that's reported was read.
 
 ## What's only tested
 - On simulated stages that stall, crash, ignore signals or survive a kill: that all are stopped or
   killed in time, and that each byte is either read by the next stage or kept for saving. Where some
   hold their output, that a capped turn really ends with half of the spare time left.
-- On a simulated machine: power cuts, a full, failing or slow disk, and two runs at once.
+- On a simulated machine: power cuts, a full, failing or slow disk, and two runs at once. Also that
+  a folder, or a link to one, is reported as a folder.
 - On real processes: that strays in sessions of their own are killed, that unread input is saved to
   the byte, that a blocked terminal delays no stop, that a gigabyte passes through unchanged, and
   that a writer finishes below a slow stage and a `sort`.

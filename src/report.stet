@@ -6,7 +6,7 @@ import ./supervisor { Outcome }
 import ./verdict { Concern }
 
 // What's known of a file. `synced` holds its size.
-pub type DiskState = synced(Int) | unconfirmed | failed(reason: Text)
+pub type DiskState = synced(Int) | unconfirmed | folder | failed(reason: Text)
 pub data FileState { name: Text, state: DiskState }
 
 // `saved` is the file for its undelivered input, if it had any.
@@ -116,7 +116,7 @@ fn StageReport.explain_unread(self) -> Text {
   file = @saved else panic("undelivered input always has a file")
   fate = match file.state {
     :synced(_) => "saved in {file.name}"
-    :unconfirmed | :failed(_) => "NOT SAVED in {file.name}: {file.state.text()}"
+    :unconfirmed | :folder | :failed(_) => "NOT SAVED in {file.name}: {file.state.text()}"
   }
 
   "The last {byte_count(@outcome.undelivered.size)} of its input went unread: {fate}"
@@ -126,6 +126,7 @@ fn DiskState.text(self) -> Text {
   match self {
     :synced(size) => "{byte_count(size)}, synced"
     :unconfirmed => "not confirmed"
+    :folder => "is a folder, so its files are not confirmed"
     :failed(reason) => reason
   }
 }

@@ -91,6 +91,7 @@ test "exiting with 0 isn't enough to be clean" {
 
 test "clean stages don't vouch for a file that isn't known to be on disk" {
   var report = clean_report()
-  report.files[0].state = each(DiskState.unconfirmed, DiskState.failed("the disk failed"))
+  report.files[0].state =
+    each(DiskState.unconfirmed, DiskState.folder, DiskState.failed("the disk failed"))
   expect report.text().ends_with("Data may be missing at: survey.csv.\n")
 }

@@ -52,20 +52,31 @@ pub fn RunFolder.save_undelivered(self, take outcome: Outcome) -> StageReport {
 pub fn confirm(path: Path) -> FileState {
   // Only a file is called synced, and only with a size that it had before a sync that succeeded.
   claim if result.state is :synced(size) {
-    any io.File.stat(_) returned stat { stat.kind is :file and stat.size == size }
-      and after io.File.stat(file) returned _ { io.File.sync(file) returned _ }
+    any io.File.stat(_) returned stat { stat.kind is :file }
+      and any io.File.size(_) returned counted { counted == size }
+      and after io.File.size(file) returned _ { io.File.sync(file) returned _ }
   }
 
   name = "{path.display()}"
-  size = sync(path) catch e { return FileState { name, state: :failed("{e.reason}") } }
+  size = sync(path) catch e {
+    if e.reason is :is_folder { return FileState { name, state: :folder } }
+    return FileState { name, state: :failed("{e.reason}") }
+  }
+
   FileState { name, state: :synced(size) }
 }
 
 // The size is read first, so that it counts only bytes that the sync covers.
 fn sync(path: Path) -> Size {
+  // This goes by name, since we may not be allowed to open the folder.
+  if io.stat(path)?.kind == :folder { fail io.error(path, :is_folder) }
+
   file = io.open(path)
   size = file.size()
   file.sync()
+
+  // A sync can succeed on a device such as /dev/null, which keeps nothing.
+  if file.stat().kind is not :file { fail file.error(:not_file) }
   io.sync_parent(path)
   size
 }

@@ -29,6 +29,7 @@ test "only a file is called synced, and the bytes that were counted survive a po
 
   state = confirm(path).state
   expect (state is :synced(_)) == (kind is :file)
+  expect (state is :folder) == (kind is :folder | :unreadable_folder)
 
   Disk.restart(each(0..10))
   if state is :synced(size) { expect size == 4 and io.read_text(path) == "1,2\n" }

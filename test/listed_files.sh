@@ -58,3 +58,8 @@ On disk:
 
 Every stage was clean, and every file is on disk.
 END
+
+mkfifo pipe
+start_with_files '"/dev/null", "pipe"'
+expect_exit 1
+expect_report "Data may be missing at: /dev/null, pipe."
