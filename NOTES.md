@@ -1,13 +1,7 @@
 # Notes
 
 ## Open questions
-- **Is a source that dies of the stop signal clean?** We say no. Only exit code 0 counts as exiting
-  properly, since a program that's ended by a signal loses what it had buffered.
-- **Should an overrunning stage have its input closed?** We say no. It would take a part of its
-  input for the whole, so it only gets the signals.
-- **What if the disk is still busy at the deadline?** The stages are stopped in time whatever the
-  disk does, but the supervisor goes on saving, since the battery may last. The report says that it
-  was late.
+None.
 
 ## Rules that must always hold
 1. Everything that the chain started is stopped by the deadline, stray grandchildren included.
@@ -22,6 +16,12 @@
 7. A stage is called clean only if its input pipe was emptied and it exited properly.
 8. The report calls an entry synced only if it's a file and the bytes that it counts were forced to
    disk.
+9. A source that dies of the stop signal isn't clean. Only exit code 0 counts as exiting properly,
+   since a program that's ended by a signal loses what it had buffered.
+10. An overrunning stage gets signals and no end of input, since it would take a part of its input
+    for the whole.
+11. The stages are stopped in time whatever the disk does, but saving goes on past the deadline,
+    since the battery may last. The report says that it was late.
 
 ## Other rules
 - Only the first signal counts. Later ones neither restart the countdown nor hurry it.

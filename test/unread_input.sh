@@ -39,3 +39,22 @@ expect_exit 1
 expect_report "The early end of writer started a countdown"
 expect_report "exited with code 7"
 [ "$(cat runs/0001/writer.undelivered)" = last ] || fail "the source's last line is lost"
+
+# A source that dies of SIGTERM isn't clean, though all that it wrote is delivered.
+echo 'echo a; kill -TERM $$' > sonar.sh
+echo 'cat' > record.sh
+write_chain '"deadline_seconds": 9, "save_seconds": 1, "files": []' sonar record
+start_chain
+expect_exit 1
+expect_whole_report <<'END'
+The chain ended by itself, with no countdown.
+
+sonar: NOT CLEAN
+  It was ended by SIGTERM, so what it had buffered is lost.
+record: clean, read 2 of 2 bytes
+
+On disk:
+  runs/0001/output: 2 bytes, synced
+
+Data may be missing at: sonar.
+END
