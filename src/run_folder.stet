@@ -52,8 +52,8 @@ pub fn RunFolder.save_undelivered(self, take outcome: Outcome) -> StageReport {
 pub fn confirm(path: Path) -> FileState {
   // Only a file is called synced, and only with a size that it had before a sync that succeeded.
   claim if result.state is :synced(size) {
-    any io.File.stat(_) returned stat { stat.kind is :file }
-      and any io.File.size(_) returned counted { counted == size }
+    any io.File.stat(file) returned stat { file.name == path.display() and stat.kind is :file }
+      and any io.File.size(file) returned count { file.name == path.display() and count == size }
       and after io.File.size(file) returned _ { io.File.sync(file) returned _ }
   }
 
