@@ -40,5 +40,8 @@ None.
 - Progress inside a pipe's 64 KiB can't be seen, so the backlog time of a very slow stage is
   overestimated. The byte counts in the report are exact.
 - If a stage's program is missing, no stage is started. The source is always started last.
+- A listed file is synced along with every name on the way to it, from the working folder or the
+  root and through any links. A folder that drain's user may not read, or whose disk can't sync
+  folders, is passed over.
 - A first report is saved before the writer's files are synced, and lists them as "not confirmed".
 - Messages and the printed report are dropped if nobody is reading them. report.txt is the record.

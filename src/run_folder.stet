@@ -1,5 +1,6 @@
 // Each run has a folder of its own, for its report, its stages' logs and their undelivered input.
 import io
+import ./names
 import ./report { FileState, StageReport }
 import ./supervisor { Outcome }
 
@@ -48,13 +49,14 @@ pub fn RunFolder.save_undelivered(self, take outcome: Outcome) -> StageReport {
   StageReport { outcome, saved: FileState { name, state: :synced(size) } }
 }
 
-// Forces a file that a stage wrote out to the disk, along with its name.
+// Forces a file that a stage wrote out to the disk, along with the names that lead to it.
 pub fn confirm(path: Path) -> FileState {
   // Only a file is called synced, and only with a size that it had before a sync that succeeded.
   claim if result.state is :synced(size) {
     any io.File.stat(file) returned stat { file.name == path.display() and stat.kind is :file }
       and any io.File.size(file) returned count { file.name == path.display() and count == size }
       and after io.File.size(file) returned _ { io.File.sync(file) returned _ }
+      and any names.sync_way_to(synced) returned _ { synced.display() == path.display() }
   }
 
   name = "{path.display()}"
@@ -77,6 +79,6 @@ fn sync(path: Path) -> Size {
 
   // A sync can succeed on a device such as /dev/null, which keeps nothing.
   if file.stat().kind is not :file { fail file.error(:not_file) }
-  io.sync_parent(path)
+  names.sync_way_to(path)
   size
 }

@@ -40,3 +40,46 @@ test "a file whose sync fails isn't called synced" {
   Disk.failing_syncs = 1
   expect confirm(path).state is :failed(_)
 }
+
+// The ways that a listed name can lead to a new file. Nothing on the way has been synced.
+table Route      | listed: Str {
+  new_folders    | "a/b/data"
+  from_the_root  | "/here/a/b/data"
+  up_and_down    | "c/../a/b/data"
+  link           | "c/near"
+  absolute_link  | "c/far"
+  link_to_link   | "first"
+  linked_folder  | "c/shelf/data"
+  up_from_a_link | "c/shelf/../b/data"
+}
+
+fn make_routes() {
+  for folder in ["a", "c"] {
+    file_details.make_folder("./{folder}", 0o700, durable: false)
+  }
+
+  file_details.make_folder("a/b", 0o700, durable: false)
+  io.save("a/b/data", "1,2\n", durable: false)
+  file_details.make_symlink("../a/b/data", "c/near")
+  file_details.make_symlink("/here/a/b/data", "c/far")
+  file_details.make_symlink("c/near", "first")
+  file_details.make_symlink("../a/b", "c/shelf")
+}
+
+test "a new file that's called synced is still there after a power cut, whatever leads to it" {
+  make_routes()
+  path = system.any_path(each(Route.all).listed)
+  expect confirm(path).state == :synced(4)
+
+  Disk.restart(each(0..10))
+  expect io.read_text(path) == "1,2\n"
+}
+
+test "a file isn't called synced if a folder on the way to it couldn't be" {
+  make_routes()
+
+  // The file is synced first, and then the folders that hold c, near, a, b and data.
+  working_syncs = each(0..=6)
+  Disk.syncs_before_failure = working_syncs
+  expect (confirm("c/near").state is :synced(_)) == (working_syncs == 6)
+}
