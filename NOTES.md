@@ -25,6 +25,7 @@ None.
 
 ## Other rules
 - Only the first signal counts. Later ones neither restart the countdown nor hurry it.
+- A signal that comes while the chain is being launched counts from when drain was started.
 - Ctrl-Z is ignored, so that the supervisor isn't suspended while the battery runs down.
 - If the supervisor itself is killed, as by SIGKILL or SIGQUIT, the stages are killed and their
   backlogs are lost. Until a run ends, its report.txt says that data may be missing everywhere.

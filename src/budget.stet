@@ -1,6 +1,6 @@
 // The budgeting rule: how the time that's left is divided among the stages that are still running.
 
-// A length of time, or a time since the chain was launched.
+// A length of time, or a time since drain was started.
 pub type Millis = Int where 0 <= it
 
 // The time that's allowed for a killed stage and its descendants to disappear.

@@ -57,11 +57,12 @@ fn load_chain_file() -> ChainFile {
 }
 
 fn run(runs: Path, signals: sockets.SignalQueue) -> u8 {
+  began = Clock.monotonic()
   file = load_chain_file() catch e { return io.report(could_not_start, "drain: {e}") }
   plan = file.chain() catch e { return io.report(could_not_start, "drain: {e}") }
   processes.check_programs(plan.stages) catch e { return io.report(could_not_start, "drain: {e}") }
   folder = RunFolder.create(runs) catch e { return io.report(could_not_start, "drain: {e}") }
-  summary = Session.new(plan, file.files, folder).run(signals) catch e {
+  summary = Session.new(plan, file.files, folder, began).run(signals) catch e {
     return io.report(could_not_start, "drain: {e}")
   }
 

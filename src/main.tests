@@ -98,6 +98,37 @@ test "on a slow disk, saving goes on past the deadline and the report says so" {
   })
 }
 
+test "a slow disk at the launch doesn't put off the deadline of a signal that comes meanwhile" {
+  with_chain(two_stages, () => {
+    for name in ["sonar", "record"] {
+      Exec.register(name, Script { steps: [:sleep(1h)], ignores_signals: true })
+    }
+
+    set_disk_fault(:slow(1s), checks_next_run: false)
+    process = start_command(run_chain)
+    wait(2s)
+    expect Exec.calls.is_empty()
+
+    process.signal(:pwr)
+    wait(15s)
+    expect Exec.signals.count(kind => kind is :kill) == 2
+  })
+}
+
+test "Ctrl-Z starts no countdown, and doesn't hide a signal that does" {
+  with_chain(two_stages, () => {
+    process = start_stalled_chain()
+    process.signal(:tstp)
+    wait(1m)
+    expect Exec.signals.is_empty()
+
+    process.signal(:tstp)
+    process.signal(:pwr)
+    expect process.wait_for_exit(20s) == 1
+    expect saved_report().starts_with("SIGPWR started a countdown")
+  })
+}
+
 test "a file that the writer should have written is checked" {
   with_chain(two_stages.replace("20,", `20, "files": ["survey.csv"],`), () => {
     missing = run_command(run_chain)

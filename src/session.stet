@@ -16,9 +16,14 @@ pub const caught_signals: List<unix.SignalKind> = [:pwr, :term, :int, :hup, :tst
 
 pub type Session { plan: Chain, files: List<Path>, folder: RunFolder, began: MonotonicTime }
 
-// `files` are the ones that the final writer writes.
-pub fn Session.new(take plan: Chain, files: [Path], take folder: RunFolder) -> Session {
-  Session { plan, files: files + [folder.output()], folder, began: Clock.monotonic() }
+// `files` are the ones that the final writer writes. Signals have been caught since `began`.
+pub fn Session.new(
+  take plan: Chain,
+  files: [Path],
+  take folder: RunFolder,
+  began: MonotonicTime,
+) -> Session {
+  Session { plan, files: files + [folder.output()], folder, began }
 }
 
 fn Session.now(self) -> Millis { (Clock.monotonic() - @began).ms() }
@@ -37,10 +42,12 @@ fn Session.supervise(self, signals: sockets.SignalQueue) -> Supervisor {
   notices.show("running as process {Process.pid()}, and saving in {@folder.path.display()}")
 
   var supervisor = Supervisor.new(@plan), has_announced = false
+
+  // A slow disk can hold up the launch, and a signal may have been waiting for all of that time.
+  if next_signal(signals) is some(kind) { supervisor.start_countdown(:signal(kind), 0) }
+
   loop {
-    if signals.next(wait: 0s) is some(kind) and kind is not :tstp {
-      supervisor.start_countdown(:signal(kind), @now())
-    }
+    if next_signal(signals) is some(kind) { supervisor.start_countdown(:signal(kind), @now()) }
 
     supervisor.step(@now())
     if not has_announced and supervisor.countdown is not none {
@@ -51,6 +58,15 @@ fn Session.supervise(self, signals: sockets.SignalQueue) -> Supervisor {
     if supervisor.is_done() { return supervisor }
     supervisor.wait()
   }
+}
+
+// Returns a signal that starts the countdown, if one is waiting.
+fn next_signal(signals: sockets.SignalQueue) -> unix.SignalKind? {
+  while signals.next(wait: 0s) is some(kind) {
+    if kind is not :tstp { return kind }
+  }
+
+  none
 }
 
 // The undelivered input goes first, since it's nowhere else. Syncing the writer's files may take
