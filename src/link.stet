@@ -41,7 +41,7 @@ pub fn Link.deliver(edit self, now: Millis, can_receive_more: Bool) {
   if not @queued().is_empty() {
     count = Processes.write_input(@stage, @queued())
     @backlog.remove_first(count)
-    @meter.record_write(count)
+    @meter.record_write(count, left: @queued().size)
   } else if is_pipe_empty and not can_receive_more {
     Processes.close_input(@stage)
     @is_closed = true

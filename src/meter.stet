@@ -17,6 +17,7 @@ data Sample { bytes: Size = 0, time: Millis = 0 }
 
 pub type Meter {
   pub readonly in_pipe: Size = 0,  // the most that the pipe may still hold
+  is_backed_up: Bool = false,      // the last write left some input waiting behind the pipe
   observed_at: Millis = 0,
   previous: Sample = Sample {},
   current: Sample = Sample {},
@@ -31,16 +32,16 @@ pub fn Meter.observe(edit self, now: Millis, is_pipe_empty: Bool) {
     @previous = replace(edit @current, Sample {})
   }
 
-  if is_pipe_empty {
-    @current.bytes += replace(edit @in_pipe, 0)
-  } else {
-    @current.time += now - @observed_at
-  }
-
+  // A stage that takes a pipeful at a time is always found with an empty pipe, however far behind
+  // it is.
+  if @is_backed_up or not is_pipe_empty { @current.time += now - @observed_at }
+  if is_pipe_empty { @current.bytes += replace(edit @in_pipe, 0) }
   @observed_at = now
 }
 
-pub fn Meter.record_write(edit self, count: Size) {
+// The pipe took `count` bytes, and `left` more are still waiting.
+pub fn Meter.record_write(edit self, count: Size, left: Size) {
+  @is_backed_up = left > 0
   pushed_out = max(@in_pipe + count - pipe_capacity, 0)
   @current.bytes += pushed_out
   @in_pipe += count - pushed_out

@@ -1,9 +1,9 @@
 // Plays a stage that reads `speed` bytes in each millisecond, from a pipe that's kept full.
 fn Meter.keep_full(edit self, time: Millis, speed: Size) {
-  @record_write(pipe_capacity - @in_pipe)
+  @record_write(pipe_capacity - @in_pipe, left: 1)
   for _ in 0..time / 10 {
     @observe(@observed_at + 10, is_pipe_empty: false)
-    @record_write(speed * 10)
+    @record_write(speed * 10, left: 1)
   }
 }
 
@@ -29,7 +29,7 @@ test "a stage that slows down is soon measured at its new speed" {
 
 test "a stage that stops reading needs longer and longer" {
   var meter = Meter.new()
-  meter.record_write(least_bytes_read)
+  meter.record_write(least_bytes_read, left: 0)
   meter.observe(1000, is_pipe_empty: false)
   expect meter.time_to_read(0) == 1500
 
@@ -38,4 +38,14 @@ test "a stage that stops reading needs longer and longer" {
 
   meter.observe(8010, is_pipe_empty: true)
   expect meter.time_to_read(0) == 0
+}
+
+test "a stage that empties its pipe between every two looks is still measured" {
+  var meter = Meter.new()
+  for look in 0..100 {
+    meter.observe(look * 8, is_pipe_empty: true)
+    meter.record_write(pipe_capacity, left: 1)
+  }
+
+  expect meter.time_to_read(999 * pipe_capacity) == 12_000
 }
