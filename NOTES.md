@@ -40,6 +40,11 @@ None.
 - A stage that's still there 0.2 s after SIGKILL is reported, and the chain goes on without it.
 - Progress inside a pipe's 64 KiB can't be seen, so the backlog time of a very slow stage is
   overestimated. The byte counts in the report are exact.
+- Every stage is taken to have read at least 4 KiB, so until it has, its backlog time can be too
+  short. A stage that slows down is measured at its new speed once input has been waiting behind its
+  pipe for two seconds, or for 8 KiB of reading if that's longer.
+- The writer's backlog time covers what has reached it. What the stages above it will go on to write
+  during their own finish and grace times isn't foreseen.
 - If a stage's program is missing, no stage is started. The source is always started last.
 - A listed file is synced along with every name on the way to it, from the working folder or the
   root and through any links. A folder that drain's user may not read, or whose disk can't sync

@@ -6,7 +6,14 @@ import ./processes { Ending, Exit, Processes }
 // What a stage does at SIGTERM. One that's `stuck` in a disk call survives SIGKILL too.
 pub type Temper = obeys | ignores | stuck
 
-// How a stage behaves. The source makes up its bytes, and every other stage copies its input.
+// How much a stage writes for every ten bytes that it reads.
+pub table Growth | tenths: Size {
+  copies         | 10
+  shrinks        | 1
+  expands        | 50
+}
+
+// How a stage behaves. The source makes up the bytes that it reads.
 pub data Behavior {
   speed: Size = 100,     // bytes in each millisecond
   finish: Millis = 0,    // how long it runs on once its input has ended
@@ -14,6 +21,7 @@ pub data Behavior {
   crashes_at: Millis? = none,
   temper: Temper = :obeys,
   holds_until: Millis = 0,  // it writes nothing before then, unless its input has ended
+  growth: Growth = :copies,
 }
 
 pub data FakeStage {
@@ -21,6 +29,7 @@ pub data FakeStage {
   input: List<u8> = [],    // what's in its input pipe
   output: List<u8> = [],   // what's in its output pipe
   handled: List<u8> = [],  // all that it has read
+  made: List<u8> = [],     // all the output that it has made of that
   held: Size = 0,          // how many of the last of those it has yet to write
   first_input_at: Millis? = none,
   first_output_at: Millis? = none,
@@ -30,7 +39,14 @@ pub data FakeStage {
   exit: Exit? = none,
 }
 
-pub shared type FakeProcesses { pub stages: List<FakeStage> = [], pub now: Millis = 0 }
+// How much a stage has read, and how much more is in its pipe and its backlog.
+pub data Progress { read_count: Size, waiting: Size }
+
+pub shared type FakeProcesses {
+  pub stages: List<FakeStage> = [],
+  pub now: Millis = 0,
+  pub writer_progress: List<Progress> = [],  // one for each wait
+}
 
 pub fn FakeProcesses.launch(edit self, behaviors: [Behavior]) {
   @stages = behaviors.map(behavior => FakeStage { behavior })
@@ -47,12 +63,13 @@ fn FakeStage.work(edit self, now: Millis, time: Millis, is_source: Bool, is_writ
 
   if @killed_at is not none { return }
 
-  most = min(@behavior.speed * time, pipe_capacity - @output.size)
+  room = (pipe_capacity - @output.size) * 10 / max(@behavior.growth.tenths, 10)
+  most = min(@behavior.speed * time, room)
   if is_source { @take_readings(now, most) }
   count = min(most, @input.size)
   @handled.extend(@input[..count])
   @input.remove_range(0, count)
-  if not is_writer { @held += count }
+  if not is_writer { @make_output(count) }
   if now >= @behavior.holds_until or @input_closed_at is not none { @write_held() }
 
   if @held == 0 and @input_closed_at is some(at) and now >= at + @behavior.finish {
@@ -60,9 +77,23 @@ fn FakeStage.work(edit self, now: Millis, time: Millis, is_source: Bool, is_writ
   }
 }
 
+// Repeats or cuts the last `count` bytes that it read.
+fn FakeStage.make_output(edit self, count: Size) {
+  var wanted = count * @behavior.growth.tenths / 10
+  @held += wanted
+  while wanted > 0 {
+    part = @handled.last_items(count).first_items(wanted)
+    @made.extend(part)
+    wanted -= part.size
+  }
+}
+
+// How much has been read from its output pipe.
+fn FakeStage.passed_on_count(self) -> Size { @made.size - @held - @output.size }
+
 fn FakeStage.write_held(edit self) {
   count = min(@held, pipe_capacity - @output.size)
-  @output.extend(@handled.last_items(@held)[..count])
+  @output.extend(@made.last_items(@held)[..count])
   @held -= count
 }
 
@@ -122,8 +153,12 @@ pub FakeProcesses is Processes {
   }
 
   fn wait(edit self, _outputs: [Size], _inputs: [Size], time: Duration) -> Processes.wait {
-    @now += time.ms()
     last = @stages.size - 1
+    read_count = @stages[last].handled.size
+    waiting = @stages[last - 1].passed_on_count() - read_count
+    @writer_progress.push(Progress { read_count, waiting })
+
+    @now += time.ms()
     for position in 0..=last {
       edit fake = @stages[position]
       if fake.exit is none { fake.work(@now, time.ms(), position == 0, position == last) }

@@ -28,15 +28,15 @@ pub fn Meter.new() -> Meter { Meter {} }
 // Call this before each write, so that a pipe that isn't empty has had input waiting all the time
 // since the last call.
 pub fn Meter.observe(edit self, now: Millis, is_pipe_empty: Bool) {
-  if @current.time >= sample_time and @current.bytes > 0 {
-    @previous = replace(edit @current, Sample {})
-  }
-
   // A stage that takes a pipeful at a time is always found with an empty pipe, however far behind
   // it is.
   if @is_backed_up or not is_pipe_empty { @current.time += now - @observed_at }
-  if is_pipe_empty { @current.bytes += replace(edit @in_pipe, 0) }
   @observed_at = now
+
+  if is_pipe_empty {
+    @current.bytes += replace(edit @in_pipe, 0)
+    @end_sample_if_due()
+  }
 }
 
 // The pipe took `count` bytes, and `left` more are still waiting.
@@ -45,6 +45,15 @@ pub fn Meter.record_write(edit self, count: Size, left: Size) {
   pushed_out = max(@in_pipe + count - pipe_capacity, 0)
   @current.bytes += pushed_out
   @in_pipe += count - pushed_out
+  if @is_backed_up { @end_sample_if_due() }
+}
+
+// Call this only when the pipe is empty or full. Otherwise some bytes that were read in this sample
+// haven't been counted yet, and would make the next one look fast.
+fn Meter.end_sample_if_due(edit self) {
+  if @current.time >= sample_time and @current.bytes >= least_bytes_read {
+    @previous = replace(edit @current, Sample {})
+  }
 }
 
 // Returns how long the stage should take to read its pipe and `queued` bytes more. It's half as

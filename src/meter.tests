@@ -49,3 +49,31 @@ test "a stage that empties its pipe between every two looks is still measured" {
 
   expect meter.time_to_read(999 * pipe_capacity) == 12_000
 }
+
+test "what a stage read while its pipe was filling doesn't make it look fast later" {
+  // It's given 15 bytes in each millisecond and reads 3, so its pipe is full after 5.46 s.
+  var meter = Meter.new()
+  for look in 0..546 {
+    meter.observe(look * 10, is_pipe_empty: look == 0)
+    meter.record_write(150, left: 0)
+  }
+
+  expect meter.time_to_read(0) >= pipe_capacity / 3
+}
+
+test "a stage that reads under 4 KiB in two seconds isn't taken to read more" {
+  var meter = Meter.new()
+  meter.keep_full(60_000, speed: 1)
+  expect meter.time_to_read(100_000 - pipe_capacity) == 150_000
+}
+
+test "a stage that has kept up for an hour is measured within two seconds of falling behind" {
+  var meter = Meter.new()
+  for second in 0..3600 {
+    meter.record_write(50_000, left: 0)
+    meter.observe(second * 1000, is_pipe_empty: true)
+  }
+
+  meter.keep_full(2000, speed: 100)
+  expect meter.time_to_read(1_000_000 - pipe_capacity) == 15_000
+}

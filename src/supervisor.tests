@@ -1,5 +1,5 @@
 import ./budget { Allowance }
-import ./fake_processes { Behavior, FakeProcesses, Temper }
+import ./fake_processes { Behavior, FakeProcesses, Growth, Temper }
 
 with Processes = FakeProcesses {}
 
@@ -212,12 +212,18 @@ table Pace | speed: Size {
 }
 
 type Tenths = Int where 0 <= it <= 60
-data Quirks { pace: Pace, finish: Tenths, crashes_at: Tenths?, temper: Temper }
+data Quirks { pace: Pace, finish: Tenths, crashes_at: Tenths?, temper: Temper, growth: Growth }
 type Middle = List<Quirks> where it.size <= 3
 
 fn Quirks.behavior(self) -> Behavior {
   crashes_at: Millis? = if @crashes_at is some(tenths) { tenths * 100 } else { none }
-  Behavior { speed: @pace.speed, finish: @finish * 100, crashes_at, temper: @temper }
+  Behavior {
+    speed: @pace.speed,
+    finish: @finish * 100,
+    crashes_at,
+    temper: @temper,
+    growth: @growth,
+  }
 }
 
 test "whatever the stages do, they're stopped in time and every byte is accounted for" (
@@ -239,14 +245,77 @@ test "whatever the stages do, they're stopped in time and every byte is accounte
     if fake.killed_at is some(at) { expect fake.asked_at.any(asked => asked < at) }
     if position == 0 { continue }
 
-    expect fake.handled + outcomes[position].undelivered == fakes[position - 1].handled
-    if fake.input_closed_at is not none { expect fake.handled == fakes[position - 1].handled }
+    written = fakes[position - 1].made
+    expect fake.handled + outcomes[position].undelivered == written
+    if fake.input_closed_at is not none { expect fake.handled == written }
   }
 
   // A writer that keeps up, and finishes in the time that it's allowed, is never cut short.
-  if writer.pace is :quick and writer.finish <= 4 and writer.crashes_at is none {
+  keeps_up = writer.pace is :quick
+    and behaviors[..behaviors.size - 1].all(above => above.growth is not :expands)
+  if keeps_up and writer.finish <= 4 and writer.crashes_at is none {
     expect outcomes[outcomes.size - 1].finished_by_itself()
   }
+}
+
+// The countdown starts at the signal, or when a stage ends before one that's above it.
+fn countdown_start(outcomes: [Outcome], signal_at: Millis) -> Millis {
+  var start = signal_at
+  for position, outcome in outcomes {
+    if outcomes[..position].any(above => above.ended_at > outcome.ended_at) {
+      start = min(start, outcome.ended_at)
+    }
+  }
+
+  start
+}
+
+// The time that the writer really needed for what was on its way to it.
+fn writer_needed(at: Millis) -> Millis {
+  Processes.writer_progress[at / tick].waiting.ceil_div(
+    Processes.stages[Processes.stages.size - 1].behavior.speed
+  )
+}
+
+// A real pipe shows no progress until a whole page of it has been read.
+fn can_measure_writer(at: Millis) -> Bool {
+  Processes.writer_progress[at / tick].read_count >= 4096
+}
+
+type Speed = Int where 1 <= it <= 300
+
+test "however slow the writer is, no stage goes on past its own time while the writer needs it" (
+  source: Quirks,
+  middle: Middle,
+  writer_speed: Speed,
+  signal: Tenths,
+) {
+  set_time_limit(120s)
+  var behaviors: List<Behavior> = [source.behavior()]
+  for quirks in middle { behaviors.push(quirks.behavior()) }
+  behaviors.push(Behavior { speed: writer_speed, finish: 400 })
+  outcomes = run_chain(behaviors, signals_at: [signal * 100])
+
+  writer = outcomes.size - 1
+  var began = countdown_start(outcomes, signal * 100)
+  stop_by = began + 10_000
+  for position, outcome in outcomes[..writer] {
+    if outcome.ended_at <= began { continue }
+
+    // The source's first signal only starts its turn.
+    asked_at = Processes.stages[position].asked_at.get(if position == 0 { 1 } else { 0 })
+    last_left_alone = (asked_at else outcome.ended_at) - tick
+    if last_left_alone >= began + 500 and can_measure_writer(last_left_alone) {
+      // It can take 500 ms to be stopped, and each later stage's minimum is 1 s.
+      later_count = outcomes[position + 1..].count(later => later.ended_at > last_left_alone)
+      expect last_left_alone + 500 + 1000 * later_count + writer_needed(last_left_alone) <= stop_by
+    }
+
+    began = if outcome.force is :abandoned { outcome.ended_at + tick } else { outcome.ended_at }
+  }
+
+  // The writer is cut short only if there wasn't time for what had reached it.
+  expect outcomes[writer].finished_by_itself() or began + writer_needed(began) + 1000 > stop_by
 }
 
 // When a stage first writes: at once, after so many tenths of a second, or when its input ends.
