@@ -20,6 +20,7 @@ pub data Behavior {
   supply: Size? = none,  // for a source, how many bytes it has
   crashes_at: Millis? = none,
   temper: Temper = :obeys,
+  leaves_strays: Bool = false,
   holds_until: Millis = 0,  // it writes nothing before then, unless its input has ended
   growth: Growth = :copies,
 }
@@ -34,6 +35,7 @@ pub data FakeStage {
   first_input_at: Millis? = none,
   first_output_at: Millis? = none,
   input_closed_at: Millis? = none,
+  was_fed_after_signal: Bool = false,  // it got more input, or the end of it, after SIGTERM
   asked_at: List<Millis> = [],
   killed_at: Millis? = none,
   exit: Exit? = none,
@@ -121,14 +123,23 @@ pub FakeProcesses is Processes {
     count = min(bytes.size, pipe_capacity - fake.input.size)
     fake.input.extend(bytes[..count])
     if count > 0 and fake.first_input_at is none { fake.first_input_at = @now }
+    if not fake.asked_at.is_empty() { fake.was_fed_after_signal = true }
     count
   }
 
   fn is_input_empty(self, stage: Size) -> Bool { @stages[stage].input.is_empty() }
 
-  fn close_input(edit self, stage: Size) { @stages[stage].input_closed_at = @now }
+  fn close_input(edit self, stage: Size) {
+    edit fake = @stages[stage]
+    fake.input_closed_at = @now
+    if not fake.asked_at.is_empty() { fake.was_fed_after_signal = true }
+  }
 
-  fn take_back_input(edit self, stage: Size) -> List<u8> { replace(edit @stages[stage].input, []) }
+  fn take_back_input(edit self, stage: Size) -> List<u8> {
+    edit fake = @stages[stage]
+    if fake.exit is none and fake.killed_at is none { panic("the stage could still read its pipe") }
+    replace(edit fake.input, [])
+  }
 
   // A source takes the signal as the end of its input.
   fn ask_to_stop(edit self, stage: Size) {
@@ -149,7 +160,8 @@ pub FakeProcesses is Processes {
   }
 
   fn reap(self, stage: Size) -> Processes.reap {
-    if @stages[stage].exit is some(exit) { :ended(Ending { exit }) } else { :running }
+    exit = @stages[stage].exit else return :running
+    :ended(Ending { exit, left_strays: @stages[stage].behavior.leaves_strays })
   }
 
   fn wait(edit self, _outputs: [Size], _inputs: [Size], time: Duration) -> Processes.wait {

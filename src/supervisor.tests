@@ -1,5 +1,6 @@
 import ./budget { Allowance }
 import ./fake_processes { Behavior, FakeProcesses, Growth, Temper }
+import ./verdict
 
 with Processes = FakeProcesses {}
 
@@ -212,7 +213,16 @@ table Pace | speed: Size {
 }
 
 type Tenths = Int where 0 <= it <= 60
-data Quirks { pace: Pace, finish: Tenths, crashes_at: Tenths?, temper: Temper, growth: Growth }
+
+data Quirks {
+  pace: Pace,
+  finish: Tenths,
+  crashes_at: Tenths?,
+  temper: Temper,
+  growth: Growth,
+  leaves_strays: Bool,
+}
+
 type Middle = List<Quirks> where it.size <= 3
 
 fn Quirks.behavior(self) -> Behavior {
@@ -223,7 +233,12 @@ fn Quirks.behavior(self) -> Behavior {
     crashes_at,
     temper: @temper,
     growth: @growth,
+    leaves_strays: @leaves_strays,
   }
+}
+
+fn behaviors_of(source: Quirks, middle: [Quirks], writer: Behavior) -> List<Behavior> {
+  [source.behavior()] + middle.map(quirks => quirks.behavior()) + [writer]
 }
 
 test "whatever the stages do, they're stopped in time and every byte is accounted for" (
@@ -233,14 +248,12 @@ test "whatever the stages do, they're stopped in time and every byte is accounte
   signal: Tenths,
 ) {
   set_time_limit(120s)
-  var behaviors: List<Behavior> = [source.behavior()]
-  for quirks in middle { behaviors.push(quirks.behavior()) }
-  behaviors.push(writer.behavior())
+  behaviors = behaviors_of(source, middle, writer.behavior())
   outcomes = run_chain(behaviors, signals_at: [signal * 100])
 
   fakes = Processes.stages
   for position, fake in fakes {
-    expect outcomes[position].ended_at <= signal * 100 + 10_000
+    expect outcomes[position].ended_at <= countdown_start(outcomes, signal * 100) + 10_000
     expect fake.exit is not none or fake.killed_at is not none
     if fake.killed_at is some(at) { expect fake.asked_at.any(asked => asked < at) }
     if position == 0 { continue }
@@ -270,6 +283,63 @@ fn countdown_start(outcomes: [Outcome], signal_at: Millis) -> Millis {
   start
 }
 
+// When a stage was asked to stop for overrunning. The source's first signal only starts its turn.
+fn overran_at(position: Size) -> Millis? {
+  Processes.stages[position].asked_at.get(if position == 0 { 1 } else { 0 })
+}
+
+test "a stage overruns only after its own time, and then gets its grace period and no more input" (
+  source: Quirks,
+  middle: Middle,
+  writer: Quirks,
+  signal: Tenths,
+) {
+  set_time_limit(120s)
+  outcomes = run_chain(behaviors_of(source, middle, writer.behavior()), signals_at: [signal * 100])
+
+  start = countdown_start(outcomes, signal * 100)
+  var began = start
+  for position, fake in Processes.stages {
+    expect not fake.was_fed_after_signal
+    if overran_at(position) is some(asked) {
+      expect asked >= began + 500
+      if fake.killed_at is some(killed) { expect killed >= asked + 250 }
+
+      // The writer gets all the time that the others left.
+      if position == outcomes.size - 1 { expect asked == start + 10_000 - 500 }
+    }
+
+    began = max(began, outcomes[position].ended_at)
+  }
+}
+
+test "a stage is called clean just if it really read everything and exited properly" (
+  source: Quirks,
+  middle: Middle,
+  writer: Quirks,
+  signal: Tenths,
+) {
+  set_time_limit(120s)
+  outcomes = run_chain(behaviors_of(source, middle, writer.behavior()), signals_at: [signal * 100])
+
+  fakes = Processes.stages
+  for position, fake in fakes {
+    sent = if position == 0 { 0 } else { fakes[position - 1].made.size }
+    read_all = position == 0 or (fake.input_closed_at is not none and fake.handled.size == sent)
+    exited_properly =
+      fake.exit == :exited(0) and overran_at(position) is none and not fake.behavior.leaves_strays
+    expect verdict.concerns(outcomes[position]).is_empty() == (read_all and exited_properly)
+    expect outcomes[position].received == sent
+
+    // A stage that has been given up on may still end later.
+    if outcomes[position].ending is some(ending) {
+      expect ending.exit == fake.exit
+    } else {
+      expect fake.behavior.temper is :stuck and fake.killed_at is not none
+    }
+  }
+}
+
 // The time that the writer really needed for what was on its way to it.
 fn writer_needed(at: Millis) -> Millis {
   Processes.writer_progress[at / tick].waiting.ceil_div(
@@ -291,9 +361,7 @@ test "however slow the writer is, no stage goes on past its own time while the w
   signal: Tenths,
 ) {
   set_time_limit(120s)
-  var behaviors: List<Behavior> = [source.behavior()]
-  for quirks in middle { behaviors.push(quirks.behavior()) }
-  behaviors.push(Behavior { speed: writer_speed, finish: 400 })
+  behaviors = behaviors_of(source, middle, Behavior { speed: writer_speed, finish: 400 })
   outcomes = run_chain(behaviors, signals_at: [signal * 100])
 
   writer = outcomes.size - 1
@@ -302,9 +370,7 @@ test "however slow the writer is, no stage goes on past its own time while the w
   for position, outcome in outcomes[..writer] {
     if outcome.ended_at <= began { continue }
 
-    // The source's first signal only starts its turn.
-    asked_at = Processes.stages[position].asked_at.get(if position == 0 { 1 } else { 0 })
-    last_left_alone = (asked_at else outcome.ended_at) - tick
+    last_left_alone = (overran_at(position) else outcome.ended_at) - tick
     if last_left_alone >= began + 500 and can_measure_writer(last_left_alone) {
       // It can take 500 ms to be stopped, and each later stage's minimum is 1 s.
       later_count = outcomes[position + 1..].count(later => later.ended_at > last_left_alone)

@@ -22,6 +22,19 @@ cat written runs/0001/slow.undelivered | cmp - readings
 expect_report "ended by SIGKILL"
 expect_report "writer: clean, read 1,000 of 1,000 bytes"
 
+# A stage that empties its pipe once it has been asked to stop isn't told that its input has ended.
+echo 'echo ping; touch sent' > source.sh
+echo 'trap "cat; touch saw_the_end" TERM; touch ready; while :; do sleep 0.1; done' > writer.sh
+write_chain '"deadline_seconds": 5, "save_seconds": 1' source writer
+rm sent
+start_chain
+await test -e sent -a -e ready
+lose_power
+expect_exit 1
+expect_report "writer: NOT CLEAN, read 5 of 5 bytes"
+expect_report "ended by SIGKILL"
+[ ! -e saw_the_end ] || fail "the overrunning stage got an end of input"
+
 # Everything fits in the pipe and the writer exits with 0, but it leaves one byte there.
 echo 'printf abc' > source.sh
 echo 'dd bs=1 count=2' > writer.sh
