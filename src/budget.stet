@@ -97,6 +97,26 @@ pub fn turn_cutoff(own: Demand, later: [Demand], turn_began: Millis, stop_by: Mi
     result.ask_at >= turn_began + own.backlog_time + own.allowance.finish
   }
 
+  // What the writer doesn't need goes to the others. If that's short, they share it in proportion
+  // to their backlogs, to the millisecond. Otherwise all the stages share the surplus equally.
+  claim if later.last() is some(writer) {
+    extra = result.ask_at - turn_began - own.allowance.finish
+    rest = stop_by - turn_began - minimums([own]) - minimums(later) - writer.backlog_time
+    wanted = own.backlog_time + later[..later.size - 1].sum(demand => demand.backlog_time)
+    if wanted <= rest {
+      extra == own.backlog_time + (rest - wanted) / (later.size + 1)
+    } else if rest >= 0 {
+      extra * wanted <= rest * own.backlog_time < (extra + 1) * wanted
+    } else {
+      extra <= 0
+    }
+  }
+
+  // Unless its turn began too late for the minimums, it gets the whole of its own finish time.
+  claim if turn_began + minimums([own]) + minimums(later) <= stop_by {
+    result.ask_at >= turn_began + own.allowance.finish
+  }
+
   // The last stage gets all the time that's left.
   claim if later.is_empty() { result.ask_at + own.allowance.grace + kill_time == stop_by }
 

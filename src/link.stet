@@ -57,6 +57,18 @@ pub fn Link.deliver(edit self, now: Millis, can_receive_more: Bool) {
     @is_closed or Processes.is_input_empty(@stage) returned false
   }
 
+  // The meter is told what really happened.
+  claim old @is_closed or Meter.observe.calls.size == 1
+  claim before Meter.observe(_, at, is_empty) {
+    at == now
+      and Processes.is_input_empty(old @stage) returned is_empty
+      and Processes.write_input never called
+  }
+
+  claim after Processes.write_input(_, bytes) returned count {
+    Meter.record_write(_, count, bytes.size - count) called
+  }
+
   if @is_closed { return }
   is_pipe_empty = Processes.is_input_empty(@stage)
   @meter.observe(now, is_pipe_empty)

@@ -23,11 +23,54 @@ pub type Meter {
   current: Sample = Sample {},
 }
 
-pub fn Meter.new() -> Meter { Meter {} }
+// The meter doesn't flatter a stage that reads at most `speed` bytes in each millisecond, and
+// really has `held` bytes in its pipe. What it has read and the meter has yet to count is included.
+spec fn Meter.is_cautious(self, speed: Int, held: Int) -> Bool {
+  0 <= held <= @in_pipe
+    and @previous.bytes <= speed * @previous.time
+    and @current.bytes + (@in_pipe - held) <= speed * @current.time
+}
+
+pub fn Meter.new() -> Meter {
+  claim every speed: Int { result.is_cautious(speed, 0) }
+
+  Meter {}
+}
+
+// The bytes and the time were added to the sample that was current `before`. If that could end and
+// was long enough, it has taken the place of the oldest.
+spec fn Meter.has_added(self, before: Meter, bytes: Int, time: Int, can_end: Bool) -> Bool {
+  total_bytes = before.current.bytes + bytes
+  total_time = before.current.time + time
+  if can_end and total_time >= 1000 and total_bytes >= 4096 {
+    @previous.bytes == total_bytes and @previous.time == total_time and @current == Sample {}
+  } else {
+    @current.bytes == total_bytes and @current.time == total_time and @previous == before.previous
+  }
+}
 
 // Call this before each write, so that a pipe that isn't empty has had input waiting all the time
 // since the last call.
 pub fn Meter.observe(edit self, now: Millis, is_pipe_empty: Bool) {
+  // It stays cautious for as long as the stage is behind, or has had nothing to read.
+  claim every speed: Int, before: Int, held: Int {
+    if (old self).is_cautious(speed, before)
+        and 0 <= held <= before
+        and before - held <= speed * (now - old @observed_at)
+        and speed >= 0
+        and now >= old @observed_at
+        and is_pipe_empty == (held == 0)
+        and (old @is_backed_up or held > 0 or before == 0) {
+      @is_cautious(speed, held)
+    }
+  }
+
+  // Time counts just while input is waiting, so a stage that's fed slowly doesn't look slow.
+  spec waited = if old @is_backed_up or not is_pipe_empty { now - old @observed_at } else { 0 }
+  spec read_count = if is_pipe_empty { old @in_pipe } else { 0 }
+  claim @has_added(old self, read_count, waited, can_end: is_pipe_empty)
+  claim @in_pipe == old @in_pipe - read_count and @observed_at == now
+
   // A stage that takes a pipeful at a time is always found with an empty pipe, however far behind
   // it is.
   if @is_backed_up or not is_pipe_empty { @current.time += now - @observed_at }
@@ -41,6 +84,19 @@ pub fn Meter.observe(edit self, now: Millis, is_pipe_empty: Bool) {
 
 // The pipe took `count` bytes, and `left` more are still waiting.
 pub fn Meter.record_write(edit self, count: Size, left: Size) {
+  // A pipe that leaves some input waiting is full.
+  claim every speed: Int, held: Int {
+    if (old self).is_cautious(speed, held)
+        and held + count <= pipe_capacity
+        and (left == 0 or held + count == pipe_capacity) {
+      @is_cautious(speed, held + count)
+    }
+  }
+
+  // Each byte is either counted as read or may still be in the pipe.
+  claim @in_pipe == min(old @in_pipe + count, pipe_capacity) and @is_backed_up == (left > 0)
+  claim @has_added(old self, old @in_pipe + count - @in_pipe, 0, can_end: left > 0)
+
   @is_backed_up = left > 0
   pushed_out = max(@in_pipe + count - pipe_capacity, 0)
   @current.bytes += pushed_out
@@ -59,7 +115,30 @@ fn Meter.end_sample_if_due(edit self) {
 // Returns how long the stage should take to read its pipe and `queued` bytes more. It's half as
 // long again as the measured speed suggests, since speeds vary.
 pub fn Meter.time_to_read(self, queued: Size) -> Millis {
+  spec seen = @previous.bytes + @current.bytes
+
+  // A stage that has been seen to read 4 KiB gets half as long again as it needs at its top speed.
+  claim every speed: Int, held: Int {
+    if @is_cautious(speed, held) and seen >= 4096 { 2 * (result + 1) * speed > 3 * (held + queued) }
+  }
+
+  // It gets no more than that at the measured speed, since the rest is for the other stages.
+  claim 2 * result * seen <= 3 * (@in_pipe + queued) * (@previous.time + @current.time)
+
   bytes = max(@previous.bytes + @current.bytes, least_bytes_read)
   time = @previous.time + @current.time
-  Int(i128(@in_pipe + queued) * time * 3 / (bytes * 2))
+  needed = Int(i128(@in_pipe + queued) * time * 3 / (bytes * 2))
+  prove every speed: Int {
+    if bytes <= speed * time { 2 * (needed + 1) * speed > 3 * (@in_pipe + queued) }
+  } by {
+    slower_takes_longer(@in_pipe + queued, bytes, time, speed, needed)
+  }
+
+  needed
+}
+
+proof fn slower_takes_longer(waiting: Int, bytes: Int, time: Int, speed: Int, needed: Int) {
+  require bytes > 0, time >= 0, needed >= 0, 2 * (needed + 1) * bytes > 3 * waiting * time
+
+  claim if bytes <= speed * time { 2 * (needed + 1) * speed > 3 * waiting }
 }
