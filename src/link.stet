@@ -14,6 +14,9 @@ pub type Link {
 }
   claim @received == @history().size
 
+  // Nothing is left waiting behind a closed pipe.
+  claim if @is_closed { @queued().is_empty() }
+
 pub fn Link.into(stage: Size) -> Link { Link { stage } }
 
 pub fn Link.queued(self) -> [u8] { @backlog.waiting() }
@@ -24,6 +27,8 @@ pub spec fn Link.history(self) -> [u8] { @accepted + @queued() }
 pub fn Link.backlog_time(self) -> Millis { @meter.time_to_read(@queued().size) }
 
 pub fn Link.receive(edit self, bytes: [u8]) {
+  proved require not @is_closed
+
   claim @queued() == (old self).queued() + bytes
   claim @history() == (old self).history() + bytes
 
@@ -39,8 +44,7 @@ pub fn Link.deliver(edit self, now: Millis, can_receive_more: Bool) {
     stage == old @stage and bytes == (old self).queued()
   }
 
-  claim Processes.write_input.calls.size
-    == if old @is_closed or (old self).queued().is_empty() { 0 } else { 1 }
+  claim Processes.write_input.calls.size == if (old self).queued().is_empty() { 0 } else { 1 }
   claim every Processes.write_input(_, bytes) returned count { @queued() == bytes[count..] }
   claim @history() == (old self).history()
 

@@ -28,6 +28,20 @@ pub type Supervisor {
   time_to_stop: Millis,
   pub readonly countdown: Countdown? = none,
 }
+  // A stage that has been given up on isn't waited for.
+  claim every member in @members { not (member.is_running() and member.force is :abandoned) }
+
+  // Each stage but the source has a link of its own, which is closed only if the one above has
+  // ended.
+  claim every position, member in @members {
+    if member.input is some(link) {
+      position > 0
+        and link.stage == position
+        and not (link.is_closed and @members[position - 1].is_running())
+    } else {
+      position == 0
+    }
+  }
 
 // What became of one stage.
 pub data Outcome {
@@ -71,14 +85,44 @@ pub fn Supervisor.start_countdown(edit self, take cause: Cause, now: Millis) {
   if @members[0].is_running() { Processes.ask_to_stop(0) }
 }
 
+spec fn Supervisor.may_feed(self, stage: Size) -> Bool {
+  stage < @members.size
+    and @members[stage].is_running()
+    and @members[stage].force is :unforced
+    and Processes.ask_to_stop(stage) never called
+    and Processes.kill(stage) never called
+}
+
 // Does all that can be done without waiting.
 pub fn Supervisor.step(edit self, now: Millis) {
+  // A stage's input is closed only once the stage above it has ended.
+  claim before Processes.close_input(stage) {
+    0 < stage < (old @members).size
+      and (not (old @members)[stage - 1].is_running()
+        or Processes.reap(stage - 1) returned :ended(_))
+  }
+
+  // A stage that has been asked to stop gets no more input, and no end of input.
+  claim before Processes.write_input(stage, _) { (old self).may_feed(stage) }
+  claim before Processes.close_input(stage) { (old self).may_feed(stage) }
+
   @relay(now)
   @enforce_cutoffs(now)
 }
 
 fn Supervisor.relay(edit self, now: Millis) {
   for position in 0..@members.size {
+    invariant @members.size == (old @members).size
+    invariant every at, member in @members {
+      before = (old @members)[at]
+      member.force == before.force
+        and (member.end == before.end
+          or (before.is_running() and at < position and Processes.reap(at) returned :ended(_)))
+    }
+
+    invariant every stage: Size { stage == 0 or Processes.ask_to_stop(stage) never called }
+    invariant Processes.kill never called
+
     if not @members[position].is_running() { continue }
     if Processes.reap(position) is :ended(ending) {
       @finish(position, End { at: now, ending })
@@ -95,17 +139,42 @@ fn Supervisor.relay(edit self, now: Millis) {
 }
 
 fn Supervisor.enforce_cutoffs(edit self, now: Millis) {
-  var running = List<Size>()
-  for position, member in @members {
-    if member.is_running() { running.push(position) }
-  }
-
+  running = @running()
   first = running.first() else return
   holders = @holders_below(first)
   edit clock = @countdown else return
   demands = running.map(position => @members[position].demand())
   cutoffs = clock.cutoffs(now, first, demands, holders)
-  for at, position in running { @enforce(position, cutoffs[at], now) }
+  for at, position in running {
+    invariant @members.size == (old @members).size and @countdown is not none
+    invariant every later in at..running.size { @members[running[later]].is_running() }
+
+    @enforce(position, cutoffs[at], now)
+  }
+}
+
+// Returns the positions of the stages that are still running, from the source down.
+fn Supervisor.running(self) -> List<Size> {
+  claim every position: Size {
+    result.has(position) == (position < @members.size and @members[position].is_running())
+  }
+
+  claim every at in 0..result.size, later in at + 1..result.size { result[at] < result[later] }
+
+  var running = List<Size>()
+  for position, member in @members {
+    invariant every at: Size {
+      running.has(at) == (at < position and @members[at].is_running())
+    }
+
+    invariant every at in 0..running.size, later in at + 1..running.size {
+      running[at] < running[later]
+    }
+
+    if member.is_running() { running.push(position) }
+  }
+
+  running
 }
 
 // Returns the holding stages between this one and the writer, or none once the writer has ended.
@@ -128,17 +197,36 @@ fn Supervisor.is_holding(self, position: Size) -> Bool {
     and @link_into(position + 1).received == 0
 }
 
+// The countdown is as it was, and no other stage has been forced or has ended.
+spec fn Supervisor.changes_only(self, before: Supervisor, position: Size) -> Bool {
+  @members.size == before.members.size
+    and identical(@countdown, before.countdown)
+    and every at, member in @members {
+      at == position
+        or (member.force == before.members[at].force and member.end == before.members[at].end)
+    }
+}
+
 // This takes several steps at once if the supervisor was held up, as by being suspended.
 fn Supervisor.enforce(edit self, position: Size, cutoff: Cutoff, now: Millis) {
+  proved require position < @members.size and @members[position].is_running()
+  proved require @countdown is not none
+
+  claim @changes_only(old self, position)
+
   grace = @members[position].stage.allowance.grace
   while @members[position].force.next(now, cutoff, grace) is some(force) {
-    @members[position].force = force
+    invariant @changes_only(old self, position)
+    invariant @members[position].is_running() or @members[position].force is :abandoned
+
     match force {
       :asked(_) => Processes.ask_to_stop(position)
       :killed(_) => Processes.kill(position)
       :abandoned => @finish(position, End { at: now, ending: none })
       :unforced => panic("force is never taken back")
     }
+
+    @members[position].force = force
   }
 }
 
@@ -188,6 +276,17 @@ fn Supervisor.wants_output(self, position: Size) -> Bool {
 
 // Moves some of a stage's output to the next stage's backlog, and returns how many bytes.
 fn Supervisor.collect_output(edit self, position: Size) -> Size {
+  proved require position < @members.size and @members[position].is_running()
+
+  // What's read goes to the end of the next stage's backlog, and nowhere else.
+  claim Processes.read_output.calls.size == 1
+  claim before Processes.read_output(stage, into) { stage == position and into.is_empty() }
+  claim every Processes.read_output(_, bytes) returned is_open {
+    @link_into(position + 1).history() == (old self).link_into(position + 1).history() + bytes
+      and @members[position].is_output_open == is_open
+      and result == bytes.size
+  }
+
   var bytes = List<u8>()
   @members[position].is_output_open = Processes.read_output(position, edit bytes)
   @link_into(position + 1).receive(bytes)
@@ -197,6 +296,8 @@ fn Supervisor.collect_output(edit self, position: Size) -> Size {
 // Takes what an ended stage left in its output pipe. A process outside the chain may have been
 // handed that pipe, so this neither waits for it to close nor reads from it forever.
 fn Supervisor.collect_last_output(edit self, position: Size) {
+  proved require position < @members.size and @members[position].is_running()
+
   var total = 0
   while @members[position].is_output_open and total < max_last_output {
     count = @collect_output(position)
@@ -206,6 +307,8 @@ fn Supervisor.collect_last_output(edit self, position: Size) {
 }
 
 fn Supervisor.finish(edit self, position: Size, end: End) {
+  proved require position < @members.size and @members[position].is_running()
+
   @collect_last_output(position)
   @members[position].end = end
 
