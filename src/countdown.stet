@@ -24,7 +24,7 @@ data Turn {
 pub type Countdown {
   pub readonly cause: Cause,
   pub readonly began: Millis,
-  stop_by: Millis,
+  pub readonly stop_by: Millis,
   turn: Turn? = none,
 }
 
@@ -46,6 +46,7 @@ pub fn Countdown.cutoffs(
 ) -> List<Cutoff> {
   require not demands.is_empty()
 
+  claim @began == old @began and @stop_by == old @stop_by
   claim result.size == demands.size
   claim every cutoff in result { cutoff.kill_by + budget.kill_time <= @stop_by }
 
@@ -64,6 +65,24 @@ pub fn Countdown.cutoffs(
           == budget.capped_ask_at(demands[0].allowance, demands[1..], now, @stop_by)
         and turn.holders == holders
     }
+
+  // A stage whose turn hasn't come is left alone until the last moment.
+  claim every at in 1..demands.size {
+    result[at].ask_at + demands[at].allowance.grace == result[at].kill_by
+      and result[at].kill_by + budget.kill_time + budget.minimums(demands[at + 1..]) == @stop_by
+  }
+
+  // The turn asks for the time that it has had, and what its backlog still needs. Once that's
+  // nothing, it keeps what it last asked for.
+  claim @turn is some(turn)
+    and turn.backlog_time
+      == if demands[0].backlog_time > 0 {
+        now - turn.began + demands[0].backlog_time
+      } else if old @turn is some(before) and before.stage == first {
+        before.backlog_time
+      } else {
+        0
+      }
 
   // The cap applies just while the turn has holders, and only ever brings its cutoff forward.
   claim if @turn is some(turn) {
@@ -113,6 +132,11 @@ pub fn Force.next(self, now: Millis, cutoff: Cutoff, grace: Millis) -> Force? {
   // Once it's time for the kill, nothing short of that will do.
   claim if now >= cutoff.kill_by and self is :unforced { result == :asked(now) }
   claim if now >= cutoff.kill_by and self is :asked(_) { result == :killed(now) }
+
+  // It's asked as soon as its time is up, killed when its grace is, and given up on 200 ms later.
+  claim if self is :unforced and now >= cutoff.ask_at { result == :asked(now) }
+  claim if self is :asked(at) and now >= at + grace { result == :killed(now) }
+  claim (result == :abandoned) == (self is :killed(at) and now >= at + 200)
 
   match self {
     :unforced if now >= min(cutoff.ask_at, cutoff.kill_by) => :asked(now)

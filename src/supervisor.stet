@@ -56,6 +56,16 @@ pub data Outcome {
 }
 
 pub fn Supervisor.new(plan: Chain) -> Supervisor {
+  claim result.time_to_stop == plan.deadline - plan.save_time and result.countdown is none
+  claim result.members.size == plan.stages.size
+  claim every position, member in result.members {
+    member.stage == plan.stages[position]
+      and member.is_running()
+      and member.force is :unforced
+      and member.is_output_open == (position < plan.stages.size - 1)
+      and not (member.input is some(link) and (link.is_closed or link.received > 0))
+  }
+
   var members = List<Member>()
   for position, stage in plan.stages {
     input = if position > 0 { Link.into(position) } else { none }
@@ -80,6 +90,15 @@ fn Member.demand(self) -> Demand {
 
 // Tells the source to stop. Only the first call counts, since the battery doesn't start over.
 pub fn Supervisor.start_countdown(edit self, take cause: Cause, now: Millis) {
+  claim if old @countdown is none {
+    @countdown is some(clock)
+      and clock.began == now
+      and clock.stop_by == now + @time_to_stop
+      and Processes.ask_to_stop(0).calls.size == if @members[0].is_running() { 1 } else { 0 }
+  } else {
+    identical(self, old self) and Processes.ask_to_stop never called
+  }
+
   if @countdown is not none { return }
   @countdown = Countdown.start(cause, now, @time_to_stop)
   if @members[0].is_running() { Processes.ask_to_stop(0) }
@@ -91,6 +110,41 @@ spec fn Supervisor.may_feed(self, stage: Size) -> Bool {
     and @members[stage].force is :unforced
     and Processes.ask_to_stop(stage) never called
     and Processes.kill(stage) never called
+}
+
+spec fn Supervisor.has_asked(self, stage: Size) -> Bool {
+  stage < @members.size
+    and (@members[stage].force is not :unforced or Processes.ask_to_stop(stage) called)
+}
+
+// Each stage's `force` has moved on from what it was `before` just as far as the signals that were
+// sent. The source's first SIGTERM doesn't count, since it's how its turn begins.
+spec fn Supervisor.remembers_signals(self, before: Supervisor, now: Millis) -> Bool {
+  @members.size == before.members.size and every position, member in @members {
+    earlier = before.members[position].force
+    was_asked = Processes.ask_to_stop(position) called
+    was_killed = Processes.kill(position) called
+    match member.force {
+      :unforced => earlier is :unforced and (position == 0 or not was_asked) and not was_killed
+      :asked(at) => not was_killed
+        and (member.force == earlier or (earlier is :unforced and at == now and was_asked))
+      :killed(at) => member.force == earlier or (at == now and was_killed)
+      :abandoned => earlier is :killed(_) | :abandoned
+    }
+  }
+}
+
+// With 250 ms to go, every stage has ended or been killed. None is waited for over 200 ms more.
+spec fn Supervisor.is_on_time(self, now: Millis) -> Bool {
+  if @countdown is some(clock) {
+    every member in @members {
+      if member.is_running() {
+        if member.force is :killed(at) { now < at + 200 } else { now + 250 < clock.stop_by }
+      }
+    }
+  } else {
+    true
+  }
 }
 
 // Does all that can be done without waiting.
@@ -106,11 +160,28 @@ pub fn Supervisor.step(edit self, now: Millis) {
   claim before Processes.write_input(stage, _) { (old self).may_feed(stage) }
   claim before Processes.close_input(stage) { (old self).may_feed(stage) }
 
+  // No stage is killed without being asked to stop first, and each signal is remembered.
+  claim before Processes.kill(stage) { (old self).has_asked(stage) }
+  claim @remembers_signals(old self, now)
+
+  // The deadline never moves.
+  claim if old @countdown is some(before) {
+    @countdown is some(clock) and clock.stop_by == before.stop_by
+  }
+
+  claim @is_on_time(now)
+
   @relay(now)
   @enforce_cutoffs(now)
 }
 
 fn Supervisor.relay(edit self, now: Millis) {
+  claim @members.size == (old @members).size
+  claim every at, member in @members { member.force == (old @members)[at].force }
+  claim old @countdown is none or identical(@countdown, old @countdown)
+  claim every stage: Size { stage == 0 or Processes.ask_to_stop(stage) never called }
+  claim Processes.kill never called
+
   for position in 0..@members.size {
     invariant @members.size == (old @members).size
     invariant every at, member in @members {
@@ -122,6 +193,7 @@ fn Supervisor.relay(edit self, now: Millis) {
 
     invariant every stage: Size { stage == 0 or Processes.ask_to_stop(stage) never called }
     invariant Processes.kill never called
+    invariant old @countdown is none or identical(@countdown, old @countdown)
 
     if not @members[position].is_running() { continue }
     if Processes.reap(position) is :ended(ending) {
@@ -139,6 +211,37 @@ fn Supervisor.relay(edit self, now: Millis) {
 }
 
 fn Supervisor.enforce_cutoffs(edit self, now: Millis) {
+  claim before Processes.kill(stage) { (old self).has_asked(stage) }
+  claim @remembers_signals(old self, now)
+  claim @countdown?.stop_by == (old @countdown)?.stop_by
+  claim @is_on_time(now)
+
+  // The time is divided among the stages that are running, by their own allowances and backlogs.
+  spec positions = (old self).running()
+  claim before Countdown.cutoffs(_, at, first, demands, holders) {
+    at == now
+      and positions.first() == first
+      and demands.size == positions.size
+      and every index, demand in demands {
+        member = (old @members)[positions[index]]
+        demand.allowance == member.stage.allowance
+          and demand.backlog_time
+            == if member.input is some(link) { link.backlog_time() } else { 0 }
+      }
+      and every stage: Size {
+        holders.has(stage) == (stage > first and (old self).holds_above_writer(stage))
+      }
+  }
+
+  // Each is held to its own cutoff, and isn't touched before then.
+  claim old @countdown is none or positions.is_empty() or Countdown.cutoffs called
+  claim old @countdown is not none or identical(self, old self)
+  claim every Countdown.cutoffs returned cutoffs {
+    cutoffs.size == positions.size and every index, position in positions {
+      @members[position].has_met(cutoffs[index], (old @members)[position], now)
+    }
+  }
+
   running = @running()
   first = running.first() else return
   holders = @holders_below(first)
@@ -147,6 +250,29 @@ fn Supervisor.enforce_cutoffs(edit self, now: Millis) {
   cutoffs = clock.cutoffs(now, first, demands, holders)
   for at, position in running {
     invariant @members.size == (old @members).size and @countdown is not none
+    invariant @remembers_signals(old self, now)
+    invariant @countdown is some(current)
+      and old @countdown is some(before)
+      and current.stop_by == before.stop_by
+    invariant every later in at..running.size {
+      @members[running[later]].force == (old @members)[running[later]].force
+    }
+
+    invariant every done in 0..at {
+      @members[running[done]].has_met(cutoffs[done], (old @members)[running[done]], now)
+    }
+
+    invariant every other, member in @members { member.stage == (old @members)[other].stage }
+    invariant every done in 0..at {
+      member = @members[running[done]]
+      (now < cutoffs[done].kill_by or member.force is :killed(_) | :abandoned)
+        and (if member.force is :killed(killed) { now < killed + 200 })
+    }
+
+    invariant every other, member in @members {
+      if member.is_running() { (old @members)[other].is_running() }
+    }
+
     invariant every later in at..running.size { @members[running[later]].is_running() }
 
     @enforce(position, cutoffs[at], now)
@@ -177,8 +303,23 @@ fn Supervisor.running(self) -> List<Size> {
   running
 }
 
+// The stage is running, has been sent input and has written nothing, and the writer is running.
+spec fn Supervisor.holds_above_writer(self, position: Size) -> Bool {
+  position < @members.size - 1
+    and @members[@members.size - 1].is_running()
+    and @members[position].is_running()
+    and @members[position].input is some(input)
+    and not input.history().is_empty()
+    and @members[position + 1].input is some(output)
+    and output.history().is_empty()
+}
+
 // Returns the holding stages between this one and the writer, or none once the writer has ended.
 fn Supervisor.holders_below(self, position: Size) -> List<Size> {
+  claim every stage: Size {
+    result.has(stage) == (stage > position and @holds_above_writer(stage))
+  }
+
   writer = @members.size - 1
   if not @members[writer].is_running() { return [] }
 
@@ -197,10 +338,26 @@ fn Supervisor.is_holding(self, position: Size) -> Bool {
     and @link_into(position + 1).received == 0
 }
 
+// All that the cutoff calls for by now has been done, and nothing sooner than it should be.
+spec fn Member.has_met(self, cutoff: Cutoff, before: Member, now: Millis) -> Bool {
+  grace = before.stage.allowance.grace
+  is_overrun = now >= min(cutoff.ask_at, cutoff.kill_by)
+  match before.force {
+    :unforced if not is_overrun => @force is :unforced
+    :unforced => @force
+      == if grace == 0 or now >= cutoff.kill_by { :killed(now) } else { :asked(now) }
+    :asked(at) => @force
+      == if now >= min(at + grace, cutoff.kill_by) { :killed(now) } else { :asked(at) }
+    :killed(at) => @force == if now >= at + 200 { :abandoned } else { :killed(at) }
+    :abandoned => @force is :abandoned
+  }
+}
+
 // The countdown is as it was, and no other stage has been forced or has ended.
 spec fn Supervisor.changes_only(self, before: Supervisor, position: Size) -> Bool {
   @members.size == before.members.size
     and identical(@countdown, before.countdown)
+    and every at, member in @members { member.stage == before.members[at].stage }
     and every at, member in @members {
       at == position
         or (member.force == before.members[at].force and member.end == before.members[at].end)
@@ -213,10 +370,19 @@ fn Supervisor.enforce(edit self, position: Size, cutoff: Cutoff, now: Millis) {
   proved require @countdown is not none
 
   claim @changes_only(old self, position)
+  claim before Processes.kill(stage) { stage == position and (old self).has_asked(stage) }
+  claim @remembers_signals(old self, now)
+
+  claim @members[position].has_met(cutoff, (old @members)[position], now)
 
   grace = @members[position].stage.allowance.grace
   while @members[position].force.next(now, cutoff, grace) is some(force) {
-    invariant @changes_only(old self, position)
+    invariant @changes_only(old self, position) and @remembers_signals(old self, now)
+    invariant @members[position].force == (old @members)[position].force
+      or @members[position].has_met(cutoff, (old @members)[position], now)
+      or ((old @members)[position].force is :unforced
+        and @members[position].force == :asked(now)
+        and now >= min(cutoff.ask_at, cutoff.kill_by))
     invariant @members[position].is_running() or @members[position].force is :abandoned
 
     match force {
