@@ -8,11 +8,13 @@ import settings
 import sockets
 import tasks
 import ./chain { ChainFile }
-import ./processes
+import ./link { Link }
+import ./processes { Processes }
 import ./report { Report }
 import ./run_folder { RunFolder }
 import ./samples { Rate }
 import ./session { Session }
+import ./supervisor { Supervisor }
 
 // Shuts down a chain of programs, stage by stage, before the battery dies.
 type Action =
@@ -49,6 +51,16 @@ const data_may_be_missing: u8 = 1
 const could_not_start: u8 = 2
 const report_not_saved: u8 = 3
 
+// The stages are reached only through the functions whose claims say how.
+claim never uses Processes.write_input except [Link.deliver]
+claim never uses Processes.close_input except [Link.deliver]
+claim never uses Link.deliver except [Supervisor.step]
+claim never uses Processes.kill except [Supervisor.step]
+claim never uses Processes.ask_to_stop except [Supervisor.step, Supervisor.start_countdown]
+claim never uses Processes.read_output except [Supervisor.collect_output]
+claim never uses Link.receive except [Supervisor.collect_output]
+claim never uses Processes.take_back_input except [Supervisor.into_outcomes]
+
 fn load_chain_file() -> ChainFile {
   settings.load(() => {
     :run(file, _) = cli.given<Action>() else panic("only `run` reads a chain file")
@@ -70,6 +82,9 @@ fn run(runs: Path, signals: sockets.SignalQueue) -> u8 {
 }
 
 fn publish(summary: Report, folder: RunFolder) -> u8 {
+  // The exit code is 0 just if all is well and the report that says so was saved.
+  claim (result == 0) == (summary.is_all_well() and RunFolder.save_report returned _)
+
   text = summary.text()
   folder.save_report(text) catch e {
     print_copy(text)

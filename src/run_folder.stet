@@ -32,6 +32,7 @@ pub fn RunFolder.save_report(self, text: Str) { io.save("{@path}/report.txt", te
 
 // A failure goes in the result, so that it doesn't keep the other stages' input from being saved.
 pub fn RunFolder.save_undelivered(self, take outcome: Outcome) -> StageReport {
+  claim result.outcome == old outcome
   claim (result.saved is none) == result.outcome.undelivered.is_empty()
   claim if result.saved is some(file) and file.state is :synced(_) {
     io.save(data: result.outcome.undelivered) returned _

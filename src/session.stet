@@ -37,6 +37,7 @@ pub fn Session.run(self, signals: sockets.SignalQueue) -> Report {
 // Nothing here touches the disk, so a slow one can't keep a stage running past the deadline.
 fn Session.supervise(self, signals: sockets.SignalQueue) -> Supervisor {
   claim never uses files
+  claim result.is_done()
 
   notices = Notices.open()
   notices.show("running as process {Process.pid()}, and saving in {@folder.path.display()}")
@@ -72,6 +73,16 @@ fn next_signal(signals: sockets.SignalQueue) -> unix.SignalKind? {
 // The undelivered input goes first, since it's nowhere else. Syncing the writer's files may take
 // longer than the battery lasts, so a first report is saved before that.
 fn Session.save(self, take supervisor: Supervisor) -> Report {
+  proved require supervisor.is_done()
+
+  // The report has each stage's own outcome, and the state that each listed file was found in.
+  claim any Supervisor.into_outcomes returned outcomes {
+    result.stages.map(stage => stage.outcome) == outcomes
+  }
+
+  claim result.files.size == @files.size
+  claim every at, file in result.files { run_folder.confirm(@files[at]) returned file }
+
   countdown = supervisor.countdown
   var stages = List<report.StageReport>()
   for outcome in take supervisor.into_outcomes() { stages.push(@folder.save_undelivered(outcome)) }

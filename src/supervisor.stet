@@ -82,6 +82,8 @@ fn Member.is_running(self) -> Bool { @end is none }
 // part of its input for the whole.
 fn Member.is_fed(self) -> Bool { @input is not none and @force is :unforced }
 
+fn Member.is_input_open(self) -> Bool { @input is some(link) and not link.is_closed }
+
 pub fn Supervisor.is_done(self) -> Bool { not @members.any(member => member.is_running()) }
 
 fn Member.demand(self) -> Demand {
@@ -128,9 +130,36 @@ spec fn Supervisor.remembers_signals(self, before: Supervisor, now: Millis) -> B
       :unforced => earlier is :unforced and (position == 0 or not was_asked) and not was_killed
       :asked(at) => not was_killed
         and (member.force == earlier or (earlier is :unforced and at == now and was_asked))
-      :killed(at) => member.force == earlier or (at == now and was_killed)
+      :killed(at) =>
+        member.force == earlier or (earlier is :unforced | :asked(_) and at == now and was_killed)
       :abandoned => earlier is :killed(_) | :abandoned
     }
+  }
+}
+
+// Whatever has changed since `before` in a stage's end and its pipes was really seen or done.
+spec fn Supervisor.remembers_stages(self, before: Supervisor, now: Millis) -> Bool {
+  @members.size == before.members.size and every position, member in @members {
+    earlier = before.members[position]
+    is_end_true = if earlier.is_running() and member.end is some(end) {
+      end.at == now
+        and if end.ending is some(ending) {
+          Processes.reap(position) returned :ended(ending)
+        } else {
+          member.force is :abandoned
+        }
+    } else {
+      member.end == earlier.end
+    }
+
+    member.stage == earlier.stage
+      and is_end_true
+      and (member.is_output_open
+        or not earlier.is_output_open
+        or Processes.read_output(position) returned false)
+      and (member.is_input_open()
+        or not earlier.is_input_open()
+        or Processes.close_input(position) called)
   }
 }
 
@@ -171,8 +200,37 @@ pub fn Supervisor.step(edit self, now: Millis) {
 
   claim @is_on_time(now)
 
+  // What the report will say of each stage is what was seen.
+  claim @remembers_stages(old self, now)
+
   @relay(now)
+  prove every at, member in @members {
+    if (old @members)[at].is_running() { member.force is not :abandoned }
+  }
+
   @enforce_cutoffs(now)
+  prove every at, member in @members {
+    if (old @members)[at].is_running() and member.end is some(end) {
+      end.at == now
+        and if end.ending is some(ending) {
+          Processes.reap(at) returned :ended(ending)
+        } else {
+          member.force is :abandoned
+        }
+    }
+  }
+
+  prove every at, member in @members {
+    member.is_output_open
+      or not (old @members)[at].is_output_open
+      or Processes.read_output(at) returned false
+  }
+
+  prove every at, member in @members {
+    member.is_input_open()
+      or not (old @members)[at].is_input_open()
+      or Processes.close_input(at) called
+  }
 }
 
 fn Supervisor.relay(edit self, now: Millis) {
@@ -181,6 +239,7 @@ fn Supervisor.relay(edit self, now: Millis) {
   claim old @countdown is none or identical(@countdown, old @countdown)
   claim every stage: Size { stage == 0 or Processes.ask_to_stop(stage) never called }
   claim Processes.kill never called
+  claim @remembers_stages(old self, now)
 
   for position in 0..@members.size {
     invariant @members.size == (old @members).size
@@ -193,6 +252,7 @@ fn Supervisor.relay(edit self, now: Millis) {
 
     invariant every stage: Size { stage == 0 or Processes.ask_to_stop(stage) never called }
     invariant Processes.kill never called
+    invariant @remembers_stages(old self, now)
     invariant old @countdown is none or identical(@countdown, old @countdown)
 
     if not @members[position].is_running() { continue }
@@ -212,7 +272,7 @@ fn Supervisor.relay(edit self, now: Millis) {
 
 fn Supervisor.enforce_cutoffs(edit self, now: Millis) {
   claim before Processes.kill(stage) { (old self).has_asked(stage) }
-  claim @remembers_signals(old self, now)
+  claim @remembers_signals(old self, now) and @remembers_stages(old self, now)
   claim @countdown?.stop_by == (old @countdown)?.stop_by
   claim @is_on_time(now)
 
@@ -251,6 +311,7 @@ fn Supervisor.enforce_cutoffs(edit self, now: Millis) {
   for at, position in running {
     invariant @members.size == (old @members).size and @countdown is not none
     invariant @remembers_signals(old self, now)
+    invariant @remembers_stages(old self, now)
     invariant @countdown is some(current)
       and old @countdown is some(before)
       and current.stop_by == before.stop_by
@@ -371,13 +432,13 @@ fn Supervisor.enforce(edit self, position: Size, cutoff: Cutoff, now: Millis) {
 
   claim @changes_only(old self, position)
   claim before Processes.kill(stage) { stage == position and (old self).has_asked(stage) }
-  claim @remembers_signals(old self, now)
-
+  claim @remembers_signals(old self, now) and @remembers_stages(old self, now)
   claim @members[position].has_met(cutoff, (old @members)[position], now)
 
   grace = @members[position].stage.allowance.grace
   while @members[position].force.next(now, cutoff, grace) is some(force) {
     invariant @changes_only(old self, position) and @remembers_signals(old self, now)
+    invariant @remembers_stages(old self, now)
     invariant @members[position].force == (old @members)[position].force
       or @members[position].has_met(cutoff, (old @members)[position], now)
       or ((old @members)[position].force is :unforced
@@ -393,11 +454,16 @@ fn Supervisor.enforce(edit self, position: Size, cutoff: Cutoff, now: Millis) {
     }
 
     @members[position].force = force
+    prove @members[position].is_running()
+      or (@members[position].end == End { at: now, ending: none } and force is :abandoned)
   }
 }
 
 // Waits until there may be more to do, or for one tick.
 pub fn Supervisor.wait(self) {
+  claim Processes.wait.calls.size <= 1
+  claim before Processes.wait(_, _, time) { time <= 10ms }
+
   var outputs = List<Size>(), inputs = List<Size>()
   for position, member in @members {
     if not member.is_running() { continue }
@@ -408,25 +474,58 @@ pub fn Supervisor.wait(self) {
   _ = Processes.wait(outputs, inputs, Duration.from_ms(tick))
 }
 
-// Call this once the supervisor is done.
+// This closes each input that's still open, so it has to wait until every stage has ended.
 pub fn Supervisor.into_outcomes(take self) -> List<Outcome> {
+  proved require @is_done()
+
+  claim result.size == (old @members).size
+  claim every position, outcome in result { (old @members)[position].is_told_by(outcome) }
+
   var outcomes = List<Outcome>()
-  for member in take @members {
-    Member { stage, input, is_output_open, force, end } = take member
-    End { at, ending } = end else panic("every stage has ended")
-    outcomes.push(Outcome {
-      name: stage.name,
-      ended_at: at,
-      ending,
-      force,
-      received: input?.received else 0,
-      was_input_open: input is some(link) and not link.is_closed,
-      undelivered: if take input is some(link) { link.take_undelivered() } else { [] },
-      was_output_open: is_output_open,
-    })
+  for position, member in take @members {
+    invariant outcomes.size == position
+    invariant every at, outcome in outcomes { (old @members)[at].is_told_by(outcome) }
+
+    outcomes.push(member.into_outcome())
   }
 
   outcomes
+}
+
+spec fn Member.is_told_by(self, outcome: Outcome) -> Bool {
+  outcome.name == @stage.name
+    and @end is some(end)
+    and outcome.ended_at == end.at
+    and outcome.ending == end.ending
+    and outcome.force == @force
+    and outcome.was_output_open == @is_output_open
+    and if @input is some(link) {
+      outcome.received == link.history().size
+        and outcome.was_input_open == not link.is_closed
+        and any Processes.take_back_input(stage) returned unread {
+          stage == link.stage and outcome.undelivered == unread + link.queued()
+        }
+    } else {
+      outcome.received == 0 and not outcome.was_input_open and outcome.undelivered.is_empty()
+    }
+}
+
+fn Member.into_outcome(take self) -> Outcome {
+  claim (old self).is_told_by(result)
+
+  was_input_open = @is_input_open()
+  Member { stage, input, is_output_open, force, end } = take self
+  End { at, ending } = end else panic("every stage has ended")
+  Outcome {
+    name: stage.name,
+    ended_at: at,
+    ending,
+    force,
+    received: input?.received else 0,
+    was_input_open,
+    undelivered: if take input is some(link) { link.take_undelivered() } else { [] },
+    was_output_open: is_output_open,
+  }
 }
 
 fn Supervisor.link_into(self, position: Size) -> edit Link {
@@ -453,10 +552,30 @@ fn Supervisor.collect_output(edit self, position: Size) -> Size {
       and result == bytes.size
   }
 
+  claim @has_only_read(old self, position)
+
   var bytes = List<u8>()
   @members[position].is_output_open = Processes.read_output(position, edit bytes)
   @link_into(position + 1).receive(bytes)
   bytes.size
+}
+
+spec fn Supervisor.written_by(self, position: Size) -> Int {
+  if @members.get(position + 1) is some(next) and next.input is some(link) {
+    link.received
+  } else {
+    0
+  }
+}
+
+// No stage has ended or been forced, and no pipe has closed unless this stage's output was seen to.
+spec fn Supervisor.has_only_read(self, before: Supervisor, position: Size) -> Bool {
+  @changes_only(before, @members.size) and every at, member in @members {
+    member.is_input_open() == before.members[at].is_input_open()
+      and (member.is_output_open
+        or not before.members[at].is_output_open
+        or (at == position and Processes.read_output(position) returned false))
+  }
 }
 
 // Takes what an ended stage left in its output pipe. A process outside the chain may have been
@@ -464,8 +583,16 @@ fn Supervisor.collect_output(edit self, position: Size) -> Size {
 fn Supervisor.collect_last_output(edit self, position: Size) {
   proved require position < @members.size and @members[position].is_running()
 
+  claim @has_only_read(old self, position)
+  claim not @members[position].is_output_open
+    or Supervisor.collect_output returned 0
+    or @written_by(position) >= (old self).written_by(position) + (16 << 20)
+
   var total = 0
   while @members[position].is_output_open and total < max_last_output {
+    invariant @has_only_read(old self, position)
+    invariant @written_by(position) == (old self).written_by(position) + total
+
     count = @collect_output(position)
     if count == 0 { return }
     total += count
@@ -474,6 +601,11 @@ fn Supervisor.collect_last_output(edit self, position: Size) {
 
 fn Supervisor.finish(edit self, position: Size, end: End) {
   proved require position < @members.size and @members[position].is_running()
+
+  // Its last output is collected first, and a stage above it is never left running without a
+  // deadline.
+  claim Supervisor.collect_last_output(_, position) called
+  claim @countdown is not none or every at in 0..position { not @members[at].is_running() }
 
   @collect_last_output(position)
   @members[position].end = end
