@@ -38,6 +38,8 @@ pub fn RunFolder.save_undelivered(self, take outcome: Outcome) -> StageReport {
     io.save(data: result.outcome.undelivered) returned _
   }
 
+  claim result.outcome.undelivered.is_empty() or io.save called
+
   if outcome.undelivered.is_empty() { return StageReport { outcome, saved: none } }
 
   path: Path = "{@path}/{outcome.name}.undelivered"

@@ -39,18 +39,29 @@ fn Session.supervise(self, signals: sockets.SignalQueue) -> Supervisor {
   claim never uses files
   claim result.is_done()
 
+  // Between two waits it always looks for a signal, and takes a step at the clock's time.
+  claim before Supervisor.wait {
+    Supervisor.step.calls.size == Supervisor.wait.calls.size + 1
+      and notice_signal.calls.size > Supervisor.wait.calls.size + 1
+  }
+
+  claim before Supervisor.step(_, at) { last Session.now returned at }
+
   notices = Notices.open()
   notices.show("running as process {Process.pid()}, and saving in {@folder.path.display()}")
 
   var supervisor = Supervisor.new(@plan), has_announced = false
 
   // A slow disk can hold up the launch, and a signal may have been waiting for all of that time.
-  if next_signal(signals) is some(kind) { supervisor.start_countdown(:signal(kind), 0) }
+  notice_signal(signals, edit supervisor, 0)
 
   loop {
-    if next_signal(signals) is some(kind) { supervisor.start_countdown(:signal(kind), @now()) }
+    invariant Supervisor.step.calls.size == Supervisor.wait.calls.size
+    invariant notice_signal.calls.size == Supervisor.wait.calls.size + 1
 
-    supervisor.step(@now())
+    now = @now()
+    notice_signal(signals, edit supervisor, now)
+    supervisor.step(now)
     if not has_announced and supervisor.countdown is not none {
       notices.show("shutting down within {report.seconds(@plan.deadline)}")
       has_announced = true
@@ -61,13 +72,18 @@ fn Session.supervise(self, signals: sockets.SignalQueue) -> Supervisor {
   }
 }
 
-// Returns a signal that starts the countdown, if one is waiting.
-fn next_signal(signals: sockets.SignalQueue) -> unix.SignalKind? {
-  while signals.next(wait: 0s) is some(kind) {
-    if kind is not :tstp { return kind }
+// Starts the countdown from `at`, if a signal is waiting.
+fn notice_signal(signals: sockets.SignalQueue, edit supervisor: Supervisor, at: Millis) {
+  claim sockets.SignalQueue.next called
+  claim every sockets.SignalQueue.next returned signal {
+    signal is none | some(:tstp) or supervisor.countdown is not none
   }
 
-  none
+  claim before Supervisor.start_countdown(_, _, began) { began == at }
+
+  while signals.next(wait: 0s) is some(kind) {
+    if kind is not :tstp { return supervisor.start_countdown(:signal(kind), at) }
+  }
 }
 
 // The undelivered input goes first, since it's nowhere else. Syncing the writer's files may take
@@ -80,6 +96,7 @@ fn Session.save(self, take supervisor: Supervisor) -> Report {
     result.stages.map(stage => stage.outcome) == outcomes
   }
 
+  claim every stage in result.stages { RunFolder.save_undelivered returned stage }
   claim result.files.size == @files.size
   claim every at, file in result.files { run_folder.confirm(@files[at]) returned file }
 
