@@ -482,12 +482,7 @@ pub fn Supervisor.into_outcomes(take self) -> List<Outcome> {
   claim every position, outcome in result { (old @members)[position].is_told_by(outcome) }
 
   var outcomes = List<Outcome>()
-  for position, member in take @members {
-    invariant outcomes.size == position
-    invariant every at, outcome in outcomes { (old @members)[at].is_told_by(outcome) }
-
-    outcomes.push(member.into_outcome())
-  }
+  for member in take @members { outcomes.push(member.into_outcome()) }
 
   outcomes
 }
