@@ -1,4 +1,6 @@
 // Relays every pipe of a running chain, and stops its stages when the countdown says so.
+part supervisor_terms
+
 import ./budget { Cutoff, Demand, Millis }
 import ./chain { Chain, Stage }
 import ./countdown { Cause, Countdown, Force }
@@ -104,76 +106,6 @@ pub fn Supervisor.start_countdown(edit self, take cause: Cause, now: Millis) {
   if @countdown is not none { return }
   @countdown = Countdown.start(cause, now, @time_to_stop)
   if @members[0].is_running() { Processes.ask_to_stop(0) }
-}
-
-spec fn Supervisor.may_feed(self, stage: Size) -> Bool {
-  stage < @members.size
-    and @members[stage].is_running()
-    and @members[stage].force is :unforced
-    and Processes.ask_to_stop(stage) never called
-    and Processes.kill(stage) never called
-}
-
-spec fn Supervisor.has_asked(self, stage: Size) -> Bool {
-  stage < @members.size
-    and (@members[stage].force is not :unforced or Processes.ask_to_stop(stage) called)
-}
-
-// Each stage's `force` has moved on from what it was `before` just as far as the signals that were
-// sent. The source's first SIGTERM doesn't count, since it's how its turn begins.
-spec fn Supervisor.remembers_signals(self, before: Supervisor, now: Millis) -> Bool {
-  @members.size == before.members.size and every position, member in @members {
-    earlier = before.members[position].force
-    was_asked = Processes.ask_to_stop(position) called
-    was_killed = Processes.kill(position) called
-    match member.force {
-      :unforced => earlier is :unforced and (position == 0 or not was_asked) and not was_killed
-      :asked(at) => not was_killed
-        and (member.force == earlier or (earlier is :unforced and at == now and was_asked))
-      :killed(at) =>
-        member.force == earlier or (earlier is :unforced | :asked(_) and at == now and was_killed)
-      :abandoned => earlier is :killed(_) | :abandoned
-    }
-  }
-}
-
-// Whatever has changed since `before` in a stage's end and its pipes was really seen or done.
-spec fn Supervisor.remembers_stages(self, before: Supervisor, now: Millis) -> Bool {
-  @members.size == before.members.size and every position, member in @members {
-    earlier = before.members[position]
-    is_end_true = if earlier.is_running() and member.end is some(end) {
-      end.at == now
-        and if end.ending is some(ending) {
-          Processes.reap(position) returned :ended(ending)
-        } else {
-          member.force is :abandoned
-        }
-    } else {
-      member.end == earlier.end
-    }
-
-    member.stage == earlier.stage
-      and is_end_true
-      and (member.is_output_open
-        or not earlier.is_output_open
-        or Processes.read_output(position) returned false)
-      and (member.is_input_open()
-        or not earlier.is_input_open()
-        or Processes.close_input(position) called)
-  }
-}
-
-// With 250 ms to go, every stage has ended or been killed. None is waited for over 200 ms more.
-spec fn Supervisor.is_on_time(self, now: Millis) -> Bool {
-  if @countdown is some(clock) {
-    every member in @members {
-      if member.is_running() {
-        if member.force is :killed(at) { now < at + 200 } else { now + 250 < clock.stop_by }
-      }
-    }
-  } else {
-    true
-  }
 }
 
 // Does all that can be done without waiting.
@@ -364,17 +296,6 @@ fn Supervisor.running(self) -> List<Size> {
   running
 }
 
-// The stage is running, has been sent input and has written nothing, and the writer is running.
-spec fn Supervisor.holds_above_writer(self, position: Size) -> Bool {
-  position < @members.size - 1
-    and @members[@members.size - 1].is_running()
-    and @members[position].is_running()
-    and @members[position].input is some(input)
-    and not input.history().is_empty()
-    and @members[position + 1].input is some(output)
-    and output.history().is_empty()
-}
-
 // Returns the holding stages between this one and the writer, or none once the writer has ended.
 fn Supervisor.holders_below(self, position: Size) -> List<Size> {
   claim every stage: Size {
@@ -397,32 +318,6 @@ fn Supervisor.is_holding(self, position: Size) -> Bool {
   @members[position].is_running()
     and @link_into(position).received > 0
     and @link_into(position + 1).received == 0
-}
-
-// All that the cutoff calls for by now has been done, and nothing sooner than it should be.
-spec fn Member.has_met(self, cutoff: Cutoff, before: Member, now: Millis) -> Bool {
-  grace = before.stage.allowance.grace
-  is_overrun = now >= min(cutoff.ask_at, cutoff.kill_by)
-  match before.force {
-    :unforced if not is_overrun => @force is :unforced
-    :unforced => @force
-      == if grace == 0 or now >= cutoff.kill_by { :killed(now) } else { :asked(now) }
-    :asked(at) => @force
-      == if now >= min(at + grace, cutoff.kill_by) { :killed(now) } else { :asked(at) }
-    :killed(at) => @force == if now >= at + 200 { :abandoned } else { :killed(at) }
-    :abandoned => @force is :abandoned
-  }
-}
-
-// The countdown is as it was, and no other stage has been forced or has ended.
-spec fn Supervisor.changes_only(self, before: Supervisor, position: Size) -> Bool {
-  @members.size == before.members.size
-    and identical(@countdown, before.countdown)
-    and every at, member in @members { member.stage == before.members[at].stage }
-    and every at, member in @members {
-      at == position
-        or (member.force == before.members[at].force and member.end == before.members[at].end)
-    }
 }
 
 // This takes several steps at once if the supervisor was held up, as by being suspended.
@@ -487,24 +382,6 @@ pub fn Supervisor.into_outcomes(take self) -> List<Outcome> {
   outcomes
 }
 
-spec fn Member.is_told_by(self, outcome: Outcome) -> Bool {
-  outcome.name == @stage.name
-    and @end is some(end)
-    and outcome.ended_at == end.at
-    and outcome.ending == end.ending
-    and outcome.force == @force
-    and outcome.was_output_open == @is_output_open
-    and if @input is some(link) {
-      outcome.received == link.history().size
-        and outcome.was_input_open == not link.is_closed
-        and any Processes.take_back_input(stage) returned unread {
-          stage == link.stage and outcome.undelivered == unread + link.queued()
-        }
-    } else {
-      outcome.received == 0 and not outcome.was_input_open and outcome.undelivered.is_empty()
-    }
-}
-
 fn Member.into_outcome(take self) -> Outcome {
   claim (old self).is_told_by(result)
 
@@ -553,24 +430,6 @@ fn Supervisor.collect_output(edit self, position: Size) -> Size {
   @members[position].is_output_open = Processes.read_output(position, edit bytes)
   @link_into(position + 1).receive(bytes)
   bytes.size
-}
-
-spec fn Supervisor.written_by(self, position: Size) -> Int {
-  if @members.get(position + 1) is some(next) and next.input is some(link) {
-    link.received
-  } else {
-    0
-  }
-}
-
-// No stage has ended or been forced, and no pipe has closed unless this stage's output was seen to.
-spec fn Supervisor.has_only_read(self, before: Supervisor, position: Size) -> Bool {
-  @changes_only(before, @members.size) and every at, member in @members {
-    member.is_input_open() == before.members[at].is_input_open()
-      and (member.is_output_open
-        or not before.members[at].is_output_open
-        or (at == position and Processes.read_output(position) returned false))
-  }
 }
 
 // Takes what an ended stage left in its output pipe. A process outside the chain may have been
