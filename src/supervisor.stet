@@ -86,7 +86,11 @@ fn Member.is_fed(self) -> Bool { @input is not none and @force is :unforced }
 
 fn Member.is_input_open(self) -> Bool { @input is some(link) and not link.is_closed }
 
-pub fn Supervisor.is_done(self) -> Bool { not @members.any(member => member.is_running()) }
+pub fn Supervisor.is_done(self) -> Bool {
+  claim result == every member in @members { member.end is not none }
+
+  not @members.any(member => member.is_running())
+}
 
 fn Member.demand(self) -> Demand {
   Demand { allowance: @stage.allowance, backlog_time: @input?.backlog_time() else 0 }
@@ -111,11 +115,7 @@ pub fn Supervisor.start_countdown(edit self, take cause: Cause, now: Millis) {
 // Does all that can be done without waiting.
 pub fn Supervisor.step(edit self, now: Millis) {
   // A stage's input is closed only once the stage above it has ended.
-  claim before Processes.close_input(stage) {
-    0 < stage < (old @members).size
-      and (not (old @members)[stage - 1].is_running()
-        or Processes.reap(stage - 1) returned :ended(_))
-  }
+  claim before Processes.close_input(stage) { (old self).has_seen_end_above(stage) }
 
   // A stage that has been asked to stop gets no more input, and no end of input.
   claim before Processes.write_input(stage, _) { (old self).may_feed(stage) }
@@ -135,12 +135,25 @@ pub fn Supervisor.step(edit self, now: Millis) {
   // What the report will say of each stage is what was seen.
   claim @remembers_stages(old self, now)
 
+  // No byte that a stage has written is dropped or changed.
+  claim @keeps_bytes(old self)
+
   @relay(now)
   prove every at, member in @members {
     if (old @members)[at].is_running() { member.force is not :abandoned }
   }
 
+  spec relayed = self
   @enforce_cutoffs(now)
+  prove every at, member in @members {
+    if (old @members)[at].input is some(first) {
+      relayed.members[at].input is some(middle)
+        and member.input is some(link)
+        and first.history().is_prefix_of(middle.history())
+        and middle.history().is_prefix_of(link.history())
+    }
+  }
+
   prove every at, member in @members {
     if (old @members)[at].is_running() and member.end is some(end) {
       end.at == now
@@ -166,12 +179,18 @@ pub fn Supervisor.step(edit self, now: Millis) {
 }
 
 fn Supervisor.relay(edit self, now: Millis) {
+  claim before Processes.write_input(stage, _) { (old self).may_feed(stage) }
+  claim before Processes.close_input(stage) {
+    (old self).may_feed(stage) and (old self).has_seen_end_above(stage)
+  }
+
   claim @members.size == (old @members).size
   claim every at, member in @members { member.force == (old @members)[at].force }
   claim old @countdown is none or identical(@countdown, old @countdown)
   claim every stage: Size { stage == 0 or Processes.ask_to_stop(stage) never called }
   claim Processes.kill never called
   claim @remembers_stages(old self, now)
+  claim @keeps_bytes(old self)
 
   for position in 0..@members.size {
     invariant @members.size == (old @members).size
@@ -185,6 +204,7 @@ fn Supervisor.relay(edit self, now: Millis) {
     invariant every stage: Size { stage == 0 or Processes.ask_to_stop(stage) never called }
     invariant Processes.kill never called
     invariant @remembers_stages(old self, now)
+    invariant @keeps_bytes(old self)
     invariant old @countdown is none or identical(@countdown, old @countdown)
 
     if not @members[position].is_running() { continue }
@@ -207,6 +227,7 @@ fn Supervisor.enforce_cutoffs(edit self, now: Millis) {
   claim @remembers_signals(old self, now) and @remembers_stages(old self, now)
   claim @countdown?.stop_by == (old @countdown)?.stop_by
   claim @is_on_time(now)
+  claim @keeps_bytes(old self)
 
   // The time is divided among the stages that are running, by their own allowances and backlogs.
   spec positions = (old self).running()
@@ -244,6 +265,7 @@ fn Supervisor.enforce_cutoffs(edit self, now: Millis) {
     invariant @members.size == (old @members).size and @countdown is not none
     invariant @remembers_signals(old self, now)
     invariant @remembers_stages(old self, now)
+    invariant @keeps_bytes(old self)
     invariant @countdown is some(current)
       and old @countdown is some(before)
       and current.stop_by == before.stop_by
@@ -326,6 +348,7 @@ fn Supervisor.enforce(edit self, position: Size, cutoff: Cutoff, now: Millis) {
   proved require @countdown is not none
 
   claim @changes_only(old self, position)
+  claim @keeps_bytes(old self)
   claim before Processes.kill(stage) { stage == position and (old self).has_asked(stage) }
   claim @remembers_signals(old self, now) and @remembers_stages(old self, now)
   claim @members[position].has_met(cutoff, (old @members)[position], now)
@@ -334,6 +357,7 @@ fn Supervisor.enforce(edit self, position: Size, cutoff: Cutoff, now: Millis) {
   while @members[position].force.next(now, cutoff, grace) is some(force) {
     invariant @changes_only(old self, position) and @remembers_signals(old self, now)
     invariant @remembers_stages(old self, now)
+    invariant @keeps_bytes(old self)
     invariant @members[position].force == (old @members)[position].force
       or @members[position].has_met(cutoff, (old @members)[position], now)
       or ((old @members)[position].force is :unforced
@@ -425,6 +449,7 @@ fn Supervisor.collect_output(edit self, position: Size) -> Size {
   }
 
   claim @has_only_read(old self, position)
+  claim @keeps_bytes(old self)
 
   var bytes = List<u8>()
   @members[position].is_output_open = Processes.read_output(position, edit bytes)
@@ -438,6 +463,7 @@ fn Supervisor.collect_last_output(edit self, position: Size) {
   proved require position < @members.size and @members[position].is_running()
 
   claim @has_only_read(old self, position)
+  claim @keeps_bytes(old self)
   claim not @members[position].is_output_open
     or Supervisor.collect_output returned 0
     or @written_by(position) >= (old self).written_by(position) + (16 << 20)
@@ -445,6 +471,7 @@ fn Supervisor.collect_last_output(edit self, position: Size) {
   var total = 0
   while @members[position].is_output_open and total < max_last_output {
     invariant @has_only_read(old self, position)
+    invariant @keeps_bytes(old self)
     invariant @written_by(position) == (old self).written_by(position) + total
 
     count = @collect_output(position)

@@ -10,6 +10,12 @@ spec fn Supervisor.may_feed(self, stage: Size) -> Bool {
     and Processes.kill(stage) never called
 }
 
+// The stage above this one has ended, in an earlier step or in this one.
+spec fn Supervisor.has_seen_end_above(self, stage: Size) -> Bool {
+  0 < stage < @members.size
+    and (not @members[stage - 1].is_running() or Processes.reap(stage - 1) returned :ended(_))
+}
+
 // The stage has been sent SIGTERM, in an earlier step or in this one.
 spec fn Supervisor.has_asked(self, stage: Size) -> Bool {
   stage < @members.size
@@ -144,5 +150,14 @@ spec fn Supervisor.has_only_read(self, before: Supervisor, position: Size) -> Bo
       and (member.is_output_open
         or not before.members[at].is_output_open
         or (at == position and Processes.read_output(position) returned false))
+  }
+}
+
+// Each link has all that it had been sent `before`, in the same order.
+spec fn Supervisor.keeps_bytes(self, before: Supervisor) -> Bool {
+  @members.size == before.members.size and every position, member in @members {
+    if before.members[position].input is some(earlier) {
+      member.input is some(link) and earlier.history().is_prefix_of(link.history())
+    }
   }
 }
