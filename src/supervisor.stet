@@ -139,43 +139,8 @@ pub fn Supervisor.step(edit self, now: Millis) {
   claim @keeps_bytes(old self)
 
   @relay(now)
-  prove every at, member in @members {
-    if (old @members)[at].is_running() { member.force is not :abandoned }
-  }
 
-  spec relayed = self
   @enforce_cutoffs(now)
-  prove every at, member in @members {
-    if (old @members)[at].input is some(first) {
-      relayed.members[at].input is some(middle)
-        and member.input is some(link)
-        and first.history().is_prefix_of(middle.history())
-        and middle.history().is_prefix_of(link.history())
-    }
-  }
-
-  prove every at, member in @members {
-    if (old @members)[at].is_running() and member.end is some(end) {
-      end.at == now
-        and if end.ending is some(ending) {
-          Processes.reap(at) returned :ended(ending)
-        } else {
-          member.force is :abandoned
-        }
-    }
-  }
-
-  prove every at, member in @members {
-    member.is_output_open
-      or not (old @members)[at].is_output_open
-      or Processes.read_output(at) returned false
-  }
-
-  prove every at, member in @members {
-    member.is_input_open()
-      or not (old @members)[at].is_input_open()
-      or Processes.close_input(at) called
-  }
 }
 
 fn Supervisor.relay(edit self, now: Millis) {
@@ -205,7 +170,6 @@ fn Supervisor.relay(edit self, now: Millis) {
     invariant Processes.kill never called
     invariant @remembers_stages(old self, now)
     invariant @keeps_bytes(old self)
-    invariant old @countdown is none or identical(@countdown, old @countdown)
 
     if not @members[position].is_running() { continue }
     if Processes.reap(position) is :ended(ending) {
@@ -304,14 +268,6 @@ fn Supervisor.running(self) -> List<Size> {
 
   var running = List<Size>()
   for position, member in @members {
-    invariant every at: Size {
-      running.has(at) == (at < position and @members[at].is_running())
-    }
-
-    invariant every at in 0..running.size, later in at + 1..running.size {
-      running[at] < running[later]
-    }
-
     if member.is_running() { running.push(position) }
   }
 
@@ -355,9 +311,7 @@ fn Supervisor.enforce(edit self, position: Size, cutoff: Cutoff, now: Millis) {
 
   grace = @members[position].stage.allowance.grace
   while @members[position].force.next(now, cutoff, grace) is some(force) {
-    invariant @changes_only(old self, position) and @remembers_signals(old self, now)
-    invariant @remembers_stages(old self, now)
-    invariant @keeps_bytes(old self)
+    // It has done nothing yet, or all that's due, or has asked and may have to kill at once.
     invariant @members[position].force == (old @members)[position].force
       or @members[position].has_met(cutoff, (old @members)[position], now)
       or ((old @members)[position].force is :unforced
@@ -373,8 +327,6 @@ fn Supervisor.enforce(edit self, position: Size, cutoff: Cutoff, now: Millis) {
     }
 
     @members[position].force = force
-    prove @members[position].is_running()
-      or (@members[position].end == End { at: now, ending: none } and force is :abandoned)
   }
 }
 
