@@ -24,7 +24,14 @@ pub fn Link.queued(self) -> [u8] { @backlog.waiting() }
 // All that the stage above has written, in order.
 pub spec fn Link.history(self) -> [u8] { @accepted + @queued() }
 
-pub fn Link.backlog_time(self) -> Millis { @meter.time_to_read(@queued().size) }
+pub fn Link.backlog_time(self) -> Millis {
+  // The whole backlog is counted, and the time is the meter's.
+  claim any Meter.time_to_read(_, count) returned time {
+    count == @queued().size and time == result
+  }
+
+  @meter.time_to_read(@queued().size)
+}
 
 pub fn Link.receive(edit self, bytes: [u8]) {
   proved require not @is_closed

@@ -31,3 +31,18 @@ test "what was left in the pipe comes before what was still queued" {
   Processes.take_back_input.answer_next(copy "cd".bytes)
   expect link.take_undelivered() == "cdef".bytes
 }
+
+test "the backlog time covers the pipe and all that's queued behind it" {
+  var link = Link.into(1)
+  link.receive(List.filled(1_000_000, u8(0)))
+
+  Processes.is_input_empty.answer_next(true)
+  Processes.write_input.answer_next(65_536)
+  link.deliver(0, can_receive_more: true)
+
+  // The stage reads 100 bytes in each millisecond.
+  Processes.is_input_empty.answer_next(false)
+  Processes.write_input.answer_next(50_000)
+  link.deliver(500, can_receive_more: true)
+  expect link.backlog_time() == 950_000 / 100 * 3 / 2
+}

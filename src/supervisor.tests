@@ -97,6 +97,7 @@ test "a stage that survives the kill doesn't hold up the writer" {
   stuck = Behavior { speed: 0, temper: :stuck }
   outcomes = run_chain([Behavior {}, stuck, Behavior { finish: 500 }], signals_at: [1000])
   expect outcomes[1].ending is none and outcomes[2].finished_by_itself()
+  expect outcomes.map(outcome => outcome.was_output_open) == [false, true, false]
 }
 
 test "a second signal doesn't put off the deadline" {
