@@ -69,6 +69,8 @@ fn load_chain_file() -> ChainFile {
 }
 
 fn run(runs: Path, signals: sockets.SignalQueue) -> u8 {
+  claim (result == 0) == (publish returned 0)
+
   began = Clock.monotonic()
   file = load_chain_file() catch e { return io.report(could_not_start, "drain: {e}") }
   plan = file.chain() catch e { return io.report(could_not_start, "drain: {e}") }
@@ -84,6 +86,7 @@ fn run(runs: Path, signals: sockets.SignalQueue) -> u8 {
 fn publish(summary: Report, folder: RunFolder) -> u8 {
   // The exit code is 0 just if all is well and the report that says so was saved.
   claim (result == 0) == (summary.is_all_well() and RunFolder.save_report returned _)
+  claim RunFolder.save_report(_, summary.text()) called
 
   text = summary.text()
   folder.save_report(text) catch e {

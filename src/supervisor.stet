@@ -98,6 +98,7 @@ fn Member.demand(self) -> Demand {
 
 // Tells the source to stop. Only the first call counts, since the battery doesn't start over.
 pub fn Supervisor.start_countdown(edit self, take cause: Cause, now: Millis) {
+  claim before Processes.ask_to_stop(stage) { stage == 0 }
   claim if old @countdown is none {
     @countdown is some(clock)
       and clock.began == now

@@ -1,5 +1,5 @@
 #!/bin/sh
-# A writer that takes a pipeful at a time, and is still falling behind, keeps the time that it needs.
+# A writer that takes a pipeful at a time, and still falls behind, keeps the time that it needs.
 set -e
 . "$(dirname "$0")/helpers.sh"
 
