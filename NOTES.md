@@ -38,6 +38,7 @@ None.
 - A stage's descendants get its grace period to exit after it has. Any that are left are killed, and
   the stage isn't clean.
 - A stage that's still there 0.2 s after SIGKILL is reported, and the chain goes on without it.
+  Its input is closed when the others have ended, so that what's in its pipe can be saved.
 - Progress inside a pipe's 64 KiB can't be seen, so the backlog time of a very slow stage is
   overestimated. The byte counts in the report are exact.
 - Every stage is taken to have read at least 4 KiB, so until it has, its backlog time can be too

@@ -63,7 +63,8 @@ It's JSON, as in [samples/survey.json](samples/survey.json). Paths start from th
 List the files themselves under `files`. An entry that's a folder when the report is made, or a link
 to one, reads "NAME: is a folder, so its files are not confirmed". It's named under "Data may be
 missing at", and the exit code is 1. The other entries are still synced and reported. A pipe or a
-device, such as /dev/null, is never called synced either.
+device, such as /dev/null, is never called synced either. A link to a file is followed, and each
+folder on the way to the file is synced too.
 
 ## How the time is divided
 The stages take turns to finish, from the source down, and all of them keep working meanwhile. The
@@ -96,35 +97,73 @@ isn't noticed. In either case, raise the writer's `finish_seconds` to cover writ
 held. That's a part of its minimum, which no earlier stage can take.
 
 ## What's proved
-These are about the functions that decide. That the supervisor gives them the right facts, and acts
-on their answers, is only tested.
+The proofs stop at the calls that read a pipe, send a signal or sync a file. They hold for any
+answers to those calls, and don't say that Linux, or the thin layer in src/processes.stet, does what
+it's asked. They don't cover a panic, or how long a step takes.
 
-- Every stage's time to be killed comes before the time that's kept for saving. A stage is asked to
-  stop before it's killed, and once its time to be killed has come, the kill is ordered.
+**The bytes**
+- What's read from a stage goes to the end of the next stage's backlog. The backlog is offered to
+  that stage's pipe in order, and loses just what the pipe accepts.
+- A stage's undelivered input is what its pipe gave back and then its backlog. A save of it is
+  always tried, and it's marked as saved only if that succeeded.
+- While the chain runs, a stage's input is closed only when the stage above has ended, its backlog
+  is empty and its pipe was seen to be empty. Nothing is queued for it after that.
+- Once a stage has been asked to stop, it gets no input and no end of input until every stage has
+  ended or been given up on.
+
+That the supervisor keeps the bytes moving is only tested.
+
+**Stopping**
+- Between two waits, which ask for 10 ms at most, the supervisor looks for a signal and takes a
+  step. A signal other than Ctrl-Z starts the countdown, and nothing moves its deadline afterward.
+- After any step in the last 0.25 s before the time that's kept for saving, every stage has ended or
+  been sent SIGKILL. A step gives up on a stage that was killed 0.2 s ago or more.
+- A stage is asked to stop when its cutoff has come, and only the source is ever asked sooner. It's
+  killed only after that, when its grace period or its time has run out.
+- The loop that does this touches no file.
+
+That a kill reaches a stage's strays is only tested, and so is the time that a signal counts from.
+
+**Dividing the time**
+- The time is divided among just the running stages, by their own allowances and backlog times.
 - A stage's cutoff leaves every later stage its minimum. It's later than the stage's own minimum
-  only if the writer still has its whole backlog time. That time is an estimate, and is only tested.
-- Before any cap, a stage gets all of its own backlog time if there's time for every backlog. More
-  spare time never makes that share smaller, and the last stage gets all that's left.
+  only if the writer still has its whole backlog time.
+- Before any cap, a stage gets all of its own backlog time and an equal share of the surplus if
+  there's time for every backlog. If not, it gets a share in proportion to its backlog time. More
+  spare time never makes its share smaller, and the last stage gets all that's left.
 - A capped turn's cutoff leaves the later stages their minimums and at least half of the spare time,
-  even if the stage has to be killed. A turn is capped just while some stage has been holding ever
-  since it began. Finding the holding stages above a running writer is only tested.
-- A backlog gives up its bytes in the order that they came. A stage's input is closed only when no
-  more can come, its backlog is empty and its pipe was seen to be empty.
+  even if the stage has to be killed. A turn is capped just while some stage between it and the
+  running writer has been holding at every step since it began.
+- A backlog time is at most half as long again as the measured speed suggests. It's at least half as
+  long again as the stage needs at its top speed, if the stage has been behind whenever it had
+  input, has been seen to read 4 KiB, and has a 64 KiB pipe. For a stage that kept up and then fell
+  behind, it's only tested that the estimate catches up within two seconds.
+
+**The report**
 - A stage is clean exactly when it read all its input, didn't end early or overrun, exited with 0,
-  left no process to be killed and left its output closed. Undelivered input is marked as saved only
-  after its save has succeeded.
-- An entry under `files` is marked as synced only if it's a file, and a sync of it succeeded after
-  the size that's reported was read.
+  left no process to be killed and left its output closed. Its exit and its strays are as they were
+  reported when it was reaped, and its input and output count as closed only if they were.
+- An entry under `files` is marked as synced only if it's a file, a sync of it succeeded after the
+  size that's reported was read, and so did a sync of each name that was found on the way to it.
+  Finding those names is only tested.
+- Once a chain has run, the exit code is 0 just if every stage was clean, every file was synced and
+  the report was saved. The report's wording is only tested.
 
 ## What's only tested
-- On simulated stages that stall, crash, ignore signals or survive a kill: that all are stopped or
-  killed in time, and that each byte is either read by the next stage or kept for saving. Where some
-  hold their output, that a capped turn really ends with half of the spare time left.
-- On a simulated machine: power cuts, a full, failing or slow disk, and two runs at once. Also that
-  a folder, or a link to one, is reported as a folder.
+- On simulated stages that stall, crash, expand or shrink their input, ignore signals or survive a
+  kill: that all are stopped or killed in time, that each byte is either read by the next stage or
+  kept for saving, and that each verdict agrees with what the stage really did. With a writer of any
+  steady speed up to 300 kB/s that has read 4 KiB, that no stage goes on past its own time while the
+  writer really needs it. Where some hold their output, that a capped turn really ends with half of
+  the spare time left.
+- On a simulated machine: power cuts, a full, failing or slow disk, a signal during the launch, and
+  two runs at once. Also that a folder, or a link to one, is reported as a folder, and that a new
+  file survives a power cut whichever links and new folders lead to it.
 - On real processes: that strays in sessions of their own are killed, that unread input is saved to
-  the byte, that a blocked terminal delays no stop, that a gigabyte passes through unchanged, and
-  that a writer finishes below a slow stage and a `sort`.
+  the byte, that an overrunning stage sees no end of input, that a blocked terminal delays no stop,
+  that a gigabyte passes through unchanged, and that a writer finishes below a slow stage and a
+  `sort`, or below one that floods it. Where strace can run, that a listed file's folders are
+  synced.
 
 drain can't see inside a stage. What a stopped stage had read and not yet written is reported as
 possibly missing, and isn't saved.
