@@ -1,5 +1,6 @@
 // One run of a chain, from its launch to its report.
 import exec
+import io
 import net
 import sockets
 import unix
@@ -30,14 +31,23 @@ fn Session.now(self) -> Millis { (Clock.monotonic() - @began).ms() }
 
 // Returns once every stage has stopped, and all that can be saved has been.
 pub fn Session.run(self, signals: sockets.SignalQueue) -> Report {
+  notices = Notices.open()
   launched = processes.launch(@plan.stages, name => @folder.log_of(name), @folder.output())
-  with Processes = launched { @save(@supervise(signals)) }
+  with Processes = launched { @save(@supervise(signals, notices)) }
 }
 
 // Nothing here touches the disk, so a slow one can't keep a stage running past the deadline.
-fn Session.supervise(self, signals: sockets.SignalQueue) -> Supervisor {
+fn Session.supervise(self, signals: sockets.SignalQueue, notices: Notices) -> Supervisor {
   claim never uses files
   claim result.is_done()
+
+  // A standard stream may be a file too.
+  claim never uses Console
+  claim never uses Log
+  claim never uses Stdout
+  claim never uses Stderr
+  claim never uses Net.write_some except [Notices.show, Processes.write_input]
+  claim before Notices.show(shown_on, _) { not shown_on.may_block }
 
   // Between two waits it always looks for a signal, and takes a step at the clock's time.
   claim before Supervisor.wait {
@@ -47,7 +57,6 @@ fn Session.supervise(self, signals: sockets.SignalQueue) -> Supervisor {
 
   claim before Supervisor.step(_, at) { last Session.now returned at }
 
-  notices = Notices.open()
   notices.show("running as process {Process.pid()}, and saving in {@folder.path.display()}")
 
   var supervisor = Supervisor.new(@plan), has_announced = false
@@ -117,10 +126,18 @@ fn Session.save(self, take supervisor: Supervisor) -> Report {
 
 // Progress messages on standard error. One that doesn't fit there at once is dropped, since waiting
 // for a paused terminal or a stalled reader would hold up the countdown.
-type Notices { stream: net.ConnId? }
+type Notices {
+  stream: net.ConnId?,
+  // it may be a file, which takes every write but can keep us waiting for the disk
+  may_block: Bool,
+}
 
 fn Notices.open() -> Notices {
-  Notices { stream: if Exec.standard_stream(:error) is :ok(stream) { stream } else { none } }
+  stat = io.stat("/proc/self/fd/2") catch _ { none }
+  Notices {
+    stream: if Exec.standard_stream(:error) is :ok(stream) { stream } else { none },
+    may_block: stat?.kind is not some(:pipe | :socket | :char_device),
+  }
 }
 
 fn Notices.show(self, message: Str) {
