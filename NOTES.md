@@ -52,3 +52,4 @@ None.
   folders, is passed over.
 - A first report is saved before the writer's files are synced, and lists them as "not confirmed".
 - Messages and the printed report are dropped if nobody is reading them. report.txt is the record.
+- "shutting down within" isn't printed if standard error is a file, since its disk may have hung.

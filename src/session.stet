@@ -32,6 +32,8 @@ fn Session.now(self) -> Millis { (Clock.monotonic() - @began).ms() }
 // Returns once every stage has stopped, and all that can be saved has been.
 pub fn Session.run(self, signals: sockets.SignalQueue) -> Report {
   notices = Notices.open()
+  notices.show("running as process {Process.pid()}, and saving in {@folder.path.display()}")
+
   launched = processes.launch(@plan.stages, name => @folder.log_of(name), @folder.output())
   with Processes = launched { @save(@supervise(signals, notices)) }
 }
@@ -57,8 +59,6 @@ fn Session.supervise(self, signals: sockets.SignalQueue, notices: Notices) -> Su
 
   claim before Supervisor.step(_, at) { last Session.now returned at }
 
-  notices.show("running as process {Process.pid()}, and saving in {@folder.path.display()}")
-
   var supervisor = Supervisor.new(@plan), has_announced = false
 
   // A slow disk can hold up the launch, and a signal may have been waiting for all of that time.
@@ -71,7 +71,7 @@ fn Session.supervise(self, signals: sockets.SignalQueue, notices: Notices) -> Su
     now = @now()
     notice_signal(signals, edit supervisor, now)
     supervisor.step(now)
-    if not has_announced and supervisor.countdown is not none {
+    if not has_announced and supervisor.countdown is not none and not notices.may_block {
       notices.show("shutting down within {report.seconds(@plan.deadline)}")
       has_announced = true
     }
