@@ -115,6 +115,25 @@ test "a slow disk at the launch doesn't put off the deadline of a signal that co
   })
 }
 
+test "whenever a signal comes in a slow launch, no stage starts after it or runs on too long" {
+  with_chain(two_stages, () => {
+    for name in ["sonar", "record"] {
+      Exec.register(name, Script { steps: [:sleep(1h)], ignores_signals: true })
+    }
+
+    set_disk_fault(:slow(1s), checks_next_run: false)
+    process = start_command(run_chain)
+    wait(500ms + 1s * each(0..10))
+    started = Exec.calls.size
+    process.signal(:pwr)
+    wait(15s)
+    expect Exec.signals.count(kind => kind is :kill) == started
+
+    expect process.wait_for_exit(10m) == if started == 2 { 1 } else { 2 }
+    expect Exec.calls.size == started
+  })
+}
+
 test "Ctrl-Z starts no countdown, and doesn't hide a signal that does" {
   with_chain(two_stages, () => {
     process = start_stalled_chain()
