@@ -75,7 +75,10 @@ fn run(runs: Path, signals: sockets.SignalQueue) -> u8 {
   file = load_chain_file() catch e { return io.report(could_not_start, "drain: {e}") }
   plan = file.chain() catch e { return io.report(could_not_start, "drain: {e}") }
   processes.check_programs(plan.stages) catch e { return io.report(could_not_start, "drain: {e}") }
-  folder = RunFolder.create(runs) catch e { return io.report(could_not_start, "drain: {e}") }
+  folder = session.unless_interrupted(signals, () => RunFolder.create(runs)) catch e {
+    return io.report(could_not_start, "drain: {e}")
+  }
+
   summary = Session.new(plan, file.files, folder, began).run(signals) catch e {
     return io.report(could_not_start, "drain: {e}")
   }

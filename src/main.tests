@@ -98,23 +98,6 @@ test "on a slow disk, saving goes on past the deadline and the report says so" {
   })
 }
 
-test "a slow disk at the launch doesn't put off the deadline of a signal that comes meanwhile" {
-  with_chain(two_stages, () => {
-    for name in ["sonar", "record"] {
-      Exec.register(name, Script { steps: [:sleep(1h)], ignores_signals: true })
-    }
-
-    set_disk_fault(:slow(1s), checks_next_run: false)
-    process = start_command(run_chain)
-    wait(2s)
-    expect Exec.calls.is_empty()
-
-    process.signal(:pwr)
-    wait(15s)
-    expect Exec.signals.count(kind => kind is :kill) == 2
-  })
-}
-
 test "whenever a signal comes in a slow launch, no stage starts after it or runs on too long" {
   with_chain(two_stages, () => {
     for name in ["sonar", "record"] {

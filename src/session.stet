@@ -3,6 +3,8 @@ import exec
 import io
 import net
 import sockets
+import system
+import tasks
 import unix
 import ./budget { Millis }
 import ./chain { Chain }
@@ -14,6 +16,41 @@ import ./supervisor { Supervisor }
 // Each of these starts the countdown, apart from Ctrl-Z's SIGTSTP. That one is caught only so that
 // it can't suspend the supervisor while the battery runs down.
 pub const caught_signals: List<unix.SignalKind> = [:pwr, :term, :int, :hup, :tstp]
+
+pub data Interrupted { signal: unix.SignalKind }
+
+Interrupted is Shown {
+  fn text(self) -> LogLine {
+    "{system.unquoted_line(report.signal_name(@signal.number))} came before the chain had started"
+  }
+}
+
+// Runs a part of the launch, which the disk may hold up for any time. A signal cancels it, and what
+// it had made is dropped, which kills any stages that it had started.
+pub fn unless_interrupted<R: Owned, E>(signals: sockets.SignalQueue, work: fn() -> R fails E) -> R {
+  if next_signal(signals, wait: 0s) is some(kind) { fail Interrupted { signal: kind } }
+
+  var failure: E? = none
+  (made, signal) = tasks.race(
+    () => some(work()) catch e {
+      failure = e
+      none
+    },
+    () => next_signal(signals, wait: forever),
+  )
+
+  if signal is some(kind) { fail Interrupted { signal: kind } }
+  if take failure is some(e) { fail e }
+  made else panic("work that doesn't fail has a result")
+}
+
+// Returns the next signal that calls for a shutdown, passing over Ctrl-Z.
+fn next_signal(signals: sockets.SignalQueue, wait: Duration) -> unix.SignalKind? {
+  loop {
+    kind = try signals.next(wait)
+    if kind is not :tstp { return kind }
+  }
+}
 
 pub type Session { plan: Chain, files: List<Path>, folder: RunFolder, began: MonotonicTime }
 
@@ -34,7 +71,10 @@ pub fn Session.run(self, signals: sockets.SignalQueue) -> Report {
   notices = Notices.open()
   notices.show("running as process {Process.pid()}, and saving in {@folder.path.display()}")
 
-  launched = processes.launch(@plan.stages, name => @folder.log_of(name), @folder.output())
+  launched = unless_interrupted(signals, () => {
+    processes.launch(@plan.stages, name => @folder.log_of(name), @folder.output())
+  })
+
   with Processes = launched { @save(@supervise(signals, notices)) }
 }
 
@@ -61,7 +101,7 @@ fn Session.supervise(self, signals: sockets.SignalQueue, notices: Notices) -> Su
 
   var supervisor = Supervisor.new(@plan), has_announced = false
 
-  // A slow disk can hold up the launch, and a signal may have been waiting for all of that time.
+  // A signal that the launch didn't notice may have been waiting for any part of it.
   notice_signal(signals, edit supervisor, 0)
 
   loop {
@@ -90,9 +130,7 @@ fn notice_signal(signals: sockets.SignalQueue, edit supervisor: Supervisor, at: 
 
   claim before Supervisor.start_countdown(_, _, began) { began == at }
 
-  while signals.next(wait: 0s) is some(kind) {
-    if kind is not :tstp { return supervisor.start_countdown(:signal(kind), at) }
-  }
+  if next_signal(signals, wait: 0s) is some(kind) { supervisor.start_countdown(:signal(kind), at) }
 }
 
 // The undelivered input goes first, since it's nowhere else. Syncing the writer's files may take
