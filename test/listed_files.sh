@@ -63,3 +63,19 @@ mkfifo pipe
 start_with_files '"/dev/null", "pipe"'
 expect_exit 1
 expect_report "Data may be missing at: /dev/null, pipe."
+
+# A sync succeeds on a file system that's only in memory.
+if [ "$(stat -f -c %T /dev/shm)" != tmpfs ] || ! memory=$(mktemp -d -p /dev/shm); then
+  echo "/dev/shm isn't a tmpfs that can be written, so no file in memory was tried" > "$SKIP_FILE"
+  exit 0
+fi
+
+seq 10 > "$memory/data"
+ln -s "$memory/data" latest
+start_with_files '"latest"'
+code=0
+wait "$supervisor" || code=$?
+trap - EXIT
+rm -r "$memory"
+expect_report "Data may be missing at: latest."
+[ "$code" = 1 ] || fail "expected exit code 1, but got $code"
