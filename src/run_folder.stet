@@ -1,5 +1,6 @@
 // Each run has a folder of its own, for its report, its stages' logs and their undelivered input.
 import io
+import ./mounts
 import ./names
 import ./report { FileState, StageReport }
 import ./supervisor { Outcome }
@@ -35,7 +36,12 @@ pub fn RunFolder.save_undelivered(self, take outcome: Outcome) -> StageReport {
   claim result.outcome == old outcome
   claim (result.saved is none) == result.outcome.undelivered.is_empty()
   claim if result.saved is some(file) and file.state is :synced(_) {
-    io.save(data: result.outcome.undelivered) returned _
+    any io.save(path, bytes, durable) returned _ {
+      path.display() == file.name
+        and bytes == result.outcome.undelivered
+        and durable
+        and mounts.is_in_memory(path) returned false
+    }
   }
 
   claim result.outcome.undelivered.is_empty() or io.save called
@@ -60,6 +66,7 @@ pub fn confirm(path: Path) -> FileState {
       and any io.File.size(file) returned count { file.name == path.display() and count == size }
       and after io.File.size(file) returned _ { io.File.sync(file) returned _ }
       and any names.sync_way_to(synced) returned _ { synced.display() == path.display() }
+      and any mounts.is_in_memory(asked) returned false { asked.display() == path.display() }
   }
 
   name = "{path.display()}"
