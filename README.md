@@ -66,6 +66,9 @@ missing at", and the exit code is 1. The other entries are still synced and repo
 device, such as /dev/null, is never called synced either. A link to a file is followed, and each
 folder on the way to the file is synced too.
 
+Keep those files and `--out` on a disk. A file on a tmpfs, as /tmp often is, reads "is only in
+memory, and won't survive a power cut", and the exit code is 1.
+
 ## How the time is divided
 The stages take turns to finish, from the source down, and all of them keep working meanwhile. The
 time from the start of the current turn is given out in this order.

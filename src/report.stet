@@ -6,7 +6,7 @@ import ./supervisor { Outcome }
 import ./verdict { Concern }
 
 // What's known of a file. `synced` holds its size.
-pub type DiskState = synced(Int) | unconfirmed | folder | failed(reason: Text)
+pub type DiskState = synced(Int) | unconfirmed | folder | in_memory | failed(reason: Text)
 pub data FileState { name: Text, state: DiskState }
 
 // `saved` is the file for its undelivered input, if it had any.
@@ -116,7 +116,8 @@ fn StageReport.explain_unread(self) -> Text {
   file = @saved else panic("undelivered input always has a file")
   fate = match file.state {
     :synced(_) => "saved in {file.name}"
-    :unconfirmed | :folder | :failed(_) => "NOT SAVED in {file.name}: {file.state.text()}"
+    :unconfirmed | :folder | :in_memory | :failed(_) =>
+      "NOT SAVED in {file.name}: {file.state.text()}"
   }
 
   "The last {byte_count(@outcome.undelivered.size)} of its input went unread: {fate}"
@@ -127,6 +128,7 @@ fn DiskState.text(self) -> Text {
     :synced(size) => "{byte_count(size)}, synced"
     :unconfirmed => "not confirmed"
     :folder => "is a folder, so its files are not confirmed"
+    :in_memory => "is only in memory, and won't survive a power cut"
     :failed(reason) => reason
   }
 }

@@ -2,7 +2,7 @@
 import io
 import ./mounts
 import ./names
-import ./report { FileState, StageReport }
+import ./report { DiskState, FileState, StageReport }
 import ./supervisor { Outcome }
 
 // This stands in for the report until there is one, in case the battery dies first.
@@ -54,8 +54,8 @@ pub fn RunFolder.save_undelivered(self, take outcome: Outcome) -> StageReport {
     return StageReport { outcome, saved: FileState { name, state: :failed("{e.reason}") } }
   }
 
-  size = outcome.undelivered.size
-  StageReport { outcome, saved: FileState { name, state: :synced(size) } }
+  state = state_after_sync(path, outcome.undelivered.size)
+  StageReport { outcome, saved: FileState { name, state } }
 }
 
 // Forces a file that a stage wrote out to the disk, along with the names that lead to it.
@@ -75,7 +75,12 @@ pub fn confirm(path: Path) -> FileState {
     return FileState { name, state: :failed("{e.reason}") }
   }
 
-  FileState { name, state: :synced(size) }
+  FileState { name, state: state_after_sync(path, size) }
+}
+
+fn state_after_sync(path: Path, size: Size) -> DiskState {
+  is_in_memory = mounts.is_in_memory(path) catch e { return :failed("{e.reason}") }
+  if is_in_memory { :in_memory } else { :synced(size) }
 }
 
 // The size is read first, so that it counts only bytes that the sync covers.

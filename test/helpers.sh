@@ -1,5 +1,10 @@
 # What the scripts share. Each runs in an empty folder, with the built program in $PROGRAM.
 
+if [ "$(stat -f -c %T .)" = tmpfs ]; then
+  echo "this folder is in memory, where drain calls nothing synced" > "$SKIP_FILE"
+  exit 0
+fi
+
 fail() {
   echo "$*"
   cat out err 2>/dev/null

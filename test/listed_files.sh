@@ -79,3 +79,10 @@ trap - EXIT
 rm -r "$memory"
 expect_report "Data may be missing at: latest."
 [ "$code" = 1 ] || fail "expected exit code 1, but got $code"
+
+# Nor is undelivered input called saved there.
+memory=$(mktemp -d -p /dev/shm)
+echo 'read line; exit 1' > record.sh
+"$PROGRAM" run chain.json --out "$memory" > out 2> err || true
+rm -r "$memory"
+grep -q "NOT SAVED in .*/record.undelivered: is only in memory" out || fail "it's called saved"
