@@ -83,3 +83,10 @@ test "a file isn't called synced if a folder on the way to it couldn't be" {
   Disk.syncs_before_failure = working_syncs
   expect (confirm("c/near").state is :synced(_)) == (working_syncs == 6)
 }
+
+test "a new file in a folder that can be written but not read isn't called synced" {
+  file_details.make_folder("drop", 0o700)
+  io.save("drop/data", "1,2\n", durable: false)
+  file_details.chmod("drop", 0o300)
+  expect confirm("drop/data").state is :failed(_)
+}
