@@ -90,3 +90,21 @@ test "a new file in a folder that can be written but not read isn't called synce
   file_details.chmod("drop", 0o300)
   expect confirm("drop/data").state is :failed(_)
 }
+
+test "whichever folder on the way can't be read, a file that's called synced survives a power cut" {
+  make_routes()
+  folder = system.any_path(each(".", "a", "a/b", "c"))
+  file_details.chmod(folder, 0o300)
+  path = system.any_path(each(Route.all).listed)
+  state = confirm(path).state
+
+  Disk.restart(each(0..10))
+  if state is :synced(_) { expect io.read_text(path) == "1,2\n" }
+}
+
+test "a file is still called synced below a folder that can only be entered" {
+  io.make_folders("home/lab")
+  io.save("home/lab/data", "1,2\n", durable: false)
+  file_details.chmod("home", 0o100)
+  expect confirm("home/lab/data").state == :synced(4)
+}
