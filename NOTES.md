@@ -50,8 +50,8 @@ None.
   during their own finish and grace times isn't foreseen.
 - If a stage's program is missing, no stage is started. The source is always started last.
 - A listed file is synced along with every name on the way to it, from the working folder or the
-  root and through any links. A folder that drain's user may not read, or whose disk can't sync
-  folders, is passed over.
+  root and through any links. If drain's user may write one of those folders but not read it, the
+  file isn't called synced. A folder that the user may only enter is passed over.
 - A first report is saved before the writer's files are synced, and lists them as "not confirmed".
 - Messages and the printed report are dropped if nobody is reading them. report.txt is the record.
 - "shutting down within" isn't printed if standard error is a file, since its disk may have hung.

@@ -3,10 +3,15 @@
 import file_details
 import io
 import system
+import unix { FileInfo }
 
 const max_links = 40  // Linux follows no more than this in one path.
 
-// Syncs the folder that holds each name on the way to `path`, except any that we may not read.
+// A folder on the way may have a new name in it, and can't be synced.
+pub data UnreadableFolder {}
+
+// Syncs the folder that holds each name on the way to `path`. One that we may neither read nor
+// write is passed over, since no stage can have added a name to it.
 pub fn sync_way_to(path: Path) {
   claim if succeeds {
     any way_to(followed) returned names {
@@ -31,7 +36,10 @@ fn way_to(path: Path) -> List<Path> {
   while walk.ahead.pop() is some(name) {
     entry = "{walk.folder}/{name}"
     at = system.any_path(entry)
-    if name != ".." { names.push(at) }
+    if name != ".." {
+      if is_write_only(system.any_path("{walk.folder}/")) { fail UnreadableFolder {} }
+      names.push(at)
+    }
 
     if file_details.metadata(at, follow: false)?.kind == :link {
       link_count += 1
@@ -43,6 +51,11 @@ fn way_to(path: Path) -> List<Path> {
   }
 
   names
+}
+
+fn is_write_only(folder: Path) -> Bool {
+  FileInfo.check_access(folder, :read) is :failed(_)
+    and FileInfo.check_access(folder, :write) is :done
 }
 
 // `ahead` has the names that are still to be looked up from `folder`, with the next one last.

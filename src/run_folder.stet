@@ -71,8 +71,13 @@ pub fn confirm(path: Path) -> FileState {
 
   name = "{path.display()}"
   size = sync(path) catch e {
-    if e.reason is :is_folder { return FileState { name, state: :folder } }
-    return FileState { name, state: :failed("{e.reason}") }
+    state: DiskState = match e {
+      io.Error { reason: :is_folder, .. } => :folder
+      io.Error(error) => :failed("{error.reason}")
+      names.UnreadableFolder(_) => :failed("a folder on the way to it can't be read, or synced")
+    }
+
+    return FileState { name, state }
   }
 
   FileState { name, state: state_after_sync(path, size) }
