@@ -122,6 +122,12 @@ pub fn Meter.time_to_read(self, queued: Size) -> Millis {
     if @is_cautious(speed, held) and seen >= 4096 { 2 * (result + 1) * speed > 3 * (held + queued) }
   }
 
+  // However little has been seen, a stage can't have read faster than it was fed.
+  claim if @in_pipe > 0 {
+    2 * (result + 1) * (seen + @in_pipe)
+      > 3 * (@in_pipe + queued) * (@previous.time + @current.time)
+  }
+
   // It gets no more than that at the measured speed, since the rest is for the other stages.
   claim 2 * result * seen <= 3 * (@in_pipe + queued) * (@previous.time + @current.time)
 
