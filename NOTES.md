@@ -43,9 +43,10 @@ None.
   Its input is closed when the others have ended, so that what's in its pipe can be saved.
 - Progress inside a pipe's 64 KiB can't be seen, so the backlog time of a very slow stage is
   overestimated. The byte counts in the report are exact.
-- Every stage is taken to have read at least 4 KiB, so until it has, its backlog time can be too
-  short. A stage that slows down is measured at its new speed once input has been waiting behind its
-  pipe for two seconds, or for 8 KiB of reading if that's longer.
+- Every stage is taken to have read at least 4 KiB, or all that it was given if that's less. Until
+  it has, its backlog time can be too short. A stage that slows down is measured at its new speed
+  once input has been waiting behind its pipe for two seconds, or for 8 KiB of reading if that's
+  longer.
 - The writer's backlog time covers what has reached it. What the stages above it will go on to write
   during their own finish and grace times isn't foreseen.
 - If a stage's program is missing, no stage is started. The source is always started last.

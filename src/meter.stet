@@ -10,7 +10,7 @@ pub const pipe_capacity = 65_536
 // The speed comes from the last two samples, which each cover at least this much time.
 const sample_time = 1000
 
-// A stage that hasn't been seen to read anything may still have read a little.
+// A stage that hasn't been seen to read anything may still have read this, if it was given so much.
 const least_bytes_read = 4096
 
 data Sample { bytes: Size = 0, time: Millis = 0 }
@@ -131,7 +131,8 @@ pub fn Meter.time_to_read(self, queued: Size) -> Millis {
   // It gets no more than that at the measured speed, since the rest is for the other stages.
   claim 2 * result * seen <= 3 * (@in_pipe + queued) * (@previous.time + @current.time)
 
-  bytes = max(@previous.bytes + @current.bytes, least_bytes_read)
+  counted = @previous.bytes + @current.bytes
+  bytes = max(counted, (counted + @in_pipe).clamp(1, least_bytes_read))
   time = @previous.time + @current.time
   needed = Int(i128(@in_pipe + queued) * time * 3 / (bytes * 2))
   prove every speed: Int {
