@@ -108,3 +108,12 @@ test "a file is still called synced below a folder that can only be entered" {
   file_details.chmod("home", 0o100)
   expect confirm("home/lab/data").state == :synced(4)
 }
+
+test "a run never takes over an earlier one's folder, even when the numbers have run out" {
+  io.make_folders("runs/18446744073709551615")
+  first = RunFolder.create("runs")
+  first.save_report("precious")
+
+  expect RunFolder.create("runs") fails io.Error { reason: :exists, .. }
+  expect io.read_text("{first.path}/report.txt") == "precious"
+}
