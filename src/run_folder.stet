@@ -19,6 +19,7 @@ pub fn RunFolder.create(runs: Path) -> RunFolder {
   number = i128(numbers.max() else 0) + 1
   name = "{number}".pad_start(4, '0')
   folder = RunFolder { path: "{runs}/{name}" }
+  if io.exists(folder.path) { fail io.error(folder.path, :exists) }
   io.make_folders(folder.path)
   folder.save_report(unfinished_report)
   folder
