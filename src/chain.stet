@@ -62,6 +62,19 @@ pub fn ChainFile.chain(self) -> Chain {
       <= result.deadline
   }
 
+  // Its times and its stages are the ones that the file gives.
+  claim if succeeds {
+    result.deadline == @deadline_seconds.ms()
+      and result.save_time == @save_seconds.ms()
+      and result.stages.size == @stages.size
+      and every at, stage in result.stages {
+        entry = @stages[at]
+        stage.command == entry.command
+          and stage.allowance.grace == entry.grace_seconds.ms()
+          and (if entry.finish_seconds is some(finish) { stage.allowance.finish == finish.ms() })
+      }
+  }
+
   if @stages.size < 2 { fail Problem.too_few_stages }
 
   var stages = List<Stage>(), needed = @save_seconds.ms()

@@ -66,6 +66,10 @@ pub fn Countdown.cutoffs(
         and turn.holders == holders
     }
 
+  // The stage whose turn it is can be made to skip its grace period only to save a later one's
+  // minimum.
+  claim result[0].kill_by + budget.kill_time + budget.minimums(demands[1..]) == @stop_by
+
   // A stage whose turn hasn't come is left alone until the last moment.
   claim every at in 1..demands.size {
     result[at].ask_at + demands[at].allowance.grace == result[at].kill_by

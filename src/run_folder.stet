@@ -30,7 +30,11 @@ pub fn RunFolder.log_of(self, stage: Str) -> Path { "{@path}/{stage}.log" }
 // The file for whatever the final writer prints.
 pub fn RunFolder.output(self) -> Path { "{@path}/output" }
 
-pub fn RunFolder.save_report(self, text: Str) { io.save("{@path}/report.txt", text) }
+pub fn RunFolder.save_report(self, text: Str) {
+  claim if succeeds { io.save(_, text.bytes, durable: true) returned _ }
+
+  io.save("{@path}/report.txt", text)
+}
 
 // A failure goes in the result, so that it doesn't keep the other stages' input from being saved.
 pub fn RunFolder.save_undelivered(self, take outcome: Outcome) -> StageReport {

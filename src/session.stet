@@ -61,6 +61,8 @@ pub fn Session.new(
   take folder: RunFolder,
   began: MonotonicTime,
 ) -> Session {
+  claim identical(result.files[..files.size], files) and result.files.size == files.size + 1
+
   Session { plan, files: files + [folder.output()], folder, began }
 }
 
@@ -98,6 +100,7 @@ fn Session.supervise(self, signals: sockets.SignalQueue, notices: Notices) -> Su
   }
 
   claim before Supervisor.step(_, at) { last Session.now returned at }
+  claim before notice_signal(_, _, at) { at == 0 or last Session.now returned at }
 
   var supervisor = Supervisor.new(@plan), has_announced = false
 

@@ -132,6 +132,7 @@ pub fn Supervisor.step(edit self, now: Millis) {
   }
 
   claim @is_on_time(now)
+  claim Supervisor.enforce_cutoffs(_, now) called
 
   // What the report will say of each stage is what was seen.
   claim @remembers_stages(old self, now)
