@@ -1,7 +1,29 @@
 # Notes
 
 ## Open questions
-None.
+1. **Should rule 3 hold even if drain itself is killed?** Linux then closes the pipes just before
+   the stages are killed, so a writer can take a part of its input for the whole. After SIGKILL, the
+   sample writer wrote its closing line in 28 of 60 runs. Today only report.txt shows that the run
+   didn't finish. The alternative is one more process for each stage, to hold its pipe open.
+2. **Should drain stop early stages sooner when it can't measure the writer?** Today it goes by what
+   it sees the writer read, and rule 4 fails in the three cases below. A longer `finish_seconds` for
+   the writer covers them. The alternative is to cap every turn, as above a holding stage, which
+   would stop some stages that now finish.
+   - The writer reads more at once than it can handle in its finish time, as
+     `drain sample record --rate 5` does below a despike at `--rate 10`.
+   - It kept up for a while and then slowed down, and its pipe has yet to fill.
+   - Its pipe holds more than 64 KiB, because it enlarged it or the kernel has larger pages. The
+     rest of what's in the pipe is then counted as read.
+3. **Should a writer that can't finish be given an early end of input?** What stages write during
+   their own finish and grace times isn't foreseen, so a last flood can overrun it. Today it's then
+   stopped by signals, with its file unclosed and the rest of its input saved. Closing its input
+   early would give a well-formed file, but break rules 3 and 10.
+4. **Should a stage get more time while drain is holding it back?** Today that counts against its
+   turn. With `backlog_bytes` of 10,000, a source that was flushing 2 MB to a slow writer was killed
+   after 10 s of 30, and lost a quarter of it. The alternative is to let it run until its last
+   cutoff, as long as the writer keeps its backlog time.
+5. **Should strays be sent SIGTERM before they're killed?** Today those of a stage that ends by
+   itself get only its grace period and then SIGKILL, even if there's no countdown.
 
 ## Rules that must always hold
 1. Everything that the chain started is stopped by the deadline, stray grandchildren included.
@@ -34,11 +56,13 @@ None.
 - A source that ends by itself starts no countdown, and the rest of the chain takes as long as it
   needs. A stage that ends while an earlier one is still running does start it.
 - A stage that ends before its input does isn't clean, even with exit code 0 and an empty pipe.
-- Each stage is judged by itself, so one can be clean below a stage that lost data.
+- Each stage is judged by itself, so one can be clean below a stage that lost data, and whose last
+  line may have been cut short.
 - SIGTERM goes to a stage's whole process group, with SIGCONT in case it's suspended. A source that
   overruns gets a second SIGTERM before it's killed.
 - A stage's descendants get its grace period to exit after it has. Any that are left are killed, and
-  the stage isn't clean.
+  the stage isn't clean. Once the source has been told to stop, its descendants get the rest of its
+  turn instead, up to 60 s, and it's reported as overrunning if they use all of that turn.
 - A stage that's still there 0.2 s after SIGKILL is reported, and the chain goes on without it.
   Its input is closed when the others have ended, so that what's in its pipe can be saved.
 - Progress inside a pipe's 64 KiB can't be seen, so the backlog time of a very slow stage is
@@ -52,7 +76,10 @@ None.
 - If a stage's program is missing, no stage is started. The source is always started last.
 - A listed file is synced along with every name on the way to it, from the working folder or the
   root and through any links. If drain's user may write one of those folders but not read it, the
-  file isn't called synced. A folder that the user may only enter is passed over.
+  file isn't called synced. A folder that the user may only enter is passed over, and so is one
+  whose disk can't sync folders.
+- A file counts as only in memory if /proc lists its file system as a tmpfs or a ramfs. An overlay
+  on top of one, or a RAM disk, isn't noticed.
 - A first report is saved before the writer's files are synced, and lists them as "not confirmed".
 - Messages and the printed report are dropped if nobody is reading them. report.txt is the record.
 - "shutting down within" isn't printed if standard error is a file, since its disk may have hung.

@@ -36,9 +36,10 @@ The second run prints a report like this one.
     Data may be missing at: despike.
 
 When the power is back, feed the saved input to the rest of the chain. It starts at the first byte
-that the stage didn't read, which may be in the middle of a line.
+that the stage didn't read, which may be in the middle of a line. So look at its first line, and
+remove that only if it's incomplete.
 
-    tail -n +2 runs/0002/despike.undelivered | drain sample despike | drain sample record --out survey.csv
+    drain sample despike < runs/0002/despike.undelivered | drain sample record --out survey.csv
 
 Each run gets a numbered folder, with `report.txt`, each stage's standard error in `NAME.log`, any
 `NAME.undelivered`, and the last stage's standard output in `output`. drain exits with 0 if every
@@ -83,6 +84,9 @@ time from the start of the current turn is given out in this order.
 This is worked out again every 10 ms. So a writer that falls behind brings the current cutoff
 forward, and time that one stage doesn't use goes to those after it.
 
+The writer's speed is judged by what it reads. If it reads far ahead of its work, enlarges its pipe
+or may slow down sharply, raise its `finish_seconds` to cover that.
+
 ### When a stage holds its output
 A stage such as `sort` writes nothing until its input ends, so the writer has no backlog to show how
 long it will need. A stage is *holding* if it's running, has been sent input, and has written nothing.
@@ -108,7 +112,8 @@ it's asked. They don't cover a panic, or how long a step takes.
 - What's read from a stage goes to the end of the next stage's backlog. The backlog is offered to
   that stage's pipe in order, and loses just what the pipe accepts.
 - A stage's undelivered input is what its pipe gave back and then its backlog. A save of it is
-  always tried, and it's marked as saved only if that succeeded.
+  always tried, and it's marked as saved only if that succeeded, was synced and wasn't found to be
+  only in memory.
 - While the chain runs, a stage's input is closed only when the stage above has ended, its backlog
   is empty and its pipe was seen to be empty. Nothing is queued for it after that.
 - Once a stage has been asked to stop, it gets no input and no end of input until every stage has
@@ -123,11 +128,13 @@ That the supervisor keeps the bytes moving is only tested.
   been sent SIGKILL. A step gives up on a stage that was killed 0.2 s ago or more.
 - A stage is asked to stop when its cutoff has come, and only the source is ever asked sooner. It's
   killed only after that, when its grace period or its time has run out.
-- The loop that does this touches no file.
+- The loop that does this touches no file, and prints only to a stream that was found not to be
+  one. Finding that out is only tested.
 
-That a kill reaches a stage's strays is only tested, and so is the time that a signal counts from.
+That a kill reaches a stage's strays is only tested, and so is a signal during the launch.
 
 **Dividing the time**
+- A chain that's accepted has the deadline, the commands and the times that its file gives.
 - The time is divided among just the running stages, by their own allowances and backlog times.
 - A stage's cutoff leaves every later stage its minimum. It's later than the stage's own minimum
   only if the writer still has its whole backlog time.
@@ -148,7 +155,8 @@ That a kill reaches a stage's strays is only tested, and so is the time that a s
   reported when it was reaped, and its input and output count as closed only if they were.
 - An entry under `files` is marked as synced only if it's a file, a sync of it succeeded after the
   size that's reported was read, and so did a sync of each name that was found on the way to it.
-  Finding those names is only tested.
+  Nor is it marked if it was found to be only in memory. Finding those names, a folder that can't be
+  read and a file system that's in memory is only tested.
 - Once a chain has run, the exit code is 0 just if every stage was clean, every file was synced and
   the report was saved. The report's wording is only tested.
 
@@ -165,8 +173,8 @@ That a kill reaches a stage's strays is only tested, and so is the time that a s
 - On real processes: that strays in sessions of their own are killed, that unread input is saved to
   the byte, that an overrunning stage sees no end of input, that a blocked terminal delays no stop,
   that a gigabyte passes through unchanged, and that a writer finishes below a slow stage and a
-  `sort`, or below one that floods it. Where strace can run, that a listed file's folders are
-  synced.
+  `sort`, or below one that floods it or sends it a trickle. Where strace can run, that a listed
+  file's folders are synced, and that neither a hung log nor a hung start keeps a stage running.
 
 drain can't see inside a stage. What a stopped stage had read and not yet written is reported as
 possibly missing, and isn't saved.
