@@ -47,9 +47,9 @@
 
 ## Other rules
 - Only the first signal counts. Later ones neither restart the countdown nor hurry it.
-- A signal that comes while the chain is being launched ends the launch. No more stages are started,
-  those that were are killed, and the exit code is 2. One that's only noticed as the launch ends
-  starts the countdown, from when drain was started.
+- If a signal comes before any stage has been started, none is, and the exit code is 2. If it comes
+  while they're being started, they get 0.5 s more to start, and it counts from when drain was
+  started. If that isn't enough, those that had started are killed, and the exit code is 2.
 - Ctrl-Z is ignored, so that the supervisor isn't suspended while the battery runs down.
 - If the supervisor itself is killed, as by SIGKILL or SIGQUIT, the stages are killed and their
   backlogs are lost. Until a run ends, its report.txt says that data may be missing everywhere.

@@ -17,6 +17,10 @@ import ./supervisor { Supervisor }
 // it can't suspend the supervisor while the battery runs down.
 pub const caught_signals: List<unix.SignalKind> = [:pwr, :term, :int, :hup, :tstp]
 
+// How long a launch may go on after a signal, since the source may already be taking readings. No
+// chain has less time than this to stop.
+const launch_patience = 500ms
+
 pub data Interrupted { signal: unix.SignalKind }
 
 Interrupted is Shown {
@@ -25,23 +29,38 @@ Interrupted is Shown {
   }
 }
 
-// Runs a part of the launch, which the disk may hold up for any time. A signal cancels it, and what
-// it had made is dropped, which kills any stages that it had started.
+// Runs `work`, and fails if a signal comes before it has ended.
 pub fn unless_interrupted<R: Owned, E>(signals: sockets.SignalQueue, work: fn() -> R fails E) -> R {
+  (made, signal) = watch_launch(signals, work)
+  if signal is some(kind) { fail Interrupted { signal: kind } }
+  made
+}
+
+// Runs a part of the launch, which the disk may hold up for any time, and also returns any signal
+// that came meanwhile. If it doesn't end soon after one, it's canceled and what it had made is
+// dropped, which kills any stages that it had started.
+fn watch_launch<R: Owned, E>(
+  signals: sockets.SignalQueue,
+  work: fn() -> R fails E,
+) -> (R, unix.SignalKind?) {
   if next_signal(signals, wait: 0s) is some(kind) { fail Interrupted { signal: kind } }
 
   var failure: E? = none
-  (made, signal) = tasks.race(
+  (outcome, signal) = tasks.race(
     () => some(work()) catch e {
       failure = e
       none
     },
-    () => next_signal(signals, wait: forever),
+    () => {
+      caught = next_signal(signals, wait: forever)
+      _ = tasks.sleep(launch_patience)
+      caught
+    },
   )
 
+  if take outcome is some(made) { return (made, signal) }
   if signal is some(kind) { fail Interrupted { signal: kind } }
-  if take failure is some(e) { fail e }
-  made else panic("work that doesn't fail has a result")
+  fail (failure else panic("work that has no result has failed"))
 }
 
 // Returns the next signal that calls for a shutdown, passing over Ctrl-Z.
@@ -73,17 +92,23 @@ pub fn Session.run(self, signals: sockets.SignalQueue) -> Report {
   notices = Notices.open()
   notices.show("running as process {Process.pid()}, and saving in {@folder.path.display()}")
 
-  launched = unless_interrupted(signals, () => {
+  (launched, signal) = watch_launch(signals, () => {
     processes.launch(@plan.stages, name => @folder.log_of(name), @folder.output())
   })
 
-  with Processes = launched { @save(@supervise(signals, notices)) }
+  with Processes = launched { @save(@supervise(signals, signal, notices)) }
 }
 
 // Nothing here touches the disk, so a slow one can't keep a stage running past the deadline.
-fn Session.supervise(self, signals: sockets.SignalQueue, notices: Notices) -> Supervisor {
+fn Session.supervise(
+  self,
+  signals: sockets.SignalQueue,
+  early_signal: unix.SignalKind?,
+  notices: Notices,
+) -> Supervisor {
   claim never uses files
   claim result.is_done()
+  claim early_signal is none or Supervisor.start_countdown(_, _, 0) called
 
   // A standard stream may be a file too.
   claim never uses Console
@@ -104,7 +129,8 @@ fn Session.supervise(self, signals: sockets.SignalQueue, notices: Notices) -> Su
 
   var supervisor = Supervisor.new(@plan), has_announced = false
 
-  // A signal that the launch didn't notice may have been waiting for any part of it.
+  // A slow disk can hold up the launch, and a signal may have been waiting for all of that time.
+  if early_signal is some(kind) { supervisor.start_countdown(:signal(kind), 0) }
   notice_signal(signals, edit supervisor, 0)
 
   loop {

@@ -1,5 +1,5 @@
 #!/bin/sh
-# A writer that falls behind on a trickle of input, under 4 KiB in all, keeps the time that it needs.
+# A writer that falls behind on a trickle, under 4 KiB in all, keeps the time that it needs.
 set -e
 . "$(dirname "$0")/helpers.sh"
 
