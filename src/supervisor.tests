@@ -206,6 +206,17 @@ test "a turn that began uncapped stays uncapped" {
   expect Processes.stages[1].asked_at == [uncapped_ask]
 }
 
+test "a sort that's only waiting for its output to be taken isn't stopped with time to spare" {
+  // This is slow/held_back_volume.sh, with about a 32nd of its bytes and of its writer's speed.
+  var plan = Chain { ..chain_of(3), deadline: 65_000, save_time: 2000, backlog_limit: 1 << 20 }
+  for edit stage in plan.stages { stage.allowance = Allowance { finish: 2000, grace: 1000 } }
+  plan.stages[2].allowance.finish = 13_000
+  source = Behavior { speed: 5000, supply: 3_871_528 }
+  outcomes = run_plan(plan, [source, sorter, Behavior { speed: 120 }], signals_at: [1000])
+  expect outcomes.map(outcome => outcome.finished_by_itself()) == [true, true, true]
+  expect Processes.stages[2].handled.size == 3_871_528
+}
+
 table Pace | speed: Size {
   stalled  | 0
   crawling | 3

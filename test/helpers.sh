@@ -75,3 +75,20 @@ expect_gone() {
     if kill -0 "$pid" 2>/dev/null; then fail "process $pid is still running"; fi
   done
 }
+
+# Starts a function, with its arguments, in a folder of its own and beside any others.
+start_case() {
+  folder=$(echo "$*" | tr ' ' -)
+  mkdir "$folder"
+  (cd "$folder"; "$@") > "$folder.log" 2>&1 &
+  cases="$cases $!:$folder"
+}
+
+expect_cases_to_pass() {
+  failed=
+  for entry in $cases; do
+    wait "${entry%%:*}" || { failed="$failed ${entry#*:}"; cat "${entry#*:}.log"; }
+  done
+  cases=
+  [ -z "$failed" ] || fail "these cases failed:$failed"
+}
