@@ -15,9 +15,10 @@ pub table Growth | tenths: Size {
 
 // How a stage behaves. The source makes up the bytes that it reads.
 pub data Behavior {
-  speed: Size = 100,     // bytes in each millisecond
-  finish: Millis = 0,    // how long it runs on once its input has ended
-  supply: Size? = none,  // for a source, how many bytes it has
+  speed: Size = 100,            // bytes in each millisecond
+  finish: Millis = 0,           // how long it runs on once its input has ended
+  supply: Size? = none,         // for a source, how many bytes it has
+  awaits_signal: Bool = false,  // a source that has run out goes on until it's told to stop
   crashes_at: Millis? = none,
   temper: Temper = :obeys,
   leaves_strays: Bool = false,
@@ -103,7 +104,9 @@ fn FakeStage.take_readings(edit self, now: Millis, most: Int) {
   if @input_closed_at is not none { return }
   count = if @behavior.supply is some(supply) { min(most, supply - @handled.size) } else { most }
   @input.extend(readings[@handled.size % 251..][..count])
-  if @handled.size + count == @behavior.supply { @input_closed_at = now }
+  if @handled.size + count == @behavior.supply and not @behavior.awaits_signal {
+    @input_closed_at = now
+  }
 }
 
 pub FakeProcesses is Processes {

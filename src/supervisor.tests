@@ -16,11 +16,21 @@ fn run_chain(behaviors: [Behavior], signals_at: [Millis] = []) -> List<Outcome> 
 }
 
 fn run_plan(plan: Chain, behaviors: [Behavior], signals_at: [Millis]) -> List<Outcome> {
+  watch_plan(plan, behaviors, signals_at, _ => {})
+}
+
+fn watch_plan(
+  plan: Chain,
+  behaviors: [Behavior],
+  signals_at: [Millis],
+  after_step: fn(Supervisor),
+) -> List<Outcome> {
   Processes.launch(behaviors)
   var supervisor = Supervisor.new(plan)
   loop {
     if signals_at.has(Processes.now) { supervisor.start_countdown(:signal(:pwr), Processes.now) }
     supervisor.step(Processes.now)
+    after_step(supervisor)
     if supervisor.is_done() { return supervisor.into_outcomes() }
     supervisor.wait()
   }
@@ -449,5 +459,50 @@ test "a turn that's spent above a holding stage leaves half of the spare time to
 
     // The turn after an abandoned stage's begins at the next step.
     began = if outcome.force is :abandoned { ended + tick } else { ended }
+  }
+}
+
+// What has all of its output still to write when its turn begins.
+type Hoarder = source | sort
+
+type Relays = Int where 0 <= it <= 2
+type SlowSpeed = Int where 20 <= it <= 60
+type BacklogLimit = Int where 1 <= it <= 100_000
+type Workload = Int where 20 <= it <= 70
+
+test "a stage that only waits for drain is stopped just if the stages below it need the time" (
+  hoarder: Hoarder,
+  relays: Relays,
+  writer_speed: SlowSpeed,
+  backlog_limit: BacklogLimit,
+  seconds: Workload,
+) {
+  set_time_limit(120s)
+
+  // The writer needs so many seconds of the 60. By itself, no other stage would need even one.
+  supply = writer_speed * seconds * 1000
+  var behaviors: List<Behavior> = match hoarder {
+    :source => [Behavior { ..sorter, supply, awaits_signal: true }]
+    :sort => [Behavior { speed: 5000, supply }, sorter]
+  }
+
+  behaviors.grow_by(relays, Behavior { speed: 5000 })
+  behaviors.push(Behavior { speed: writer_speed })
+  plan = Chain { ..chain_of(behaviors.size), deadline: 61_000, backlog_limit }
+  var backlog_times = List<List<Millis>>()
+  outcomes = watch_plan(plan, behaviors, [2000], supervisor => {
+    backlog_times.push(supervisor.members.map(member => member.demand().backlog_time))
+  })
+
+  writer = outcomes.size - 1
+  for position, fake in Processes.stages[..writer] {
+    asked = overran_at(position) else continue
+
+    // The stages below may have their minimums of 1 s. The writer may have twice what it really
+    // needs for all that's on its way, and those between may have their measured backlog times.
+    on_its_way = fake.made.size - fake.held - Processes.writer_progress[asked / tick].read_count
+    between = backlog_times[asked / tick][position + 1..writer].sum()
+    needed = 1000 * (writer - position) + 2 * on_its_way / writer_speed + between
+    expect asked + 500 + needed >= 2000 + 60_000
   }
 }
