@@ -18,11 +18,7 @@
    their own finish and grace times isn't foreseen, so a last flood can overrun it. Today it's then
    stopped by signals, with its file unclosed and the rest of its input saved. Closing its input
    early would give a well-formed file, but break rules 3 and 10.
-4. **Should a stage get more time while drain is holding it back?** Today that counts against its
-   turn. With `backlog_bytes` of 10,000, a source that was flushing 2 MB to a slow writer was killed
-   after 10 s of 30, and lost a quarter of it. The alternative is to let it run until its last
-   cutoff, as long as the writer keeps its backlog time.
-5. **Should strays be sent SIGTERM before they're killed?** Today those of a stage that ends by
+4. **Should strays be sent SIGTERM before they're killed?** Today those of a stage that ends by
    itself get only its grace period and then SIGKILL, even if there's no countdown.
 
 ## Rules that must always hold
@@ -44,6 +40,10 @@
     for the whole.
 11. The stages are stopped in time whatever the disk does, but saving goes on past the deadline,
     since the battery may last. The report says that it was late.
+12. A stage isn't stopped for time that drain made it wait, while there's a surplus to give it and
+    its turn isn't capped.
+13. The time that's added for that is never time that a later stage needs for its minimum or its
+    backlog.
 
 ## Other rules
 - Only the first signal counts. Later ones neither restart the countdown nor hurry it.
@@ -63,6 +63,9 @@
 - A stage's descendants get its grace period to exit after it has. Any that are left are killed, and
   the stage isn't clean. Once the source has been told to stop, its descendants get the rest of its
   turn instead, up to 60 s, and it's reported as overrunning if they use all of that turn.
+- A stage counts as held back whenever the next backlog is at its limit, even if it has nothing to
+  write or the next stage has ended. That puts off its cutoff, but not its kill once it has been
+  asked to stop.
 - A stage that's still there 0.2 s after SIGKILL is reported, and the chain goes on without it.
   Its input is closed when the others have ended, so that what's in its pipe can be saved.
 - Progress inside a pipe's 64 KiB can't be seen, so the backlog time of a very slow stage is

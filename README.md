@@ -87,14 +87,26 @@ forward, and time that one stage doesn't use goes to those after it.
 The writer's speed is judged by what it reads. If it reads far ahead of its work, enlarges its pipe
 or may slow down sharply, raise its `finish_seconds` to cover that.
 
+### When a stage is held back
+A stage is *held back* while the next stage's backlog is at its limit, since drain then takes no more
+of its output. The time for which that happens during its own turn is added to that turn, and this
+goes for the source too.
+
+The added time comes only out of the surplus. It stops at the point that leaves every later stage
+its minimum and its whole backlog time, so where there's no surplus, nothing is added. It never
+makes a turn shorter, and doesn't lift the cap that's described below.
+
+What a stage has yet to write when it's stopped is lost. A larger `backlog_bytes` lets drain take
+that output, and save whatever the next stage doesn't read.
+
 ### When a stage holds its output
 A stage such as `sort` writes nothing until its input ends, so the writer has no backlog to show how
 long it will need. A stage is *holding* if it's running, has been sent input, and has written nothing.
 
 A stage's turn is *capped* if, as that turn begins, a stage between it and the running writer is
-holding. It then gets at most its finish time and half of the *spare time*, or its share as above if
-that's less. Spare time is what's left at the start of the turn, after saving and every running
-stage's minimum. The time that's kept back passes down the chain.
+holding. It then gets at most its finish time and half of the *spare time*, or its share and any added
+time if that's less. Spare time is what's left at the start of the turn, after saving and every
+running stage's minimum. The time that's kept back passes down the chain.
 
 The cap lifts once all those holding stages have written something or ended, or the writer has
 ended. A turn that began uncapped stays uncapped.
@@ -138,9 +150,13 @@ That a kill reaches a stage's strays is only tested, and so is a signal during t
 - The time is divided among just the running stages, by their own allowances and backlog times.
 - A stage's cutoff leaves every later stage its minimum. It's later than the stage's own minimum
   only if the writer still has its whole backlog time.
-- Before any cap, a stage gets all of its own backlog time and an equal share of the surplus if
-  there's time for every backlog. If not, it gets a share in proportion to its backlog time. More
-  spare time never makes its share smaller, and the last stage gets all that's left.
+- A stage's share is all of its own backlog time and an equal part of the surplus if there's time
+  for every backlog. If not, it's in proportion to its backlog time. More spare time never makes its
+  share smaller, and the last stage gets all that's left.
+- A turn counts as held back from each of its steps that leaves the next backlog at its limit until
+  the step after. Before any cap, all of that time is added to its share, or else just as much as
+  leaves every later stage its minimum and its backlog time. Nothing is added if there's no surplus
+  or it was never held back, and nothing is ever taken away.
 - A capped turn's cutoff leaves the later stages their minimums and at least half of the spare time,
   even if the stage has to be killed. A turn is capped just while some stage between it and the
   running writer has been holding at every step since it began.
@@ -166,15 +182,18 @@ That a kill reaches a stage's strays is only tested, and so is a signal during t
   kept for saving, and that each verdict agrees with what the stage really did. With a writer of any
   steady speed up to 300 kB/s that has read 4 KiB, that no stage goes on past its own time while the
   writer really needs it. Where some hold their output, that a capped turn really ends with half of
-  the spare time left.
+  the spare time left. That a source or a sort that only waits for drain is stopped only when the
+  stages below it need the time.
 - On a simulated machine: power cuts, a full, failing or slow disk, a signal during the launch, and
   two runs at once. Also that a folder, or a link to one, is reported as a folder, and that a new
   file survives a power cut whichever links and new folders lead to it.
 - On real processes: that strays in sessions of their own are killed, that unread input is saved to
   the byte, that an overrunning stage sees no end of input, that a blocked terminal delays no stop,
   that a gigabyte passes through unchanged, and that a writer finishes below a slow stage and a
-  `sort`, or below one that floods it or sends it a trickle. Where strace can run, that a listed
-  file's folders are synced, and that neither a hung log nor a hung start keeps a stage running.
+  `sort`, or below one that floods it or sends it a trickle. That a `sort` that's held back
+  finishes if there's time, and is stopped in time for the writer if there isn't. Where strace can
+  run, that a listed file's folders are synced, and that neither a hung log nor a hung start keeps a
+  stage running.
 
 drain can't see inside a stage. What a stopped stage had read and not yet written is reported as
 possibly missing, and isn't saved.

@@ -37,6 +37,7 @@ fn extra_time(
 
   claim result <= max(spare - writer, 0)
   claim if own + between + writer <= spare { own <= result <= spare - between - writer }
+  claim if own + between + writer >= spare { result >= spare - between - writer }
 
   rest = max(spare - writer, 0)
   wanted = own + between
@@ -112,6 +113,12 @@ pub fn turn_cutoff(own: Demand, later: [Demand], turn_began: Millis, stop_by: Mi
     }
   }
 
+  // If there's no surplus, it leaves the later stages no more than they need.
+  spec later_need = minimums(later) + later.sum(demand => demand.backlog_time)
+  claim if turn_began + minimums([own]) + own.backlog_time + later_need >= stop_by {
+    result.ask_at + own.allowance.grace + kill_time + later_need >= stop_by
+  }
+
   // Unless its turn began too late for the minimums, it gets the whole of its own finish time.
   claim if turn_began + minimums([own]) + minimums(later) <= stop_by {
     result.ask_at >= turn_began + own.allowance.finish
@@ -129,6 +136,47 @@ pub fn turn_cutoff(own: Demand, later: [Demand], turn_began: Millis, stop_by: Mi
   spare = latest.ask_at - earliest
   extra = extra_time(spare, own.backlog_time, between, writer.backlog_time, later.size + 1)
   Cutoff { ..latest, ask_at: earliest + extra }
+}
+
+// Returns when a stage is asked to stop if its share of the time ends at `ask_at`, and it has been
+// `held_back` for so long in its turn.
+pub fn extended_ask_at(
+  ask_at: Int,
+  held_back: Millis,
+  own: Allowance,
+  later: [Demand],
+  stop_by: Millis,
+) -> Int {
+  // What the later stages could still spare, even if this one had to be killed.
+  spec unneeded = stop_by
+    - (result + own.grace + kill_time)
+    - minimums(later)
+    - later.sum(demand => demand.backlog_time)
+
+  claim ask_at <= result <= ask_at + held_back
+
+  // It's given no time that they need, and is refused none that they don't.
+  claim result == ask_at or unneeded >= 0
+  claim result == ask_at + held_back or unneeded <= 0
+
+  latest = last_cutoff(own, later, stop_by).ask_at - later.sum(demand => demand.backlog_time)
+  max(ask_at, min(ask_at + held_back, latest))
+}
+
+// A stage's share is never extended unless there's time for every minimum and every backlog.
+pub proof fn only_a_surplus_is_added(
+  own: Demand,
+  later: [Demand],
+  turn_began: Millis,
+  held_back: Millis,
+  stop_by: Millis,
+) {
+  spec ask_at = turn_cutoff(own, later, turn_began, stop_by).ask_at
+  spec backlog_times = own.backlog_time + later.sum(demand => demand.backlog_time)
+
+  claim if turn_began + minimums([own]) + minimums(later) + backlog_times >= stop_by {
+    extended_ask_at(ask_at, held_back, own.allowance, later, stop_by) == ask_at
+  }
 }
 
 // Returns the latest that a stage whose turn is capped is asked to stop. The `later` stages are

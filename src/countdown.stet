@@ -19,6 +19,8 @@ data Turn {
   backlog_time: Millis = 0,
   holders: List<Size>,  // the stages above the writer that have been holding ever since `began`
   capped_ask_at: Int,
+  held_back: Millis = 0,       // how long the stage has been held back since `began`
+  counted_to: Millis? = none,  // how far that has been counted, if it's still being held back
 }
 
 pub type Countdown {
@@ -35,6 +37,7 @@ pub fn Countdown.start(take cause: Cause, now: Millis, time_to_stop: Millis) -> 
 // Returns a cutoff for each of the running stages, whose `demands` are in the chain's order.
 // `first` is the position in the chain of the first of them. `holders` has the positions of the
 // holding stages between it and the writer, and is empty if the writer has ended.
+// `is_held_back` says whether it's held back from now until the next call.
 //
 // The time is divided afresh at each call, so a cutoff moves as backlogs and speeds change.
 pub fn Countdown.cutoffs(
@@ -43,6 +46,7 @@ pub fn Countdown.cutoffs(
   first: Size,
   demands: [Demand],
   holders: [Size],
+  is_held_back: Bool,
 ) -> List<Cutoff> {
   require not demands.is_empty()
 
@@ -88,10 +92,22 @@ pub fn Countdown.cutoffs(
         0
       }
 
-  // The cap applies just while the turn has holders, and only ever brings its cutoff forward.
+  // A turn counts all the time for which it's held back, and none from before it began.
+  claim @turn is some(turn)
+    and turn.counted_to == (if is_held_back { some(now) } else { none })
+    and turn.held_back
+      == if old @turn is some(before) and before.stage == first {
+        before.held_back + (now - (before.counted_to else now))
+      } else {
+        0
+      }
+
+  // That time extends its share. The cap applies just while the turn has holders, and only ever
+  // brings its cutoff forward.
   claim if @turn is some(turn) {
     demand = Demand { ..demands[0], backlog_time: turn.backlog_time }
-    usual = budget.turn_cutoff(demand, demands[1..], turn.began, @stop_by).ask_at
+    share = budget.turn_cutoff(demand, demands[1..], turn.began, @stop_by).ask_at
+    usual = budget.extended_ask_at(share, turn.held_back, demand.allowance, demands[1..], @stop_by)
     result[0].ask_at == if turn.holders.is_empty() { usual } else { min(usual, turn.capped_ask_at) }
   }
 
@@ -106,10 +122,14 @@ pub fn Countdown.cutoffs(
     turn.backlog_time = now - turn.began + demands[0].backlog_time
   }
 
+  if turn.counted_to is some(then) { turn.held_back += now - then }
+  turn.counted_to = if is_held_back { now } else { none }
   @turn = turn
 
   own = Demand { ..demands[0], backlog_time: turn.backlog_time }
   var own_cutoff = budget.turn_cutoff(own, demands[1..], turn.began, @stop_by)
+  own_cutoff.ask_at =
+    budget.extended_ask_at(own_cutoff.ask_at, turn.held_back, own.allowance, demands[1..], @stop_by)
   if not turn.holders.is_empty() {
     own_cutoff.ask_at = min(own_cutoff.ask_at, turn.capped_ask_at)
   }

@@ -9,14 +9,60 @@ fn demands(backlog_time: Millis) -> List<Demand> {
 // This leaves those stages 20 s spare.
 fn new_countdown() -> Countdown { Countdown.start(:signal(:pwr), 0, 28_000) }
 
+// Returns when the first stage is asked to stop, as it's worked out `at` that time.
+fn Countdown.ask_at(
+  edit self,
+  at: Millis,
+  needs: [Demand],
+  holders: [Size] = [],
+  is_held_back: Bool = false,
+) -> Int {
+  @cutoffs(at, 4 - needs.size, needs, holders, is_held_back)[0].ask_at
+}
+
 test "a turn is capped until the last of its holders has stopped holding" {
   var countdown = new_countdown()
-  expect countdown.cutoffs(0, 0, demands(60_000), holders: [1, 2])[0].ask_at == 1000 + 10_000
-  expect countdown.cutoffs(10, 0, demands(60_000), holders: [2])[0].ask_at == 1000 + 10_000
-  expect countdown.cutoffs(20, 0, demands(60_000), holders: [])[0].ask_at == 1000 + 20_000
+  expect countdown.ask_at(0, demands(60_000), holders: [1, 2]) == 1000 + 10_000
+  expect countdown.ask_at(10, demands(60_000), holders: [2]) == 1000 + 10_000
+  expect countdown.ask_at(20, demands(60_000), holders: []) == 1000 + 20_000
 }
 
 test "a cap doesn't raise a share that's less than half" {
   var countdown = new_countdown()
-  expect countdown.cutoffs(0, 0, demands(0), holders: [1])[0].ask_at == 1000 + 5000
+  expect countdown.ask_at(0, demands(0), holders: [1]) == 1000 + 5000
+}
+
+test "each spell of being held back is added to the turn" {
+  var countdown = new_countdown()
+  expect countdown.ask_at(0, demands(0), is_held_back: true) == 6000
+  expect countdown.ask_at(700, demands(0)) == 6000 + 700
+  expect countdown.ask_at(2000, demands(0), is_held_back: true) == 6000 + 700
+  expect countdown.ask_at(2050, demands(0), is_held_back: true) == 6000 + 750
+}
+
+test "the next turn inherits no time for being held back" {
+  var countdown = new_countdown()
+  for at in [0, 2000] { _ = countdown.ask_at(at, demands(0), is_held_back: true) }
+  expect countdown.ask_at(4000, demands(0)[1..], is_held_back: true) == 4000 + 1000 + 6000
+}
+
+// Returns the cutoff of a stage that has been held back for the first 19 s of its turn.
+fn after_long_hold(backlog_times: [Millis], holders: [Size] = []) -> Int {
+  var countdown = new_countdown()
+  needs = backlog_times.map(backlog_time => demands(backlog_time)[0])
+  _ = countdown.ask_at(0, needs, holders, is_held_back: true)
+  countdown.ask_at(19_000, needs, holders)
+}
+
+test "the added time leaves every later stage its backlog time" {
+  expect after_long_hold([0, 1000, 2000, 4000]) == 1000 + 20_000 - 7000
+}
+
+test "with no surplus, a turn that's held back is neither longer nor shorter" {
+  expect after_long_hold([1000, 20_000, 0, 4000]) == 1000 + 16_000 / 2
+  expect after_long_hold([0, 0, 0, 30_000]) == 1000
+}
+
+test "the added time stops at the cap" {
+  expect after_long_hold([0, 0, 0, 0], holders: [2]) == 1000 + 10_000
 }

@@ -197,9 +197,10 @@ fn Supervisor.enforce_cutoffs(edit self, now: Millis) {
 
   // The time is divided among the stages that are running, by their own allowances and backlogs.
   spec positions = (old self).running()
-  claim before Countdown.cutoffs(_, at, first, demands, holders) {
+  claim before Countdown.cutoffs(_, at, first, demands, holders, is_held_back) {
     at == now
       and positions.first() == first
+      and is_held_back == (old self).fills_backlog_in_countdown(first)
       and demands.size == positions.size
       and every index, demand in demands {
         member = (old @members)[positions[index]]
@@ -224,9 +225,10 @@ fn Supervisor.enforce_cutoffs(edit self, now: Millis) {
   running = @running()
   first = running.first() else return
   holders = @holders_below(first)
+  is_held_back = @is_held_back(first)
   edit clock = @countdown else return
   demands = running.map(position => @members[position].demand())
-  cutoffs = clock.cutoffs(now, first, demands, holders)
+  cutoffs = clock.cutoffs(now, first, demands, holders, is_held_back)
   for at, position in running {
     invariant @members.size == (old @members).size and @countdown is not none
     invariant @remembers_signals(old self, now)
@@ -384,9 +386,13 @@ fn Supervisor.link_into(self, position: Size) -> edit Link {
 
 // A stage is held back while the next one's backlog is full, as it would be by an ordinary pipe.
 // The countdown doubles the limit, so that a stage that was being held back can flush and exit.
-fn Supervisor.wants_output(self, position: Size) -> Bool {
+fn Supervisor.is_held_back(self, position: Size) -> Bool {
   limit = if @countdown is none { @backlog_limit } else { 2 * @backlog_limit }
-  @members[position].is_output_open and @link_into(position + 1).queued().size < limit
+  position < @members.size - 1 and @link_into(position + 1).queued().size >= limit
+}
+
+fn Supervisor.wants_output(self, position: Size) -> Bool {
+  @members[position].is_output_open and not @is_held_back(position)
 }
 
 // Moves some of a stage's output to the next stage's backlog, and returns how many bytes.

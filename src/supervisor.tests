@@ -227,6 +227,15 @@ test "a sort that's only waiting for its output to be taken isn't stopped with t
   expect Processes.stages[2].handled.size == 3_871_528
 }
 
+test "being held back before its turn earns a stage nothing" {
+  // The writer has caught up by the time that the source ends, when 22 s are spare.
+  source = Behavior { speed: 5000, supply: 1_000_000, awaits_signal: true, finish: 6000 }
+  behaviors = [source, Behavior { speed: 5000, finish: 100_000 }, Behavior { speed: 200 }]
+  plan = Chain { ..chain_of(3), deadline: 31_000, backlog_limit: each(10_000, 32 << 20) }
+  outcomes = run_plan(plan, behaviors, signals_at: [1000])
+  expect outcomes[0].ended_at == 7000 and Processes.stages[1].asked_at == [7000 + 500 + 22_000 / 2]
+}
+
 table Pace | speed: Size {
   stalled  | 0
   crawling | 3

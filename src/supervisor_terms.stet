@@ -90,6 +90,13 @@ spec fn Supervisor.holds_above_writer(self, position: Size) -> Bool {
     and output.history().is_empty()
 }
 
+// The next stage's backlog is at the limit that it has during the countdown.
+spec fn Supervisor.fills_backlog_in_countdown(self, position: Size) -> Bool {
+  @members.get(position + 1) is some(next)
+    and next.input is some(link)
+    and link.queued().size >= 2 * @backlog_limit
+}
+
 // All that the cutoff calls for by now has been done, and nothing sooner than it should be.
 spec fn Member.has_met(self, cutoff: Cutoff, before: Member, now: Millis) -> Bool {
   grace = before.stage.allowance.grace
