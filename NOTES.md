@@ -18,8 +18,6 @@
    their own finish and grace times isn't foreseen, so a last flood can overrun it. Today it's then
    stopped by signals, with its file unclosed and the rest of its input saved. Closing its input
    early would give a well-formed file, but break rules 3 and 10.
-4. **Should strays be sent SIGTERM before they're killed?** Today those of a stage that ends by
-   itself get only its grace period and then SIGKILL, even if there's no countdown.
 
 ## Rules that must always hold
 1. Everything that the chain started is stopped by the deadline, stray grandchildren included.
@@ -30,7 +28,8 @@
    writer needs for output that a stage is holding, so there the rule is that a stage whose turn is
    capped leaves at least half of the spare time to the stages below it.
 5. Time that one stage doesn't use passes down the chain.
-6. A stage that overruns is asked to stop before it's killed.
+6. A stage that overruns is asked to stop before it's killed. So are a stage's strays, unless the
+   countdown can't wait for that.
 7. A stage is called clean only if its input pipe was emptied and it exited properly.
 8. The report calls an entry synced only if it's a file and the bytes that it counts were forced to
    disk.
@@ -58,11 +57,13 @@
 - A stage that ends before its input does isn't clean, even with exit code 0 and an empty pipe.
 - Each stage is judged by itself, so one can be clean below a stage that lost data, and whose last
   line may have been cut short.
-- SIGTERM goes to a stage's whole process group, with SIGCONT in case it's suspended. A source that
-  overruns gets a second SIGTERM before it's killed.
-- A stage's descendants get its grace period to exit after it has. Any that are left are killed, and
-  the stage isn't clean. Once the source has been told to stop, its descendants get the rest of its
-  turn instead, up to 60 s, and it's reported as overrunning if they use all of that turn.
+- SIGTERM goes to a stage and all its descendants, with SIGCONT to its process group in case it's
+  suspended. A source that overruns gets a second SIGTERM before it's killed.
+- Once the source has been told to stop, the descendants that got that signal have the rest of its
+  turn to exit, up to 60 s, and it's reported as overrunning if they use all of that turn. Those
+  that end at that signal don't count as strays, even if the source itself had already exited.
+- Strays that are still there at their stage's cutoff make it overrun. Their own SIGTERM comes with
+  no SIGCONT, so one that's suspended is only killed.
 - A stage counts as held back whenever the next backlog is at its limit, even if it has nothing to
   write or the next stage has ended. That puts off its cutoff, but not its kill once it has been
   asked to stop.

@@ -46,6 +46,15 @@ Each run gets a numbered folder, with `report.txt`, each stage's standard error 
 stage was clean and every file was synced, 1 if data may be missing, 2 if the chain couldn't start,
 and 3 if the report couldn't be saved.
 
+## Strays
+A stage's descendants get its grace period to exit after it has. Any that are left are *strays*. They
+get SIGTERM, even in a session of their own, and then the grace period again before SIGKILL. What
+they write to the stage's output meanwhile is passed on. Whichever signal ends them, the stage isn't
+clean, and the report says "Processes that it started had to be stopped".
+
+The countdown comes first. Strays never put off a stage's cutoff or its kill, even if that leaves no
+time for their own SIGTERM.
+
 ## The chain file
 It's JSON, as in [samples/survey.json](samples/survey.json). Paths start from the working folder.
 
@@ -59,7 +68,7 @@ It's JSON, as in [samples/survey.json](samples/survey.json). Paths start from th
 | `name` | | Letters, digits, `-` and `_` |
 | `command` | | The program and its arguments. There's no shell |
 | `finish_seconds` | 2, and for the writer a fifth of the deadline | How long it needs once its input has ended |
-| `grace_seconds` | 1 | The time from SIGTERM to SIGKILL |
+| `grace_seconds` | 1 | The time from SIGTERM to SIGKILL, for the stage and for its strays |
 
 List the files themselves under `files`. An entry that's a folder when the report is made, or a link
 to one, reads "NAME: is a folder, so its files are not confirmed". It's named under "Data may be
@@ -143,7 +152,7 @@ That the supervisor keeps the bytes moving is only tested.
 - The loop that does this touches no file, and prints only to a stream that was found not to be
   one. Finding that out is only tested.
 
-That a kill reaches a stage's strays is only tested, and so is a signal during the launch.
+How and when a stage's strays are stopped is only tested, and so is a signal during the launch.
 
 **Dividing the time**
 - A chain that's accepted has the deadline, the commands and the times that its file gives.
@@ -167,7 +176,7 @@ That a kill reaches a stage's strays is only tested, and so is a signal during t
 
 **The report**
 - A stage is clean exactly when it read all its input, didn't end early or overrun, exited with 0,
-  left no process to be killed and left its output closed. Its exit and its strays are as they were
+  left no strays to be stopped and left its output closed. Its exit and its strays are as they were
   reported when it was reaped, and its input and output count as closed only if they were.
 - An entry under `files` is marked as synced only if it's a file, a sync of it succeeded after the
   size that's reported was read, and so did a sync of each name that was found on the way to it.
@@ -187,12 +196,13 @@ That a kill reaches a stage's strays is only tested, and so is a signal during t
 - On a simulated machine: power cuts, a full, failing or slow disk, a signal during the launch, and
   two runs at once. Also that a folder, or a link to one, is reported as a folder, and that a new
   file survives a power cut whichever links and new folders lead to it.
-- On real processes: that strays in sessions of their own are killed, that unread input is saved to
-  the byte, that an overrunning stage sees no end of input, that a blocked terminal delays no stop,
-  that a gigabyte passes through unchanged, and that a writer finishes below a slow stage and a
-  `sort`, or below one that floods it or sends it a trickle. That a `sort` that's held back
-  finishes if there's time, and is stopped in time for the writer if there isn't. Where strace can
-  run, that a listed file's folders are synced, and that neither a hung log nor a hung start keeps a
+- On real processes: that unread input is saved to the byte, that an overrunning stage sees no end
+  of input, that a blocked terminal delays no stop, that a gigabyte passes through unchanged, and
+  that a writer finishes below a slow stage and a `sort`, or below one that floods it or sends it a
+  trickle. That a `sort` that's held back finishes if there's time, and is stopped in time for the
+  writer if there isn't. That strays, even in sessions of their own, get their time, SIGTERM and a
+  grace period, have their output passed on, and are killed by the deadline. Where strace can run,
+  that a listed file's folders are synced, and that neither a hung log nor a hung start keeps a
   stage running.
 
 drain can't see inside a stage. What a stopped stage had read and not yet written is reported as

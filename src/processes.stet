@@ -8,7 +8,7 @@ import ./chain { Stage }
 
 pub type Exit = exited(code: Int) | killed(signal: Int)
 
-// `left_strays` says that some of the stage's descendants outlived it, and had to be killed.
+// `left_strays` says that some of the stage's descendants outlived it, and had to be stopped.
 pub data Ending { exit: Exit, left_strays: Bool = false }
 
 // Stages are numbered from 0. The first has no input pipe, and the last has no output pipe.
@@ -90,13 +90,16 @@ fn open_pipe(stage: Stage) -> Pipe {
 }
 
 fn start(stage: Stage, take input: Pipe?, output: exec.Stdio, log: Path) -> Process {
+  grace = Duration.from_ms(stage.allowance.grace)
   options = exec.Start {
     input: if input is some(pipe) { :conn(pipe.read_end.id()) } else { :discard },
     output,
     error: :file(log, :append),
     // A tree takes in every descendant, even one that starts a session of its own. Those that
-    // outlive the stage get its grace period to exit, and a kill reaches them at once.
-    group: :tree(Duration.from_ms(stage.allowance.grace)),
+    // outlive the stage get its grace period to exit, and then SIGTERM and that long again. The
+    // supervisor's own signals reach them at once.
+    group: :tree(grace),
+    ends_group: :after(grace),
     input_permit: exec.any_input(),
   }
 

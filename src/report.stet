@@ -106,7 +106,7 @@ fn StageReport.explain(self, concern: Concern) -> Text {
     :ended_before_input =>
       "It ended before its input did, so it may have dropped some that it read."
     :left_strays =>
-      "Processes that it started had to be killed, and their output may be incomplete."
+      "Processes that it started had to be stopped, and their output may be incomplete."
     :output_held_open => "Something still held its output open, and any later output is lost."
     :left_input_unread => @explain_unread()
   }

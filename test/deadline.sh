@@ -23,7 +23,7 @@ lose_power
 expect_exit 1
 expect_within_ms 8000
 expect_gone pids
-expect_report "Processes that it started had to be killed"
+expect_report "Processes that it started had to be stopped"
 expect_report "Data may be missing at: source, middle."
 
 # No stage stops, one floods and one is suspended. The supervisor gets more signals, and nobody
