@@ -1,32 +1,28 @@
 # Notes
 
 ## Open questions
-1. **Should rule 3 hold even if drain itself is killed?** Linux then closes the pipes just before
-   the stages are killed, so a writer can take a part of its input for the whole. After SIGKILL, the
-   sample writer wrote its closing line in 28 of 60 runs. Today only report.txt shows that the run
-   didn't finish. The alternative is one more process for each stage, to hold its pipe open.
-2. **Should drain stop early stages sooner when it can't measure the writer?** Today it goes by what
-   it sees the writer read, and rule 4 fails in the three cases below. A longer `finish_seconds` for
-   the writer covers them. The alternative is to cap every turn, as above a holding stage, which
-   would stop some stages that now finish.
-   - The writer reads more at once than it can handle in its finish time, as
-     `drain sample record --rate 5` does below a despike at `--rate 10`.
-   - It kept up for a while and then slowed down, and its pipe has yet to fill.
-   - Its pipe holds more than 64 KiB, because it enlarged it or the kernel has larger pages. The
-     rest of what's in the pipe is then counted as read.
-3. **Should a writer that can't finish be given an early end of input?** What stages write during
-   their own finish and grace times isn't foreseen, so a last flood can overrun it. Today it's then
-   stopped by signals, with its file unclosed and the rest of its input saved. Closing its input
-   early would give a well-formed file, but break rules 3 and 10.
+1. **Should a stage's speed be measured without the time for which it's held back?** A middle stage
+   above a slow writer reads in bursts, so its backlog time can be several times too long. That uses
+   up the surplus, and the stage above it then gets nothing under rule 12. In simulation, with a
+   writer of 20 kB/s and `backlog_bytes` of 15,537, a sort above such a stage was stopped 4.5 s into
+   a 60 s countdown. Eight like chains of real programs all finished. Measuring differently would
+   also move the cutoffs of stages that are never held back.
 
 ## Rules that must always hold
 1. Everything that the chain started is stopped by the deadline, stray grandchildren included.
 2. No byte goes missing between two stages. The next stage either read it, in order, or it's saved
    for later.
-3. A stage's input is closed only once everything upstream has been delivered to it.
+3. A stage's input is closed only once everything upstream has been delivered to it. The limit is
+   that if drain itself is killed, a stage may see an end of input. A writer's closing line is then
+   no proof of a whole run, and only report.txt is.
 4. A slow early stage never eats the time that the final writer needs. Nobody can know what the
    writer needs for output that a stage is holding, so there the rule is that a stage whose turn is
-   capped leaves at least half of the spare time to the stages below it.
+   capped leaves at least half of the spare time to the stages below it. Other turns aren't capped,
+   and the rule goes by the speed that drain can measure. So a writer needs a longer
+   `finish_seconds` if it:
+   - reads more at once than it can handle in its finish time
+   - keeps up for a while and then slows down, before its pipe has filled
+   - has a pipe that holds more than 64 KiB.
 5. Time that one stage doesn't use passes down the chain.
 6. A stage that overruns is asked to stop before it's killed. So are a stage's strays, unless the
    countdown can't wait for that.
@@ -36,7 +32,8 @@
 9. A source that dies of the stop signal isn't clean. Only exit code 0 counts as exiting properly,
    since a program that's ended by a signal loses what it had buffered.
 10. An overrunning stage gets signals and no end of input, since it would take a part of its input
-    for the whole.
+    for the whole. That goes for a writer that can't finish too, as after a last flood from above.
+    Its file is left unclosed, and the rest of its input is saved.
 11. The stages are stopped in time whatever the disk does, but saving goes on past the deadline,
     since the battery may last. The report says that it was late.
 12. A stage isn't stopped for time that drain made it wait, while there's a surplus to give it and

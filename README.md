@@ -46,6 +46,9 @@ Each run gets a numbered folder, with `report.txt`, each stage's standard error 
 stage was clean and every file was synced, 1 if data may be missing, 2 if the chain couldn't start,
 and 3 if the report couldn't be saved.
 
+If drain itself is killed, a stage may see an end of input just before it's killed too. A writer's
+closing line is then no proof of a whole run. Only `report.txt` is.
+
 ## Strays
 A stage's descendants get its grace period to exit after it has. Any that are left are *strays*. They
 get SIGTERM, even in a session of their own, and then the grace period again before SIGKILL. What
@@ -93,8 +96,14 @@ time from the start of the current turn is given out in this order.
 This is worked out again every 10 ms. So a writer that falls behind brings the current cutoff
 forward, and time that one stage doesn't use goes to those after it.
 
-The writer's speed is judged by what it reads. If it reads far ahead of its work, enlarges its pipe
-or may slow down sharply, raise its `finish_seconds` to cover that.
+The writer's backlog time goes by the speed that drain can measure, which is how fast it reads.
+Three kinds of writer need a longer `finish_seconds`, or an earlier stage may take their time:
+- One that reads more at once than it can handle in its finish time.
+- One that keeps up for a while and then slows down, before its pipe has filled.
+- One whose pipe holds more than 64 KiB, because it enlarged it or the kernel has larger pages.
+
+A writer that can't finish, as after a last flood from the stages above it, gets no early end of
+input. It's stopped by signals with its file unclosed, and the rest of its input is saved.
 
 ### When a stage is held back
 A stage is *held back* while the next stage's backlog is at its limit, since drain then takes no more
@@ -103,7 +112,8 @@ goes for the source too.
 
 The added time comes only out of the surplus. It stops at the point that leaves every later stage
 its minimum and its whole backlog time, so where there's no surplus, nothing is added. It never
-makes a turn shorter, and doesn't lift the cap that's described below.
+makes a turn shorter, and doesn't lift the cap that's described below. A later stage that's held
+back too is measured as slow, so its backlog time may leave little surplus.
 
 What a stage has yet to write when it's stopped is lost. A larger `backlog_bytes` lets drain take
 that output, and save whatever the next stage doesn't read.
