@@ -5,8 +5,8 @@
    above a slow writer reads in bursts, so its backlog time can be several times too long. That uses
    up the surplus, and the stage above it then gets nothing under rule 12. In simulation, with a
    writer of 20 kB/s and `backlog_bytes` of 15,537, a sort above such a stage was stopped 4.5 s into
-   a 60 s countdown. Eight like chains of real programs all finished. Measuring differently would
-   also move the cutoffs of stages that are never held back.
+   a 60 s countdown. Eight similar chains of real programs all finished. Measuring differently
+   would also move the cutoffs of stages that are never held back.
 
 ## Rules that must always hold
 1. Everything that the chain started is stopped by the deadline, stray grandchildren included.

@@ -50,13 +50,14 @@ If drain itself is killed, a stage may see an end of input just before it's kill
 closing line is then no proof of a whole run. Only `report.txt` is.
 
 ## Strays
-A stage's descendants get its grace period to exit after it has. Any that are left are *strays*. They
-get SIGTERM, even in a session of their own, and then the grace period again before SIGKILL. What
-they write to the stage's output meanwhile is passed on. Whichever signal ends them, the stage isn't
-clean, and the report says "Processes that it started had to be stopped".
+A stage's descendants get its grace period to exit after it has. Any that are left are *strays*.
+They get SIGTERM, even in a session of their own, and then the grace period again before SIGKILL.
+What they write to the stage's output meanwhile is passed on. Whichever signal ends them, the stage
+isn't clean, and the report says "Processes that it started had to be stopped".
 
 The countdown comes first. Strays never put off a stage's cutoff or its kill, even if that leaves no
-time for their own SIGTERM.
+time for their own SIGTERM. If they're still there at the cutoff, the stage has overrun. The SIGTERM
+that tells the source to stop reaches its descendants too, and those that it ends aren't strays.
 
 ## The chain file
 It's JSON, as in [samples/survey.json](samples/survey.json). Paths start from the working folder.
@@ -106,9 +107,9 @@ A writer that can't finish, as after a last flood from the stages above it, gets
 input. It's stopped by signals with its file unclosed, and the rest of its input is saved.
 
 ### When a stage is held back
-A stage is *held back* while the next stage's backlog is at its limit, since drain then takes no more
-of its output. The time for which that happens during its own turn is added to that turn, and this
-goes for the source too.
+A stage is *held back* while the next stage's backlog is at its limit, since drain then takes no
+more of its output. The time for which that happens during its own turn is added to that turn, and
+this goes for the source too.
 
 The added time comes only out of the surplus. It stops at the point that leaves every later stage
 its minimum and its whole backlog time, so where there's no surplus, nothing is added. It never
@@ -202,7 +203,7 @@ How and when a stage's strays are stopped is only tested, and so is a signal dur
   steady speed up to 300 kB/s that has read 4 KiB, that no stage goes on past its own time while the
   writer really needs it. Where some hold their output, that a capped turn really ends with half of
   the spare time left. That a source or a sort that only waits for drain is stopped only when the
-  stages below it need the time.
+  stages below it need the time, as far as drain can measure that.
 - On a simulated machine: power cuts, a full, failing or slow disk, a signal during the launch, and
   two runs at once. Also that a folder, or a link to one, is reported as a folder, and that a new
   file survives a power cut whichever links and new folders lead to it.
