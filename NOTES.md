@@ -1,17 +1,15 @@
 # Notes
 
 ## Open questions
-1. **Should a stage's speed be measured without the time for which it's held back?** A middle stage
-   above a slow writer reads in bursts, so its backlog time can be several times too long. That uses
-   up the surplus, and the stage above it then gets nothing under rule 12. In simulation, with a
-   writer of 20 kB/s and `backlog_bytes` of 15,537, a sort above such a stage was stopped 4.5 s into
-   a 60 s countdown. Eight similar chains of real programs all finished. Measuring differently
-   would also move the cutoffs of stages that are never held back.
+1. **Has a line-for-line writer read a last line "whole" if that line has no newline?** I took it
+   that it has if it was also given its end of input, since it then knows that the line is over, and
+   saving the line would have it recorded twice. Otherwise the line is saved.
 
 ## Rules that must always hold
 1. Everything that the chain started is stopped by the deadline, stray grandchildren included.
 2. No byte goes missing between two stages. The next stage either read it, in order, or it's saved
-   for later.
+   for later. The exception is the unfinished last line of a line-for-line stage that isn't clean.
+   That's dropped, and the line that it was being made from is saved.
 3. A stage's input is closed only once everything upstream has been delivered to it. The limit is
    that if drain itself is killed, a stage may see an end of input. A writer's closing line is then
    no proof of a whole run, and only report.txt is.
@@ -37,9 +35,20 @@
 11. The stages are stopped in time whatever the disk does, but saving goes on past the deadline,
     since the battery may last. The report says that it was late.
 12. A stage isn't stopped for time that drain made it wait, while there's a surplus to give it and
-    its turn isn't capped.
+    its turn isn't capped. The limit is that a middle stage above a slow writer reads in bursts, so
+    its measured backlog time can be several times too long. That can use up the surplus, and the
+    stage above it then gets nothing added.
 13. The time that's added for that is never time that a later stage needs for its minimum or its
     backlog.
+14. Across a run and its resumes, each line that's sent to a line-for-line middle stage comes out of
+    it once, whole and in order, or is still saved. drain trusts the label, and a stage for which it
+    would have to keep over 16 MiB more is an ordinary one for the rest of the run.
+15. A stage's saved input never starts after its first unread byte.
+16. Saved input is never fed twice without `--again`. A resume counts even if it was killed, lost
+    power or is still running, but not if it exited with 2.
+17. A resume never changes the saved input or the report of the run that it resumes.
+18. A resume is stopped by the deadline like any run. It has no source, so its first stage gets no
+    signal until it overruns.
 
 ## Other rules
 - Only the first signal counts. Later ones neither restart the countdown nor hurry it.
@@ -84,3 +93,13 @@
 - A first report is saved before the writer's files are synced, and lists them as "not confirmed".
 - Messages and the printed report are dropped if nobody is reading them. report.txt is the record.
 - "shutting down within" isn't printed if standard error is a file, since its disk may have hung.
+- A line ends at a newline. `"line_for_line": false` is accepted on the source.
+- The 16 MiB covers a stage's unhandled input from when it goes into the pipe, and its unfinished
+  line of output. When a stage becomes ordinary, that line is passed on, and only the word "unread"
+  in the report shows the change.
+- A resume checks the whole chain file, but looks only for the programs of the stages that it starts.
+- Saved input counts toward its stage's backlog, so it can hold back the stage above. It doesn't
+  count as something that the stage above has written. An empty file isn't saved input.
+- A resume whose stages couldn't be started leaves a run with nothing to resume. If the disk won't
+  let it take back its mark, it says so, and the next try needs `--again`.
+- If a run has been resumed several times, the refusal names each of those runs.
