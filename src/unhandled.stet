@@ -1,0 +1,41 @@
+// The input that a line-for-line stage has been sent, from its first unhandled line on. The stage
+// may have read that and be stopped before it has handled it, so a copy is kept.
+import ./backlog { Backlog }
+
+pub type Unhandled {
+  kept: Backlog = Backlog.new(),
+  early_count: Size = 0,  // how many lines were handled before their newlines had been sent
+  forgotten: ProofOnly<List<u8>> = proof_only([]),  // all that was sent before what's kept
+}
+
+pub fn Unhandled.new() -> Unhandled { Unhandled {} }
+
+pub fn Unhandled.size(self) -> Size { @kept.waiting().size }
+
+// The stage's pipe has taken these bytes.
+pub fn Unhandled.add(edit self, bytes: [u8]) {
+  @kept.add(bytes)
+  @mark_handled(0)
+}
+
+// The stage has handled `count` more lines.
+pub fn Unhandled.mark_handled(edit self, count: Size) {
+  var left = @early_count + count
+  while left > 0 and @size() > 0 {
+    var line_size = @size()
+    if @kept.waiting().find('\n') is some(at) {
+      line_size = at + 1
+      left -= 1
+    }
+
+    @forgotten = proof_only(@forgotten + @kept.waiting()[..line_size])
+    @kept.remove_first(line_size)
+  }
+
+  @early_count = left
+}
+
+// Returns what the stage read and didn't handle, if it left `unread_count` bytes in its pipe.
+pub fn Unhandled.read_ahead(self, unread_count: Size) -> [u8] {
+  @kept.waiting()[..max(@size() - unread_count, 0)]
+}

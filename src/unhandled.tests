@@ -1,0 +1,58 @@
+test "what was read ahead starts at the first unhandled line" {
+  var unhandled = Unhandled.new()
+  unhandled.add("one\ntw")
+  unhandled.add("o\nthree\nfour\n")
+  unhandled.mark_handled(1)
+  expect unhandled.read_ahead(unread_count: 7) == "two\nthre".bytes
+  expect unhandled.size() == 15
+}
+
+test "a last line with no newline is handled once its output line has come" {
+  var unhandled = Unhandled.new()
+  unhandled.add("a\nbc")
+  unhandled.mark_handled(2)
+  expect unhandled.read_ahead(unread_count: 0).is_empty()
+}
+
+table Symbol | byte: u8 {
+  letter     | 'x'
+  newline    | '\n'
+}
+
+type LineCount = Int where 0 <= it <= 3
+type Event = sent(List<Symbol>) | handled(LineCount)
+
+// Returns where the line with this index starts, or the size if it hasn't started.
+fn start_of_line(bytes: [u8], index: Int) -> Size {
+  var seen = 0
+  for at, byte in bytes {
+    if seen == index { return at }
+    if byte == '\n' { seen += 1 }
+  }
+
+  bytes.size
+}
+
+test "however lines are split and answered, just the unhandled ones that were read are ahead" (
+  events: List<Event>,
+) {
+  var unhandled = Unhandled.new(), sent = List<u8>(), handled_count = 0
+  for event in events {
+    match event {
+      :sent(symbols) => {
+        bytes = symbols.map(symbol => symbol.byte)
+        unhandled.add(bytes)
+        sent.extend(bytes)
+      }
+      :handled(count) => {
+        unhandled.mark_handled(count)
+        handled_count += count
+      }
+    }
+  }
+
+  for read_count in 0..=sent.size {
+    start = min(start_of_line(sent, handled_count), read_count)
+    expect unhandled.read_ahead(sent.size - read_count) == sent[start..read_count]
+  }
+}
