@@ -29,9 +29,15 @@ pub data StageEntry {
   command: Words,
   finish_seconds: Seconds? = none,
   grace_seconds: Seconds = 1s,
+  line_for_line: Bool = false,
 }
 
-pub data Stage { name: Text, command: List<Text>, allowance: Allowance }
+pub data Stage {
+  name: Text,
+  command: List<Text>,
+  allowance: Allowance,
+  is_line_for_line: Bool = false,  // it writes one line for each that it reads, in order
+}
 
 // The first stage is the source, and the last is the final writer.
 pub data Chain {
@@ -41,12 +47,17 @@ pub data Chain {
   backlog_limit: Size,  // how much may wait for a stage before the one above it is held back
 }
 
-pub type Problem = too_few_stages | repeated_name(Text) | deadline_too_short(needed: Millis)
+pub type Problem =
+  | too_few_stages
+  | line_for_line_source
+  | repeated_name(Text)
+  | deadline_too_short(needed: Millis)
 
 Problem is Shown {
   fn text(self) -> LogLine {
     match self {
       :too_few_stages => "a chain needs at least two stages: a source and a writer"
+      :line_for_line_source => "the source can't be line_for_line, since it reads nothing"
       :repeated_name(name) => "two stages are named {name}"
       :deadline_too_short(needed) =>
         "the deadline is too short, since stopping and saving can take {Duration.from_ms(needed)}"
@@ -70,12 +81,14 @@ pub fn ChainFile.chain(self) -> Chain {
       and every at, stage in result.stages {
         entry = @stages[at]
         stage.command == entry.command
+          and stage.is_line_for_line == entry.line_for_line
           and stage.allowance.grace == entry.grace_seconds.ms()
           and (if entry.finish_seconds is some(finish) { stage.allowance.finish == finish.ms() })
       }
   }
 
   if @stages.size < 2 { fail Problem.too_few_stages }
+  if @stages[0].line_for_line { fail Problem.line_for_line_source }
 
   var stages = List<Stage>(), needed = @save_seconds.ms()
   for position, entry in @stages {
@@ -85,7 +98,8 @@ pub fn ChainFile.chain(self) -> Chain {
     usual_finish = if position == @stages.size - 1 { @deadline_seconds / 5 } else { 2s }
     finish = entry.finish_seconds else usual_finish
     allowance = Allowance { finish: finish.ms(), grace: entry.grace_seconds.ms() }
-    stages.push(Stage { name: entry.name, command: entry.command, allowance })
+    is_line_for_line = entry.line_for_line
+    stages.push(Stage { name: entry.name, command: entry.command, allowance, is_line_for_line })
     needed += allowance.minimum()
   }
 

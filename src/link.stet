@@ -3,11 +3,13 @@ import ./backlog { Backlog }
 import ./budget { Millis }
 import ./meter { Meter }
 import ./processes { Processes }
+import ./unhandled { Unhandled }
 
 pub type Link {
   pub readonly stage: Size,
   backlog: Backlog = Backlog.new(),
   meter: Meter = Meter.new(),
+  unhandled: Unhandled? = none,                    // none for an ordinary stage
   accepted: ProofOnly<List<u8>> = proof_only([]),  // all that the pipe has taken
   pub readonly received: Int = 0,                  // how much the stage above has written
   pub readonly is_closed: Bool = false,
@@ -17,7 +19,9 @@ pub type Link {
   // Nothing is left waiting behind a closed pipe.
   claim if @is_closed { @queued().is_empty() }
 
-pub fn Link.into(stage: Size) -> Link { Link { stage } }
+pub fn Link.into(stage: Size, take unhandled: Unhandled? = none) -> Link {
+  Link { stage, unhandled }
+}
 
 pub fn Link.queued(self) -> [u8] { @backlog.waiting() }
 
@@ -41,6 +45,21 @@ pub fn Link.receive(edit self, bytes: [u8]) {
 
   @backlog.add(bytes)
   @received += bytes.size
+}
+
+// What the stage has written and may not pass on yet.
+pub fn Link.unfinished_output(self) -> [u8] {
+  if @unhandled is some(unhandled) { unhandled.unfinished } else { [] }
+}
+
+// Takes more of what the stage has written, and returns what may now be passed on.
+pub fn Link.release_output(edit self, take output: List<u8>) -> List<u8> {
+  if edit @unhandled is some(unhandled) { unhandled.complete_lines(output) } else { output }
+}
+
+// Stops keeping the stage's lines, and returns its unfinished one.
+pub fn Link.make_ordinary(edit self) -> List<u8> {
+  if @unhandled.take() is some(unhandled) { unhandled.unfinished } else { [] }
 }
 
 // Gives the stage as much as its pipe has room for. Closes the pipe once the stage has read it all
@@ -87,6 +106,7 @@ pub fn Link.deliver(edit self, now: Millis, can_receive_more: Bool) {
   if not @queued().is_empty() {
     count = Processes.write_input(@stage, @backlog.waiting())
     @accepted = proof_only(@accepted + @backlog.waiting()[..count])
+    if edit @unhandled is some(unhandled) { unhandled.add(@backlog.waiting()[..count]) }
     @backlog.remove_first(count)
     @meter.record_write(count, left: @backlog.waiting().size)
   } else if is_pipe_empty and not can_receive_more {
@@ -95,22 +115,25 @@ pub fn Link.deliver(edit self, now: Millis, can_receive_more: Bool) {
   }
 }
 
-// Returns all that the stage never read, in order. Call it only once the stage has ended, or the
+// Returns all that the stage never read or didn't handle, in order. If it's line-for-line, this
+// also says how many of those bytes it did read. Call it only once the stage has ended, or the
 // stage could take some bytes from the middle.
-pub fn Link.take_undelivered(take self) -> List<u8> {
+pub fn Link.take_undelivered(take self) -> (List<u8>, Size?) {
   claim Processes.take_back_input.calls.size == 1
   claim every Processes.take_back_input(stage) returned unread {
-    stage == (old self).stage and result == unread + (old self).queued()
+    stage == (old self).stage and result.0[result.1 else 0..] == unread + (old self).queued()
   }
 
   // So if the pipe gives back all that the stage didn't read, no byte is lost or repeated.
   claim every Processes.take_back_input returned unread {
     every was_read: List<u8> {
-      if was_read + unread == (old self).accepted { was_read + result == (old self).history() }
+      if was_read + unread == (old self).accepted {
+        was_read[..was_read.size - (result.1 else 0)] + result.0 == (old self).history()
+      }
     }
   }
 
-  var undelivered = Processes.take_back_input(@stage)
-  undelivered.extend(@queued())
-  undelivered
+  unread = Processes.take_back_input(@stage)
+  read_ahead = @unhandled?.read_ahead(unread.size)
+  (concat([read_ahead else [], unread, @queued()]), read_ahead?.size)
 }

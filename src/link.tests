@@ -29,7 +29,7 @@ test "what was left in the pipe comes before what was still queued" {
   link.deliver(0, can_receive_more: true)
 
   Processes.take_back_input.answer_next(copy "cd".bytes)
-  expect link.take_undelivered() == "cdef".bytes
+  expect link.take_undelivered() == (copy "cdef".bytes, none)
 }
 
 test "the backlog time covers the pipe and all that's queued behind it" {

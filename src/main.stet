@@ -58,7 +58,7 @@ claim never uses Link.deliver except [Supervisor.step]
 claim never uses Processes.kill except [Supervisor.step]
 claim never uses Processes.ask_to_stop except [Supervisor.step, Supervisor.start_countdown]
 claim never uses Processes.read_output except [Supervisor.collect_output]
-claim never uses Link.receive except [Supervisor.collect_output]
+claim never uses Link.receive except [Supervisor.collect_output, Supervisor.make_ordinary]
 claim never uses Processes.take_back_input except [Supervisor.into_outcomes]
 
 fn load_chain_file() -> ChainFile {

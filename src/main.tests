@@ -161,14 +161,15 @@ test "runs at the same time get folders of their own, after the earlier ones" {
   })
 }
 
-table Mistake       | right: Str  | wrong: Str      | message: Str {
-  short_deadline    | "20"        | "3"             | "the deadline is too short"
-  negative_deadline | "20"        | "-20"           | "can't be negative"
-  unknown_field     | "20"        | `20, "save": 1` | "save"
-  no_program        | `["sonar"]` | "[]"            | "has to name a program"
-  missing_program   | `["sonar"]` | `["radar"]`     | "can't start the stage sonar"
-  path_as_name      | `"sonar",`  | `"../sonar",`   | "letters, digits"
-  repeated_name     | `"sonar",`  | `"record",`     | "two stages are named record"
+table Mistake       | right: Str  | wrong: Str                         | message: Str {
+  short_deadline    | "20"        | "3"                                | "the deadline is too short"
+  negative_deadline | "20"        | "-20"                              | "can't be negative"
+  unknown_field     | "20"        | `20, "save": 1`                    | "save"
+  no_program        | `["sonar"]` | "[]"                               | "has to name a program"
+  missing_program   | `["sonar"]` | `["radar"]`                        | "can't start the stage sonar"
+  path_as_name      | `"sonar",`  | `"../sonar",`                      | "letters, digits"
+  repeated_name     | `"sonar",`  | `"record",`                        | "two stages are named record"
+  labeled_source    | `["sonar"]` | `["sonar"], "line_for_line": true` | "the source can't be"
 }
 
 test "a mistake in the chain file is explained" {

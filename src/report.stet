@@ -87,7 +87,7 @@ fn StageReport.lines(self, is_source: Bool) -> List<Text> {
   concerns = verdict.concerns(@outcome)
   var heading = "{@outcome.name}: {if concerns.is_empty() { "clean" } else { "NOT CLEAN" }}"
   if not is_source {
-    read_count = @outcome.received - @outcome.undelivered.size
+    read_count = @outcome.received - @outcome.undelivered.size + (@outcome.read_ahead else 0)
     heading.add(", read {read_count.with_commas()} of {byte_count(@outcome.received)}")
   }
 
@@ -120,7 +120,8 @@ fn StageReport.explain_unread(self) -> Text {
       "NOT SAVED in {file.name}: {file.state.text()}"
   }
 
-  "The last {byte_count(@outcome.undelivered.size)} of its input went unread: {fate}"
+  state = if @outcome.read_ahead is none { "unread" } else { "unhandled" }
+  "The last {byte_count(@outcome.undelivered.size)} of its input went {state}: {fate}"
 }
 
 fn DiskState.text(self) -> Text {

@@ -6,6 +6,8 @@ import ./chain { Chain, Stage }
 import ./countdown { Cause, Countdown, Force }
 import ./link { Link }
 import ./processes { Ending, Processes }
+import ./unhandled { Unhandled }
+import ./verdict
 
 // The longest that the supervisor goes without looking at the stages and the clock.
 pub const tick = 10
@@ -51,10 +53,11 @@ pub data Outcome {
   ended_at: Millis,
   ending: Ending?,  // none if it was still there after it was killed
   force: Force,
-  received: Int,          // how many bytes the stage above wrote for it
-  undelivered: List<u8>,  // the last of those, which it never read
-  was_input_open: Bool,   // it ended before its input did
-  was_output_open: Bool,  // something still held its output open when it was gone
+  received: Int,             // how many bytes the stage above wrote for it
+  undelivered: List<u8>,     // the last of those, which it never read or didn't handle
+  read_ahead: Size? = none,  // how many of those it did read, if its lines were being kept
+  was_input_open: Bool,      // it ended before its input did
+  was_output_open: Bool,     // something still held its output open when it was gone
 }
 
 pub fn Supervisor.new(plan: Chain) -> Supervisor {
@@ -70,7 +73,9 @@ pub fn Supervisor.new(plan: Chain) -> Supervisor {
 
   var members = List<Member>()
   for position, stage in plan.stages {
-    input = if position > 0 { Link.into(position) } else { none }
+    is_middle = position < plan.stages.size - 1
+    unhandled = if stage.is_line_for_line and is_middle { Unhandled.new() } else { none }
+    input = if position > 0 { Link.into(position, unhandled) } else { none }
     members.push(Member { stage, input, is_output_open: position < plan.stages.size - 1 })
   }
 
@@ -300,6 +305,7 @@ fn Supervisor.is_holding(self, position: Size) -> Bool {
   @members[position].is_running()
     and @link_into(position).received > 0
     and @link_into(position + 1).received == 0
+    and @link_into(position).unfinished_output().is_empty()
 }
 
 // This takes several steps at once if the supervisor was held up, as by being suspended.
@@ -365,18 +371,24 @@ pub fn Supervisor.into_outcomes(take self) -> List<Outcome> {
 fn Member.into_outcome(take self) -> Outcome {
   claim (old self).is_told_by(result)
 
-  was_input_open = @is_input_open()
-  Member { stage, input, is_output_open, force, end } = take self
-  End { at, ending } = end else panic("every stage has ended")
+  outcome = @outcome_so_far(@end else panic("every stage has ended"))
+  link = take @input else return outcome
+  (undelivered, read_ahead) = link.take_undelivered()
+  Outcome { ..outcome, undelivered, read_ahead }
+}
+
+// This lacks the undelivered input. It's enough for the verdict, since a stage can only leave some
+// unread if its input is still open.
+fn Member.outcome_so_far(self, end: End) -> Outcome {
   Outcome {
-    name: stage.name,
-    ended_at: at,
-    ending,
-    force,
-    received: input?.received else 0,
-    was_input_open,
-    undelivered: if take input is some(link) { link.take_undelivered() } else { [] },
-    was_output_open: is_output_open,
+    name: @stage.name,
+    ended_at: end.at,
+    ending: end.ending,
+    force: @force,
+    received: @input?.received else 0,
+    undelivered: [],
+    was_input_open: @is_input_open(),
+    was_output_open: @is_output_open,
   }
 }
 
@@ -413,8 +425,19 @@ fn Supervisor.collect_output(edit self, position: Size) -> Size {
 
   var bytes = List<u8>()
   @members[position].is_output_open = Processes.read_output(position, edit bytes)
+  count = bytes.size
+  if edit @members[position].input is some(link) { bytes = link.release_output(bytes) }
   @link_into(position + 1).receive(bytes)
-  bytes.size
+  count
+}
+
+// Stops keeping a stage's lines, and passes on its unfinished one.
+fn Supervisor.make_ordinary(edit self, position: Size) {
+  proved require position < @members.size and @members[position].is_running()
+
+  edit link = @members[position].input else return
+  unfinished = link.make_ordinary()
+  if not unfinished.is_empty() { @link_into(position + 1).receive(unfinished) }
 }
 
 // Takes what an ended stage left in its output pipe. A process outside the chain may have been
@@ -449,6 +472,12 @@ fn Supervisor.finish(edit self, position: Size, end: End) {
   claim @countdown is not none or every at in 0..position { not @members[at].is_running() }
 
   @collect_last_output(position)
+
+  // A clean stage has handled everything. Any other's unfinished line is made again by a resume.
+  if verdict.concerns(@members[position].outcome_so_far(end)).is_empty() {
+    @make_ordinary(position)
+  }
+
   @members[position].end = end
 
   // The stages above this one now have nowhere to send their output.

@@ -515,3 +515,34 @@ test "a stage that only waits for drain is stopped just if the stages below it n
     expect asked + 500 + needed >= 2000 + 60_000
   }
 }
+
+// A chain in which every stage but the source is line-for-line. A fake source's lines have 251
+// bytes, apart from the first, which has 11.
+fn labeled_chain_of(count: Size) -> Chain {
+  var plan = chain_of(count)
+  for edit stage in plan.stages[1..] { stage.is_line_for_line = true }
+  plan
+}
+
+test "what a line-for-line stage read and held is saved, with what it never read" {
+  crashing = Behavior { ..sorter, speed: 10, crashes_at: 2000 }
+  behaviors = [Behavior { supply: 100_000 }, crashing, Behavior {}]
+  outcomes = run_plan(labeled_chain_of(3), behaviors, signals_at: [])
+  expect outcomes[1].undelivered == Processes.stages[0].made
+  expect outcomes[1].read_ahead == Processes.stages[1].handled.size
+}
+
+test "an unfinished last line is passed on just if its stage is clean" {
+  leaves_strays = each(false, true)
+  behaviors = [Behavior { supply: 11 + 251 + 40 }, Behavior { leaves_strays }, Behavior {}]
+  outcomes = run_plan(labeled_chain_of(3), behaviors, signals_at: [])
+  expect outcomes[1].undelivered.size == if leaves_strays { 40 } else { 0 }
+  expect Processes.stages[2].handled + outcomes[1].undelivered == Processes.stages[0].made
+}
+
+test "a stage that has written only a part of a line isn't holding" {
+  behaviors = [Behavior { supply: 5, awaits_signal: true }, Behavior {}, Behavior {}]
+  _ = watch_plan(labeled_chain_of(3), behaviors, [1000], supervisor => {
+    if Processes.now == 500 { expect not supervisor.is_holding(1) }
+  })
+}

@@ -5,6 +5,7 @@ import ./backlog { Backlog }
 pub type Unhandled {
   kept: Backlog = Backlog.new(),
   early_count: Size = 0,  // how many lines were handled before their newlines had been sent
+  pub readonly unfinished: List<u8> = [],  // what the stage has written since its last newline
   forgotten: ProofOnly<List<u8>> = proof_only([]),  // all that was sent before what's kept
 }
 
@@ -18,8 +19,22 @@ pub fn Unhandled.add(edit self, bytes: [u8]) {
   @mark_handled(0)
 }
 
+// Takes more of the stage's output, and returns the lines that it completes.
+pub fn Unhandled.complete_lines(edit self, output: [u8]) -> List<u8> {
+  var lines = List<u8>(), whole_size = 0
+  if output.find_last('\n') is some(at) {
+    whole_size = at + 1
+    lines = replace(edit @unfinished, [])
+    lines.extend(output[..whole_size])
+  }
+
+  @unfinished.extend(output[whole_size..])
+  @mark_handled(output.count(byte => byte == '\n'))
+  lines
+}
+
 // The stage has handled `count` more lines.
-pub fn Unhandled.mark_handled(edit self, count: Size) {
+fn Unhandled.mark_handled(edit self, count: Size) {
   var left = @early_count + count
   while left > 0 and @size() > 0 {
     var line_size = @size()

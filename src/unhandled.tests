@@ -14,6 +14,14 @@ test "a last line with no newline is handled once its output line has come" {
   expect unhandled.read_ahead(unread_count: 0).is_empty()
 }
 
+test "output comes out in whole lines, each of which handles a line of input" {
+  var unhandled = Unhandled.new()
+  unhandled.add("a\nb\nc\n")
+  expect unhandled.complete_lines("A").is_empty()
+  expect unhandled.complete_lines("A\n\nC") == "AA\n\n".bytes
+  expect unhandled.unfinished == "C".bytes and unhandled.read_ahead(0) == "c\n".bytes
+}
+
 table Symbol | byte: u8 {
   letter     | 'x'
   newline    | '\n'

@@ -23,6 +23,13 @@ write_chain() {
   echo "{$fields, \"stages\": [$stages]}" > chain.json
 }
 
+# Marks these stages of chain.json as line-for-line.
+label() {
+  for name in "$@"; do
+    sed -i "s/\"name\": \"$name\",/& \"line_for_line\": true,/" chain.json
+  done
+}
+
 start_chain() {
   rm -rf runs
   "$PROGRAM" run "${1:-chain.json}" --out runs > out 2> err &

@@ -1,0 +1,82 @@
+#!/bin/sh
+# With real pipes, a line-for-line stage's saved input starts at its first unhandled line.
+set -e
+. "$(dirname "$0")/helpers.sh"
+
+cut_off_line() {
+  echo 'seq 10' > sonar.sh
+  echo 'cat > seen; head -c 7 seen; exit 1' > clip.sh
+  echo 'cat >> o.csv' > record.sh
+  write_chain '"deadline_seconds": 20, "save_seconds": 1, "files": ["o.csv"]' sonar clip record
+  label clip
+  start_chain
+  expect_exit 1
+  expect_whole_report <<'END'
+The chain ended by itself, with no countdown.
+
+sonar: clean
+clip: NOT CLEAN, read 21 of 21 bytes
+  It exited with code 1, so its output may be incomplete.
+  The last 15 bytes of its input went unhandled: saved in runs/0001/clip.undelivered
+record: clean, read 6 of 6 bytes
+
+On disk:
+  o.csv: 6 bytes, synced
+  runs/0001/output: 0 bytes, synced
+
+Data may be missing at: clip.
+END
+  seq 4 10 | cmp - runs/0001/clip.undelivered
+}
+
+clean_unfinished_line() {
+  printf '%s\n' "printf 'a\\nbc'" > sonar.sh
+  echo cat | tee clip.sh > record.sh
+  write_chain '"deadline_seconds": 20, "save_seconds": 1, "files": []' sonar clip record
+  label clip record
+  start_chain
+  expect_exit 0
+  expect_whole_report <<'END'
+The chain ended by itself, with no countdown.
+
+sonar: clean
+clip: clean, read 4 of 4 bytes
+record: clean, read 4 of 4 bytes
+
+On disk:
+  runs/0001/output: 4 bytes, synced
+
+Every stage was clean, and every file is on disk.
+END
+}
+
+# A stage that writes more lines than it has read still loses none that it didn't read.
+added_lines() {
+  echo 'seq 10' > sonar.sh
+  echo 'dd bs=1 count=3 > /dev/null; seq 5; exit 1' > clip.sh
+  echo cat > record.sh
+  write_chain '"deadline_seconds": 20' sonar clip record
+  label clip
+  start_chain
+  expect_exit 1
+  expect_report "clip: NOT CLEAN, read 3 of 21 bytes"
+  seq 10 | tail -c +4 | cmp - runs/0001/clip.undelivered
+}
+
+# One that drops lines is still clean, and nothing is saved for it.
+dropped_lines() {
+  echo 'seq 10' > sonar.sh
+  echo 'grep 1' > clip.sh
+  echo cat > record.sh
+  write_chain '"deadline_seconds": 20' sonar clip record
+  label clip
+  start_chain
+  expect_exit 0
+  [ ! -e runs/0001/clip.undelivered ] || fail "a clean stage has saved input"
+}
+
+start_case cut_off_line
+start_case clean_unfinished_line
+start_case added_lines
+start_case dropped_lines
+expect_cases_to_pass
