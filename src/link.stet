@@ -52,6 +52,8 @@ pub fn Link.unfinished_output(self) -> [u8] {
   if @unhandled is some(unhandled) { unhandled.unfinished } else { [] }
 }
 
+pub fn Link.keeps_too_much(self) -> Bool { @unhandled?.is_too_large() else false }
+
 // Takes more of what the stage has written, and returns what may now be passed on.
 pub fn Link.release_output(edit self, take output: List<u8>) -> List<u8> {
   if edit @unhandled is some(unhandled) { unhandled.complete_lines(output) } else { output }

@@ -91,6 +91,8 @@ fn Member.is_fed(self) -> Bool { @input is not none and @force is :unforced }
 
 fn Member.is_input_open(self) -> Bool { @input is some(link) and not link.is_closed }
 
+fn Member.keeps_too_much(self) -> Bool { @input?.keeps_too_much() else false }
+
 pub fn Supervisor.is_done(self) -> Bool {
   claim result == every member in @members { member.end is not none }
 
@@ -190,6 +192,7 @@ fn Supervisor.relay(edit self, now: Millis) {
     }
 
     if @wants_output(position) { _ = @collect_output(position) }
+    if @members[position].keeps_too_much() { @make_ordinary(position) }
   }
 }
 
@@ -474,9 +477,8 @@ fn Supervisor.finish(edit self, position: Size, end: End) {
   @collect_last_output(position)
 
   // A clean stage has handled everything. Any other's unfinished line is made again by a resume.
-  if verdict.concerns(@members[position].outcome_so_far(end)).is_empty() {
-    @make_ordinary(position)
-  }
+  is_clean = verdict.concerns(@members[position].outcome_so_far(end)).is_empty()
+  if is_clean or @members[position].keeps_too_much() { @make_ordinary(position) }
 
   @members[position].end = end
 

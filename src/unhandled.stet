@@ -2,6 +2,9 @@
 // may have read that and be stopped before it has handled it, so a copy is kept.
 import ./backlog { Backlog }
 
+// A stage that needs more than this kept for it is treated as an ordinary one.
+const max_kept = 16 << 20
+
 pub type Unhandled {
   kept: Backlog = Backlog.new(),
   early_count: Size = 0,  // how many lines were handled before their newlines had been sent
@@ -11,7 +14,9 @@ pub type Unhandled {
 
 pub fn Unhandled.new() -> Unhandled { Unhandled {} }
 
-pub fn Unhandled.size(self) -> Size { @kept.waiting().size }
+fn Unhandled.size(self) -> Size { @kept.waiting().size }
+
+pub fn Unhandled.is_too_large(self) -> Bool { @size() + @unfinished.size > max_kept }
 
 // The stage's pipe has taken these bytes.
 pub fn Unhandled.add(edit self, bytes: [u8]) {

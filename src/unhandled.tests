@@ -64,3 +64,13 @@ test "however lines are split and answered, just the unhandled ones that were re
     expect unhandled.read_ahead(sent.size - read_count) == sent[start..read_count]
   }
 }
+
+test "unhandled input and unfinished output may come to 16 MiB together" {
+  var unhandled = Unhandled.new()
+  unhandled.add(List.filled(10 << 20, u8(0)))
+  _ = unhandled.complete_lines(List.filled(6 << 20, u8(0)))
+  expect not unhandled.is_too_large()
+
+  _ = unhandled.complete_lines("x")
+  expect unhandled.is_too_large()
+}

@@ -75,8 +75,40 @@ dropped_lines() {
   [ ! -e runs/0001/clip.undelivered ] || fail "a clean stage has saved input"
 }
 
+# The stage reads so many bytes, and writes nothing. Only 16 MiB of them are kept.
+hoarded_input() {
+  echo "yes | head -c $1" > sonar.sh
+  echo 'cat > /dev/null; exit 1' > clip.sh
+  echo cat > record.sh
+  write_chain '"deadline_seconds": 20' sonar clip record
+  label clip
+  start_chain
+  expect_exit 1
+  if [ "$2" = saved ]; then
+    sh sonar.sh | cmp - runs/0001/clip.undelivered
+  else
+    [ ! -e runs/0001/clip.undelivered ] || fail "an ordinary stage's read input was saved"
+  fi
+}
+
+# An unfinished line counts too. Once the stage is ordinary, it stays so and nothing is dropped.
+long_output_line() {
+  echo 'seq 10' > sonar.sh
+  printf '%s\n' 'read line; head -c 17000000 /dev/zero; read line; printf "\ncut"; exit 1' > clip.sh
+  echo cat > record.sh
+  write_chain '"deadline_seconds": 20' sonar clip record
+  label clip
+  start_chain
+  expect_exit 1
+  expect_report "The last 17 bytes of its input went unread"
+  (head -c 17000000 /dev/zero; printf '\ncut') | cmp - runs/0001/output
+}
+
 start_case cut_off_line
 start_case clean_unfinished_line
 start_case added_lines
 start_case dropped_lines
+start_case hoarded_input 16777216 saved
+start_case hoarded_input 16777217 lost
+start_case long_output_line
 expect_cases_to_pass
