@@ -136,6 +136,6 @@ pub fn Link.take_undelivered(take self) -> (List<u8>, Size?) {
   }
 
   unread = Processes.take_back_input(@stage)
-  read_ahead = @unhandled?.read_ahead(unread.size)
+  read_ahead = @unhandled?.read_ahead(unread.size, has_input_ended: @is_closed)
   (concat([read_ahead else [], unread, @queued()]), read_ahead?.size)
 }

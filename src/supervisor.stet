@@ -73,10 +73,10 @@ pub fn Supervisor.new(plan: Chain) -> Supervisor {
 
   var members = List<Member>()
   for position, stage in plan.stages {
-    is_middle = position < plan.stages.size - 1
-    unhandled = if stage.is_line_for_line and is_middle { Unhandled.new() } else { none }
+    is_writer = position == plan.stages.size - 1
+    unhandled = if stage.is_line_for_line { Unhandled.new(is_writer) } else { none }
     input = if position > 0 { Link.into(position, unhandled) } else { none }
-    members.push(Member { stage, input, is_output_open: position < plan.stages.size - 1 })
+    members.push(Member { stage, input, is_output_open: not is_writer })
   }
 
   time_to_stop = plan.deadline - plan.save_time

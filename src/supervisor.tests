@@ -546,3 +546,35 @@ test "a stage that has written only a part of a line isn't holding" {
     if Processes.now == 500 { expect not supervisor.is_holding(1) }
   })
 }
+
+fn ends_a_line(bytes: [u8]) -> Bool { bytes.is_empty() or bytes.ends_with("\n") }
+
+test "whatever line-for-line stages do, each line comes out whole or is saved whole" (
+  source: Quirks,
+  middle: Holders,
+  writer: Quirks,
+  signal: Tenths,
+) {
+  set_time_limit(120s)
+  behaviors = [source.behavior()]
+    + middle.map(holder => Behavior { ..holder.behavior(), growth: :copies })
+    + [writer.behavior()]
+  outcomes = run_plan(labeled_chain_of(behaviors.size), behaviors, signals_at: [signal * 100])
+
+  fakes = Processes.stages
+  var passed_on = fakes[0].made[..]
+  for position in 1..fakes.size {
+    outcome = outcomes[position]
+    expect outcome.received == passed_on.size and passed_on.ends_with(outcome.undelivered)
+    handled = passed_on[..passed_on.size - outcome.undelivered.size]
+    expect handled.size + (outcome.read_ahead else 0) == fakes[position].handled.size
+
+    if position == fakes.size - 1 {
+      expect ends_a_line(handled) or not outcome.was_input_open
+      expect not outcome.undelivered[..outcome.read_ahead else 0].has('\n')
+    } else {
+      expect ends_a_line(handled) or verdict.concerns(outcome).is_empty()
+      passed_on = handled
+    }
+  }
+}

@@ -104,6 +104,19 @@ long_output_line() {
   (head -c 17000000 /dev/zero; printf '\ncut') | cmp - runs/0001/output
 }
 
+# The writer stops in the middle of a line, with far more than 16 MiB behind it.
+half_read_line() {
+  echo 'trap "" TERM; seq 1000000 4999999' > sonar.sh
+  echo 'head -c 24000003 > got; exit 1' > record.sh
+  write_chain '"deadline_seconds": 20' sonar record
+  label record
+  start_chain
+  expect_exit 1
+  expect_report "record: NOT CLEAN, read 24,000,003 of 32,000,000 bytes"
+  expect_report "The last 8,000,000 bytes of its input went unhandled"
+  seq 4000000 4999999 | cmp - runs/0001/record.undelivered
+}
+
 start_case cut_off_line
 start_case clean_unfinished_line
 start_case added_lines
@@ -111,4 +124,5 @@ start_case dropped_lines
 start_case hoarded_input 16777216 saved
 start_case hoarded_input 16777217 lost
 start_case long_output_line
+start_case half_read_line
 expect_cases_to_pass
