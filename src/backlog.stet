@@ -4,7 +4,7 @@
 // move everything behind it.
 pub type Backlog { bytes: List<u8> = [], start: Size = 0 } where start <= bytes.size
 
-pub fn Backlog.new() -> Backlog { Backlog {} }
+pub fn Backlog.new(take bytes: List<u8> = []) -> Backlog { Backlog { bytes } }
 
 pub fn Backlog.waiting(self) -> [u8] { @bytes[@start..] }
 

@@ -39,13 +39,17 @@ pub data Stage {
   is_line_for_line: Bool = false,  // it writes one line for each that it reads, in order
 }
 
-// The first stage is the source, and the last is the final writer.
+// The last stage is the final writer.
 pub data Chain {
   stages: List<Stage>,
-  deadline: Millis,     // from the start of the countdown
-  save_time: Millis,    // the end of the countdown, which is kept for saving and reporting
-  backlog_limit: Size,  // how much may wait for a stage before the one above it is held back
+  deadline: Millis,         // from the start of the countdown
+  save_time: Millis,        // the end of the countdown, which is kept for saving and reporting
+  backlog_limit: Size,      // how much may wait for a stage before the one above it is held back
+  has_source: Bool = true,  // the first stage is the source, as it is in all but a resume
 }
+
+// An earlier run's undelivered input, by the name of the stage that it's for.
+pub type SavedInput = Map<Text, List<u8>>
 
 pub type Problem =
   | too_few_stages

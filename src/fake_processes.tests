@@ -47,11 +47,13 @@ pub data Progress { read_count: Size, waiting: Size }
 
 pub shared type FakeProcesses {
   pub stages: List<FakeStage> = [],
+  pub has_source: Bool = true,
   pub now: Millis = 0,
-  pub writer_progress: List<Progress> = [],  // one for each wait
+  pub writer_progress: List<Progress> = [],  // one for each wait, if there's a source
 }
 
-pub fn FakeProcesses.launch(edit self, behaviors: [Behavior]) {
+pub fn FakeProcesses.launch(edit self, behaviors: [Behavior], has_source: Bool = true) {
+  @has_source = has_source
   @stages = behaviors.map(behavior => FakeStage { behavior })
 }
 
@@ -149,7 +151,7 @@ pub FakeProcesses is Processes {
     edit fake = @stages[stage]
     fake.asked_at.push(@now)
     if fake.behavior.temper is not :obeys { return }
-    if stage == 0 and fake.input_closed_at is none {
+    if stage == 0 and @has_source and fake.input_closed_at is none {
       fake.input_closed_at = @now
     } else {
       fake.exit = :killed(15)
@@ -169,14 +171,17 @@ pub FakeProcesses is Processes {
 
   fn wait(edit self, _outputs: [Size], _inputs: [Size], time: Duration) -> Processes.wait {
     last = @stages.size - 1
-    read_count = @stages[last].handled.size
-    waiting = @stages[last - 1].passed_on_count() - read_count
-    @writer_progress.push(Progress { read_count, waiting })
+    if @has_source {
+      read_count = @stages[last].handled.size
+      waiting = @stages[last - 1].passed_on_count() - read_count
+      @writer_progress.push(Progress { read_count, waiting })
+    }
 
     @now += time.ms()
     for position in 0..=last {
+      is_source = position == 0 and @has_source
       edit fake = @stages[position]
-      if fake.exit is none { fake.work(@now, time.ms(), position == 0, position == last) }
+      if fake.exit is none { fake.work(@now, time.ms(), is_source, position == last) }
     }
 
     :woke

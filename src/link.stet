@@ -7,11 +7,12 @@ import ./unhandled { Unhandled }
 
 pub type Link {
   pub readonly stage: Size,
-  backlog: Backlog = Backlog.new(),
+  backlog: Backlog,
   meter: Meter = Meter.new(),
-  unhandled: Unhandled? = none,                    // none for an ordinary stage
+  unhandled: Unhandled? = none,  // none for an ordinary stage
   accepted: ProofOnly<List<u8>> = proof_only([]),  // all that the pipe has taken
-  pub readonly received: Int = 0,                  // how much the stage above has written
+  pub readonly received: Int,  // its saved input, and what the stage above has passed on
+  pub readonly saved_size: Size,  // how much of that was saved by an earlier run
   pub readonly is_closed: Bool = false,
 }
   claim @received == @history().size
@@ -19,13 +20,18 @@ pub type Link {
   // Nothing is left waiting behind a closed pipe.
   claim if @is_closed { @queued().is_empty() }
 
-pub fn Link.into(stage: Size, take unhandled: Unhandled? = none) -> Link {
-  Link { stage, unhandled }
+pub fn Link.into(
+  stage: Size,
+  take unhandled: Unhandled? = none,
+  take saved: List<u8> = [],
+) -> Link {
+  size = saved.size
+  Link { stage, backlog: Backlog.new(saved), unhandled, received: size, saved_size: size }
 }
 
 pub fn Link.queued(self) -> [u8] { @backlog.waiting() }
 
-// All that the stage above has written, in order.
+// Its saved input, and then all that the stage above has passed on.
 pub spec fn Link.history(self) -> [u8] { @accepted + @queued() }
 
 pub fn Link.backlog_time(self) -> Millis {

@@ -4,14 +4,14 @@ import net
 import system
 import tasks
 import unix
-import ./chain { Stage }
+import ./chain { Chain, Stage }
 
 pub type Exit = exited(code: Int) | killed(signal: Int)
 
 // `left_strays` says that some of the stage's descendants outlived it, and had to be stopped.
 pub data Ending { exit: Exit, left_strays: Bool = false }
 
-// Stages are numbered from 0. The first has no input pipe, and the last has no output pipe.
+// Stages are numbered from 0. A source has no input pipe, and the last has no output pipe.
 pub port Processes {
   // Appends what the stage has written, up to a pipeful. Returns false once its output has ended.
   read_output(stage: Size, edit into: List<u8>) -> Bool
@@ -65,11 +65,11 @@ pub fn check_programs(stages: [Stage]) {
 
 // Starts the source last, so that no reading is taken unless the whole chain is there to receive
 // it. `log_of` names the file for a stage's messages, and `output` gets what the last stage prints.
-pub fn launch(stages: [Stage], log_of: fn(Str) -> Path, output: Path) -> Launched {
+pub fn launch(plan: Chain, log_of: fn(Str) -> Path, output: Path) -> Launched {
   var processes = List<Process>()
-  for position, stage in reverse stages {
-    input = if position > 0 { open_pipe(stage) } else { none }
-    destination: exec.Stdio = if position < stages.size - 1 {
+  for position, stage in reverse plan.stages {
+    input = if position > 0 or not plan.has_source { open_pipe(stage) } else { none }
+    destination: exec.Stdio = if position < plan.stages.size - 1 {
       :pipe
     } else {
       :file(output, :append)

@@ -93,7 +93,7 @@ pub fn Session.run(self, signals: sockets.SignalQueue) -> Report {
   notices.show("running as process {Process.pid()}, and saving in {@folder.path.display()}")
 
   (launched, signal) = watch_launch(signals, () => {
-    processes.launch(@plan.stages, name => @folder.log_of(name), @folder.output())
+    processes.launch(@plan, name => @folder.log_of(name), @folder.output())
   })
 
   with Processes = launched { @save(@supervise(signals, signal, notices)) }

@@ -2,7 +2,7 @@
 part supervisor_terms
 
 import ./budget { Cutoff, Demand, Millis }
-import ./chain { Chain, Stage }
+import ./chain { Chain, SavedInput, Stage }
 import ./countdown { Cause, Countdown, Force }
 import ./link { Link }
 import ./processes { Ending, Processes }
@@ -39,9 +39,8 @@ pub type Supervisor {
   // ended.
   claim every position, member in @members {
     if member.input is some(link) {
-      position > 0
-        and link.stage == position
-        and not (link.is_closed and @members[position - 1].is_running())
+      link.stage == position
+        and not (link.is_closed and position > 0 and @members[position - 1].is_running())
     } else {
       position == 0
     }
@@ -53,14 +52,14 @@ pub data Outcome {
   ended_at: Millis,
   ending: Ending?,  // none if it was still there after it was killed
   force: Force,
-  received: Int,             // how many bytes the stage above wrote for it
+  received: Int,             // the size of its saved input and what the stage above passed on
   undelivered: List<u8>,     // the last of those, which it never read or didn't handle
   read_ahead: Size? = none,  // how many of those it did read, if its lines were being kept
   was_input_open: Bool,      // it ended before its input did
   was_output_open: Bool,     // something still held its output open when it was gone
 }
 
-pub fn Supervisor.new(plan: Chain) -> Supervisor {
+pub fn Supervisor.new(plan: Chain, take saved: SavedInput = Map()) -> Supervisor {
   claim result.time_to_stop == plan.deadline - plan.save_time and result.countdown is none
   claim result.members.size == plan.stages.size
   claim every position, member in result.members {
@@ -75,7 +74,12 @@ pub fn Supervisor.new(plan: Chain) -> Supervisor {
   for position, stage in plan.stages {
     is_writer = position == plan.stages.size - 1
     unhandled = if stage.is_line_for_line { Unhandled.new(is_writer) } else { none }
-    input = if position > 0 { Link.into(position, unhandled) } else { none }
+    input = if position > 0 or not plan.has_source {
+      Link.into(position, unhandled, saved.swap_remove(stage.name) else [])
+    } else {
+      none
+    }
+
     members.push(Member { stage, input, is_output_open: not is_writer })
   }
 
@@ -84,6 +88,8 @@ pub fn Supervisor.new(plan: Chain) -> Supervisor {
 }
 
 fn Member.is_running(self) -> Bool { @end is none }
+
+fn Member.is_running_source(self) -> Bool { @input is none and @is_running() }
 
 // A stage that has overrun gets no more input. Nor is its pipe closed, since it would then take a
 // part of its input for the whole.
@@ -103,21 +109,21 @@ fn Member.demand(self) -> Demand {
   Demand { allowance: @stage.allowance, backlog_time: @input?.backlog_time() else 0 }
 }
 
-// Tells the source to stop. Only the first call counts, since the battery doesn't start over.
+// Tells any source to stop. Only the first call counts, since the battery doesn't start over.
 pub fn Supervisor.start_countdown(edit self, take cause: Cause, now: Millis) {
   claim before Processes.ask_to_stop(stage) { stage == 0 }
   claim if old @countdown is none {
     @countdown is some(clock)
       and clock.began == now
       and clock.stop_by == now + @time_to_stop
-      and Processes.ask_to_stop(0).calls.size == if @members[0].is_running() { 1 } else { 0 }
+      and Processes.ask_to_stop(0).calls.size == if @members[0].is_running_source() { 1 } else { 0 }
   } else {
     identical(self, old self) and Processes.ask_to_stop never called
   }
 
   if @countdown is not none { return }
   @countdown = Countdown.start(cause, now, @time_to_stop)
-  if @members[0].is_running() { Processes.ask_to_stop(0) }
+  if @members[0].is_running_source() { Processes.ask_to_stop(0) }
 }
 
 // Does all that can be done without waiting.
@@ -187,7 +193,7 @@ fn Supervisor.relay(edit self, now: Millis) {
     }
 
     if @members[position].is_fed() {
-      can_receive_more = @members[position - 1].is_running()
+      can_receive_more = position > 0 and @members[position - 1].is_running()
       @link_into(position).deliver(now, can_receive_more)
     }
 
@@ -305,9 +311,10 @@ fn Supervisor.holders_below(self, position: Size) -> List<Size> {
 
 // A stage is holding if it's running, has been sent input, and has written nothing.
 fn Supervisor.is_holding(self, position: Size) -> Bool {
+  next = @link_into(position + 1)
   @members[position].is_running()
     and @link_into(position).received > 0
-    and @link_into(position + 1).received == 0
+    and next.received == next.saved_size
     and @link_into(position).unfinished_output().is_empty()
 }
 

@@ -15,18 +15,24 @@ fn run_chain(behaviors: [Behavior], signals_at: [Millis] = []) -> List<Outcome> 
   run_plan(chain_of(behaviors.size), behaviors, signals_at)
 }
 
-fn run_plan(plan: Chain, behaviors: [Behavior], signals_at: [Millis]) -> List<Outcome> {
-  watch_plan(plan, behaviors, signals_at, _ => {})
+fn run_plan(
+  plan: Chain,
+  behaviors: [Behavior],
+  signals_at: [Millis],
+  saved: SavedInput = Map(),
+) -> List<Outcome> {
+  watch_plan(plan, behaviors, signals_at, saved, _ => {})
 }
 
 fn watch_plan(
   plan: Chain,
   behaviors: [Behavior],
   signals_at: [Millis],
+  saved: SavedInput,
   after_step: fn(Supervisor),
 ) -> List<Outcome> {
-  Processes.launch(behaviors)
-  var supervisor = Supervisor.new(plan)
+  Processes.launch(behaviors, plan.has_source)
+  var supervisor = Supervisor.new(plan, saved)
   loop {
     if signals_at.has(Processes.now) { supervisor.start_countdown(:signal(:pwr), Processes.now) }
     supervisor.step(Processes.now)
@@ -499,7 +505,7 @@ test "a stage that only waits for drain is stopped just if the stages below it n
   behaviors.push(Behavior { speed: writer_speed })
   plan = Chain { ..chain_of(behaviors.size), deadline: 61_000, backlog_limit }
   var backlog_times = List<List<Millis>>()
-  outcomes = watch_plan(plan, behaviors, [2000], supervisor => {
+  outcomes = watch_plan(plan, behaviors, [2000], Map(), supervisor => {
     backlog_times.push(supervisor.members.map(member => member.demand().backlog_time))
   })
 
@@ -542,7 +548,7 @@ test "an unfinished last line is passed on just if its stage is clean" {
 
 test "a stage that has written only a part of a line isn't holding" {
   behaviors = [Behavior { supply: 5, awaits_signal: true }, Behavior {}, Behavior {}]
-  _ = watch_plan(labeled_chain_of(3), behaviors, [1000], supervisor => {
+  _ = watch_plan(labeled_chain_of(3), behaviors, [1000], Map(), supervisor => {
     if Processes.now == 500 { expect not supervisor.is_holding(1) }
   })
 }
@@ -576,5 +582,72 @@ test "whatever line-for-line stages do, each line comes out whole or is saved wh
       expect ends_a_line(handled) or verdict.concerns(outcome).is_empty()
       passed_on = handled
     }
+  }
+}
+
+fn resumed_chain_of(count: Size) -> Chain { Chain { ..chain_of(count), has_source: false } }
+
+fn numbered_lines(from: Int, to: Int) -> List<u8> {
+  var text = ""
+  for number in from..to { text.add("{number}\n") }
+  text.into_bytes()
+}
+
+test "a stage gets its own saved input, however large, and then what the stage above writes" {
+  (above, below) = (numbered_lines(100_000, 200_000), numbered_lines(0, 100_000))
+  saved: SavedInput = Map.of_pairs([("s0", above), ("s2", below)])
+  outcomes = run_plan(resumed_chain_of(3), [Behavior {}, Behavior {}, Behavior {}], [], saved)
+  expect outcomes.all(outcome => outcome.finished_by_itself())
+  expect Processes.stages[2].handled == below + above
+  expect outcomes.map(outcome => outcome.received)
+    == [above.size, above.size, below.size + above.size]
+}
+
+test "with no source, the first stage gets no signal until its turn is over" {
+  count = each(1, 2)
+  saved: SavedInput = Map.of_pairs([("s0", numbered_lines(0, 100_000))])
+  behaviors = [Behavior { speed: 10 }, Behavior {}]
+  outcomes = run_plan(resumed_chain_of(count), behaviors[..count], [1000], saved)
+
+  // Any later stage keeps its minimum of 1 s.
+  expect Processes.stages[0].asked_at == [10_500 - 1000 * (count - 1)]
+  expect outcomes[1..].all(outcome => outcome.finished_by_itself())
+}
+
+test "a stage is holding even if the next one has saved input" {
+  lines = numbered_lines(0, 100_000)
+  saved: SavedInput = Map.of_pairs([("s0", lines), ("s2", lines[..10])])
+  _ = run_plan(resumed_chain_of(3), [Behavior { speed: 1 }, sorter, Behavior {}], [1000], saved)
+  expect Processes.stages[0].asked_at == [1000 + 500 + 7000 / 2]
+}
+
+// What the three stages of a resume do, and when the power fails.
+data Attempt { first: Holder, second: Holder, writer: Quirks, signal: Tenths }
+type Attempts = List<Attempt> where it.size <= 3
+
+test "however resumes go, each is stopped in time and the lines come out once each, in order" (
+  attempts: Attempts,
+) {
+  set_time_limit(120s)
+  var plan = resumed_chain_of(3)
+  for edit stage in plan.stages { stage.is_line_for_line = true }
+
+  lines = numbered_lines(0, 30_000)
+  var saved: SavedInput = Map.of_pairs([("s0", lines)]), recorded = List<u8>()
+  for attempt in attempts {
+    middle = [attempt.first, attempt.second].map(holder => Behavior {
+      ..holder.behavior(),
+      growth: :copies,
+    })
+
+    Processes.now = 0
+    outcomes = run_plan(plan, middle + [attempt.writer.behavior()], [attempt.signal * 100], saved)
+    expect outcomes.all(outcome => outcome.ended_at <= attempt.signal * 100 + 10_000)
+
+    // The writer records each line that it has read whole.
+    was_read = Processes.stages[2].handled
+    if was_read.find_last('\n') is some(at) { recorded.extend(was_read[..at + 1]) }
+    for outcome in outcomes { saved[outcome.name] = outcome.undelivered }
+    expect recorded + saved["s2"] + saved["s1"] + saved["s0"] == lines
   }
 }
