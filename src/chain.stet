@@ -56,6 +56,9 @@ pub type Problem =
   | line_for_line_source
   | repeated_name(Text)
   | deadline_too_short(needed: Millis)
+  | nothing_saved
+  | saved_for_source(Text)
+  | saved_for_unknown_stage(Text)
 
 Problem is Shown {
   fn text(self) -> LogLine {
@@ -65,6 +68,9 @@ Problem is Shown {
       :repeated_name(name) => "two stages are named {name}"
       :deadline_too_short(needed) =>
         "the deadline is too short, since stopping and saving can take {Duration.from_ms(needed)}"
+      :nothing_saved => "it saved no input, so there's nothing to resume"
+      :saved_for_source(name) => "it saved input for {name}, which is this chain's source"
+      :saved_for_unknown_stage(name) => "it saved input for {name}, which this chain doesn't have"
     }
   }
 }
@@ -110,4 +116,16 @@ pub fn ChainFile.chain(self) -> Chain {
   deadline = @deadline_seconds.ms()
   if needed > deadline { fail Problem.deadline_too_short(needed) }
   Chain { stages, deadline, save_time: @save_seconds.ms(), backlog_limit: @backlog_bytes }
+}
+
+// Returns the part of the chain that a resume starts: the first stage that has saved input, and all
+// below it.
+pub fn Chain.part_to_resume(self, saved: SavedInput) -> Chain {
+  for name, _ in saved {
+    if not @stages.any(stage => stage.name == name) { fail Problem.saved_for_unknown_stage(name) }
+  }
+
+  first = @stages.find_where(stage => saved.has(stage.name)) else fail Problem.nothing_saved
+  if first == 0 { fail Problem.saved_for_source(@stages[0].name) }
+  Chain { ..self, stages: @stages[first..], has_source: false }
 }

@@ -1,4 +1,5 @@
 // drain run CHAIN --out FOLDER
+// drain resume CHAIN --run N --out FOLDER
 // drain sample STAGE
 //
 // Supervises a chain of programs, and shuts it down stage by stage before a deadline.
@@ -8,6 +9,7 @@ import settings
 import sockets
 import tasks
 import ./chain { ChainFile }
+import ./earlier_run { EarlierRun }
 import ./link { Link }
 import ./processes { Processes }
 import ./report { Report }
@@ -18,11 +20,17 @@ import ./supervisor { Supervisor }
 
 // Shuts down a chain of programs, stage by stage, before the battery dies.
 type Action =
-  | run(chain: cli.File, RunOptions)  // launch a chain, and supervise it until it has stopped
-  | sample(Sample)                    // be one of the sample stages
+  | run(chain: cli.File, RunOptions)        // launch a chain, and supervise it until it has stopped
+  | resume(chain: cli.File, ResumeOptions)  // feed what an earlier run saved through a chain
+  | sample(Sample)                          // be one of the sample stages
 
 data RunOptions {
   out: cli.File,  // where to make a folder for this run's report and undelivered input
+}
+
+data ResumeOptions {
+  run: u64,       // the number of the run whose saved input to feed
+  out: cli.File,  // where that run's folder is, and this one's is made
 }
 
 type Sample =
@@ -45,6 +53,7 @@ data RecordOptions {
 
 Action is cli.Cli
 RunOptions is cli.Cli { out as "--out FOLDER" }
+ResumeOptions is cli.Cli { run as "--run N", out as "--out FOLDER" }
 
 const all_well: u8 = 0
 const data_may_be_missing: u8 = 1
@@ -63,8 +72,10 @@ claim never uses Processes.take_back_input except [Supervisor.into_outcomes]
 
 fn load_chain_file() -> ChainFile {
   settings.load(() => {
-    :run(file, _) = cli.given<Action>() else panic("only `run` reads a chain file")
-    settings.read_json<ChainFile>(file.path())
+    match cli.given<Action>() {
+      :run(file, _) | :resume(file, _) => settings.read_json<ChainFile>(file.path())
+      :sample(_) => panic("a sample stage reads no chain file")
+    }
   })
 }
 
@@ -81,6 +92,28 @@ fn run(runs: Path, signals: sockets.SignalQueue) -> u8 {
 
   summary = Session.new(plan, file.files, folder, began).run(signals) catch e {
     return io.report(could_not_start, "drain: {e}")
+  }
+
+  publish(summary, folder)
+}
+
+fn resume(options: ResumeOptions, signals: sockets.SignalQueue) -> u8 {
+  claim (result == 0) == (publish returned 0)
+
+  began = Clock.monotonic()
+  runs = options.out.path()
+  file = load_chain_file() catch e { return io.report(could_not_start, "drain: {e}") }
+  whole_chain = file.chain() catch e { return io.report(could_not_start, "drain: {e}") }
+
+  (summary, folder) = {
+    earlier = session.unless_interrupted(signals, () => EarlierRun.open(runs, options.run))
+    saved = session.unless_interrupted(signals, () => earlier.read_saved_input())
+    plan = whole_chain.part_to_resume(saved)
+    processes.check_programs(plan.stages)
+    made = session.unless_interrupted(signals, () => RunFolder.create(runs, options.run))
+    (Session.new(plan, file.files, made, began).run(signals, saved), made)
+  } catch e {
+    return io.report(could_not_start, "drain: can't resume run {options.run}: {e}")
   }
 
   publish(summary, folder)
@@ -121,6 +154,8 @@ fn main() -> u8 {
       runs = options.out.path()
       sockets.receive_signals(session.caught_signals, signals => run(runs, signals))
     }
+    :resume(_, options) =>
+      sockets.receive_signals(session.caught_signals, signals => resume(options, signals))
     :sample(sample) => {
       run_sample(sample) catch e { return io.report(data_may_be_missing, "drain: {e}") }
       all_well

@@ -195,3 +195,54 @@ test "the sample stages pass readings on, and mark their end" {
     expect read_file("out") == "1,50\n# end of 1 readings\n".repeat(2)
   })
 }
+
+const resume_run_7 = "resume chain.json --run 7 --out runs"
+
+// Run 7 has saved two lines for the writer, as any version of drain would have.
+fn with_saved_run(scene: fn()) {
+  with_chain(two_stages, () => {
+    write_file("runs/0007/report.txt", "Data may be missing at: record.\n")
+    write_file("runs/0007/record.undelivered", "5\n6\n")
+    scene()
+    expect read_file("runs/0007/report.txt") == "Data may be missing at: record.\n"
+  })
+}
+
+test "a resume is a new run, of just the stages that the saved input has to pass" {
+  with_saved_run(() => {
+    write_file("chain.json", two_stages.replace(`["sonar"]`, `["unplugged"]`))
+    result = run_command(resume_run_7.replace("7", each("7", "0007")))
+    expect result.exit_code == 0 and result.stdout == read_file("runs/0008/report.txt")
+    expect result.stdout == """
+      This run resumes run 7.
+      The chain ended by itself, with no countdown.
+
+      record: clean, read 4 of 4 bytes
+
+      On disk:
+        runs/0008/output: 5 bytes, synced
+
+      Every stage was clean, and every file is on disk.
+
+      """
+    expect Exec.calls.size == 1 and read_file("runs/0007/record.undelivered") == "5\n6\n"
+  })
+}
+
+table Obstacle  | run: Int | file: Str                      | contents: Str | message: Str {
+  no_run        | 6        | "runs/0007/output"             | ""            | "run 6: it doesn't exist"
+  no_input      | 5        | "runs/0005/record.log"         | "hello"       | "nothing to resume"
+  empty_input   | 7        | "runs/0007/record.undelivered" | ""            | "nothing to resume"
+  unknown_stage | 7        | "runs/0007/clip.undelivered"   | "4"           | "clip, which this chain doesn't"
+  source        | 7        | "runs/0007/sonar.undelivered"  | "4"           | "sonar, which is this chain's source"
+}
+
+test "a resume that's refused starts nothing and makes no run" {
+  with_saved_run(() => {
+    obstacle = each(Obstacle.all)
+    write_file(obstacle.file, obstacle.contents)
+    result = run_command("resume chain.json --run {obstacle.run} --out runs")
+    expect result.exit_code == 2 and result.stderr.contains(obstacle.message)
+    expect Exec.calls.is_empty() and read_file("runs/0008/report.txt") is none
+  })
+}

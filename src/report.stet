@@ -13,6 +13,7 @@ pub data FileState { name: Text, state: DiskState }
 pub data StageReport { outcome: Outcome, saved: FileState? }
 
 pub data Report {
+  resumes: u64? = none,  // the earlier run whose saved input this one was fed
   countdown: Countdown?,
   deadline: Millis,
   stages: List<StageReport>,
@@ -42,10 +43,17 @@ fn Report.suspects(self) -> List<Text> {
   names
 }
 
+// What a report has before anything else.
+pub fn opening(resumes: u64?) -> Text {
+  if resumes is some(number) { "This run resumes run {number}.\n" } else { "" }
+}
+
 pub fn Report.text(self) -> Text {
   var lines = @timing()
   lines.push("")
-  for position, stage in @stages { lines.append(stage.lines(is_source: position == 0)) }
+  for position, stage in @stages {
+    lines.append(stage.lines(is_source: position == 0 and @resumes is none))
+  }
 
   lines.append(["", "On disk:"])
   for file in @files { lines.push("  {file.name}: {file.state.text()}") }
@@ -59,7 +67,7 @@ pub fn Report.text(self) -> Text {
     }
   )
 
-  lines.join("\n") + "\n"
+  opening(@resumes) + lines.join("\n") + "\n"
 }
 
 fn Report.timing(self) -> List<Text> {

@@ -9,19 +9,29 @@ import ./supervisor { Outcome }
 const unfinished_report =
   "This run hasn't finished. If it's no longer running, data may be missing at every stage.\n"
 
-pub type RunFolder { pub readonly path: Path }
+// A stage's undelivered input is saved under its name and this.
+pub const saved_suffix = ".undelivered"
+
+pub type RunFolder {
+  pub readonly path: Path,
+  pub readonly resumes: u64?,  // the earlier run whose saved input this one is fed
+}
+
+pub fn path_of(runs: Path, number: i128) -> Path {
+  name = "{number}".pad_start(4, '0')
+  "{runs}/{name}"
+}
 
 // Makes the next numbered folder in `runs`, so that no run overwrites what an earlier one saved.
-pub fn RunFolder.create(runs: Path) -> RunFolder {
+pub fn RunFolder.create(runs: Path, resumes: u64? = none) -> RunFolder {
   io.make_folders(runs)
   _lock = io.lock("{runs}/")
   numbers = io.list_names(runs).filter_map(name => name.to_u64())
   number = i128(numbers.max() else 0) + 1
-  name = "{number}".pad_start(4, '0')
-  folder = RunFolder { path: "{runs}/{name}" }
+  folder = RunFolder { path: path_of(runs, number), resumes }
   if io.exists(folder.path) { fail io.error(folder.path, :exists) }
   io.make_folders(folder.path)
-  folder.save_report(unfinished_report)
+  folder.save_report(report.opening(resumes) + unfinished_report)
   folder
 }
 
@@ -53,7 +63,7 @@ pub fn RunFolder.save_undelivered(self, take outcome: Outcome) -> StageReport {
 
   if outcome.undelivered.is_empty() { return StageReport { outcome, saved: none } }
 
-  path: Path = "{@path}/{outcome.name}.undelivered"
+  path: Path = "{@path}/{outcome.name}{saved_suffix}"
   name = "{path.display()}"
   io.save(path, outcome.undelivered) catch e {
     return StageReport { outcome, saved: FileState { name, state: :failed("{e.reason}") } }

@@ -7,7 +7,7 @@ import system
 import tasks
 import unix
 import ./budget { Millis }
-import ./chain { Chain }
+import ./chain { Chain, SavedInput }
 import ./processes { Processes }
 import ./report { FileState, Report }
 import ./run_folder { RunFolder }
@@ -88,7 +88,7 @@ pub fn Session.new(
 fn Session.now(self) -> Millis { (Clock.monotonic() - @began).ms() }
 
 // Returns once every stage has stopped, and all that can be saved has been.
-pub fn Session.run(self, signals: sockets.SignalQueue) -> Report {
+pub fn Session.run(self, signals: sockets.SignalQueue, take saved: SavedInput = Map()) -> Report {
   notices = Notices.open()
   notices.show("running as process {Process.pid()}, and saving in {@folder.path.display()}")
 
@@ -96,7 +96,7 @@ pub fn Session.run(self, signals: sockets.SignalQueue) -> Report {
     processes.launch(@plan, name => @folder.log_of(name), @folder.output())
   })
 
-  with Processes = launched { @save(@supervise(signals, signal, notices)) }
+  with Processes = launched { @save(@supervise(signals, signal, notices, saved)) }
 }
 
 // Nothing here touches the disk, so a slow one can't keep a stage running past the deadline.
@@ -105,6 +105,7 @@ fn Session.supervise(
   signals: sockets.SignalQueue,
   early_signal: unix.SignalKind?,
   notices: Notices,
+  take saved: SavedInput,
 ) -> Supervisor {
   claim never uses files
   claim result.is_done()
@@ -127,7 +128,7 @@ fn Session.supervise(
   claim before Supervisor.step(_, at) { last Session.now returned at }
   claim before notice_signal(_, _, at) { at == 0 or last Session.now returned at }
 
-  var supervisor = Supervisor.new(@plan), has_announced = false
+  var supervisor = Supervisor.new(@plan, saved), has_announced = false
 
   // A slow disk can hold up the launch, and a signal may have been waiting for all of that time.
   if early_signal is some(kind) { supervisor.start_countdown(:signal(kind), 0) }
@@ -181,7 +182,14 @@ fn Session.save(self, take supervisor: Supervisor) -> Report {
   for outcome in take supervisor.into_outcomes() { stages.push(@folder.save_undelivered(outcome)) }
 
   files = @files.map(path => FileState { name: "{path.display()}", state: :unconfirmed })
-  var summary = Report { countdown, deadline: @plan.deadline, stages, files, made_at: @now() }
+  var summary = Report {
+    resumes: @folder.resumes,
+    countdown,
+    deadline: @plan.deadline,
+    stages,
+    files,
+    made_at: @now(),
+  }
 
   // The final report replaces this one, and a failure to save that one is reported.
   @folder.save_report(summary.text()) catch _ {}
