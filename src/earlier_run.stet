@@ -3,14 +3,16 @@ import io
 import ./chain { SavedInput }
 import ./run_folder
 
-pub type EarlierRun { path: Path }
+// The lock is shared, so that one resume doesn't make it seem to another to be running.
+pub type EarlierRun { path: Path, lock: io.Lock }
 
-pub type Refusal = no_such_run
+pub type Refusal = no_such_run | still_running
 
 Refusal is Shown {
   fn text(self) -> LogLine {
     match self {
       :no_such_run => "it doesn't exist"
+      :still_running => "it's still running"
     }
   }
 }
@@ -18,7 +20,11 @@ Refusal is Shown {
 pub fn EarlierRun.open(runs: Path, number: u64) -> EarlierRun {
   path = run_folder.path_of(runs, number)
   if io.stat(path)?.kind != :folder { fail Refusal.no_such_run }
-  EarlierRun { path }
+  lock = io.lock("{path}/", wait: 0s, shared: true) catch io.Error { reason: :busy, .. } {
+    fail Refusal.still_running
+  }
+
+  EarlierRun { path, lock }
 }
 
 // All of it is read before any stage starts, since the supervisor can't wait for the disk.

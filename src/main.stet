@@ -111,7 +111,8 @@ fn resume(options: ResumeOptions, signals: sockets.SignalQueue) -> u8 {
     plan = whole_chain.part_to_resume(saved)
     processes.check_programs(plan.stages)
     made = session.unless_interrupted(signals, () => RunFolder.create(runs, options.run))
-    (Session.new(plan, file.files, made, began).run(signals, saved), made)
+    outcome = Session.new(plan, file.files, made, began).run(signals, saved)
+    (outcome, made)
   } catch e {
     return io.report(could_not_start, "drain: can't resume run {options.run}: {e}")
   }

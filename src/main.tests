@@ -246,3 +246,26 @@ test "a resume that's refused starts nothing and makes no run" {
     expect Exec.calls.is_empty() and read_file("runs/0008/report.txt") is none
   })
 }
+
+test "a run can't be resumed until it has ended" {
+  with_chain(two_stages, () => {
+    process = start_stalled_chain()
+    resume_run_1 = resume_run_7.replace("7", "1")
+    early = run_command(resume_run_1)
+    expect early.exit_code == 2 and early.stderr.contains("still running")
+
+    process.signal(:pwr)
+    expect process.wait_for_exit(20s) == 1
+    Exec.register("record", Script { steps: [:read_to_end] })
+    expect run_command(resume_run_1).exit_code == 0
+    expect (read_file("runs/0002/report.txt") else "").starts_with("This run resumes run 1.")
+  })
+}
+
+test "a run that the battery cut short isn't taken to be running" {
+  with_chain(two_stages, () => {
+    _ = start_stalled_chain()
+    power_loss()
+    expect run_command(resume_run_7.replace("7", "1")).stderr.contains("nothing to resume")
+  })
+}

@@ -15,6 +15,7 @@ pub const saved_suffix = ".undelivered"
 pub type RunFolder {
   pub readonly path: Path,
   pub readonly resumes: u64?,  // the earlier run whose saved input this one is fed
+  lock: io.Lock,  // tells a resume that this run is still running, however it goes on to end
 }
 
 pub fn path_of(runs: Path, number: i128) -> Path {
@@ -28,9 +29,10 @@ pub fn RunFolder.create(runs: Path, resumes: u64? = none) -> RunFolder {
   _lock = io.lock("{runs}/")
   numbers = io.list_names(runs).filter_map(name => name.to_u64())
   number = i128(numbers.max() else 0) + 1
-  folder = RunFolder { path: path_of(runs, number), resumes }
-  if io.exists(folder.path) { fail io.error(folder.path, :exists) }
-  io.make_folders(folder.path)
+  path = path_of(runs, number)
+  if io.exists(path) { fail io.error(path, :exists) }
+  io.make_folders(path)
+  folder = RunFolder { path, resumes, lock: io.lock("{path}/") }
   folder.save_report(report.opening(resumes) + unfinished_report)
   folder
 }

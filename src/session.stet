@@ -71,13 +71,13 @@ fn next_signal(signals: sockets.SignalQueue, wait: Duration) -> unix.SignalKind?
   }
 }
 
-pub type Session { plan: Chain, files: List<Path>, folder: RunFolder, began: MonotonicTime }
+pub type Session { plan: Chain, files: List<Path>, folder: read RunFolder, began: MonotonicTime }
 
 // `files` are the ones that the final writer writes. Signals have been caught since `began`.
 pub fn Session.new(
   take plan: Chain,
   files: [Path],
-  take folder: RunFolder,
+  folder: RunFolder,
   began: MonotonicTime,
 ) -> Session {
   claim identical(result.files[..files.size], files) and result.files.size == files.size + 1
