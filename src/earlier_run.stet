@@ -1,18 +1,32 @@
 // A run that's to be resumed, and the input that it saved.
 import io
+import system
 import ./chain { SavedInput }
-import ./run_folder
+import ./run_folder { RunFolder }
 
-// The lock is shared, so that one resume doesn't make it seem to another to be running.
-pub type EarlierRun { path: Path, lock: io.Lock }
+// Each resume leaves an empty file with this and its number as its name. That's in the folder of
+// the run that it resumes, so it lasts as long as the saved input does, whichever others are
+// cleared out.
+const mark_prefix = "resumed-by-"
 
-pub type Refusal = no_such_run | still_running
+pub type EarlierRun {
+  number: u64,
+  path: Path,
+  lock: io.Lock,  // shared, so that one resume doesn't make it seem to another to be running
+  own_mark: i128? = none,  // the number on the mark that this process has made, or tried to
+}
+
+pub type Refusal = no_such_run | still_running | already_resumed(by: List<u64>)
 
 Refusal is Shown {
   fn text(self) -> LogLine {
     match self {
       :no_such_run => "it doesn't exist"
       :still_running => "it's still running"
+      :already_resumed(numbers) => {
+        names = system.unquoted_line(numbers.map(number => "run {number}").join(" and "))
+        "it was already resumed by {names}. To feed its saved input a second time, add --again"
+      }
     }
   }
 }
@@ -24,7 +38,7 @@ pub fn EarlierRun.open(runs: Path, number: u64) -> EarlierRun {
     fail Refusal.still_running
   }
 
-  EarlierRun { path, lock }
+  EarlierRun { number, path, lock }
 }
 
 // All of it is read before any stage starts, since the supervisor can't wait for the disk.
@@ -37,4 +51,30 @@ pub fn EarlierRun.read_saved_input(self) -> SavedInput {
   }
 
   saved
+}
+
+// Makes the new run in `runs`, and marks this one as resumed by it. Resumes take turns to look for
+// marks and make their own, so of two at once, the second is refused.
+pub fn EarlierRun.begin_resume(edit self, runs: Path, again: Bool) -> RunFolder {
+  turn = run_folder.wait_for_turn(runs)
+  resumed_by = @resumed_by()
+  if not again and not resumed_by.is_empty() { fail Refusal.already_resumed(resumed_by) }
+
+  folder = RunFolder.create_next(runs, turn, resumes: @number)
+
+  // If an earlier resume's folder was removed, its number comes round again. Its mark has to stay.
+  if not resumed_by.any(number => number == folder.number) { @own_mark = folder.number }
+  io.save(@mark_of(folder.number), "")
+  folder
+}
+
+fn EarlierRun.mark_of(self, resume: i128) -> Path { "{@path}/{mark_prefix}{resume}" }
+
+fn EarlierRun.resumed_by(self) -> List<u64> {
+  io.list_names(@path).filter_map(name => name.strip_prefix(mark_prefix)?.to_u64()).sorted()
+}
+
+// Takes back the mark of a resume that has fed nothing, and never will.
+pub fn EarlierRun.withdraw_resume(self) {
+  if @own_mark is some(number) { io.remove(@mark_of(number)) }
 }

@@ -31,6 +31,7 @@ data RunOptions {
 data ResumeOptions {
   run: u64,       // the number of the run whose saved input to feed
   out: cli.File,  // where that run's folder is, and this one's is made
+  again: Bool,    // feed it even if that run was already resumed
 }
 
 type Sample =
@@ -97,27 +98,34 @@ fn run(runs: Path, signals: sockets.SignalQueue) -> u8 {
   publish(summary, folder)
 }
 
-fn resume(options: ResumeOptions, signals: sockets.SignalQueue) -> u8 {
+fn resume(runs: Path, options: ResumeOptions, signals: sockets.SignalQueue) -> u8 {
   claim (result == 0) == (publish returned 0)
 
   began = Clock.monotonic()
-  runs = options.out.path()
   file = load_chain_file() catch e { return io.report(could_not_start, "drain: {e}") }
   whole_chain = file.chain() catch e { return io.report(could_not_start, "drain: {e}") }
 
-  (summary, folder) = {
-    earlier = session.unless_interrupted(signals, () => EarlierRun.open(runs, options.run))
+  refusal: LogLine = "drain: can't resume run {options.run}"
+  var earlier = session.unless_interrupted(
+    signals,
+    () => EarlierRun.open(runs, options.run),
+  ) catch e {
+    return io.report(could_not_start, "{refusal}: {e}")
+  }
+
+  {
     saved = session.unless_interrupted(signals, () => earlier.read_saved_input())
     plan = whole_chain.part_to_resume(saved)
     processes.check_programs(plan.stages)
-    made = session.unless_interrupted(signals, () => RunFolder.create(runs, options.run))
-    outcome = Session.new(plan, file.files, made, began).run(signals, saved)
-    (outcome, made)
+    folder = session.unless_interrupted(signals, () => earlier.begin_resume(runs, options.again))
+    publish(Session.new(plan, file.files, folder, began).run(signals, saved), folder)
   } catch e {
-    return io.report(could_not_start, "drain: can't resume run {options.run}: {e}")
-  }
+    earlier.withdraw_resume() catch reason {
+      _ = io.report(could_not_start, "drain: the next try may need --again: {reason}")
+    }
 
-  publish(summary, folder)
+    io.report(could_not_start, "{refusal}: {e}")
+  }
 }
 
 fn publish(summary: Report, folder: RunFolder) -> u8 {
@@ -155,8 +163,10 @@ fn main() -> u8 {
       runs = options.out.path()
       sockets.receive_signals(session.caught_signals, signals => run(runs, signals))
     }
-    :resume(_, options) =>
-      sockets.receive_signals(session.caught_signals, signals => resume(options, signals))
+    :resume(_, options) => {
+      runs = options.out.path()
+      sockets.receive_signals(session.caught_signals, signals => resume(runs, options, signals))
+    }
     :sample(sample) => {
       run_sample(sample) catch e { return io.report(data_may_be_missing, "drain: {e}") }
       all_well

@@ -2,7 +2,8 @@
 // pipes aren't exact, so supervisor.tests has its own, and the scripts in test/ use real ones.
 import exec { Script }
 import server/scenarios {
-  HostProcess, power_loss, read_file, run_command, set_disk_fault, start_command, wait, write_file,
+  HostProcess, power_loss, read_file, run_command, remove_file, set_disk_fault, start_command, wait,
+  write_file,
 }
 
 const two_stages = `
@@ -267,5 +268,93 @@ test "a run that the battery cut short isn't taken to be running" {
     _ = start_stalled_chain()
     power_loss()
     expect run_command(resume_run_7.replace("7", "1")).stderr.contains("nothing to resume")
+  })
+}
+
+fn is_refused_for(resumes: Str) -> Bool {
+  result = run_command(resume_run_7)
+  result.exit_code == 2 and result.stderr.contains("already resumed by {resumes}.")
+}
+
+test "a run is resumed a second time only with --again" {
+  with_saved_run(() => {
+    expect run_command(resume_run_7).exit_code == 0
+    expect is_refused_for("run 8") and Exec.calls.size == 1
+
+    again = run_command("{resume_run_7} --again")
+    expect again.exit_code == 0 and again.stdout.contains("record: clean, read 4 of 4 bytes")
+    expect is_refused_for("run 8 and run 9")
+    expect run_command("resume chain.json --run 8 --out runs --again").stderr.contains("nothing")
+  })
+}
+
+type Fate = runs_on | is_killed | loses_power
+
+test "a resume counts even if it never finishes" {
+  with_saved_run(() => {
+    Exec.register("record", Script { steps: [:sleep(1h)] })
+    process = start_command(resume_run_7)
+    wait(1s)
+    match each(Fate.all) {
+      :runs_on => {}
+      :is_killed => process.signal(:kill)
+      :loses_power => power_loss()
+    }
+
+    expect is_refused_for("run 8")
+    expect (read_file("runs/0008/report.txt") else "").starts_with("This run resumes run 7.\n")
+  })
+}
+
+test "of several resumes at the same time, just one feeds the saved input" {
+  with_saved_run(() => {
+    set_disk_fault(:slow(each(0ms, 100ms)), checks_next_run: false)
+    resumes = List.filled_by(3, _ => start_command(resume_run_7))
+    expect resumes.map(process => process.wait_for_exit(1m) else -1).sorted() == [0, 2, 2]
+    expect resumes.count(process => process.stderr().contains("already resumed by run 8")) == 2
+    expect Exec.calls.size == 1 and read_file("runs/0009/report.txt") is none
+  })
+}
+
+test "a resume whose stage can't be started doesn't count" {
+  with_saved_run(() => {
+    Exec.register("record", Script { runnable: false })
+    expect run_command(resume_run_7).exit_code == 2
+
+    Exec.register("record", Script { steps: [:read_to_end] })
+    expect run_command(resume_run_7).exit_code == 0
+  })
+}
+
+test "whenever a signal comes in a slow resume, it counts just if it didn't exit with 2" {
+  with_saved_run(() => {
+    Exec.register("record", Script { steps: [:read_to_end, :sleep(1h)] })
+    set_disk_fault(:slow(1s), checks_next_run: false)
+    process = start_command(resume_run_7)
+    wait(200ms + 500ms * each(0..30))
+    process.signal(:pwr)
+    code = process.wait_for_exit(10m)
+
+    set_disk_fault(:ok)
+    power_loss()
+    Exec.register("record", Script { steps: [:read_to_end] })
+    expect if code == 2 {
+      run_command(resume_run_7).exit_code == 0
+    } else {
+      is_refused_for("run 8")
+    }
+  })
+}
+
+test "wherever the power fails in a resume, no stage has started unless it counts" {
+  with_saved_run(() => {
+    set_disk_fault(:slow(1s), checks_next_run: false)
+    _ = start_command(resume_run_7)
+    wait(200ms + 500ms * each(0..30))
+    power_loss()
+
+    set_disk_fault(:ok)
+    _ = run_command(resume_run_7)
+    expect Exec.calls.size <= 1
   })
 }

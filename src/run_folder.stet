@@ -14,6 +14,7 @@ pub const saved_suffix = ".undelivered"
 
 pub type RunFolder {
   pub readonly path: Path,
+  pub readonly number: i128,
   pub readonly resumes: u64?,  // the earlier run whose saved input this one is fed
   lock: io.Lock,  // tells a resume that this run is still running, however it goes on to end
 }
@@ -23,18 +24,26 @@ pub fn path_of(runs: Path, number: i128) -> Path {
   "{runs}/{name}"
 }
 
+// Processes take turns to add a run to the folder that holds them all.
+pub type Turn { lock: io.Lock }
+
+pub fn wait_for_turn(runs: Path) -> Turn { Turn { lock: io.lock("{runs}/") } }
+
 // Makes the next numbered folder in `runs`, so that no run overwrites what an earlier one saved.
-pub fn RunFolder.create(runs: Path, resumes: u64? = none) -> RunFolder {
-  io.make_folders(runs)
-  _lock = io.lock("{runs}/")
+pub fn RunFolder.create_next(runs: Path, _turn: Turn, resumes: u64?) -> RunFolder {
   numbers = io.list_names(runs).filter_map(name => name.to_u64())
   number = i128(numbers.max() else 0) + 1
   path = path_of(runs, number)
   if io.exists(path) { fail io.error(path, :exists) }
   io.make_folders(path)
-  folder = RunFolder { path, resumes, lock: io.lock("{path}/") }
+  folder = RunFolder { path, number, resumes, lock: io.lock("{path}/") }
   folder.save_report(report.opening(resumes) + unfinished_report)
   folder
+}
+
+pub fn RunFolder.create(runs: Path) -> RunFolder {
+  io.make_folders(runs)
+  RunFolder.create_next(runs, wait_for_turn(runs), resumes: none)
 }
 
 pub fn RunFolder.log_of(self, stage: Str) -> Path { "{@path}/{stage}.log" }
