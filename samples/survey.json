@@ -3,8 +3,10 @@
   "save_seconds": 2,
   "stages": [
     {"name": "sonar", "command": ["drain", "sample", "sonar", "--rate", "5000"]},
-    {"name": "despike", "command": ["drain", "sample", "despike", "--rate", "3000"]},
-    {"name": "record", "command": ["drain", "sample", "record", "--out", "survey.csv"]}
+    {"name": "despike", "line_for_line": true,
+     "command": ["drain", "sample", "despike", "--rate", "3000"]},
+    {"name": "record", "line_for_line": true,
+     "command": ["drain", "sample", "record", "--out", "survey.csv"]}
   ],
   "files": ["survey.csv"]
 }

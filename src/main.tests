@@ -2,8 +2,7 @@
 // pipes aren't exact, so supervisor.tests has its own, and the scripts in test/ use real ones.
 import exec { Script }
 import server/scenarios {
-  HostProcess, power_loss, read_file, run_command, remove_file, set_disk_fault, start_command, wait,
-  write_file,
+  HostProcess, power_loss, read_file, run_command, set_disk_fault, start_command, wait, write_file,
 }
 
 const two_stages = `

@@ -37,6 +37,22 @@ start_chain() {
   trap 'kill -KILL "$supervisor" 2>/dev/null || true' EXIT
 }
 
+# The arguments are the run's number and any options.
+start_resume() {
+  "$PROGRAM" resume chain.json --out runs --run "$@" > out 2> err &
+  supervisor=$!
+  trap 'kill -KILL "$supervisor" 2>/dev/null || true' EXIT
+}
+
+# Resuming this run is refused with this message, and makes no run.
+expect_refusal() {
+  before=$(ls runs)
+  start_resume "$1"
+  expect_exit 2
+  grep -qF -- "$2" err || fail "the refusal doesn't say: $2"
+  [ ! -s out ] && [ "$(ls runs)" = "$before" ] || fail "a refused resume made a run"
+}
+
 # Waits up to 30 s for a command to succeed.
 await() {
   tries=0
@@ -70,10 +86,10 @@ expect_report() {
   grep -qF -- "$1" runs/0001/report.txt || fail "the report doesn't say: $1"
 }
 
-# Standard input has the whole report.
+# Standard input has the whole report, of the run with this folder or else of the first.
 expect_whole_report() {
   diff - out || fail "the printed report is wrong"
-  cmp out runs/0001/report.txt || fail "the saved report isn't the printed one"
+  cmp out "runs/${1:-0001}/report.txt" || fail "the saved report isn't the printed one"
 }
 
 # The file lists process IDs.

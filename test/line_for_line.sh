@@ -1,5 +1,6 @@
 #!/bin/sh
-# With real pipes, a line-for-line stage's saved input starts at its first unhandled line.
+# With real pipes, a line-for-line stage's saved input starts at its first unhandled line, and
+# a resume carries on from there.
 set -e
 . "$(dirname "$0")/helpers.sh"
 
@@ -27,6 +28,109 @@ On disk:
 Data may be missing at: clip.
 END
   seq 4 10 | cmp - runs/0001/clip.undelivered
+
+  echo cat > clip.sh
+  start_resume 1
+  expect_exit 0
+  expect_whole_report 0002 <<'END'
+This run resumes run 1.
+The chain ended by itself, with no countdown.
+
+clip: clean, read 15 of 15 bytes
+record: clean, read 15 of 15 bytes
+
+On disk:
+  o.csv: 21 bytes, synced
+  runs/0002/output: 0 bytes, synced
+
+Every stage was clean, and every file is on disk.
+END
+  seq 10 | cmp - o.csv
+  expect_refusal 1 "already resumed by run 2"
+}
+
+two_stages_fail() {
+  echo 'seq 101 110' > sonar.sh
+  echo 'cat > seen; head -c 26 seen; exit 1' > clip.sh
+  echo 'sleep 2; dd bs=10 count=1 of=got; head -n 2 got >> o.csv; exit 1' > record.sh
+  write_chain '"deadline_seconds": 20, "save_seconds": 1, "files": ["o.csv"]' sonar clip record
+  label clip record
+  start_chain
+  expect_exit 1
+  expect_whole_report <<'END'
+The chain ended by itself, with no countdown.
+
+sonar: clean
+clip: NOT CLEAN, read 40 of 40 bytes
+  It exited with code 1, so its output may be incomplete.
+  The last 16 bytes of its input went unhandled: saved in runs/0001/clip.undelivered
+record: NOT CLEAN, read 10 of 24 bytes
+  It ended before its input did, so it may have dropped some that it read.
+  It exited with code 1, so its output may be incomplete.
+  The last 16 bytes of its input went unhandled: saved in runs/0001/record.undelivered
+
+On disk:
+  o.csv: 8 bytes, synced
+  runs/0001/output: 0 bytes, synced
+
+Data may be missing at: clip, record.
+END
+
+  echo cat > clip.sh
+  echo 'cat >> o.csv' > record.sh
+  start_resume 1
+  expect_exit 0
+  expect_whole_report 0002 <<'END'
+This run resumes run 1.
+The chain ended by itself, with no countdown.
+
+clip: clean, read 16 of 16 bytes
+record: clean, read 32 of 32 bytes
+
+On disk:
+  o.csv: 40 bytes, synced
+  runs/0002/output: 0 bytes, synced
+
+Every stage was clean, and every file is on disk.
+END
+  seq 101 110 | cmp - o.csv
+}
+
+# The run was saved before there were resumes. The broken stage above the writer isn't started.
+older_run() {
+  mkdir -p runs/0007
+  echo 'Data may be missing at: record.' > runs/0007/report.txt
+  seq 5 6 > runs/0007/record.undelivered
+  seq 4 > o.csv
+  echo false | tee sonar.sh > clip.sh
+  echo 'cat >> o.csv' > record.sh
+  write_chain '"deadline_seconds": 20, "save_seconds": 1, "files": ["o.csv"]' sonar clip record
+  start_resume 7
+  expect_exit 0
+  expect_whole_report 0008 <<'END'
+This run resumes run 7.
+The chain ended by itself, with no countdown.
+
+record: clean, read 4 of 4 bytes
+
+On disk:
+  o.csv: 12 bytes, synced
+  runs/0008/output: 0 bytes, synced
+
+Every stage was clean, and every file is on disk.
+END
+
+  # The resume still counts once its folder has been cleared out, and its number used again.
+  rm -r runs/0008
+  expect_refusal 7 "already resumed by run 8"
+  cp chain.json good.json
+  echo 'not a program' > broken
+  chmod +x broken
+  sed -i 's|"sh", "record.sh"|"./broken"|' chain.json
+  start_resume 7 --again
+  expect_exit 2
+  mv good.json chain.json
+  expect_refusal 7 "already resumed by run 8"
 }
 
 clean_unfinished_line() {
@@ -48,6 +152,7 @@ On disk:
 
 Every stage was clean, and every file is on disk.
 END
+  expect_refusal 1 "nothing to resume"
 }
 
 # A stage that writes more lines than it has read still loses none that it didn't read.
@@ -118,6 +223,8 @@ half_read_line() {
 }
 
 start_case cut_off_line
+start_case two_stages_fail
+start_case older_run
 start_case clean_unfinished_line
 start_case added_lines
 start_case dropped_lines
