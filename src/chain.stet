@@ -121,6 +121,20 @@ pub fn ChainFile.chain(self) -> Chain {
 // Returns the part of the chain that a resume starts: the first stage that has saved input, and all
 // below it.
 pub fn Chain.part_to_resume(self, saved: SavedInput) -> Chain {
+  // No saved input is left out, the source never starts, and the rest of the chain is unchanged.
+  claim if succeeds {
+    first = @stages.size - result.stages.size
+    0 < first < @stages.size
+      and result == Chain { ..self, stages: @stages[first..], has_source: false }
+      and saved.has(@stages[first].name)
+      and every name, _ in saved { result.stages.any(stage => stage.name == name) }
+  }
+
+  claim fails
+    == (saved.is_empty() or any name, _ in saved {
+      not @stages.any(stage => stage.name == name) or name == @stages[0].name
+    })
+
   for name, _ in saved {
     if not @stages.any(stage => stage.name == name) { fail Problem.saved_for_unknown_stage(name) }
   }

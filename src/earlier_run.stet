@@ -56,6 +56,17 @@ pub fn EarlierRun.read_saved_input(self) -> SavedInput {
 // Makes the new run in `runs`, and marks this one as resumed by it. Resumes take turns to look for
 // marks and make their own, so of two at once, the second is refused.
 pub fn EarlierRun.begin_resume(edit self, runs: Path, again: Bool) -> RunFolder {
+  claim if succeeds {
+    any io.save(path, _, durable) returned _ {
+      durable and path.display() == @mark_of(result.number).display()
+    }
+  }
+
+  claim before EarlierRun.resumed_by { run_folder.wait_for_turn returned _ }
+  claim before RunFolder.create_next {
+    any EarlierRun.resumed_by returned numbers { again or numbers.is_empty() }
+  }
+
   turn = run_folder.wait_for_turn(runs)
   resumed_by = @resumed_by()
   if not again and not resumed_by.is_empty() { fail Refusal.already_resumed(resumed_by) }

@@ -3,19 +3,22 @@ import ./backlog { Backlog }
 import ./budget { Millis }
 import ./meter { Meter }
 import ./processes { Processes }
-import ./unhandled { Unhandled }
+import ./unhandled { Unhandled, is_whole_lines }
 
 pub type Link {
   pub readonly stage: Size,
   backlog: Backlog,
   meter: Meter = Meter.new(),
-  unhandled: Unhandled? = none,  // none for an ordinary stage
+  pub readonly unhandled: Unhandled? = none,  // none for an ordinary stage
   accepted: ProofOnly<List<u8>> = proof_only([]),  // all that the pipe has taken
   pub readonly received: Int,  // its saved input, and what the stage above has passed on
   pub readonly saved_size: Size,  // how much of that was saved by an earlier run
   pub readonly is_closed: Bool = false,
 }
-  claim @received == @history().size
+  claim @saved_size <= @received and @received == @history().size
+
+  // What's kept of a stage's lines follows just what its pipe has taken.
+  claim if @unhandled is some(unhandled) { unhandled.sent() == @accepted }
 
   // Nothing is left waiting behind a closed pipe.
   claim if @is_closed { @queued().is_empty() }
@@ -25,6 +28,13 @@ pub fn Link.into(
   take unhandled: Unhandled? = none,
   take saved: List<u8> = [],
 ) -> Link {
+  proved require if unhandled is some(kept) { kept.sent().size == 0 }
+
+  claim result.history() == old saved and result.saved_size == result.received
+  claim result.stage == stage
+    and not result.is_closed
+    and identical(result.unhandled, old unhandled)
+
   size = saved.size
   Link { stage, backlog: Backlog.new(saved), unhandled, received: size, saved_size: size }
 }
@@ -62,11 +72,25 @@ pub fn Link.keeps_too_much(self) -> Bool { @unhandled?.is_too_large() else false
 
 // Takes more of what the stage has written, and returns what may now be passed on.
 pub fn Link.release_output(edit self, take output: List<u8>) -> List<u8> {
+  claim result + @unfinished_output() == (old self).unfinished_output() + old output
+  claim if old @unhandled is some(before) {
+    @unhandled is some(after)
+      and after.answers() == before.answers() + result
+      and is_whole_lines(result)
+  } else {
+    @unhandled is none and result == old output
+  }
+
+  claim identical(self, Link { ..old self, unhandled: @unhandled })
+
   if edit @unhandled is some(unhandled) { unhandled.complete_lines(output) } else { output }
 }
 
 // Stops keeping the stage's lines, and returns its unfinished one.
 pub fn Link.make_ordinary(edit self) -> List<u8> {
+  claim result == (old self).unfinished_output()
+  claim identical(self, Link { ..old self, unhandled: none })
+
   if @unhandled.take() is some(unhandled) { unhandled.unfinished } else { [] }
 }
 
@@ -81,6 +105,8 @@ pub fn Link.deliver(edit self, now: Millis, can_receive_more: Bool) {
   claim Processes.write_input.calls.size == if (old self).queued().is_empty() { 0 } else { 1 }
   claim every Processes.write_input(_, bytes) returned count { @queued() == bytes[count..] }
   claim @history() == (old self).history()
+  claim @unfinished_output() == (old self).unfinished_output()
+  claim (@unhandled is none) == (old @unhandled is none)
 
   claim before Processes.close_input(closed) {
     closed == old @stage
@@ -138,6 +164,21 @@ pub fn Link.take_undelivered(take self) -> (List<u8>, Size?) {
       if was_read + unread == (old self).accepted {
         was_read[..was_read.size - (result.1 else 0)] + result.0 == (old self).history()
       }
+    }
+  }
+
+  // What it did read of that starts at its first unhandled line.
+  claim every Processes.take_back_input returned unread {
+    if (old self).unhandled is some(unhandled) {
+      read_count = (old self).accepted.size - unread.size
+      if result.1 is some(count) {
+        read_count < 0
+          or unhandled.is_read_ahead(result.0[..count], read_count, (old self).is_closed)
+      } else {
+        unhandled.is_writer
+      }
+    } else {
+      result.1 is none
     }
   }
 

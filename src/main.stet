@@ -69,6 +69,8 @@ claim never uses Processes.kill except [Supervisor.step]
 claim never uses Processes.ask_to_stop except [Supervisor.step, Supervisor.start_countdown]
 claim never uses Processes.read_output except [Supervisor.collect_output]
 claim never uses Link.receive except [Supervisor.collect_output, Supervisor.make_ordinary]
+claim never uses Link.release_output except [Supervisor.collect_output]
+claim never uses Link.make_ordinary except [Supervisor.make_ordinary]
 claim never uses Processes.take_back_input except [Supervisor.into_outcomes]
 
 fn load_chain_file() -> ChainFile {
@@ -100,6 +102,14 @@ fn run(runs: Path, signals: sockets.SignalQueue) -> u8 {
 
 fn resume(runs: Path, options: ResumeOptions, signals: sockets.SignalQueue) -> u8 {
   claim (result == 0) == (publish returned 0)
+
+  // No stage starts until the resume is on record, and it stays there if any was given input.
+  claim before Session.run {
+    any EarlierRun.begin_resume(_, _, again) returned _ { again == options.again }
+  }
+
+  claim before EarlierRun.withdraw_resume { not Session.run returned _ }
+  claim result != 2 or not EarlierRun.begin_resume called or EarlierRun.withdraw_resume called
 
   began = Clock.monotonic()
   file = load_chain_file() catch e { return io.report(could_not_start, "drain: {e}") }

@@ -89,6 +89,9 @@ fn Session.now(self) -> Millis { (Clock.monotonic() - @began).ms() }
 
 // Returns once every stage has stopped, and all that can be saved has been.
 pub fn Session.run(self, signals: sockets.SignalQueue, take saved: SavedInput = Map()) -> Report {
+  // It can fail only before any stage has been given input.
+  claim if fails { Session.supervise never called }
+
   notices = Notices.open()
   notices.show("running as process {Process.pid()}, and saving in {@folder.path.display()}")
 

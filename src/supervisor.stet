@@ -67,11 +67,46 @@ pub fn Supervisor.new(plan: Chain, take saved: SavedInput = Map()) -> Supervisor
       and member.is_running()
       and member.force is :unforced
       and member.is_output_open == (position < plan.stages.size - 1)
-      and not (member.input is some(link) and (link.is_closed or link.received > 0))
+      and if member.input is some(link) {
+        not link.is_closed
+          and link.saved_size == link.received
+          and link.unhandled?.is_writer
+            == if member.stage.is_line_for_line {
+              some(position == plan.stages.size - 1)
+            } else {
+              none
+            }
+      }
+  }
+
+  claim every position, member in result.members {
+    (member.input is none) == (position == 0 and plan.has_source)
+  }
+
+  // Each stage starts with its own saved input, exactly, and with no other.
+  claim every position, member in result.members {
+    if member.input is some(link)
+        and not plan.stages[..position].any(above => above.name == member.stage.name) {
+      link.history() == ((old saved).get(member.stage.name) else [])
+    }
   }
 
   var members = List<Member>()
   for position, stage in plan.stages {
+    invariant members.size == position
+    invariant every name: Text {
+      plan.stages[..position].any(above => above.name == name)
+        or saved.get(name) == (old saved).get(name)
+    }
+
+    invariant every at, member in members {
+      member.stage == plan.stages[at]
+        and if member.input is some(link)
+            and not plan.stages[..at].any(above => above.name == member.stage.name) {
+              link.history() == ((old saved).get(member.stage.name) else [])
+            }
+    }
+
     is_writer = position == plan.stages.size - 1
     unhandled = if stage.is_line_for_line { Unhandled.new(is_writer) } else { none }
     input = if position > 0 or not plan.has_source {
@@ -167,7 +202,10 @@ fn Supervisor.relay(edit self, now: Millis) {
   claim @members.size == (old @members).size
   claim every at, member in @members { member.force == (old @members)[at].force }
   claim old @countdown is none or identical(@countdown, old @countdown)
-  claim every stage: Size { stage == 0 or Processes.ask_to_stop(stage) never called }
+  claim every stage: Size {
+    (old self).is_source(stage) or Processes.ask_to_stop(stage) never called
+  }
+
   claim Processes.kill never called
   claim @remembers_stages(old self, now)
   claim @keeps_bytes(old self)
@@ -181,7 +219,10 @@ fn Supervisor.relay(edit self, now: Millis) {
           or (before.is_running() and at < position and Processes.reap(at) returned :ended(_)))
     }
 
-    invariant every stage: Size { stage == 0 or Processes.ask_to_stop(stage) never called }
+    invariant every stage: Size {
+      (old self).is_source(stage) or Processes.ask_to_stop(stage) never called
+    }
+
     invariant Processes.kill never called
     invariant @remembers_stages(old self, now)
     invariant @keeps_bytes(old self)
@@ -421,13 +462,21 @@ fn Supervisor.wants_output(self, position: Size) -> Bool {
 fn Supervisor.collect_output(edit self, position: Size) -> Size {
   proved require position < @members.size and @members[position].is_running()
 
-  // What's read goes to the end of the next stage's backlog, and nowhere else.
+  // What's read goes to the end of the next stage's backlog, or is held until its line is whole.
   claim Processes.read_output.calls.size == 1
   claim before Processes.read_output(stage, into) { stage == position and into.is_empty() }
   claim every Processes.read_output(_, bytes) returned is_open {
-    @link_into(position + 1).history() == (old self).link_into(position + 1).history() + bytes
+    @output_of(position) == (old self).output_of(position) + bytes
       and @members[position].is_output_open == is_open
       and result == bytes.size
+  }
+
+  // The lines that count as handled are just those whose output was passed on.
+  claim if (old self).unhandled_of(position) is some(before) {
+    passed_on = @link_into(position + 1).history()[(old self).link_into(position + 1).received..]
+    @unhandled_of(position) is some(after) and after.answers() == before.answers() + passed_on
+  } else {
+    @unhandled_of(position) is none
   }
 
   claim @has_only_read(old self, position)
@@ -444,6 +493,10 @@ fn Supervisor.collect_output(edit self, position: Size) -> Size {
 // Stops keeping a stage's lines, and passes on its unfinished one.
 fn Supervisor.make_ordinary(edit self, position: Size) {
   proved require position < @members.size and @members[position].is_running()
+
+  claim @unhandled_of(position) is none
+  claim position == @members.size - 1 or @output_of(position) == (old self).output_of(position)
+  claim @has_only_read(old self, position) and @keeps_bytes(old self)
 
   edit link = @members[position].input else return
   unfinished = link.make_ordinary()
@@ -480,6 +533,13 @@ fn Supervisor.finish(edit self, position: Size, end: End) {
   // deadline.
   claim Supervisor.collect_last_output(_, position) called
   claim @countdown is not none or every at in 0..position { not @members[at].is_running() }
+
+  // Its lines are let go just if it's clean, or if they're too much to keep.
+  claim if verdict.concerns(@members[position].outcome_so_far(end)).is_empty() {
+    @unhandled_of(position) is none
+  } else {
+    Supervisor.make_ordinary never called or Member.keeps_too_much returned true
+  }
 
   @collect_last_output(position)
 

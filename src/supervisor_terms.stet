@@ -10,10 +10,16 @@ spec fn Supervisor.may_feed(self, stage: Size) -> Bool {
     and Processes.kill(stage) never called
 }
 
-// The stage above this one has ended, in an earlier step or in this one.
+spec fn Supervisor.is_source(self, stage: Size) -> Bool {
+  stage == 0 and @members.size > 0 and @members[0].input is none
+}
+
+// There's no stage above this one, or it has ended, in an earlier step or in this one.
 spec fn Supervisor.has_seen_end_above(self, stage: Size) -> Bool {
-  0 < stage < @members.size
-    and (not @members[stage - 1].is_running() or Processes.reap(stage - 1) returned :ended(_))
+  stage < @members.size
+    and (stage == 0
+      or not @members[stage - 1].is_running()
+      or Processes.reap(stage - 1) returned :ended(_))
 }
 
 // The stage has been sent SIGTERM, in an earlier step or in this one.
@@ -30,7 +36,8 @@ spec fn Supervisor.remembers_signals(self, before: Supervisor, now: Millis) -> B
     was_asked = Processes.ask_to_stop(position) called
     was_killed = Processes.kill(position) called
     match member.force {
-      :unforced => earlier is :unforced and (position == 0 or not was_asked) and not was_killed
+      :unforced =>
+        earlier is :unforced and (before.is_source(position) or not was_asked) and not was_killed
       :asked(at) => not was_killed
         and (member.force == earlier or (earlier is :unforced and at == now and was_asked))
       :killed(at) =>
@@ -87,7 +94,7 @@ spec fn Supervisor.holds_above_writer(self, position: Size) -> Bool {
     and @members[position].input is some(input)
     and not input.history().is_empty()
     and @members[position + 1].input is some(output)
-    and output.history().is_empty()
+    and @output_of(position).size == output.saved_size
 }
 
 // The next stage's backlog is at the limit that it has during the countdown.
@@ -134,21 +141,39 @@ spec fn Member.is_told_by(self, outcome: Outcome) -> Bool {
     and if @input is some(link) {
       outcome.received == link.history().size
         and outcome.was_input_open == not link.is_closed
+        and (link.unhandled is not none or outcome.read_ahead is none)
+        and (outcome.read_ahead else 0) <= outcome.undelivered.size
+        and any Link.take_undelivered returned taken {
+          taken.0 == outcome.undelivered and taken.1 == outcome.read_ahead
+        }
         and any Processes.take_back_input(stage) returned unread {
-          stage == link.stage and outcome.undelivered == unread + link.queued()
+          stage == link.stage
+            and outcome.undelivered[outcome.read_ahead else 0..] == unread + link.queued()
         }
     } else {
       outcome.received == 0 and not outcome.was_input_open and outcome.undelivered.is_empty()
     }
 }
 
-spec fn Supervisor.written_by(self, position: Size) -> Int {
-  if @members.get(position + 1) is some(next) and next.input is some(link) {
-    link.received
+spec fn Supervisor.unhandled_of(self, position: Size) -> Unhandled? {
+  if @members.get(position) is some(member) and member.input is some(link) {
+    link.unhandled
   } else {
-    0
+    none
   }
 }
+
+// The next stage's saved input, and then all that this one has written, passed on or not.
+spec fn Supervisor.output_of(self, position: Size) -> [u8] {
+  if @members.get(position + 1) is some(next) and next.input is some(link) {
+    link.history()
+      + if @unhandled_of(position) is some(unhandled) { unhandled.unfinished } else { [] }
+  } else {
+    []
+  }
+}
+
+spec fn Supervisor.written_by(self, position: Size) -> Int { @output_of(position).size }
 
 // No stage has ended or been forced, and no pipe has closed unless this stage's output was seen to.
 spec fn Supervisor.has_only_read(self, before: Supervisor, position: Size) -> Bool {
@@ -165,6 +190,8 @@ spec fn Supervisor.keeps_bytes(self, before: Supervisor) -> Bool {
   @members.size == before.members.size and every position, member in @members {
     if before.members[position].input is some(earlier) {
       member.input is some(link) and earlier.history().is_prefix_of(link.history())
+    } else {
+      member.input is none
     }
   }
 }

@@ -2,7 +2,7 @@ test "what was read ahead starts at the first unhandled line" {
   var unhandled = Unhandled.new(is_writer: false)
   unhandled.add("one\ntw")
   unhandled.add("o\nthree\nfour\n")
-  unhandled.mark_handled(1)
+  _ = unhandled.complete_lines("1\n")
   expect unhandled.read_ahead(unread_count: 7) == "two\nthre".bytes
   expect unhandled.size() == 15
 }
@@ -10,7 +10,7 @@ test "what was read ahead starts at the first unhandled line" {
 test "a last line with no newline is handled once its output line has come" {
   var unhandled = Unhandled.new(is_writer: false)
   unhandled.add("a\nbc")
-  unhandled.mark_handled(2)
+  _ = unhandled.complete_lines("A\nBC\n")
   expect unhandled.read_ahead(unread_count: 0) == "".bytes
 }
 
@@ -53,7 +53,7 @@ test "however lines are split and answered, just the unhandled ones that were re
         sent.extend(bytes)
       }
       :handled(count) => {
-        unhandled.mark_handled(count)
+        _ = unhandled.complete_lines("\n".repeat(count))
         handled_count += count
       }
     }
