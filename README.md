@@ -4,7 +4,8 @@ Shuts down a chain of programs, stage by stage, before the battery dies. It runs
 drain launches the chain and relays every pipe itself. SIGPWR, SIGTERM, SIGINT or SIGHUP starts the
 countdown. drain sends the source SIGTERM, and closes each later stage's input once that stage has
 read all that came from upstream. A stage that overruns gets SIGTERM and then SIGKILL, and the input
-that it didn't read is saved. A report then says what reached the disk.
+that it didn't read is saved. A report then says what reached the disk, and `drain resume` feeds the
+saved input through the chain later.
 
 ## Try it
     stet build -o tmp/drain
@@ -23,23 +24,22 @@ The second run prints a report like this one.
     The last stage's turn ended after 7.52 s.
 
     sonar: clean
-    despike: NOT CLEAN, read 172,942 of 288,534 bytes
+    despike: NOT CLEAN, read 157,415 of 288,522 bytes
       It overran and was asked to stop, so what it was working on may be missing.
       It was ended by SIGTERM, so what it had buffered is lost.
-      The last 115,592 bytes of its input went unread: saved in runs/0002/despike.undelivered
+      The last 149,700 bytes of its input went unhandled: saved in runs/0002/despike.undelivered
     record: clean, read 138,822 of 138,822 bytes
 
     On disk:
-      survey.csv: 427,308 bytes, synced
+      survey.csv: 427,380 bytes, synced
       runs/0002/output: 0 bytes, synced
 
     Data may be missing at: despike.
 
-When the power is back, feed the saved input to the rest of the chain. It starts at the first byte
-that the stage didn't read, which may be in the middle of a line. So look at its first line, and
-remove that only if it's incomplete.
+When the power is back, one command finishes the job. It takes about 12 seconds here, and
+survey.csv then has every reading, whole and once.
 
-    drain sample despike < runs/0002/despike.undelivered | drain sample record --out survey.csv
+    drain resume ../samples/overrun.json --run 2 --out runs
 
 Each run gets a numbered folder, with `report.txt`, each stage's standard error in `NAME.log`, any
 `NAME.undelivered`, and the last stage's standard output in `output`. drain exits with 0 if every
@@ -48,6 +48,46 @@ and 3 if the report couldn't be saved.
 
 If drain itself is killed, a stage may see an end of input just before it's killed too. A writer's
 closing line is then no proof of a whole run. Only `report.txt` is.
+
+## Line-for-line stages
+Most programs read ahead, and lose what they had read when they're stopped. Give a stage
+`"line_for_line": true` if it writes one line for each that it reads, in order. A line is *handled*
+once its whole output line has come or, for the writer, once it has been read whole.
+
+- If such a stage isn't clean, its saved input starts at its first unhandled line, and never after
+  its first unread byte. The report's heading still counts the bytes that it read.
+- A middle stage's output is passed on in whole lines. An unfinished last line is passed on if the
+  stage is clean. Otherwise it's dropped, since a resume makes it again.
+- If this would take keeping over 16 MiB more for a stage, it's an ordinary stage for the rest of
+  the run. An ordinary stage's saved input starts at its first unread byte, even within a line.
+
+## Resuming
+`drain resume CHAIN --run N --out FOLDER` feeds run N's saved input through the chain, as a new
+numbered run. Stages are matched by name, so you can mend the chain file first.
+
+It starts the first stage that has saved input and all below it, and never the source. Each gets its
+own saved input, and then what the stage above writes. The report and the exit code speak of the new
+run alone. If the power fails again, the first stage takes its turn like any other, and what's left
+is saved in the new run. Resume that one next.
+
+It refuses with exit code 2, starting nothing and making no run, if:
+- run N doesn't exist, is still running or saved no input
+- run N has saved input for a stage that the chain lacks, or has as its source
+- run N was already resumed, even by a run that was killed, lost power or is still running. A
+  resume that exited with 2 doesn't count. `--again` lifts this refusal alone, and feeds all of the
+  saved input again, so some readings may then be recorded twice.
+
+Run N's saved input and report are never changed. Each resume adds an empty file to its folder, such
+as `resumed-by-3`.
+
+The limits are these.
+- drain trusts the label, so a line-for-line stage that drops or adds lines can repeat or lose some.
+- What a stopped writer or ordinary stage had read may still be lost.
+- A resumed stage starts with no memory. The sample despike, for one, has no earlier depth to
+  compare its first reading with.
+- The writer must add to its file. One that replaces it wipes out what the earlier run recorded.
+- All the saved input is read into memory first, whatever `backlog_bytes` is. Leave `save_seconds`
+  enough to write it out again.
 
 ## Strays
 A stage's descendants get its grace period to exit after it has. Any that are left are *strays*.
@@ -73,6 +113,7 @@ It's JSON, as in [samples/survey.json](samples/survey.json). Paths start from th
 | `command` | | The program and its arguments. There's no shell |
 | `finish_seconds` | 2, and for the writer a fifth of the deadline | How long it needs once its input has ended |
 | `grace_seconds` | 1 | The time from SIGTERM to SIGKILL, for the stage and for its strays |
+| `line_for_line` | false | It writes one line for each that it reads, in order. The source can't have this |
 
 List the files themselves under `files`. An entry that's a folder when the report is made, or a link
 to one, reads "NAME: is a folder, so its files are not confirmed". It's named under "Data may be
@@ -141,24 +182,40 @@ answers to those calls, and don't say that Linux, or the thin layer in src/proce
 it's asked. They don't cover a panic, or how long a step takes.
 
 **The bytes**
-- What's read from a stage goes to the end of the next stage's backlog. The backlog is offered to
-  that stage's pipe in order, and loses just what the pipe accepts.
-- A stage's undelivered input is what its pipe gave back and then its backlog. A save of it is
-  always tried, and it's marked as saved only if that succeeded, was synced and wasn't found to be
-  only in memory.
-- While the chain runs, a stage's input is closed only when the stage above has ended, its backlog
+- What's read from a stage goes to the end of the next stage's backlog, apart from a line-for-line
+  stage's unfinished line, which waits. The backlog is offered to that stage's pipe in order, and
+  loses just what the pipe accepts.
+- A stage's undelivered input is what its pipe gave back and then its backlog, after any that it
+  read and didn't handle. A save of it is always tried, and it's marked as saved only if that
+  succeeded, was synced and wasn't found to be only in memory.
+- While the chain runs, a stage's input is closed only when any stage above has ended, its backlog
   is empty and its pipe was seen to be empty. Nothing is queued for it after that.
 - Once a stage has been asked to stop, it gets no input and no end of input until every stage has
   ended or been given up on.
 
 That the supervisor keeps the bytes moving is only tested.
 
+**Lines and resumes**
+- While drain keeps a middle stage's lines, it passes on only whole ones. If the pipe gives back
+  just what the stage didn't read, its undelivered input starts after as many lines as were passed
+  on, or at its first unread byte if that's sooner. A writer's that's reported as unhandled starts
+  with the line that it was reading.
+- A stage that ends clean has its lines let go, which passes on its unfinished one. That they're
+  otherwise kept up to 16 MiB, and no further, is only tested.
+- A resume's chain is the first stage that has saved input and all below it. It's refused just if
+  there's none, or some is for the source or an unknown stage. Each stage's backlog starts as just
+  the input that the supervisor was given for it. Finding and reading those files is only tested.
+- A resume starts no stage until its mark has been saved durably, and makes no run if it found an
+  earlier mark, unless it has `--again`. It tries to take the mark back if it exits with 2, and
+  never once a stage may have had input. Finding the marks, and the locks that keep two resumes
+  apart and show that a run is still running, are only tested.
+
 **Stopping**
 - Between two waits, which ask for 10 ms at most, the supervisor looks for a signal and takes a
   step. A signal other than Ctrl-Z starts the countdown, and nothing moves its deadline afterward.
 - After any step in the last 0.25 s before the time that's kept for saving, every stage has ended or
   been sent SIGKILL. A step gives up on a stage that was killed 0.2 s ago or more.
-- A stage is asked to stop when its cutoff has come, and only the source is ever asked sooner. It's
+- A stage is asked to stop when its cutoff has come, and only a source is ever asked sooner. It's
   killed only after that, when its grace period or its time has run out.
 - The loop that does this touches no file, and prints only to a stream that was found not to be
   one. Finding that out is only tested.
@@ -204,9 +261,12 @@ How and when a stage's strays are stopped is only tested, and so is a signal dur
   writer really needs it. Where some hold their output, that a capped turn really ends with half of
   the spare time left. That a source or a sort that only waits for drain is stopped only when the
   stages below it need the time, as far as drain can measure that.
+- On the same simulated stages, as line-for-line ones: that over several resumes that each lose
+  power, every line is recorded once, whole and in order, or is still saved.
 - On a simulated machine: power cuts, a full, failing or slow disk, a signal during the launch, and
   two runs at once. Also that a folder, or a link to one, is reported as a folder, and that a new
-  file survives a power cut whichever links and new folders lead to it.
+  file survives a power cut whichever links and new folders lead to it. That of three resumes at
+  once just one runs, and that a resume counts when it should wherever a signal or a power cut comes.
 - On real processes: that unread input is saved to the byte, that an overrunning stage sees no end
   of input, that a blocked terminal delays no stop, that a gigabyte passes through unchanged, and
   that a writer finishes below a slow stage and a `sort`, or below one that floods it or sends it a
@@ -214,7 +274,8 @@ How and when a stage's strays are stopped is only tested, and so is a signal dur
   writer if there isn't. That strays, even in sessions of their own, get their time, SIGTERM and a
   grace period, have their output passed on, and are killed by the deadline. Where strace can run,
   that a listed file's folders are synced, and that neither a hung log nor a hung start keeps a
-  stage running.
+  stage running. That resuming the overrun sample records every reading, even if the power fails
+  again or despike is stopped in the middle of a line, and that 200 MB of saved input is fed whole.
 
-drain can't see inside a stage. What a stopped stage had read and not yet written is reported as
-possibly missing, and isn't saved.
+drain can't see inside a stage. What a stopped writer or ordinary stage had read and not yet written
+is reported as possibly missing, and isn't saved.
