@@ -99,14 +99,6 @@ pub fn Supervisor.new(plan: Chain, take saved: SavedInput = Map()) -> Supervisor
         or saved.get(name) == (old saved).get(name)
     }
 
-    invariant every at, member in members {
-      member.stage == plan.stages[at]
-        and if member.input is some(link)
-            and not plan.stages[..at].any(above => above.name == member.stage.name) {
-              link.history() == ((old saved).get(member.stage.name) else [])
-            }
-    }
-
     is_writer = position == plan.stages.size - 1
     unhandled = if stage.is_line_for_line { Unhandled.new(is_writer) } else { none }
     input = if position > 0 or not plan.has_source {

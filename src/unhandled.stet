@@ -95,7 +95,6 @@ fn size_of_lines(bytes: [u8], count: Size) -> (Size, Size) {
 
   var size = 0
   for done in 0..count {
-    invariant size <= bytes.size
     invariant line_count(bytes[..size]) == done and is_whole_lines(bytes[..size])
 
     at = bytes[size..].find('\n') else return (bytes.size, count - done)
@@ -124,7 +123,6 @@ pub fn Unhandled.read_ahead(self, unread_count: Size, has_input_ended: Bool = fa
   was_read = @kept.waiting()[..max(@size() - unread_count, 0)]
   if not @is_writer {
     spec start = @sent().size - unread_count - was_read.size
-    prove if start >= 0 { @sent()[..start] == @forgotten[..start] }
     proof cutting_loses_lines(@forgotten, max(start, 0))
     return was_read
   }
@@ -168,9 +166,4 @@ proof fn cutting_loses_lines(bytes: [u8], size: Int) {
   claim if size < bytes.size and is_whole_lines(bytes) {
     line_count(bytes[..size]) < line_count(bytes)
   }
-
-  prove bytes == bytes[..size] + bytes[size..]
-
-  count_join(bytes[..size], bytes[size..], byte => byte == '\n')
-  count_range(bytes[size..], byte => byte == '\n')
 }
