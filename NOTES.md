@@ -97,9 +97,12 @@
 - The 16 MiB covers a stage's unhandled input from when it goes into the pipe, and its unfinished
   line of output. When a stage becomes ordinary, that line is passed on, and only the word "unread"
   in the report shows the change.
-- A resume checks the whole chain file, but looks only for the programs of the stages that it starts.
+- A resume checks the whole chain file, but looks only for the programs of the stages that it
+  starts.
 - Saved input counts toward its stage's backlog, so it can hold back the stage above. It doesn't
   count as something that the stage above has written. An empty file isn't saved input.
+- A resume that's killed before it has saved has nothing to resume. `--again` on the earlier run
+  recovers its input.
 - A resume whose stages couldn't be started leaves a run with nothing to resume. If the disk won't
   let it take back its mark, it says so, and the next try needs `--again`.
 - If a run has been resumed several times, the refusal names each of those runs.

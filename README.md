@@ -266,7 +266,8 @@ How and when a stage's strays are stopped is only tested, and so is a signal dur
 - On a simulated machine: power cuts, a full, failing or slow disk, a signal during the launch, and
   two runs at once. Also that a folder, or a link to one, is reported as a folder, and that a new
   file survives a power cut whichever links and new folders lead to it. That of three resumes at
-  once just one runs, and that a resume counts when it should wherever a signal or a power cut comes.
+  once just one runs, and that a resume counts when it should, wherever a signal or a power cut
+  comes.
 - On real processes: that unread input is saved to the byte, that an overrunning stage sees no end
   of input, that a blocked terminal delays no stop, that a gigabyte passes through unchanged, and
   that a writer finishes below a slow stage and a `sort`, or below one that floods it or sends it a
