@@ -1,9 +1,11 @@
 # Notes
 
 ## Open questions
-1. **Has a line-for-line writer read a last line "whole" if that line has no newline?** I took it
-   that it has if it was also given its end of input, since it then knows that the line is over, and
-   saving the line would have it recorded twice. Otherwise the line is saved.
+1. **Should `--keep` remove an old run whose saved input is the only copy?** The ticket says to
+   remove older runs "with all that's in them", but rules 2 and 14 say that those readings stay
+   saved. I kept the rules, so such a run stays, and is named on standard error (rule 23).
+2. **Should `drain resume --keep` remove the run that it has just resumed,** as `--keep 1` would?
+   Rule 17 says that a resume never changes that run, so it stays, and the next `--keep` removes it.
 
 ## Rules that must always hold
 1. Everything that the chain started is stopped by the deadline, stray grandchildren included.
@@ -49,6 +51,15 @@
 17. A resume never changes the saved input or the report of the run that it resumes.
 18. A resume is stopped by the deadline like any run. It has no source, so its first stage gets no
     signal until it overruns.
+19. A line-for-line writer that was given its end of input has read its last line whole, even with
+    no newline. Otherwise that line is saved.
+20. `--keep K` never removes the newest K runs, or the run that it was given to.
+21. Nothing outside an old run's folder is removed.
+22. Clearing out never delays stopping the chain or saving its report.
+23. Clearing out gives way to rules 2, 14, 16 and 17. An old run stays, whole, while it's running or
+    being resumed. One that saved input stays until a resume of it has *finished*, which means that
+    it saved its final report and all its own undelivered input. A run that's only partly removed
+    never has its saved input without the marks of its resumes.
 
 ## Other rules
 - Only the first signal counts. Later ones neither restart the countdown nor hurry it.
@@ -106,3 +117,10 @@
 - A resume whose stages couldn't be started leaves a run with nothing to resume. If the disk won't
   let it take back its mark, it says so, and the next try needs `--again`.
 - If a run has been resumed several times, the refusal names each of those runs.
+- A run's name is its number, from 1 up, padded with zeros to four digits. So `--keep` leaves `7`,
+  `00007` and `0000` alone. A folder with a run's name counts whatever is in it, even nothing.
+- Only a resume's own report shows that it finished. If its folder has gone, the run that it resumed
+  stays until it's resumed with `--again`, or removed by hand.
+- A signal doesn't stop the clearing out, which may go on past the deadline.
+- If a message about clearing out waits 1 s for a reader, it and the later ones are dropped.
+- An old run that someone else removes first isn't mentioned.
