@@ -19,10 +19,15 @@ pub type RunFolder {
   lock: io.Lock,  // tells a resume that this run is still running, however it goes on to end
 }
 
-pub fn path_of(runs: Path, number: i128) -> Path {
-  name = "{number}".pad_start(4, '0')
-  "{runs}/{name}"
+pub fn name_of(number: i128) -> Text { "{number}".pad_start(4, '0') }
+
+// Returns none unless drain would give a run just this name.
+pub fn number_of(name: Str) -> i128? {
+  number = i128(try name.to_u64())
+  if number >= 1 and name_of(number) == name { number } else { none }
 }
+
+pub fn path_of(runs: Path, number: i128) -> Path { "{runs}/{name_of(number)}" }
 
 // Processes take turns to add a run to the folder that holds them all.
 pub type Turn { lock: io.Lock }
