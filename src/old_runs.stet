@@ -1,9 +1,36 @@
 // Clears out the runs that are older than the newest few.
 import io
-import ./run_folder
+import ./run_folder { RunFolder }
 
 // How many runs to keep.
 pub type Count = Int where it >= 1, "has to be 1 or more"
+
+// Why an old run has to stay.
+table Reason   | text: Str {
+  this_run     | "it's this run"
+  just_resumed | "this run resumed it"
+  running      | "it's still running, or another drain is clearing it out"
+  in_use       | "another drain is resuming it, or clearing it out"
+  saved_input  | "it has saved input"
+}
+
+// Removes the runs in `runs` that are older than the newest `keep`, and tells what became of each.
+pub fn clear_out(runs: Path, own: RunFolder, keep: Count, tell: fn(Str)) {
+  all_runs = io.Folder.open_to_edit(runs)
+  for number in all_but_newest(run_numbers(all_runs), keep) {
+    remove(all_runs, number, own) catch e {
+      match e {
+        Reason(reason) => tell("kept run {number}: {reason.text}")
+        io.Error { reason: :missing, .. } => {}  // Someone else removed it first.
+        io.Error(error) => tell("couldn't remove run {number}: {error}")
+      }
+
+      continue
+    }
+
+    tell("removed run {number}")
+  }
+}
 
 // The numbers of the folders in `runs` that are named as drain names its runs. Links aren't.
 fn run_numbers(runs: io.Folder) -> List<i128> {
@@ -19,4 +46,33 @@ fn all_but_newest(numbers: [i128], keep: Count) -> List<i128> {
   in_order = numbers.sorted()
   oldest_kept = in_order[in_order.size - keep]
   in_order.filter(number => number < oldest_kept)
+}
+
+fn remove(runs: io.Folder, number: i128, own: RunFolder) {
+  if number == own.number { fail Reason.this_run }
+  if own.resumes is some(resumed) and number == resumed { fail Reason.just_resumed }
+
+  name = run_folder.name_of(number)
+  run = runs.subfolder(name)
+
+  // Until we know that it can go, the lock is shared, so that a resume of it isn't refused.
+  shared_lock = run.lock(wait: 0s, shared: true) catch io.Error { reason: :busy, .. } {
+    fail Reason.running
+  }
+
+  if not saved_input_names(run).is_empty() { fail Reason.saved_input }
+  _ = take shared_lock
+
+  _lock = run.lock(wait: 0s) catch io.Error { reason: :busy, .. } { fail Reason.in_use }
+  runs.remove_tree(name)
+}
+
+// An empty file isn't saved input, and removing a link loses none.
+fn saved_input_names(run: io.Folder) -> List<Text> {
+  run.list_names().filter(name => {
+    name.ends_with(run_folder.saved_suffix)
+      and run.stat(name) is some(stat)
+      and stat.kind is :file
+      and stat.size > 0
+  })
 }

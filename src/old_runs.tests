@@ -1,5 +1,6 @@
 import file_details
 import system { FakeDisk }
+import ./earlier_run { EarlierRun }
 
 with Fs, Disk, FileInfo, FileControl = FakeDisk.new()
 
@@ -19,4 +20,76 @@ test "only folders that are named as drain names its runs count" {
   file_details.make_symlink("leg-1", "runs/0005")
   file_details.make_symlink("nowhere", "runs/0006")
   expect run_numbers(io.Folder.open_to_read("runs")).sorted() == [2, 9999, 10_000]
+}
+
+// Makes runs that have ended, and saved no input.
+fn make_runs(count: Int) {
+  for _ in 0..count { RunFolder.create("runs").save_report("All is well.\n") }
+}
+
+fn messages_of(own: RunFolder, keep: Count) -> List<Text> {
+  var messages = List<Text>()
+  clear_out("runs", own, keep, message => messages.push(message))
+  messages
+}
+
+// Makes one more run, which clears out the others.
+fn run_keeping(keep: Count) -> List<Text> { messages_of(RunFolder.create("runs"), keep) }
+
+test "the older runs go, oldest first, and gaps don't count" {
+  for name in ["0002", "0007", "9999", "10000", "10005"] { io.make_folders("runs/{name}/a/b") }
+  expect run_keeping(6).is_empty()
+  expect run_keeping(3)
+    == ["removed run 2", "removed run 7", "removed run 9999", "removed run 10000"]
+  expect io.list_names("runs") == ["10005", "10006", "10007"]
+}
+
+test "a link in an old run is removed, and what it points to isn't" {
+  make_runs(1)
+  io.make_folders("runs/survey")
+  io.save("runs/survey/depths", "precious")
+  file_details.make_symlink("../survey", "runs/0001/folder")
+  file_details.make_symlink("../survey/depths", "runs/0001/record.undelivered")
+  expect run_keeping(1) == ["removed run 1"]
+  expect io.list_names("runs") == ["0002", "survey"]
+  expect io.read_text("runs/survey/depths") == "precious"
+}
+
+test "a run that newer ones have overtaken keeps itself, and the newest" {
+  own = RunFolder.create("runs")
+  make_runs(3)
+  expect messages_of(own, 2) == ["kept run 1: it's this run", "removed run 2"]
+  expect io.list_names("runs") == ["0001", "0003", "0004"]
+}
+
+test "a run stays until it has ended" {
+  running = RunFolder.create("runs")
+  make_runs(1)
+  expect run_keeping(1) == ["kept run 1: {Reason.running.text}", "removed run 2"]
+
+  _ = take running
+  expect run_keeping(1) == ["removed run 1", "removed run 3"]
+}
+
+test "a run stays while a resume has it open" {
+  make_runs(1)
+  _earlier = EarlierRun.open("runs", 1)
+  expect run_keeping(1) == ["kept run 1: {Reason.in_use.text}"]
+}
+
+test "a run with saved input stays, but not for an empty file" {
+  make_runs(2)
+  io.save("runs/0001/record.undelivered", "5\n")
+  io.save("runs/0002/record.undelivered", "")
+  expect run_keeping(1) == ["kept run 1: {Reason.saved_input.text}", "removed run 2"]
+  expect io.list_names("runs/0001") == ["record.undelivered", "report.txt"]
+}
+
+test "a run that can't be removed is named, and the rest still go" {
+  make_runs(3)
+  file_details.chmod("runs/0002", each(0o500, 0o300, 0))
+  [first, second, third] = run_keeping(1) else panic("each old run has a message")
+  expect first == "removed run 1" and third == "removed run 3"
+  expect second.starts_with("couldn't remove run 2: ") and second.contains("denied")
+  expect io.list_names("runs") == ["0002", "0004"]
 }
