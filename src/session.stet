@@ -1,13 +1,11 @@
 // One run of a chain, from its launch to its report.
-import exec
-import io
-import net
 import sockets
 import system
 import tasks
 import unix
 import ./budget { Millis }
 import ./chain { Chain, SavedInput }
+import ./notices { Notices }
 import ./processes { Processes }
 import ./report { FileState, Report }
 import ./run_folder { RunFolder }
@@ -200,24 +198,4 @@ fn Session.save(self, take supervisor: Supervisor) -> Report {
   summary.files = @files.map(run_folder.confirm)
   summary.made_at = @now()
   summary
-}
-
-// Progress messages on standard error. One that doesn't fit there at once is dropped, since waiting
-// for a paused terminal or a stalled reader would hold up the countdown.
-type Notices {
-  stream: net.ConnId?,
-  // it may be a file, which takes every write but can keep us waiting for the disk
-  may_block: Bool,
-}
-
-fn Notices.open() -> Notices {
-  stat = io.stat("/proc/self/fd/2") catch _ { none }
-  Notices {
-    stream: if Exec.standard_stream(:error) is :ok(stream) { stream } else { none },
-    may_block: stat?.kind is not some(:pipe | :socket | :char_device),
-  }
-}
-
-fn Notices.show(self, message: Str) {
-  if @stream is some(stream) { _ = Net.write_some(stream, "drain: {message}\n") }
 }
