@@ -1,5 +1,5 @@
-// drain run CHAIN --out FOLDER
-// drain resume CHAIN --run N --out FOLDER
+// drain run CHAIN --out FOLDER [--keep K]
+// drain resume CHAIN --run N --out FOLDER [--keep K]
 // drain sample STAGE
 //
 // Supervises a chain of programs, and shuts it down stage by stage before a deadline.
@@ -11,6 +11,8 @@ import tasks
 import ./chain { ChainFile }
 import ./earlier_run { EarlierRun }
 import ./link { Link }
+import ./notices { Notices }
+import ./old_runs
 import ./processes { Processes }
 import ./report { Report }
 import ./run_folder { RunFolder }
@@ -25,13 +27,15 @@ type Action =
   | sample(Sample)                          // be one of the sample stages
 
 data RunOptions {
-  out: cli.File,  // where to make a folder for this run's report and undelivered input
+  out: cli.File,          // where to make a folder for this run's report and undelivered input
+  keep: old_runs.Count?,  // afterward, remove all but the newest K runs
 }
 
 data ResumeOptions {
-  run: u64,       // the number of the run whose saved input to feed
-  out: cli.File,  // where that run's folder is, and this one's is made
-  again: Bool,    // feed it even if that run was already resumed
+  run: u64,               // the number of the run whose saved input to feed
+  out: cli.File,          // where that run's folder is, and this one's is made
+  again: Bool,            // feed it even if that run was already resumed
+  keep: old_runs.Count?,  // afterward, remove all but the newest K runs
 }
 
 type Sample =
@@ -53,8 +57,8 @@ data RecordOptions {
 }
 
 Action is cli.Cli
-RunOptions is cli.Cli { out as "--out FOLDER" }
-ResumeOptions is cli.Cli { run as "--run N", out as "--out FOLDER" }
+RunOptions is cli.Cli { out as "--out FOLDER", keep as "--keep K" }
+ResumeOptions is cli.Cli { run as "--run N", out as "--out FOLDER", keep as "--keep K" }
 
 const all_well: u8 = 0
 const data_may_be_missing: u8 = 1
@@ -82,7 +86,7 @@ fn load_chain_file() -> ChainFile {
   })
 }
 
-fn run(runs: Path, signals: sockets.SignalQueue) -> u8 {
+fn run(runs: Path, options: RunOptions, signals: sockets.SignalQueue) -> u8 {
   claim (result == 0) == (publish returned 0)
 
   began = Clock.monotonic()
@@ -97,7 +101,7 @@ fn run(runs: Path, signals: sockets.SignalQueue) -> u8 {
     return io.report(could_not_start, "drain: {e}")
   }
 
-  publish(summary, folder)
+  finish(summary, folder, runs, options.keep)
 }
 
 fn resume(runs: Path, options: ResumeOptions, signals: sockets.SignalQueue) -> u8 {
@@ -128,7 +132,8 @@ fn resume(runs: Path, options: ResumeOptions, signals: sockets.SignalQueue) -> u
     plan = whole_chain.part_to_resume(saved)
     processes.check_programs(plan.stages)
     folder = session.unless_interrupted(signals, () => earlier.begin_resume(runs, options.again))
-    publish(Session.new(plan, file.files, folder, began).run(signals, saved), folder)
+    summary = Session.new(plan, file.files, folder, began).run(signals, saved)
+    finish(summary, folder, runs, options.keep)
   } catch e {
     earlier.withdraw_resume() catch reason {
       _ = io.report(could_not_start, "drain: the next try may need --again: {reason}")
@@ -136,6 +141,18 @@ fn resume(runs: Path, options: ResumeOptions, signals: sockets.SignalQueue) -> u
 
     io.report(could_not_start, "{refusal}: {e}")
   }
+}
+
+fn finish(summary: Report, folder: RunFolder, runs: Path, keep: old_runs.Count?) -> u8 {
+  exit_code = publish(summary, folder)
+  if exit_code != report_not_saved and keep is some(count) {
+    var notices = Notices.open()
+    old_runs.clear_out(runs, folder, count, message => notices.show_patiently(message)) catch e {
+      notices.show_patiently("couldn't look for old runs: {e}")
+    }
+  }
+
+  exit_code
 }
 
 fn publish(summary: Report, folder: RunFolder) -> u8 {
@@ -171,7 +188,7 @@ fn main() -> u8 {
   match action {
     :run(_, options) => {
       runs = options.out.path()
-      sockets.receive_signals(session.caught_signals, signals => run(runs, signals))
+      sockets.receive_signals(session.caught_signals, signals => run(runs, options, signals))
     }
     :resume(_, options) => {
       runs = options.out.path()

@@ -1,8 +1,8 @@
-// Progress messages on standard error. One that doesn't fit there at once is dropped, since waiting
-// for a paused terminal or a stalled reader would hold up the countdown.
+// Progress messages on standard error, which are dropped if nobody is reading them.
 import exec
 import io
 import net
+import tasks
 
 pub type Notices {
   stream: net.ConnId?,
@@ -18,6 +18,16 @@ pub fn Notices.open() -> Notices {
   }
 }
 
+// Drops a message that doesn't fit at once, since waiting for a paused terminal or a stalled reader
+// would hold up the countdown.
 pub fn Notices.show(self, message: Str) {
   if @stream is some(stream) { _ = Net.write_some(stream, "drain: {message}\n") }
+}
+
+// For when the report has been saved. This waits for a slow reader, but only once for a stalled
+// one.
+pub fn Notices.show_patiently(edit self, message: Str) {
+  stream = @stream else return
+  outcome = tasks.limit_waits(1s, () => Net.write(stream, "drain: {message}\n"))
+  if outcome is not :sent { @stream = none }
 }
