@@ -81,8 +81,18 @@ pub fn EarlierRun.begin_resume(edit self, runs: Path, again: Bool) -> RunFolder 
 
 fn EarlierRun.mark_of(self, resume: i128) -> Path { "{@path}/{mark_prefix}{resume}" }
 
-fn EarlierRun.resumed_by(self) -> List<u64> {
-  io.list_names(@path).filter_map(name => name.strip_prefix(mark_prefix)?.to_u64()).sorted()
+fn EarlierRun.resumed_by(self) -> List<u64> { marks_in(@path) }
+
+fn marks_in(run: Path) -> List<u64> {
+  io.list_names(run).filter_map(name => name.strip_prefix(mark_prefix)?.to_u64()).sorted()
+}
+
+// Whether all of this run's saved input has since been read by its stages, or saved again. A mark
+// alone doesn't show that, since its resume may have been killed.
+pub fn has_finished_resume(runs: Path, number: u64) -> Bool {
+  marks_in(run_folder.path_of(runs, number)).any(resume => {
+    run_folder.is_finished_resume(run_folder.path_of(runs, resume), earlier: number)
+  })
 }
 
 // Takes back the mark of a resume that has fed nothing, and never will.

@@ -289,16 +289,20 @@ test "a run is resumed a second time only with --again" {
 
 type Fate = runs_on | is_killed | loses_power
 
+fn meet_fate(process: HostProcess, fate: Fate) {
+  match fate {
+    :runs_on => {}
+    :is_killed => process.signal(:kill)
+    :loses_power => power_loss()
+  }
+}
+
 test "a resume counts even if it never finishes" {
   with_saved_run(() => {
     Exec.register("record", Script { steps: [:sleep(1h)] })
     process = start_command(resume_run_7)
     wait(1s)
-    match each(Fate.all) {
-      :runs_on => {}
-      :is_killed => process.signal(:kill)
-      :loses_power => power_loss()
-    }
+    meet_fate(process, each(Fate.all))
 
     expect is_refused_for("run 8")
     expect (read_file("runs/0008/report.txt") else "").starts_with("This run resumes run 7.\n")
@@ -435,5 +439,29 @@ test "runs that clear out at the same time leave a running one to save its input
 
     stalled.signal(:pwr)
     expect stalled.wait_for_exit(1m) == 1 and read_file("runs/0004/record.undelivered") is not none
+  })
+}
+
+test "a run with saved input is cleared out only once it has been resumed" {
+  with_chain(two_stages, () => {
+    write_file("runs/0001/report.txt", "Data may be missing at: record.\n")
+    write_file("runs/0001/record.undelivered", "5\n6\n")
+    expect run_command("{run_chain} --keep 1").exit_code == 0 and runs_left() == [1, 2]
+    expect run_command(resume_run_7.replace("7", "1")).exit_code == 0
+    expect run_command("{run_chain} --keep 1").exit_code == 0 and runs_left() == [4]
+  })
+}
+
+test "saved input isn't cleared out if its resume never finishes" {
+  with_saved_run(() => {
+    Exec.register("record", Script { steps: [:sleep(1h)] })
+    process = start_command(resume_run_7)
+    wait(1s)
+    meet_fate(process, each(Fate.all))
+
+    // The first of these may remove the resume's own folder.
+    Exec.register("record", Script { steps: [:read_to_end] })
+    for _ in 0..2 { expect run_command("{run_chain} --keep 1").exit_code == 0 }
+    expect run_command("{resume_run_7} --again").stdout.contains("record: clean, read 4 of 4 bytes")
   })
 }

@@ -1,5 +1,6 @@
 // Clears out the runs that are older than the newest few.
 import io
+import ./earlier_run
 import ./run_folder { RunFolder }
 
 // How many runs to keep.
@@ -11,14 +12,13 @@ table Reason   | text: Str {
   just_resumed | "this run resumed it"
   running      | "it's still running, or another drain is clearing it out"
   in_use       | "another drain is resuming it, or clearing it out"
-  saved_input  | "it has saved input"
+  saved_input  | "it has saved input, and no resume of it is known to have finished"
 }
 
 // Removes the runs in `runs` that are older than the newest `keep`, and tells what became of each.
 pub fn clear_out(runs: Path, own: RunFolder, keep: Count, tell: fn(Str)) {
-  all_runs = io.Folder.open_to_edit(runs)
-  for number in all_but_newest(run_numbers(all_runs), keep) {
-    remove(all_runs, number, own) catch e {
+  for number in all_but_newest(run_numbers(runs), keep) {
+    remove(runs, number, own) catch e {
       match e {
         Reason(reason) => tell("kept run {number}: {reason.text}")
         io.Error { reason: :missing, .. } => {}  // Someone else removed it first.
@@ -33,14 +33,14 @@ pub fn clear_out(runs: Path, own: RunFolder, keep: Count, tell: fn(Str)) {
 }
 
 // The numbers of the folders in `runs` that are named as drain names its runs. Links aren't.
-fn run_numbers(runs: io.Folder) -> List<i128> {
-  runs.list().filter_map(entry => {
+fn run_numbers(runs: Path) -> List<u64> {
+  io.list(runs).filter_map(entry => {
     if entry.stat.kind is :folder { run_folder.number_of(entry.name) } else { none }
   })
 }
 
 // Returns all but the `keep` highest numbers, lowest first.
-fn all_but_newest(numbers: [i128], keep: Count) -> List<i128> {
+fn all_but_newest(numbers: [u64], keep: Count) -> List<u64> {
   if numbers.size <= keep { return [] }
 
   in_order = numbers.sorted()
@@ -48,23 +48,31 @@ fn all_but_newest(numbers: [i128], keep: Count) -> List<i128> {
   in_order.filter(number => number < oldest_kept)
 }
 
-fn remove(runs: io.Folder, number: i128, own: RunFolder) {
+fn remove(runs: Path, number: u64, own: RunFolder) {
   if number == own.number { fail Reason.this_run }
   if own.resumes is some(resumed) and number == resumed { fail Reason.just_resumed }
 
+  // A Folder follows no link, even one that has just taken the run's place.
+  parent = io.Folder.open_to_edit(runs)
   name = run_folder.name_of(number)
-  run = runs.subfolder(name)
+  run = parent.subfolder(name)
 
   // Until we know that it can go, the lock is shared, so that a resume of it isn't refused.
   shared_lock = run.lock(wait: 0s, shared: true) catch io.Error { reason: :busy, .. } {
     fail Reason.running
   }
 
-  if not saved_input_names(run).is_empty() { fail Reason.saved_input }
-  _ = take shared_lock
+  saved = saved_input_names(run)
+  if not saved.is_empty() and not earlier_run.has_finished_resume(runs, number) {
+    fail Reason.saved_input
+  }
 
+  _ = take shared_lock
   _lock = run.lock(wait: 0s) catch io.Error { reason: :busy, .. } { fail Reason.in_use }
-  runs.remove_tree(name)
+
+  // If saved input outlasted the marks of its resumes, it could be fed a second time.
+  for file in saved { run.remove(file) }
+  parent.remove_tree(name)
 }
 
 // An empty file isn't saved input, and removing a link loses none.

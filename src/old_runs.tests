@@ -19,7 +19,7 @@ test "only folders that are named as drain names its runs count" {
   io.save("runs/0004", "a file")
   file_details.make_symlink("leg-1", "runs/0005")
   file_details.make_symlink("nowhere", "runs/0006")
-  expect run_numbers(io.Folder.open_to_read("runs")).sorted() == [2, 9999, 10_000]
+  expect run_numbers("runs").sorted() == [2, 9999, 10_000]
 }
 
 // Makes runs that have ended, and saved no input.
@@ -92,4 +92,44 @@ test "a run that can't be removed is named, and the rest still go" {
   expect first == "removed run 1" and third == "removed run 3"
   expect second.starts_with("couldn't remove run 2: ") and second.contains("denied")
   expect io.list_names("runs") == ["0002", "0004"]
+}
+
+// Makes run 1 with saved input, and run 2, which has begun to resume it.
+fn begin_resume() -> RunFolder {
+  make_runs(1)
+  for stage in ["clip", "writer"] { io.save("runs/0001/{stage}.undelivered", "5\n") }
+  var earlier = EarlierRun.open("runs", 1)
+  earlier.begin_resume("runs", again: false)
+}
+
+const finished_resume = "This run resumes run 1.\nAll is well.\n"
+
+test "a resume that saved input again stays, in place of the run that it resumed" {
+  begin_resume().save_report(finished_resume)
+  io.save("runs/0002/writer.undelivered", "5\n")
+  expect run_keeping(1) == ["removed run 1", "kept run 2: {Reason.saved_input.text}"]
+}
+
+test "a run that takes a killed resume's number isn't taken for that resume" {
+  _ = begin_resume()
+  io.remove_tree("runs/0002")
+  RunFolder.create("runs").save_report(each("All is well.\n", finished_resume.replace("1", "11")))
+  expect run_keeping(2) == ["kept run 1: {Reason.saved_input.text}"]
+}
+
+fn could_be_fed_twice() -> Bool {
+  ["clip", "writer"].any(stage => io.exists("runs/0001/{stage}.undelivered"))
+    and not io.exists("runs/0001/resumed-by-2")
+}
+
+test "wherever a removal fails or loses power, saved input doesn't outlast its mark" {
+  begin_resume().save_report(finished_resume)
+  own = RunFolder.create("runs")
+  change = each(0..12)
+  if each(false, true) { Disk.power_loss_after = change } else { Fs.failing_changes = [change] }
+  clear_out("runs", own, 2, _ => {}) catch _ {}  // With no power, even the listing fails.
+
+  Fs.failing_changes = []
+  Disk.restart(each(0..10))
+  expect not could_be_fed_twice()
 }

@@ -70,6 +70,12 @@ pub fn Report.text(self) -> Text {
   opening(@resumes) + lines.join("\n") + "\n"
 }
 
+// Whether a report shows that a stage's input wasn't saved, or that its run never got as far as
+// syncing the writer's files. This reads what earlier versions of drain wrote too.
+pub fn shows_unfinished_saving(text: [u8]) -> Bool {
+  text.contains(": NOT SAVED in ") or text.contains(": not confirmed\n")
+}
+
 fn Report.timing(self) -> List<Text> {
   clock = @countdown else return ["The chain ended by itself, with no countdown."]
   cause = match clock.cause {

@@ -95,3 +95,17 @@ test "clean stages don't vouch for a file that isn't known to be on disk" {
     each(DiskState.unconfirmed, DiskState.folder, DiskState.failed("the disk failed"))
   expect report.text().ends_with("Data may be missing at: survey.csv.\n")
 }
+
+fn each_disk_state() -> DiskState {
+  each(DiskState.synced(1), :unconfirmed, :folder, :in_memory, :failed("the disk failed"))
+}
+
+test "a report shows whether its run's saving was left unfinished" {
+  (input, written) = (each_disk_state(), each_disk_state())
+  var report = clean_report()
+  report.stages[1].outcome.undelivered = [7]
+  report.stages[1].saved = FileState { name: "record.undelivered", state: input }
+  report.files[0].state = written
+  expect shows_unfinished_saving(report.text())
+    == (input is not :synced(_) or written is :unconfirmed)
+}

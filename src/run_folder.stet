@@ -22,8 +22,8 @@ pub type RunFolder {
 pub fn name_of(number: i128) -> Text { "{number}".pad_start(4, '0') }
 
 // Returns none unless drain would give a run just this name.
-pub fn number_of(name: Str) -> i128? {
-  number = i128(try name.to_u64())
+pub fn number_of(name: Str) -> u64? {
+  number = try name.to_u64()
   if number >= 1 and name_of(number) == name { number } else { none }
 }
 
@@ -59,7 +59,18 @@ pub fn RunFolder.output(self) -> Path { "{@path}/output" }
 pub fn RunFolder.save_report(self, text: Str) {
   claim if succeeds { io.save(_, text.bytes, durable: true) returned _ }
 
-  io.save("{@path}/report.txt", text)
+  io.save(report_in(@path), text)
+}
+
+fn report_in(run: Path) -> Path { "{run}/report.txt" }
+
+// Whether the run at `path` resumed run `earlier`, and saved its final report and all its own
+// undelivered input. If a resume's folder was removed, another run may have its number.
+pub fn is_finished_resume(path: Path, earlier: u64) -> Bool {
+  text = io.read(report_in(path)) catch io.Error { reason: :missing, .. } { return false }
+  text.starts_with(report.opening(earlier))
+    and not text.ends_with(unfinished_report)
+    and not report.shows_unfinished_saving(text)
 }
 
 // A failure goes in the result, so that it doesn't keep the other stages' input from being saved.
