@@ -77,6 +77,13 @@ claim never uses Link.release_output except [Supervisor.collect_output]
 claim never uses Link.make_ordinary except [Supervisor.make_ordinary]
 claim never uses Processes.take_back_input except [Supervisor.into_outcomes]
 
+// Likewise for removing things.
+claim never uses old_runs.clear_out except [finish]
+claim never uses io.Folder.remove_tree except [old_runs.clear_out]
+claim never uses io.Folder.remove except [old_runs.clear_out]
+claim never uses io.remove_tree
+claim never uses io.remove except [EarlierRun.withdraw_resume]
+
 fn load_chain_file() -> ChainFile {
   settings.load(() => {
     match cli.given<Action>() {
@@ -88,6 +95,7 @@ fn load_chain_file() -> ChainFile {
 
 fn run(runs: Path, options: RunOptions, signals: sockets.SignalQueue) -> u8 {
   claim (result == 0) == (publish returned 0)
+  claim before finish(_, _, _, keep) { keep == options.keep and Session.run returned _ }
 
   began = Clock.monotonic()
   file = load_chain_file() catch e { return io.report(could_not_start, "drain: {e}") }
@@ -106,6 +114,7 @@ fn run(runs: Path, options: RunOptions, signals: sockets.SignalQueue) -> u8 {
 
 fn resume(runs: Path, options: ResumeOptions, signals: sockets.SignalQueue) -> u8 {
   claim (result == 0) == (publish returned 0)
+  claim before finish(_, _, _, keep) { keep == options.keep and Session.run returned _ }
 
   // No stage starts until the resume is on record, and it stays there if any was given input.
   claim before Session.run {
@@ -144,6 +153,14 @@ fn resume(runs: Path, options: ResumeOptions, signals: sockets.SignalQueue) -> u
 }
 
 fn finish(summary: Report, folder: RunFolder, runs: Path, keep: old_runs.Count?) -> u8 {
+  // Clearing out comes after the final report is saved, and leaves the exit code alone.
+  claim publish returned result and publish.calls.size == 1
+  claim before old_runs.clear_out(_, own, count, _) {
+    keep == count and own.number == folder.number and publish returned 0 | 1
+  }
+
+  claim keep is none or result == 3 or old_runs.clear_out called
+
   exit_code = publish(summary, folder)
   if exit_code != report_not_saved and keep is some(count) {
     var notices = Notices.open()
@@ -159,6 +176,7 @@ fn publish(summary: Report, folder: RunFolder) -> u8 {
   // The exit code is 0 just if all is well and the report that says so was saved.
   claim (result == 0) == (summary.is_all_well() and RunFolder.save_report returned _)
   claim RunFolder.save_report(_, summary.text()) called
+  claim if RunFolder.save_report returned _ { result is 0 | 1 } else { result == 3 }
 
   text = summary.text()
   folder.save_report(text) catch e {
