@@ -117,6 +117,7 @@
 - A resume whose stages couldn't be started leaves a run with nothing to resume. If the disk won't
   let it take back its mark, it says so, and the next try needs `--again`.
 - If a run has been resumed several times, the refusal names each of those runs.
+- `--keep` refuses a K of 2^63 or more as out of range.
 - A run's name is its number, from 1 up, padded with zeros to four digits. So `--keep` leaves `7`,
   `00007` and `0000` alone. A folder with a run's name counts whatever is in it, even nothing.
 - Only a resume's own report shows that it finished. If its folder has gone, the run that it resumed

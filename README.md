@@ -52,7 +52,8 @@ closing line is then no proof of a whole run. Only `report.txt` is.
 ## Line-for-line stages
 Most programs read ahead, and lose what they had read when they're stopped. Give a stage
 `"line_for_line": true` if it writes one line for each that it reads, in order. A line is *handled*
-once its whole output line has come or, for the writer, once it has been read whole.
+once its whole output line has come or, for the writer, once it has been read whole. A writer
+that was given its end of input has read its last line whole, even with no newline.
 
 - If such a stage isn't clean, its saved input starts at its first unhandled line, and never after
   its first unread byte. The report's heading still counts the bytes that it read.
@@ -77,8 +78,8 @@ It refuses with exit code 2, starting nothing and making no run, if:
   resume that exited with 2 doesn't count. `--again` lifts this refusal alone, and feeds all of the
   saved input again, so some readings may then be recorded twice.
 
-Run N's saved input and report are never changed. Each resume adds an empty file to its folder, such
-as `resumed-by-3`.
+A resume never changes run N's saved input or report. Each adds an empty file to its folder, such as
+`resumed-by-3`.
 
 The limits are these.
 - drain trusts the label, so a line-for-line stage that drops or adds lines can repeat or lose some.
@@ -88,6 +89,33 @@ The limits are these.
 - The writer must add to its file. One that replaces it wipes out what the earlier run recorded.
 - All the saved input is read into memory first, whatever `backlog_bytes` is. Leave `save_seconds`
   enough to write it out again.
+
+## Clearing out old runs
+`drain run` and `drain resume` both take `--keep K`, where K is a whole number, 1 or more.
+
+    drain run ../samples/survey.json --out runs --keep 10
+
+Once the final report is saved, drain keeps the K highest-numbered runs in the `--out` folder,
+counting this one, and removes the older ones with all that's in them. A run that exits with 2 or 3
+removes nothing. The report and the exit code are the same as without the option.
+
+Only folders that are named as drain names its runs count, such as `0007` or `10000`. Anything else
+is left alone, links included, so you can rename a run to keep it. A link inside an old run is
+removed, and what it points to isn't.
+
+Standard error names each older run, oldest first.
+
+    drain: removed run 1
+    drain: kept run 2: it has saved input, and no resume of it is known to have finished
+    drain: removed run 3
+
+An older run stays, and the rest are still removed, if:
+- it's this run, or the one that this run resumed
+- it's still running, or is being resumed
+- it has saved input, and no resume of it has saved a final report and all its own undelivered
+  input. Resume it, with `--again` if the last resume was cut short, or remove it by hand. drain
+  goes by the resume's report, so the run also stays if that has been removed.
+- the disk won't let it be removed. A part of it may then be gone.
 
 ## Strays
 A stage's descendants get its grace period to exit after it has. Any that are left are *strays*.
@@ -253,6 +281,18 @@ How and when a stage's strays are stopped is only tested, and so is a signal dur
 - Once a chain has run, the exit code is 0 just if every stage was clean, every file was synced and
   the report was saved. The report's wording is only tested.
 
+**Clearing out**
+- It happens only with `--keep`, after the chain has stopped and the final report has been saved,
+  and it always happens then. The exit code is still the report's.
+- Of the runs that were found, it considers just those with K or more higher-numbered ones, and all
+  of those, whichever fail. It never removes this run, or the one that this run resumed.
+- The only tree that's removed for a run has that run's name, and goes only after an exclusive lock
+  was taken. Any saved input that was found is removed first, durably, and only if a resume of it
+  was found to have finished.
+
+Finding the runs, their saved input and their finished resumes is only tested. So are the locks, the
+messages, that a run with no reason to stay really goes, and that nothing outside its folder does.
+
 ## What's only tested
 - On simulated stages that stall, crash, expand or shrink their input, ignore signals or survive a
   kill: that all are stopped or killed in time, that each byte is either read by the next stage or
@@ -267,7 +307,8 @@ How and when a stage's strays are stopped is only tested, and so is a signal dur
   two runs at once. Also that a folder, or a link to one, is reported as a folder, and that a new
   file survives a power cut whichever links and new folders lead to it. That of three resumes at
   once just one runs, and that a resume counts when it should, wherever a signal or a power cut
-  comes.
+  comes. That three runs that clear out at once spare a running one, that a killed resume's input
+  stays, and that a removal that's cut short leaves no input that could be fed twice.
 - On real processes: that unread input is saved to the byte, that an overrunning stage sees no end
   of input, that a blocked terminal delays no stop, that a gigabyte passes through unchanged, and
   that a writer finishes below a slow stage and a `sort`, or below one that floods it or sends it a
@@ -277,6 +318,7 @@ How and when a stage's strays are stopped is only tested, and so is a signal dur
   that a listed file's folders are synced, and that neither a hung log nor a hung start keeps a
   stage running. That resuming the overrun sample records every reading, even if the power fails
   again or despike is stopped in the middle of a line, and that 200 MB of saved input is fed whole.
+  That `--keep` follows no link, clears out 3,000 runs, and finishes if nobody reads its messages.
 
 drain can't see inside a stage. What a stopped writer or ordinary stage had read and not yet written
 is reported as possibly missing, and isn't saved.
