@@ -77,7 +77,8 @@ claim never uses Link.release_output except [Supervisor.collect_output]
 claim never uses Link.make_ordinary except [Supervisor.make_ordinary]
 claim never uses Processes.take_back_input except [Supervisor.into_outcomes]
 
-// Likewise for removing things.
+// Likewise for ending a run, and for removing things.
+claim never uses publish except [finish]
 claim never uses old_runs.clear_out except [finish]
 claim never uses io.Folder.remove_tree except [old_runs.clear_out]
 claim never uses io.Folder.remove except [old_runs.clear_out]
