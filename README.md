@@ -207,7 +207,10 @@ held. That's a part of its minimum, which no earlier stage can take.
 ## What's proved
 The proofs stop at the calls that read a pipe, send a signal or sync a file. They hold for any
 answers to those calls, and don't say that Linux, or the thin layer in src/processes.stet, does what
-it's asked. They don't cover a panic, or how long a step takes.
+it's asked. They don't cover a panic, or how long drain's own work takes. They know a file or a
+folder only by its name, so they don't cover one that's renamed or replaced during a run.
+
+A stage's *backlog* is the input that drain is holding for it, until its pipe has room.
 
 **The bytes**
 - What's read from a stage goes to the end of the next stage's backlog, apart from a line-for-line
@@ -221,32 +224,37 @@ it's asked. They don't cover a panic, or how long a step takes.
 - Once a stage has been asked to stop, it gets no input and no end of input until every stage has
   ended or been given up on.
 
-That the supervisor keeps the bytes moving is only tested.
+That the supervisor keeps the bytes moving is only tested. So is saving them under the right name,
+where they replace nothing that another run saved.
 
 **Lines and resumes**
-- While drain keeps a middle stage's lines, it passes on only whole ones. If the pipe gives back
-  just what the stage didn't read, its undelivered input starts after as many lines as were passed
-  on, or at its first unread byte if that's sooner. A writer's that's reported as unhandled starts
-  with the line that it was reading.
-- A stage that ends clean has its lines let go, which passes on its unfinished one. That they're
-  otherwise kept up to 16 MiB, and no further, is only tested.
-- A resume's chain is the first stage that has saved input and all below it. It's refused just if
-  there's none, or some is for the source or an unknown stage. Each stage's backlog starts as just
-  the input that the supervisor was given for it. Finding and reading those files is only tested.
-- A resume starts no stage until its mark has been saved durably, and makes no run if it found an
-  earlier mark, unless it has `--again`. It tries to take the mark back if it exits with 2, and
-  never once a stage may have had input. Finding the marks, and the locks that keep two resumes
-  apart and show that a run is still running, are only tested.
+- While a middle stage is treated as line-for-line, only its whole lines are passed on. Its
+  undelivered input starts after that many lines, or at its first unread byte if that's sooner.
+- If the report calls a writer's input unhandled, it starts with the line that the writer was
+  reading. This and the rule above assume that the pipe gives back just what the stage didn't read.
+- A stage that ends clean has its unfinished line passed on. That any other is treated as
+  line-for-line up to the 16 MiB limit, and no further, is only tested.
+- A resume's chain is the first stage that has saved input and all below it. The saved input is
+  accepted unless there's none, or some is for the source or an unknown stage. Each stage's backlog
+  starts as exactly its own saved input. Getting that from the files to the supervisor is only
+  tested.
+- A resume starts no stage until its *mark*, the `resumed-by` file, has been synced. It makes no run
+  if it found an earlier mark, unless it has `--again`. It never takes its mark back once a stage
+  may have had input. Finding the marks, taking one back on exit code 2, keeping two resumes apart
+  and seeing that a run is still running are only tested.
 
 **Stopping**
-- Between two waits, which ask for 10 ms at most, the supervisor looks for a signal and takes a
-  step. A signal other than Ctrl-Z starts the countdown, and nothing moves its deadline afterward.
+- The supervisor asks to wait for 10 ms at most. Between two waits, it looks for a signal and takes
+  a *step*, in which it attends to the stages.
+- Any signal that drain catches starts the countdown, apart from Ctrl-Z, and nothing moves the
+  deadline afterward. That it catches SIGPWR, SIGTERM, SIGINT and SIGHUP is only tested. Others,
+  such as SIGQUIT and SIGUSR1, kill it with no input saved.
 - After any step in the last 0.25 s before the time that's kept for saving, every stage has ended or
   been sent SIGKILL. A step gives up on a stage that was killed 0.2 s ago or more.
 - A stage is asked to stop when its cutoff has come, and only a source is ever asked sooner. It's
   killed only after that, when its grace period or its time has run out.
-- The loop that does this touches no file, and prints only to a stream that was found not to be
-  one. Finding that out is only tested.
+- While it supervises the stages, drain touches no file, so it doesn't wait for the disk. It prints
+  only if standard error was found not to be a file. Finding that out is only tested.
 
 How and when a stage's strays are stopped is only tested, and so is a signal during the launch.
 
@@ -272,8 +280,8 @@ How and when a stage's strays are stopped is only tested, and so is a signal dur
 
 **The report**
 - A stage is clean exactly when it read all its input, didn't end early or overrun, exited with 0,
-  left no strays to be stopped and left its output closed. Its exit and its strays are as they were
-  reported when it was reaped, and its input and output count as closed only if they were.
+  left no strays to be stopped and left its output closed. Its exit and its strays are as drain was
+  told when it ended, and its input and output count as closed only if they were.
 - An entry under `files` is marked as synced only if it's a file, a sync of it succeeded after the
   size that's reported was read, and so did a sync of each name that was found on the way to it.
   Nor is it marked if it was found to be only in memory. Finding those names, a folder that can't be
@@ -284,14 +292,18 @@ How and when a stage's strays are stopped is only tested, and so is a signal dur
 **Clearing out**
 - It happens only with `--keep`, after the chain has stopped and the final report has been saved,
   and it always happens then. The exit code is still the report's.
-- Of the runs that were found, it considers just those with K or more higher-numbered ones, and all
-  of those, whichever fail. It never removes this run, or the one that this run resumed.
-- The only tree that's removed for a run has that run's name, and goes only after an exclusive lock
-  was taken. Any saved input that was found is removed first, durably, and only if a resume of it
-  was found to have finished.
+- It never removes this run, or the newest K of the runs that were found. It considers every older
+  one, even if some can't be removed.
+- The only folder that it asks to remove for a run has that run's name.
+- Saved input that was found is removed only if a resume of it was found to have finished. It's gone
+  from the disk before the rest of the run is removed, so it can't outlast the marks of its resumes.
 
-Finding the runs, their saved input and their finished resumes is only tested. So are the locks, the
-messages, that a run with no reason to stay really goes, and that nothing outside its folder does.
+A finished resume needn't have been clean. If its writer read the input and then failed, the old
+run's copy can still be removed, so use `--again` before the next `--keep`.
+
+Finding the runs, their saved input and their finished resumes is only tested. So is sparing a run
+that's still running, is being resumed or has just been resumed by this one. So are the messages,
+that a run with no reason to stay really goes, and that nothing outside its folder does.
 
 ## What's only tested
 - On simulated stages that stall, crash, expand or shrink their input, ignore signals or survive a
