@@ -1,0 +1,41 @@
+#!/bin/sh
+# A fast writer that pauses, or was slow to start, doesn't get the stage above it stopped.
+set -e
+. "$(dirname "$0")/helpers.sh"
+
+# The arguments are the deadline, when the power fails, the middle stage and the writer.
+run_survey() {
+  cat > chain.json <<END
+{"deadline_seconds": $1, "stages": [
+  {"name": "sonar",
+   "command": ["sh", "-c", "trap '' TERM; touch ready; seq 2000000; sleep $(($2 + 1))"]},
+  {"name": "middle", "command": ["sh", "-c", "$3"]},
+  {"name": "record", "command": ["sh", "-c", "$4"]}
+]}
+END
+  start_chain
+  await test -e ready
+  sleep "$2"
+  lose_power
+  expect_exit 0
+}
+
+expect_lines() {
+  [ "$(wc -l < runs/0001/output)" = "$1" ] || fail "the output doesn't have $1 lines"
+}
+
+# The middle stage stands in for a `sort -R`, whose time depends on how busy the machine is.
+pause() {
+  run_survey "$1" 1 'cat > held; sleep 4; tac held' "read x; sleep $2; echo \$x; cat"
+  expect_lines 2000000
+}
+
+slow_start() {
+  run_survey 60 5 'echo ping; cat > held; sleep 3; cat held' 'sleep 3; cat'
+  expect_lines 2000001
+}
+
+start_case pause 300 0.5
+start_case pause 60 0.1
+start_case slow_start
+expect_cases_to_pass
