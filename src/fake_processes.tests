@@ -13,6 +13,9 @@ pub table Growth | tenths: Size {
   expands        | 50
 }
 
+// A stage reads nothing for `time`, once it has read `after` bytes and has more waiting.
+pub data Pause { after: Size, time: Millis }
+
 // How a stage behaves. The source makes up the bytes that it reads.
 pub data Behavior {
   speed: Size = 100,            // bytes in each millisecond
@@ -23,7 +26,10 @@ pub data Behavior {
   temper: Temper = :obeys,
   leaves_strays: Bool = false,
   holds_until: Millis = 0,  // it writes nothing before then, unless its input has ended
+  header: Size = 0,         // how many of its first bytes it never holds
+  sort_time: Millis = 0,    // how long it goes on holding once its input has ended
   growth: Growth = :copies,
+  pause: Pause? = none,
 }
 
 pub data FakeStage {
@@ -33,6 +39,7 @@ pub data FakeStage {
   handled: List<u8> = [],  // all that it has read
   made: List<u8> = [],     // all the output that it has made of that
   held: Size = 0,          // how many of the last of those it has yet to write
+  paused_for: Millis = 0,
   first_input_at: Millis? = none,
   first_output_at: Millis? = none,
   input_closed_at: Millis? = none,
@@ -71,15 +78,24 @@ fn FakeStage.work(edit self, now: Millis, time: Millis, is_source: Bool, is_writ
   room = (pipe_capacity - @output.size) * 10 / max(@behavior.growth.tenths, 10)
   most = min(@behavior.speed * time, room)
   if is_source { @take_readings(now, most) }
-  count = min(most, @input.size)
+  count = @limit_by_pause(min(most, @input.size), time)
   @handled.extend(@input[..count])
   @input.remove_range(0, count)
   if not is_writer { @make_output(count) }
-  if now >= @behavior.holds_until or @input_closed_at is not none { @write_held() }
+  is_sorted = @input_closed_at is some(at) and now >= at + @behavior.sort_time
+  @write_held(is_holding: now < @behavior.holds_until and not is_sorted)
 
   if @held == 0 and @input_closed_at is some(at) and now >= at + @behavior.finish {
     @exit = :exited(0)
   }
+}
+
+// Returns how many of `count` bytes it reads in this much time.
+fn FakeStage.limit_by_pause(edit self, count: Size, time: Millis) -> Size {
+  pause = @behavior.pause else return count
+  if count == 0 or @paused_for >= pause.time { return count }
+  if @handled.size == pause.after { @paused_for += time }
+  min(count, pause.after - @handled.size)
 }
 
 // Repeats or cuts the last `count` bytes that it read.
@@ -96,8 +112,9 @@ fn FakeStage.make_output(edit self, count: Size) {
 // How much has been read from its output pipe.
 fn FakeStage.passed_on_count(self) -> Size { @made.size - @held - @output.size }
 
-fn FakeStage.write_held(edit self) {
-  count = min(@held, pipe_capacity - @output.size)
+fn FakeStage.write_held(edit self, is_holding: Bool) {
+  kept = if is_holding { max(@made.size - @behavior.header, 0) } else { 0 }
+  count = min(@held - kept, pipe_capacity - @output.size)
   @output.extend(@made.last_items(@held)[..count])
   @held -= count
 }

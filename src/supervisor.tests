@@ -1,5 +1,5 @@
 import ./budget { Allowance }
-import ./fake_processes { Behavior, FakeProcesses, Growth, Temper }
+import ./fake_processes { Behavior, FakeProcesses, Growth, Pause, Temper }
 import ./verdict
 
 with Processes = FakeProcesses {}
@@ -520,6 +520,65 @@ test "a stage that only waits for drain is stopped just if the stages below it n
     needed = 1000 * (writer - position) + 2 * on_its_way / writer_speed + between
     expect asked + 500 + needed >= 2000 + 60_000
   }
+}
+
+// Runs a sort that starts to write 2 MB well after its finish time, with 15 s left for the stages
+// `below` it. It passes on its `header` at once.
+fn run_late_sort(header: Size, below: [Behavior], backlog_limit: Size) -> List<Outcome> {
+  source = Behavior { speed: 5000, supply: 2_000_000 }
+  sort = Behavior { ..sorter, header, sort_time: 4000 }
+  plan = Chain { ..chain_of(2 + below.size), deadline: 20_000 + 1000 * below.size, backlog_limit }
+  run_plan(plan, [source, sort] + below, signals_at: [1000])
+}
+
+type FastSpeed = Int where 400 <= it <= 5000
+type ShortTime = Int where 0 <= it <= 1000
+type Percent = Int where 0 <= it < 100
+
+// The stage that pauses, and what else is below the sort.
+type Pauser = writer | writer_below_relay | relay
+
+fn Pauser.behaviors(self, speed: Size, pause: Pause) -> List<Behavior> {
+  (steady, pausing) = (Behavior { speed: 5000 }, Behavior { speed, pause })
+  match self {
+    :writer => [pausing]
+    :writer_below_relay => [steady, pausing]
+    :relay => [pausing, steady]
+  }
+}
+
+table Room | backlog_limit: Size {
+  little   | 100_000
+  half     | 500_000
+  plenty   | 32 << 20
+}
+
+test "with time for everything, a pause of up to a second gets no stage stopped" (
+  pauser: Pauser,
+  speed: FastSpeed,
+  progress: Percent?,
+  time: ShortTime,
+  room: Room,
+) {
+  set_time_limit(120s)
+  pause = Pause { after: 20_000 * (progress else 0) + 7, time }
+  outcomes = run_late_sort(0, pauser.behaviors(speed, pause), room.backlog_limit)
+  expect outcomes.all(outcome => outcome.finished_by_itself())
+}
+
+type LongTime = Int where 1000 <= it <= 4000
+
+test "with time for everything, a pause that's been caught up from gets no stage stopped" (
+  pauser: Pauser,
+  speed: FastSpeed,
+  header: Percent,
+  time: LongTime,
+  room: Room,
+) {
+  set_time_limit(120s)
+  below = pauser.behaviors(speed, Pause { after: 0, time })
+  outcomes = run_late_sort(5 + 1000 * header, below, room.backlog_limit)
+  expect outcomes.all(outcome => outcome.finished_by_itself())
 }
 
 // A chain in which every stage but the source is line-for-line. A fake source's lines have 251
