@@ -22,7 +22,8 @@
    `finish_seconds` if it:
    - reads more at once than it can handle in its finish time
    - keeps up for a while and then slows down, before its pipe has filled
-   - has a pipe that holds more than 64 KiB.
+   - has a pipe that holds more than 64 KiB
+   - can't handle one more pipeful, which a stage may write while it's held back under rule 24.
 5. Time that one stage doesn't use passes down the chain.
 6. A stage that overruns is asked to stop before it's killed. So are a stage's strays, unless the
    countdown can't wait for that.
@@ -41,7 +42,7 @@
     its measured backlog time can be several times too long. That can use up the surplus, and the
     stage above it then gets nothing added.
 13. The time that's added for that is never time that a later stage needs for its minimum or its
-    backlog.
+    backlog, apart from a backlog time that's in doubt (rule 24).
 14. Across a run and its resumes, each line that's sent to a line-for-line middle stage comes out of
     it once, whole and in order, or is still saved. drain trusts the label, and a stage for which it
     would have to keep over 16 MiB more is an ordinary one for the rest of the run.
@@ -60,6 +61,8 @@
     being resumed. One that saved input stays until a resume of it has *finished*, which means that
     it saved its final report and all its own undelivered input. A run that's only partly removed
     never has its saved input without the marks of its resumes.
+24. A later stage's pause of up to a second gets no stage stopped, and nor does one that it has
+    caught up from. While its speed is in doubt, the stage whose turn it is is held back instead.
 
 ## Other rules
 - Only the first signal counts. Later ones neither restart the countdown nor hurry it.
@@ -91,7 +94,7 @@
 - Every stage is taken to have read at least 4 KiB, or all that it was given if that's less. Until
   it has, its backlog time can be too short. A stage that slows down is measured at its new speed
   once input has been waiting behind its pipe for two seconds, or for 8 KiB of reading if that's
-  longer.
+  longer. Its speed stays in doubt for just as long.
 - The writer's backlog time covers what has reached it. What the stages above it will go on to write
   during their own finish and grace times isn't foreseen.
 - If a stage's program is missing, no stage is started. The source is always started last.

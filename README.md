@@ -188,6 +188,20 @@ back too is measured as slow, so its backlog time may leave little surplus.
 What a stage has yet to write when it's stopped is lost. A larger `backlog_bytes` lets drain take
 that output, and save whatever the next stage doesn't read.
 
+### When a later stage pauses
+A writer that pauses looks slow for a while, and so does a middle stage. So a stage's speed is *in
+doubt* until it has been behind with its input for about two seconds, with no pause. That starts
+again whenever it pauses or catches up. A backlog time that's in doubt stops no earlier stage. Where
+it would have, that stage is held back instead, and goes on if the backlog clears.
+
+A *pause* is a wait between two reads that's 0.1 to 1.5 s longer than the stage's recent ones. The
+limits are these.
+- A stage that pauses for longer is taken to be slow until it catches up, and so is one that keeps
+  pausing. An earlier stage may be stopped for it meanwhile, unless its own `finish_seconds` covers
+  all its work.
+- A stage that's held back can still fill its output pipe. So a slow writer that has only just fallen
+  behind may get 64 KiB more than if that stage had been stopped at once.
+
 ### When a stage holds its output
 A stage such as `sort` writes nothing until its input ends, so the writer has no backlog to show how
 long it will need. A stage is *holding* if it's running, has been sent input, and has written nothing.
@@ -261,15 +275,18 @@ How and when a stage's strays are stopped is only tested, and so is a signal dur
 **Dividing the time**
 - A chain that's accepted has the deadline, the commands and the times that its file gives.
 - The time is divided among just the running stages, by their own allowances and backlog times.
-- A stage's cutoff leaves every later stage its minimum. It's later than the stage's own minimum
-  only if the writer still has its whole backlog time.
+- A stage's cutoff leaves every later stage its minimum. Once its own finish time is over, it's
+  stopped or marked to be held back unless the writer still has its whole backlog time. Backlog
+  times that are in doubt never bring its cutoff forward. Telling which are in doubt, and then
+  holding the stage back, is only tested.
 - A stage's share is all of its own backlog time and an equal part of the surplus if there's time
   for every backlog. If not, it's in proportion to its backlog time. More spare time never makes its
   share smaller, and the last stage gets all that's left.
-- A turn counts as held back from each of its steps that leaves the next backlog at its limit until
-  the step after. Before any cap, all of that time is added to its share, or else just as much as
-  leaves every later stage its minimum and its backlog time. Nothing is added if there's no surplus
-  or it was never held back, and nothing is ever taken away.
+- A turn counts as held back from each of its steps that leaves the next backlog at its limit, or
+  finds its time up but for a doubt, until the step after. Before any cap, all of that time is added
+  to its share, or else just as much as leaves every later stage its minimum and any backlog time
+  that isn't in doubt. Nothing is added if there's no surplus or it was never held back, and nothing
+  is ever taken away.
 - A capped turn's cutoff leaves the later stages their minimums and at least half of the spare time,
   even if the stage has to be killed. A turn is capped just while some stage between it and the
   running writer has been holding at every step since it began.
@@ -310,9 +327,11 @@ that a run with no reason to stay really goes, and that nothing outside its fold
   kill: that all are stopped or killed in time, that each byte is either read by the next stage or
   kept for saving, and that each verdict agrees with what the stage really did. With a writer of any
   steady speed up to 300 kB/s that has read 4 KiB, that no stage goes on past its own time while the
-  writer really needs it. Where some hold their output, that a capped turn really ends with half of
-  the spare time left. That a source or a sort that only waits for drain is stopped only when the
-  stages below it need the time, as far as drain can measure that.
+  writer really needs it, unless it's held back while that speed is in doubt. Where some hold their
+  output, that a capped turn really ends with half of the spare time left. That a source or a sort
+  that only waits for drain is stopped only when the stages below it need the time, as far as drain
+  can measure that. That with time for everything, a pause of up to a second below a sort gets no
+  stage stopped, and nor does a longer one that was caught up from before the signal.
 - On the same simulated stages, as line-for-line ones: that over several resumes that each lose
   power, every line is recorded once, whole and in order, or is still saved.
 - On a simulated machine: power cuts, a full, failing or slow disk, a signal during the launch, and

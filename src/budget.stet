@@ -15,7 +15,23 @@ pub data Allowance {
 pub fn Allowance.minimum(self) -> Millis { @finish + @grace + kill_time }
 
 // What a running stage asks for. `backlog_time` is how long its waiting input should take it.
-pub data Demand { allowance: Allowance, backlog_time: Millis }
+pub data Demand {
+  allowance: Allowance,
+  backlog_time: Millis,
+  is_in_doubt: Bool = false,  // that time may be far too long, since the stage may only have paused
+}
+
+// Returns the demands without the backlog times that are in doubt.
+pub fn sure_demands(demands: [Demand]) -> List<Demand> {
+  claim result.size == demands.size
+  claim every at, demand in demands {
+    result[at] == if demand.is_in_doubt { Demand { ..demand, backlog_time: 0 } } else { demand }
+  }
+
+  demands.map(demand => {
+    if demand.is_in_doubt { Demand { ..demand, backlog_time: 0 } } else { demand }
+  })
+}
 
 // When a stage that's still running is asked to stop, and the latest that it's killed.
 pub data Cutoff { ask_at: Int, kill_by: Int }

@@ -21,6 +21,26 @@ data Turn {
   capped_ask_at: Int,
   held_back: Millis = 0,       // how long the stage has been held back since `began`
   counted_to: Millis? = none,  // how far that has been counted, if it's still being held back
+  is_on_hold: Bool = false,    // its time is up, unless a later stage has only paused
+}
+
+// Returns when the turn's time is up, if the `later` stages need all that they ask for.
+fn Turn.ask_at(self, own: Demand, later: [Demand], stop_by: Millis) -> Int {
+  // Being held back extends its share. The cap applies just while the turn has holders, and only
+  // ever brings its cutoff forward.
+  spec share = budget.turn_cutoff(own, later, @began, stop_by).ask_at
+  spec usual = budget.extended_ask_at(share, @held_back, own.allowance, later, stop_by)
+  claim result == if @holders.is_empty() { usual } else { min(usual, @capped_ask_at) }
+
+  // It gets more than its own minimum only if that leaves the writer time for its whole backlog.
+  claim if later.last() is some(writer) and result > @began + own.allowance.finish {
+    result + own.allowance.grace + budget.kill_time + budget.minimums(later) + writer.backlog_time
+      <= stop_by
+  }
+
+  var ask_at = budget.turn_cutoff(own, later, @began, stop_by).ask_at
+  ask_at = budget.extended_ask_at(ask_at, @held_back, own.allowance, later, stop_by)
+  if @holders.is_empty() { ask_at } else { min(ask_at, @capped_ask_at) }
 }
 
 pub type Countdown {
@@ -34,10 +54,16 @@ pub fn Countdown.start(take cause: Cause, now: Millis, time_to_stop: Millis) -> 
   Countdown { cause, began: now, stop_by: now + time_to_stop }
 }
 
+// A stage that's on hold is held back in place of being stopped, so that it adds nothing to the
+// backlogs below it until their times are known.
+pub fn Countdown.is_on_hold(self, stage: Size) -> Bool {
+  @turn is some(turn) and turn.stage == stage and turn.is_on_hold
+}
+
 // Returns a cutoff for each of the running stages, whose `demands` are in the chain's order.
 // `first` is the position in the chain of the first of them. `holders` has the positions of the
 // holding stages between it and the writer, and is empty if the writer has ended.
-// `is_held_back` says whether it's held back from now until the next call.
+// `is_held_back` says whether a full backlog holds it back from now until the next call.
 //
 // The time is divided afresh at each call, so a cutoff moves as backlogs and speeds change.
 pub fn Countdown.cutoffs(
@@ -94,7 +120,7 @@ pub fn Countdown.cutoffs(
 
   // A turn counts all the time for which it's held back, and none from before it began.
   claim @turn is some(turn)
-    and turn.counted_to == (if is_held_back { some(now) } else { none })
+    and turn.counted_to == (if is_held_back or turn.is_on_hold { some(now) } else { none })
     and turn.held_back
       == if old @turn is some(before) and before.stage == first {
         before.held_back + (now - (before.counted_to else now))
@@ -102,13 +128,21 @@ pub fn Countdown.cutoffs(
         0
       }
 
-  // That time extends its share. The cap applies just while the turn has holders, and only ever
-  // brings its cutoff forward.
+  // It's stopped only for the backlog times that are sure, and is on hold for any others.
   claim if @turn is some(turn) {
     demand = Demand { ..demands[0], backlog_time: turn.backlog_time }
-    share = budget.turn_cutoff(demand, demands[1..], turn.began, @stop_by).ask_at
-    usual = budget.extended_ask_at(share, turn.held_back, demand.allowance, demands[1..], @stop_by)
-    result[0].ask_at == if turn.holders.is_empty() { usual } else { min(usual, turn.capped_ask_at) }
+    cautious = turn.ask_at(demand, demands[1..], @stop_by)
+    sure = turn.ask_at(demand, budget.sure_demands(demands[1..]), @stop_by)
+    result[0].ask_at == max(cautious, sure) and turn.is_on_hold == (cautious <= now < sure)
+  }
+
+  // Once it has had its own finish time, it runs freely only while the writer has time for its
+  // whole backlog, whether or not that's in doubt.
+  claim if @turn is some(turn)
+      and demands.size > 1
+      and turn.began + demands[0].allowance.finish <= now < result[0].ask_at
+      and not @is_on_hold(first) {
+    now + demands[0].allowance.grace + demands[demands.size - 1].backlog_time < result[0].kill_by
   }
 
   var turn = if @turn is some(current) and current.stage == first {
@@ -123,18 +157,16 @@ pub fn Countdown.cutoffs(
   }
 
   if turn.counted_to is some(then) { turn.held_back += now - then }
-  turn.counted_to = if is_held_back { now } else { none }
+
+  (own, later) = (Demand { ..demands[0], backlog_time: turn.backlog_time }, demands[1..])
+  hold_at = turn.ask_at(own, later, @stop_by)
+  ask_at = max(hold_at, turn.ask_at(own, budget.sure_demands(later), @stop_by))
+  turn.is_on_hold = hold_at <= now < ask_at
+  turn.counted_to = if is_held_back or turn.is_on_hold { now } else { none }
   @turn = turn
 
-  own = Demand { ..demands[0], backlog_time: turn.backlog_time }
-  var own_cutoff = budget.turn_cutoff(own, demands[1..], turn.began, @stop_by)
-  own_cutoff.ask_at =
-    budget.extended_ask_at(own_cutoff.ask_at, turn.held_back, own.allowance, demands[1..], @stop_by)
-  if not turn.holders.is_empty() {
-    own_cutoff.ask_at = min(own_cutoff.ask_at, turn.capped_ask_at)
-  }
-
-  var cutoffs: List<Cutoff> = [own_cutoff]
+  kill_by = budget.last_cutoff(own.allowance, later, @stop_by).kill_by
+  var cutoffs: List<Cutoff> = [Cutoff { ask_at, kill_by }]
   for at in 1..demands.size {
     cutoffs.push(budget.last_cutoff(demands[at].allowance, demands[at + 1..], @stop_by))
   }

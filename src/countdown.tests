@@ -66,3 +66,16 @@ test "with no surplus, a turn that's held back is neither longer nor shorter" {
 test "the added time stops at the cap" {
   expect after_long_hold([0, 0, 0, 0], holders: [2]) == 1000 + 10_000
 }
+
+test "a backlog time that's in doubt puts the turn on hold, and a sure one ends it" {
+  var countdown = new_countdown(), needs = demands(0)
+  _ = countdown.ask_at(0, needs)
+  needs[3] = Demand { ..needs[3], backlog_time: 30_000, is_in_doubt: true }
+  expect countdown.ask_at(2000, needs) == 6000 and countdown.is_on_hold(0)
+
+  // If the writer catches up, the time on hold is added to the turn.
+  backlog_time = each(0, 30_000)
+  needs[3] = Demand { ..needs[3], backlog_time, is_in_doubt: false }
+  expect countdown.ask_at(2500, needs) == if backlog_time == 0 { 6000 + 500 } else { 1000 }
+  expect not countdown.is_on_hold(0)
+}

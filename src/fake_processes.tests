@@ -43,6 +43,7 @@ pub data FakeStage {
   first_input_at: Millis? = none,
   first_output_at: Millis? = none,
   input_closed_at: Millis? = none,
+  awaited_at: List<Millis> = [],       // each time that drain was ready to take more of its output
   was_fed_after_signal: Bool = false,  // it got more input, or the end of it, after SIGTERM
   asked_at: List<Millis> = [],
   killed_at: Millis? = none,
@@ -186,7 +187,9 @@ pub FakeProcesses is Processes {
     :ended(Ending { exit, left_strays: @stages[stage].behavior.leaves_strays })
   }
 
-  fn wait(edit self, _outputs: [Size], _inputs: [Size], time: Duration) -> Processes.wait {
+  fn wait(edit self, outputs: [Size], _inputs: [Size], time: Duration) -> Processes.wait {
+    for stage in outputs { @stages[stage].awaited_at.push(@now) }
+
     last = @stages.size - 1
     if @has_source {
       read_count = @stages[last].handled.size

@@ -53,6 +53,8 @@ pub fn Link.backlog_time(self) -> Millis {
   @meter.time_to_read(@queued().size)
 }
 
+pub fn Link.is_speed_in_doubt(self) -> Bool { @meter.is_in_doubt() }
+
 pub fn Link.receive(edit self, bytes: [u8]) {
   proved require not @is_closed
 

@@ -4,6 +4,7 @@
 // is found empty, or once more has gone in behind them than the pipe can hold. Time counts only
 // while input is waiting, so that a stage that's fed slowly isn't taken for a slow one.
 import ./budget { Millis }
+import ./doubt { Doubt }
 
 pub const pipe_capacity = 65_536
 
@@ -21,6 +22,7 @@ pub type Meter {
   observed_at: Millis = 0,
   previous: Sample = Sample {},
   current: Sample = Sample {},
+  doubt: Doubt = Doubt.new(),
 }
 
 // The meter doesn't flatter a stage that reads at most `speed` bytes in each millisecond, and
@@ -73,13 +75,22 @@ pub fn Meter.observe(edit self, now: Millis, is_pipe_empty: Bool) {
 
   // A stage that takes a pipeful at a time is always found with an empty pipe, however far behind
   // it is.
-  if @is_backed_up or not is_pipe_empty { @current.time += now - @observed_at }
+  is_behind = @is_backed_up or not is_pipe_empty
+  if is_behind {
+    @current.time += now - @observed_at
+    @doubt.add_wait(now - @observed_at)
+  }
+
   @observed_at = now
 
   if is_pipe_empty {
     @current.bytes += replace(edit @in_pipe, 0)
+    @doubt.end_wait()
     @end_sample_if_due()
   }
+
+  // The samples of a stage that has caught up may have a pause of any length in them.
+  if not is_behind { @doubt = Doubt.new() }
 }
 
 // The pipe took `count` bytes, and `left` more are still waiting.
@@ -101,6 +112,7 @@ pub fn Meter.record_write(edit self, count: Size, left: Size) {
   pushed_out = max(@in_pipe + count - pipe_capacity, 0)
   @current.bytes += pushed_out
   @in_pipe += count - pushed_out
+  if pushed_out > 0 { @doubt.end_wait() }
   if @is_backed_up { @end_sample_if_due() }
 }
 
@@ -109,8 +121,12 @@ pub fn Meter.record_write(edit self, count: Size, left: Size) {
 fn Meter.end_sample_if_due(edit self) {
   if @current.time >= sample_time and @current.bytes >= least_bytes_read {
     @previous = replace(edit @current, Sample {})
+    @doubt.end_sample()
   }
 }
+
+// Whether the stage may be much faster than it has been measured to be.
+pub fn Meter.is_in_doubt(self) -> Bool { @doubt.remains() }
 
 // Returns how long the stage should take to read its pipe and `queued` bytes more. It's half as
 // long again as the measured speed suggests, since speeds vary.

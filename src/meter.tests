@@ -77,3 +77,39 @@ test "a stage that has kept up for an hour is measured within two seconds of fal
   meter.keep_full(2000, speed: 100)
   expect meter.time_to_read(1_000_000 - pipe_capacity) == 15_000
 }
+
+// Plays a stage that reads nothing for `time`, and then a pipeful.
+fn Meter.read_after(edit self, time: Millis) {
+  @keep_full(time, speed: 0)
+  @record_write(pipe_capacity, left: 1)
+}
+
+test "a stage's speed is in doubt for two seconds after it falls behind, or pauses" {
+  var meter = Meter.new()
+  meter.keep_full(1990, speed: 100)
+  expect meter.is_in_doubt()
+  meter.keep_full(10, speed: 100)
+  expect not meter.is_in_doubt()
+
+  // Its usual wait is 10 ms.
+  meter.keep_full(10 + each(100, 1000), speed: 0)
+  expect meter.is_in_doubt()
+  meter.keep_full(2000, speed: 100)
+  expect not meter.is_in_doubt()
+  expect meter.time_to_read(1_000_000 - pipe_capacity) == 15_000
+}
+
+test "a stage that has stalled isn't taken to have paused" {
+  var meter = Meter.new()
+  meter.keep_full(each(0, 500, 5000), speed: 100)
+  meter.keep_full(1520, speed: 0)
+  expect not meter.is_in_doubt()
+}
+
+test "a slow stage that reads in bursts isn't taken to pause between them" {
+  var meter = Meter.new()
+  wait = each(200, 900, 1400, 3000)
+  for _ in 0..10 { meter.read_after(wait) }
+  meter.keep_full(wait, speed: 0)
+  expect not meter.is_in_doubt()
+}

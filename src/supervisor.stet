@@ -133,7 +133,11 @@ pub fn Supervisor.is_done(self) -> Bool {
 }
 
 fn Member.demand(self) -> Demand {
-  Demand { allowance: @stage.allowance, backlog_time: @input?.backlog_time() else 0 }
+  Demand {
+    allowance: @stage.allowance,
+    backlog_time: @input?.backlog_time() else 0,
+    is_in_doubt: @input?.is_speed_in_doubt() else false,
+  }
 }
 
 // Tells any source to stop. Only the first call counts, since the battery doesn't start over.
@@ -254,6 +258,7 @@ fn Supervisor.enforce_cutoffs(edit self, now: Millis) {
         demand.allowance == member.stage.allowance
           and demand.backlog_time
             == if member.input is some(link) { link.backlog_time() } else { 0 }
+          and demand.is_in_doubt == (member.input is some(input) and input.is_speed_in_doubt())
       }
       and every stage: Size {
         holders.has(stage) == (stage > first and (old self).holds_above_writer(stage))
@@ -447,7 +452,12 @@ fn Supervisor.is_held_back(self, position: Size) -> Bool {
 }
 
 fn Supervisor.wants_output(self, position: Size) -> Bool {
-  @members[position].is_output_open and not @is_held_back(position)
+  member = @members[position]
+
+  // A stage that has already been asked to stop has to be able to flush.
+  is_on_hold =
+    member.force is :unforced and @countdown is some(clock) and clock.is_on_hold(position)
+  member.is_output_open and not @is_held_back(position) and not is_on_hold
 }
 
 // Moves some of a stage's output to the next stage's backlog, and returns how many bytes.

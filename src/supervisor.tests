@@ -407,7 +407,12 @@ test "however slow the writer is, no stage goes on past its own time while the w
   for position, outcome in outcomes[..writer] {
     if outcome.ended_at <= began { continue }
 
-    last_left_alone = (overran_at(position) else outcome.ended_at) - tick
+    // It may be held back in place of being stopped, but only until the writer has been seen to
+    // read steadily.
+    last_running = (overran_at(position) else outcome.ended_at) - tick
+    last_free = Processes.stages[position].awaited_at.last_where(at => at <= last_running) else 0
+    longest_hold = 1500 + 2 * max(1000, 4096 / writer_speed).round_up(tick)
+    last_left_alone = max(last_free, last_running - longest_hold)
     if last_left_alone >= began + 500 and can_measure_writer(last_left_alone) {
       // It can take 500 ms to be stopped, and each later stage's minimum is 1 s.
       later_count = outcomes[position + 1..].count(later => later.ended_at > last_left_alone)
@@ -523,12 +528,12 @@ test "a stage that only waits for drain is stopped just if the stages below it n
 }
 
 // Runs a sort that starts to write 2 MB well after its finish time, with 15 s left for the stages
-// `below` it. It passes on its `header` at once.
+// `below` it. It passes on its `header` at once, 11 s before the signal.
 fn run_late_sort(header: Size, below: [Behavior], backlog_limit: Size) -> List<Outcome> {
-  source = Behavior { speed: 5000, supply: 2_000_000 }
+  source = Behavior { speed: 5000, supply: 2_000_000, awaits_signal: true }
   sort = Behavior { ..sorter, header, sort_time: 4000 }
   plan = Chain { ..chain_of(2 + below.size), deadline: 20_000 + 1000 * below.size, backlog_limit }
-  run_plan(plan, [source, sort] + below, signals_at: [1000])
+  run_plan(plan, [source, sort] + below, signals_at: [11_000])
 }
 
 type FastSpeed = Int where 400 <= it <= 5000
@@ -566,7 +571,7 @@ test "with time for everything, a pause of up to a second gets no stage stopped"
   expect outcomes.all(outcome => outcome.finished_by_itself())
 }
 
-type LongTime = Int where 1000 <= it <= 4000
+type LongTime = Int where 1000 <= it <= 10_000
 
 test "with time for everything, a pause that's been caught up from gets no stage stopped" (
   pauser: Pauser,
@@ -579,6 +584,15 @@ test "with time for everything, a pause that's been caught up from gets no stage
   below = pauser.behaviors(speed, Pause { after: 0, time })
   outcomes = run_late_sort(5 + 1000 * header, below, room.backlog_limit)
   expect outcomes.all(outcome => outcome.finished_by_itself())
+}
+
+test "a steadily slow writer finishes below an endless stage, even if it has just fallen behind" {
+  set_time_limit(120s)
+  speed = each(10, 30, 100, 300)
+  endless = Behavior { speed: each(2, 3, 5) * speed, temper: :ignores }
+  plan = Chain { ..chain_of(2), deadline: 21_000, backlog_limit: 32 << 20 }
+  outcomes = run_plan(plan, [endless, Behavior { speed }], signals_at: [each(0, 2000)])
+  expect outcomes[0].force is :killed(_) and outcomes[1].finished_by_itself()
 }
 
 // A chain in which every stage but the source is line-for-line. A fake source's lines have 251
