@@ -92,6 +92,26 @@ expect_whole_report() {
   cmp out "runs/${1:-0001}/report.txt" || fail "the saved report isn't the printed one"
 }
 
+# Runs chain.json beside any earlier runs. The arguments are the exit code to expect, and any options.
+run_chain() {
+  expected=$1
+  shift
+  "$PROGRAM" run chain.json --out runs "$@" > out 2> err &
+  supervisor=$!
+  expect_exit "$expected"
+}
+
+expect_runs() {
+  left=$(LC_ALL=C ls -A runs/ | paste -s -d ' ')
+  [ "$left" = "$*" ] || fail "runs has $left, and should have $*"
+}
+
+expect_messages() {
+  head -1 err | grep -q "^drain: running as process" || fail "the first message was overwritten"
+  sed 1d err > messages
+  printf 'drain: %s\n' "$@" | diff - messages || fail "the messages are wrong"
+}
+
 # The file lists process IDs.
 expect_gone() {
   for pid in $(cat "$1"); do
