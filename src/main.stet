@@ -96,7 +96,7 @@ fn load_chain_file() -> ChainFile {
 
 fn run(runs: Path, options: RunOptions, signals: sockets.SignalQueue) -> u8 {
   claim (result == 0) == (publish returned 0)
-  claim before finish(_, _, _, keep) { keep == options.keep and Session.run returned _ }
+  claim before finish(_, _, _, keep, _) { keep == options.keep and Session.run returned _ }
 
   began = Clock.monotonic()
   file = load_chain_file() catch e { return io.report(could_not_start, "drain: {e}") }
@@ -110,12 +110,12 @@ fn run(runs: Path, options: RunOptions, signals: sockets.SignalQueue) -> u8 {
     return io.report(could_not_start, "drain: {e}")
   }
 
-  finish(summary, folder, runs, options.keep)
+  finish(summary, folder, runs, options.keep, file.files)
 }
 
 fn resume(runs: Path, options: ResumeOptions, signals: sockets.SignalQueue) -> u8 {
   claim (result == 0) == (publish returned 0)
-  claim before finish(_, _, _, keep) { keep == options.keep and Session.run returned _ }
+  claim before finish(_, _, _, keep, _) { keep == options.keep and Session.run returned _ }
 
   // No stage starts until the resume is on record, and it stays there if any was given input.
   claim before Session.run {
@@ -143,7 +143,7 @@ fn resume(runs: Path, options: ResumeOptions, signals: sockets.SignalQueue) -> u
     processes.check_programs(plan.stages)
     folder = session.unless_interrupted(signals, () => earlier.begin_resume(runs, options.again))
     summary = Session.new(plan, file.files, folder, began).run(signals, saved)
-    finish(summary, folder, runs, options.keep)
+    finish(summary, folder, runs, options.keep, file.files)
   } catch e {
     earlier.withdraw_resume() catch reason {
       _ = io.report(could_not_start, "drain: the next try may need --again: {reason}")
@@ -153,11 +153,20 @@ fn resume(runs: Path, options: ResumeOptions, signals: sockets.SignalQueue) -> u
   }
 }
 
-fn finish(summary: Report, folder: RunFolder, runs: Path, keep: old_runs.Count?) -> u8 {
+fn finish(
+  summary: Report,
+  folder: RunFolder,
+  runs: Path,
+  keep: old_runs.Count?,
+  files: [Path],
+) -> u8 {
   // Clearing out comes after the final report is saved, and leaves the exit code alone.
   claim publish returned result and publish.calls.size == 1
-  claim before old_runs.clear_out(_, own, count, _) {
-    keep == count and own.number == folder.number and publish returned 0 | 1
+  claim before old_runs.clear_out(_, own, count, listed, _) {
+    keep == count
+      and own.number == folder.number
+      and identical(listed, files)
+      and publish returned 0 | 1
   }
 
   claim keep is none or result == 3 or old_runs.clear_out called
@@ -165,7 +174,13 @@ fn finish(summary: Report, folder: RunFolder, runs: Path, keep: old_runs.Count?)
   exit_code = publish(summary, folder)
   if exit_code != report_not_saved and keep is some(count) {
     var notices = Notices.open()
-    old_runs.clear_out(runs, folder, count, message => notices.show_patiently(message)) catch e {
+    old_runs.clear_out(
+      runs,
+      folder,
+      count,
+      files,
+      message => notices.show_patiently(message),
+    ) catch e {
       notices.show_patiently("couldn't look for old runs: {e}")
     }
   }

@@ -16,7 +16,7 @@ table Reason   | text: Str {
 }
 
 // Removes the runs in `runs` that are older than the newest `keep`, and tells what became of each.
-pub fn clear_out(runs: Path, own: RunFolder, keep: Count, tell: fn(Str)) {
+pub fn clear_out(runs: Path, own: RunFolder, keep: Count, _listed: [Path], tell: fn(Str)) {
   // It never tries to remove one of the newest runs, and it tries all the others whatever fails.
   claim before remove(_, number, _) {
     any run_numbers returned numbers { numbers.has(number) and is_old(number, numbers, keep) }

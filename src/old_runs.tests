@@ -1,6 +1,9 @@
 import file_details
 import system { FakeDisk }
 import ./earlier_run { EarlierRun }
+import ./processes { Ending }
+import ./report { DiskState, FileState, Report, StageReport }
+import ./supervisor { Outcome }
 
 with Fs, Disk, FileInfo, FileControl = FakeDisk.new()
 
@@ -27,9 +30,9 @@ fn make_runs(count: Int) {
   for _ in 0..count { RunFolder.create("runs").save_report("All is well.\n") }
 }
 
-fn messages_of(own: RunFolder, keep: Count) -> List<Text> {
+fn messages_of(own: RunFolder, keep: Count, listed: [Path] = []) -> List<Text> {
   var messages = List<Text>()
-  clear_out("runs", own, keep, message => messages.push(message))
+  clear_out("runs", own, keep, listed, message => messages.push(message))
   messages
 }
 
@@ -127,9 +130,88 @@ test "wherever a removal fails or loses power, saved input doesn't outlast its m
   own = RunFolder.create("runs")
   change = each(0..12)
   if each(false, true) { Disk.power_loss_after = change } else { Fs.failing_changes = [change] }
-  clear_out("runs", own, 2, _ => {}) catch _ {}  // With no power, even the listing fails.
+  clear_out("runs", own, 2, [], _ => {}) catch _ {}  // With no power, even the listing fails.
 
   Fs.failing_changes = []
   Disk.restart(each(0..10))
   expect not could_be_fed_twice()
+}
+
+// The report of a resume of run 1, whose writer read all its input and then exited with `code`.
+fn report_of_resume(code: Int, file: FileState) -> Text {
+  outcome = Outcome {
+    name: "writer",
+    ended_at: 0,
+    ending: Ending { exit: :exited(code) },
+    force: :unforced,
+    received: 2,
+    undelivered: [],
+    was_input_open: false,
+    was_output_open: false,
+  }
+
+  stages: List<StageReport> = [StageReport { outcome, saved: none }]
+  Report { resumes: 1, countdown: none, deadline: 9000, stages, files: [file], made_at: 0 }.text()
+}
+
+test "saved input goes just if a resume of it had every stage clean and every file on disk" {
+  code = each(0, 1)
+  state = each(DiskState.synced(2), :unconfirmed, :folder, :in_memory, :failed("the disk is full"))
+  name = each("survey.csv", "a\n\nEvery stage was clean, and every file is on disk")
+  begin_resume().save_report(report_of_resume(code, FileState { name, state }))
+  _ = run_keeping(1)
+  expect io.exists("runs/0001/writer.undelivered") == not (code == 0 and state is :synced(_))
+}
+
+test "saved input stays however deep in an old run it has been put" {
+  make_runs(1)
+  folder = system.any_path(each("runs/0001/0001", "runs/0001/old/leg-1"))
+  io.make_folders(folder)
+  io.save("{folder}/writer.undelivered", "5\n")
+  _ = run_keeping(1)
+  expect io.exists("{folder}/writer.undelivered")
+}
+
+// `up` leads back to the working folder.
+table Place | folder: Str     | up: Str    | run: Str {
+  outside   | "survey"        | ".."       | ""
+  first     | "runs/0001"     | "../.."    | "0001"
+  second    | "runs/0002"     | "../.."    | "0002"
+  below     | "runs/0002/leg" | "../../.." | "0002"
+}
+
+// One more place that the way to a file passes through.
+data Hop { place: Place, means: Means, is_absolute: Bool }
+type Means = link_to_file | link_to_folder | in_and_out
+type Hops = List<Hop> where it.size <= 3
+
+// Returns a new way to what `path` leads to. Both start from the working folder.
+fn Hop.lead_to(self, path: Str, link_name: Str) -> Text {
+  link = "{@place.folder}/{link_name}"
+  top = if @is_absolute { "/here" } else { @place.up }
+  match @means {
+    :link_to_file => {
+      file_details.make_symlink(system.any_path("{top}/{path}"), system.any_path(link))
+      link
+    }
+    :link_to_folder => {
+      file_details.make_symlink(system.any_path(top), system.any_path(link))
+      "{link}/{path}"
+    }
+    :in_and_out => "{@place.folder}/{@place.up}/{path}"
+  }
+}
+
+test "whatever the way to a listed file, just the old runs on it stay" (home: Place, hops: Hops) {
+  make_runs(3)
+  for place in Place.all { io.make_folders(system.any_path(place.folder)) }
+  var path = "{home.folder}/data"
+  io.save(system.any_path(path), "precious")
+  for at, hop in hops { path = hop.lead_to(path, "link{at}") }
+
+  _ = messages_of(RunFolder.create("runs"), 1, ["missing.csv", system.any_path(path)])
+  expect io.read_text(system.any_path(path)) == "precious"
+  for run in ["0001", "0002", "0003"] {
+    expect io.exists("runs/{run}") == (home.run == run or hops.any(hop => hop.place.run == run))
+  }
 }
