@@ -1,11 +1,9 @@
 # Notes
 
 ## Open questions
-1. **Should `--keep` remove an old run whose saved input is the only copy?** The ticket says to
-   remove older runs "with all that's in them", but rules 2 and 14 say that those readings stay
-   saved. I kept the rules, so such a run stays, and is named on standard error (rule 23).
-2. **Should `drain resume --keep` remove the run that it has just resumed,** as `--keep 1` would?
-   Rule 17 says that a resume never changes that run, so it stays, and the next `--keep` removes it.
+1. **Should a run go once its readings have reached the disk through several resumes?** Say that run
+   2 resumes run 1, loses power and saves the rest, and run 3 then resumes run 2 cleanly. No resume
+   of run 1 itself was clean, so it stays until it's removed by hand (rule 23).
 
 ## Rules that must always hold
 1. Everything that the chain started is stopped by the deadline, stray grandchildren included.
@@ -58,11 +56,13 @@
 21. Nothing outside an old run's folder is removed.
 22. Clearing out never delays stopping the chain or saving its report.
 23. Clearing out gives way to rules 2, 14, 16 and 17. An old run stays, whole, while it's running or
-    being resumed. One that saved input stays until a resume of it has *finished*, which means that
-    it saved its final report and all its own undelivered input. A run that's only partly removed
-    never has its saved input without the marks of its resumes.
+    being resumed, and the run that was just resumed stays too. One that saved input stays until a
+    resume of it has reported every stage clean and every file on disk. A run that's only partly
+    removed never has its saved input without the marks of its resumes.
 24. A later stage's pause of up to a second gets no stage stopped, and nor does one that it has
     caught up from. While its speed is in doubt, the stage whose turn it is is held back instead.
+25. Clearing out never removes a file that this run listed, or any folder or link on the way to it.
+    Nor does it remove saved input that has had no clean resume, at any depth in an old run.
 
 ## Other rules
 - Only the first signal counts. Later ones neither restart the countdown nor hurry it.
@@ -123,8 +123,8 @@
 - `--keep` refuses a K of 2^63 or more as out of range.
 - A run's name is its number, from 1 up, padded with zeros to four digits. So `--keep` leaves `7`,
   `00007` and `0000` alone. A folder with a run's name counts whatever is in it, even nothing.
-- Only a resume's own report shows that it finished. If its folder has gone, the run that it resumed
-  stays until it's resumed with `--again`, or removed by hand.
+- An old run stays if a listed name leads through it, even to a file that's missing. It doesn't stay
+  for a hard link to a listed file, since removing that loses nothing.
 - A signal doesn't stop the clearing out, which may go on past the deadline.
 - If a message about clearing out waits 1 s for a reader, it and the later ones are dropped.
 - An old run that someone else removes first isn't mentioned.

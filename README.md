@@ -106,15 +106,18 @@ removed, and what it points to isn't.
 Standard error names each older run, oldest first.
 
     drain: removed run 1
-    drain: kept run 2: it has saved input, and no resume of it is known to have finished
+    drain: kept run 2: it has saved input, and no resume of it is known to have been clean
     drain: removed run 3
 
 An older run stays, and the rest are still removed, if:
 - it's this run, or the one that this run resumed
 - it's still running, or is being resumed
-- it has saved input, and no resume of it has saved a final report and all its own undelivered
-  input. Resume it, with `--again` if the last resume was cut short, or remove it by hand. drain
-  goes by the resume's report, so the run also stays if that has been removed.
+- it has saved input, and no resume of it has reported every stage clean and every file on disk.
+  Resume it, with `--again` if it has been resumed before, or remove it by hand. drain goes by the
+  resume's report, so the run also stays if that has been removed or renamed.
+- a folder inside it has saved input, as when another run was moved there
+- one of this chain's `files` is in it, or is reached through it, with or without links. If drain
+  can't see the way to one of them, it says so and removes nothing.
 - the disk won't let it be removed. A part of it may then be gone.
 
 ## Strays
@@ -312,15 +315,13 @@ How and when a stage's strays are stopped is only tested, and so is a signal dur
 - It never removes this run, or the newest K of the runs that were found. It considers every older
   one, even if some can't be removed.
 - The only folder that it asks to remove for a run has that run's name.
-- Saved input that was found is removed only if a resume of it was found to have finished. It's gone
+- Saved input that was found is removed only if a resume of it was found to be clean. It's gone
   from the disk before the rest of the run is removed, so it can't outlast the marks of its resumes.
+- Nothing is removed from a run that was found to be on the way to one of the chain's `files`.
 
-A finished resume needn't have been clean. If its writer read the input and then failed, the old
-run's copy can still be removed, so use `--again` before the next `--keep`.
-
-Finding the runs, their saved input and their finished resumes is only tested. So is sparing a run
-that's still running, is being resumed or has just been resumed by this one. So are the messages,
-that a run with no reason to stay really goes, and that nothing outside its folder does.
+Finding the runs, their saved input, their clean resumes and the way to each file is only tested. So
+is sparing a run that's still running, is being resumed or has just been resumed by this one. So are
+the messages, that a run with no reason to stay really goes, and that nothing outside its folder does.
 
 ## What's only tested
 - On simulated stages that stall, crash, expand or shrink their input, ignore signals or survive a
@@ -339,7 +340,8 @@ that a run with no reason to stay really goes, and that nothing outside its fold
   file survives a power cut whichever links and new folders lead to it. That of three resumes at
   once just one runs, and that a resume counts when it should, wherever a signal or a power cut
   comes. That three runs that clear out at once spare a running one, that a killed resume's input
-  stays, and that a removal that's cut short leaves no input that could be fed twice.
+  stays, and that a removal that's cut short leaves no input that could be fed twice. That a listed
+  file can still be read after clearing out, whichever links and old runs lead to it.
 - On real processes: that unread input is saved to the byte, that an overrunning stage sees no end
   of input, that a blocked terminal delays no stop, that a gigabyte passes through unchanged, and
   that a writer finishes below a slow stage and a `sort`, or below one that floods it or sends it a

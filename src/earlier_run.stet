@@ -87,11 +87,11 @@ fn marks_in(run: Path) -> List<u64> {
   io.list_names(run).filter_map(name => name.strip_prefix(mark_prefix)?.to_u64()).sorted()
 }
 
-// Whether all of this run's saved input has since been read by its stages, or saved again. A mark
-// alone doesn't show that, since its resume may have been killed.
-pub fn has_finished_resume(runs: Path, number: u64) -> Bool {
+// Whether all of this run's saved input has since reached the disk. A mark alone doesn't show that,
+// since its resume may have failed or been killed.
+pub fn has_clean_resume(runs: Path, number: u64) -> Bool {
   marks_in(run_folder.path_of(runs, number)).any(resume => {
-    run_folder.is_finished_resume(run_folder.path_of(runs, resume), earlier: number)
+    run_folder.is_clean_resume(run_folder.path_of(runs, resume), earlier: number)
   })
 }
 

@@ -96,7 +96,11 @@ fn load_chain_file() -> ChainFile {
 
 fn run(runs: Path, options: RunOptions, signals: sockets.SignalQueue) -> u8 {
   claim (result == 0) == (publish returned 0)
-  claim before finish(_, _, _, keep, _) { keep == options.keep and Session.run returned _ }
+  claim before finish(_, _, _, keep, files) {
+    keep == options.keep
+      and Session.run returned _
+      and any Session.new(_, listed) returned _ { identical(listed, files) }
+  }
 
   began = Clock.monotonic()
   file = load_chain_file() catch e { return io.report(could_not_start, "drain: {e}") }
@@ -115,7 +119,11 @@ fn run(runs: Path, options: RunOptions, signals: sockets.SignalQueue) -> u8 {
 
 fn resume(runs: Path, options: ResumeOptions, signals: sockets.SignalQueue) -> u8 {
   claim (result == 0) == (publish returned 0)
-  claim before finish(_, _, _, keep, _) { keep == options.keep and Session.run returned _ }
+  claim before finish(_, _, _, keep, files) {
+    keep == options.keep
+      and Session.run returned _
+      and any Session.new(_, listed) returned _ { identical(listed, files) }
+  }
 
   // No stage starts until the resume is on record, and it stays there if any was given input.
   claim before Session.run {

@@ -1,6 +1,11 @@
 // Clears out the runs that are older than the newest few.
+import file_details
+import file_trees
 import io
+import system
+import unix { Metadata }
 import ./earlier_run
+import ./names
 import ./run_folder { RunFolder }
 
 // How many runs to keep.
@@ -12,31 +17,42 @@ table Reason   | text: Str {
   just_resumed | "this run resumed it"
   running      | "it's still running, or another drain is clearing it out"
   in_use       | "another drain is resuming it, or clearing it out"
-  saved_input  | "it has saved input, and no resume of it is known to have finished"
+  listed_file  | "a file that this run listed is in it, or is reached through it"
+  saved_input  | "it has saved input, and no resume of it is known to have been clean"
+  nested_input | "a folder inside it has saved input"
 }
 
 // Removes the runs in `runs` that are older than the newest `keep`, and tells what became of each.
-pub fn clear_out(runs: Path, own: RunFolder, keep: Count, _listed: [Path], tell: fn(Str)) {
+// `listed` has the chain's files.
+pub fn clear_out(runs: Path, own: RunFolder, keep: Count, listed: [Path], tell: fn(Str)) {
   // It never tries to remove one of the newest runs, and it tries all the others whatever fails.
-  claim before remove(_, number, _) {
+  claim before remove(_, number, _, _) {
     any run_numbers returned numbers { numbers.has(number) and is_old(number, numbers, keep) }
   } except [tell]
 
   claim if succeeds {
     any run_numbers returned numbers {
       every number in numbers {
-        not is_old(number, numbers, keep) or remove(_, number, _) called
+        not is_old(number, numbers, keep) or remove(_, number, _, _) called
       }
     }
   }
 
-  claim fails == run_numbers failed _ except [tell]
+  claim fails == (run_numbers failed _ or needed_folders failed _) except [tell]
 
+  // Nothing is removed without knowing the way to each listed file.
+  claim before remove(_, _, _, spared) {
+    any needed_folders(files) returned folders {
+      identical(files, listed) and identical(folders, spared)
+    }
+  } except [tell]
+
+  needed = needed_folders(listed)
   older = all_but_newest(run_numbers(runs), keep)
   for at, number in older {
-    invariant every done in older[..at] { remove(_, done, _) called }
+    invariant every done in older[..at] { remove(_, done, _, _) called }
 
-    remove(runs, number, own) catch e {
+    remove(runs, number, own, needed) catch e {
       match e {
         Reason(reason) => tell("kept run {number}: {reason.text}")
         io.Error { reason: :missing, .. } => {}  // Someone else removed it first.
@@ -48,6 +64,11 @@ pub fn clear_out(runs: Path, own: RunFolder, keep: Count, _listed: [Path], tell:
 
     tell("removed run {number}")
   }
+}
+
+// The folders that these files can't be reached without.
+fn needed_folders(files: [Path]) -> List<Metadata> {
+  files.flat_map(path => names.folders_on_way_to(path))
 }
 
 // The numbers of the folders in `runs` that are named as drain names its runs. Links aren't.
@@ -78,9 +99,9 @@ spec fn is_another_run(number: u64, own: RunFolder) -> Bool {
   number != own.number and own.resumes != number
 }
 
-fn remove(runs: Path, number: u64, own: RunFolder) {
+fn remove(runs: Path, number: u64, own: RunFolder, needed: [Metadata]) {
   // It removes the run with this number, and only while no other drain has it open. Any saved input
-  // goes first, durably, and only if a resume of it has finished.
+  // goes first, durably, and only if a resume of it was clean.
   claim before io.Folder.remove_tree(_, tree, _) {
     tree == run_folder.name_of(number)
       and is_another_run(number, own)
@@ -93,7 +114,16 @@ fn remove(runs: Path, number: u64, own: RunFolder) {
   claim before io.Folder.remove {
     is_another_run(number, own)
       and last io.Folder.lock(shared: false) returned _
-      and earlier_run.has_finished_resume(_, number) returned true
+      and earlier_run.has_clean_resume(_, number) returned true
+  }
+
+  // Nothing goes from a run that's on the way to a listed file.
+  claim before io.Folder.remove {
+    any is_among(_, folders) returned false { identical(folders, needed) }
+  }
+
+  claim before io.Folder.remove_tree {
+    any is_among(_, folders) returned false { identical(folders, needed) }
   }
 
   claim if succeeds { io.Folder.remove_tree returned _ }
@@ -105,14 +135,17 @@ fn remove(runs: Path, number: u64, own: RunFolder) {
   parent = io.Folder.open_to_edit(runs)
   name = run_folder.name_of(number)
   run = parent.subfolder(name)
+  if is_among(run, needed) { fail Reason.listed_file }
 
   // Until we know that it can go, the lock is shared, so that a resume of it isn't refused.
   shared_lock = run.lock(wait: 0s, shared: true) catch io.Error { reason: :busy, .. } {
     fail Reason.running
   }
 
+  // A resume of this run feeds nothing from the folders inside it.
   saved = saved_input_names(run)
-  if not saved.is_empty() and not earlier_run.has_finished_resume(runs, number) {
+  if saved.any(file => file.contains("/")) { fail Reason.nested_input }
+  if not saved.is_empty() and not earlier_run.has_clean_resume(runs, number) {
     fail Reason.saved_input
   }
 
@@ -129,12 +162,25 @@ fn remove(runs: Path, number: u64, own: RunFolder) {
   parent.remove_tree(name)
 }
 
-// An empty file isn't saved input, and removing a link loses none.
+fn is_among(run: io.Folder, folders: [Metadata]) -> Bool {
+  found = file_details.metadata_of(run)
+  folders.any(folder => folder.is_same_file(found))
+}
+
+// Looks at any depth. An empty file isn't saved input, and removing a link loses none.
 fn saved_input_names(run: io.Folder) -> List<Text> {
-  run.list_names().filter(name => {
-    name.ends_with(run_folder.saved_suffix)
-      and run.stat(name) is some(stat)
-      and stat.kind is :file
-      and stat.size > 0
+  var found = List<Text>()
+  file_trees.walk_in(run, entry => {
+    if entry.event is :failed(reason) { fail file_trees.error_at(entry, reason) }
+    if entry.event is :found(:file)
+        and entry.name.ends_with(run_folder.saved_suffix)
+        and file_trees.metadata_of(entry) is some(file)
+        and file.size > 0 {
+      found.push(system.decode_file_name(entry.relative_path))
+    }
+
+    :enter
   })
+
+  found
 }

@@ -105,18 +105,20 @@ fn begin_resume() -> RunFolder {
   earlier.begin_resume("runs", again: false)
 }
 
-const finished_resume = "This run resumes run 1.\nAll is well.\n"
+const all_well = "\nEvery stage was clean, and every file is on disk.\n"
+const clean_resume = "This run resumes run 1.\n" + all_well
 
-test "a resume that saved input again stays, in place of the run that it resumed" {
-  begin_resume().save_report(finished_resume)
+test "a resume that saved input again stays, and so does the run that it resumed" {
+  begin_resume().save_report("This run resumes run 1.\n\nData may be missing at: writer.\n")
   io.save("runs/0002/writer.undelivered", "5\n")
-  expect run_keeping(1) == ["removed run 1", "kept run 2: {Reason.saved_input.text}"]
+  expect run_keeping(1)
+    == ["kept run 1: {Reason.saved_input.text}", "kept run 2: {Reason.saved_input.text}"]
 }
 
 test "a run that takes a killed resume's number isn't taken for that resume" {
   _ = begin_resume()
   io.remove_tree("runs/0002")
-  RunFolder.create("runs").save_report(each("All is well.\n", finished_resume.replace("1", "11")))
+  RunFolder.create("runs").save_report(each(all_well, clean_resume.replace("1", "11")))
   expect run_keeping(2) == ["kept run 1: {Reason.saved_input.text}"]
 }
 
@@ -126,7 +128,7 @@ fn could_be_fed_twice() -> Bool {
 }
 
 test "wherever a removal fails or loses power, saved input doesn't outlast its mark" {
-  begin_resume().save_report(finished_resume)
+  begin_resume().save_report(clean_resume)
   own = RunFolder.create("runs")
   change = each(0..12)
   if each(false, true) { Disk.power_loss_after = change } else { Fs.failing_changes = [change] }
@@ -168,7 +170,7 @@ test "saved input stays however deep in an old run it has been put" {
   folder = system.any_path(each("runs/0001/0001", "runs/0001/old/leg-1"))
   io.make_folders(folder)
   io.save("{folder}/writer.undelivered", "5\n")
-  _ = run_keeping(1)
+  expect run_keeping(1) == ["kept run 1: {Reason.nested_input.text}"]
   expect io.exists("{folder}/writer.undelivered")
 }
 
@@ -214,4 +216,21 @@ test "whatever the way to a listed file, just the old runs on it stay" (home: Pl
   for run in ["0001", "0002", "0003"] {
     expect io.exists("runs/{run}") == (home.run == run or hops.any(hop => hop.place.run == run))
   }
+}
+
+test "a listed name that leads nowhere keeps no other run" {
+  make_runs(1)
+  file_details.make_symlink("loop", "loop")
+  io.save("file", "")
+  listed = system.any_path(each("loop", "file/data", "runs/0003/data", "runs"))
+  expect messages_of(RunFolder.create("runs"), 1, [listed]) == ["removed run 1"]
+}
+
+test "nothing is removed if the way to a listed file can't be seen" {
+  make_runs(1)
+  file_details.make_folder("private", 0o700)
+  file_details.make_symlink("../runs/0001/data", "private/link")
+  file_details.chmod("private", 0)
+  expect messages_of(RunFolder.create("runs"), 1, ["private/link"]) fails io.Error { .. }
+  expect io.list_names("runs") == ["0001", "0002"]
 }

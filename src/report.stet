@@ -21,6 +21,11 @@ pub data Report {
   made_at: Millis,
 }
 
+// A report's last line is one of these. `says_all_is_well` has to know those of earlier versions
+// too.
+const all_well = "Every stage was clean, and every file is on disk."
+const not_all_well = "Data may be missing at: "
+
 pub fn Report.is_all_well(self) -> Bool {
   claim result
     == (@stages.all(stage => verdict.concerns(stage.outcome).is_empty())
@@ -59,21 +64,15 @@ pub fn Report.text(self) -> Text {
   for file in @files { lines.push("  {file.name}: {file.state.text()}") }
 
   lines.push("")
-  lines.push(
-    if @is_all_well() {
-      "Every stage was clean, and every file is on disk."
-    } else {
-      "Data may be missing at: {@suspects().join(", ")}."
-    }
-  )
+  lines.push(if @is_all_well() { all_well } else { "{not_all_well}{@suspects().join(", ")}." })
 
   opening(@resumes) + lines.join("\n") + "\n"
 }
 
-// Whether a report shows that a stage's input wasn't saved, or that its run never got as far as
-// syncing the writer's files. This reads what earlier versions of drain wrote too.
-pub fn shows_unfinished_saving(text: [u8]) -> Bool {
-  text.contains(": NOT SAVED in ") or text.contains(": not confirmed\n")
+// Whether a saved report has every stage clean and every file on disk. A file's name can have any
+// text in it, so the ending alone doesn't show that.
+pub fn says_all_is_well(text: [u8]) -> Bool {
+  text.ends_with("\n{all_well}\n") and not text.contains("\n{not_all_well}")
 }
 
 fn Report.timing(self) -> List<Text> {

@@ -100,12 +100,14 @@ fn each_disk_state() -> DiskState {
   each(DiskState.synced(1), :unconfirmed, :folder, :in_memory, :failed("the disk failed"))
 }
 
-test "a report shows whether its run's saving was left unfinished" {
-  (input, written) = (each_disk_state(), each_disk_state())
+test "a saved report shows whether all was well" {
+  (has_undelivered, written) = (each(false, true), each_disk_state())
   var report = clean_report()
-  report.stages[1].outcome.undelivered = [7]
-  report.stages[1].saved = FileState { name: "record.undelivered", state: input }
+  if has_undelivered {
+    report.stages[1].outcome.undelivered = [7]
+    report.stages[1].saved = FileState { name: "record.undelivered", state: each_disk_state() }
+  }
+
   report.files[0].state = written
-  expect shows_unfinished_saving(report.text())
-    == (input is not :synced(_) or written is :unconfirmed)
+  expect says_all_is_well(report.text()) == (not has_undelivered and written is :synced(_))
 }

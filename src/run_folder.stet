@@ -64,13 +64,11 @@ pub fn RunFolder.save_report(self, text: Str) {
 
 fn report_in(run: Path) -> Path { "{run}/report.txt" }
 
-// Whether the run at `path` resumed run `earlier`, and saved its final report and all its own
-// undelivered input. If a resume's folder was removed, another run may have its number.
-pub fn is_finished_resume(path: Path, earlier: u64) -> Bool {
+// Whether the run at `path` resumed run `earlier`, and reported every stage clean and every file on
+// disk. If a resume's folder was removed, another run may have its number.
+pub fn is_clean_resume(path: Path, earlier: u64) -> Bool {
   text = io.read(report_in(path)) catch io.Error { reason: :missing, .. } { return false }
-  text.starts_with(report.opening(earlier))
-    and not text.ends_with(unfinished_report)
-    and not report.shows_unfinished_saving(text)
+  text.starts_with(report.opening(earlier)) and report.says_all_is_well(text)
 }
 
 // A failure goes in the result, so that it doesn't keep the other stages' input from being saved.
