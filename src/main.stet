@@ -85,6 +85,9 @@ claim never uses io.Folder.remove except [old_runs.clear_out]
 claim never uses io.remove_tree
 claim never uses io.remove except [EarlierRun.withdraw_resume]
 
+// A run's folder can be renamed, and another run can take its name, so nothing is saved by name.
+claim never uses io.save
+
 fn load_chain_file() -> ChainFile {
   settings.load(() => {
     match cli.given<Action>() {

@@ -1,5 +1,7 @@
 import file_details
 import system { FakeDisk }
+import ./earlier_run { EarlierRun }
+import ./processes { Ending }
 
 with Fs, Disk, FileInfo, FileControl = FakeDisk.new()
 
@@ -116,4 +118,85 @@ test "a run never takes over an earlier one's folder, even when the numbers have
 
   expect RunFolder.create("runs") fails io.Error { reason: :exists, .. }
   expect io.read_text("{first.path}/report.txt") == "precious"
+}
+
+// What can become of a run's folder while drain has it open.
+table Move   | to: Str {
+  renamed    | "runs/leg-1"
+  renumbered | "runs/0007"
+  filed_away | "runs/old/leg-1"
+  removed    | ""
+}
+
+fn Move.apply_to_first_run(self) {
+  if self is :removed { return io.remove_tree("runs/0001") }
+  io.make_folders("runs/old")
+  io.rename("runs/0001", system.any_path(@to))
+}
+
+fn files_of(run: Str) -> List<(Text, Text)> {
+  folder = io.Folder.open_to_read(system.any_path(run))
+  folder.list_names().map(name => (name, folder.read_text(name)))
+}
+
+fn save_input(run: RunFolder, input: Str) -> FileState {
+  outcome = Outcome {
+    name: "record",
+    ended_at: 0,
+    ending: Ending { exit: :exited(1) },
+    force: :unforced,
+    received: input.size,
+    undelivered: input.bytes,
+    was_input_open: true,
+    was_output_open: false,
+  }
+
+  run.save_undelivered(outcome).saved else panic("undelivered input always has a file")
+}
+
+// Gives the first run's name to another, and returns what's in that one.
+fn take_first_name() -> List<(Text, Text)> {
+  io.make_folders("runs/0001")
+  for name in ["output", "record.undelivered", "report.txt"] {
+    io.save("runs/0001/{name}", "the other run's")
+  }
+
+  files_of("runs/0001")
+}
+
+test "whatever becomes of a run's folder, it saves there or fails, and changes no other" {
+  run = RunFolder.create("runs")
+  move = each(Move.all)
+  move.apply_to_first_run()
+  other = if each(false, true) { some(take_first_name()) } else { none }
+
+  saved = save_input(run, "5\n")
+  expect saved.name == "runs/0001/record.undelivered"
+  if move is :removed {
+    expect saved.state == :failed("no such file or folder")
+    expect run.save_report("mine") fails io.Error { reason: :missing, .. }
+  } else {
+    expect saved.state == :synced(2)
+    run.save_report("mine")
+    Disk.restart(each(0..10))
+    expect files_of(move.to) == [("record.undelivered", "5\n"), ("report.txt", "mine")]
+  }
+
+  if other is some(files) { expect files_of("runs/0001") == files }
+}
+
+test "wherever the run that's being resumed is moved, its own input is read and marked" {
+  _ = save_input(RunFolder.create("runs"), "5\n")
+  var earlier = EarlierRun.open("runs", 1)
+  move = each(Move.renamed, :renumbered, :filed_away)
+  move.apply_to_first_run()
+  other = take_first_name()
+
+  expect earlier.read_saved_input()["record"] == "5\n".bytes
+  resume = earlier.begin_resume("runs", again: false)
+  mark = system.any_path("{move.to}/resumed-by-{resume.number}")
+  expect io.exists(mark) and files_of("runs/0001") == other
+
+  earlier.withdraw_resume()
+  expect not io.exists(mark)
 }
