@@ -63,6 +63,8 @@
     caught up from. While its speed is in doubt, the stage whose turn it is is held back instead.
 25. Clearing out never removes a file that this run listed, or any folder or link on the way to it.
     Nor does it remove saved input that has had no clean resume, at any depth in an old run.
+26. A run never writes its report or saved input into another run's folder, and nor does a resume
+    leave its mark in the wrong one, whatever is renamed or removed meanwhile.
 
 ## Other rules
 - Only the first signal counts. Later ones neither restart the countdown nor hurry it.
@@ -125,6 +127,8 @@
   `00007` and `0000` alone. A folder with a run's name counts whatever is in it, even nothing.
 - An old run stays if a listed name leads through it, even to a file that's missing. It doesn't stay
   for a hard link to a listed file, since removing that loses nothing.
+- A renamed run counts toward `--keep` by its new name. An old run stays if this run has been moved
+  into it, and the reason that's given is a listed file.
 - A signal doesn't stop the clearing out, which may go on past the deadline.
 - If a message about clearing out waits 1 s for a reader, it and the later ones are dropped.
 - An old run that someone else removes first isn't mentioned.

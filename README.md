@@ -46,6 +46,10 @@ Each run gets a numbered folder, with `report.txt`, each stage's standard error 
 stage was clean and every file was synced, 1 if data may be missing, 2 if the chain couldn't start,
 and 3 if the report couldn't be saved.
 
+You can rename a run within `--out` even while it's running. It goes on saving in its own folder,
+though its report uses the name that it began with. If the folder is removed, saving fails, even if
+another run has taken the name.
+
 If drain itself is killed, a stage may see an end of input just before it's killed too. A writer's
 closing line is then no proof of a whole run. Only `report.txt` is.
 
@@ -224,8 +228,8 @@ held. That's a part of its minimum, which no earlier stage can take.
 ## What's proved
 The proofs stop at the calls that read a pipe, send a signal or sync a file. They hold for any
 answers to those calls, and don't say that Linux, or the thin layer in src/processes.stet, does what
-it's asked. They don't cover a panic, or how long drain's own work takes. They know a file or a
-folder only by its name, so they don't cover one that's renamed or replaced during a run.
+it's asked. They don't cover a panic, or how long drain's own work takes. They know a listed
+file only by its name, so they don't cover one that's renamed or replaced during a run.
 
 A stage's *backlog* is the input that drain is holding for it, until its pipe has room.
 
@@ -240,9 +244,11 @@ A stage's *backlog* is the input that drain is holding for it, until its pipe ha
   is empty and its pipe was seen to be empty. Nothing is queued for it after that.
 - Once a stage has been asked to stop, it gets no input and no end of input until every stage has
   ended or been given up on.
+- The report and undelivered input are saved through the folder that the run opened when it began,
+  and never by that folder's name. Its output is synced and counted through that folder too.
 
 That the supervisor keeps the bytes moving is only tested. So is saving them under the right name,
-where they replace nothing that another run saved.
+and that each run opens a folder of its own.
 
 **Lines and resumes**
 - While a middle stage is treated as line-for-line, only its whole lines are passed on. Its
@@ -341,7 +347,8 @@ the messages, that a run with no reason to stay really goes, and that nothing ou
   once just one runs, and that a resume counts when it should, wherever a signal or a power cut
   comes. That three runs that clear out at once spare a running one, that a killed resume's input
   stays, and that a removal that's cut short leaves no input that could be fed twice. That a listed
-  file can still be read after clearing out, whichever links and old runs lead to it.
+  file can still be read after clearing out, whichever links and old runs lead to it. That a run
+  whose folder is renamed or removed changes nothing in the folder that takes its name.
 - On real processes: that unread input is saved to the byte, that an overrunning stage sees no end
   of input, that a blocked terminal delays no stop, that a gigabyte passes through unchanged, and
   that a writer finishes below a slow stage and a `sort`, or below one that floods it or sends it a

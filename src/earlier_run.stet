@@ -12,6 +12,7 @@ const mark_prefix = "resumed-by-"
 pub type EarlierRun {
   number: u64,
   path: Path,
+  opened: io.Folder,  // its name may pass to another run meanwhile
   lock: io.Lock,  // shared, so that one resume doesn't make it seem to another to be running
   own_mark: i128? = none,  // the number on the mark that this process has made, or tried to
 }
@@ -34,19 +35,22 @@ Refusal is Shown {
 pub fn EarlierRun.open(runs: Path, number: u64) -> EarlierRun {
   path = run_folder.path_of(runs, number)
   if io.stat(path)?.kind != :folder { fail Refusal.no_such_run }
-  lock = io.lock("{path}/", wait: 0s, shared: true) catch io.Error { reason: :busy, .. } {
+  opened = io.Folder.open_to_edit(path)
+  lock = opened.lock(wait: 0s, shared: true) catch io.Error { reason: :busy, .. } {
     fail Refusal.still_running
   }
 
-  EarlierRun { number, path, lock }
+  EarlierRun { number, path, opened, lock }
 }
 
 // All of it is read before any stage starts, since the supervisor can't wait for the disk.
 pub fn EarlierRun.read_saved_input(self) -> SavedInput {
   var saved: SavedInput = Map()
-  for name in io.list_names(@path) {
+  for name in @opened.list_names() {
     stage = name.strip_suffix(run_folder.saved_suffix) else continue
-    bytes = io.read("{@path}/{name}")
+
+    // An open folder follows no link.
+    bytes = @opened.read(name) catch io.Error { reason: :link, .. } { io.read("{@path}/{name}") }
     if not bytes.is_empty() { saved[stage] = bytes }
   }
 
@@ -57,8 +61,8 @@ pub fn EarlierRun.read_saved_input(self) -> SavedInput {
 // marks and make their own, so of two at once, the second is refused.
 pub fn EarlierRun.begin_resume(edit self, runs: Path, again: Bool) -> RunFolder {
   claim if succeeds {
-    any io.save(path, _, durable) returned _ {
-      durable and path.display() == @mark_of(result.number).display()
+    any io.Folder.save(folder, name, _, _, durable) returned _ {
+      identical(folder, @opened) and name == mark_of(result.number) and durable
     }
   }
 
@@ -75,27 +79,27 @@ pub fn EarlierRun.begin_resume(edit self, runs: Path, again: Bool) -> RunFolder 
 
   // If an earlier resume's folder was removed, its number comes round again. Its mark has to stay.
   if not resumed_by.any(number => number == folder.number) { @own_mark = folder.number }
-  io.save(@mark_of(folder.number), "")
+  @opened.save(mark_of(folder.number), "")
   folder
 }
 
-fn EarlierRun.mark_of(self, resume: i128) -> Path { "{@path}/{mark_prefix}{resume}" }
+fn mark_of(resume: i128) -> Text { "{mark_prefix}{resume}" }
 
-fn EarlierRun.resumed_by(self) -> List<u64> { marks_in(@path) }
+fn EarlierRun.resumed_by(self) -> List<u64> { marks_in(@opened) }
 
-fn marks_in(run: Path) -> List<u64> {
-  io.list_names(run).filter_map(name => name.strip_prefix(mark_prefix)?.to_u64()).sorted()
+fn marks_in(run: io.Folder) -> List<u64> {
+  run.list_names().filter_map(name => name.strip_prefix(mark_prefix)?.to_u64()).sorted()
 }
 
 // Whether all of this run's saved input has since reached the disk. A mark alone doesn't show that,
 // since its resume may have failed or been killed.
-pub fn has_clean_resume(runs: Path, number: u64) -> Bool {
-  marks_in(run_folder.path_of(runs, number)).any(resume => {
+pub fn has_clean_resume(runs: Path, number: u64, run: io.Folder) -> Bool {
+  marks_in(run).any(resume => {
     run_folder.is_clean_resume(run_folder.path_of(runs, resume), earlier: number)
   })
 }
 
 // Takes back the mark of a resume that has fed nothing, and never will.
 pub fn EarlierRun.withdraw_resume(self) {
-  if @own_mark is some(number) { io.remove(@mark_of(number)) }
+  if @own_mark is some(number) { @opened.remove(mark_of(number)) }
 }

@@ -81,9 +81,9 @@ claim never uses Processes.take_back_input except [Supervisor.into_outcomes]
 claim never uses publish except [finish]
 claim never uses old_runs.clear_out except [finish]
 claim never uses io.Folder.remove_tree except [old_runs.clear_out]
-claim never uses io.Folder.remove except [old_runs.clear_out]
+claim never uses io.Folder.remove except [old_runs.clear_out, EarlierRun.withdraw_resume]
 claim never uses io.remove_tree
-claim never uses io.remove except [EarlierRun.withdraw_resume]
+claim never uses io.remove
 
 // A run's folder can be renamed, and another run can take its name, so nothing is saved by name.
 claim never uses io.save

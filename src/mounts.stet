@@ -1,12 +1,13 @@
 // Tells which files are only in memory. A sync succeeds on those, and keeps nothing.
 import file_details
 import io
+import system
 
 const memory_kinds: List<Text> = ["tmpfs", "ramfs", "devtmpfs", "rootfs"]
 
 // Where there's no /proc, nothing is known to be in memory.
-pub fn is_in_memory(path: Path) -> Bool {
-  metadata = file_details.metadata(path, follow: true) else fail io.error(path, :missing)
+pub fn is_in_memory(file: system.OpenFile) -> Bool {
+  metadata = file_details.metadata_of(file)
   listing = io.read("/proc/self/mountinfo") catch io.Error { reason: :missing, .. } { [] }
   listing.split('\n').any(line => memory_device(line) == metadata.device)
 }

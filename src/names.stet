@@ -29,6 +29,12 @@ pub fn sync_way_to(path: Path) {
   }
 }
 
+// Returns the name that an open folder has now. That's none if it has been removed, or there's no
+// /proc.
+pub fn path_to(folder: io.Folder) -> Path? {
+  if FileInfo.real_path_of(folder.handle) is :ok(path) { system.any_path(path) } else { none }
+}
+
 // Returns the folders that what's at `path` is in, or is reached through.
 pub fn folders_on_way_to(path: Path) -> List<Metadata> {
   var folders = if path.display().starts_with("/") { [] } else { working_folder_and_above() }

@@ -42,12 +42,12 @@ pub fn clear_out(runs: Path, own: RunFolder, keep: Count, listed: [Path], tell: 
 
   // Nothing is removed without knowing the way to each listed file.
   claim before remove(_, _, _, spared) {
-    any needed_folders(files) returned folders {
+    any needed_folders(files, _) returned folders {
       identical(files, listed) and identical(folders, spared)
     }
   } except [tell]
 
-  needed = needed_folders(listed)
+  needed = needed_folders(listed, own)
   older = all_but_newest(run_numbers(runs), keep)
   for at, number in older {
     invariant every done in older[..at] { remove(_, done, _, _) called }
@@ -66,9 +66,9 @@ pub fn clear_out(runs: Path, own: RunFolder, keep: Count, listed: [Path], tell: 
   }
 }
 
-// The folders that these files can't be reached without.
-fn needed_folders(files: [Path]) -> List<Metadata> {
-  files.flat_map(path => names.folders_on_way_to(path))
+// The folders that these files and this run's own can't be reached without.
+fn needed_folders(files: [Path], own: RunFolder) -> List<Metadata> {
+  (files + [own.current_path()]).flat_map(path => names.folders_on_way_to(path))
 }
 
 // The numbers of the folders in `runs` that are named as drain names its runs. Links aren't.
@@ -95,8 +95,10 @@ fn all_but_newest(numbers: [u64], keep: Count) -> List<u64> {
   in_order.filter(number => number < oldest_kept)
 }
 
+// This run may have been renamed, so its number says nothing.
 spec fn is_another_run(number: u64, own: RunFolder) -> Bool {
-  number != own.number and own.resumes != number
+  own.resumes != number
+    and any RunFolder.is_same_as(asked, _) returned false { identical(asked, own) }
 }
 
 fn remove(runs: Path, number: u64, own: RunFolder, needed: [Metadata]) {
@@ -114,7 +116,7 @@ fn remove(runs: Path, number: u64, own: RunFolder, needed: [Metadata]) {
   claim before io.Folder.remove {
     is_another_run(number, own)
       and last io.Folder.lock(shared: false) returned _
-      and earlier_run.has_clean_resume(_, number) returned true
+      and earlier_run.has_clean_resume(_, number, _) returned true
   }
 
   // Nothing goes from a run that's on the way to a listed file.
@@ -128,13 +130,13 @@ fn remove(runs: Path, number: u64, own: RunFolder, needed: [Metadata]) {
 
   claim if succeeds { io.Folder.remove_tree returned _ }
 
-  if number == own.number { fail Reason.this_run }
   if own.resumes == number { fail Reason.just_resumed }
 
   // A Folder follows no link, even one that has just taken the run's place.
   parent = io.Folder.open_to_edit(runs)
   name = run_folder.name_of(number)
   run = parent.subfolder(name)
+  if own.is_same_as(run) { fail Reason.this_run }
   if is_among(run, needed) { fail Reason.listed_file }
 
   // Until we know that it can go, the lock is shared, so that a resume of it isn't refused.
@@ -145,7 +147,7 @@ fn remove(runs: Path, number: u64, own: RunFolder, needed: [Metadata]) {
   // A resume of this run feeds nothing from the folders inside it.
   saved = saved_input_names(run)
   if saved.any(file => file.contains("/")) { fail Reason.nested_input }
-  if not saved.is_empty() and not earlier_run.has_clean_resume(runs, number) {
+  if not saved.is_empty() and not earlier_run.has_clean_resume(runs, number, run) {
     fail Reason.saved_input
   }
 

@@ -65,6 +65,13 @@ test "a run that newer ones have overtaken keeps itself, and the newest" {
   expect io.list_names("runs") == ["0001", "0003", "0004"]
 }
 
+test "a run that has been renumbered keeps itself, and not the run that has its old number" {
+  own = RunFolder.create("runs")
+  io.rename("runs/0001", "runs/0002")
+  for name in ["0001", "0003"] { io.make_folders("runs/{name}") }
+  expect messages_of(own, 1) == ["removed run 1", "kept run 2: it's this run"]
+}
+
 test "a run stays until it has ended" {
   running = RunFolder.create("runs")
   make_runs(1)

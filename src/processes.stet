@@ -1,10 +1,10 @@
 // The chain's processes, and the pipes that connect each of them to the supervisor.
 import exec
 import net
-import system
 import tasks
 import unix
 import ./chain { Chain, Stage }
+import ./run_folder { RunFolder }
 
 pub type Exit = exited(code: Int) | killed(signal: Int)
 
@@ -64,18 +64,22 @@ pub fn check_programs(stages: [Stage]) {
 }
 
 // Starts the source last, so that no reading is taken unless the whole chain is there to receive
-// it. `log_of` names the file for a stage's messages, and `output` gets what the last stage prints.
-pub fn launch(plan: Chain, log_of: fn(Str) -> Path, output: Path) -> Launched {
+// it. `folder` gets each stage's messages, and what the last stage prints.
+pub fn launch(plan: Chain, folder: RunFolder) -> Launched {
   var processes = List<Process>()
   for position, stage in reverse plan.stages {
     input = if position > 0 or not plan.has_source { open_pipe(stage) } else { none }
     destination: exec.Stdio = if position < plan.stages.size - 1 {
       :pipe
     } else {
-      :file(output, :append)
+      :file(folder.output(), :append)
     }
 
-    processes.push(start(stage, input, destination, log_of(stage.name)))
+    log = folder.open_log(stage.name) catch e {
+      fail LaunchError { stage: stage.name, reason: "{e.reason}" }
+    }
+
+    processes.push(start(stage, input, destination, log))
   }
 
   processes.reverse()
@@ -89,12 +93,12 @@ fn open_pipe(stage: Stage) -> Pipe {
   }
 }
 
-fn start(stage: Stage, take input: Pipe?, output: exec.Stdio, log: Path) -> Process {
+fn start(stage: Stage, take input: Pipe?, output: exec.Stdio, log: net.Conn) -> Process {
   grace = Duration.from_ms(stage.allowance.grace)
   options = exec.Start {
     input: if input is some(pipe) { :conn(pipe.read_end.id()) } else { :discard },
     output,
-    error: :file(log, :append),
+    error: :conn(log.id()),
     // A tree takes in every descendant, even one that starts a session of its own. Those that
     // outlive the stage get its grace period to exit, and then SIGTERM and that long again. The
     // supervisor's own signals reach them at once.

@@ -1,5 +1,10 @@
 // Each run has a folder of its own, for its report, its stages' logs and their undelivered input.
+import exec
+import file_details
 import io
+import net
+import system
+import unix { FileControl }
 import ./mounts
 import ./names
 import ./report { DiskState, FileState, StageReport }
@@ -12,8 +17,16 @@ const unfinished_report =
 // A stage's undelivered input is saved under its name and this.
 pub const saved_suffix = ".undelivered"
 
+const report_name = "report.txt"
+
+// The file for whatever the final writer prints.
+const output_name = "output"
+
+// The folder may be renamed while it's open, and another run may take its name. So what's in it
+// is reached through `opened`.
 pub type RunFolder {
-  pub readonly path: Path,
+  opened: io.Folder,
+  pub readonly first_path: Path,  // where it was made, which is what the report calls it
   pub readonly number: i128,
   pub readonly resumes: u64?,  // the earlier run whose saved input this one is fed
   lock: io.Lock,  // tells a resume that this run is still running, however it goes on to end
@@ -41,7 +54,9 @@ pub fn RunFolder.create_next(runs: Path, _turn: Turn, resumes: u64?) -> RunFolde
   path = path_of(runs, number)
   if io.exists(path) { fail io.error(path, :exists) }
   io.make_folders(path)
-  folder = RunFolder { path, number, resumes, lock: io.lock("{path}/") }
+  opened = io.Folder.open_to_edit(path)
+  lock = opened.lock()
+  folder = RunFolder { opened, first_path: path, number, resumes, lock }
   folder.save_report(report.opening(resumes) + unfinished_report)
   folder
 }
@@ -51,23 +66,46 @@ pub fn RunFolder.create(runs: Path) -> RunFolder {
   RunFolder.create_next(runs, wait_for_turn(runs), resumes: none)
 }
 
-pub fn RunFolder.log_of(self, stage: Str) -> Path { "{@path}/{stage}.log" }
-
-// The file for whatever the final writer prints.
-pub fn RunFolder.output(self) -> Path { "{@path}/output" }
-
-pub fn RunFolder.save_report(self, text: Str) {
-  claim if succeeds { io.save(_, text.bytes, durable: true) returned _ }
-
-  io.save(report_in(@path), text)
+pub fn RunFolder.is_same_as(self, other: io.Folder) -> Bool {
+  file_details.metadata_of(@opened).is_same_file(file_details.metadata_of(other))
 }
 
-fn report_in(run: Path) -> Path { "{run}/report.txt" }
+// Where it is now, as far as that can be found out.
+pub fn RunFolder.current_path(self) -> Path {
+  is_unmoved = @is_same_as(io.Folder.open_to_read(@first_path)) catch _ { false }
+  if is_unmoved { @first_path } else { names.path_to(@opened) else @first_path }
+}
+
+// The writer is started first, before any stage can have moved the folder, so a path will do.
+pub fn RunFolder.output(self) -> Path { "{@current_path()}/{output_name}" }
+
+pub fn RunFolder.open_log(self, stage: Str) -> net.Conn {
+  name = "{stage}.log"
+  file = match FileControl.open_append(@opened.handle.entry(name), 0o666) {
+    :ok(handle) => handle
+    :failed(reason) => fail @opened.error(name, reason)
+  }
+
+  match Exec.from_file_at_end(file) {
+    :ok(stream) => stream
+    :failed(reason) => fail @opened.error(name, reason)
+  }
+}
+
+pub fn RunFolder.save_report(self, text: Str) {
+  claim if succeeds {
+    any io.Folder.save(folder, name, bytes, _, durable) returned _ {
+      identical(folder, @opened) and name == "report.txt" and bytes == text.bytes and durable
+    }
+  }
+
+  @opened.save(report_name, text)
+}
 
 // Whether the run at `path` resumed run `earlier`, and reported every stage clean and every file on
 // disk. If a resume's folder was removed, another run may have its number.
 pub fn is_clean_resume(path: Path, earlier: u64) -> Bool {
-  text = io.read(report_in(path)) catch io.Error { reason: :missing, .. } { return false }
+  text = io.read("{path}/{report_name}") catch io.Error { reason: :missing, .. } { return false }
   text.starts_with(report.opening(earlier)) and report.says_all_is_well(text)
 }
 
@@ -76,69 +114,104 @@ pub fn RunFolder.save_undelivered(self, take outcome: Outcome) -> StageReport {
   claim result.outcome == old outcome
   claim (result.saved is none) == result.outcome.undelivered.is_empty()
   claim if result.saved is some(file) and file.state is :synced(_) {
-    any io.save(path, bytes, durable) returned _ {
-      path.display() == file.name
+    any io.Folder.save(folder, name, bytes, _, durable) returned _ {
+      identical(folder, @opened)
+        and @opened.name_of(name) == file.name
         and bytes == result.outcome.undelivered
         and durable
-        and mounts.is_in_memory(path) returned false
+        and any mounts.is_in_memory(asked) returned false { identical(asked, @opened.handle) }
     }
   }
 
-  claim result.outcome.undelivered.is_empty() or io.save called
+  claim result.outcome.undelivered.is_empty() or io.Folder.save called
 
   if outcome.undelivered.is_empty() { return StageReport { outcome, saved: none } }
 
-  path: Path = "{@path}/{outcome.name}{saved_suffix}"
-  name = "{path.display()}"
-  io.save(path, outcome.undelivered) catch e {
-    return StageReport { outcome, saved: FileState { name, state: :failed("{e.reason}") } }
+  name = outcome.name + saved_suffix
+  state = {
+    @opened.save(name, outcome.undelivered)
+    state_after_sync(@opened.handle, outcome.undelivered.size)
+  } catch e {
+    :failed("{e.reason}")
   }
 
-  state = state_after_sync(path, outcome.undelivered.size)
-  StageReport { outcome, saved: FileState { name, state } }
+  StageReport { outcome, saved: FileState { name: @opened.name_of(name), state } }
+}
+
+pub fn RunFolder.unconfirmed_output(self) -> FileState {
+  FileState { name: @opened.name_of(output_name), state: :unconfirmed }
+}
+
+// Like `confirm`, for what the final writer printed.
+pub fn RunFolder.confirm_output(self) -> FileState {
+  claim if result.state is :synced(size) {
+    any io.Folder.open(folder, name) returned file {
+      identical(folder, @opened) and name == "output" and was_synced(file, size)
+    }
+      and any io.Folder.sync(folder, name) returned _ { identical(folder, @opened) and name == "" }
+      and any RunFolder.current_path returned path { names.sync_way_to(path) returned _ }
+  }
+
+  state = state_found_by(() => {
+    file = @opened.open(output_name)
+    size = sync(file)
+    @opened.sync()
+    names.sync_way_to(@current_path())
+    state_after_sync(file.handle, size)
+  })
+
+  FileState { ..@unconfirmed_output(), state }
 }
 
 // Forces a file that a stage wrote out to the disk, along with the names that lead to it.
 pub fn confirm(path: Path) -> FileState {
-  // Only a file is called synced, and only with a size that it had before a sync that succeeded.
   claim if result.state is :synced(size) {
-    any io.File.stat(file) returned stat { file.name == path.display() and stat.kind is :file }
-      and any io.File.size(file) returned count { file.name == path.display() and count == size }
-      and after io.File.size(file) returned _ { io.File.sync(file) returned _ }
-      and any names.sync_way_to(synced) returned _ { synced.display() == path.display() }
-      and any mounts.is_in_memory(asked) returned false { asked.display() == path.display() }
+    any io.open(opened) returned file {
+      opened.display() == path.display() and was_synced(file, size)
+    } and any names.sync_way_to(synced) returned _ { synced.display() == path.display() }
   }
 
-  name = "{path.display()}"
-  size = sync(path) catch e {
-    state: DiskState = match e {
-      io.Error { reason: :is_folder, .. } => :folder
-      io.Error(error) => :failed("{error.reason}")
-      names.UnreadableFolder(_) => :failed("a folder on the way to it can't be read, or synced")
-    }
+  state = state_found_by(() => {
+    // This goes by name, since we may not be allowed to open the folder.
+    if io.stat(path)?.kind == :folder { fail io.error(path, :is_folder) }
 
-    return FileState { name, state }
-  }
+    file = io.open(path)
+    size = sync(file)
+    names.sync_way_to(path)
+    state_after_sync(file.handle, size)
+  })
 
-  FileState { name, state: state_after_sync(path, size) }
+  FileState { name: "{path.display()}", state }
 }
 
-fn state_after_sync(path: Path, size: Size) -> DiskState {
-  is_in_memory = mounts.is_in_memory(path) catch e { return :failed("{e.reason}") }
-  if is_in_memory { :in_memory } else { :synced(size) }
+// Only a file is called synced, and only with a size that it had before a sync that succeeded.
+spec fn was_synced(file: io.File, size: Int) -> Bool {
+  any io.File.stat(asked) returned stat { identical(asked, file) and stat.kind is :file }
+    and any io.File.size(asked) returned count { identical(asked, file) and count == size }
+    and after io.File.size(asked) returned _ { io.File.sync(asked) returned _ }
+    and any mounts.is_in_memory(asked) returned false { identical(asked, file.handle) }
 }
 
 // The size is read first, so that it counts only bytes that the sync covers.
-fn sync(path: Path) -> Size {
-  // This goes by name, since we may not be allowed to open the folder.
-  if io.stat(path)?.kind == :folder { fail io.error(path, :is_folder) }
-
-  file = io.open(path)
+fn sync(file: io.File) -> Size {
   size = file.size()
   file.sync()
 
   // A sync can succeed on a device such as /dev/null, which keeps nothing.
   if file.stat().kind is not :file { fail file.error(:not_file) }
-  names.sync_way_to(path)
   size
+}
+
+fn state_after_sync(file: system.OpenFile, size: Size) -> DiskState {
+  if mounts.is_in_memory(file) { :in_memory } else { :synced(size) }
+}
+
+fn state_found_by(work: fn() -> DiskState fails io.Error | names.UnreadableFolder) -> DiskState {
+  work() catch e {
+    match e {
+      io.Error { reason: :is_folder, .. } => :folder
+      io.Error(error) => :failed("{error.reason}")
+      names.UnreadableFolder(_) => :failed("a folder on the way to it can't be read, or synced")
+    }
+  }
 }

@@ -117,7 +117,7 @@ test "a run never takes over an earlier one's folder, even when the numbers have
   first.save_report("precious")
 
   expect RunFolder.create("runs") fails io.Error { reason: :exists, .. }
-  expect io.read_text("{first.path}/report.txt") == "precious"
+  expect io.read_text("{first.first_path}/report.txt") == "precious"
 }
 
 // What can become of a run's folder while drain has it open.
@@ -131,7 +131,7 @@ table Move   | to: Str {
 fn Move.apply_to_first_run(self) {
   if self is :removed { return io.remove_tree("runs/0001") }
   io.make_folders("runs/old")
-  io.rename("runs/0001", system.any_path(@to))
+  io.rename("runs/0001", system.any_path(@to), durable: false)
 }
 
 fn files_of(run: Str) -> List<(Text, Text)> {
@@ -166,20 +166,22 @@ fn take_first_name() -> List<(Text, Text)> {
 
 test "whatever becomes of a run's folder, it saves there or fails, and changes no other" {
   run = RunFolder.create("runs")
+  io.save(run.output(), "1,2\n", durable: false)
   move = each(Move.all)
   move.apply_to_first_run()
   other = if each(false, true) { some(take_first_name()) } else { none }
 
-  saved = save_input(run, "5\n")
-  expect saved.name == "runs/0001/record.undelivered"
+  (saved, output) = (save_input(run, "5\n"), run.confirm_output())
+  expect saved.name == "runs/0001/record.undelivered" and output.name == "runs/0001/output"
   if move is :removed {
-    expect saved.state == :failed("no such file or folder")
+    expect saved.state == :failed("no such file or folder") and output.state == saved.state
     expect run.save_report("mine") fails io.Error { reason: :missing, .. }
   } else {
-    expect saved.state == :synced(2)
+    expect saved.state == :synced(2) and output.state == :synced(4)
     run.save_report("mine")
     Disk.restart(each(0..10))
-    expect files_of(move.to) == [("record.undelivered", "5\n"), ("report.txt", "mine")]
+    expect files_of(move.to)
+      == [("output", "1,2\n"), ("record.undelivered", "5\n"), ("report.txt", "mine")]
   }
 
   if other is some(files) { expect files_of("runs/0001") == files }

@@ -78,9 +78,9 @@ pub fn Session.new(
   folder: RunFolder,
   began: MonotonicTime,
 ) -> Session {
-  claim identical(result.files[..files.size], files) and result.files.size == files.size + 1
+  claim identical(result.files[..], files)
 
-  Session { plan, files: files + [folder.output()], folder, began }
+  Session { plan, files, folder, began }
 }
 
 fn Session.now(self) -> Millis { (Clock.monotonic() - @began).ms() }
@@ -91,11 +91,9 @@ pub fn Session.run(self, signals: sockets.SignalQueue, take saved: SavedInput = 
   claim if fails { Session.supervise never called }
 
   notices = Notices.open()
-  notices.show("running as process {Process.pid()}, and saving in {@folder.path.display()}")
+  notices.show("running as process {Process.pid()}, and saving in {@folder.first_path.display()}")
 
-  (launched, signal) = watch_launch(signals, () => {
-    processes.launch(@plan, name => @folder.log_of(name), @folder.output())
-  })
+  (launched, signal) = watch_launch(signals, () => processes.launch(@plan, @folder))
 
   with Processes = launched { @save(@supervise(signals, signal, notices, saved)) }
 }
@@ -175,8 +173,14 @@ fn Session.save(self, take supervisor: Supervisor) -> Report {
   }
 
   claim every stage in result.stages { RunFolder.save_undelivered returned stage }
-  claim result.files.size == @files.size
-  claim every at, file in result.files { run_folder.confirm(@files[at]) returned file }
+  claim result.files.size == @files.size + 1
+  claim every at, file in result.files {
+    if at < @files.size {
+      run_folder.confirm(@files[at]) returned file
+    } else {
+      RunFolder.confirm_output returned file
+    }
+  }
 
   countdown = supervisor.countdown
   var stages = List<report.StageReport>()
@@ -188,14 +192,14 @@ fn Session.save(self, take supervisor: Supervisor) -> Report {
     countdown,
     deadline: @plan.deadline,
     stages,
-    files,
+    files: files + [@folder.unconfirmed_output()],
     made_at: @now(),
   }
 
   // The final report replaces this one, and a failure to save that one is reported.
   @folder.save_report(summary.text()) catch _ {}
 
-  summary.files = @files.map(run_folder.confirm)
+  summary.files = @files.map(run_folder.confirm) + [@folder.confirm_output()]
   summary.made_at = @now()
   summary
 }
