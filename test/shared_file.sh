@@ -1,0 +1,34 @@
+#!/bin/sh
+# Sample writers that share a file record every reading, whole and once.
+set -e
+here=$(dirname "$0")
+. "$here/helpers.sh"
+
+mkdir bin
+ln -s "$PROGRAM" bin/drain
+PATH=$PWD/bin:$PATH
+
+resume_beside_survey() {
+  start_chain "$here/../samples/overrun.json"
+  await test -s survey.csv
+  sleep 5
+  lose_power
+  expect_exit 1
+
+  drain resume "$here/../samples/overrun.json" --run 1 --out runs > out 2> err &
+  resume=$!
+  await test -d runs/0002
+  drain run "$here/../samples/survey.json" --out runs > survey.out 2>&1 &
+  supervisor=$!
+  sleep 5
+  lose_power
+  expect_exit 0
+  wait "$resume" || fail "the resume's exit code was $?"
+
+  [ "$(grep -c '^# end of [0-9]* readings$' survey.csv)" = 3 ] || fail "a closing line is lost"
+  for run in 0001 0003; do seq "$(cut -d ' ' -f 2 runs/$run/sonar.log)"; done | sort > pings
+  grep -v '^# end of' survey.csv | sed -E 's/,[0-9]{5}$//' | sort | cmp - pings
+}
+
+start_case resume_beside_survey
+expect_cases_to_pass
