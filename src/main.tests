@@ -196,6 +196,20 @@ test "the sample stages pass readings on, and mark their end" {
   })
 }
 
+test "however sample writers that share a file overlap, each reading is there whole and once" {
+  with_chain("", () => {
+    inputs = ["1,5\n2,5\n", "10,600\n20,600\n", "100,70000\n200,70000\n"]
+    simulate(only: [], () => {
+      writers =
+        inputs.map(input => start_command("sample record --out out", piped_input: input.bytes))
+      for writer in writers { expect writer.wait_for_exit(1m) == 0 }
+    })
+
+    expected = inputs.join("") + "# end of 2 readings\n".repeat(3)
+    expect (read_file("out") else "").lines().sorted() == expected.lines().sorted()
+  })
+}
+
 const resume_run_7 = "resume chain.json --run 7 --out runs"
 
 // Run 7 has saved two lines for the writer, as any version of drain would have.

@@ -30,5 +30,24 @@ resume_beside_survey() {
   grep -v '^# end of' survey.csv | sed -E 's/,[0-9]{5}$//' | sort | cmp - pings
 }
 
+# The first writer is still waiting for its input when the others have ended.
+at_full_speed() {
+  { echo 0; await test -e ended; echo 1; } | drain sample record --out survey.csv &
+  first=$!
+  await test -s survey.csv
+  writers=
+  for from in 2 3 4; do
+    seq "$from" 3 600000 | timeout 60 drain sample record --out survey.csv &
+    writers="$writers $!"
+  done
+
+  for writer in $writers; do wait "$writer"; done
+  touch ended
+  wait "$first"
+  seq 0 600000 > readings
+  grep -v '^# end of' survey.csv | sort -n | cmp - readings
+}
+
 start_case resume_beside_survey
+start_case at_full_speed
 expect_cases_to_pass
