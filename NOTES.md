@@ -65,6 +65,8 @@
     Nor does it remove saved input that has had no clean resume, at any depth in an old run.
 26. A run never writes its report or saved input into another run's folder, and nor does a resume
     leave its mark in the wrong one, whatever is renamed or removed meanwhile.
+27. Sample writers that share a file record every reading, whole and once, and none waits for another
+    to end. That needs a local disk, since appends over NFS can overwrite each other.
 
 ## Other rules
 - Only the first signal counts. Later ones neither restart the countdown nor hurry it.

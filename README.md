@@ -41,6 +41,8 @@ survey.csv then has every reading, whole and once.
 
     drain resume ../samples/overrun.json --run 2 --out runs
 
+A new survey can run beside the resume. The sample writers then mix their lines, and each stays whole.
+
 Each run gets a numbered folder, with `report.txt`, each stage's standard error in `NAME.log`, any
 `NAME.undelivered`, and the last stage's standard output in `output`. drain exits with 0 if every
 stage was clean and every file was synced, 1 if data may be missing, 2 if the chain couldn't start,
@@ -91,6 +93,7 @@ The limits are these.
 - A resumed stage starts with no memory. The sample despike, for one, has no earlier depth to
   compare its first reading with.
 - The writer must add to its file. One that replaces it wipes out what the earlier run recorded.
+  If two runs share the file, it must append each line in one write, as the sample writer does.
 - All the saved input is read into memory first, whatever `backlog_bytes` is. Leave `save_seconds`
   enough to write it out again.
 
@@ -348,7 +351,8 @@ the messages, that a run with no reason to stay really goes, and that nothing ou
   comes. That three runs that clear out at once spare a running one, that a killed resume's input
   stays, and that a removal that's cut short leaves no input that could be fed twice. That a listed
   file can still be read after clearing out, whichever links and old runs lead to it. That a run
-  whose folder is renamed or removed changes nothing in the folder that takes its name.
+  whose folder is renamed or removed changes nothing in the folder that takes its name. That sample
+  writers that share a file record each reading whole and once.
 - On real processes: that unread input is saved to the byte, that an overrunning stage sees no end
   of input, that a blocked terminal delays no stop, that a gigabyte passes through unchanged, and
   that a writer finishes below a slow stage and a `sort`, or below one that floods it or sends it a

@@ -2,6 +2,7 @@
 import io
 import sockets
 import tasks
+import unix { FileControl }
 
 // Lines in each second.
 pub type Rate = Int where 1 <= it
@@ -79,16 +80,31 @@ pub fn despike(rate: Rate?) {
 
 // Adds its input to a file, and then a line that shows that the input was complete.
 pub fn record(path: Path, rate: Rate?) {
-  file = io.open_to_write(path)
+  file = open_to_append(path)
   var pace = Pace.new(rate), count = 0
   io.each_stdin_line(line => {
-    file.add(concat([line, "\n"]))
+    append(file, concat([line, "\n"]))
     count += 1
     pace.wait_for_turn()
   })
 
-  file.add("# end of {count} readings\n")
+  append(file, "# end of {count} readings\n")
   file.sync()
+}
+
+fn open_to_append(path: Path) -> io.File {
+  file = match FileControl.open_append(:path(path), 0o666) {
+    :ok(handle) => io.File.of(handle, path.display())
+    :failed(reason) => fail io.error(path, reason)
+  }
+
+  io.sync_parent(path)
+  file
+}
+
+// Linux finds the end of the file and writes there in one step, so other writers can share it.
+fn append(file: io.File, line: [u8]) {
+  if FileControl.append(file.handle, line) is :failed(reason) { fail file.error(reason) }
 }
 
 test "a fish is taken out of the seabed" {
