@@ -23,6 +23,7 @@ pub data Behavior {
   supply: Size? = none,         // for a source, how many bytes it has
   awaits_signal: Bool = false,  // a source that has run out goes on until it's told to stop
   crashes_at: Millis? = none,
+  forks_at: Millis? = none,  // its own process exits with 0 then, and a child does the rest
   temper: Temper = :obeys,
   leaves_strays: Bool = false,
   holds_until: Millis = 0,  // it writes nothing before then, unless its input has ended
@@ -47,7 +48,8 @@ pub data FakeStage {
   was_fed_after_signal: Bool = false,  // it got more input, or the end of it, after SIGTERM
   asked_at: List<Millis> = [],
   killed_at: Millis? = none,
-  exit: Exit? = none,
+  forked_at: Millis? = none,
+  exit: Exit? = none,  // set once any child has gone too
 }
 
 // How much a stage has read, and how much more is in its pipe and its backlog.
@@ -75,6 +77,7 @@ fn FakeStage.work(edit self, now: Millis, time: Millis, is_source: Bool, is_writ
   }
 
   if @killed_at is not none { return }
+  if @behavior.forks_at is some(at) and now >= at and @forked_at is none { @forked_at = now }
 
   room = (pipe_capacity - @output.size) * 10 / max(@behavior.growth.tenths, 10)
   most = min(@behavior.speed * time, room)

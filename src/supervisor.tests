@@ -1,5 +1,5 @@
 import ./budget { Allowance }
-import ./fake_processes { Behavior, FakeProcesses, Growth, Pause, Temper }
+import ./fake_processes { Behavior, FakeProcesses, FakeStage, Growth, Pause, Temper }
 import ./verdict
 
 with Processes = FakeProcesses {}
@@ -255,6 +255,7 @@ data Quirks {
   pace: Pace,
   finish: Tenths,
   crashes_at: Tenths?,
+  forks_at: Tenths?,
   temper: Temper,
   growth: Growth,
   leaves_strays: Bool,
@@ -268,6 +269,7 @@ fn Quirks.behavior(self) -> Behavior {
     speed: @pace.speed,
     finish: @finish * 100,
     crashes_at,
+    forks_at: @forks_at.map(tenths => tenths * 100),
     temper: @temper,
     growth: @growth,
     leaves_strays: @leaves_strays,
@@ -350,6 +352,11 @@ test "a stage overruns only after its own time, and then gets its grace period a
   }
 }
 
+// Its own process was still there when its input was closed.
+fn saw_end_of_input(fake: FakeStage) -> Bool {
+  fake.input_closed_at is some(closed) and not (fake.forked_at is some(at) and at <= closed)
+}
+
 test "a stage is called clean just if it really read everything and exited properly" (
   source: Quirks,
   middle: Middle,
@@ -362,7 +369,7 @@ test "a stage is called clean just if it really read everything and exited prope
   fakes = Processes.stages
   for position, fake in fakes {
     sent = if position == 0 { 0 } else { fakes[position - 1].made.size }
-    read_all = position == 0 or (fake.input_closed_at is not none and fake.handled.size == sent)
+    read_all = position == 0 or (saw_end_of_input(fake) and fake.handled.size == sent)
     exited_properly =
       fake.exit == :exited(0) and overran_at(position) is none and not fake.behavior.leaves_strays
     expect verdict.concerns(outcomes[position]).is_empty() == (read_all and exited_properly)
