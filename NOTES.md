@@ -25,7 +25,8 @@
 5. Time that one stage doesn't use passes down the chain.
 6. A stage that overruns is asked to stop before it's killed. So are a stage's strays, unless the
    countdown can't wait for that.
-7. A stage is called clean only if its input pipe was emptied and it exited properly.
+7. A stage is called clean only if its input pipe was emptied and it exited properly. One whose own
+   process exits before its input has ended never is, whatever its children do.
 8. The report calls an entry synced only if it's a file and the bytes that it counts were forced to
    disk.
 9. A source that dies of the stop signal isn't clean. Only exit code 0 counts as exiting properly,
@@ -51,7 +52,7 @@
 18. A resume is stopped by the deadline like any run. It has no source, so its first stage gets no
     signal until it overruns.
 19. A line-for-line writer that was given its end of input has read its last line whole, even with
-    no newline. Otherwise that line is saved.
+    no newline. Otherwise that line is saved, as it is if only a child of the writer saw the end.
 20. `--keep K` never removes the newest K runs, or the run that it was given to.
 21. Nothing outside an old run's folder is removed.
 22. Clearing out never delays stopping the chain or saving its report.
@@ -77,8 +78,11 @@
 - If the supervisor itself is killed, as by SIGKILL or SIGQUIT, the stages are killed and their
   backlogs are lost. Until a run ends, its report.txt says that data may be missing everywhere.
 - A source that ends by itself starts no countdown, and the rest of the chain takes as long as it
-  needs. A stage that ends while an earlier one is still running does start it.
-- A stage that ends before its input does isn't clean, even with exit code 0 and an empty pipe.
+  needs. A stage that ends while an earlier one is still running does start it, once its
+  descendants have gone too.
+- A stage that ends before its input does isn't clean, even with exit code 0 and an empty pipe. If
+  its children then overrun, the report says both. Seeing that it has exited while they're still
+  there takes /proc.
 - Each stage is judged by itself, so one can be clean below a stage that lost data, and whose last
   line may have been cut short.
 - SIGTERM goes to a stage and all its descendants, with SIGCONT to its process group in case it's

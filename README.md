@@ -133,6 +133,10 @@ They get SIGTERM, even in a session of their own, and then the grace period agai
 What they write to the stage's output meanwhile is passed on. Whichever signal ends them, the stage
 isn't clean, and the report says "Processes that it started had to be stopped".
 
+A stage whose own process exits before its input has ended isn't clean, even if a child reads on. The
+report says "It ended before its input did". The child still gets all the input and its end, and no
+countdown starts until it has gone too.
+
 The countdown comes first. Strays never put off a stage's cutoff or its kill, even if that leaves no
 time for their own SIGTERM. If they're still there at the cutoff, the stage has overrun. The SIGTERM
 that tells the source to stop reaches its descendants too, and those that it ends aren't strays.
@@ -311,6 +315,8 @@ How and when a stage's strays are stopped is only tested, and so is a signal dur
 - A stage is clean exactly when it read all its input, didn't end early or overrun, exited with 0,
   left no strays to be stopped and left its output closed. Its exit and its strays are as drain was
   told when it ended, and its input and output count as closed only if they were.
+- Before it closes a stage's input, drain always asks whether that stage's own process has exited.
+  If so, the stage isn't clean. That Linux is asked about the right process is only tested.
 - An entry under `files` is marked as synced only if it's a file, a sync of it succeeded after the
   size that's reported was read, and so did a sync of each name that was found on the way to it.
   Nor is it marked if it was found to be only in memory. Finding those names, a folder that can't be
@@ -333,8 +339,8 @@ is sparing a run that's still running, is being resumed or has just been resumed
 the messages, that a run with no reason to stay really goes, and that nothing outside its folder does.
 
 ## What's only tested
-- On simulated stages that stall, crash, expand or shrink their input, ignore signals or survive a
-  kill: that all are stopped or killed in time, that each byte is either read by the next stage or
+- On simulated stages that stall, crash, expand or shrink their input, exit and leave a child,
+  ignore signals or survive a kill: that all are stopped or killed in time, that each byte is either read by the next stage or
   kept for saving, and that each verdict agrees with what the stage really did. With a writer of any
   steady speed up to 300 kB/s that has read 4 KiB, that no stage goes on past its own time while the
   writer really needs it, unless it's held back while that speed is in doubt. Where some hold their

@@ -185,6 +185,10 @@ pub FakeProcesses is Processes {
     if fake.behavior.temper is not :stuck { fake.exit = :killed(9) }
   }
 
+  fn has_exited(self, stage: Size) -> Bool {
+    @stages[stage].forked_at is not none or @stages[stage].exit is not none
+  }
+
   fn reap(self, stage: Size) -> Processes.reap {
     exit = @stages[stage].exit else return :running
     :ended(Ending { exit, left_strays: @stages[stage].behavior.leaves_strays })

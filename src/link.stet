@@ -14,6 +14,7 @@ pub type Link {
   pub readonly received: Int,  // its saved input, and what the stage above has passed on
   pub readonly saved_size: Size,  // how much of that was saved by an earlier run
   pub readonly is_closed: Bool = false,
+  pub readonly exited_early: Bool = false,  // the stage's own process was seen gone before that
 }
   claim @saved_size <= @received and @received == @history().size
 
@@ -33,6 +34,7 @@ pub fn Link.into(
   claim result.history() == old saved and result.saved_size == result.received
   claim result.stage == stage
     and not result.is_closed
+    and not result.exited_early
     and identical(result.unhandled, old unhandled)
 
   size = saved.size
@@ -96,6 +98,16 @@ pub fn Link.make_ordinary(edit self) -> List<u8> {
   if @unhandled.take() is some(unhandled) { unhandled.unfinished } else { [] }
 }
 
+// A stage isn't reaped until its descendants have gone too, which may be long after it has exited.
+// So call this before closing its input or stopping it, which give it a reason to exit.
+pub fn Link.look_for_early_exit(edit self) {
+  claim Processes.has_exited(@stage).calls.size == if @is_closed { 0 } else { 1 }
+  claim @exited_early == (old @exited_early or Processes.has_exited(@stage) returned true)
+  claim identical(self, Link { ..old self, exited_early: @exited_early })
+
+  if not @is_closed and Processes.has_exited(@stage) { @exited_early = true }
+}
+
 // Gives the stage as much as its pipe has room for. Closes the pipe once the stage has read it all
 // and no more can come.
 pub fn Link.deliver(edit self, now: Millis, can_receive_more: Bool) {
@@ -116,6 +128,10 @@ pub fn Link.deliver(edit self, now: Millis, can_receive_more: Bool) {
       and (old self).queued().is_empty()
       and last Processes.is_input_empty(closed) returned true
   }
+
+  // Before the pipe is closed, it's always found out whether the stage is still there to see that.
+  claim before Processes.close_input(closed) { Processes.has_exited(closed) called }
+  claim @exited_early == (old @exited_early or Processes.has_exited(@stage) returned true)
 
   // It's marked as closed just when it has been, and that isn't put off.
   claim @is_closed == (old @is_closed or Processes.close_input called)
@@ -146,10 +162,14 @@ pub fn Link.deliver(edit self, now: Millis, can_receive_more: Bool) {
     @backlog.remove_first(count)
     @meter.record_write(count, left: @backlog.waiting().size)
   } else if is_pipe_empty and not can_receive_more {
+    @look_for_early_exit()
     Processes.close_input(@stage)
     @is_closed = true
   }
 }
+
+// The pipe was closed while the stage's own process was still there.
+pub fn Link.was_given_end(self) -> Bool { @is_closed and not @exited_early }
 
 // Returns all that the stage never read or didn't handle, in order. If it's line-for-line, this
 // also says how many of those bytes it did read. Call it only once the stage has ended, or the
@@ -175,7 +195,7 @@ pub fn Link.take_undelivered(take self) -> (List<u8>, Size?) {
       read_count = (old self).accepted.size - unread.size
       if result.1 is some(count) {
         read_count < 0
-          or unhandled.is_read_ahead(result.0[..count], read_count, (old self).is_closed)
+          or unhandled.is_read_ahead(result.0[..count], read_count, (old self).was_given_end())
       } else {
         unhandled.is_writer
       }
@@ -185,6 +205,6 @@ pub fn Link.take_undelivered(take self) -> (List<u8>, Size?) {
   }
 
   unread = Processes.take_back_input(@stage)
-  read_ahead = @unhandled?.read_ahead(unread.size, has_input_ended: @is_closed)
+  read_ahead = @unhandled?.read_ahead(unread.size, has_input_ended: @was_given_end())
   (concat([read_ahead else [], unread, @queued()]), read_ahead?.size)
 }

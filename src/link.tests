@@ -16,6 +16,7 @@ test "the pipe is closed only when it's empty, nothing is queued and no more can
   expect not link.is_closed
 
   Processes.is_input_empty.answer_next(true)
+  Processes.has_exited.answer_next(false)
   link.deliver(30, can_receive_more: false)
   expect link.is_closed and Processes.close_input.calls.size == 1
 }

@@ -2,7 +2,7 @@
 import exec
 import net
 import tasks
-import unix
+import unix { Machine }
 import ./chain { Chain, Stage }
 import ./run_folder { RunFolder }
 
@@ -28,6 +28,9 @@ pub port Processes {
   ask_to_stop(stage: Size)
   kill(stage: Size)
 
+  // Whether the stage's own process has exited, even if some of its descendants haven't.
+  has_exited(stage: Size) -> Bool
+
   // Says how the stage ended, once it and all its descendants are gone. It says so only once.
   reap(stage: Size) within forever -> running | ended(Ending)
 
@@ -41,7 +44,8 @@ const read_size = 65_536
 // been emptied, and gets back what the stage didn't read.
 type Pipe { read_end: net.Conn, write_end: net.Conn }
 
-type Process { child: exec.Child, input: Pipe?, output: net.ConnId? }
+// `start_time` tells it from a later process that's given the same ID.
+type Process { child: exec.Child, start_time: Int?, input: Pipe?, output: net.ConnId? }
 
 // Dropping this kills whatever is still running.
 pub type Launched { processes: List<Process> }
@@ -110,12 +114,16 @@ fn start(stage: Stage, take input: Pipe?, output: exec.Stdio, log: net.Conn) -> 
   match exec.start(command_of(stage), options) {
     :started(child) => {
       stream = Exec.stream(child, :output)
-      Process { child, input, output: stream }
+      start_time = if look_up(child) is :ok(info) { info.start_time } else { none }
+      Process { child, start_time, input, output: stream }
     }
     :not_runnable => fail LaunchError { stage: stage.name, reason: "it isn't a program" }
     :failed(cause) => fail LaunchError { stage: stage.name, reason: "{cause}" }
   }
 }
+
+// A tree's ID is that of the stage's own process, until the stage is reaped.
+fn look_up(child: exec.Child) -> Machine.process { Machine.process(Exec.pid(child)) }
 
 fn Launched.input(self, stage: Size) -> read Pipe {
   @processes[stage].input else panic("the source has no input")
@@ -166,6 +174,14 @@ pub Launched is Processes {
   }
 
   fn kill(self, stage: Size) { @signal(stage, :kill) }
+
+  fn has_exited(self, stage: Size) -> Bool {
+    process = @processes[stage]
+    match look_up(process.child) {
+      :ok(info) => process.start_time is not none and info.start_time != process.start_time
+      :failed(cause) => cause is :missing
+    }
+  }
 
   fn reap(self, stage: Size) -> Processes.reap {
     child = @processes[stage].child

@@ -82,6 +82,7 @@ test "exiting with 0 isn't enough to be clean" {
     Outcome { ..outcome, undelivered: [7] },
     Outcome { ..outcome, force: :asked(4000) },
     Outcome { ..outcome, was_input_open: true },
+    Outcome { ..outcome, exited_early: true },
     Outcome { ..outcome, was_output_open: true },
     Outcome { ..outcome, ending: Ending { exit: :exited(0), left_strays: true } },
   )

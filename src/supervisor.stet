@@ -52,11 +52,12 @@ pub data Outcome {
   ended_at: Millis,
   ending: Ending?,  // none if it was still there after it was killed
   force: Force,
-  received: Int,             // the size of its saved input and what the stage above passed on
-  undelivered: List<u8>,     // the last of those, which it never read or didn't handle
-  read_ahead: Size? = none,  // how many of those it did read, if its lines were being kept
-  was_input_open: Bool,      // it ended before its input did
-  was_output_open: Bool,     // something still held its output open when it was gone
+  received: Int,               // the size of its saved input and what the stage above passed on
+  undelivered: List<u8>,       // the last of those, which it never read or didn't handle
+  read_ahead: Size? = none,    // how many of those it did read, if its lines were being kept
+  was_input_open: Bool,        // its input was never closed
+  exited_early: Bool = false,  // its own process was seen gone while its input was open
+  was_output_open: Bool,       // something still held its output open when it was gone
 }
 
 pub fn Supervisor.new(plan: Chain, take saved: SavedInput = Map()) -> Supervisor {
@@ -123,6 +124,8 @@ fn Member.is_running_source(self) -> Bool { @input is none and @is_running() }
 fn Member.is_fed(self) -> Bool { @input is not none and @force is :unforced }
 
 fn Member.is_input_open(self) -> Bool { @input is some(link) and not link.is_closed }
+
+fn Member.exited_early(self) -> Bool { @input is some(link) and link.exited_early }
 
 fn Member.keeps_too_much(self) -> Bool { @input?.keeps_too_much() else false }
 
@@ -378,7 +381,10 @@ fn Supervisor.enforce(edit self, position: Size, cutoff: Cutoff, now: Millis) {
     invariant @members[position].is_running() or @members[position].force is :abandoned
 
     match force {
-      :asked(_) => Processes.ask_to_stop(position)
+      :asked(_) => {
+        if edit @members[position].input is some(link) { link.look_for_early_exit() }
+        Processes.ask_to_stop(position)
+      }
       :killed(_) => Processes.kill(position)
       :abandoned => @finish(position, End { at: now, ending: none })
       :unforced => panic("force is never taken back")
@@ -436,6 +442,7 @@ fn Member.outcome_so_far(self, end: End) -> Outcome {
     received: @input?.received else 0,
     undelivered: [],
     was_input_open: @is_input_open(),
+    exited_early: @exited_early(),
     was_output_open: @is_output_open,
   }
 }

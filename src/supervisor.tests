@@ -126,6 +126,24 @@ test "a crash starts the countdown if it leaves a stage with nowhere to write" {
   expect Processes.stages[0].asked_at == [2000] and outcomes[0].finished_by_itself()
 }
 
+test "a stage that leaves its input to a child starts no countdown, and the child gets it all" {
+  behaviors = [Behavior { supply: 2_000_000 }, Behavior { forks_at: 1000 }, Behavior {}]
+  outcomes = run_chain(behaviors)
+  expect Processes.stages[0].asked_at.is_empty() and Processes.stages[2].handled.size == 2_000_000
+  expect verdict.concerns(outcomes[1]) == [:ended_before_input]
+}
+
+test "an early exit is still reported if the stage's child goes on to overrun" {
+  child = each(Behavior { speed: 0 }, Behavior { finish: 100_000 })
+  outcomes = run_chain([Behavior {}, Behavior { ..child, forks_at: 500 }], signals_at: [1000])
+  expect verdict.concerns(outcomes[1]).first_items(2) == [:ended_before_input, :overran]
+}
+
+test "a stage that leaves its last work to a child once its input has ended is clean" {
+  outcomes = run_chain([Behavior { supply: 1000 }, Behavior { forks_at: 500, finish: 1000 }])
+  expect verdict.concerns(outcomes[1]).is_empty()
+}
+
 test "a supervisor that wakes too late stops everything at once" {
   stubborn = Behavior { temper: :ignores }
   Processes.launch([stubborn, stubborn, stubborn])

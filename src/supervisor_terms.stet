@@ -70,6 +70,8 @@ spec fn Supervisor.remembers_stages(self, before: Supervisor, now: Millis) -> Bo
       and (member.is_input_open()
         or not earlier.is_input_open()
         or Processes.close_input(position) called)
+      and member.exited_early()
+        == (earlier.exited_early() or Processes.has_exited(position) returned true)
   }
 }
 
@@ -137,6 +139,7 @@ spec fn Member.is_told_by(self, outcome: Outcome) -> Bool {
     and outcome.ended_at == end.at
     and outcome.ending == end.ending
     and outcome.force == @force
+    and outcome.exited_early == @exited_early()
     and outcome.was_output_open == @is_output_open
     and if @input is some(link) {
       outcome.received == link.history().size
@@ -179,6 +182,7 @@ spec fn Supervisor.written_by(self, position: Size) -> Int { @output_of(position
 spec fn Supervisor.has_only_read(self, before: Supervisor, position: Size) -> Bool {
   @changes_only(before, @members.size) and every at, member in @members {
     member.is_input_open() == before.members[at].is_input_open()
+      and member.exited_early() == before.members[at].exited_early()
       and (member.is_output_open
         or not before.members[at].is_output_open
         or (at == position and Processes.read_output(position) returned false))

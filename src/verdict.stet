@@ -16,6 +16,7 @@ pub fn concerns(outcome: Outcome) -> List<Concern> {
   claim result.is_empty()
     == (outcome.undelivered.is_empty()
       and not outcome.was_input_open
+      and not outcome.exited_early
       and not outcome.was_output_open
       and outcome.force is :unforced
       and outcome.ending is some(ending)
@@ -25,12 +26,15 @@ pub fn concerns(outcome: Outcome) -> List<Concern> {
   // Input that was never read is always pointed out, whatever else went wrong.
   claim result.has(:left_input_unread) == (outcome.undelivered.size > 0)
 
+  // So is an early exit, even if its descendants went on to overrun.
+  claim if outcome.exited_early { result.has(:ended_before_input) }
+
   var found = List<Concern>()
-  if outcome.force is not :unforced {
-    found.push(:overran)
-  } else if outcome.was_input_open {
+  if outcome.exited_early or (outcome.was_input_open and outcome.force is :unforced) {
     found.push(:ended_before_input)
   }
+
+  if outcome.force is not :unforced { found.push(:overran) }
 
   if outcome.ending is some(ending) {
     match ending.exit {
