@@ -226,20 +226,65 @@ fn Supervisor.relay(edit self, now: Millis) {
     invariant @remembers_stages(old self, now)
     invariant @keeps_bytes(old self)
 
-    if not @members[position].is_running() { continue }
-    if Processes.reap(position) is :ended(ending) {
-      @finish(position, End { at: now, ending })
-      continue
-    }
-
-    if @members[position].is_fed() {
-      can_receive_more = position > 0 and @members[position - 1].is_running()
-      @link_into(position).deliver(now, can_receive_more)
-    }
-
-    if @wants_output(position) { _ = @collect_output(position) }
-    if @members[position].keeps_too_much() { @make_ordinary(position) }
+    if @members[position].is_running() { @attend_to(position, now) }
   }
+}
+
+// Finds that a stage has ended, or else moves its input and its output along.
+fn Supervisor.attend_to(edit self, position: Size, now: Millis) {
+  proved require position < @members.size and @members[position].is_running()
+
+  claim before Processes.write_input(stage, _) { stage == position and (old self).may_feed(stage) }
+  claim before Processes.close_input(stage) {
+    stage == position
+      and (old self).may_feed(stage)
+      and (stage == 0 or not (old @members)[stage - 1].is_running())
+  }
+
+  claim @members.size == (old @members).size
+  claim every at, member in @members { member.force == (old @members)[at].force }
+  claim every at, member in @members {
+    member.end == (old @members)[at].end
+      or (at == position and Processes.reap(at) returned :ended(_))
+  }
+
+  claim old @countdown is none or identical(@countdown, old @countdown)
+  claim every stage: Size {
+    (old self).is_source(stage) or Processes.ask_to_stop(stage) never called
+  }
+
+  claim Processes.kill never called
+  claim @remembers_stages(old self, now)
+  claim @keeps_bytes(old self)
+
+  if Processes.reap(position) is :ended(ending) {
+    @finish(position, End { at: now, ending })
+    return
+  }
+
+  if @members[position].is_fed() { @feed(position, now) }
+  @pass_output_on(position)
+}
+
+fn Supervisor.feed(edit self, position: Size, now: Millis) {
+  proved require position < @members.size and @members[position].is_running()
+
+  claim @changes_only(old self, @members.size)
+  claim @remembers_stages(old self, now)
+  claim @keeps_bytes(old self)
+
+  can_receive_more = position > 0 and @members[position - 1].is_running()
+  @link_into(position).deliver(now, can_receive_more)
+}
+
+fn Supervisor.pass_output_on(edit self, position: Size) {
+  proved require position < @members.size and @members[position].is_running()
+
+  claim @has_only_read(old self, position)
+  claim @keeps_bytes(old self)
+
+  if @wants_output(position) { _ = @collect_output(position) }
+  if @members[position].keeps_too_much() { @make_ordinary(position) }
 }
 
 fn Supervisor.enforce_cutoffs(edit self, now: Millis) {
@@ -542,6 +587,11 @@ fn Supervisor.finish(edit self, position: Size, end: End) {
   // deadline.
   claim Supervisor.collect_last_output(_, position) called
   claim @countdown is not none or every at in 0..position { not @members[at].is_running() }
+
+  // The only stage that it can signal is the source.
+  claim every stage: Size {
+    (old self).is_source(stage) or Processes.ask_to_stop(stage) never called
+  }
 
   // Its lines are let go just if it's clean, or if they're too much to keep.
   claim if verdict.concerns(@members[position].outcome_so_far(end)).is_empty() {
