@@ -41,7 +41,7 @@ survey.csv then has every reading, whole and once.
 
     drain resume ../samples/overrun.json --run 2 --out runs
 
-A new survey can run beside the resume. The sample writers then mix their lines, and each stays whole.
+A new survey can run beside the resume. The two sample writers' lines are then mixed, but whole.
 
 Each run gets a numbered folder, with `report.txt`, each stage's standard error in `NAME.log`, any
 `NAME.undelivered`, and the last stage's standard output in `output`. drain exits with 0 if every
@@ -195,9 +195,10 @@ more of its output. The time for which that happens during its own turn is added
 this goes for the source too.
 
 The added time comes only out of the surplus. It stops at the point that leaves every later stage
-its minimum and its whole backlog time, so where there's no surplus, nothing is added. It never
-makes a turn shorter, and doesn't lift the cap that's described below. A later stage that's held
-back too is measured as slow, so its backlog time may leave little surplus.
+its minimum and its whole backlog time, unless that's in doubt (see below). So where there's no
+surplus, nothing is added. It never makes a turn shorter, and doesn't lift the cap that's described
+below. A later stage that's held back too is measured as slow, so its backlog time may leave little
+surplus.
 
 What a stage has yet to write when it's stopped is lost. A larger `backlog_bytes` lets drain take
 that output, and save whatever the next stage doesn't read.
@@ -328,7 +329,7 @@ How and when a stage's strays are stopped is only tested, and so is a signal dur
 - It happens only with `--keep`, after the chain has stopped and the final report has been saved,
   and it always happens then. The exit code is still the report's.
 - It never removes this run, or the newest K of the runs that were found. It considers every older
-  one, even if some can't be removed.
+  one, even if some can't be removed, unless it couldn't see the way to a listed file.
 - The only folder that it asks to remove for a run has that run's name.
 - Saved input that was found is removed only if a resume of it was found to be clean. It's gone
   from the disk before the rest of the run is removed, so it can't outlast the marks of its resumes.
@@ -336,18 +337,19 @@ How and when a stage's strays are stopped is only tested, and so is a signal dur
 
 Finding the runs, their saved input, their clean resumes and the way to each file is only tested. So
 is sparing a run that's still running, is being resumed or has just been resumed by this one. So are
-the messages, that a run with no reason to stay really goes, and that nothing outside its folder does.
+the messages, that a run with no reason to stay really goes, and that nothing outside it does.
 
 ## What's only tested
 - On simulated stages that stall, crash, expand or shrink their input, exit and leave a child,
-  ignore signals or survive a kill: that all are stopped or killed in time, that each byte is either read by the next stage or
-  kept for saving, and that each verdict agrees with what the stage really did. With a writer of any
-  steady speed up to 300 kB/s that has read 4 KiB, that no stage goes on past its own time while the
-  writer really needs it, unless it's held back while that speed is in doubt. Where some hold their
-  output, that a capped turn really ends with half of the spare time left. That a source or a sort
-  that only waits for drain is stopped only when the stages below it need the time, as far as drain
-  can measure that. That with time for everything, a pause of up to a second below a sort gets no
-  stage stopped, and nor does a longer one that was caught up from before the signal.
+  ignore signals or survive a kill: that all are stopped or killed in time, that each byte is either
+  read by the next stage or kept for saving, and that each verdict agrees with what the stage really
+  did. With a writer of any steady speed up to 300 kB/s that has read 4 KiB, that no stage goes on
+  past its own time while the writer really needs it, unless it's held back while that speed is in
+  doubt. Where some hold their output, that a capped turn really ends with half of the spare time
+  left. That a source or a sort that only waits for drain is stopped only when the stages below it
+  need the time, as far as drain can measure that. That with time for everything, a pause of up to a
+  second below a sort gets no stage stopped, and nor does a longer one that was caught up from
+  before the signal.
 - On the same simulated stages, as line-for-line ones: that over several resumes that each lose
   power, every line is recorded once, whole and in order, or is still saved.
 - On a simulated machine: power cuts, a full, failing or slow disk, a signal during the launch, and
@@ -369,6 +371,8 @@ the messages, that a run with no reason to stay really goes, and that nothing ou
   stage running. That resuming the overrun sample records every reading, even if the power fails
   again or despike is stopped in the middle of a line, and that 200 MB of saved input is fed whole.
   That `--keep` follows no link, clears out 3,000 runs, and finishes if nobody reads its messages.
+  That a writer's pause or slow start gets no stage stopped, that a renamed run saves in its own
+  folder, and that a stage that quits early isn't clean while its child lingers or reads on.
 
 drain can't see inside a stage. What a stopped writer or ordinary stage had read and not yet written
 is reported as possibly missing, and isn't saved.

@@ -210,7 +210,6 @@ fn Supervisor.relay(edit self, now: Millis) {
   claim @keeps_bytes(old self)
 
   for position in 0..@members.size {
-    invariant @members.size == (old @members).size
     invariant every at, member in @members {
       before = (old @members)[at]
       member.force == before.force
@@ -222,7 +221,6 @@ fn Supervisor.relay(edit self, now: Millis) {
       (old self).is_source(stage) or Processes.ask_to_stop(stage) never called
     }
 
-    invariant Processes.kill never called
     invariant @remembers_stages(old self, now)
     invariant @keeps_bytes(old self)
 
@@ -330,6 +328,8 @@ fn Supervisor.enforce_cutoffs(edit self, now: Millis) {
   demands = running.map(position => @members[position].demand())
   cutoffs = clock.cutoffs(now, first, demands, holders, is_held_back)
   for at, position in running {
+    // The stages that are done have met their cutoffs, and the rest are as they were. Some of this
+    // can be left out, but the proof then takes a long search.
     invariant @members.size == (old @members).size and @countdown is not none
     invariant @remembers_signals(old self, now)
     invariant @remembers_stages(old self, now)
