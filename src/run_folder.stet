@@ -81,7 +81,7 @@ pub fn RunFolder.output(self) -> Path { "{@current_path()}/{output_name}" }
 
 pub fn RunFolder.open_log(self, stage: Str) -> net.Conn {
   name = "{stage}.log"
-  file = match FileControl.open_append(@opened.handle.entry(name), 0o666) {
+  file = match FileControl.open_append(@opened.handle.entry(name), 0o600) {
     :ok(handle) => handle
     :failed(reason) => fail @opened.error(name, reason)
   }

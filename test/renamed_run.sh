@@ -82,6 +82,7 @@ renamed_during_launch() {
   run_chain 0
   expect_runs leg-1
   [ "$(cat runs/leg-1/sonar.log)" = hello ] || fail "the source's log is missing"
+  [ "$(stat -c %a runs/leg-1/sonar.log)" = 600 ] || fail "others can read the log"
 }
 
 # The run lands inside an old one, which --keep would otherwise remove.
