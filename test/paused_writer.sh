@@ -1,5 +1,5 @@
 #!/bin/sh
-# A fast writer that pauses, or was slow to start, doesn't get the stage above it stopped.
+# A writer that pauses, or was slow to start, doesn't get the stage above it stopped.
 set -e
 . "$(dirname "$0")/helpers.sh"
 
@@ -35,7 +35,20 @@ slow_start() {
   expect_lines 2000001
 }
 
+# The writer takes a page at a time, and is so little faster than the stage above it that its pipe
+# is neither empty nor full for several seconds.
+partly_full_pipe() {
+  echo 'for i in $(seq 40); do seq 100000 100584; sleep 0.2; done' > middle.sh
+  cat > record.sh <<'END'
+read x; sleep 1; echo "$x"
+while dd bs=4096 count=1 of=page 2> /dev/null && [ -s page ]; do cat page; sleep 0.17; done
+END
+  run_survey 30 1 'cat > held; sh middle.sh' 'sh record.sh'
+  expect_lines 23400
+}
+
 start_case pause 300 0.5
 start_case pause 60 0.1
 start_case slow_start
+start_case partly_full_pipe
 expect_cases_to_pass
