@@ -596,6 +596,26 @@ test "with time for everything, a pause of up to a second gets no stage stopped"
   expect outcomes.all(outcome => outcome.finished_by_itself())
 }
 
+type ModestSpeed = Int where 4 <= it <= 60
+type Load = Int where 25 <= it <= 140
+
+test "a short pause gets no steady stage stopped, however full that leaves the pipe" (
+  speed: ModestSpeed,
+  load: Load,
+  progress: Percent,
+  time: ShortTime,
+) {
+  set_time_limit(120s)
+
+  // The source writes for 6 s of the 30, at `load` percent of the writer's speed.
+  rate = speed * load / 100
+  source = Behavior { speed: rate, supply: 6000 * rate, temper: :ignores }
+  writer = Behavior { speed, pause: Pause { after: 60 * rate * progress, time } }
+  plan = Chain { ..chain_of(2), deadline: 31_000, backlog_limit: 32 << 20 }
+  outcomes = run_plan(plan, [source, writer], signals_at: [0])
+  expect outcomes.all(outcome => outcome.finished_by_itself())
+}
+
 type LongTime = Int where 1000 <= it <= 10_000
 
 test "with time for everything, a pause that's been caught up from gets no stage stopped" (
