@@ -97,8 +97,11 @@
   asked to stop.
 - A stage that's still there 0.2 s after SIGKILL is reported, and the chain goes on without it.
   Its input is closed when the others have ended, so that what's in its pipe can be saved.
-- Progress inside a pipe's 64 KiB can't be seen, so the backlog time of a very slow stage is
-  overestimated. The byte counts in the report are exact.
+- To count a pipe that's partly full, drain takes its bytes out and puts them straight back, at most
+  every 50 ms. A stage that reads without waiting may find it empty for that instant.
+- Progress of under 4 KiB can't be seen, and a pipe that has filled isn't counted again until it has
+  been emptied. So the backlog time of a very slow stage is overestimated, and so is that of one
+  that's on its last pipeful. The byte counts in the report are exact.
 - Every stage is taken to have read at least 4 KiB, or all that it was given if that's less. Until
   it has, its backlog time can be too short. A stage that slows down is measured at its new speed
   once input has been waiting behind its pipe for two seconds, or for 8 KiB of reading if that's

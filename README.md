@@ -245,6 +245,9 @@ A stage's *backlog* is the input that drain is holding for it, until its pipe ha
 - What's read from a stage goes to the end of the next stage's backlog, apart from a line-for-line
   stage's unfinished line, which waits. The backlog is offered to that stage's pipe in order, and
   loses just what the pipe accepts.
+- What's taken out of a running stage's pipe to be counted is put straight back, and nothing else is.
+  That the pipe takes it all is checked on every call. That the stage meanwhile gets no bytes out of
+  order is only tested.
 - A stage's undelivered input is what its pipe gave back and then its backlog, after any that it
   read and didn't handle. A save of it is always tried, and it's marked as saved only if that
   succeeded, was synced and wasn't found to be only in memory.
@@ -348,8 +351,8 @@ the messages, that a run with no reason to stay really goes, and that nothing ou
   doubt. Where some hold their output, that a capped turn really ends with half of the spare time
   left. That a source or a sort that only waits for drain is stopped only when the stages below it
   need the time, as far as drain can measure that. That with time for everything, a pause of up to a
-  second below a sort gets no stage stopped, and nor does a longer one that was caught up from
-  before the signal.
+  second below a sort or a steady stage gets no stage stopped, and nor does a longer one that was
+  caught up from before the signal.
 - On the same simulated stages, as line-for-line ones: that over several resumes that each lose
   power, every line is recorded once, whole and in order, or is still saved.
 - On a simulated machine: power cuts, a full, failing or slow disk, a signal during the launch, and

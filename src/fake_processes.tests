@@ -161,6 +161,12 @@ pub FakeProcesses is Processes {
     if not fake.asked_at.is_empty() { fake.was_fed_after_signal = true }
   }
 
+  fn borrow_input(edit self, stage: Size) -> List<u8> {
+    edit fake = @stages[stage]
+    if fake.input.size >= pipe_capacity { panic("the pipe may hold more than one read can take") }
+    replace(edit fake.input, [])
+  }
+
   fn take_back_input(edit self, stage: Size) -> List<u8> {
     edit fake = @stages[stage]
     if fake.exit is none and fake.killed_at is none { panic("the stage could still read its pipe") }

@@ -168,6 +168,31 @@ pub fn Link.deliver(edit self, now: Millis, can_receive_more: Bool) {
   }
 }
 
+// Tells the meter how much is in a pipe that's neither empty nor full, if that's due. There's no
+// call that asks, so this takes the bytes out and puts them straight back.
+pub fn Link.count_unread(edit self) {
+  claim before Processes.borrow_input(stage) {
+    stage == old @stage and not old @is_closed and old @meter.in_pipe < 65_536
+  }
+
+  // The pipe gets back all that it held, once, and nothing else.
+  claim Processes.borrow_input.calls.size <= 1
+  claim Processes.write_input.calls.size == Processes.borrow_input.calls.size
+  claim before Processes.write_input(stage, bytes) {
+    stage == old @stage and any Processes.borrow_input returned unread { bytes == unread }
+  }
+
+  claim every Processes.write_input(_, bytes) returned count { count == bytes.size }
+  claim after Processes.borrow_input returned unread { Meter.record_count(_, unread.size) called }
+  claim identical(self, Link { ..old self, meter: @meter })
+
+  if @is_closed or not @meter.is_count_due() { return }
+  unread = Processes.borrow_input(@stage)
+  count = Processes.write_input(@stage, unread)
+  if count < unread.size { panic("a pipe has room for what it just held") }
+  @meter.record_count(count)
+}
+
 // The pipe was closed while the stage's own process was still there.
 pub fn Link.was_given_end(self) -> Bool { @is_closed and not @exited_early }
 

@@ -66,9 +66,11 @@ const could_not_start: u8 = 2
 const report_not_saved: u8 = 3
 
 // The stages are reached only through the functions whose claims say how.
-claim never uses Processes.write_input except [Link.deliver]
+claim never uses Processes.write_input except [Link.deliver, Link.count_unread]
+claim never uses Processes.borrow_input except [Link.count_unread]
 claim never uses Processes.close_input except [Link.deliver]
 claim never uses Link.deliver except [Supervisor.step]
+claim never uses Link.count_unread except [Supervisor.step]
 claim never uses Processes.kill except [Supervisor.step]
 claim never uses Processes.ask_to_stop except [Supervisor.step, Supervisor.start_countdown]
 claim never uses Processes.read_output except [Supervisor.collect_output]

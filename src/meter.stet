@@ -1,8 +1,8 @@
 // Measures how fast a stage reads its input.
 //
-// We can see whether a pipe is empty, but not how full it is. So bytes count as read once the pipe
-// is found empty, or once more has gone in behind them than the pipe can hold. Time counts only
-// while input is waiting, so that a stage that's fed slowly isn't taken for a slow one.
+// Bytes count as read once the pipe is found empty, once more has gone in behind them than the pipe
+// can hold, or once a count of the pipe finds them gone. Time counts only while input is waiting,
+// so that a stage that's fed slowly isn't taken for a slow one.
 import ./budget { Millis }
 import ./doubt { Doubt }
 
@@ -14,12 +14,16 @@ const sample_time = 1000
 // A stage that hasn't been seen to read anything may still have read this, if it was given so much.
 const least_bytes_read = 4096
 
+// How often a partly full pipe is counted. A wait that's seen this late isn't taken for a pause.
+const count_interval = 50
+
 data Sample { bytes: Size = 0, time: Millis = 0 }
 
 pub type Meter {
   pub readonly in_pipe: Size = 0,  // the most that the pipe may still hold
   is_backed_up: Bool = false,      // the last write left some input waiting behind the pipe
   observed_at: Millis = 0,
+  counted_at: Millis = 0,
   previous: Sample = Sample {},
   current: Sample = Sample {},
   doubt: Doubt = Doubt.new(),
@@ -93,6 +97,29 @@ pub fn Meter.observe(edit self, now: Millis, is_pipe_empty: Bool) {
   if not is_behind { @doubt = Doubt.new() }
 }
 
+// A pipe that may have filled can't be counted, since it holds more if the stage has enlarged it.
+pub fn Meter.is_count_due(self) -> Bool {
+  least_bytes_read <= @in_pipe < pipe_capacity and @observed_at - @counted_at >= count_interval
+}
+
+// The pipe was found to hold `unread` bytes. As in a full pipe, under a page isn't progress, so a
+// stage that only creeps along is still taken to have stalled.
+pub fn Meter.record_count(edit self, unread: Size) {
+  claim every speed: Int {
+    if (old self).is_cautious(speed, unread) { @is_cautious(speed, unread) }
+  }
+
+  spec has_moved = old @in_pipe - unread >= 4096
+  claim @in_pipe == if has_moved { unread } else { old @in_pipe }
+  claim @has_added(old self, old @in_pipe - @in_pipe, 0, can_end: has_moved)
+
+  @counted_at = @observed_at
+  if @in_pipe - unread < least_bytes_read { return }
+  @current.bytes += replace(edit @in_pipe, unread) - unread
+  @doubt.end_wait()
+  @end_sample_if_due()
+}
+
 // The pipe took `count` bytes, and `left` more are still waiting.
 pub fn Meter.record_write(edit self, count: Size, left: Size) {
   // A pipe that leaves some input waiting is full.
@@ -116,8 +143,8 @@ pub fn Meter.record_write(edit self, count: Size, left: Size) {
   if @is_backed_up { @end_sample_if_due() }
 }
 
-// Call this only when the pipe is empty or full. Otherwise some bytes that were read in this sample
-// haven't been counted yet, and would make the next one look fast.
+// Call this only when the pipe is empty, full or just counted. Otherwise some bytes that were read
+// in this sample haven't been counted yet, and would make the next one look fast.
 fn Meter.end_sample_if_due(edit self) {
   if @current.time >= sample_time and @current.bytes >= least_bytes_read {
     @previous = replace(edit @current, Sample {})

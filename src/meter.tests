@@ -61,6 +61,23 @@ test "what a stage read while its pipe was filling doesn't make it look fast lat
   expect meter.time_to_read(0) >= pipe_capacity / 3
 }
 
+test "a count shows a stage's progress in a pipe that's neither full nor empty" {
+  var meter = Meter.new()
+  meter.record_write(60_000, left: 0)
+  meter.observe(400, is_pipe_empty: false)
+  expect meter.is_count_due()
+
+  meter.record_count(20_000)
+  expect meter.time_to_read(0) == 300 and not meter.is_count_due()
+}
+
+test "a pipe that may have filled isn't counted until it has been emptied" {
+  var meter = Meter.new()
+  meter.record_write(each(pipe_capacity, 4 * pipe_capacity), left: 0)
+  meter.observe(60_000, is_pipe_empty: false)
+  expect not meter.is_count_due()
+}
+
 test "a stage that reads under 4 KiB in two seconds isn't taken to read more" {
   var meter = Meter.new()
   meter.keep_full(60_000, speed: 1)

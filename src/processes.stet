@@ -23,6 +23,10 @@ pub port Processes {
   is_input_empty(stage: Size) -> Bool
   close_input(stage: Size)
 
+  // Empties an input pipe that holds under 64 KiB. That takes one read, so a stage that's running
+  // gets no bytes from the middle.
+  borrow_input(stage: Size) -> List<u8>
+
   // Closes the input pipe of a stage that has ended, and returns what it left there.
   take_back_input(stage: Size) -> List<u8>
   ask_to_stop(stage: Size)
@@ -158,6 +162,13 @@ pub Launched is Processes {
   fn is_input_empty(self, stage: Size) -> Bool { Net.peek(@input(stage).read_end) is :quiet }
 
   fn close_input(self, stage: Size) { Net.close(@input(stage).write_end) }
+
+  fn borrow_input(self, stage: Size) -> List<u8> {
+    var unread = List<u8>()
+    unread.reserve(read_size)
+    _ = Net.read_some(@input(stage).read_end, edit unread, read_size)
+    unread
+  }
 
   fn take_back_input(self, stage: Size) -> List<u8> {
     pipe = @input(stage)

@@ -273,6 +273,7 @@ fn Supervisor.feed(edit self, position: Size, now: Millis) {
 
   can_receive_more = position > 0 and @members[position - 1].is_running()
   @link_into(position).deliver(now, can_receive_more)
+  @link_into(position).count_unread()
 }
 
 fn Supervisor.pass_output_on(edit self, position: Size) {

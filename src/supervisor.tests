@@ -616,6 +616,13 @@ test "a short pause gets no steady stage stopped, however full that leaves the p
   expect outcomes.all(outcome => outcome.finished_by_itself())
 }
 
+test "a writer that's a little behind, in a pipe that never fills, gets no stage stopped" {
+  source = Behavior { speed: 5, supply: 30_000, temper: :ignores }
+  plan = Chain { ..chain_of(2), deadline: 31_000 }
+  outcomes = run_plan(plan, [source, Behavior { speed: 4 }], signals_at: [0])
+  expect outcomes.all(outcome => outcome.finished_by_itself())
+}
+
 type LongTime = Int where 1000 <= it <= 10_000
 
 test "with time for everything, a pause that's been caught up from gets no stage stopped" (
