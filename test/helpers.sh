@@ -119,6 +119,35 @@ expect_gone() {
   done
 }
 
+# Runs the sample stages with a despike that can't finish, and expects no reading to be lost. The
+# arguments are the deadline, despike's rate and the writer's.
+slow_samples() {
+  cat > chain.json <<END
+{"deadline_seconds": $1, "save_seconds": 2, "files": ["o.csv"], "stages": [
+  {"name": "sonar", "command": ["$PROGRAM", "sample", "sonar", "--rate", "20000"]},
+  {"name": "despike", "line_for_line": true,
+   "command": ["$PROGRAM", "sample", "despike", "--rate", "$2"]},
+  {"name": "record", "line_for_line": true,
+   "command": ["$PROGRAM", "sample", "record", "--out", "o.csv", "--rate", "$3"]}
+]}
+END
+  start_chain
+  await test -s o.csv
+  sleep 5
+  lose_power
+  expect_exit 1
+  expect_within_ms "${1}000"
+  expect_report "sonar: clean"
+  expect_report "It overran"
+  expect_report "record: clean"
+  expect_report "Data may be missing at: despike."
+
+  sed '$d' o.csv > recorded
+  [ "$(tail -n 1 o.csv)" = "# end of $(wc -l < recorded) readings" ] || fail "no closing line"
+  seq "$(cut -d ' ' -f 2 runs/0001/sonar.log)" > pings
+  cat recorded runs/0001/despike.undelivered | cut -d, -f1 | cmp - pings
+}
+
 # Starts a function, with its arguments, in a folder of its own and beside any others.
 start_case() {
   folder=$(echo "$*" | tr ' ' -)
