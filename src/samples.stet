@@ -68,6 +68,8 @@ fn Despiker.push(edit self, next: Reading) -> Reading? {
 }
 
 pub fn despike(rate: Rate?) {
+  claim before Stdin.read(size) { size <= 4096 }
+
   var pace = Pace.new(rate), despiker = Despiker {}
   io.each_stdin_line(line => {
     reading = Reading.parse(line) else fail BadReading { line: line.utf8_lossy() }
@@ -80,6 +82,8 @@ pub fn despike(rate: Rate?) {
 
 // Adds its input to a file, and then a line that shows that the input was complete.
 pub fn record(path: Path, rate: Rate?) {
+  claim before Stdin.read(size) { size <= 4096 }
+
   file = open_to_append(path)
   var pace = Pace.new(rate), count = 0
   io.each_stdin_line(line => {
