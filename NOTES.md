@@ -68,6 +68,9 @@
     leave its mark in the wrong one, whatever is renamed or removed meanwhile.
 27. Sample writers that share a file record every reading, whole and once, and none waits for another
     to end. That needs a local disk, since appends over NFS can overwrite each other.
+28. A slow early stage never eats the time that a steady sample writer needs, with the default
+    `finish_seconds`, if it can record 64 KiB in that time and isn't flooded before the stage above
+    may be stopped. So the sample stages read a page at a time, and never enlarge their pipes.
 
 ## Other rules
 - Only the first signal counts. Later ones neither restart the countdown nor hurry it.

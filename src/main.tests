@@ -196,6 +196,24 @@ test "the sample stages pass readings on, and mark their end" {
   })
 }
 
+test "the sample writer records each line with a plain newline, however it ended" {
+  with_chain("", () => {
+    input = "1,42000\n\n2,42010\r\n3,42020"
+    expect run_command("sample record --out o.csv", input: input).exit_code == 0
+    expect run_command("sample record --out o.csv --rate 5").exit_code == 0
+    expect read_file("o.csv")
+      == "1,42000\n\n2,42010\n3,42020\n# end of 4 readings\n# end of 0 readings\n"
+  })
+}
+
+test "the sample writer records a line that's longer than any read" {
+  with_chain("", () => {
+    line = "a".repeat(300_000)
+    expect run_command("sample record --out o.csv", input: line).exit_code == 0
+    expect read_file("o.csv") == "{line}\n# end of 1 readings\n"
+  })
+}
+
 test "however sample writers that share a file overlap, each reading is there whole and once" {
   with_chain("", () => {
     inputs = ["1,5\n2,5\n", "10,600\n20,600\n", "100,70000\n200,70000\n"]

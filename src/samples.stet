@@ -1,6 +1,8 @@
 // Made-up stages, for trying the supervisor out. A reading is a line of "ping,depth", in cm.
 import io
 import sockets
+import streams
+import system
 import tasks
 import unix { FileControl }
 
@@ -34,6 +36,30 @@ fn Pace.wait_for_turn(edit self) {
   // A sleep that ran over is made up for, but time spent idle isn't.
   @due = max(@due, now - 20ms) + 1s / rate
   if @due > now { _ = tasks.sleep(@due - now) }
+}
+
+// drain goes by how fast a stage reads, so a stage should read little more than it's working on.
+// `io.each_stdin_line` reads 64 KiB ahead, and Stet enlarges a pipe that's read in such pieces.
+const read_size = 4096
+
+const byte_order_mark = "\u{feff}"
+
+// Gives `handle` the same lines as `io.each_stdin_line` would.
+fn each_input_line<E>(handle: fn([u8]) fails E) {
+  var lines = streams.LineReader.new(system.no_limit)
+  while lines.next(read_page) {
+    line = lines.line()
+    handle(if lines.number == 1 { line.strip_prefix(byte_order_mark) else line } else { line })
+  }
+}
+
+fn read_page() -> List<u8>? {
+  match Stdin.read(read_size) {
+    :ok(bytes) => bytes
+    :closed => none
+    :failed(reason) => fail io.Error { path: "standard input", reason }
+    :timed_out | :canceled | :malformed => fail NoAnswer {}
+  }
 }
 
 // The seabed rises and falls by 10 m, and every 37th ping echoes off a fish instead.
@@ -71,7 +97,7 @@ pub fn despike(rate: Rate?) {
   claim before Stdin.read(size) { size <= 4096 }
 
   var pace = Pace.new(rate), despiker = Despiker {}
-  io.each_stdin_line(line => {
+  each_input_line(line => {
     reading = Reading.parse(line) else fail BadReading { line: line.utf8_lossy() }
     if despiker.push(reading) is some(ready) { io.write_stdout(ready.line()) }
     pace.wait_for_turn()
@@ -86,7 +112,7 @@ pub fn record(path: Path, rate: Rate?) {
 
   file = open_to_append(path)
   var pace = Pace.new(rate), count = 0
-  io.each_stdin_line(line => {
+  each_input_line(line => {
     append(file, concat([line, "\n"]))
     count += 1
     pace.wait_for_turn()

@@ -47,8 +47,16 @@ END
   expect_lines 23400
 }
 
+sample_writer() {
+  echo 'for i in $(seq 40); do seq 100000 100584; sleep 0.2; done' > middle.sh
+  run_survey 30 1 'cat > held; sh middle.sh' \
+    "read x; sleep 1; exec '$PROGRAM' sample record --out o.csv --rate 3500"
+  [ "$(tail -n 1 o.csv)" = "# end of 23399 readings" ] || fail "readings are missing"
+}
+
 start_case pause 300 0.5
 start_case pause 60 0.1
 start_case slow_start
 start_case partly_full_pipe
+start_case sample_writer
 expect_cases_to_pass
