@@ -16,6 +16,9 @@ pub table Growth | tenths: Size {
 // A stage reads nothing for `time`, once it has read `after` bytes and has more waiting.
 pub data Pause { after: Size, time: Millis }
 
+// A stage goes at this speed from then on.
+pub data Surge { at: Millis, speed: Size }
+
 // How a stage behaves. The source makes up the bytes that it reads.
 pub data Behavior {
   speed: Size = 100,            // bytes in each millisecond
@@ -31,6 +34,8 @@ pub data Behavior {
   sort_time: Millis = 0,    // how long it goes on holding once its input has ended
   growth: Growth = :copies,
   pause: Pause? = none,
+  surge: Surge? = none,
+  read_size: Size? = none,  // it takes this much from its pipe at once, and then works through it
 }
 
 pub data FakeStage {
@@ -40,6 +45,7 @@ pub data FakeStage {
   handled: List<u8> = [],  // all that it has read
   made: List<u8> = [],     // all the output that it has made of that
   held: Size = 0,          // how many of the last of those it has yet to write
+  read_ahead: Size = 0,    // how much of what it has read it has yet to work through
   paused_for: Millis = 0,
   first_input_at: Millis? = none,
   first_output_at: Millis? = none,
@@ -80,18 +86,32 @@ fn FakeStage.work(edit self, now: Millis, time: Millis, is_source: Bool, is_writ
   if @behavior.forks_at is some(at) and now >= at and @forked_at is none { @forked_at = now }
 
   room = (pipe_capacity - @output.size) * 10 / max(@behavior.growth.tenths, 10)
-  most = min(@behavior.speed * time, room)
+  speed = if @behavior.surge is some(surge) and now >= surge.at {
+    surge.speed
+  } else {
+    @behavior.speed
+  }
+
+  most = min(speed * time, room)
   if is_source { @take_readings(now, most) }
-  count = @limit_by_pause(min(most, @input.size), time)
+  count = @limit_by_pause(@read_for_work(most), time)
   @handled.extend(@input[..count])
   @input.remove_range(0, count)
   if not is_writer { @make_output(count) }
   is_sorted = @input_closed_at is some(at) and now >= at + @behavior.sort_time
   @write_held(is_holding: now < @behavior.holds_until and not is_sorted)
 
-  if @held == 0 and @input_closed_at is some(at) and now >= at + @behavior.finish {
+  if @held + @read_ahead == 0 and @input_closed_at is some(at) and now >= at + @behavior.finish {
     @exit = :exited(0)
   }
+}
+
+// Works through up to `most` bytes, and returns how many it has to read for that.
+fn FakeStage.read_for_work(edit self, most: Size) -> Size {
+  lacking = max(most - @read_ahead, 0)
+  count = min(lacking.round_up(@behavior.read_size else 1), @input.size)
+  @read_ahead = max(@read_ahead + count - most, 0)
+  count
 }
 
 // Returns how many of `count` bytes it reads in this much time.

@@ -40,7 +40,7 @@ fn Pace.wait_for_turn(edit self) {
 
 // drain goes by how fast a stage reads, so a stage should read little more than it's working on.
 // `io.each_stdin_line` reads 64 KiB ahead, and Stet enlarges a pipe that's read in such pieces.
-const read_size = 4096
+pub const read_size = 4096
 
 const byte_order_mark = "\u{feff}"
 

@@ -1,5 +1,6 @@
 import ./budget { Allowance }
-import ./fake_processes { Behavior, FakeProcesses, FakeStage, Growth, Pause, Temper }
+import ./fake_processes { Behavior, FakeProcesses, FakeStage, Growth, Pause, Surge, Temper }
+import ./samples
 import ./verdict
 
 with Processes = FakeProcesses {}
@@ -645,6 +646,37 @@ test "a steadily slow writer finishes below an endless stage, even if it has jus
   plan = Chain { ..chain_of(2), deadline: 21_000, backlog_limit: 32 << 20 }
   outcomes = run_plan(plan, [endless, Behavior { speed }], signals_at: [each(0, 2000)])
   expect outcomes[0].force is :killed(_) and outcomes[1].finished_by_itself()
+}
+
+// In its finish time of 6 s, the slowest of these can only just record 64 KiB.
+type SampleSpeed = Int where 11 <= it <= 100
+type Factor = Int where 2 <= it <= 10
+type Second = Int where 0 <= it <= 24
+
+// Runs a writer that reads as the sample does, with the default allowances for a 30 s deadline. The
+// stage above has more than it can get through. The signal comes after 5 s.
+fn run_sample_writer(speed: Size, above: Behavior) -> Outcome {
+  var plan = Chain { ..chain_of(3), deadline: 30_000, save_time: 2000, backlog_limit: 32 << 20 }
+  for edit stage in plan.stages { stage.allowance = Allowance { finish: 2000, grace: 1000 } }
+  plan.stages[2].allowance.finish = 6000
+  behaviors = [Behavior { speed: 1200 }, above, Behavior { speed, read_size: samples.read_size }]
+  run_plan(plan, behaviors, signals_at: [5000])[2]
+}
+
+test "a steady sample writer finishes, whenever the stage above goes faster than it" (
+  speed: SampleSpeed,
+  load: Percent,
+  factor: Factor,
+  second: Second,
+) {
+  set_time_limit(120s)
+
+  // The stage above can't be stopped for 7 s, or for 2 s after the writer falls behind. Any more
+  // than this would be a flood in that time.
+  most = if second < 7 { 2 } else if speed < 22 { 3 } else { 10 }
+  surge = Surge { at: second * 1000, speed: speed * min(factor, most) }
+  above = Behavior { speed: speed * load / 100, surge }
+  expect run_sample_writer(speed, above).finished_by_itself()
 }
 
 // A chain in which every stage but the source is line-for-line. A fake source's lines have 251
