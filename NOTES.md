@@ -106,9 +106,9 @@
   been emptied. So the backlog time of a very slow stage is overestimated, and so is that of one
   that's on its last pipeful. The byte counts in the report are exact.
 - Every stage is taken to have read at least 4 KiB, or all that it was given if that's less. Until
-  it has, its backlog time can be too short. A stage that slows down is measured at its new speed
-  once input has been waiting behind its pipe for two seconds, or for 8 KiB of reading if that's
-  longer. Its speed stays in doubt for just as long.
+  it has, its backlog time can be too short. A stage that had kept up is measured afresh once it has
+  read 4 KiB since falling behind. One that slows down while it's behind is measured at its new speed
+  after two seconds, or after 8 KiB of reading if that's longer. Either stays in doubt for that long.
 - The writer's backlog time covers what has reached it. What the stages above it will go on to write
   during their own finish and grace times isn't foreseen.
 - If a stage's program is missing, no stage is started. The source is always started last.

@@ -310,10 +310,11 @@ How and when a stage's strays are stopped is only tested, and so is a signal dur
 - A capped turn's cutoff leaves the later stages their minimums and at least half of the spare time,
   even if the stage has to be killed. A turn is capped just while some stage between it and the
   running writer has been holding at every step since it began.
-- A backlog time is at most half as long again as the measured speed suggests. It's at least half as
-  long again as the stage needs at its top speed, if the stage has been behind whenever it had
-  input, has been seen to read 4 KiB, and has a 64 KiB pipe. For a stage that kept up and then fell
-  behind, it's only tested that the estimate catches up within two seconds.
+- A backlog time is at most half as long again as the measured speed suggests, either lately or since
+  the stage fell behind. It's at least half as long again as the stage needs at its top speed, if the
+  stage has been behind whenever it had input, has been seen to read 4 KiB, and has a 64 KiB pipe.
+  For a stage that kept up and then fell behind, it's only tested that the estimate catches up once
+  it has read 4 KiB more.
 
 **The report**
 - A stage is clean exactly when it read all its input, didn't end early or overrun, exited with 0,

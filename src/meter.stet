@@ -19,6 +19,13 @@ const count_interval = 50
 
 data Sample { bytes: Size = 0, time: Millis = 0 }
 
+// Half as long again as `count` bytes take at this sample's speed.
+fn Sample.time_for(self, count: Int) -> Millis {
+  require @bytes > 0, count >= 0
+
+  Int(i128(count) * @time * 3 / (@bytes * 2))
+}
+
 pub type Meter {
   pub readonly in_pipe: Size = 0,  // the most that the pipe may still hold
   is_backed_up: Bool = false,      // the last write left some input waiting behind the pipe
@@ -26,6 +33,7 @@ pub type Meter {
   counted_at: Millis = 0,
   previous: Sample = Sample {},
   current: Sample = Sample {},
+  since_behind: Sample = Sample {},  // all that has been seen since the stage last fell behind
   doubt: Doubt = Doubt.new(),
 }
 
@@ -82,19 +90,22 @@ pub fn Meter.observe(edit self, now: Millis, is_pipe_empty: Bool) {
   is_behind = @is_backed_up or not is_pipe_empty
   if is_behind {
     @current.time += now - @observed_at
+    @since_behind.time += now - @observed_at
     @doubt.add_wait(now - @observed_at)
   }
 
   @observed_at = now
 
   if is_pipe_empty {
-    @current.bytes += replace(edit @in_pipe, 0)
-    @doubt.end_wait()
+    @add_progress(replace(edit @in_pipe, 0))
     @end_sample_if_due()
   }
 
   // The samples of a stage that has caught up may have a pause of any length in them.
-  if not is_behind { @doubt = Doubt.new() }
+  if not is_behind {
+    @doubt = Doubt.new()
+    @since_behind = Sample {}
+  }
 }
 
 // A pipe that may have filled can't be counted, since it holds more if the stage has enlarged it.
@@ -115,8 +126,7 @@ pub fn Meter.record_count(edit self, unread: Size) {
 
   @counted_at = @observed_at
   if @in_pipe - unread < least_bytes_read { return }
-  @current.bytes += replace(edit @in_pipe, unread) - unread
-  @doubt.end_wait()
+  @add_progress(replace(edit @in_pipe, unread) - unread)
   @end_sample_if_due()
 }
 
@@ -137,10 +147,15 @@ pub fn Meter.record_write(edit self, count: Size, left: Size) {
 
   @is_backed_up = left > 0
   pushed_out = max(@in_pipe + count - pipe_capacity, 0)
-  @current.bytes += pushed_out
   @in_pipe += count - pushed_out
-  if pushed_out > 0 { @doubt.end_wait() }
+  if pushed_out > 0 { @add_progress(pushed_out) }
   if @is_backed_up { @end_sample_if_due() }
+}
+
+fn Meter.add_progress(edit self, bytes: Size) {
+  @current.bytes += bytes
+  @since_behind.bytes += bytes
+  @doubt.end_wait()
 }
 
 // Call this only when the pipe is empty, full or just counted. Otherwise some bytes that were read
@@ -171,20 +186,25 @@ pub fn Meter.time_to_read(self, queued: Size) -> Millis {
       > 3 * (@in_pipe + queued) * (@previous.time + @current.time)
   }
 
-  // It gets no more than that at the measured speed, since the rest is for the other stages.
+  // It gets no more than that at the measured speed, since the rest is for the other stages. If the
+  // samples reach back to before it fell behind, the speed since then is measured too.
   claim 2 * result * seen <= 3 * (@in_pipe + queued) * (@previous.time + @current.time)
+    or (4096 <= @since_behind.bytes < seen
+      and 2 * result * @since_behind.bytes <= 3 * (@in_pipe + queued) * @since_behind.time)
 
   counted = @previous.bytes + @current.bytes
   bytes = max(counted, (counted + @in_pipe).clamp(1, least_bytes_read))
   time = @previous.time + @current.time
-  needed = Int(i128(@in_pipe + queued) * time * 3 / (bytes * 2))
+  needed = Sample { bytes, time }.time_for(@in_pipe + queued)
   prove every speed: Int {
     if bytes <= speed * time { 2 * (needed + 1) * speed > 3 * (@in_pipe + queued) }
   } by {
     slower_takes_longer(@in_pipe + queued, bytes, time, speed, needed)
   }
 
-  needed
+  // What a stage read while it kept up took no time that could be seen, so it flatters the samples.
+  is_flattered = least_bytes_read <= @since_behind.bytes < counted
+  if is_flattered { max(needed, @since_behind.time_for(@in_pipe + queued)) } else { needed }
 }
 
 proof fn slower_takes_longer(waiting: Int, bytes: Int, time: Int, speed: Int, needed: Int) {

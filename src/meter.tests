@@ -84,14 +84,14 @@ test "a stage that reads under 4 KiB in two seconds isn't taken to read more" {
   expect meter.time_to_read(100_000 - pipe_capacity) == 150_000
 }
 
-test "a stage that has kept up for an hour is measured within two seconds of falling behind" {
+test "a stage that has kept up for an hour is measured once it's behind and has read a page" {
   var meter = Meter.new()
   for second in 0..3600 {
     meter.record_write(50_000, left: 0)
     meter.observe(second * 1000, is_pipe_empty: true)
   }
 
-  meter.keep_full(2000, speed: 100)
+  meter.keep_full(each(50, 1000, 2000), speed: 100)
   expect meter.time_to_read(1_000_000 - pipe_capacity) == 15_000
 }
 

@@ -679,6 +679,11 @@ test "a steady sample writer finishes, whenever the stage above goes faster than
   expect run_sample_writer(speed, above).finished_by_itself()
 }
 
+test "a sample writer that has kept up finishes when the stage above speeds up" {
+  above = Behavior { speed: 3, surge: Surge { at: 12_000, speed: 220 } }
+  expect run_sample_writer(22, above).finished_by_itself()
+}
+
 // A chain in which every stage but the source is line-for-line. A fake source's lines have 251
 // bytes, apart from the first, which has 11.
 fn labeled_chain_of(count: Size) -> Chain {
