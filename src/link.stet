@@ -182,8 +182,11 @@ pub fn Link.count_unread(edit self) {
     stage == old @stage and any Processes.borrow_input returned unread { bytes == unread }
   }
 
-  claim every Processes.write_input(_, bytes) returned count { count == bytes.size }
-  claim after Processes.borrow_input returned unread { Meter.record_count(_, unread.size) called }
+  claim after Processes.borrow_input returned unread {
+    Meter.record_count(_, unread.size) called
+      and any Processes.write_input returned count { count == unread.size }
+  }
+
   claim identical(self, Link { ..old self, meter: @meter })
 
   if @is_closed or not @meter.is_count_due() { return }
