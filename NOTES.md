@@ -1,9 +1,7 @@
 # Notes
 
 ## Open questions
-1. **Should a run go once its readings have reached the disk through several resumes?** Say that run
-   2 resumes run 1, loses power and saves the rest, and run 3 then resumes run 2 cleanly. No resume
-   of run 1 itself was clean, so it stays until it's removed by hand (rule 23).
+None.
 
 ## Rules that must always hold
 1. Everything that the chain started is stopped by the deadline, stray grandchildren included.
@@ -58,8 +56,9 @@
 22. Clearing out never delays stopping the chain or saving its report.
 23. Clearing out gives way to rules 2, 14, 16 and 17. An old run stays, whole, while it's running or
     being resumed, and the run that was just resumed stays too. One that saved input stays until a
-    resume of it has reported every stage clean and every file on disk. A run that's only partly
-    removed never has its saved input without the marks of its resumes.
+    resume of it has reported every stage clean and every file on disk, and a clean resume of that
+    resume doesn't count. A run that's only partly removed never has its saved input without the
+    marks of its resumes.
 24. A later stage's pause of up to a second gets no stage stopped, and nor does one that it has
     caught up from. While its speed is in doubt, the stage whose turn it is is held back instead.
 25. Clearing out never removes a file that this run listed, or any folder or link on the way to it.

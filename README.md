@@ -120,12 +120,17 @@ An older run stays, and the rest are still removed, if:
 - it's this run, or the one that this run resumed
 - it's still running, or is being resumed
 - it has saved input, and no resume of it has reported every stage clean and every file on disk.
-  Resume it, with `--again` if it has been resumed before, or remove it by hand. drain goes by the
-  resume's report, so the run also stays if that has been removed or renamed.
+  Resume it, with `--again` if its readings never reached the disk, or remove it by hand. drain goes
+  by the resume's report, so the run also stays if that has been removed or renamed.
 - a folder inside it has saved input, as when another run was moved there
 - one of this chain's `files` is in it, or is reached through it, with or without links. If drain
   can't see the way to one of them, it says so and removes nothing.
 - the disk won't let it be removed. A part of it may then be gone.
+
+A run whose readings reached the disk only through several resumes stays until you remove it by hand.
+Say that run 2 resumes run 1, loses power and saves the rest, and run 3 then resumes run 2 cleanly.
+No resume of run 1 itself was clean, so it's kept. Don't resume it to be rid of it, since `--again`
+would then record its readings twice.
 
 ## Strays
 A stage's descendants get its grace period to exit after it has. Any that are left are *strays*.

@@ -43,6 +43,37 @@ END
   expect_runs 0005
 }
 
+# Run 1's readings reach the disk through runs 2 and 3, so no resume of run 1 itself is clean.
+several_resumes() {
+  prepare 'sleep 1; exit 1'
+  run_chain 1
+
+  prepare 'read -r line; echo "$line"; exit 1'
+  start_resume 1
+  expect_exit 1
+
+  prepare cat
+  start_resume 2
+  expect_exit 0
+  expect_whole_report 0003 <<'END'
+This run resumes run 2.
+The chain ended by itself, with no countdown.
+
+record: clean, read 4 of 4 bytes
+
+On disk:
+  runs/0003/output: 4 bytes, synced
+
+Every stage was clean, and every file is on disk.
+END
+
+  run_chain 0 --keep 1
+  expect_messages "kept run 1: it has saved input, and no resume of it is known to have been clean" \
+    "removed run 2" "removed run 3"
+  expect_runs 0001 0004
+  seq 3 | cmp - runs/0001/record.undelivered
+}
+
 listed_file() {
   mkdir -p runs/2026 runs/2027
   echo 1 > runs/2026/output
@@ -79,6 +110,7 @@ working_folder() {
 }
 
 start_case failed_resume
+start_case several_resumes
 start_case listed_file
 start_case working_folder
 expect_cases_to_pass
