@@ -47,16 +47,18 @@ END
   expect_lines 23400
 }
 
+# The middle stage writes so many batches of so many lines, with so many seconds after each.
 sample_writer() {
-  echo 'for i in $(seq 40); do seq 100000 100584; sleep 0.2; done' > middle.sh
+  echo "for i in \$(seq $1); do seq 100001 $((100000 + $2)); sleep $3; done" > middle.sh
   run_survey 30 1 'cat > held; sh middle.sh' \
     "read x; sleep 1; exec '$PROGRAM' sample record --out o.csv --rate 3500"
-  [ "$(tail -n 1 o.csv)" = "# end of 23399 readings" ] || fail "readings are missing"
+  [ "$(tail -n 1 o.csv)" = "# end of $(($1 * $2 - 1)) readings" ] || fail "readings are missing"
 }
 
 start_case pause 300 0.5
 start_case pause 60 0.1
 start_case slow_start
 start_case partly_full_pipe
-start_case sample_writer
+start_case sample_writer 40 585 0.2
+start_case sample_writer 1 11000 8
 expect_cases_to_pass
