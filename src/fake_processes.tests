@@ -94,7 +94,7 @@ fn FakeStage.work(edit self, now: Millis, time: Millis, is_source: Bool, is_writ
 
   most = min(speed * time, room)
   if is_source { @take_readings(now, most) }
-  count = @limit_by_pause(@read_for_work(most), time)
+  count = @read_for_work(@limit_by_pause(min(most, @read_ahead + @input.size), time))
   @handled.extend(@input[..count])
   @input.remove_range(0, count)
   if not is_writer { @make_output(count) }
@@ -114,12 +114,13 @@ fn FakeStage.read_for_work(edit self, most: Size) -> Size {
   count
 }
 
-// Returns how many of `count` bytes it reads in this much time.
+// Returns how many of `count` bytes it works through in this much time.
 fn FakeStage.limit_by_pause(edit self, count: Size, time: Millis) -> Size {
   pause = @behavior.pause else return count
   if count == 0 or @paused_for >= pause.time { return count }
-  if @handled.size == pause.after { @paused_for += time }
-  min(count, pause.after - @handled.size)
+  if @handled.size < pause.after { return min(count, pause.after - @handled.size) }
+  @paused_for += time
+  0
 }
 
 // Repeats or cuts the last `count` bytes that it read.

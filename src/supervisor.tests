@@ -157,13 +157,18 @@ test "a supervisor that wakes too late stops everything at once" {
 // Like `sort`, this writes nothing until its input has ended.
 const sorter = Behavior { speed: 5000, holds_until: Int.max_value() }
 
-// Runs a sonar, a despiker, a third stage and a recorder, with the default allowances for a 30 s
-// deadline. That leaves 14.25 s spare. The signal comes after 5 s.
-fn run_survey(behaviors: [Behavior]) -> List<Outcome> {
-  var plan = Chain { ..chain_of(4), deadline: 30_000, save_time: 2000, backlog_limit: 32 << 20 }
+// A chain with the default allowances for a 30 s deadline.
+fn usual_chain_of(count: Size) -> Chain {
+  var plan = Chain { ..chain_of(count), deadline: 30_000, save_time: 2000, backlog_limit: 32 << 20 }
   for edit stage in plan.stages { stage.allowance = Allowance { finish: 2000, grace: 1000 } }
-  plan.stages[3].allowance.finish = 6000
-  run_plan(plan, behaviors, signals_at: [5000])
+  plan.stages[count - 1].allowance.finish = 6000
+  plan
+}
+
+// Runs a sonar, a despiker, a third stage and a recorder. That leaves 14.25 s spare. The signal
+// comes after 5 s.
+fn run_survey(behaviors: [Behavior]) -> List<Outcome> {
+  run_plan(usual_chain_of(4), behaviors, signals_at: [5000])
 }
 
 // A stage that handles this many 12-byte readings in each second.
@@ -653,14 +658,11 @@ type SampleSpeed = Int where 11 <= it <= 100
 type Factor = Int where 2 <= it <= 10
 type Second = Int where 0 <= it <= 24
 
-// Runs a writer that reads as the sample does, with the default allowances for a 30 s deadline. The
-// stage above has more than it can get through. The signal comes after 5 s.
+// Runs a writer that reads as the sample does, below a stage that has more than it can get through.
+// The signal comes after 5 s.
 fn run_sample_writer(speed: Size, above: Behavior) -> Outcome {
-  var plan = Chain { ..chain_of(3), deadline: 30_000, save_time: 2000, backlog_limit: 32 << 20 }
-  for edit stage in plan.stages { stage.allowance = Allowance { finish: 2000, grace: 1000 } }
-  plan.stages[2].allowance.finish = 6000
   behaviors = [Behavior { speed: 1200 }, above, Behavior { speed, read_size: samples.read_size }]
-  run_plan(plan, behaviors, signals_at: [5000])[2]
+  run_plan(usual_chain_of(3), behaviors, signals_at: [5000])[2]
 }
 
 test "a steady sample writer finishes, whenever the stage above goes faster than it" (
@@ -682,6 +684,34 @@ test "a steady sample writer finishes, whenever the stage above goes faster than
 test "a sample writer that has kept up finishes when the stage above speeds up" {
   above = Behavior { speed: 3, surge: Surge { at: 12_000, speed: 220 } }
   expect run_sample_writer(22, above).finished_by_itself()
+}
+
+type Pages = Int where 1 <= it <= 24
+
+test "a sample stage's short pause gets no stage stopped, whatever the size of its batch" (
+  pauser: Pauser,
+  speed: SampleSpeed,
+  pages: Pages,
+  time: ShortTime,
+) {
+  set_time_limit(120s)
+
+  // The source writes its batch after its finish time, and works on for 3 s more.
+  source = Behavior {
+    ..sorter,
+    supply: pages * 4000,
+    sort_time: 2500,
+    finish: 5500,
+    temper: :ignores,
+  }
+
+  below = pauser.behaviors(speed, Pause { after: 0, time })
+    .map(behavior => Behavior { ..behavior, read_size: samples.read_size })
+
+  // With this deadline, its share covers that even if the batch takes 9 s.
+  plan = Chain { ..usual_chain_of(1 + below.size), deadline: 45_000 }
+  outcomes = run_plan(plan, [source] + below, signals_at: [0])
+  expect outcomes.all(outcome => outcome.finished_by_itself())
 }
 
 // A chain in which every stage but the source is line-for-line. A fake source's lines have 251
