@@ -102,8 +102,8 @@ None.
 - To count a pipe that's partly full, drain takes its bytes out and puts them straight back, at most
   every 50 ms. A stage that reads without waiting may find it empty for that instant.
 - Progress of under 4 KiB can't be seen, and a pipe that has filled isn't counted again until it has
-  been emptied. So the backlog time of a very slow stage is overestimated, and so is that of one
-  that's on its last pipeful. The byte counts in the report are exact.
+  been emptied. So the backlog time of a very slow stage is overestimated, and so is that of a writer
+  whose last pipeful takes much longer than its finish time. The byte counts in the report are exact.
 - Every stage is taken to have read at least 4 KiB, or all that it was given if that's less. Until
   it has, its backlog time can be too short. A stage that had kept up is measured afresh once it has
   read 4 KiB since falling behind. One that slows down while it's behind is measured at its new speed

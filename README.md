@@ -222,6 +222,10 @@ limits are these.
 - A stage that's held back can still fill its output pipe. So a slow writer that has only just fallen
   behind may get 64 KiB more than if that stage had been stopped at once.
 
+drain can't see a stage work through the last pipeful of a backlog, so it looks stalled then too.
+Meanwhile, any backlog time beyond its own finish time is in doubt. For the writer, that lasts for at
+most its finish time and 1.5 s.
+
 ### When a stage holds its output
 A stage such as `sort` writes nothing until its input ends, so the writer has no backlog to show how
 long it will need. A stage is *holding* if it's running, has been sent input, and has written nothing.
@@ -302,7 +306,7 @@ How and when a stage's strays are stopped is only tested, and so is a signal dur
 - The time is divided among just the running stages, by their own allowances and backlog times.
 - A stage's cutoff leaves every later stage its minimum. Once its own finish time is over, it's
   stopped or marked to be held back unless the writer still has its whole backlog time. Backlog
-  times that are in doubt never bring its cutoff forward. Telling which are in doubt, and then
+  time that's in doubt never brings its cutoff forward. Telling how much is in doubt, and then
   holding the stage back, is only tested.
 - A stage's share is all of its own backlog time and an equal part of the surplus if there's time
   for every backlog. If not, it's in proportion to its backlog time. More spare time never makes its

@@ -18,18 +18,19 @@ pub fn Allowance.minimum(self) -> Millis { @finish + @grace + kill_time }
 pub data Demand {
   allowance: Allowance,
   backlog_time: Millis,
-  is_in_doubt: Bool = false,  // that time may be far too long, since the stage may only have paused
+  doubted_time: Millis = 0,  // how much of that it may not need, as when it has only paused
 }
 
-// Returns the demands without the backlog times that are in doubt.
+// Returns the demands without the backlog time that's in doubt.
 pub fn sure_demands(demands: [Demand]) -> List<Demand> {
   claim result.size == demands.size
   claim every at, demand in demands {
-    result[at] == if demand.is_in_doubt { Demand { ..demand, backlog_time: 0 } } else { demand }
+    result[at]
+      == Demand { ..demand, backlog_time: max(demand.backlog_time - demand.doubted_time, 0) }
   }
 
   demands.map(demand => {
-    if demand.is_in_doubt { Demand { ..demand, backlog_time: 0 } } else { demand }
+    Demand { ..demand, backlog_time: max(demand.backlog_time - demand.doubted_time, 0) }
   })
 }
 

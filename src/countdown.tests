@@ -70,12 +70,12 @@ test "the added time stops at the cap" {
 test "a backlog time that's in doubt puts the turn on hold, and a sure one ends it" {
   var countdown = new_countdown(), needs = demands(0)
   _ = countdown.ask_at(0, needs)
-  needs[3] = Demand { ..needs[3], backlog_time: 30_000, is_in_doubt: true }
+  needs[3] = Demand { ..needs[3], backlog_time: 30_000, doubted_time: 30_000 }
   expect countdown.ask_at(2000, needs) == 6000 and countdown.is_on_hold(0)
 
   // If the writer catches up, the time on hold is added to the turn.
   backlog_time = each(0, 30_000)
-  needs[3] = Demand { ..needs[3], backlog_time, is_in_doubt: false }
+  needs[3] = Demand { ..needs[3], backlog_time, doubted_time: 0 }
   expect countdown.ask_at(2500, needs) == if backlog_time == 0 { 6000 + 500 } else { 1000 }
   expect not countdown.is_on_hold(0)
 }

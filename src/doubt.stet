@@ -7,7 +7,7 @@ import ./budget { Millis }
 // How much longer than the recent waits a pause is. The longest is a second, and time to see that
 // the stage is reading again.
 const shortest_pause = 100
-const longest_pause = 1500
+pub const longest_pause = 1500
 
 // The meter's speed comes from this many samples.
 const sample_count = 2

@@ -57,6 +57,8 @@ pub fn Link.backlog_time(self) -> Millis {
 
 pub fn Link.is_speed_in_doubt(self) -> Bool { @meter.is_in_doubt() }
 
+pub fn Link.time_on_last_pipeful(self) -> Millis? { @meter.time_on_last_pipeful() }
+
 pub fn Link.receive(edit self, bytes: [u8]) {
   proved require not @is_closed
 

@@ -31,6 +31,7 @@ pub type Meter {
   is_backed_up: Bool = false,      // the last write left some input waiting behind the pipe
   observed_at: Millis = 0,
   counted_at: Millis = 0,
+  in_sight_at: Millis = 0,  // when the stage last wasn't on its last pipeful
   previous: Sample = Sample {},
   current: Sample = Sample {},
   since_behind: Sample = Sample {},  // all that has been seen since the stage last fell behind
@@ -95,6 +96,7 @@ pub fn Meter.observe(edit self, now: Millis, is_pipe_empty: Bool) {
   }
 
   @observed_at = now
+  if is_pipe_empty or not @is_on_last_pipeful() { @in_sight_at = now }
 
   if is_pipe_empty {
     @add_progress(replace(edit @in_pipe, 0))
@@ -169,6 +171,14 @@ fn Meter.end_sample_if_due(edit self) {
 
 // Whether the stage may be much faster than it has been measured to be.
 pub fn Meter.is_in_doubt(self) -> Bool { @doubt.remains() }
+
+// Its pipe has filled, and nothing is left waiting behind that. So the pipe can't be counted, and
+// the stage will look stalled until it has read it all.
+fn Meter.is_on_last_pipeful(self) -> Bool { @in_pipe == pipe_capacity and not @is_backed_up }
+
+pub fn Meter.time_on_last_pipeful(self) -> Millis? {
+  if @is_on_last_pipeful() { @observed_at - @in_sight_at } else { none }
+}
 
 // Returns how long the stage should take to read its pipe and `queued` bytes more. It's half as
 // long again as the measured speed suggests, since speeds vary.

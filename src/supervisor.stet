@@ -4,6 +4,7 @@ part supervisor_terms
 import ./budget { Cutoff, Demand, Millis }
 import ./chain { Chain, SavedInput, Stage }
 import ./countdown { Cause, Countdown, Force }
+import ./doubt
 import ./link { Link }
 import ./processes { Ending, Processes }
 import ./unhandled { Unhandled }
@@ -139,7 +140,24 @@ fn Member.demand(self) -> Demand {
   Demand {
     allowance: @stage.allowance,
     backlog_time: @input?.backlog_time() else 0,
-    is_in_doubt: @input?.is_speed_in_doubt() else false,
+    doubted_time: @doubted_time(),
+  }
+}
+
+// How much of its backlog time may come only of a pause, or of progress that can't be seen.
+fn Member.doubted_time(self) -> Millis {
+  link = @input else return 0
+  if link.is_speed_in_doubt() { return link.backlog_time() }
+
+  // A stage is expected to get through its last pipeful in its finish time, and perhaps a pause.
+  // The writer is no longer expected to once that has gone by, since its time comes first.
+  finish = @stage.allowance.finish
+  unseen = link.time_on_last_pipeful() else return 0
+  is_writer = not @is_output_open
+  if is_writer and unseen > finish + doubt.longest_pause {
+    0
+  } else {
+    max(link.backlog_time() - finish, 0)
   }
 }
 
@@ -305,7 +323,10 @@ fn Supervisor.enforce_cutoffs(edit self, now: Millis) {
         demand.allowance == member.stage.allowance
           and demand.backlog_time
             == if member.input is some(link) { link.backlog_time() } else { 0 }
-          and demand.is_in_doubt == (member.input is some(input) and input.is_speed_in_doubt())
+          and demand.doubted_time == member.doubted_time()
+          and (if member.input is some(input) and input.is_speed_in_doubt() {
+            demand.doubted_time == demand.backlog_time
+          })
       }
       and every stage: Size {
         holders.has(stage) == (stage > first and (old self).holds_above_writer(stage))

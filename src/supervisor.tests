@@ -686,6 +686,20 @@ test "a sample writer that has kept up finishes when the stage above speeds up" 
   expect run_sample_writer(22, above).finished_by_itself()
 }
 
+test "a sample writer that's on its last pipeful isn't taken to have stalled" {
+  source = Behavior { speed: 5000, supply: 68_000, finish: 7000, temper: :ignores }
+  writer = Behavior { speed: 11, read_size: samples.read_size }
+  outcomes = run_plan(usual_chain_of(2), [source, writer], signals_at: [0])
+  expect outcomes.all(outcome => outcome.finished_by_itself())
+}
+
+test "a writer that really stalls on its last pipeful is soon taken to have" {
+  source = Behavior { speed: 5000, supply: 68_000, finish: 100_000, temper: :ignores }
+  writer = Behavior { pause: Pause { after: 4096, time: 100_000 } }
+  _ = run_plan(usual_chain_of(2), [source, writer], signals_at: [0])
+  expect overran_at(0) is some(asked) and 6000 + 1500 <= asked <= 6000 + 1600
+}
+
 type Pages = Int where 1 <= it <= 24
 
 test "a sample stage's short pause gets no stage stopped, whatever the size of its batch" (
