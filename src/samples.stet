@@ -95,6 +95,7 @@ fn Despiker.push(edit self, next: Reading) -> Reading? {
 
 pub fn despike(rate: Rate?) {
   claim before Stdin.read(size) { size <= 4096 }
+  claim never uses Stdin except [read_page]
 
   var pace = Pace.new(rate), despiker = Despiker {}
   each_input_line(line => {
@@ -109,6 +110,7 @@ pub fn despike(rate: Rate?) {
 // Adds its input to a file, and then a line that shows that the input was complete.
 pub fn record(path: Path, rate: Rate?) {
   claim before Stdin.read(size) { size <= 4096 }
+  claim never uses Stdin except [read_page]
 
   file = open_to_append(path)
   var pace = Pace.new(rate), count = 0

@@ -146,6 +146,12 @@ fn Member.demand(self) -> Demand {
 
 // How much of its backlog time may come only of a pause, or of progress that can't be seen.
 fn Member.doubted_time(self) -> Millis {
+  // Unless its speed is in doubt, that's only what a last pipeful takes beyond its finish time.
+  claim if @input is some(input) and not input.is_speed_in_doubt() and result > 0 {
+    input.time_on_last_pipeful() is not none
+      and input.backlog_time() - result == @stage.allowance.finish
+  }
+
   link = @input else return 0
   if link.is_speed_in_doubt() { return link.backlog_time() }
 
