@@ -1,7 +1,13 @@
 # Notes
 
 ## Open questions
-None.
+1. **Does a sudden burst, late in the countdown, count as a flood under rule 28?** It's taken to,
+   since the stage above may not be stopped until the writer's speed has been measured (rule 24). So
+   a `cat` that starts late still overruns a slow sample writer. So can a stage that jumps to four
+   times the writer's rate or more, if the writer can barely record 64 KiB in its finish time. The
+   writer then loses up to 4 KiB, and the rest of its input is saved. Holding every burst back would
+   keep the writer clean, but the stage would be stopped instead, and all that a `sort` had yet to
+   write would be lost.
 
 ## Rules that must always hold
 1. Everything that the chain started is stopped by the deadline, stray grandchildren included.
@@ -102,12 +108,14 @@ None.
 - To count a pipe that's partly full, drain takes its bytes out and puts them straight back, at most
   every 50 ms. A stage that reads without waiting may find it empty for that instant.
 - Progress of under 4 KiB can't be seen, and a pipe that has filled isn't counted again until it has
-  been emptied. So the backlog time of a very slow stage is overestimated, and so is that of a writer
-  whose last pipeful takes much longer than its finish time. The byte counts in the report are exact.
+  been emptied. So the backlog time of a very slow stage is overestimated, and so is that of a
+  writer whose last pipeful takes much longer than its finish time. The byte counts in the report
+  are exact.
 - Every stage is taken to have read at least 4 KiB, or all that it was given if that's less. Until
   it has, its backlog time can be too short. A stage that had kept up is measured afresh once it has
-  read 4 KiB since falling behind. One that slows down while it's behind is measured at its new speed
-  after two seconds, or after 8 KiB of reading if that's longer. Either stays in doubt for that long.
+  read 4 KiB since falling behind. One that slows down while it's behind is measured at its new
+  speed after two seconds, or after 8 KiB of reading if that's longer. Either stays in doubt for
+  that long.
 - The writer's backlog time covers what has reached it. What the stages above it will go on to write
   during their own finish and grace times isn't foreseen.
 - If a stage's program is missing, no stage is started. The source is always started last.

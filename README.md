@@ -24,14 +24,14 @@ The second run prints a report like this one.
     The last stage's turn ended after 7.52 s.
 
     sonar: clean
-    despike: NOT CLEAN, read 157,415 of 288,522 bytes
+    despike: NOT CLEAN, read 140,726 of 288,486 bytes
       It overran and was asked to stop, so what it was working on may be missing.
       It was ended by SIGTERM, so what it had buffered is lost.
-      The last 149,700 bytes of its input went unhandled: saved in runs/0002/despike.undelivered
-    record: clean, read 138,822 of 138,822 bytes
+      The last 149,676 bytes of its input went unhandled: saved in runs/0002/despike.undelivered
+    record: clean, read 138,810 of 138,810 bytes
 
     On disk:
-      survey.csv: 427,380 bytes, synced
+      survey.csv: 427,356 bytes, synced
       runs/0002/output: 0 bytes, synced
 
     Data may be missing at: despike.
@@ -127,10 +127,10 @@ An older run stays, and the rest are still removed, if:
   can't see the way to one of them, it says so and removes nothing.
 - the disk won't let it be removed. A part of it may then be gone.
 
-A run whose readings reached the disk only through several resumes stays until you remove it by hand.
-Say that run 2 resumes run 1, loses power and saves the rest, and run 3 then resumes run 2 cleanly.
-No resume of run 1 itself was clean, so it's kept. Don't resume it to be rid of it, since `--again`
-would then record its readings twice.
+A run whose readings reached the disk only through several resumes stays until you remove it by
+hand. Say that run 2 resumes run 1, loses power and saves the rest, and run 3 then resumes run 2
+cleanly. No resume of run 1 itself was clean, so it's kept. Don't resume it to be rid of it, since
+`--again` would then record its readings twice.
 
 ## Strays
 A stage's descendants get its grace period to exit after it has. Any that are left are *strays*.
@@ -191,6 +191,11 @@ Three kinds of writer need a longer `finish_seconds`, or an earlier stage may ta
 - One that keeps up for a while and then slows down, before its pipe has filled.
 - One whose pipe holds more than 64 KiB, because it enlarged it or the kernel has larger pages.
 
+The sample writer reads 4 KiB at a time, which is worth copying. At a steady rate it keeps its time
+with the default `finish_seconds`, if it can record 64 KiB in that time and isn't flooded before the
+stage above may be stopped. That stage can't be stopped during its own finish time, or while the
+writer's speed is in doubt (see below), so a sudden burst can still be too much.
+
 A writer that can't finish, as after a last flood from the stages above it, gets no early end of
 input. It's stopped by signals with its file unclosed, and the rest of its input is saved.
 
@@ -223,8 +228,8 @@ limits are these.
   behind may get 64 KiB more than if that stage had been stopped at once.
 
 drain can't see a stage work through the last pipeful of a backlog, so it looks stalled then too.
-Meanwhile, any backlog time beyond its own finish time is in doubt. For the writer, that lasts for at
-most its finish time and 1.5 s.
+Meanwhile, any backlog time beyond its own finish time is in doubt. For the writer, that lasts for
+at most its finish time and 1.5 s.
 
 ### When a stage holds its output
 A stage such as `sort` writes nothing until its input ends, so the writer has no backlog to show how
@@ -254,9 +259,9 @@ A stage's *backlog* is the input that drain is holding for it, until its pipe ha
 - What's read from a stage goes to the end of the next stage's backlog, apart from a line-for-line
   stage's unfinished line, which waits. The backlog is offered to that stage's pipe in order, and
   loses just what the pipe accepts.
-- What's taken out of a running stage's pipe to be counted is put straight back, and nothing else is.
-  That the pipe takes it all is checked on every call. That the stage meanwhile gets no bytes out of
-  order is only tested.
+- What's taken out of a running stage's pipe to be counted is put straight back, and nothing else
+  is. That the pipe takes it all is checked on every call. That the stage meanwhile gets no bytes
+  out of order is only tested.
 - A stage's undelivered input is what its pipe gave back and then its backlog, after any that it
   read and didn't handle. A save of it is always tried, and it's marked as saved only if that
   succeeded, was synced and wasn't found to be only in memory.
@@ -319,11 +324,13 @@ How and when a stage's strays are stopped is only tested, and so is a signal dur
 - A capped turn's cutoff leaves the later stages their minimums and at least half of the spare time,
   even if the stage has to be killed. A turn is capped just while some stage between it and the
   running writer has been holding at every step since it began.
-- A backlog time is at most half as long again as the measured speed suggests, either lately or since
-  the stage fell behind. It's at least half as long again as the stage needs at its top speed, if the
-  stage has been behind whenever it had input, has been seen to read 4 KiB, and has a 64 KiB pipe.
-  For a stage that kept up and then fell behind, it's only tested that the estimate catches up once
-  it has read 4 KiB more.
+- A backlog time is at most half as long again as the measured speed suggests, either lately or
+  since the stage fell behind. It's at least half as long again as the stage needs at its top speed,
+  if the stage has been behind whenever it had input, has been seen to read 4 KiB, and has a 64 KiB
+  pipe. For a stage that kept up and then fell behind, it's only tested that the estimate catches up
+  once it has read 4 KiB more.
+- The sample writer and despike never ask for more than 4 KiB of input at once. That they handle the
+  whole lines in it before they ask again is only tested.
 
 **The report**
 - A stage is clean exactly when it read all its input, didn't end early or overrun, exited with 0,
@@ -362,7 +369,9 @@ the messages, that a run with no reason to stay really goes, and that nothing ou
   left. That a source or a sort that only waits for drain is stopped only when the stages below it
   need the time, as far as drain can measure that. That with time for everything, a pause of up to a
   second below a sort or a steady stage gets no stage stopped, and nor does a longer one that was
-  caught up from before the signal.
+  caught up from before the signal. That a steady sample writer finishes below a stage that goes at
+  twice its rate from the start, or at up to three times once it may be stopped. That can be ten
+  times if the writer records 128 KiB in its finish time.
 - On the same simulated stages, as line-for-line ones: that over several resumes that each lose
   power, every line is recorded once, whole and in order, or is still saved.
 - On a simulated machine: power cuts, a full, failing or slow disk, a signal during the launch, and
@@ -383,9 +392,11 @@ the messages, that a run with no reason to stay really goes, and that nothing ou
   that a listed file's folders are synced, and that neither a hung log nor a hung start keeps a
   stage running. That resuming the overrun sample records every reading, even if the power fails
   again or despike is stopped in the middle of a line, and that 200 MB of saved input is fed whole.
-  That `--keep` follows no link, clears out 3,000 runs, and finishes if nobody reads its messages.
-  That a writer's pause or slow start gets no stage stopped, that a renamed run saves in its own
-  folder, and that a stage that quits early isn't clean while its child lingers or reads on.
+  That the sample writer finishes below a slow despike with no reading lost, and below a stage that
+  speeds up, and that no sample stage enlarges its pipe. That counting a pipe changes none of its
+  bytes. That `--keep` follows no link, clears out 3,000 runs, and finishes if nobody reads its
+  messages. That a writer's pause or slow start gets no stage stopped, that a renamed run saves in
+  its own folder, and that a stage that quits early isn't clean while its child lingers or reads on.
 
 drain can't see inside a stage. What a stopped writer or ordinary stage had read and not yet written
 is reported as possibly missing, and isn't saved.
