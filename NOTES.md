@@ -1,81 +1,60 @@
 # Notes
 
-## Open questions
-1. **Does a sudden burst, late in the countdown, count as a flood under rule 28?** It's taken to,
-   since the stage above may not be stopped until the writer's speed has been measured (rule 24). So
-   a `cat` that starts late still overruns a slow sample writer. So can a stage that jumps to four
-   times the writer's rate or more, if the writer can barely record 64 KiB in its finish time. The
-   writer then loses up to 4 KiB, and the rest of its input is saved. Holding every burst back would
-   keep the writer clean, but the stage would be stopped instead, and all that a `sort` had yet to
-   write would be lost.
-
 ## Rules that must always hold
-1. Everything that the chain started is stopped by the deadline, stray grandchildren included.
-2. No byte goes missing between two stages. The next stage either read it, in order, or it's saved
-   for later. The exception is the unfinished last line of a line-for-line stage that isn't clean.
-   That's dropped, and the line that it was being made from is saved.
-3. A stage's input is closed only once everything upstream has been delivered to it. The limit is
-   that if drain itself is killed, a stage may see an end of input. A writer's closing line is then
-   no proof of a whole run, and only report.txt is.
-4. A slow early stage never eats the time that the final writer needs. Nobody can know what the
-   writer needs for output that a stage is holding, so there the rule is that a stage whose turn is
-   capped leaves at least half of the spare time to the stages below it. Other turns aren't capped,
-   and the rule goes by the speed that drain can measure. So a writer needs a longer
-   `finish_seconds` if it:
-   - reads more at once than it can handle in its finish time
-   - keeps up for a while and then slows down, before its pipe has filled
-   - has a pipe that holds more than 64 KiB
-   - can't handle one more pipeful, which a stage may write while it's held back under rule 24.
-5. Time that one stage doesn't use passes down the chain.
-6. A stage that overruns is asked to stop before it's killed. So are a stage's strays, unless the
-   countdown can't wait for that.
-7. A stage is called clean only if its input pipe was emptied and it exited properly. One whose own
-   process exits before its input has ended never is, whatever its children do.
-8. The report calls an entry synced only if it's a file and the bytes that it counts were forced to
-   disk.
-9. A source that dies of the stop signal isn't clean. Only exit code 0 counts as exiting properly,
-   since a program that's ended by a signal loses what it had buffered.
-10. An overrunning stage gets signals and no end of input, since it would take a part of its input
-    for the whole. That goes for a writer that can't finish too, as after a last flood from above.
-    Its file is left unclosed, and the rest of its input is saved.
-11. The stages are stopped in time whatever the disk does, but saving goes on past the deadline,
-    since the battery may last. The report says that it was late.
-12. A stage isn't stopped for time that drain made it wait, while there's a surplus to give it and
-    its turn isn't capped. The limit is that a middle stage above a slow writer reads in bursts, so
-    its measured backlog time can be several times too long. That can use up the surplus, and the
-    stage above it then gets nothing added.
-13. The time that's added for that is never time that a later stage needs for its minimum or its
-    backlog, apart from a backlog time that's in doubt (rule 24).
-14. Across a run and its resumes, each line that's sent to a line-for-line middle stage comes out of
-    it once, whole and in order, or is still saved. drain trusts the label, and a stage for which it
-    would have to keep over 16 MiB more is an ordinary one for the rest of the run.
-15. A stage's saved input never starts after its first unread byte.
-16. Saved input is never fed twice without `--again`. A resume counts even if it was killed, lost
-    power or is still running, but not if it exited with 2.
-17. A resume never changes the saved input or the report of the run that it resumes.
-18. A resume is stopped by the deadline like any run. It has no source, so its first stage gets no
-    signal until it overruns.
-19. A line-for-line writer that was given its end of input has read its last line whole, even with
-    no newline. Otherwise that line is saved, as it is if only a child of the writer saw the end.
-20. `--keep K` never removes the newest K runs, or the run that it was given to.
-21. Nothing outside an old run's folder is removed.
-22. Clearing out never delays stopping the chain or saving its report.
-23. Clearing out gives way to rules 2, 14, 16 and 17. An old run stays, whole, while it's running or
-    being resumed, and the run that was just resumed stays too. One that saved input stays until a
-    resume of it has reported every stage clean and every file on disk, and a clean resume of that
-    resume doesn't count. A run that's only partly removed never has its saved input without the
-    marks of its resumes.
-24. A later stage's pause of up to a second gets no stage stopped, and nor does one that it has
-    caught up from. While its speed is in doubt, the stage whose turn it is is held back instead.
-25. Clearing out never removes a file that this run listed, or any folder or link on the way to it.
-    Nor does it remove saved input that has had no clean resume, at any depth in an old run.
-26. A run never writes its report or saved input into another run's folder, and nor does a resume
-    leave its mark in the wrong one, whatever is renamed or removed meanwhile.
-27. Sample writers that share a file record every reading, whole and once, and none waits for another
-    to end. That needs a local disk, since appends over NFS can overwrite each other.
-28. A slow early stage never eats the time that a steady sample writer needs, with the default
-    `finish_seconds`, if it can record 64 KiB in that time and isn't flooded before the stage above
-    may be stopped. So the sample stages read a page at a time, and never enlarge their pipes.
+1. **The deadline.** Everything that a run or a resume started is stopped by the deadline, stray
+   grandchildren included, whatever the disk does. Saving goes on past the deadline, since the
+   battery may last, and the report then says that it was late.
+2. **Stopping.** A stage that overruns is asked to stop before it's killed. So are a stage's strays,
+   unless the countdown can't wait for that. A resume has no source, so its first stage gets no
+   signal until it overruns.
+3. **The end of input.** A stage's input is closed only once everything upstream has been delivered
+   to it. A stage that overruns gets signals and no end of input, even if it's the writer, since it
+   would take a part of its input for the whole. The limit is that a stage may see an end of input
+   if drain itself is killed.
+4. **No byte goes missing between two stages.** The next stage either read it, in order, or it's
+   saved for later, so saved input never starts after the first unread byte. The exception is the
+   unfinished last line of a line-for-line stage that isn't clean. That's dropped, and the line that
+   it was being made from is saved.
+5. **Whole lines.** Across a run and its resumes, each line that's sent to a line-for-line middle
+   stage comes out of it once, whole and in order, or is still saved. A line-for-line writer's last
+   line with no newline is saved unless the writer itself, and not just a child, was given its end
+   of input. drain trusts the label, and a stage for which it would have to keep over 16 MiB more is
+   an ordinary one for the rest of the run.
+6. **A slow early stage never eats the time that the final writer needs.** Time that's added to a
+   turn is never time that any later stage needs for its minimum, or for a backlog time that isn't
+   in doubt. Nobody can know what the writer needs for output that a stage is holding, so a capped
+   turn leaves at least half of the spare time to the stages below it. Otherwise the rule goes by
+   the speed that drain can measure, and README.md lists the kinds of writer that need a longer
+   `finish_seconds`. A steady sample writer needs none, if it can record 64 KiB in its default
+   finish time and isn't flooded before the stage above may be stopped. So the sample stages read a
+   page at a time, and never enlarge their pipes.
+7. **No stage is stopped needlessly.** Time that one stage doesn't use passes down the chain. A
+   later stage's pause of up to a second gets no stage stopped, and nor does one that it has caught
+   up from. A stage isn't stopped for time that drain made it wait, while there's a surplus to give
+   it and its turn isn't capped. The limit is that a middle stage above a slow writer reads in
+   bursts, so its measured backlog time can be several times too long, and use up the surplus.
+8. **A stage is called clean only if its input pipe was emptied and it exited properly.** Only exit
+   code 0 counts, even for a source that dies of the stop signal, since a program that's ended by a
+   signal loses what it had buffered. A stage whose own process exits before its input has ended is
+   never clean, whatever its children do.
+9. **The report calls an entry synced only if** it's a file and the bytes that it counts were forced
+   to disk.
+10. **Saved input is never fed twice without `--again`.** A resume counts even if it was killed,
+    lost power or is still running, but not if it exited with 2.
+11. **A run leaves other runs' records alone.** It never writes its report or saved input into
+    another run's folder, and nor does a resume leave its mark in the wrong one, whatever is renamed
+    or removed meanwhile. A resume never changes the saved input or the report that it resumes.
+12. **Clearing out gives way to every other rule.** It never delays stopping the chain or saving its
+    report. A run that's only partly removed never has its saved input without the marks of its
+    resumes. `--keep K` never removes:
+    - anything outside an old run's folder
+    - the newest K runs, this run, or the one that this run resumed
+    - any part of a run that's running or being resumed
+    - saved input, at any depth in an old run, until a resume of it has reported every stage clean
+      and every file on disk. A clean resume of that resume doesn't count.
+    - a file that this run listed, or any folder or link on the way to it.
+13. **Sample writers that share a file** record every reading, whole and once, and none waits for
+    another to end. That needs a local disk, since appends over NFS can overwrite each other.
 
 ## Other rules
 - Only the first signal counts. Later ones neither restart the countdown nor hurry it.

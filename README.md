@@ -186,15 +186,18 @@ This is worked out again every 10 ms. So a writer that falls behind brings the c
 forward, and time that one stage doesn't use goes to those after it.
 
 The writer's backlog time goes by the speed that drain can measure, which is how fast it reads.
-Three kinds of writer need a longer `finish_seconds`, or an earlier stage may take their time:
+Four kinds of writer need a longer `finish_seconds`, or an earlier stage may take their time:
 - One that reads more at once than it can handle in its finish time.
 - One that keeps up for a while and then slows down, before its pipe has filled.
 - One whose pipe holds more than 64 KiB, because it enlarged it or the kernel has larger pages.
+- One that can't handle one more pipeful, which a stage may write while that speed is in doubt.
 
 The sample writer reads 4 KiB at a time, which is worth copying. At a steady rate it keeps its time
 with the default `finish_seconds`, if it can record 64 KiB in that time and isn't flooded before the
 stage above may be stopped. That stage can't be stopped during its own finish time, or while the
-writer's speed is in doubt (see below), so a sudden burst can still be too much.
+writer's speed is in doubt (see below), so a sudden burst is a flood even late in the countdown. A
+`cat` that starts late is one. So is a jump to four times the rate of a writer that can barely
+record 64 KiB in its finish time. The sample writer then loses up to 4 KiB.
 
 A writer that can't finish, as after a last flood from the stages above it, gets no early end of
 input. It's stopped by signals with its file unclosed, and the rest of its input is saved.
