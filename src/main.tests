@@ -196,6 +196,13 @@ test "the sample stages pass readings on, and mark their end" {
   })
 }
 
+test "the sample despike takes lines however they end" {
+  with_chain("", () => {
+    result = run_command("sample despike", input: "1,100\r\n2,102\n3,25\n4,104\n5,106")
+    expect result.exit_code == 0 and result.stdout == "1,100\n2,100\n3,102\n4,104\n5,106\n"
+  })
+}
+
 test "the sample writer records each line with a plain newline, however it ended" {
   with_chain("", () => {
     input = "1,42000\n\n2,42010\r\n3,42020"
