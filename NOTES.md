@@ -22,7 +22,7 @@
    an ordinary one for the rest of the run.
 6. **A slow early stage never eats the time that the final writer needs.** Time that's added to a
    turn is never time that any later stage needs for its minimum, or for a backlog time that isn't
-   in doubt. Nobody can know what the writer needs for output that a stage is holding, so a capped
+   in doubt. Nobody can know what the writer needs for output that a stage is hoarding, so a capped
    turn leaves at least half of the spare time to the stages below it. Otherwise the rule goes by
    the speed that drain can measure, and README.md lists the kinds of writer that need a longer
    `finish_seconds`. A steady sample writer needs none, if it can record 64 KiB in its default
@@ -79,7 +79,7 @@
   that end at that signal don't count as strays, even if the source itself had already exited.
 - Strays that are still there at their stage's cutoff make it overrun. Their own SIGTERM comes with
   no SIGCONT, so one that's suspended is only killed.
-- A stage counts as held back whenever the next backlog is at its limit, even if it has nothing to
+- A stage counts as blocked whenever the next backlog is at its limit, even if it has nothing to
   write or the next stage has ended. That puts off its cutoff, but not its kill once it has been
   asked to stop.
 - A stage that's still there 0.2 s after SIGKILL is reported, and the chain goes on without it.
@@ -113,7 +113,7 @@
   in the report shows the change.
 - A resume checks the whole chain file, but looks only for the programs of the stages that it
   starts.
-- Saved input counts toward its stage's backlog, so it can hold back the stage above. It doesn't
+- Saved input counts toward its stage's backlog, so it can block the stage above. It doesn't
   count as something that the stage above has written. An empty file isn't saved input.
 - A resume that's killed before it has saved has nothing to resume. `--again` on the earlier run
   recovers its input.

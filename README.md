@@ -138,9 +138,9 @@ They get SIGTERM, even in a session of their own, and then the grace period agai
 What they write to the stage's output meanwhile is passed on. Whichever signal ends them, the stage
 isn't clean, and the report says "Processes that it started had to be stopped".
 
-A stage whose own process exits before its input has ended isn't clean, even if a child reads on. The
-report says "It ended before its input did". The child still gets all the input and its end, and no
-countdown starts until it has gone too.
+A stage whose own process exits before its input has ended isn't clean, even if a child reads on.
+The report says "It ended before its input did". The child still gets all the input and its end, and
+no countdown starts until it has gone too.
 
 The countdown comes first. Strays never put off a stage's cutoff or its kill, even if that leaves no
 time for their own SIGTERM. If they're still there at the cutoff, the stage has overrun. The SIGTERM
@@ -153,7 +153,7 @@ It's JSON, as in [samples/survey.json](samples/survey.json). Paths start from th
 |-|-|-|
 | `deadline_seconds` | | How long the battery lasts after the signal |
 | `save_seconds` | 5 | The end of that time, which is kept for saving and reporting |
-| `backlog_bytes` | 32 MiB | How much may wait for a stage before the one above it is held back. The countdown doubles it, so leave `save_seconds` enough to write that much for each stage |
+| `backlog_bytes` | 32 MiB | How much may wait for a stage before the one above it is blocked. The countdown doubles it, so leave `save_seconds` enough to write that much for each stage |
 | `files` | none | The files that the final writer writes, for drain to sync and report |
 | `stages` | | Two or more, from the source to the final writer, each with the fields below |
 | `name` | | Letters, digits, `-` and `_` |
@@ -202,15 +202,15 @@ record 64 KiB in its finish time. The sample writer then loses up to 4 KiB.
 A writer that can't finish, as after a last flood from the stages above it, gets no early end of
 input. It's stopped by signals with its file unclosed, and the rest of its input is saved.
 
-### When a stage is held back
-A stage is *held back* while the next stage's backlog is at its limit, since drain then takes no
+### When a stage is blocked
+A stage is *blocked* while the next stage's backlog is at its limit, since drain then takes no
 more of its output. The time for which that happens during its own turn is added to that turn, and
 this goes for the source too.
 
 The added time comes only out of the surplus. It stops at the point that leaves every later stage
 its minimum and its whole backlog time, unless that's in doubt (see below). So where there's no
 surplus, nothing is added. It never makes a turn shorter, and doesn't lift the cap that's described
-below. A later stage that's held back too is measured as slow, so its backlog time may leave little
+below. A later stage that's blocked too is measured as slow, so its backlog time may leave little
 surplus.
 
 What a stage has yet to write when it's stopped is lost. A larger `backlog_bytes` lets drain take
@@ -220,35 +220,37 @@ that output, and save whatever the next stage doesn't read.
 A writer that pauses looks slow for a while, and so does a middle stage. So a stage's speed is *in
 doubt* until it has been behind with its input for about two seconds, with no pause. That starts
 again whenever it pauses or catches up. A backlog time that's in doubt stops no earlier stage. Where
-it would have, that stage is held back instead, and goes on if the backlog clears.
+it would have, that stage is *parked* instead: drain takes no more of its output, and adds the time
+to its turn as if it were blocked. It goes on if the backlog clears.
 
 A *pause* is a wait between two reads that's 0.1 to 1.5 s longer than the stage's recent ones. The
 limits are these.
 - A stage that pauses for longer is taken to be slow until it catches up, and so is one that keeps
   pausing. An earlier stage may be stopped for it meanwhile, unless its own `finish_seconds` covers
   all its work.
-- A stage that's held back can still fill its output pipe. So a slow writer that has only just fallen
+- A stage that's parked can still fill its output pipe. So a slow writer that has only just fallen
   behind may get 64 KiB more than if that stage had been stopped at once.
 
 drain can't see a stage work through the last pipeful of a backlog, so it looks stalled then too.
 Meanwhile, any backlog time beyond its own finish time is in doubt. For the writer, that lasts for
 at most its finish time and 1.5 s.
 
-### When a stage holds its output
+### When a stage hoards its output
 A stage such as `sort` writes nothing until its input ends, so the writer has no backlog to show how
-long it will need. A stage is *holding* if it's running, has been sent input, and has written nothing.
+long it will need. A stage is *hoarding* if it's running, has been sent input, and has written
+nothing.
 
 A stage's turn is *capped* if, as that turn begins, a stage between it and the running writer is
-holding. It then gets at most its finish time and half of the *spare time*, or its share and any added
-time if that's less. Spare time is what's left at the start of the turn, after saving and every
-running stage's minimum. The time that's kept back passes down the chain.
+hoarding. It then gets at most its finish time and half of the *spare time*, or its share and any
+added time if that's less. Spare time is what's left at the start of the turn, after saving and
+every running stage's minimum. The time that's kept back passes down the chain.
 
-The cap lifts once all those holding stages have written something or ended, or the writer has
+The cap lifts once all those hoarding stages have written something or ended, or the writer has
 ended. A turn that began uncapped stays uncapped.
 
-Half may not be enough for the writer, and a stage that writes a header before holding the rest
+Half may not be enough for the writer, and a stage that writes a header before hoarding the rest
 isn't noticed. In either case, raise the writer's `finish_seconds` to cover writing all that may be
-held. That's a part of its minimum, which no earlier stage can take.
+hoarded. That's a part of its minimum, which no earlier stage can take.
 
 ## What's proved
 The proofs stop at the calls that read a pipe, send a signal or sync a file. They hold for any
@@ -256,7 +258,7 @@ answers to those calls, and don't say that Linux, or the thin layer in src/proce
 it's asked. They don't cover a panic, or how long drain's own work takes. They know a listed
 file only by its name, so they don't cover one that's renamed or replaced during a run.
 
-A stage's *backlog* is the input that drain is holding for it, until its pipe has room.
+A stage's *backlog* is the input that drain keeps for it, until its pipe has room.
 
 **The bytes**
 - What's read from a stage goes to the end of the next stage's backlog, apart from a line-for-line
@@ -313,20 +315,20 @@ How and when a stage's strays are stopped is only tested, and so is a signal dur
 - A chain that's accepted has the deadline, the commands and the times that its file gives.
 - The time is divided among just the running stages, by their own allowances and backlog times.
 - A stage's cutoff leaves every later stage its minimum. Once its own finish time is over, it's
-  stopped or marked to be held back unless the writer still has its whole backlog time. Backlog
+  stopped or marked as parked unless the writer still has its whole backlog time. Backlog
   time that's in doubt never brings its cutoff forward. Telling how much is in doubt, and then
-  holding the stage back, is only tested.
+  parking the stage, is only tested.
 - A stage's share is all of its own backlog time and an equal part of the surplus if there's time
   for every backlog. If not, it's in proportion to its backlog time. More spare time never makes its
   share smaller, and the last stage gets all that's left.
-- A turn counts as held back from each of its steps that leaves the next backlog at its limit, or
+- A turn counts as delayed from each of its steps that leaves the next backlog at its limit, or
   finds its time up but for a doubt, until the step after. Before any cap, all of that time is added
   to its share, or else just as much as leaves every later stage its minimum and any backlog time
-  that isn't in doubt. Nothing is added if there's no surplus or it was never held back, and nothing
+  that isn't in doubt. Nothing is added if there's no surplus or it was never delayed, and nothing
   is ever taken away.
 - A capped turn's cutoff leaves the later stages their minimums and at least half of the spare time,
   even if the stage has to be killed. A turn is capped just while some stage between it and the
-  running writer has been holding at every step since it began.
+  running writer has been hoarding at every step since it began.
 - A backlog time is at most half as long again as the measured speed suggests, either lately or
   since the stage fell behind. It's at least half as long again as the stage needs at its top speed,
   if the stage has been behind whenever it had input, has been seen to read 4 KiB, and has a 64 KiB
@@ -367,8 +369,8 @@ the messages, that a run with no reason to stay really goes, and that nothing ou
   ignore signals or survive a kill: that all are stopped or killed in time, that each byte is either
   read by the next stage or kept for saving, and that each verdict agrees with what the stage really
   did. With a writer of any steady speed up to 300 kB/s that has read 4 KiB, that no stage goes on
-  past its own time while the writer really needs it, unless it's held back while that speed is in
-  doubt. Where some hold their output, that a capped turn really ends with half of the spare time
+  past its own time while the writer really needs it, unless it's parked while that speed is in
+  doubt. Where some hoard their output, that a capped turn really ends with half of the spare time
   left. That a source or a sort that only waits for drain is stopped only when the stages below it
   need the time, as far as drain can measure that. That with time for everything, a pause of up to a
   second below a sort or a steady stage gets no stage stopped, and nor does a longer one that was
@@ -389,7 +391,7 @@ the messages, that a run with no reason to stay really goes, and that nothing ou
 - On real processes: that unread input is saved to the byte, that an overrunning stage sees no end
   of input, that a blocked terminal delays no stop, that a gigabyte passes through unchanged, and
   that a writer finishes below a slow stage and a `sort`, or below one that floods it or sends it a
-  trickle. That a `sort` that's held back finishes if there's time, and is stopped in time for the
+  trickle. That a `sort` that's blocked finishes if there's time, and is stopped in time for the
   writer if there isn't. That strays, even in sessions of their own, get their time, SIGTERM and a
   grace period, have their output passed on, and are killed by the deadline. Where strace can run,
   that a listed file's folders are synced, and that neither a hung log nor a hung start keeps a

@@ -155,11 +155,11 @@ pub fn turn_cutoff(own: Demand, later: [Demand], turn_began: Millis, stop_by: Mi
   Cutoff { ..latest, ask_at: earliest + extra }
 }
 
-// Returns when a stage is asked to stop if its share of the time ends at `ask_at`, and it has been
-// `held_back` for so long in its turn.
+// Returns when a stage is asked to stop if its share of the time ends at `ask_at`, and drain has
+// made it wait for `delay` in its turn.
 pub fn extended_ask_at(
   ask_at: Int,
-  held_back: Millis,
+  delay: Millis,
   own: Allowance,
   later: [Demand],
   stop_by: Millis,
@@ -170,14 +170,14 @@ pub fn extended_ask_at(
     - minimums(later)
     - later.sum(demand => demand.backlog_time)
 
-  claim ask_at <= result <= ask_at + held_back
+  claim ask_at <= result <= ask_at + delay
 
   // It's given no time that they need, and is refused none that they don't.
   claim result == ask_at or unneeded >= 0
-  claim result == ask_at + held_back or unneeded <= 0
+  claim result == ask_at + delay or unneeded <= 0
 
   latest = last_cutoff(own, later, stop_by).ask_at - later.sum(demand => demand.backlog_time)
-  max(ask_at, min(ask_at + held_back, latest))
+  max(ask_at, min(ask_at + delay, latest))
 }
 
 // A stage's share is never extended unless there's time for every minimum and every backlog.
@@ -185,14 +185,14 @@ pub proof fn only_a_surplus_is_added(
   own: Demand,
   later: [Demand],
   turn_began: Millis,
-  held_back: Millis,
+  delay: Millis,
   stop_by: Millis,
 ) {
   spec ask_at = turn_cutoff(own, later, turn_began, stop_by).ask_at
   spec backlog_times = own.backlog_time + later.sum(demand => demand.backlog_time)
 
   claim if turn_began + minimums([own]) + minimums(later) + backlog_times >= stop_by {
-    extended_ask_at(ask_at, held_back, own.allowance, later, stop_by) == ask_at
+    extended_ask_at(ask_at, delay, own.allowance, later, stop_by) == ask_at
   }
 }
 

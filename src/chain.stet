@@ -44,7 +44,7 @@ pub data Chain {
   stages: List<Stage>,
   deadline: Millis,         // from the start of the countdown
   save_time: Millis,        // the end of the countdown, which is kept for saving and reporting
-  backlog_limit: Size,      // how much may wait for a stage before the one above it is held back
+  backlog_limit: Size,      // how much may wait for a stage before the one above it is blocked
   has_source: Bool = true,  // the first stage is the source, as it is in all but a resume
 }
 

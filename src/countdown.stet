@@ -1,4 +1,12 @@
 // Decides whose turn it is to finish, and when a stage that overruns is asked to stop or killed.
+//
+// A stage's output can wait for three reasons, and each has one name.
+// - It's *blocked* while the next stage's backlog is at its limit.
+// - It's *parked* while its turn would be over, but for a later backlog time that's in doubt.
+// - It's *hoarding* while it has been sent input and has written nothing, as a `sort` does.
+//
+// The first two are drain's doing, so they lengthen its turn. The third is its own, and caps the
+// turns above it.
 import unix
 import ./budget { Cutoff, Demand, Millis }
 
@@ -11,26 +19,26 @@ pub type Cause = signal(unix.SignalKind) | stage_ended(name: Text)
 // The turn belongs to the first stage that's still running. `backlog_time` runs from `began`, so it
 // includes the work that the stage has done since.
 //
-// What a holding stage will write isn't in any backlog yet, so nobody knows how long the writer
-// needs for it. A turn is therefore capped for as long as it has any `holders`.
+// What a hoarding stage will write isn't in any backlog yet, so nobody knows how long the writer
+// needs for it. A turn is therefore capped for as long as it has any `hoarders`.
 data Turn {
   stage: Size,
   began: Millis,
   backlog_time: Millis = 0,
-  holders: List<Size>,  // the stages above the writer that have been holding ever since `began`
+  hoarders: List<Size>,  // the stages above the writer that have been hoarding ever since `began`
   capped_ask_at: Int,
-  held_back: Millis = 0,       // how long the stage has been held back since `began`
-  counted_to: Millis? = none,  // how far that has been counted, if it's still being held back
-  is_on_hold: Bool = false,    // its time is up, unless a later stage has only paused
+  delay: Millis = 0,           // how long the stage has been blocked or parked since `began`
+  counted_to: Millis? = none,  // how far that has been counted, if it's still blocked or parked
+  is_parked: Bool = false,     // its time is up, unless a later stage has only paused
 }
 
 // Returns when the turn's time is up, if the `later` stages need all that they ask for.
 fn Turn.ask_at(self, own: Demand, later: [Demand], stop_by: Millis) -> Int {
-  // Being held back extends its share. The cap applies just while the turn has holders, and only
+  // Its delay extends its share. The cap applies just while the turn has hoarders, and only
   // ever brings its cutoff forward.
   spec share = budget.turn_cutoff(own, later, @began, stop_by).ask_at
-  spec usual = budget.extended_ask_at(share, @held_back, own.allowance, later, stop_by)
-  claim result == if @holders.is_empty() { usual } else { min(usual, @capped_ask_at) }
+  spec usual = budget.extended_ask_at(share, @delay, own.allowance, later, stop_by)
+  claim result == if @hoarders.is_empty() { usual } else { min(usual, @capped_ask_at) }
 
   // It gets more than its own minimum only if that leaves the writer time for its whole backlog.
   claim if later.last() is some(writer) and result > @began + own.allowance.finish {
@@ -39,8 +47,8 @@ fn Turn.ask_at(self, own: Demand, later: [Demand], stop_by: Millis) -> Int {
   }
 
   var ask_at = budget.turn_cutoff(own, later, @began, stop_by).ask_at
-  ask_at = budget.extended_ask_at(ask_at, @held_back, own.allowance, later, stop_by)
-  if @holders.is_empty() { ask_at } else { min(ask_at, @capped_ask_at) }
+  ask_at = budget.extended_ask_at(ask_at, @delay, own.allowance, later, stop_by)
+  if @hoarders.is_empty() { ask_at } else { min(ask_at, @capped_ask_at) }
 }
 
 pub type Countdown {
@@ -54,16 +62,16 @@ pub fn Countdown.start(take cause: Cause, now: Millis, time_to_stop: Millis) -> 
   Countdown { cause, began: now, stop_by: now + time_to_stop }
 }
 
-// A stage that's on hold is held back in place of being stopped, so that it adds nothing to the
-// backlogs below it until their times are known.
-pub fn Countdown.is_on_hold(self, stage: Size) -> Bool {
-  @turn is some(turn) and turn.stage == stage and turn.is_on_hold
+// A parked stage isn't stopped, but its output isn't taken, so that it adds nothing to the backlogs
+// below it until their times are known.
+pub fn Countdown.is_parked(self, stage: Size) -> Bool {
+  @turn is some(turn) and turn.stage == stage and turn.is_parked
 }
 
 // Returns a cutoff for each of the running stages, whose `demands` are in the chain's order.
-// `first` is the position in the chain of the first of them. `holders` has the positions of the
-// holding stages between it and the writer, and is empty if the writer has ended.
-// `is_held_back` says whether a full backlog holds it back from now until the next call.
+// `first` is the position in the chain of the first of them. `hoarders` has the positions of the
+// hoarding stages between it and the writer, and is empty if the writer has ended.
+// `is_blocked` says whether it's blocked from now until the next call.
 //
 // The time is divided afresh at each call, so a cutoff moves as backlogs and speeds change.
 pub fn Countdown.cutoffs(
@@ -71,8 +79,8 @@ pub fn Countdown.cutoffs(
   now: Millis,
   first: Size,
   demands: [Demand],
-  holders: [Size],
-  is_held_back: Bool,
+  hoarders: [Size],
+  is_blocked: Bool,
 ) -> List<Cutoff> {
   require not demands.is_empty()
 
@@ -80,20 +88,20 @@ pub fn Countdown.cutoffs(
   claim result.size == demands.size
   claim every cutoff in result { cutoff.kill_by + budget.kill_time <= @stop_by }
 
-  // A turn's cap is fixed as it begins. After that it can lose holders, but never gains one.
+  // A turn's cap is fixed as it begins. After that it can lose hoarders, but never gains one.
   claim @turn is some(turn)
     and turn.stage == first
     and if old @turn is some(before) and before.stage == first {
       turn.began == before.began
         and turn.capped_ask_at == before.capped_ask_at
         and every stage: Size {
-          turn.holders.has(stage) == (before.holders.has(stage) and holders.has(stage))
+          turn.hoarders.has(stage) == (before.hoarders.has(stage) and hoarders.has(stage))
         }
     } else {
       turn.began == now
         and turn.capped_ask_at
           == budget.capped_ask_at(demands[0].allowance, demands[1..], now, @stop_by)
-        and turn.holders == holders
+        and turn.hoarders == hoarders
     }
 
   // The stage whose turn it is can be made to skip its grace period only to save a later one's
@@ -118,22 +126,22 @@ pub fn Countdown.cutoffs(
         0
       }
 
-  // A turn counts all the time for which it's held back, and none from before it began.
+  // A turn counts all the time for which it's blocked or parked, and none from before it began.
   claim @turn is some(turn)
-    and turn.counted_to == (if is_held_back or turn.is_on_hold { some(now) } else { none })
-    and turn.held_back
+    and turn.counted_to == (if is_blocked or turn.is_parked { some(now) } else { none })
+    and turn.delay
       == if old @turn is some(before) and before.stage == first {
-        before.held_back + (now - (before.counted_to else now))
+        before.delay + (now - (before.counted_to else now))
       } else {
         0
       }
 
-  // It's stopped only for the backlog times that are sure, and is on hold for any others.
+  // It's stopped only for the backlog times that are sure, and is parked for any others.
   claim if @turn is some(turn) {
     demand = Demand { ..demands[0], backlog_time: turn.backlog_time }
     cautious = turn.ask_at(demand, demands[1..], @stop_by)
     sure = turn.ask_at(demand, budget.sure_demands(demands[1..]), @stop_by)
-    result[0].ask_at == max(cautious, sure) and turn.is_on_hold == (cautious <= now < sure)
+    result[0].ask_at == max(cautious, sure) and turn.is_parked == (cautious <= now < sure)
   }
 
   // Once it has had its own finish time, it runs freely only while the writer has time for its
@@ -141,28 +149,28 @@ pub fn Countdown.cutoffs(
   claim if @turn is some(turn)
       and demands.size > 1
       and turn.began + demands[0].allowance.finish <= now < result[0].ask_at
-      and not @is_on_hold(first) {
+      and not @is_parked(first) {
     now + demands[0].allowance.grace + demands[demands.size - 1].backlog_time < result[0].kill_by
   }
 
   var turn = if @turn is some(current) and current.stage == first {
-    Turn { ..current, holders: current.holders.filter(holder => holders.has(holder)) }
+    Turn { ..current, hoarders: current.hoarders.filter(hoarder => hoarders.has(hoarder)) }
   } else {
     capped_ask_at = budget.capped_ask_at(demands[0].allowance, demands[1..], now, @stop_by)
-    Turn { stage: first, began: now, holders, capped_ask_at }
+    Turn { stage: first, began: now, hoarders, capped_ask_at }
   }
 
   if demands[0].backlog_time > 0 {
     turn.backlog_time = now - turn.began + demands[0].backlog_time
   }
 
-  if turn.counted_to is some(then) { turn.held_back += now - then }
+  if turn.counted_to is some(then) { turn.delay += now - then }
 
   (own, later) = (Demand { ..demands[0], backlog_time: turn.backlog_time }, demands[1..])
-  hold_at = turn.ask_at(own, later, @stop_by)
-  ask_at = max(hold_at, turn.ask_at(own, budget.sure_demands(later), @stop_by))
-  turn.is_on_hold = hold_at <= now < ask_at
-  turn.counted_to = if is_held_back or turn.is_on_hold { now } else { none }
+  park_at = turn.ask_at(own, later, @stop_by)
+  ask_at = max(park_at, turn.ask_at(own, budget.sure_demands(later), @stop_by))
+  turn.is_parked = park_at <= now < ask_at
+  turn.counted_to = if is_blocked or turn.is_parked { now } else { none }
   @turn = turn
 
   kill_by = budget.last_cutoff(own.allowance, later, @stop_by).kill_by

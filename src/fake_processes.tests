@@ -29,9 +29,9 @@ pub data Behavior {
   forks_at: Millis? = none,  // its own process exits with 0 then, and a child does the rest
   temper: Temper = :obeys,
   leaves_strays: Bool = false,
-  holds_until: Millis = 0,  // it writes nothing before then, unless its input has ended
-  header: Size = 0,         // how many of its first bytes it never holds
-  sort_time: Millis = 0,    // how long it goes on holding once its input has ended
+  hoards_until: Millis = 0,  // it writes nothing before then, unless its input has ended
+  header: Size = 0,          // how many of its first bytes it never hoards
+  sort_time: Millis = 0,     // how long it goes on hoarding once its input has ended
   growth: Growth = :copies,
   pause: Pause? = none,
   surge: Surge? = none,
@@ -44,7 +44,7 @@ pub data FakeStage {
   output: List<u8> = [],   // what's in its output pipe
   handled: List<u8> = [],  // all that it has read
   made: List<u8> = [],     // all the output that it has made of that
-  held: Size = 0,          // how many of the last of those it has yet to write
+  unwritten: Size = 0,     // how many of the last of those it has yet to write
   read_ahead: Size = 0,    // how much of what it has read it has yet to work through
   paused_for: Millis = 0,
   first_input_at: Millis? = none,
@@ -99,9 +99,11 @@ fn FakeStage.work(edit self, now: Millis, time: Millis, is_source: Bool, is_writ
   @input.remove_range(0, count)
   if not is_writer { @make_output(count) }
   is_sorted = @input_closed_at is some(at) and now >= at + @behavior.sort_time
-  @write_held(is_holding: now < @behavior.holds_until and not is_sorted)
+  @write_output(is_hoarding: now < @behavior.hoards_until and not is_sorted)
 
-  if @held + @read_ahead == 0 and @input_closed_at is some(at) and now >= at + @behavior.finish {
+  if @unwritten + @read_ahead == 0
+      and @input_closed_at is some(at)
+      and now >= at + @behavior.finish {
     @exit = :exited(0)
   }
 }
@@ -126,7 +128,7 @@ fn FakeStage.limit_by_pause(edit self, count: Size, time: Millis) -> Size {
 // Repeats or cuts the last `count` bytes that it read.
 fn FakeStage.make_output(edit self, count: Size) {
   var wanted = count * @behavior.growth.tenths / 10
-  @held += wanted
+  @unwritten += wanted
   while wanted > 0 {
     part = @handled.last_items(count).first_items(wanted)
     @made.extend(part)
@@ -135,13 +137,13 @@ fn FakeStage.make_output(edit self, count: Size) {
 }
 
 // How much has been read from its output pipe.
-fn FakeStage.passed_on_count(self) -> Size { @made.size - @held - @output.size }
+fn FakeStage.passed_on_count(self) -> Size { @made.size - @unwritten - @output.size }
 
-fn FakeStage.write_held(edit self, is_holding: Bool) {
-  kept = if is_holding { max(@made.size - @behavior.header, 0) } else { 0 }
-  count = min(@held - kept, pipe_capacity - @output.size)
-  @output.extend(@made.last_items(@held)[..count])
-  @held -= count
+fn FakeStage.write_output(edit self, is_hoarding: Bool) {
+  kept = if is_hoarding { max(@made.size - @behavior.header, 0) } else { 0 }
+  count = min(@unwritten - kept, pipe_capacity - @output.size)
+  @output.extend(@made.last_items(@unwritten)[..count])
+  @unwritten -= count
 }
 
 fn FakeStage.take_readings(edit self, now: Millis, most: Int) {

@@ -39,11 +39,12 @@ pub type Meter {
 }
 
 // The meter doesn't flatter a stage that reads at most `speed` bytes in each millisecond, and
-// really has `held` bytes in its pipe. What it has read and the meter has yet to count is included.
-spec fn Meter.is_cautious(self, speed: Int, held: Int) -> Bool {
-  0 <= held <= @in_pipe
+// really has `unread` bytes in its pipe. That includes what it has read and the meter has yet to
+// count.
+spec fn Meter.is_cautious(self, speed: Int, unread: Int) -> Bool {
+  0 <= unread <= @in_pipe
     and @previous.bytes <= speed * @previous.time
-    and @current.bytes + (@in_pipe - held) <= speed * @current.time
+    and @current.bytes + (@in_pipe - unread) <= speed * @current.time
 }
 
 pub fn Meter.new() -> Meter {
@@ -68,15 +69,15 @@ spec fn Meter.has_added(self, before: Meter, bytes: Int, time: Int, can_end: Boo
 // since the last call.
 pub fn Meter.observe(edit self, now: Millis, is_pipe_empty: Bool) {
   // It stays cautious for as long as the stage is behind, or has had nothing to read.
-  claim every speed: Int, before: Int, held: Int {
+  claim every speed: Int, before: Int, unread: Int {
     if (old self).is_cautious(speed, before)
-        and 0 <= held <= before
-        and before - held <= speed * (now - old @observed_at)
+        and 0 <= unread <= before
+        and before - unread <= speed * (now - old @observed_at)
         and speed >= 0
         and now >= old @observed_at
-        and is_pipe_empty == (held == 0)
-        and (old @is_backed_up or held > 0 or before == 0) {
-      @is_cautious(speed, held)
+        and is_pipe_empty == (unread == 0)
+        and (old @is_backed_up or unread > 0 or before == 0) {
+      @is_cautious(speed, unread)
     }
   }
 
@@ -135,11 +136,11 @@ pub fn Meter.record_count(edit self, unread: Size) {
 // The pipe took `count` bytes, and `left` more are still waiting.
 pub fn Meter.record_write(edit self, count: Size, left: Size) {
   // A pipe that leaves some input waiting is full.
-  claim every speed: Int, held: Int {
-    if (old self).is_cautious(speed, held)
-        and held + count <= pipe_capacity
-        and (left == 0 or held + count == pipe_capacity) {
-      @is_cautious(speed, held + count)
+  claim every speed: Int, unread: Int {
+    if (old self).is_cautious(speed, unread)
+        and unread + count <= pipe_capacity
+        and (left == 0 or unread + count == pipe_capacity) {
+      @is_cautious(speed, unread + count)
     }
   }
 
@@ -186,8 +187,10 @@ pub fn Meter.time_to_read(self, queued: Size) -> Millis {
   spec seen = @previous.bytes + @current.bytes
 
   // A stage that has been seen to read 4 KiB gets half as long again as it needs at its top speed.
-  claim every speed: Int, held: Int {
-    if @is_cautious(speed, held) and seen >= 4096 { 2 * (result + 1) * speed > 3 * (held + queued) }
+  claim every speed: Int, unread: Int {
+    if @is_cautious(speed, unread) and seen >= 4096 {
+      2 * (result + 1) * speed > 3 * (unread + queued)
+    }
   }
 
   // However little has been seen, a stage can't have read faster than it was fed.

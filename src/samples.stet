@@ -82,13 +82,13 @@ pub fn sonar(rate: Rate) {
   })
 }
 
-// Replaces each depth with the median of it and its two neighbors. So it always holds one reading
-// back, which is lost unless it sees the end of its input.
-type Despiker { previous_depth: Int? = none, held: Reading? = none }
+// Replaces each depth with the median of it and its two neighbors. So one reading is always
+// pending, and is lost unless it sees the end of its input.
+type Despiker { previous_depth: Int? = none, pending: Reading? = none }
 
 // Returns the reading before `next`, now that both its neighbors are known.
 fn Despiker.push(edit self, next: Reading) -> Reading? {
-  current = try replace(edit @held, next)
+  current = try replace(edit @pending, next)
   previous = replace(edit @previous_depth, current.depth) else return current
   Reading { ..current, depth: [previous, current.depth, next.depth].sorted()[1] }
 }
@@ -104,7 +104,7 @@ pub fn despike(rate: Rate?) {
     pace.wait_for_turn()
   })
 
-  if despiker.held is some(last) { io.write_stdout(last.line()) }
+  if despiker.pending is some(last) { io.write_stdout(last.line()) }
 }
 
 // Adds its input to a file, and then a line that shows that the input was complete.
@@ -146,7 +146,7 @@ test "a fish is taken out of the seabed" {
   }
 
   expect sounding(37).depth == 10_740 and depths == [42_964, 42_962]
-  expect despiker.held == sounding(38)
+  expect despiker.pending == sounding(38)
 }
 
 expect Reading.parse("7,42000") == Reading { ping: 7, depth: 42_000 }

@@ -319,10 +319,10 @@ fn Supervisor.enforce_cutoffs(edit self, now: Millis) {
 
   // The time is divided among the stages that are running, by their own allowances and backlogs.
   spec positions = (old self).running()
-  claim before Countdown.cutoffs(_, at, first, demands, holders, is_held_back) {
+  claim before Countdown.cutoffs(_, at, first, demands, hoarders, is_blocked) {
     at == now
       and positions.first() == first
-      and is_held_back == (old self).fills_backlog_in_countdown(first)
+      and is_blocked == (old self).fills_backlog_in_countdown(first)
       and demands.size == positions.size
       and every index, demand in demands {
         member = (old @members)[positions[index]]
@@ -335,7 +335,7 @@ fn Supervisor.enforce_cutoffs(edit self, now: Millis) {
           })
       }
       and every stage: Size {
-        holders.has(stage) == (stage > first and (old self).holds_above_writer(stage))
+        hoarders.has(stage) == (stage > first and (old self).hoards_above_writer(stage))
       }
   }
 
@@ -350,11 +350,11 @@ fn Supervisor.enforce_cutoffs(edit self, now: Millis) {
 
   running = @running()
   first = running.first() else return
-  holders = @holders_below(first)
-  is_held_back = @is_held_back(first)
+  hoarders = @hoarders_below(first)
+  is_blocked = @is_blocked(first)
   edit clock = @countdown else return
   demands = running.map(position => @members[position].demand())
-  cutoffs = clock.cutoffs(now, first, demands, holders, is_held_back)
+  cutoffs = clock.cutoffs(now, first, demands, hoarders, is_blocked)
   for at, position in running {
     // The stages that are done have met their cutoffs, and the rest are as they were. Some of this
     // can be left out, but the proof then takes a long search.
@@ -406,25 +406,25 @@ fn Supervisor.running(self) -> List<Size> {
   running
 }
 
-// Returns the holding stages between this one and the writer, or none once the writer has ended.
-fn Supervisor.holders_below(self, position: Size) -> List<Size> {
+// Returns the hoarding stages between this one and the writer, or none once the writer has ended.
+fn Supervisor.hoarders_below(self, position: Size) -> List<Size> {
   claim every stage: Size {
-    result.has(stage) == (stage > position and @holds_above_writer(stage))
+    result.has(stage) == (stage > position and @hoards_above_writer(stage))
   }
 
   writer = @members.size - 1
   if not @members[writer].is_running() { return [] }
 
-  var holders = List<Size>()
+  var hoarders = List<Size>()
   for between in position + 1..writer {
-    if @is_holding(between) { holders.push(between) }
+    if @is_hoarding(between) { hoarders.push(between) }
   }
 
-  holders
+  hoarders
 }
 
-// A stage is holding if it's running, has been sent input, and has written nothing.
-fn Supervisor.is_holding(self, position: Size) -> Bool {
+// A stage is hoarding if it's running, has been sent input, and has written nothing.
+fn Supervisor.is_hoarding(self, position: Size) -> Bool {
   next = @link_into(position + 1)
   @members[position].is_running()
     and @link_into(position).received > 0
@@ -524,9 +524,9 @@ fn Supervisor.link_into(self, position: Size) -> edit Link {
   @members[position].input else panic("only the source has no input")
 }
 
-// A stage is held back while the next one's backlog is full, as it would be by an ordinary pipe.
-// The countdown doubles the limit, so that a stage that was being held back can flush and exit.
-fn Supervisor.is_held_back(self, position: Size) -> Bool {
+// A stage is blocked while the next one's backlog is full, as it would be by an ordinary pipe.
+// The countdown doubles the limit, so that a stage that was blocked can flush and exit.
+fn Supervisor.is_blocked(self, position: Size) -> Bool {
   limit = if @countdown is none { @backlog_limit } else { 2 * @backlog_limit }
   position < @members.size - 1 and @link_into(position + 1).queued().size >= limit
 }
@@ -535,16 +535,15 @@ fn Supervisor.wants_output(self, position: Size) -> Bool {
   member = @members[position]
 
   // A stage that has already been asked to stop has to be able to flush.
-  is_on_hold =
-    member.force is :unforced and @countdown is some(clock) and clock.is_on_hold(position)
-  member.is_output_open and not @is_held_back(position) and not is_on_hold
+  is_parked = member.force is :unforced and @countdown is some(clock) and clock.is_parked(position)
+  member.is_output_open and not @is_blocked(position) and not is_parked
 }
 
 // Moves some of a stage's output to the next stage's backlog, and returns how many bytes.
 fn Supervisor.collect_output(edit self, position: Size) -> Size {
   proved require position < @members.size and @members[position].is_running()
 
-  // What's read goes to the end of the next stage's backlog, or is held until its line is whole.
+  // What's read goes to the end of the next stage's backlog, or waits until its line is whole.
   claim Processes.read_output.calls.size == 1
   claim before Processes.read_output(stage, into) { stage == position and into.is_empty() }
   claim every Processes.read_output(_, bytes) returned is_open {

@@ -54,7 +54,7 @@ test "a source that runs out ends the chain, however long that takes" {
   expect outcomes.all(outcome => outcome.finished_by_itself())
 }
 
-test "a full backlog holds the stage above it back" {
+test "a full backlog blocks the stage above it" {
   outcomes = run_chain([Behavior { supply: 1_000_000, speed: 5000 }, Behavior {}])
 
   // The writer has to read all but the backlog and a few pipefuls before the source can end.
@@ -155,7 +155,7 @@ test "a supervisor that wakes too late stops everything at once" {
 }
 
 // Like `sort`, this writes nothing until its input has ended.
-const sorter = Behavior { speed: 5000, holds_until: Int.max_value() }
+const sorter = Behavior { speed: 5000, hoards_until: Int.max_value() }
 
 // A chain with the default allowances for a 30 s deadline.
 fn usual_chain_of(count: Size) -> Chain {
@@ -191,12 +191,12 @@ test "a stage above a sort that needs less than half of the spare time finishes"
   expect 5000 <= outcomes[1].ended_at - 5000 <= 5100
 }
 
-test "with nothing holding, a slow stage may have all the spare time" {
+test "with nothing hoarding, a slow stage may have all the spare time" {
   _ = run_survey([at_rate(20_000), at_rate(2000), Behavior {}, Behavior {}])
   expect Processes.stages[1].asked_at == [5000 + 16_250]
 }
 
-test "a stage isn't capped for holding its own output" {
+test "a stage isn't capped for hoarding its own output" {
   slow_sorter = Behavior { ..sorter, speed: at_rate(2000).speed }
   outcomes = run_survey([at_rate(7000), slow_sorter, Behavior { speed: 5000 }, Behavior {}])
   expect outcomes.all(outcome => outcome.finished_by_itself())
@@ -214,12 +214,12 @@ fn slow_stage_asked_at(below: [Behavior]) -> Millis {
 const capped_ask = (1010 + 500 + 5990 / 2).round_up(tick)
 const uncapped_ask = 1010 + 500 + 5990
 
-test "the cap lifts once the holding stage has written something" {
-  below = [Behavior {}, Behavior { holds_until: 3000 }, Behavior {}]
+test "the cap lifts once the hoarding stage has written something" {
+  below = [Behavior {}, Behavior { hoards_until: 3000 }, Behavior {}]
   expect slow_stage_asked_at(below) == uncapped_ask
 }
 
-test "the cap lifts once the holding stage or the writer has ended" {
+test "the cap lifts once the hoarding stage or the writer has ended" {
   below = each(
     [Behavior {}, Behavior { ..sorter, crashes_at: 3000 }, Behavior { finish: 9000 }],
     [sorter, Behavior {}, Behavior { crashes_at: 3000 }],
@@ -229,8 +229,8 @@ test "the cap lifts once the holding stage or the writer has ended" {
   expect slow_stage_asked_at(below) == uncapped_ask + 1000
 }
 
-test "a stage that starts holding during a turn doesn't keep the cap on" {
-  below = [Behavior { holds_until: 3000 }, sorter, Behavior {}]
+test "a stage that starts hoarding during a turn doesn't keep the cap on" {
+  below = [Behavior { hoards_until: 3000 }, sorter, Behavior {}]
   expect slow_stage_asked_at(below) == uncapped_ask
 }
 
@@ -240,14 +240,14 @@ test "the cap stays where it began when another stage ends" {
 }
 
 test "a turn that began uncapped stays uncapped" {
-  late_starter = Behavior { speed: 1, holds_until: 2000 }
+  late_starter = Behavior { speed: 1, hoards_until: 2000 }
   behaviors = [Behavior { speed: 1000 }, late_starter, sorter, Behavior {}, Behavior {}]
   _ = run_chain(behaviors, signals_at: [1000])
   expect Processes.stages[1].asked_at == [uncapped_ask]
 }
 
 test "a sort that's only waiting for its output to be taken isn't stopped with time to spare" {
-  // This is slow/held_back_volume.sh, with about a 32nd of its bytes and of its writer's speed.
+  // This is slow/blocked_volume.sh, with about a 32nd of its bytes and of its writer's speed.
   var plan = Chain { ..chain_of(3), deadline: 65_000, save_time: 2000, backlog_limit: 1 << 20 }
   for edit stage in plan.stages { stage.allowance = Allowance { finish: 2000, grace: 1000 } }
   plan.stages[2].allowance.finish = 13_000
@@ -257,7 +257,7 @@ test "a sort that's only waiting for its output to be taken isn't stopped with t
   expect Processes.stages[2].handled.size == 3_871_528
 }
 
-test "being held back before its turn earns a stage nothing" {
+test "being blocked before its turn earns a stage nothing" {
   // The writer has caught up by the time that the source ends, when 22 s are spare.
   source = Behavior { speed: 5000, supply: 1_000_000, awaits_signal: true, finish: 6000 }
   behaviors = [source, Behavior { speed: 5000, finish: 100_000 }, Behavior { speed: 200 }]
@@ -438,12 +438,12 @@ test "however slow the writer is, no stage goes on past its own time while the w
   for position, outcome in outcomes[..writer] {
     if outcome.ended_at <= began { continue }
 
-    // It may be held back in place of being stopped, but only until the writer has been seen to
+    // It may be parked in place of being stopped, but only until the writer has been seen to
     // read steadily.
     last_running = (overran_at(position) else outcome.ended_at) - tick
     last_free = Processes.stages[position].awaited_at.last_where(at => at <= last_running) else 0
-    longest_hold = 1500 + 2 * max(1000, 4096 / writer_speed).round_up(tick)
-    last_left_alone = max(last_free, last_running - longest_hold)
+    longest_parked = 1500 + 2 * max(1000, 4096 / writer_speed).round_up(tick)
+    last_left_alone = max(last_free, last_running - longest_parked)
     if last_left_alone >= began + 500 and can_measure_writer(last_left_alone) {
       // It can take 500 ms to be stopped, and each later stage's minimum is 1 s.
       later_count = outcomes[position + 1..].count(later => later.ended_at > last_left_alone)
@@ -459,35 +459,35 @@ test "however slow the writer is, no stage goes on past its own time while the w
 
 // When a stage first writes: at once, after so many tenths of a second, or when its input ends.
 type Release = at_once | after(Tenths) | at_the_end
-data Holder { quirks: Quirks, release: Release }
-type Holders = List<Holder> where 1 <= it.size <= 3
+data Hoarder { quirks: Quirks, release: Release }
+type Hoarders = List<Hoarder> where 1 <= it.size <= 3
 
-fn Holder.behavior(self) -> Behavior {
-  holds_until = match @release {
+fn Hoarder.behavior(self) -> Behavior {
+  hoards_until = match @release {
     :at_once => 0
     :after(tenths) => tenths * 100
-    :at_the_end => sorter.holds_until
+    :at_the_end => sorter.hoards_until
   }
 
-  Behavior { ..@quirks.behavior(), holds_until }
+  Behavior { ..@quirks.behavior(), hoards_until }
 }
 
-fn was_holding(outcomes: [Outcome], position: Size, at: Millis) -> Bool {
+fn was_hoarding(outcomes: [Outcome], position: Size, at: Millis) -> Bool {
   fake = Processes.stages[position]
   was_sent_input = fake.first_input_at is some(sent) and sent <= at
   has_written = fake.first_output_at is some(wrote) and wrote <= at
   outcomes[position].ended_at > at and was_sent_input and not has_written
 }
 
-test "a turn that's spent above a holding stage leaves half of the spare time to those below" (
+test "a turn that's spent above a hoarding stage leaves half of the spare time to those below" (
   pace: Pace,
   temper: Temper,
-  below: Holders,
+  below: Hoarders,
   signal: Tenths,
 ) {
   set_time_limit(120s)
   var behaviors: List<Behavior> = [Behavior {}, Behavior { speed: pace.speed, temper }]
-  for holder in below { behaviors.push(holder.behavior()) }
+  for hoarder in below { behaviors.push(hoarder.behavior()) }
   behaviors.push(Behavior {})
   outcomes = run_chain(behaviors, signals_at: [signal * 100])
 
@@ -503,7 +503,7 @@ test "a turn that's spent above a holding stage leaves half of the spare time to
     later_minimums = 1000 * outcomes[position + 1..].count(later => later.ended_at > began)
     spare = stop_by - began - 1000 - later_minimums
     for between in position + 1..writer {
-      if was_holding(outcomes, between, began) and was_holding(outcomes, between, ended) {
+      if was_hoarding(outcomes, between, began) and was_hoarding(outcomes, between, ended) {
         expect 2 * (stop_by - ended - later_minimums) >= spare
       }
     }
@@ -514,7 +514,7 @@ test "a turn that's spent above a holding stage leaves half of the spare time to
 }
 
 // What has all of its output still to write when its turn begins.
-type Hoarder = source | sort
+type Laggard = source | sort
 
 type Relays = Int where 0 <= it <= 2
 type SlowSpeed = Int where 20 <= it <= 60
@@ -522,7 +522,7 @@ type BacklogLimit = Int where 1 <= it <= 100_000
 type Workload = Int where 20 <= it <= 70
 
 test "a stage that only waits for drain is stopped just if the stages below it need the time" (
-  hoarder: Hoarder,
+  laggard: Laggard,
   relays: Relays,
   writer_speed: SlowSpeed,
   backlog_limit: BacklogLimit,
@@ -532,7 +532,7 @@ test "a stage that only waits for drain is stopped just if the stages below it n
 
   // The writer needs so many seconds of the 60. By itself, no other stage would need even one.
   supply = writer_speed * seconds * 1000
-  var behaviors: List<Behavior> = match hoarder {
+  var behaviors: List<Behavior> = match laggard {
     :source => [Behavior { ..sorter, supply, awaits_signal: true }]
     :sort => [Behavior { speed: 5000, supply }, sorter]
   }
@@ -551,7 +551,8 @@ test "a stage that only waits for drain is stopped just if the stages below it n
 
     // The stages below may have their minimums of 1 s. The writer may have twice what it really
     // needs for all that's on its way, and those between may have their measured backlog times.
-    on_its_way = fake.made.size - fake.held - Processes.writer_progress[asked / tick].read_count
+    on_its_way =
+      fake.made.size - fake.unwritten - Processes.writer_progress[asked / tick].read_count
     between = backlog_times[asked / tick][position + 1..writer].sum()
     needed = 1000 * (writer - position) + 2 * on_its_way / writer_speed + between
     expect asked + 500 + needed >= 2000 + 60_000
@@ -736,7 +737,7 @@ fn labeled_chain_of(count: Size) -> Chain {
   plan
 }
 
-test "what a line-for-line stage read and held is saved, with what it never read" {
+test "what a line-for-line stage read and hoarded is saved, with what it never read" {
   crashing = Behavior { ..sorter, speed: 10, crashes_at: 2000 }
   behaviors = [Behavior { supply: 100_000 }, crashing, Behavior {}]
   outcomes = run_plan(labeled_chain_of(3), behaviors, signals_at: [])
@@ -752,10 +753,10 @@ test "an unfinished last line is passed on just if its stage is clean" {
   expect Processes.stages[2].handled + outcomes[1].undelivered == Processes.stages[0].made
 }
 
-test "a stage that has written only a part of a line isn't holding" {
+test "a stage that has written only a part of a line isn't hoarding" {
   behaviors = [Behavior { supply: 5, awaits_signal: true }, Behavior {}, Behavior {}]
   _ = watch_plan(labeled_chain_of(3), behaviors, [1000], Map(), supervisor => {
-    if Processes.now == 500 { expect not supervisor.is_holding(1) }
+    if Processes.now == 500 { expect not supervisor.is_hoarding(1) }
   })
 }
 
@@ -763,13 +764,13 @@ fn ends_a_line(bytes: [u8]) -> Bool { bytes.is_empty() or bytes.ends_with("\n") 
 
 test "whatever line-for-line stages do, each line comes out whole or is saved whole" (
   source: Quirks,
-  middle: Holders,
+  middle: Hoarders,
   writer: Quirks,
   signal: Tenths,
 ) {
   set_time_limit(120s)
   behaviors = [source.behavior()]
-    + middle.map(holder => Behavior { ..holder.behavior(), growth: :copies })
+    + middle.map(hoarder => Behavior { ..hoarder.behavior(), growth: :copies })
     + [writer.behavior()]
   outcomes = run_plan(labeled_chain_of(behaviors.size), behaviors, signals_at: [signal * 100])
 
@@ -820,7 +821,7 @@ test "with no source, the first stage gets no signal until its turn is over" {
   expect outcomes[1..].all(outcome => outcome.finished_by_itself())
 }
 
-test "a stage is holding even if the next one has saved input" {
+test "a stage is hoarding even if the next one has saved input" {
   lines = numbered_lines(0, 100_000)
   saved: SavedInput = Map.of_pairs([("s0", lines), ("s2", lines[..10])])
   _ = run_plan(resumed_chain_of(3), [Behavior { speed: 1 }, sorter, Behavior {}], [1000], saved)
@@ -828,7 +829,7 @@ test "a stage is holding even if the next one has saved input" {
 }
 
 // What the three stages of a resume do, and when the power fails.
-data Attempt { first: Holder, second: Holder, writer: Quirks, signal: Tenths }
+data Attempt { first: Hoarder, second: Hoarder, writer: Quirks, signal: Tenths }
 type Attempts = List<Attempt> where it.size <= 3
 
 test "however resumes go, each is stopped in time and the lines come out once each, in order" (
@@ -841,8 +842,8 @@ test "however resumes go, each is stopped in time and the lines come out once ea
   lines = numbered_lines(0, 30_000)
   var saved: SavedInput = Map.of_pairs([("s0", lines)]), recorded = List<u8>()
   for attempt in attempts {
-    middle = [attempt.first, attempt.second].map(holder => Behavior {
-      ..holder.behavior(),
+    middle = [attempt.first, attempt.second].map(hoarder => Behavior {
+      ..hoarder.behavior(),
       growth: :copies,
     })
 

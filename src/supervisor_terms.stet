@@ -89,7 +89,7 @@ spec fn Supervisor.is_on_time(self, now: Millis) -> Bool {
 }
 
 // The stage is running, has been sent input and has written nothing, and the writer is running.
-spec fn Supervisor.holds_above_writer(self, position: Size) -> Bool {
+spec fn Supervisor.hoards_above_writer(self, position: Size) -> Bool {
   position < @members.size - 1
     and @members[@members.size - 1].is_running()
     and @members[position].is_running()

@@ -26,12 +26,12 @@ expect_lines() {
 
 # The middle stage stands in for a `sort -R`, whose time depends on how busy the machine is.
 pause() {
-  run_survey "$1" 1 'cat > held; sleep 4; tac held' "read x; sleep $2; echo \$x; cat"
+  run_survey "$1" 1 'cat > hoard; sleep 4; tac hoard' "read x; sleep $2; echo \$x; cat"
   expect_lines 2000000
 }
 
 slow_start() {
-  run_survey 60 5 'echo ping; cat > held; sleep 3; cat held' 'sleep 3; cat'
+  run_survey 60 5 'echo ping; cat > hoard; sleep 3; cat hoard' 'sleep 3; cat'
   expect_lines 2000001
 }
 
@@ -43,14 +43,14 @@ partly_full_pipe() {
 read x; sleep 1; echo "$x"
 while dd bs=4096 count=1 of=page 2> /dev/null && [ -s page ]; do cat page; sleep 0.17; done
 END
-  run_survey 30 1 'cat > held; sh middle.sh' 'sh record.sh'
+  run_survey 30 1 'cat > hoard; sh middle.sh' 'sh record.sh'
   expect_lines 23400
 }
 
 # The middle stage writes so many batches of so many lines, with so many seconds after each.
 sample_writer() {
   echo "for i in \$(seq $1); do seq 100001 $((100000 + $2)); sleep $3; done" > middle.sh
-  run_survey 30 1 'cat > held; sh middle.sh' \
+  run_survey 30 1 'cat > hoard; sh middle.sh' \
     "read x; sleep 1; exec '$PROGRAM' sample record --out o.csv --rate 3500"
   [ "$(tail -n 1 o.csv)" = "# end of $(($1 * $2 - 1)) readings" ] || fail "readings are missing"
 }

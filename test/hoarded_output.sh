@@ -1,5 +1,5 @@
 #!/bin/sh
-# A slow stage above a real `sort` leaves the writer the time to write all that the sort held.
+# A slow stage above a real `sort` leaves the writer time to write all that the sort hoarded.
 set -e
 . "$(dirname "$0")/helpers.sh"
 

@@ -1,5 +1,5 @@
 #!/bin/sh
-# A stage gets back the time for which drain held it back, as far as the writer can spare it.
+# A stage gets back the time for which drain blocked it, as far as the writer can spare it.
 set -e
 . "$(dirname "$0")/helpers.sh"
 
@@ -44,12 +44,12 @@ with_too_little_time() {
   expect_middle_asked_between_ms 11000 14500
 }
 
-never_held_back() {
+never_blocked() {
   start_survey 10 'cat; exec sleep 100' 30
   expect_middle_asked_between_ms 10700 11500
 }
 
 start_case with_time_for_it_all
 start_case with_too_little_time
-start_case never_held_back
+start_case never_blocked
 expect_cases_to_pass
