@@ -51,6 +51,28 @@ fn Turn.ask_at(self, own: Demand, later: [Demand], stop_by: Millis) -> Int {
   if @hoarders.is_empty() { ask_at } else { min(ask_at, @capped_ask_at) }
 }
 
+// Brings the turn up to `now`, when the stage's backlog still needs `time_needed`.
+fn Turn.count_time(edit self, now: Millis, time_needed: Millis) {
+  if time_needed > 0 { @backlog_time = now - @began + time_needed }
+  if @counted_to is some(then) { @delay += now - then }
+}
+
+// Returns when the stage is to be asked to stop. Only the backlog times that are sure count toward
+// that, and it's parked for any time that the others would have taken from it.
+fn Turn.park_or_stop(
+  edit self,
+  now: Millis,
+  demand: Demand,
+  later: [Demand],
+  stop_by: Millis,
+) -> Int {
+  own = Demand { ..demand, backlog_time: @backlog_time }
+  park_at = @ask_at(own, later, stop_by)
+  ask_at = max(park_at, @ask_at(own, budget.sure_demands(later), stop_by))
+  @is_parked = park_at <= now < ask_at
+  ask_at
+}
+
 pub type Countdown {
   pub readonly cause: Cause,
   pub readonly began: Millis,
@@ -74,7 +96,7 @@ pub fn Countdown.is_parked(self, stage: Size) -> Bool {
 // `is_blocked` says whether it's blocked from now until the next call.
 //
 // The time is divided afresh at each call, so a cutoff moves as backlogs and speeds change.
-pub fn Countdown.cutoffs(
+pub fn Countdown.divide_time(
   edit self,
   now: Millis,
   first: Size,
@@ -153,30 +175,32 @@ pub fn Countdown.cutoffs(
     now + demands[0].allowance.grace + demands[demands.size - 1].backlog_time < result[0].kill_by
   }
 
-  var turn = if @turn is some(current) and current.stage == first {
-    Turn { ..current, hoarders: current.hoarders.filter(hoarder => hoarders.has(hoarder)) }
-  } else {
-    capped_ask_at = budget.capped_ask_at(demands[0].allowance, demands[1..], now, @stop_by)
-    Turn { stage: first, began: now, hoarders, capped_ask_at }
-  }
-
-  if demands[0].backlog_time > 0 {
-    turn.backlog_time = now - turn.began + demands[0].backlog_time
-  }
-
-  if turn.counted_to is some(then) { turn.delay += now - then }
-
-  (own, later) = (Demand { ..demands[0], backlog_time: turn.backlog_time }, demands[1..])
-  park_at = turn.ask_at(own, later, @stop_by)
-  ask_at = max(park_at, turn.ask_at(own, budget.sure_demands(later), @stop_by))
-  turn.is_parked = park_at <= now < ask_at
+  later = demands[1..]
+  var turn = @turn_of(first, now, demands, hoarders)
+  turn.count_time(now, demands[0].backlog_time)
+  ask_at = turn.park_or_stop(now, demands[0], later, @stop_by)
   turn.counted_to = if is_blocked or turn.is_parked { now } else { none }
   @turn = turn
 
-  kill_by = budget.last_cutoff(own.allowance, later, @stop_by).kill_by
+  cutoffs_for(demands, ask_at, @stop_by)
+}
+
+// Returns the turn that this stage is having, or else one that begins now.
+fn Countdown.turn_of(self, stage: Size, now: Millis, demands: [Demand], hoarders: [Size]) -> Turn {
+  if @turn is some(turn) and turn.stage == stage {
+    return Turn { ..turn, hoarders: turn.hoarders.filter(hoarder => hoarders.has(hoarder)) }
+  }
+
+  capped_ask_at = budget.capped_ask_at(demands[0].allowance, demands[1..], now, @stop_by)
+  Turn { stage, began: now, hoarders, capped_ask_at }
+}
+
+// The first stage is asked to stop at `ask_at`, and each of the others at the last moment.
+fn cutoffs_for(demands: [Demand], ask_at: Int, stop_by: Millis) -> List<Cutoff> {
+  kill_by = budget.last_cutoff(demands[0].allowance, demands[1..], stop_by).kill_by
   var cutoffs: List<Cutoff> = [Cutoff { ask_at, kill_by }]
   for at in 1..demands.size {
-    cutoffs.push(budget.last_cutoff(demands[at].allowance, demands[at + 1..], @stop_by))
+    cutoffs.push(budget.last_cutoff(demands[at].allowance, demands[at + 1..], stop_by))
   }
 
   cutoffs

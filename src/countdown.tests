@@ -17,7 +17,7 @@ fn Countdown.ask_at(
   hoarders: [Size] = [],
   is_blocked: Bool = false,
 ) -> Int {
-  @cutoffs(at, 4 - needs.size, needs, hoarders, is_blocked)[0].ask_at
+  @divide_time(at, 4 - needs.size, needs, hoarders, is_blocked)[0].ask_at
 }
 
 test "a turn is capped until the last of its hoarders has stopped hoarding" {

@@ -319,7 +319,7 @@ fn Supervisor.enforce_cutoffs(edit self, now: Millis) {
 
   // The time is divided among the stages that are running, by their own allowances and backlogs.
   spec positions = (old self).running()
-  claim before Countdown.cutoffs(_, at, first, demands, hoarders, is_blocked) {
+  claim before Countdown.divide_time(_, at, first, demands, hoarders, is_blocked) {
     at == now
       and positions.first() == first
       and is_blocked == (old self).fills_backlog_in_countdown(first)
@@ -340,9 +340,9 @@ fn Supervisor.enforce_cutoffs(edit self, now: Millis) {
   }
 
   // Each is held to its own cutoff, and isn't touched before then.
-  claim old @countdown is none or positions.is_empty() or Countdown.cutoffs called
+  claim old @countdown is none or positions.is_empty() or Countdown.divide_time called
   claim old @countdown is not none or identical(self, old self)
-  claim every Countdown.cutoffs returned cutoffs {
+  claim every Countdown.divide_time returned cutoffs {
     cutoffs.size == positions.size and every index, position in positions {
       @members[position].has_met(cutoffs[index], (old @members)[position], now)
     }
@@ -354,7 +354,7 @@ fn Supervisor.enforce_cutoffs(edit self, now: Millis) {
   is_blocked = @is_blocked(first)
   edit clock = @countdown else return
   demands = running.map(position => @members[position].demand())
-  cutoffs = clock.cutoffs(now, first, demands, hoarders, is_blocked)
+  cutoffs = clock.divide_time(now, first, demands, hoarders, is_blocked)
   for at, position in running {
     // The stages that are done have met their cutoffs, and the rest are as they were. Some of this
     // can be left out, but the proof then takes a long search.
