@@ -8,7 +8,7 @@ import ./unhandled { Unhandled, is_whole_lines }
 pub type Link {
   pub readonly stage: Size,
   backlog: Backlog,
-  meter: Meter = Meter.new(),
+  pub readonly meter: Meter = Meter.new(),
   pub readonly unhandled: Unhandled? = none,  // none for an ordinary stage
   accepted: ProofOnly<List<u8>> = proof_only([]),  // all that the pipe has taken
   pub readonly received: Int,  // its saved input, and what the stage above has passed on
@@ -54,10 +54,6 @@ pub fn Link.backlog_time(self) -> Millis {
 
   @meter.time_to_read(@queued().size)
 }
-
-pub fn Link.is_speed_in_doubt(self) -> Bool { @meter.is_in_doubt() }
-
-pub fn Link.time_on_last_pipeful(self) -> Millis? { @meter.time_on_last_pipeful() }
 
 pub fn Link.receive(edit self, bytes: [u8]) {
   proved require not @is_closed

@@ -31,12 +31,14 @@ pub type Meter {
   is_backed_up: Bool = false,      // the last write left some input waiting behind the pipe
   observed_at: Millis = 0,
   counted_at: Millis = 0,
-  in_sight_at: Millis = 0,  // when the stage last wasn't on its last pipeful
   previous: Sample = Sample {},
   current: Sample = Sample {},
   since_behind: Sample = Sample {},  // all that has been seen since the stage last fell behind
-  doubt: Doubt = Doubt.new(),
+  pub readonly doubt: Doubt = Doubt.new(),
 }
+  // The doubt knows just when the stage is on its last pipeful.
+  claim (@doubt.time_on_last_pipeful is not none)
+    == (@in_pipe == pipe_capacity and not @is_backed_up)
 
 // The meter doesn't flatter a stage that reads at most `speed` bytes in each millisecond, and
 // really has `unread` bytes in its pipe. That includes what it has read and the meter has yet to
@@ -97,16 +99,14 @@ pub fn Meter.observe(edit self, now: Millis, is_pipe_empty: Bool) {
   }
 
   @observed_at = now
-  if is_pipe_empty or not @is_on_last_pipeful() { @in_sight_at = now }
-
   if is_pipe_empty {
-    @add_progress(replace(edit @in_pipe, 0))
+    @add_progress(@in_pipe)
     @end_sample_if_due()
+    @in_pipe = 0
   }
 
-  // The samples of a stage that has caught up may have a pause of any length in them.
   if not is_behind {
-    @doubt = Doubt.new()
+    @doubt.note_caught_up()
     @since_behind = Sample {}
   }
 }
@@ -119,6 +119,8 @@ pub fn Meter.is_count_due(self) -> Bool {
 // The pipe was found to hold `unread` bytes. As in a full pipe, under a page isn't progress, so a
 // stage that only creeps along is still taken to have stalled.
 pub fn Meter.record_count(edit self, unread: Size) {
+  proved require @in_pipe < pipe_capacity
+
   claim every speed: Int {
     if (old self).is_cautious(speed, unread) { @is_cautious(speed, unread) }
   }
@@ -151,6 +153,7 @@ pub fn Meter.record_write(edit self, count: Size, left: Size) {
   @is_backed_up = left > 0
   pushed_out = max(@in_pipe + count - pipe_capacity, 0)
   @in_pipe += count - pushed_out
+  @doubt.note_write(@in_pipe == pipe_capacity, @is_backed_up)
   if pushed_out > 0 { @add_progress(pushed_out) }
   if @is_backed_up { @end_sample_if_due() }
 }
@@ -168,17 +171,6 @@ fn Meter.end_sample_if_due(edit self) {
     @previous = replace(edit @current, Sample {})
     @doubt.end_sample()
   }
-}
-
-// Whether the stage may be much faster than it has been measured to be.
-pub fn Meter.is_in_doubt(self) -> Bool { @doubt.remains() }
-
-// Its pipe has filled, and nothing is left waiting behind that. So the pipe can't be counted, and
-// the stage will look stalled until it has read it all.
-fn Meter.is_on_last_pipeful(self) -> Bool { @in_pipe == pipe_capacity and not @is_backed_up }
-
-pub fn Meter.time_on_last_pipeful(self) -> Millis? {
-  if @is_on_last_pipeful() { @observed_at - @in_sight_at } else { none }
 }
 
 // Returns how long the stage should take to read its pipe and `queued` bytes more. It's half as

@@ -104,15 +104,15 @@ fn Meter.read_after(edit self, time: Millis) {
 test "a stage's speed is in doubt for two seconds after it falls behind, or pauses" {
   var meter = Meter.new()
   meter.keep_full(1990, speed: 100)
-  expect meter.is_in_doubt()
+  expect meter.doubt.covers_speed()
   meter.keep_full(10, speed: 100)
-  expect not meter.is_in_doubt()
+  expect not meter.doubt.covers_speed()
 
   // Its usual wait is 10 ms.
   meter.keep_full(10 + each(100, 1000), speed: 0)
-  expect meter.is_in_doubt()
+  expect meter.doubt.covers_speed()
   meter.keep_full(2000, speed: 100)
-  expect not meter.is_in_doubt()
+  expect not meter.doubt.covers_speed()
   expect meter.time_to_read(1_000_000 - pipe_capacity) == 15_000
 }
 
@@ -120,7 +120,7 @@ test "a stage that has stalled isn't taken to have paused" {
   var meter = Meter.new()
   meter.keep_full(each(0, 500, 5000), speed: 100)
   meter.keep_full(1520, speed: 0)
-  expect not meter.is_in_doubt()
+  expect not meter.doubt.covers_speed()
 }
 
 test "a slow stage that reads in bursts isn't taken to pause between them" {
@@ -128,5 +128,5 @@ test "a slow stage that reads in bursts isn't taken to pause between them" {
   wait = each(200, 900, 1400, 3000)
   for _ in 0..10 { meter.read_after(wait) }
   meter.keep_full(wait, speed: 0)
-  expect not meter.is_in_doubt()
+  expect not meter.doubt.covers_speed()
 }

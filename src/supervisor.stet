@@ -4,7 +4,6 @@ part supervisor_terms
 import ./budget { Cutoff, Demand, Millis }
 import ./chain { Chain, SavedInput, Stage }
 import ./countdown { Cause, Countdown, Force }
-import ./doubt
 import ./link { Link }
 import ./processes { Ending, Processes }
 import ./unhandled { Unhandled }
@@ -137,34 +136,11 @@ pub fn Supervisor.is_done(self) -> Bool {
 }
 
 fn Member.demand(self) -> Demand {
-  Demand {
-    allowance: @stage.allowance,
-    backlog_time: @input?.backlog_time() else 0,
-    doubted_time: @doubted_time(),
-  }
-}
-
-// How much of its backlog time may come only of a pause, or of progress that can't be seen.
-fn Member.doubted_time(self) -> Millis {
-  // Unless its speed is in doubt, that's only what a last pipeful takes beyond its finish time.
-  claim if @input is some(input) and not input.is_speed_in_doubt() and result > 0 {
-    input.time_on_last_pipeful() is not none
-      and input.backlog_time() - result == @stage.allowance.finish
-  }
-
-  link = @input else return 0
-  if link.is_speed_in_doubt() { return link.backlog_time() }
-
-  // A stage is expected to get through its last pipeful in its finish time, and perhaps a pause.
-  // The writer is no longer expected to once that has gone by, since its time comes first.
-  finish = @stage.allowance.finish
-  unseen = link.time_on_last_pipeful() else return 0
-  is_writer = not @is_output_open
-  if is_writer and unseen > finish + doubt.longest_pause {
-    0
-  } else {
-    max(link.backlog_time() - finish, 0)
-  }
+  allowance = @stage.allowance
+  link = @input else return Demand { allowance, backlog_time: 0 }
+  backlog_time = link.backlog_time()
+  doubted_time = link.meter.doubt.doubted_time(backlog_time, allowance.finish, @is_output_open)
+  Demand { allowance, backlog_time, doubted_time }
 }
 
 // Tells any source to stop. Only the first call counts, since the battery doesn't start over.
@@ -324,16 +300,7 @@ fn Supervisor.enforce_cutoffs(edit self, now: Millis) {
       and positions.first() == first
       and is_blocked == (old self).fills_backlog_in_countdown(first)
       and demands.size == positions.size
-      and every index, demand in demands {
-        member = (old @members)[positions[index]]
-        demand.allowance == member.stage.allowance
-          and demand.backlog_time
-            == if member.input is some(link) { link.backlog_time() } else { 0 }
-          and demand.doubted_time == member.doubted_time()
-          and (if member.input is some(input) and input.is_speed_in_doubt() {
-            demand.doubted_time == demand.backlog_time
-          })
-      }
+      and every index, demand in demands { (old @members)[positions[index]].asks_for(demand) }
       and every stage: Size {
         hoarders.has(stage) == (stage > first and (old self).hoards_above_writer(stage))
       }

@@ -106,6 +106,20 @@ spec fn Supervisor.fills_backlog_in_countdown(self, position: Size) -> Bool {
     and link.queued().size >= 2 * @backlog_limit
 }
 
+// The demand has the stage's own allowance, its own backlog time and the doubt about that.
+spec fn Member.asks_for(self, demand: Demand) -> Bool {
+  demand.allowance == @stage.allowance
+    and if @input is some(link) {
+      doubt = link.meter.doubt
+      demand.backlog_time == link.backlog_time()
+        and demand.doubted_time
+          == doubt.doubted_time(demand.backlog_time, @stage.allowance.finish, @is_output_open)
+        and (not doubt.covers_speed() or demand.doubted_time == demand.backlog_time)
+    } else {
+      demand.backlog_time == 0 and demand.doubted_time == 0
+    }
+}
+
 // All that the cutoff calls for by now has been done, and nothing sooner than it should be.
 spec fn Member.has_met(self, cutoff: Cutoff, before: Member, now: Millis) -> Bool {
   grace = before.stage.allowance.grace
