@@ -1,7 +1,6 @@
 // A simulated chain, whose pipes hold what real ones do. Time passes only in `wait`.
 import ./budget { Millis }
-import ./meter { pipe_capacity }
-import ./processes { Ending, Exit, Processes }
+import ./processes { Ending, Exit, Processes, pipe_capacity }
 
 // What a stage does at SIGTERM. One that's `stuck` in a disk call survives SIGKILL too.
 pub type Temper = obeys | ignores | stuck

@@ -5,14 +5,21 @@
 // so that a stage that's fed slowly isn't taken for a slow one.
 import ./budget { Millis }
 import ./doubt { Doubt }
+import ./processes { pipe_capacity }
 
-pub const pipe_capacity = 65_536
+// A real pipe makes room a page at a time, so no less progress can be seen in a full one.
+const page_size = 4096
 
-// The speed comes from the last two samples, which each cover at least this much time.
+// The speed comes from the last two samples. Each covers at least this much time and this many
+// bytes, and a speed that's measured since the stage fell behind needs as many bytes.
 const sample_time = 1000
+const sample_bytes = page_size
+
+// A count that finds less than this gone shows no progress.
+const least_counted_progress = page_size
 
 // A stage that hasn't been seen to read anything may still have read this, if it was given so much.
-const least_bytes_read = 4096
+const assumed_bytes_read = page_size
 
 // How often a partly full pipe is counted. A wait that's seen this late isn't taken for a pause.
 const count_interval = 50
@@ -113,7 +120,8 @@ pub fn Meter.observe(edit self, now: Millis, is_pipe_empty: Bool) {
 
 // A pipe that may have filled can't be counted, since it holds more if the stage has enlarged it.
 pub fn Meter.is_count_due(self) -> Bool {
-  least_bytes_read <= @in_pipe < pipe_capacity and @observed_at - @counted_at >= count_interval
+  least_counted_progress <= @in_pipe < pipe_capacity
+    and @observed_at - @counted_at >= count_interval
 }
 
 // The pipe was found to hold `unread` bytes. As in a full pipe, under a page isn't progress, so a
@@ -130,7 +138,7 @@ pub fn Meter.record_count(edit self, unread: Size) {
   claim @has_added(old self, old @in_pipe - @in_pipe, 0, can_end: has_moved)
 
   @counted_at = @observed_at
-  if @in_pipe - unread < least_bytes_read { return }
+  if @in_pipe - unread < least_counted_progress { return }
   @add_progress(replace(edit @in_pipe, unread) - unread)
   @end_sample_if_due()
 }
@@ -167,7 +175,7 @@ fn Meter.add_progress(edit self, bytes: Size) {
 // Call this only when the pipe is empty, full or just counted. Otherwise some bytes that were read
 // in this sample haven't been counted yet, and would make the next one look fast.
 fn Meter.end_sample_if_due(edit self) {
-  if @current.time >= sample_time and @current.bytes >= least_bytes_read {
+  if @current.time >= sample_time and @current.bytes >= sample_bytes {
     @previous = replace(edit @current, Sample {})
     @doubt.end_sample()
   }
@@ -198,7 +206,7 @@ pub fn Meter.time_to_read(self, queued: Size) -> Millis {
       and 2 * result * @since_behind.bytes <= 3 * (@in_pipe + queued) * @since_behind.time)
 
   counted = @previous.bytes + @current.bytes
-  bytes = max(counted, (counted + @in_pipe).clamp(1, least_bytes_read))
+  bytes = max(counted, (counted + @in_pipe).clamp(1, assumed_bytes_read))
   time = @previous.time + @current.time
   needed = Sample { bytes, time }.time_for(@in_pipe + queued)
   prove every speed: Int {
@@ -208,7 +216,7 @@ pub fn Meter.time_to_read(self, queued: Size) -> Millis {
   }
 
   // What a stage read while it kept up took no time that could be seen, so it flatters the samples.
-  is_flattered = least_bytes_read <= @since_behind.bytes < counted
+  is_flattered = sample_bytes <= @since_behind.bytes < counted
   if is_flattered { max(needed, @since_behind.time_for(@in_pipe + queued)) } else { needed }
 }
 

@@ -29,7 +29,7 @@ test "a stage that slows down is soon measured at its new speed" {
 
 test "a stage that stops reading needs longer and longer" {
   var meter = Meter.new()
-  meter.record_write(least_bytes_read, left: 0)
+  meter.record_write(assumed_bytes_read, left: 0)
   meter.observe(1000, is_pipe_empty: false)
   expect meter.time_to_read(0) == 1500
 

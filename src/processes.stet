@@ -11,6 +11,10 @@ pub type Exit = exited(code: Int) | killed(signal: Int)
 // `left_strays` says that some of the stage's descendants outlived it, and had to be stopped.
 pub data Ending { exit: Exit, left_strays: Bool = false }
 
+// What a pipe holds, unless a stage has enlarged it. Every read of a pipe asks for this much, and
+// `borrow_input` relies on that.
+pub const pipe_capacity = 65_536
+
 // Stages are numbered from 0. A source has no input pipe, and the last has no output pipe.
 pub port Processes {
   // Appends what the stage has written, up to a pipeful. Returns false once its output has ended.
@@ -23,8 +27,8 @@ pub port Processes {
   is_input_empty(stage: Size) -> Bool
   close_input(stage: Size)
 
-  // Empties an input pipe that holds under 64 KiB. That takes one read, so a stage that's running
-  // gets no bytes from the middle.
+  // Empties an input pipe that holds under `pipe_capacity`. That takes one read, so a stage that's
+  // running gets no bytes from the middle.
   borrow_input(stage: Size) -> List<u8>
 
   // Closes the input pipe of a stage that has ended, and returns what it left there.
@@ -41,8 +45,6 @@ pub port Processes {
   // Waits until one of these outputs has bytes or one of these inputs has room, or for `time`.
   wait(outputs: [Size], inputs: [Size], time: Duration) within forever -> woke
 }
-
-const read_size = 65_536
 
 // The supervisor keeps the end that the stage reads, too. That's how it sees whether the pipe has
 // been emptied, and gets back what the stage didn't read.
@@ -145,8 +147,8 @@ fn Launched.signal(self, stage: Size, kind: unix.SignalKind) {
 
 pub Launched is Processes {
   fn read_output(self, stage: Size, edit into: List<u8>) -> Bool {
-    into.reserve(read_size)
-    match Net.read_some(@output(stage), edit into, read_size) {
+    into.reserve(pipe_capacity)
+    match Net.read_some(@output(stage), edit into, pipe_capacity) {
       :ok(_) => true
       :closed | :broken => false
     }
@@ -165,8 +167,8 @@ pub Launched is Processes {
 
   fn borrow_input(self, stage: Size) -> List<u8> {
     var unread = List<u8>()
-    unread.reserve(read_size)
-    _ = Net.read_some(@input(stage).read_end, edit unread, read_size)
+    unread.reserve(pipe_capacity)
+    _ = Net.read_some(@input(stage).read_end, edit unread, pipe_capacity)
     unread
   }
 
@@ -174,7 +176,7 @@ pub Launched is Processes {
     pipe = @input(stage)
     Net.close(pipe.write_end)
     var unread = List<u8>()
-    while Net.read_some(pipe.read_end, edit unread, read_size) is :ok(count) and count > 0 {}
+    while Net.read_some(pipe.read_end, edit unread, pipe_capacity) is :ok(count) and count > 0 {}
     unread
   }
 
