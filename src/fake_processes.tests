@@ -1,6 +1,7 @@
 // A simulated chain, whose pipes hold what real ones do. Time passes only in `wait`.
 import ./budget { Millis }
-import ./processes { Ending, Exit, Processes, pipe_capacity }
+import ./outcome { Ending, Exit }
+import ./processes { Processes, pipe_capacity }
 
 // What a stage does at SIGTERM. One that's `stuck` in a disk call survives SIGKILL too.
 pub type Temper = obeys | ignores | stuck

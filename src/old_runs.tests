@@ -1,9 +1,8 @@
 import file_details
 import system { FakeDisk }
 import ./earlier_run { EarlierRun }
-import ./processes { Ending }
+import ./outcome { Ending, Outcome, clean_outcome }
 import ./report { DiskState, FileState, Report, StageReport }
-import ./supervisor { Outcome }
 
 with Fs, Disk, FileInfo, FileControl = FakeDisk.new()
 
@@ -149,14 +148,8 @@ test "wherever a removal fails or loses power, saved input doesn't outlast its m
 // The report of a resume of run 1, whose writer read all its input and then exited with `code`.
 fn report_of_resume(code: Int, file: FileState) -> Text {
   outcome = Outcome {
-    name: "writer",
-    ended_at: 0,
+    ..clean_outcome("writer", received: 2),
     ending: Ending { exit: :exited(code) },
-    force: :unforced,
-    received: 2,
-    undelivered: [],
-    was_input_open: false,
-    was_output_open: false,
   }
 
   stages: List<StageReport> = [StageReport { outcome, saved: none }]

@@ -4,12 +4,8 @@ import net
 import tasks
 import unix { Machine }
 import ./chain { Chain, Stage }
+import ./outcome { Ending }
 import ./run_folder { RunFolder }
-
-pub type Exit = exited(code: Int) | killed(signal: Int)
-
-// `left_strays` says that some of the stage's descendants outlived it, and had to be stopped.
-pub data Ending { exit: Exit, left_strays: Bool = false }
 
 // What a pipe holds, unless a stage has enlarged it. Every read of a pipe asks for this much, and
 // `borrow_input` relies on that.

@@ -2,7 +2,7 @@
 import unix
 import ./budget { Millis }
 import ./countdown { Countdown }
-import ./supervisor { Outcome }
+import ./outcome { Outcome }
 import ./verdict { Concern }
 
 // What's known of a file. `synced` holds its size.

@@ -1,17 +1,6 @@
-import ./processes { Ending }
+import ./outcome { Ending, clean_outcome }
 
-fn clean(name: Str) -> Outcome {
-  Outcome {
-    name,
-    ended_at: 4250,
-    ending: Ending { exit: :exited(0) },
-    force: :unforced,
-    received: 5000,
-    undelivered: [],
-    was_input_open: false,
-    was_output_open: false,
-  }
-}
+fn clean(name: Str) -> Outcome { clean_outcome(name, received: 5000) }
 
 fn clean_report() -> Report {
   Report {

@@ -7,8 +7,8 @@ import system
 import unix { FileControl }
 import ./mounts
 import ./names
+import ./outcome { Outcome }
 import ./report { DiskState, FileState, StageReport }
-import ./supervisor { Outcome }
 
 // This stands in for the report until there is one, in case the battery dies first.
 const unfinished_report =

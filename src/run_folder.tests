@@ -1,7 +1,7 @@
 import file_details
 import system { FakeDisk }
 import ./earlier_run { EarlierRun }
-import ./processes { Ending }
+import ./outcome { Ending, clean_outcome }
 
 with Fs, Disk, FileInfo, FileControl = FakeDisk.new()
 
@@ -141,14 +141,10 @@ fn files_of(run: Str) -> List<(Text, Text)> {
 
 fn save_input(run: RunFolder, input: Str) -> FileState {
   outcome = Outcome {
-    name: "record",
-    ended_at: 0,
+    ..clean_outcome("record", received: input.size),
     ending: Ending { exit: :exited(1) },
-    force: :unforced,
-    received: input.size,
     undelivered: input.bytes,
     was_input_open: true,
-    was_output_open: false,
   }
 
   run.save_undelivered(outcome).saved else panic("undelivered input always has a file")

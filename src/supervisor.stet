@@ -5,7 +5,8 @@ import ./budget { Cutoff, Demand, Millis }
 import ./chain { Chain, SavedInput, Stage }
 import ./countdown { Cause, Countdown, Force }
 import ./link { Link }
-import ./processes { Ending, Processes }
+import ./outcome { Ending, Outcome }
+import ./processes { Processes }
 import ./unhandled { Unhandled }
 import ./verdict
 
@@ -45,20 +46,6 @@ pub type Supervisor {
       position == 0
     }
   }
-
-// What became of one stage.
-pub data Outcome {
-  name: Text,
-  ended_at: Millis,
-  ending: Ending?,  // none if it was still there after it was killed
-  force: Force,
-  received: Int,               // the size of its saved input and what the stage above passed on
-  undelivered: List<u8>,       // the last of those, which it never read or didn't handle
-  read_ahead: Size? = none,    // how many of those it did read, if its lines were being kept
-  was_input_open: Bool,        // its input was never closed
-  exited_early: Bool = false,  // its own process was seen gone while its input was open
-  was_output_open: Bool,       // something still held its output open when it was gone
-}
 
 pub fn Supervisor.new(plan: Chain, take saved: SavedInput = Map()) -> Supervisor {
   claim result.time_to_stop == plan.deadline - plan.save_time and result.countdown is none

@@ -1,5 +1,5 @@
 // Decides whether a stage was clean, and if not, where its data may be missing.
-import ./supervisor { Outcome }
+import ./outcome { Outcome }
 
 pub type Concern =
   | overran
