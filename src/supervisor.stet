@@ -132,12 +132,10 @@ pub fn Supervisor.start_countdown(edit self, take cause: Cause, now: Millis) {
 
 // Does all that can be done without waiting.
 pub fn Supervisor.step(edit self, now: Millis) {
-  // A stage's input is closed only once the stage above it has ended.
-  claim before Processes.close_input(stage) { (old self).has_seen_end_above(stage) }
-
-  // A stage that has been asked to stop gets no more input, and no end of input.
+  // A stage that has been asked to stop gets no more input, and no end of input. Nor is a stage's
+  // input closed until the stage above it has ended.
   claim before Processes.write_input(stage, _) { (old self).may_feed(stage) }
-  claim before Processes.close_input(stage) { (old self).may_feed(stage) }
+  claim before Processes.close_input(stage) { (old self).may_close(stage) }
 
   // No stage is killed without being asked to stop first, and each signal is remembered.
   claim before Processes.kill(stage) { (old self).has_asked(stage) }
@@ -158,7 +156,6 @@ pub fn Supervisor.step(edit self, now: Millis) {
   claim @keeps_bytes(old self)
 
   @relay(now)
-
   @enforce_cutoffs(now)
 }
 

@@ -3,35 +3,17 @@ part of supervisor
 
 fn Supervisor.relay(edit self, now: Millis) {
   claim before Processes.write_input(stage, _) { (old self).may_feed(stage) }
-  claim before Processes.close_input(stage) {
-    (old self).may_feed(stage) and (old self).has_seen_end_above(stage)
-  }
-
-  claim @members.size == (old @members).size
-  claim every at, member in @members { member.force == (old @members)[at].force }
-  claim old @countdown is none or identical(@countdown, old @countdown)
-  claim every stage: Size {
-    (old self).is_source(stage) or Processes.ask_to_stop(stage) never called
-  }
-
-  claim Processes.kill never called
-  claim @remembers_stages(old self, now)
-  claim @keeps_bytes(old self)
+  claim before Processes.close_input(stage) { (old self).may_close(stage) }
+  claim @has_only_relayed(old self, now)
 
   for position in 0..@members.size {
-    invariant every at, member in @members {
-      before = (old @members)[at]
-      member.force == before.force
-        and (member.end == before.end
-          or (before.is_running() and at < position and Processes.reap(at) returned :ended(_)))
+    invariant @has_only_relayed(old self, now)
+    invariant every at in 0..@members.size {
+      @members[at].end == (old @members)[at].end
+        or ((old @members)[at].is_running()
+          and at < position
+          and Processes.reap(at) returned :ended(_))
     }
-
-    invariant every stage: Size {
-      (old self).is_source(stage) or Processes.ask_to_stop(stage) never called
-    }
-
-    invariant @remembers_stages(old self, now)
-    invariant @keeps_bytes(old self)
 
     if @members[position].is_running() { @attend_to(position, now) }
   }
@@ -41,6 +23,9 @@ fn Supervisor.relay(edit self, now: Millis) {
 fn Supervisor.attend_to(edit self, position: Size, now: Millis) {
   proved require position < @members.size and @members[position].is_running()
 
+  claim @has_only_relayed(old self, now)
+
+  // It feeds or ends no other stage, and goes by an end above that was seen before.
   claim before Processes.write_input(stage, _) { stage == position and (old self).may_feed(stage) }
   claim before Processes.close_input(stage) {
     stage == position
@@ -48,21 +33,10 @@ fn Supervisor.attend_to(edit self, position: Size, now: Millis) {
       and (stage == 0 or not (old @members)[stage - 1].is_running())
   }
 
-  claim @members.size == (old @members).size
-  claim every at, member in @members { member.force == (old @members)[at].force }
   claim every at, member in @members {
     member.end == (old @members)[at].end
       or (at == position and Processes.reap(at) returned :ended(_))
   }
-
-  claim old @countdown is none or identical(@countdown, old @countdown)
-  claim every stage: Size {
-    (old self).is_source(stage) or Processes.ask_to_stop(stage) never called
-  }
-
-  claim Processes.kill never called
-  claim @remembers_stages(old self, now)
-  claim @keeps_bytes(old self)
 
   if Processes.reap(position) is :ended(ending) {
     @finish(position, End { at: now, ending })
@@ -196,9 +170,7 @@ fn Supervisor.finish(edit self, position: Size, end: End) {
   claim @countdown is not none or every at in 0..position { not @members[at].is_running() }
 
   // The only stage that it can signal is the source.
-  claim every stage: Size {
-    (old self).is_source(stage) or Processes.ask_to_stop(stage) never called
-  }
+  claim (old self).has_asked_only_source()
 
   // Its lines are let go just if it's clean, or if they're too much to keep.
   claim if verdict.concerns(@members[position].outcome_so_far(end)).is_empty() {

@@ -14,12 +14,30 @@ spec fn Supervisor.is_source(self, stage: Size) -> Bool {
   stage == 0 and @members.size > 0 and @members[0].input is none
 }
 
-// There's no stage above this one, or it has ended, in an earlier step or in this one.
-spec fn Supervisor.has_seen_end_above(self, stage: Size) -> Bool {
-  stage < @members.size
+// The stage may be fed, and any stage above it has ended, in an earlier step or in this one.
+spec fn Supervisor.may_close(self, stage: Size) -> Bool {
+  @may_feed(stage)
     and (stage == 0
       or not @members[stage - 1].is_running()
       or Processes.reap(stage - 1) returned :ended(_))
+}
+
+spec fn Supervisor.has_asked_only_source(self) -> Bool {
+  every stage: Size {
+    @is_source(stage) or Processes.ask_to_stop(stage) never called
+  }
+}
+
+// Since `before`, no byte has been lost and nothing has been made up. A countdown may have started
+// and told the source to stop, but no stage has been forced.
+spec fn Supervisor.has_only_relayed(self, before: Supervisor, now: Millis) -> Bool {
+  @members.size == before.members.size
+    and every at, member in @members { member.force == before.members[at].force }
+    and (before.countdown is none or identical(@countdown, before.countdown))
+    and before.has_asked_only_source()
+    and Processes.kill never called
+    and @remembers_stages(before, now)
+    and @keeps_bytes(before)
 }
 
 // The stage has been sent SIGTERM, in an earlier step or in this one.
