@@ -3,12 +3,12 @@ import exec
 import file_details
 import io
 import net
-import system
 import unix { FileControl }
 import ./mounts
 import ./names
+import ./on_disk
 import ./outcome { Outcome }
-import ./report { DiskState, FileState, StageReport }
+import ./report { FileState, StageReport }
 
 // This stands in for the report until there is one, in case the battery dies first.
 const unfinished_report =
@@ -130,7 +130,7 @@ pub fn RunFolder.save_undelivered(self, take outcome: Outcome) -> StageReport {
   name = outcome.name + saved_suffix
   state = {
     @opened.save(name, outcome.undelivered)
-    state_after_sync(@opened.handle, outcome.undelivered.size)
+    on_disk.state_after_sync(@opened.handle, outcome.undelivered.size)
   } catch e {
     :failed("{e.reason}")
   }
@@ -142,76 +142,23 @@ pub fn RunFolder.unconfirmed_output(self) -> FileState {
   FileState { name: @opened.name_of(output_name), state: :unconfirmed }
 }
 
-// Like `confirm`, for what the final writer printed.
+// Like `on_disk.confirm`, for what the final writer printed.
 pub fn RunFolder.confirm_output(self) -> FileState {
   claim if result.state is :synced(size) {
     any io.Folder.open(folder, name) returned file {
-      identical(folder, @opened) and name == "output" and was_synced(file, size)
+      identical(folder, @opened) and name == "output" and on_disk.was_synced(file, size)
     }
       and any io.Folder.sync(folder, name) returned _ { identical(folder, @opened) and name == "" }
       and any RunFolder.current_path returned path { names.sync_way_to(path) returned _ }
   }
 
-  state = state_found_by(() => {
+  state = on_disk.state_found_by(() => {
     file = @opened.open(output_name)
-    size = sync(file)
+    size = on_disk.sync(file)
     @opened.sync()
     names.sync_way_to(@current_path())
-    state_after_sync(file.handle, size)
+    on_disk.state_after_sync(file.handle, size)
   })
 
   FileState { ..@unconfirmed_output(), state }
-}
-
-// Forces a file that a stage wrote out to the disk, along with the names that lead to it.
-pub fn confirm(path: Path) -> FileState {
-  claim if result.state is :synced(size) {
-    any io.open(opened) returned file {
-      opened.display() == path.display() and was_synced(file, size)
-    } and any names.sync_way_to(synced) returned _ { synced.display() == path.display() }
-  }
-
-  state = state_found_by(() => {
-    // This goes by name, since we may not be allowed to open the folder.
-    if io.stat(path)?.kind == :folder { fail io.error(path, :is_folder) }
-
-    file = io.open(path)
-    size = sync(file)
-    names.sync_way_to(path)
-    state_after_sync(file.handle, size)
-  })
-
-  FileState { name: "{path.display()}", state }
-}
-
-// Only a file is called synced, and only with a size that it had before a sync that succeeded.
-spec fn was_synced(file: io.File, size: Int) -> Bool {
-  any io.File.stat(asked) returned stat { identical(asked, file) and stat.kind is :file }
-    and any io.File.size(asked) returned count { identical(asked, file) and count == size }
-    and after io.File.size(asked) returned _ { io.File.sync(asked) returned _ }
-    and any mounts.is_in_memory(asked) returned false { identical(asked, file.handle) }
-}
-
-// The size is read first, so that it counts only bytes that the sync covers.
-fn sync(file: io.File) -> Size {
-  size = file.size()
-  file.sync()
-
-  // A sync can succeed on a device such as /dev/null, which keeps nothing.
-  if file.stat().kind is not :file { fail file.error(:not_file) }
-  size
-}
-
-fn state_after_sync(file: system.OpenFile, size: Size) -> DiskState {
-  if mounts.is_in_memory(file) { :in_memory } else { :synced(size) }
-}
-
-fn state_found_by(work: fn() -> DiskState fails io.Error | names.UnreadableFolder) -> DiskState {
-  work() catch e {
-    match e {
-      io.Error { reason: :is_folder, .. } => :folder
-      io.Error(error) => :failed("{error.reason}")
-      names.UnreadableFolder(_) => :failed("a folder on the way to it can't be read, or synced")
-    }
-  }
 }

@@ -6,6 +6,7 @@ import unix
 import ./budget { Millis }
 import ./chain { Chain, SavedInput }
 import ./notices { Notices }
+import ./on_disk
 import ./processes { Processes }
 import ./report { FileState, Report }
 import ./run_folder { RunFolder }
@@ -176,7 +177,7 @@ fn Session.save(self, take supervisor: Supervisor) -> Report {
   claim result.files.size == @files.size + 1
   claim every at, file in result.files {
     if at < @files.size {
-      run_folder.confirm(@files[at]) returned file
+      on_disk.confirm(@files[at]) returned file
     } else {
       RunFolder.confirm_output returned file
     }
@@ -199,7 +200,7 @@ fn Session.save(self, take supervisor: Supervisor) -> Report {
   // The final report replaces this one, and a failure to save that one is reported.
   @folder.save_report(summary.text()) catch _ {}
 
-  summary.files = @files.map(run_folder.confirm) + [@folder.confirm_output()]
+  summary.files = @files.map(on_disk.confirm) + [@folder.confirm_output()]
   summary.made_at = @now()
   summary
 }
