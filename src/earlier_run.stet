@@ -1,7 +1,9 @@
-// A run that's to be resumed, and the input that it saved.
+// A run that's to be resumed, the input that it saved, and what its resumes left behind.
 import io
 import system
 import ./chain { SavedInput }
+import ./out_folder
+import ./report
 import ./run_folder { RunFolder }
 
 // Each resume leaves an empty file with this and its number as its name. That's in the folder of
@@ -33,7 +35,7 @@ Refusal is Shown {
 }
 
 pub fn EarlierRun.open(runs: Path, number: u64) -> EarlierRun {
-  path = run_folder.path_of(runs, number)
+  path = out_folder.path_of(runs, number)
   if io.stat(path)?.kind != :folder { fail Refusal.no_such_run }
   opened = io.Folder.open_to_edit(path)
   lock = opened.lock(wait: 0s, shared: true) catch io.Error { reason: :busy, .. } {
@@ -57,8 +59,8 @@ pub fn EarlierRun.read_saved_input(self) -> SavedInput {
   saved
 }
 
-// Makes the new run in `runs`, and marks this one as resumed by it. Resumes take turns to look for
-// marks and make their own, so of two at once, the second is refused.
+// Makes the new run in `runs`, and marks this one as resumed by it. A resume looks for marks and
+// makes its own under one lock, so of two at once, the second is refused.
 pub fn EarlierRun.begin_resume(edit self, runs: Path, again: Bool) -> RunFolder {
   claim if succeeds {
     any io.Folder.save(folder, name, _, _, durable) returned _ {
@@ -66,16 +68,16 @@ pub fn EarlierRun.begin_resume(edit self, runs: Path, again: Bool) -> RunFolder 
     }
   }
 
-  claim before EarlierRun.resumed_by { run_folder.wait_for_turn returned _ }
+  claim before EarlierRun.resumed_by { out_folder.wait_for_lock returned _ }
   claim before RunFolder.create_next {
     any EarlierRun.resumed_by returned numbers { again or numbers.is_empty() }
   }
 
-  turn = run_folder.wait_for_turn(runs)
+  out_lock = out_folder.wait_for_lock(runs)
   resumed_by = @resumed_by()
   if not again and not resumed_by.is_empty() { fail Refusal.already_resumed(resumed_by) }
 
-  folder = RunFolder.create_next(runs, turn, resumes: @number)
+  folder = RunFolder.create_next(runs, out_lock, resumes: @number)
 
   // If an earlier resume's folder was removed, its number comes round again. Its mark has to stay.
   if not resumed_by.any(number => number == folder.number) { @own_mark = folder.number }
@@ -95,8 +97,18 @@ fn marks_in(run: io.Folder) -> List<u64> {
 // since its resume may have failed or been killed.
 pub fn has_clean_resume(runs: Path, number: u64, run: io.Folder) -> Bool {
   marks_in(run).any(resume => {
-    run_folder.is_clean_resume(run_folder.path_of(runs, resume), earlier: number)
+    is_clean_resume(out_folder.path_of(runs, resume), earlier: number)
   })
+}
+
+// Whether the run at `path` resumed run `earlier`, and reported every stage clean and every file on
+// disk. If a resume's folder was removed, another run may have its number.
+fn is_clean_resume(path: Path, earlier: u64) -> Bool {
+  text = io.read("{path}/{run_folder.report_name}") catch io.Error { reason: :missing, .. } {
+    return false
+  }
+
+  text.starts_with(report.opening(earlier)) and report.says_all_is_well(text)
 }
 
 // Takes back the mark of a resume that has fed nothing, and never will.

@@ -6,6 +6,7 @@ import system
 import unix { Metadata }
 import ./earlier_run
 import ./names
+import ./out_folder
 import ./run_folder { RunFolder }
 
 // How many runs to keep.
@@ -27,18 +28,20 @@ table Reason   | text: Str {
 pub fn clear_out(runs: Path, own: RunFolder, keep: Count, listed: [Path], tell: fn(Str)) {
   // It never tries to remove one of the newest runs, and it tries all the others whatever fails.
   claim before remove(_, number, _, _) {
-    any run_numbers returned numbers { numbers.has(number) and is_old(number, numbers, keep) }
+    any out_folder.run_numbers returned numbers {
+      numbers.has(number) and is_old(number, numbers, keep)
+    }
   } except [tell]
 
   claim if succeeds {
-    any run_numbers returned numbers {
+    any out_folder.run_numbers returned numbers {
       every number in numbers {
         not is_old(number, numbers, keep) or remove(_, number, _, _) called
       }
     }
   }
 
-  claim fails == (run_numbers failed _ or needed_folders failed _) except [tell]
+  claim fails == (out_folder.run_numbers failed _ or needed_folders failed _) except [tell]
 
   // Nothing is removed without knowing the way to each listed file.
   claim before remove(_, _, _, spared) {
@@ -48,7 +51,7 @@ pub fn clear_out(runs: Path, own: RunFolder, keep: Count, listed: [Path], tell: 
   } except [tell]
 
   needed = needed_folders(listed, own)
-  older = all_but_newest(run_numbers(runs), keep)
+  older = all_but_newest(out_folder.run_numbers(runs), keep)
   for at, number in older {
     invariant every done in older[..at] { remove(_, done, _, _) called }
 
@@ -69,13 +72,6 @@ pub fn clear_out(runs: Path, own: RunFolder, keep: Count, listed: [Path], tell: 
 // The folders that these files and this run's own can't be reached without.
 fn needed_folders(files: [Path], own: RunFolder) -> List<Metadata> {
   (files + [own.current_path()]).flat_map(path => names.folders_on_way_to(path))
-}
-
-// The numbers of the folders in `runs` that are named as drain names its runs. Links aren't.
-fn run_numbers(runs: Path) -> List<u64> {
-  io.list(runs).filter_map(entry => {
-    if entry.stat.kind is :folder { run_folder.number_of(entry.name) } else { none }
-  })
 }
 
 spec fn is_old(number: u64, numbers: [u64], keep: Int) -> Bool {
@@ -105,7 +101,7 @@ fn remove(runs: Path, number: u64, own: RunFolder, needed: [Metadata]) {
   // It removes the run with this number, and only while no other drain has it open. Any saved input
   // goes first, durably, and only if a resume of it was clean.
   claim before io.Folder.remove_tree(_, tree, _) {
-    tree == run_folder.name_of(number)
+    tree == out_folder.name_of(number)
       and is_another_run(number, own)
       and last io.Folder.lock(shared: false) returned _
       and any saved_input_names returned files {
@@ -134,7 +130,7 @@ fn remove(runs: Path, number: u64, own: RunFolder, needed: [Metadata]) {
 
   // A Folder follows no link, even one that has just taken the run's place.
   parent = io.Folder.open_to_edit(runs)
-  name = run_folder.name_of(number)
+  name = out_folder.name_of(number)
   run = parent.subfolder(name)
   if own.is_same_as(run) { fail Reason.this_run }
   if is_among(run, needed) { fail Reason.listed_file }

@@ -11,19 +11,6 @@ expect all_but_newest([10_000, 2, 9999, 7], 1) == [2, 7, 9999]
 expect all_but_newest([1, 2], each(2, 3, Int.max_value())).is_empty()
 expect all_but_newest([], 1).is_empty()
 
-test "only folders that are named as drain names its runs count" {
-  for name in [
-    "0002", "9999", "10000", "0000", "7", "00007", "010000", "+007", "0003.old", "leg-1",
-  ] {
-    io.make_folders("runs/{name}")
-  }
-
-  io.save("runs/0004", "a file")
-  file_details.make_symlink("leg-1", "runs/0005")
-  file_details.make_symlink("nowhere", "runs/0006")
-  expect run_numbers("runs").sorted() == [2, 9999, 10_000]
-}
-
 // Makes runs that have ended, and saved no input.
 fn make_runs(count: Int) {
   for _ in 0..count { RunFolder.create("runs").save_report("All is well.\n") }

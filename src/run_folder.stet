@@ -7,6 +7,7 @@ import unix { FileControl }
 import ./mounts
 import ./names
 import ./on_disk
+import ./out_folder
 import ./outcome { Outcome }
 import ./report { FileState, StageReport }
 
@@ -17,7 +18,7 @@ const unfinished_report =
 // A stage's undelivered input is saved under its name and this.
 pub const saved_suffix = ".undelivered"
 
-const report_name = "report.txt"
+pub const report_name = "report.txt"
 
 // The file for whatever the final writer prints.
 const output_name = "output"
@@ -32,26 +33,10 @@ pub type RunFolder {
   lock: io.Lock,  // tells a resume that this run is still running, however it goes on to end
 }
 
-pub fn name_of(number: i128) -> Text { "{number}".pad_start(4, '0') }
-
-// Returns none unless drain would give a run just this name.
-pub fn number_of(name: Str) -> u64? {
-  number = try name.to_u64()
-  if number >= 1 and name_of(number) == name { number } else { none }
-}
-
-pub fn path_of(runs: Path, number: i128) -> Path { "{runs}/{name_of(number)}" }
-
-// Processes take turns to add a run to the folder that holds them all.
-pub type Turn { lock: io.Lock }
-
-pub fn wait_for_turn(runs: Path) -> Turn { Turn { lock: io.lock("{runs}/") } }
-
 // Makes the next numbered folder in `runs`, so that no run overwrites what an earlier one saved.
-pub fn RunFolder.create_next(runs: Path, _turn: Turn, resumes: u64?) -> RunFolder {
-  numbers = io.list_names(runs).filter_map(name => name.to_u64())
-  number = i128(numbers.max() else 0) + 1
-  path = path_of(runs, number)
+pub fn RunFolder.create_next(runs: Path, out_lock: out_folder.Lock, resumes: u64?) -> RunFolder {
+  number = out_folder.next_number(runs, out_lock)
+  path = out_folder.path_of(runs, number)
   if io.exists(path) { fail io.error(path, :exists) }
   io.make_folders(path)
   opened = io.Folder.open_to_edit(path)
@@ -63,7 +48,7 @@ pub fn RunFolder.create_next(runs: Path, _turn: Turn, resumes: u64?) -> RunFolde
 
 pub fn RunFolder.create(runs: Path) -> RunFolder {
   io.make_folders(runs)
-  RunFolder.create_next(runs, wait_for_turn(runs), resumes: none)
+  RunFolder.create_next(runs, out_folder.wait_for_lock(runs), resumes: none)
 }
 
 pub fn RunFolder.is_same_as(self, other: io.Folder) -> Bool {
@@ -100,13 +85,6 @@ pub fn RunFolder.save_report(self, text: Str) {
   }
 
   @opened.save(report_name, text)
-}
-
-// Whether the run at `path` resumed run `earlier`, and reported every stage clean and every file on
-// disk. If a resume's folder was removed, another run may have its number.
-pub fn is_clean_resume(path: Path, earlier: u64) -> Bool {
-  text = io.read("{path}/{report_name}") catch io.Error { reason: :missing, .. } { return false }
-  text.starts_with(report.opening(earlier)) and report.says_all_is_well(text)
 }
 
 // A failure goes in the result, so that it doesn't keep the other stages' input from being saved.

@@ -29,7 +29,7 @@ type Pace { rate: Rate?, due: MonotonicTime }
 
 fn Pace.new(rate: Rate?) -> Pace { Pace { rate, due: Clock.monotonic() } }
 
-fn Pace.wait_for_turn(edit self) {
+fn Pace.wait_until_due(edit self) {
   rate = @rate else return
   now = Clock.monotonic()
 
@@ -75,7 +75,7 @@ pub fn sonar(rate: Rate) {
     while signals.next(wait: 0s) is none {
       count += 1
       io.write_stdout(sounding(count).line())
-      pace.wait_for_turn()
+      pace.wait_until_due()
     }
 
     Log.line("took {count} readings")
@@ -101,7 +101,7 @@ pub fn despike(rate: Rate?) {
   each_input_line(line => {
     reading = Reading.parse(line) else fail BadReading { line: line.utf8_lossy() }
     if despiker.push(reading) is some(ready) { io.write_stdout(ready.line()) }
-    pace.wait_for_turn()
+    pace.wait_until_due()
   })
 
   if despiker.pending is some(last) { io.write_stdout(last.line()) }
@@ -117,7 +117,7 @@ pub fn record(path: Path, rate: Rate?) {
   each_input_line(line => {
     append(file, concat([line, "\n"]))
     count += 1
-    pace.wait_for_turn()
+    pace.wait_until_due()
   })
 
   append(file, "# end of {count} readings\n")
