@@ -3,6 +3,7 @@ import json { Json }
 import system
 import time
 import ./budget { Allowance, Millis }
+import ./saved_input { SavedInput }
 
 const name_characters = ascii_set_where(c => c is 'a'..='z' | 'A'..='Z' | '0'..='9' | '-' | '_')
 
@@ -47,9 +48,6 @@ pub data Chain {
   backlog_limit: Size,      // how much may wait for a stage before the one above it is blocked
   has_source: Bool = true,  // the first stage is the source, as it is in all but a resume
 }
-
-// An earlier run's undelivered input, by the name of the stage that it's for.
-pub type SavedInput = Map<Text, List<u8>>
 
 pub type Problem =
   | too_few_stages

@@ -1,10 +1,10 @@
 // A run that's to be resumed, the input that it saved, and what its resumes left behind.
 import io
 import system
-import ./chain { SavedInput }
 import ./out_folder
 import ./report
 import ./run_folder { RunFolder }
+import ./saved_input { SavedInput }
 
 // Each resume leaves an empty file with this and its number as its name. That's in the folder of
 // the run that it resumes, so it lasts as long as the saved input does, whichever others are
@@ -47,16 +47,7 @@ pub fn EarlierRun.open(runs: Path, number: u64) -> EarlierRun {
 
 // All of it is read before any stage starts, since the supervisor can't wait for the disk.
 pub fn EarlierRun.read_saved_input(self) -> SavedInput {
-  var saved: SavedInput = Map()
-  for name in @opened.list_names() {
-    stage = name.strip_suffix(run_folder.saved_suffix) else continue
-
-    // An open folder follows no link.
-    bytes = @opened.read(name) catch io.Error { reason: :link, .. } { io.read("{@path}/{name}") }
-    if not bytes.is_empty() { saved[stage] = bytes }
-  }
-
-  saved
+  saved_input.read_to_resume(@opened, @path)
 }
 
 // Makes the new run in `runs`, and marks this one as resumed by it. A resume looks for marks and

@@ -1,13 +1,12 @@
 // Clears out the runs that are older than the newest few.
 import file_details
-import file_trees
 import io
-import system
 import unix { Metadata }
 import ./earlier_run
 import ./names
 import ./out_folder
 import ./run_folder { RunFolder }
+import ./saved_input
 
 // How many runs to keep.
 pub type Count = Int where it >= 1, "has to be 1 or more"
@@ -104,7 +103,7 @@ fn remove(runs: Path, number: u64, own: RunFolder, needed: [Metadata]) {
     tree == out_folder.name_of(number)
       and is_another_run(number, own)
       and last io.Folder.lock(shared: false) returned _
-      and any saved_input_names returned files {
+      and any saved_input.names_at_stake returned files {
         every file in files { io.Folder.remove(_, file, durable: true) returned _ }
       }
   }
@@ -141,7 +140,7 @@ fn remove(runs: Path, number: u64, own: RunFolder, needed: [Metadata]) {
   }
 
   // A resume of this run feeds nothing from the folders inside it.
-  saved = saved_input_names(run)
+  saved = saved_input.names_at_stake(run)
   if saved.any(file => file.contains("/")) { fail Reason.nested_input }
   if not saved.is_empty() and not earlier_run.has_clean_resume(runs, number, run) {
     fail Reason.saved_input
@@ -163,22 +162,4 @@ fn remove(runs: Path, number: u64, own: RunFolder, needed: [Metadata]) {
 fn is_among(run: io.Folder, folders: [Metadata]) -> Bool {
   found = file_details.metadata_of(run)
   folders.any(folder => folder.is_same_file(found))
-}
-
-// Looks at any depth. An empty file isn't saved input, and removing a link loses none.
-fn saved_input_names(run: io.Folder) -> List<Text> {
-  var found = List<Text>()
-  file_trees.walk_in(run, entry => {
-    if entry.event is :failed(reason) { fail file_trees.error_at(entry, reason) }
-    if entry.event is :found(:file)
-        and entry.name.ends_with(run_folder.saved_suffix)
-        and file_trees.metadata_of(entry) is some(file)
-        and file.size > 0 {
-      found.push(system.decode_file_name(entry.relative_path))
-    }
-
-    :enter
-  })
-
-  found
 }

@@ -10,13 +10,11 @@ import ./on_disk
 import ./out_folder
 import ./outcome { Outcome }
 import ./report { FileState, StageReport }
+import ./saved_input
 
 // This stands in for the report until there is one, in case the battery dies first.
 const unfinished_report =
   "This run hasn't finished. If it's no longer running, data may be missing at every stage.\n"
-
-// A stage's undelivered input is saved under its name and this.
-pub const saved_suffix = ".undelivered"
 
 pub const report_name = "report.txt"
 
@@ -105,7 +103,7 @@ pub fn RunFolder.save_undelivered(self, take outcome: Outcome) -> StageReport {
 
   if outcome.undelivered.is_empty() { return StageReport { outcome, saved: none } }
 
-  name = outcome.name + saved_suffix
+  name = saved_input.file_name(outcome.name)
   state = {
     @opened.save(name, outcome.undelivered)
     on_disk.state_after_sync(@opened.handle, outcome.undelivered.size)

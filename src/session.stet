@@ -4,12 +4,13 @@ import system
 import tasks
 import unix
 import ./budget { Millis }
-import ./chain { Chain, SavedInput }
+import ./chain { Chain }
 import ./notices { Notices }
 import ./on_disk
 import ./processes { Processes }
 import ./report { FileState, Report }
 import ./run_folder { RunFolder }
+import ./saved_input { SavedInput }
 import ./supervisor { Supervisor }
 
 // Each of these starts the countdown, apart from Ctrl-Z's SIGTSTP. That one is caught only so that

@@ -2,11 +2,12 @@
 part supervisor_outcomes, supervisor_relay, supervisor_stopping, supervisor_terms
 
 import ./budget { Cutoff, Demand, Millis }
-import ./chain { Chain, SavedInput, Stage }
+import ./chain { Chain, Stage }
 import ./countdown { Cause, Countdown, Force }
 import ./link { Link }
 import ./outcome { Ending, Outcome }
 import ./processes { Processes }
+import ./saved_input { SavedInput }
 import ./unhandled { Unhandled }
 import ./verdict
 
