@@ -26,7 +26,7 @@ table Reason   | text: Str {
 // `listed` has the chain's files.
 pub fn clear_out(runs: Path, own: RunFolder, keep: Count, listed: [Path], tell: fn(Str)) {
   // It never tries to remove one of the newest runs, and it tries all the others whatever fails.
-  claim before remove(_, number, _, _) {
+  claim before clear_out_run(_, number, _, _) {
     any out_folder.run_numbers returned numbers {
       numbers.has(number) and is_old(number, numbers, keep)
     }
@@ -35,7 +35,7 @@ pub fn clear_out(runs: Path, own: RunFolder, keep: Count, listed: [Path], tell: 
   claim if succeeds {
     any out_folder.run_numbers returned numbers {
       every number in numbers {
-        not is_old(number, numbers, keep) or remove(_, number, _, _) called
+        not is_old(number, numbers, keep) or clear_out_run(_, number, _, _) called
       }
     }
   }
@@ -43,7 +43,7 @@ pub fn clear_out(runs: Path, own: RunFolder, keep: Count, listed: [Path], tell: 
   claim fails == (out_folder.run_numbers failed _ or needed_folders failed _) except [tell]
 
   // Nothing is removed without knowing the way to each listed file.
-  claim before remove(_, _, _, spared) {
+  claim before clear_out_run(_, _, _, spared) {
     any needed_folders(files, _) returned folders {
       identical(files, listed) and identical(folders, spared)
     }
@@ -52,9 +52,9 @@ pub fn clear_out(runs: Path, own: RunFolder, keep: Count, listed: [Path], tell: 
   needed = needed_folders(listed, own)
   older = all_but_newest(out_folder.run_numbers(runs), keep)
   for at, number in older {
-    invariant every done in older[..at] { remove(_, done, _, _) called }
+    invariant every done in older[..at] { clear_out_run(_, done, _, _) called }
 
-    remove(runs, number, own, needed) catch e {
+    clear_out_run(runs, number, own, needed) catch e {
       match e {
         Reason(reason) => tell("kept run {number}: {reason.text}")
         io.Error { reason: :missing, .. } => {}  // Someone else removed it first.
@@ -96,7 +96,7 @@ spec fn is_another_run(number: u64, own: RunFolder) -> Bool {
     and any RunFolder.is_same_as(asked, _) returned false { identical(asked, own) }
 }
 
-fn remove(runs: Path, number: u64, own: RunFolder, needed: [Metadata]) {
+fn clear_out_run(runs: Path, number: u64, own: RunFolder, needed: [Metadata]) {
   // It removes the run with this number, and only while no other drain has it open. Any saved input
   // goes first, durably, and only if a resume of it was clean.
   claim before io.Folder.remove_tree(_, tree, _) {
@@ -125,6 +125,17 @@ fn remove(runs: Path, number: u64, own: RunFolder, needed: [Metadata]) {
 
   claim if succeeds { io.Folder.remove_tree returned _ }
 
+  approve_removal(runs, number, own, needed).carry_out()
+}
+
+// An old run that may go. No other drain can open it while this lasts.
+type Removal { parent: io.Folder, name: Text, run: io.Folder, saved: List<Text>, lock: io.Lock }
+
+// Decides whether a run may go, and fails with the reason if it has to stay.
+fn approve_removal(runs: Path, number: u64, own: RunFolder, needed: [Metadata]) -> Removal {
+  claim never uses io.Folder.remove
+  claim never uses io.Folder.remove_tree
+
   if own.resumes == number { fail Reason.just_resumed }
 
   // A Folder follows no link, even one that has just taken the run's place.
@@ -147,16 +158,19 @@ fn remove(runs: Path, number: u64, own: RunFolder, needed: [Metadata]) {
   }
 
   _ = take shared_lock
-  _lock = run.lock(wait: 0s) catch io.Error { reason: :busy, .. } { fail Reason.in_use }
+  lock = run.lock(wait: 0s) catch io.Error { reason: :busy, .. } { fail Reason.in_use }
+  Removal { parent, name, run, saved, lock }
+}
 
+fn Removal.carry_out(self) {
   // If saved input outlasted the marks of its resumes, it could be fed a second time.
-  for at, file in saved {
-    invariant every done in saved[..at] { io.Folder.remove(_, done, durable: true) returned _ }
+  for at, file in @saved {
+    invariant every done in @saved[..at] { io.Folder.remove(_, done, durable: true) returned _ }
 
-    run.remove(file)
+    @run.remove(file)
   }
 
-  parent.remove_tree(name)
+  @parent.remove_tree(@name)
 }
 
 fn is_among(run: io.Folder, folders: [Metadata]) -> Bool {
