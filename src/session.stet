@@ -201,7 +201,12 @@ fn Session.save(self, take supervisor: Supervisor) -> Report {
   // The final report replaces this one, and a failure to save that one is reported.
   @folder.save_report(summary.text()) catch _ {}
 
-  summary.files = @files.map(on_disk.confirm) + [@folder.confirm_output()]
+  listed = @files.map(on_disk.confirm)
+
+  // Without this step, the proof takes a long search.
+  prove every at, file in listed { on_disk.confirm(@files[at]) returned file }
+
+  summary.files = listed + [@folder.confirm_output()]
   summary.made_at = @now()
   summary
 }
