@@ -49,6 +49,9 @@ pub data Chain {
   has_source: Bool = true,  // the first stage is the source, as it is in all but a resume
 }
 
+// Whether the stage at this position has an input pipe, as all but a source do.
+pub fn Chain.has_input(self, position: Size) -> Bool { position > 0 or not @has_source }
+
 pub type Problem =
   | too_few_stages
   | line_for_line_source

@@ -74,7 +74,7 @@ pub fn check_programs(stages: [Stage]) {
 pub fn launch(plan: Chain, folder: RunFolder) -> Launched {
   var processes = List<Process>()
   for position, stage in reverse plan.stages {
-    input = if position > 0 or not plan.has_source { open_pipe(stage) } else { none }
+    input = if plan.has_input(position) { open_pipe(stage) } else { none }
     destination: exec.Stdio = if position < plan.stages.size - 1 {
       :pipe
     } else {

@@ -87,7 +87,7 @@ pub fn Supervisor.new(plan: Chain, take saved: SavedInput = Map()) -> Supervisor
 
     is_writer = position == plan.stages.size - 1
     unhandled = if stage.is_line_for_line { Unhandled.new(is_writer) } else { none }
-    input = if position > 0 or not plan.has_source {
+    input = if plan.has_input(position) {
       Link.into(position, unhandled, saved.swap_remove(stage.name) else [])
     } else {
       none
