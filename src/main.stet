@@ -8,7 +8,7 @@ import io
 import settings
 import sockets
 import tasks
-import ./chain { ChainFile }
+import ./chain { Chain, ChainFile }
 import ./earlier_run { EarlierRun }
 import ./link { Link }
 import ./notices { Notices }
@@ -17,7 +17,8 @@ import ./processes { Processes }
 import ./report { Report }
 import ./run_folder { RunFolder }
 import ./samples { Rate }
-import ./session { Session }
+import ./saved_input { SavedInput }
+import ./session { Session, caught_signals }
 import ./supervisor { Supervisor }
 
 // Shuts down a chain of programs, stage by stage, before the battery dies.
@@ -80,6 +81,7 @@ claim never uses Link.make_ordinary except [Supervisor.make_ordinary]
 claim never uses Processes.take_back_input except [Supervisor.into_outcomes]
 
 // Likewise for ending a run, and for removing things.
+claim never uses finish except [Job.carry_out]
 claim never uses publish except [finish]
 claim never uses old_runs.clear_out except [finish]
 claim never uses io.Folder.remove_tree except [old_runs.clear_out]
@@ -90,6 +92,21 @@ claim never uses io.remove
 // A run's folder can be renamed, and another run can take its name, so nothing is saved by name.
 claim never uses io.save
 
+// What a run and a resume both go by, from the command line and the chain file.
+data Job {
+  began: MonotonicTime,  // signals have been caught since then
+  chain: Chain,
+  files: List<Path>,  // what the final writer writes
+  runs: Path,
+  keep: old_runs.Count?,
+}
+
+fn Job.load(take runs: Path, keep: old_runs.Count?) -> Job {
+  began = Clock.monotonic()
+  file = load_chain_file()
+  Job { began, chain: file.chain(), files: file.files, runs, keep }
+}
+
 fn load_chain_file() -> ChainFile {
   settings.load(() => {
     match cli.given<Action>() {
@@ -99,36 +116,23 @@ fn load_chain_file() -> ChainFile {
   })
 }
 
-fn run(runs: Path, options: RunOptions, signals: sockets.SignalQueue) -> u8 {
+fn run(options: RunOptions, signals: sockets.SignalQueue) -> u8 {
   claim (result == 0) == (publish returned 0)
-  claim before finish(_, _, _, keep, files) {
-    keep == options.keep
-      and Session.run returned _
-      and any Session.new(_, listed) returned _ { identical(listed, files) }
-  }
+  claim before finish(_, _, job) { job.keep == options.keep }
 
-  began = Clock.monotonic()
-  file = load_chain_file() catch e { return io.report(could_not_start, "drain: {e}") }
-  plan = file.chain() catch e { return io.report(could_not_start, "drain: {e}") }
-  processes.check_programs(plan.stages) catch e { return io.report(could_not_start, "drain: {e}") }
-  folder = session.unless_interrupted(signals, () => RunFolder.create(runs)) catch e {
-    return io.report(could_not_start, "drain: {e}")
+  {
+    job = Job.load(options.out.path(), options.keep)
+    processes.check_programs(job.chain.stages)
+    folder = session.unless_interrupted(signals, () => RunFolder.create(job.runs))
+    job.carry_out(job.chain, folder, signals)
+  } catch e {
+    io.report(could_not_start, "drain: {e}")
   }
-
-  summary = Session.new(plan, file.files, folder, began).run(signals) catch e {
-    return io.report(could_not_start, "drain: {e}")
-  }
-
-  finish(summary, folder, runs, options.keep, file.files)
 }
 
-fn resume(runs: Path, options: ResumeOptions, signals: sockets.SignalQueue) -> u8 {
+fn resume(options: ResumeOptions, signals: sockets.SignalQueue) -> u8 {
   claim (result == 0) == (publish returned 0)
-  claim before finish(_, _, _, keep, files) {
-    keep == options.keep
-      and Session.run returned _
-      and any Session.new(_, listed) returned _ { identical(listed, files) }
-  }
+  claim before finish(_, _, job) { job.keep == options.keep }
 
   // No stage starts until the resume is on record, and it stays there if any was given input.
   claim before Session.run {
@@ -138,25 +142,25 @@ fn resume(runs: Path, options: ResumeOptions, signals: sockets.SignalQueue) -> u
   claim before EarlierRun.withdraw_resume { not Session.run returned _ }
   claim result != 2 or not EarlierRun.begin_resume called or EarlierRun.withdraw_resume called
 
-  began = Clock.monotonic()
-  file = load_chain_file() catch e { return io.report(could_not_start, "drain: {e}") }
-  whole_chain = file.chain() catch e { return io.report(could_not_start, "drain: {e}") }
+  job = Job.load(options.out.path(), options.keep) catch e {
+    return io.report(could_not_start, "drain: {e}")
+  }
 
   refusal: LogLine = "drain: can't resume run {options.run}"
   var earlier = session.unless_interrupted(
     signals,
-    () => EarlierRun.open(runs, options.run),
+    () => EarlierRun.open(job.runs, options.run),
   ) catch e {
     return io.report(could_not_start, "{refusal}: {e}")
   }
 
   {
     saved = session.unless_interrupted(signals, () => earlier.read_saved_input())
-    plan = whole_chain.part_to_resume(saved)
+    plan = job.chain.part_to_resume(saved)
     processes.check_programs(plan.stages)
-    folder = session.unless_interrupted(signals, () => earlier.begin_resume(runs, options.again))
-    summary = Session.new(plan, file.files, folder, began).run(signals, saved)
-    finish(summary, folder, runs, options.keep, file.files)
+    folder =
+      session.unless_interrupted(signals, () => earlier.begin_resume(job.runs, options.again))
+    job.carry_out(plan, folder, signals, saved)
   } catch e {
     earlier.withdraw_resume() catch reason {
       _ = io.report(could_not_start, "drain: the next try may need --again: {reason}")
@@ -166,32 +170,45 @@ fn resume(runs: Path, options: ResumeOptions, signals: sockets.SignalQueue) -> u
   }
 }
 
-fn finish(
-  summary: Report,
+// Runs `plan`, which is the job's chain or a part of it, and returns the exit code. It fails only
+// if the stages couldn't be started.
+fn Job.carry_out(
+  self,
+  take plan: Chain,
   folder: RunFolder,
-  runs: Path,
-  keep: old_runs.Count?,
-  files: [Path],
+  signals: sockets.SignalQueue,
+  take saved: SavedInput = Map(),
 ) -> u8 {
+  // Clearing out waits for the chain, and spares the same files that the report covers.
+  claim before finish(_, _, job) {
+    Session.run returned _
+      and any Session.new(_, listed) returned _ { identical(listed, job.files[..]) }
+  }
+
+  summary = Session.new(plan, @files, folder, @began).run(signals, saved)
+  finish(summary, folder, self)
+}
+
+fn finish(summary: Report, folder: RunFolder, job: Job) -> u8 {
   // Clearing out comes after the final report is saved, and leaves the exit code alone.
   claim publish returned result and publish.calls.size == 1
   claim before old_runs.clear_out(_, own, count, listed, _) {
-    keep == count
+    job.keep == count
       and own.number == folder.number
-      and identical(listed, files)
+      and identical(listed, job.files[..])
       and publish returned 0 | 1
   }
 
-  claim keep is none or result == 3 or old_runs.clear_out called
+  claim job.keep is none or result == 3 or old_runs.clear_out called
 
   exit_code = publish(summary, folder)
-  if exit_code != report_not_saved and keep is some(count) {
+  if exit_code != report_not_saved and job.keep is some(count) {
     var notices = Notices.open()
     old_runs.clear_out(
-      runs,
+      job.runs,
       folder,
       count,
-      files,
+      job.files,
       message => notices.show_patiently(message),
     ) catch e {
       notices.show_patiently("couldn't look for old runs: {e}")
@@ -233,14 +250,9 @@ fn run_sample(sample: Sample) {
 fn main() -> u8 {
   action = cli.read<Action>("drain") catch e { return cli.report(e) }
   match action {
-    :run(_, options) => {
-      runs = options.out.path()
-      sockets.receive_signals(session.caught_signals, signals => run(runs, options, signals))
-    }
-    :resume(_, options) => {
-      runs = options.out.path()
-      sockets.receive_signals(session.caught_signals, signals => resume(runs, options, signals))
-    }
+    :run(_, options) => sockets.receive_signals(caught_signals, signals => run(options, signals))
+    :resume(_, options) =>
+      sockets.receive_signals(caught_signals, signals => resume(options, signals))
     :sample(sample) => {
       run_sample(sample) catch e { return io.report(data_may_be_missing, "drain: {e}") }
       all_well
