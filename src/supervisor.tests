@@ -1,57 +1,19 @@
 import ./budget { Allowance }
-import ./fake_processes { Behavior, FakeProcesses, FakeStage, Growth, Pause, Surge, Temper }
+import ./fake_processes { Behavior, FakeProcesses, FakeStage, Pause, Surge, Temper }
+import ./quirks { Hoarder, Hoarders, Middle, Pace, Quirks, Tenths, behaviors_of }
 import ./samples
-import ./verdict
+import ./simulation {
+  chain_of, countdown_start, finished_by_itself, overran_at, run_chain, run_plan, sorter,
+  usual_chain_of, watch_plan,
+}
 
 with Processes = FakeProcesses {}
-
-// Each stage has 500 ms to finish, and 250 ms of grace. All have to be gone after 10 s.
-fn chain_of(count: Size) -> Chain {
-  allowance = Allowance { finish: 500, grace: 250 }
-  stages = List.filled_by(count, at => Stage { name: "s{at}", command: ["fake"], allowance })
-  Chain { stages, deadline: 11_000, save_time: 1000, backlog_limit: 200_000 }
-}
-
-fn run_chain(behaviors: [Behavior], signals_at: [Millis] = []) -> List<Outcome> {
-  run_plan(chain_of(behaviors.size), behaviors, signals_at)
-}
-
-fn run_plan(
-  plan: Chain,
-  behaviors: [Behavior],
-  signals_at: [Millis],
-  saved: SavedInput = Map(),
-) -> List<Outcome> {
-  watch_plan(plan, behaviors, signals_at, saved, _ => {})
-}
-
-fn watch_plan(
-  plan: Chain,
-  behaviors: [Behavior],
-  signals_at: [Millis],
-  saved: SavedInput,
-  after_step: fn(Supervisor),
-) -> List<Outcome> {
-  Processes.launch(behaviors, plan.has_source)
-  var supervisor = Supervisor.new(plan, saved)
-  loop {
-    if signals_at.has(Processes.now) { supervisor.start_countdown(:signal(:pwr), Processes.now) }
-    supervisor.step(Processes.now)
-    after_step(supervisor)
-    if supervisor.is_done() { return supervisor.into_outcomes() }
-    supervisor.wait()
-  }
-}
-
-fn Outcome.finished_by_itself(self) -> Bool {
-  @ending?.exit == :exited(0) and @force is :unforced and not @was_input_open
-}
 
 test "a source that runs out ends the chain, however long that takes" {
   outcomes = run_chain([Behavior { supply: 300_000 }, Behavior { speed: 10 }, Behavior {}])
   expect Processes.stages[2].handled.size == 300_000
   expect Processes.stages[2].handled == Processes.stages[0].handled
-  expect outcomes.all(outcome => outcome.finished_by_itself())
+  expect outcomes.all(finished_by_itself)
 }
 
 test "a full backlog blocks the stage above it" {
@@ -82,7 +44,7 @@ test "a stage that overruns is asked to stop, and killed after its grace period"
   outcomes = run_chain([Behavior {}, stubborn, Behavior { finish: 500 }], signals_at: [1000])
   expect Processes.stages[1].asked_at == [9500] and Processes.stages[1].killed_at == 9750
   expect Processes.stages[1].input_closed_at is none
-  expect outcomes[2].finished_by_itself()
+  expect finished_by_itself(outcomes[2])
   expect Processes.stages[2].handled + outcomes[1].undelivered == Processes.stages[0].handled
 }
 
@@ -95,25 +57,25 @@ test "a slow stage is stopped in time for the writer to get through its backlog"
   ]
   outcomes = run_chain(behaviors, signals_at: [3000])
   expect outcomes[1].force is :asked(_)
-  expect outcomes[2].finished_by_itself() and outcomes[2].undelivered.is_empty()
+  expect finished_by_itself(outcomes[2]) and outcomes[2].undelivered.is_empty()
 }
 
 test "the writer can use the time that the others saved" {
   outcomes = run_chain([Behavior {}, Behavior {}, Behavior { finish: 9000 }], signals_at: [1000])
-  expect outcomes.all(outcome => outcome.finished_by_itself())
+  expect outcomes.all(finished_by_itself)
 }
 
 test "a source that won't stop gets only its share of the time" {
   behaviors = [Behavior { temper: :ignores }, Behavior { finish: 2900 }, Behavior { finish: 2900 }]
   outcomes = run_chain(behaviors, signals_at: [0])
   expect Processes.stages[0].asked_at == [0, 2840] and outcomes[0].force is :killed(_)
-  expect outcomes[1].finished_by_itself() and outcomes[2].finished_by_itself()
+  expect finished_by_itself(outcomes[1]) and finished_by_itself(outcomes[2])
 }
 
 test "a stage that survives the kill doesn't hold up the writer" {
   stuck = Behavior { speed: 0, temper: :stuck }
   outcomes = run_chain([Behavior {}, stuck, Behavior { finish: 500 }], signals_at: [1000])
-  expect outcomes[1].ending is none and outcomes[2].finished_by_itself()
+  expect outcomes[1].ending is none and finished_by_itself(outcomes[2])
   expect outcomes.map(outcome => outcome.was_output_open) == [false, true, false]
 }
 
@@ -124,7 +86,7 @@ test "a second signal doesn't put off the deadline" {
 
 test "a crash starts the countdown if it leaves a stage with nowhere to write" {
   outcomes = run_chain([Behavior {}, Behavior { crashes_at: 2000 }, Behavior {}])
-  expect Processes.stages[0].asked_at == [2000] and outcomes[0].finished_by_itself()
+  expect Processes.stages[0].asked_at == [2000] and finished_by_itself(outcomes[0])
 }
 
 test "a stage that leaves its input to a child starts no countdown, and the child gets it all" {
@@ -154,17 +116,6 @@ test "a supervisor that wakes too late stops everything at once" {
   expect Processes.stages.all(fake => not fake.asked_at.is_empty() and fake.killed_at is not none)
 }
 
-// Like `sort`, this writes nothing until its input has ended.
-const sorter = Behavior { speed: 5000, hoards_until: Int.max_value() }
-
-// A chain with the default allowances for a 30 s deadline.
-fn usual_chain_of(count: Size) -> Chain {
-  var plan = Chain { ..chain_of(count), deadline: 30_000, save_time: 2000, backlog_limit: 32 << 20 }
-  for edit stage in plan.stages { stage.allowance = Allowance { finish: 2000, grace: 1000 } }
-  plan.stages[count - 1].allowance.finish = 6000
-  plan
-}
-
 // Runs a sonar, a despiker, a third stage and a recorder. That leaves 14.25 s spare. The signal
 // comes after 5 s.
 fn run_survey(behaviors: [Behavior]) -> List<Outcome> {
@@ -180,14 +131,14 @@ test "a slow stage above a sort gets half of the spare time, and the writer fini
 
   // The sonar takes 10 ms of the spare time to stop.
   expect outcomes[0].ended_at == 5010 and fakes[1].asked_at == [5010 + 2000 + 14_240 / 2]
-  expect outcomes.map(outcome => outcome.finished_by_itself()) == [true, false, true, true]
+  expect outcomes.map(finished_by_itself) == [true, false, true, true]
   expect fakes[3].handled + outcomes[1].undelivered == fakes[0].handled
   expect 20_400 <= outcomes[3].ended_at - 5000 <= 20_600
 }
 
 test "a stage above a sort that needs less than half of the spare time finishes" {
   outcomes = run_survey([at_rate(4000), at_rate(2000), sorter, at_rate(2500)])
-  expect outcomes.all(outcome => outcome.finished_by_itself())
+  expect outcomes.all(finished_by_itself)
   expect 5000 <= outcomes[1].ended_at - 5000 <= 5100
 }
 
@@ -199,7 +150,7 @@ test "with nothing hoarding, a slow stage may have all the spare time" {
 test "a stage isn't capped for hoarding its own output" {
   slow_sorter = Behavior { ..sorter, speed: at_rate(2000).speed }
   outcomes = run_survey([at_rate(7000), slow_sorter, Behavior { speed: 5000 }, Behavior {}])
-  expect outcomes.all(outcome => outcome.finished_by_itself())
+  expect outcomes.all(finished_by_itself)
   expect 12_500 <= outcomes[1].ended_at - 5000 <= 12_700
 }
 
@@ -253,7 +204,7 @@ test "a sort that's only waiting for its output to be taken isn't stopped with t
   plan.stages[2].allowance.finish = 13_000
   source = Behavior { speed: 5000, supply: 3_871_528 }
   outcomes = run_plan(plan, [source, sorter, Behavior { speed: 120 }], signals_at: [1000])
-  expect outcomes.map(outcome => outcome.finished_by_itself()) == [true, true, true]
+  expect outcomes.map(finished_by_itself) == [true, true, true]
   expect Processes.stages[2].handled.size == 3_871_528
 }
 
@@ -264,44 +215,6 @@ test "being blocked before its turn earns a stage nothing" {
   plan = Chain { ..chain_of(3), deadline: 31_000, backlog_limit: each(10_000, 32 << 20) }
   outcomes = run_plan(plan, behaviors, signals_at: [1000])
   expect outcomes[0].ended_at == 7000 and Processes.stages[1].asked_at == [7000 + 500 + 22_000 / 2]
-}
-
-table Pace | speed: Size {
-  stalled  | 0
-  crawling | 3
-  slow     | 30
-  quick    | 200
-}
-
-type Tenths = Int where 0 <= it <= 60
-
-data Quirks {
-  pace: Pace,
-  finish: Tenths,
-  crashes_at: Tenths?,
-  forks_at: Tenths?,
-  temper: Temper,
-  growth: Growth,
-  leaves_strays: Bool,
-}
-
-type Middle = List<Quirks> where it.size <= 3
-
-fn Quirks.behavior(self) -> Behavior {
-  crashes_at: Millis? = if @crashes_at is some(tenths) { tenths * 100 } else { none }
-  Behavior {
-    speed: @pace.speed,
-    finish: @finish * 100,
-    crashes_at,
-    forks_at: @forks_at.map(tenths => tenths * 100),
-    temper: @temper,
-    growth: @growth,
-    leaves_strays: @leaves_strays,
-  }
-}
-
-fn behaviors_of(source: Quirks, middle: [Quirks], writer: Behavior) -> List<Behavior> {
-  [source.behavior()] + middle.map(quirks => quirks.behavior()) + [writer]
 }
 
 test "whatever the stages do, they're stopped in time and every byte is accounted for" (
@@ -330,25 +243,8 @@ test "whatever the stages do, they're stopped in time and every byte is accounte
   keeps_up = writer.pace is :quick
     and behaviors[..behaviors.size - 1].all(above => above.growth is not :expands)
   if keeps_up and writer.finish <= 4 and writer.crashes_at is none {
-    expect outcomes[outcomes.size - 1].finished_by_itself()
+    expect finished_by_itself(outcomes[outcomes.size - 1])
   }
-}
-
-// The countdown starts at the signal, or when a stage ends before one that's above it.
-fn countdown_start(outcomes: [Outcome], signal_at: Millis) -> Millis {
-  var start = signal_at
-  for position, outcome in outcomes {
-    if outcomes[..position].any(above => above.ended_at > outcome.ended_at) {
-      start = min(start, outcome.ended_at)
-    }
-  }
-
-  start
-}
-
-// When a stage was asked to stop for overrunning. The source's first signal only starts its turn.
-fn overran_at(position: Size) -> Millis? {
-  Processes.stages[position].asked_at.get(if position == 0 { 1 } else { 0 })
 }
 
 test "a stage overruns only after its own time, and then gets its grace period and no more input" (
@@ -454,22 +350,7 @@ test "however slow the writer is, no stage goes on past its own time while the w
   }
 
   // The writer is cut short only if there wasn't time for what had reached it.
-  expect outcomes[writer].finished_by_itself() or began + writer_needed(began) + 1000 > stop_by
-}
-
-// When a stage first writes: at once, after so many tenths of a second, or when its input ends.
-type Release = at_once | after(Tenths) | at_the_end
-data Hoarder { quirks: Quirks, release: Release }
-type Hoarders = List<Hoarder> where 1 <= it.size <= 3
-
-fn Hoarder.behavior(self) -> Behavior {
-  hoards_until = match @release {
-    :at_once => 0
-    :after(tenths) => tenths * 100
-    :at_the_end => sorter.hoards_until
-  }
-
-  Behavior { ..@quirks.behavior(), hoards_until }
+  expect finished_by_itself(outcomes[writer]) or began + writer_needed(began) + 1000 > stop_by
 }
 
 fn was_hoarding(outcomes: [Outcome], position: Size, at: Millis) -> Bool {
@@ -600,7 +481,7 @@ test "with time for everything, a pause of up to a second gets no stage stopped"
   set_time_limit(120s)
   pause = Pause { after: 20_000 * (progress else 0) + 7, time }
   outcomes = run_late_sort(0, pauser.behaviors(speed, pause), room.backlog_limit)
-  expect outcomes.all(outcome => outcome.finished_by_itself())
+  expect outcomes.all(finished_by_itself)
 }
 
 type ModestSpeed = Int where 4 <= it <= 60
@@ -620,14 +501,14 @@ test "a short pause gets no steady stage stopped, however full that leaves the p
   writer = Behavior { speed, pause: Pause { after: 60 * rate * progress, time } }
   plan = Chain { ..chain_of(2), deadline: 31_000, backlog_limit: 32 << 20 }
   outcomes = run_plan(plan, [source, writer], signals_at: [0])
-  expect outcomes.all(outcome => outcome.finished_by_itself())
+  expect outcomes.all(finished_by_itself)
 }
 
 test "a writer that's a little behind, in a pipe that never fills, gets no stage stopped" {
   source = Behavior { speed: 5, supply: 30_000, temper: :ignores }
   plan = Chain { ..chain_of(2), deadline: 31_000 }
   outcomes = run_plan(plan, [source, Behavior { speed: 4 }], signals_at: [0])
-  expect outcomes.all(outcome => outcome.finished_by_itself())
+  expect outcomes.all(finished_by_itself)
 }
 
 type LongTime = Int where 1000 <= it <= 10_000
@@ -642,7 +523,7 @@ test "with time for everything, a pause that's been caught up from gets no stage
   set_time_limit(120s)
   below = pauser.behaviors(speed, Pause { after: 0, time })
   outcomes = run_late_sort(5 + 1000 * header, below, room.backlog_limit)
-  expect outcomes.all(outcome => outcome.finished_by_itself())
+  expect outcomes.all(finished_by_itself)
 }
 
 test "a steadily slow writer finishes below an endless stage, even if it has just fallen behind" {
@@ -651,7 +532,7 @@ test "a steadily slow writer finishes below an endless stage, even if it has jus
   endless = Behavior { speed: each(2, 3, 5) * speed, temper: :ignores }
   plan = Chain { ..chain_of(2), deadline: 21_000, backlog_limit: 32 << 20 }
   outcomes = run_plan(plan, [endless, Behavior { speed }], signals_at: [each(0, 2000)])
-  expect outcomes[0].force is :killed(_) and outcomes[1].finished_by_itself()
+  expect outcomes[0].force is :killed(_) and finished_by_itself(outcomes[1])
 }
 
 // In its finish time of 6 s, the slowest of these can only just record 64 KiB.
@@ -679,19 +560,19 @@ test "a steady sample writer finishes, whenever the stage above goes faster than
   most = if second < 7 { 2 } else if speed < 22 { 3 } else { 10 }
   surge = Surge { at: second * 1000, speed: speed * min(factor, most) }
   above = Behavior { speed: speed * load / 100, surge }
-  expect run_sample_writer(speed, above).finished_by_itself()
+  expect finished_by_itself(run_sample_writer(speed, above))
 }
 
 test "a sample writer that has kept up finishes when the stage above speeds up" {
   above = Behavior { speed: 3, surge: Surge { at: 12_000, speed: 220 } }
-  expect run_sample_writer(22, above).finished_by_itself()
+  expect finished_by_itself(run_sample_writer(22, above))
 }
 
 test "a sample writer that's on its last pipeful isn't taken to have stalled" {
   source = Behavior { speed: 5000, supply: 68_000, finish: 7000, temper: :ignores }
   writer = Behavior { speed: 11, read_size: samples.read_size }
   outcomes = run_plan(usual_chain_of(2), [source, writer], signals_at: [0])
-  expect outcomes.all(outcome => outcome.finished_by_itself())
+  expect outcomes.all(finished_by_itself)
 }
 
 test "a writer that really stalls on its last pipeful is soon taken to have" {
@@ -726,7 +607,7 @@ test "a sample stage's short pause gets no stage stopped, whatever the size of i
   // With this deadline, its share covers that even if the batch takes 9 s.
   plan = Chain { ..usual_chain_of(1 + below.size), deadline: 45_000 }
   outcomes = run_plan(plan, [source] + below, signals_at: [0])
-  expect outcomes.all(outcome => outcome.finished_by_itself())
+  expect outcomes.all(finished_by_itself)
 }
 
 // A chain in which every stage but the source is line-for-line. A fake source's lines have 251
@@ -804,7 +685,7 @@ test "a stage gets its own saved input, however large, and then what the stage a
   (above, below) = (numbered_lines(100_000, 200_000), numbered_lines(0, 100_000))
   saved: SavedInput = Map.of_pairs([("s0", above), ("s2", below)])
   outcomes = run_plan(resumed_chain_of(3), [Behavior {}, Behavior {}, Behavior {}], [], saved)
-  expect outcomes.all(outcome => outcome.finished_by_itself())
+  expect outcomes.all(finished_by_itself)
   expect Processes.stages[2].handled == below + above
   expect outcomes.map(outcome => outcome.received)
     == [above.size, above.size, below.size + above.size]
@@ -818,7 +699,7 @@ test "with no source, the first stage gets no signal until its turn is over" {
 
   // Any later stage keeps its minimum of 1 s.
   expect Processes.stages[0].asked_at == [10_500 - 1000 * (count - 1)]
-  expect outcomes[1..].all(outcome => outcome.finished_by_itself())
+  expect outcomes[1..].all(finished_by_itself)
 }
 
 test "a stage is hoarding even if the next one has saved input" {
