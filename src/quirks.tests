@@ -11,6 +11,11 @@ pub table Pace | speed: Size {
 }
 
 pub type Tenths = Int where 0 <= it <= 60
+pub type Percent = Int where 0 <= it < 100
+
+// The sample writer's speed. In its finish time of 6 s, the slowest of these can only just record
+// 64 KiB.
+pub type SampleSpeed = Int where 11 <= it <= 100
 
 pub data Quirks {
   pace: Pace,

@@ -1,27 +1,22 @@
-import ./budget { Allowance }
-import ./fake_processes { Behavior, FakeProcesses, FakeStage, Pause, Surge, Temper }
-import ./quirks { Hoarder, Hoarders, Middle, Pace, Quirks, Tenths, behaviors_of }
-import ./samples
+import ./fake_processes { Behavior, FakeProcesses, FakeStage }
+import ./quirks { Hoarder, Hoarders, Middle, Quirks, Tenths, behaviors_of }
 import ./simulation {
   chain_of, countdown_start, finished_by_itself, overran_at, run_chain, run_plan, sorter,
-  usual_chain_of, watch_plan,
+  watch_plan,
 }
 
 with Processes = FakeProcesses {}
+
+// For the tests in other files, which can't see inside the supervisor.
+pub fn backlog_times_of(supervisor: Supervisor) -> List<Millis> {
+  supervisor.members.map(member => member.demand().backlog_time)
+}
 
 test "a source that runs out ends the chain, however long that takes" {
   outcomes = run_chain([Behavior { supply: 300_000 }, Behavior { speed: 10 }, Behavior {}])
   expect Processes.stages[2].handled.size == 300_000
   expect Processes.stages[2].handled == Processes.stages[0].handled
   expect outcomes.all(finished_by_itself)
-}
-
-test "a full backlog blocks the stage above it" {
-  outcomes = run_chain([Behavior { supply: 1_000_000, speed: 5000 }, Behavior {}])
-
-  // The writer has to read all but the backlog and a few pipefuls before the source can end.
-  expect outcomes[0].ended_at >= (1_000_000 - 200_000 - 3 * 65_536) / 100
-  expect Processes.stages[1].handled.size == 1_000_000
 }
 
 test "what a crashed stage hadn't read is recovered, and what it wrote is still delivered" {
@@ -46,18 +41,6 @@ test "a stage that overruns is asked to stop, and killed after its grace period"
   expect Processes.stages[1].input_closed_at is none
   expect finished_by_itself(outcomes[2])
   expect Processes.stages[2].handled + outcomes[1].undelivered == Processes.stages[0].handled
-}
-
-test "a slow stage is stopped in time for the writer to get through its backlog" {
-  // Given all the time that it could use, the middle stage would swamp the writer.
-  behaviors = [
-    Behavior { speed: 1000 },
-    Behavior { speed: 40 },
-    Behavior { speed: 20, finish: 500 },
-  ]
-  outcomes = run_chain(behaviors, signals_at: [3000])
-  expect outcomes[1].force is :asked(_)
-  expect finished_by_itself(outcomes[2]) and outcomes[2].undelivered.is_empty()
 }
 
 test "the writer can use the time that the others saved" {
@@ -114,107 +97,6 @@ test "a supervisor that wakes too late stops everything at once" {
   supervisor.start_countdown(:signal(:pwr), 0)
   supervisor.step(9800)
   expect Processes.stages.all(fake => not fake.asked_at.is_empty() and fake.killed_at is not none)
-}
-
-// Runs a sonar, a despiker, a third stage and a recorder. That leaves 14.25 s spare. The signal
-// comes after 5 s.
-fn run_survey(behaviors: [Behavior]) -> List<Outcome> {
-  run_plan(usual_chain_of(4), behaviors, signals_at: [5000])
-}
-
-// A stage that handles this many 12-byte readings in each second.
-fn at_rate(rate: Size) -> Behavior { Behavior { speed: rate * 12 / 1000 } }
-
-test "a slow stage above a sort gets half of the spare time, and the writer finishes" {
-  outcomes = run_survey([at_rate(20_000), at_rate(2000), sorter, at_rate(2500)])
-  fakes = Processes.stages
-
-  // The sonar takes 10 ms of the spare time to stop.
-  expect outcomes[0].ended_at == 5010 and fakes[1].asked_at == [5010 + 2000 + 14_240 / 2]
-  expect outcomes.map(finished_by_itself) == [true, false, true, true]
-  expect fakes[3].handled + outcomes[1].undelivered == fakes[0].handled
-  expect 20_400 <= outcomes[3].ended_at - 5000 <= 20_600
-}
-
-test "a stage above a sort that needs less than half of the spare time finishes" {
-  outcomes = run_survey([at_rate(4000), at_rate(2000), sorter, at_rate(2500)])
-  expect outcomes.all(finished_by_itself)
-  expect 5000 <= outcomes[1].ended_at - 5000 <= 5100
-}
-
-test "with nothing hoarding, a slow stage may have all the spare time" {
-  _ = run_survey([at_rate(20_000), at_rate(2000), Behavior {}, Behavior {}])
-  expect Processes.stages[1].asked_at == [5000 + 16_250]
-}
-
-test "a stage isn't capped for hoarding its own output" {
-  slow_sorter = Behavior { ..sorter, speed: at_rate(2000).speed }
-  outcomes = run_survey([at_rate(7000), slow_sorter, Behavior { speed: 5000 }, Behavior {}])
-  expect outcomes.all(finished_by_itself)
-  expect 12_500 <= outcomes[1].ended_at - 5000 <= 12_700
-}
-
-// Returns when a slow stage above these is asked to stop. Its turn begins at 1010, and all have
-// to be gone by 11,000. With three stages below it, 5,990 ms are spare.
-fn slow_stage_asked_at(below: [Behavior]) -> Millis {
-  above: List<Behavior> = [Behavior { speed: 1000 }, Behavior { speed: 1 }]
-  _ = run_chain(above + below, signals_at: [1000])
-  Processes.stages[1].asked_at[0]
-}
-
-const capped_ask = (1010 + 500 + 5990 / 2).round_up(tick)
-const uncapped_ask = 1010 + 500 + 5990
-
-test "the cap lifts once the hoarding stage has written something" {
-  below = [Behavior {}, Behavior { hoards_until: 3000 }, Behavior {}]
-  expect slow_stage_asked_at(below) == uncapped_ask
-}
-
-test "the cap lifts once the hoarding stage or the writer has ended" {
-  below = each(
-    [Behavior {}, Behavior { ..sorter, crashes_at: 3000 }, Behavior { finish: 9000 }],
-    [sorter, Behavior {}, Behavior { crashes_at: 3000 }],
-  )
-
-  // The stage that ended no longer needs its minimum.
-  expect slow_stage_asked_at(below) == uncapped_ask + 1000
-}
-
-test "a stage that starts hoarding during a turn doesn't keep the cap on" {
-  below = [Behavior { hoards_until: 3000 }, sorter, Behavior {}]
-  expect slow_stage_asked_at(below) == uncapped_ask
-}
-
-test "the cap stays where it began when another stage ends" {
-  below = [sorter, Behavior { crashes_at: 3000 }, Behavior { finish: 9000 }]
-  expect slow_stage_asked_at(below) == capped_ask
-}
-
-test "a turn that began uncapped stays uncapped" {
-  late_starter = Behavior { speed: 1, hoards_until: 2000 }
-  behaviors = [Behavior { speed: 1000 }, late_starter, sorter, Behavior {}, Behavior {}]
-  _ = run_chain(behaviors, signals_at: [1000])
-  expect Processes.stages[1].asked_at == [uncapped_ask]
-}
-
-test "a sort that's only waiting for its output to be taken isn't stopped with time to spare" {
-  // This is slow/blocked_volume.sh, with about a 32nd of its bytes and of its writer's speed.
-  var plan = Chain { ..chain_of(3), deadline: 65_000, save_time: 2000, backlog_limit: 1 << 20 }
-  for edit stage in plan.stages { stage.allowance = Allowance { finish: 2000, grace: 1000 } }
-  plan.stages[2].allowance.finish = 13_000
-  source = Behavior { speed: 5000, supply: 3_871_528 }
-  outcomes = run_plan(plan, [source, sorter, Behavior { speed: 120 }], signals_at: [1000])
-  expect outcomes.map(finished_by_itself) == [true, true, true]
-  expect Processes.stages[2].handled.size == 3_871_528
-}
-
-test "being blocked before its turn earns a stage nothing" {
-  // The writer has caught up by the time that the source ends, when 22 s are spare.
-  source = Behavior { speed: 5000, supply: 1_000_000, awaits_signal: true, finish: 6000 }
-  behaviors = [source, Behavior { speed: 5000, finish: 100_000 }, Behavior { speed: 200 }]
-  plan = Chain { ..chain_of(3), deadline: 31_000, backlog_limit: each(10_000, 32 << 20) }
-  outcomes = run_plan(plan, behaviors, signals_at: [1000])
-  expect outcomes[0].ended_at == 7000 and Processes.stages[1].asked_at == [7000 + 500 + 22_000 / 2]
 }
 
 test "whatever the stages do, they're stopped in time and every byte is accounted for" (
@@ -302,312 +184,6 @@ test "a stage is called clean just if it really read everything and exited prope
       expect fake.behavior.temper is :stuck and fake.killed_at is not none
     }
   }
-}
-
-// The time that the writer really needed for what was on its way to it.
-fn writer_needed(at: Millis) -> Millis {
-  Processes.writer_progress[at / tick].waiting.ceil_div(
-    Processes.stages[Processes.stages.size - 1].behavior.speed
-  )
-}
-
-// A real pipe shows no progress until a whole page of it has been read.
-fn can_measure_writer(at: Millis) -> Bool {
-  Processes.writer_progress[at / tick].read_count >= 4096
-}
-
-type Speed = Int where 1 <= it <= 300
-
-test "however slow the writer is, no stage goes on past its own time while the writer needs it" (
-  source: Quirks,
-  middle: Middle,
-  writer_speed: Speed,
-  signal: Tenths,
-) {
-  set_time_limit(120s)
-  behaviors = behaviors_of(source, middle, Behavior { speed: writer_speed, finish: 400 })
-  outcomes = run_chain(behaviors, signals_at: [signal * 100])
-
-  writer = outcomes.size - 1
-  var began = countdown_start(outcomes, signal * 100)
-  stop_by = began + 10_000
-  for position, outcome in outcomes[..writer] {
-    if outcome.ended_at <= began { continue }
-
-    // It may be parked in place of being stopped, but only until the writer has been seen to
-    // read steadily.
-    last_running = (overran_at(position) else outcome.ended_at) - tick
-    last_free = Processes.stages[position].awaited_at.last_where(at => at <= last_running) else 0
-    longest_parked = 1500 + 2 * max(1000, 4096 / writer_speed).round_up(tick)
-    last_left_alone = max(last_free, last_running - longest_parked)
-    if last_left_alone >= began + 500 and can_measure_writer(last_left_alone) {
-      // It can take 500 ms to be stopped, and each later stage's minimum is 1 s.
-      later_count = outcomes[position + 1..].count(later => later.ended_at > last_left_alone)
-      expect last_left_alone + 500 + 1000 * later_count + writer_needed(last_left_alone) <= stop_by
-    }
-
-    began = if outcome.force is :abandoned { outcome.ended_at + tick } else { outcome.ended_at }
-  }
-
-  // The writer is cut short only if there wasn't time for what had reached it.
-  expect finished_by_itself(outcomes[writer]) or began + writer_needed(began) + 1000 > stop_by
-}
-
-fn was_hoarding(outcomes: [Outcome], position: Size, at: Millis) -> Bool {
-  fake = Processes.stages[position]
-  was_sent_input = fake.first_input_at is some(sent) and sent <= at
-  has_written = fake.first_output_at is some(wrote) and wrote <= at
-  outcomes[position].ended_at > at and was_sent_input and not has_written
-}
-
-test "a turn that's spent above a hoarding stage leaves half of the spare time to those below" (
-  pace: Pace,
-  temper: Temper,
-  below: Hoarders,
-  signal: Tenths,
-) {
-  set_time_limit(120s)
-  var behaviors: List<Behavior> = [Behavior {}, Behavior { speed: pace.speed, temper }]
-  for hoarder in below { behaviors.push(hoarder.behavior()) }
-  behaviors.push(Behavior {})
-  outcomes = run_chain(behaviors, signals_at: [signal * 100])
-
-  writer = outcomes.size - 1
-  var began = Processes.stages[0].asked_at[0]
-  stop_by = began + 10_000
-  for position, outcome in outcomes[..writer] {
-    ended = outcome.ended_at
-    if ended <= began { continue }
-    if outcomes[writer].ended_at <= ended { break }  // No time is kept for a writer that has ended.
-
-    // Each stage's minimum is 1 s.
-    later_minimums = 1000 * outcomes[position + 1..].count(later => later.ended_at > began)
-    spare = stop_by - began - 1000 - later_minimums
-    for between in position + 1..writer {
-      if was_hoarding(outcomes, between, began) and was_hoarding(outcomes, between, ended) {
-        expect 2 * (stop_by - ended - later_minimums) >= spare
-      }
-    }
-
-    // The turn after an abandoned stage's begins at the next step.
-    began = if outcome.force is :abandoned { ended + tick } else { ended }
-  }
-}
-
-// What has all of its output still to write when its turn begins.
-type Laggard = source | sort
-
-type Relays = Int where 0 <= it <= 2
-type SlowSpeed = Int where 20 <= it <= 60
-type BacklogLimit = Int where 1 <= it <= 100_000
-type Workload = Int where 20 <= it <= 70
-
-test "a stage that only waits for drain is stopped just if the stages below it need the time" (
-  laggard: Laggard,
-  relays: Relays,
-  writer_speed: SlowSpeed,
-  backlog_limit: BacklogLimit,
-  seconds: Workload,
-) {
-  set_time_limit(120s)
-
-  // The writer needs so many seconds of the 60. By itself, no other stage would need even one.
-  supply = writer_speed * seconds * 1000
-  var behaviors: List<Behavior> = match laggard {
-    :source => [Behavior { ..sorter, supply, awaits_signal: true }]
-    :sort => [Behavior { speed: 5000, supply }, sorter]
-  }
-
-  behaviors.grow_by(relays, Behavior { speed: 5000 })
-  behaviors.push(Behavior { speed: writer_speed })
-  plan = Chain { ..chain_of(behaviors.size), deadline: 61_000, backlog_limit }
-  var backlog_times = List<List<Millis>>()
-  outcomes = watch_plan(plan, behaviors, [2000], Map(), supervisor => {
-    backlog_times.push(supervisor.members.map(member => member.demand().backlog_time))
-  })
-
-  writer = outcomes.size - 1
-  for position, fake in Processes.stages[..writer] {
-    asked = overran_at(position) else continue
-
-    // The stages below may have their minimums of 1 s. The writer may have twice what it really
-    // needs for all that's on its way, and those between may have their measured backlog times.
-    on_its_way =
-      fake.made.size - fake.unwritten - Processes.writer_progress[asked / tick].read_count
-    between = backlog_times[asked / tick][position + 1..writer].sum()
-    needed = 1000 * (writer - position) + 2 * on_its_way / writer_speed + between
-    expect asked + 500 + needed >= 2000 + 60_000
-  }
-}
-
-// Runs a sort that starts to write 2 MB well after its finish time, with 15 s left for the stages
-// `below` it. It passes on its `header` at once, 11 s before the signal.
-fn run_late_sort(header: Size, below: [Behavior], backlog_limit: Size) -> List<Outcome> {
-  source = Behavior { speed: 5000, supply: 2_000_000, awaits_signal: true }
-  sort = Behavior { ..sorter, header, sort_time: 4000 }
-  plan = Chain { ..chain_of(2 + below.size), deadline: 20_000 + 1000 * below.size, backlog_limit }
-  run_plan(plan, [source, sort] + below, signals_at: [11_000])
-}
-
-type FastSpeed = Int where 400 <= it <= 5000
-type ShortTime = Int where 0 <= it <= 1000
-type Percent = Int where 0 <= it < 100
-
-// The stage that pauses, and what else is below the sort.
-type Pauser = writer | writer_below_relay | relay
-
-fn Pauser.behaviors(self, speed: Size, pause: Pause) -> List<Behavior> {
-  (steady, pausing) = (Behavior { speed: 5000 }, Behavior { speed, pause })
-  match self {
-    :writer => [pausing]
-    :writer_below_relay => [steady, pausing]
-    :relay => [pausing, steady]
-  }
-}
-
-table Room | backlog_limit: Size {
-  little   | 100_000
-  half     | 500_000
-  plenty   | 32 << 20
-}
-
-test "with time for everything, a pause of up to a second gets no stage stopped" (
-  pauser: Pauser,
-  speed: FastSpeed,
-  progress: Percent?,
-  time: ShortTime,
-  room: Room,
-) {
-  set_time_limit(120s)
-  pause = Pause { after: 20_000 * (progress else 0) + 7, time }
-  outcomes = run_late_sort(0, pauser.behaviors(speed, pause), room.backlog_limit)
-  expect outcomes.all(finished_by_itself)
-}
-
-type ModestSpeed = Int where 4 <= it <= 60
-type Load = Int where 25 <= it <= 140
-
-test "a short pause gets no steady stage stopped, however full that leaves the pipe" (
-  speed: ModestSpeed,
-  load: Load,
-  progress: Percent,
-  time: ShortTime,
-) {
-  set_time_limit(120s)
-
-  // The source writes for 6 s of the 30, at `load` percent of the writer's speed.
-  rate = speed * load / 100
-  source = Behavior { speed: rate, supply: 6000 * rate, temper: :ignores }
-  writer = Behavior { speed, pause: Pause { after: 60 * rate * progress, time } }
-  plan = Chain { ..chain_of(2), deadline: 31_000, backlog_limit: 32 << 20 }
-  outcomes = run_plan(plan, [source, writer], signals_at: [0])
-  expect outcomes.all(finished_by_itself)
-}
-
-test "a writer that's a little behind, in a pipe that never fills, gets no stage stopped" {
-  source = Behavior { speed: 5, supply: 30_000, temper: :ignores }
-  plan = Chain { ..chain_of(2), deadline: 31_000 }
-  outcomes = run_plan(plan, [source, Behavior { speed: 4 }], signals_at: [0])
-  expect outcomes.all(finished_by_itself)
-}
-
-type LongTime = Int where 1000 <= it <= 10_000
-
-test "with time for everything, a pause that's been caught up from gets no stage stopped" (
-  pauser: Pauser,
-  speed: FastSpeed,
-  header: Percent,
-  time: LongTime,
-  room: Room,
-) {
-  set_time_limit(120s)
-  below = pauser.behaviors(speed, Pause { after: 0, time })
-  outcomes = run_late_sort(5 + 1000 * header, below, room.backlog_limit)
-  expect outcomes.all(finished_by_itself)
-}
-
-test "a steadily slow writer finishes below an endless stage, even if it has just fallen behind" {
-  set_time_limit(120s)
-  speed = each(10, 30, 100, 300)
-  endless = Behavior { speed: each(2, 3, 5) * speed, temper: :ignores }
-  plan = Chain { ..chain_of(2), deadline: 21_000, backlog_limit: 32 << 20 }
-  outcomes = run_plan(plan, [endless, Behavior { speed }], signals_at: [each(0, 2000)])
-  expect outcomes[0].force is :killed(_) and finished_by_itself(outcomes[1])
-}
-
-// In its finish time of 6 s, the slowest of these can only just record 64 KiB.
-type SampleSpeed = Int where 11 <= it <= 100
-type Factor = Int where 2 <= it <= 10
-type Second = Int where 0 <= it <= 24
-
-// Runs a writer that reads as the sample does, below a stage that has more than it can get through.
-// The signal comes after 5 s.
-fn run_sample_writer(speed: Size, above: Behavior) -> Outcome {
-  behaviors = [Behavior { speed: 1200 }, above, Behavior { speed, read_size: samples.read_size }]
-  run_plan(usual_chain_of(3), behaviors, signals_at: [5000])[2]
-}
-
-test "a steady sample writer finishes, whenever the stage above goes faster than it" (
-  speed: SampleSpeed,
-  load: Percent,
-  factor: Factor,
-  second: Second,
-) {
-  set_time_limit(120s)
-
-  // The stage above can't be stopped for 7 s, or for 2 s after the writer falls behind. Any more
-  // than this would be a flood in that time.
-  most = if second < 7 { 2 } else if speed < 22 { 3 } else { 10 }
-  surge = Surge { at: second * 1000, speed: speed * min(factor, most) }
-  above = Behavior { speed: speed * load / 100, surge }
-  expect finished_by_itself(run_sample_writer(speed, above))
-}
-
-test "a sample writer that has kept up finishes when the stage above speeds up" {
-  above = Behavior { speed: 3, surge: Surge { at: 12_000, speed: 220 } }
-  expect finished_by_itself(run_sample_writer(22, above))
-}
-
-test "a sample writer that's on its last pipeful isn't taken to have stalled" {
-  source = Behavior { speed: 5000, supply: 68_000, finish: 7000, temper: :ignores }
-  writer = Behavior { speed: 11, read_size: samples.read_size }
-  outcomes = run_plan(usual_chain_of(2), [source, writer], signals_at: [0])
-  expect outcomes.all(finished_by_itself)
-}
-
-test "a writer that really stalls on its last pipeful is soon taken to have" {
-  source = Behavior { speed: 5000, supply: 68_000, finish: 100_000, temper: :ignores }
-  writer = Behavior { pause: Pause { after: 4096, time: 100_000 } }
-  _ = run_plan(usual_chain_of(2), [source, writer], signals_at: [0])
-  expect overran_at(0) is some(asked) and 6000 + 1500 <= asked <= 6000 + 1600
-}
-
-type Pages = Int where 1 <= it <= 24
-
-test "a sample stage's short pause gets no stage stopped, whatever the size of its batch" (
-  pauser: Pauser,
-  speed: SampleSpeed,
-  pages: Pages,
-  time: ShortTime,
-) {
-  set_time_limit(120s)
-
-  // The source writes its batch after its finish time, and works on for 3 s more.
-  source = Behavior {
-    ..sorter,
-    supply: pages * 4000,
-    sort_time: 2500,
-    finish: 5500,
-    temper: :ignores,
-  }
-
-  below = pauser.behaviors(speed, Pause { after: 0, time })
-    .map(behavior => Behavior { ..behavior, read_size: samples.read_size })
-
-  // With this deadline, its share covers that even if the batch takes 9 s.
-  plan = Chain { ..usual_chain_of(1 + below.size), deadline: 45_000 }
-  outcomes = run_plan(plan, [source] + below, signals_at: [0])
-  expect outcomes.all(finished_by_itself)
 }
 
 // A chain in which every stage but the source is line-for-line. A fake source's lines have 251
