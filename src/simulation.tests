@@ -27,6 +27,14 @@ pub fn usual_chain_of(count: Size) -> Chain {
   plan
 }
 
+// A chain in which every stage but the source is line-for-line. A fake source's lines have 251
+// bytes, apart from the first, which has 11.
+pub fn labeled_chain_of(count: Size) -> Chain {
+  var plan = chain_of(count)
+  for edit stage in plan.stages[1..] { stage.is_line_for_line = true }
+  plan
+}
+
 pub fn run_chain(behaviors: [Behavior], signals_at: [Millis] = []) -> List<Outcome> {
   run_plan(chain_of(behaviors.size), behaviors, signals_at)
 }
