@@ -36,8 +36,7 @@ write_chain '"deadline_seconds": 9, "save_seconds": 3, "backlog_bytes": 1000000'
 mkfifo clogged
 exec 4<> clogged
 head -c 65536 /dev/zero >&4
-"$PROGRAM" run chain.json --out runs > clogged 2>&1 &
-supervisor=$!
+start_supervisor "$PROGRAM" run chain.json --out runs > clogged 2>&1
 await has_pids 6
 lose_power
 sleep 2

@@ -30,18 +30,29 @@ label() {
   done
 }
 
-start_chain() {
-  rm -rf runs
-  "$PROGRAM" run "${1:-chain.json}" --out runs > out 2> err &
+# Starts a command that runs drain, in the background. It's killed if the script ends first.
+start_supervisor() {
+  "$@" &
   supervisor=$!
   trap 'kill -KILL "$supervisor" 2>/dev/null || true' EXIT
 }
 
+start_drain() { start_supervisor "$PROGRAM" "$@" > out 2> err; }
+
+start_chain() {
+  rm -rf runs
+  start_drain run "${1:-chain.json}" --out runs
+}
+
 # The arguments are the run's number and any options.
-start_resume() {
-  "$PROGRAM" resume chain.json --out runs --run "$@" > out 2> err &
-  supervisor=$!
-  trap 'kill -KILL "$supervisor" 2>/dev/null || true' EXIT
+start_resume() { start_drain resume chain.json --out runs --run "$@"; }
+
+# The sample chains run their stages as `drain`, and are in $samples.
+use_samples() {
+  samples=$(dirname "$0")/../samples
+  mkdir bin
+  ln -s "$PROGRAM" bin/drain
+  PATH=$PWD/bin:$PATH
 }
 
 # Resuming this run is refused with this message, and makes no run.
@@ -96,8 +107,7 @@ expect_whole_report() {
 run_chain() {
   expected=$1
   shift
-  "$PROGRAM" run chain.json --out runs "$@" > out 2> err &
-  supervisor=$!
+  start_drain run chain.json --out runs "$@"
   expect_exit "$expected"
 }
 

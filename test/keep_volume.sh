@@ -12,9 +12,7 @@ mkdir -p $(seq -f runs/%04g 3000)
 mkfifo pipe
 while read -r line; do echo "$line"; done < pipe > err &
 reader=$!
-"$PROGRAM" run chain.json --out runs --keep 2 > out 2> pipe &
-supervisor=$!
-trap 'kill -KILL "$supervisor" 2>/dev/null || true' EXIT
+start_supervisor "$PROGRAM" run chain.json --out runs --keep 2 > out 2> pipe
 await test -s runs/3001/output
 [ -d runs/0001 ] || fail "a run was removed while the chain was running"
 

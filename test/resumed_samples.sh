@@ -1,16 +1,13 @@
 #!/bin/sh
 # The overrun sample loses power, and resuming it puts every reading on the disk, whole and once.
 set -e
-here=$(dirname "$0")
-. "$here/helpers.sh"
+. "$(dirname "$0")/helpers.sh"
 
-mkdir bin
-ln -s "$PROGRAM" bin/drain
-PATH=$PWD/bin:$PATH
+use_samples
 
 # The argument is a sed script that changes the sample.
 overrun() {
-  sed "$1" "$here/../samples/overrun.json" > chain.json
+  sed "$1" "$samples/overrun.json" > chain.json
   start_chain
   await test -s survey.csv
   sleep 5

@@ -1,14 +1,11 @@
 #!/bin/sh
 # The sample chains: every reading that the sonar took reaches the disk, unless a stage overruns.
 set -e
-here=$(dirname "$0")
-. "$here/helpers.sh"
+. "$(dirname "$0")/helpers.sh"
 
-mkdir bin
-ln -s "$PROGRAM" bin/drain
-PATH=$PWD/bin:$PATH
+use_samples
 
-start_chain "$here/../samples/survey.json"
+start_chain "$samples/survey.json"
 await test -s survey.csv
 sleep 1
 lose_power
@@ -20,7 +17,7 @@ expect_report "survey.csv: "
 cmp out runs/0001/report.txt
 
 rm survey.csv
-start_chain "$here/../samples/overrun.json"
+start_chain "$samples/overrun.json"
 await test -s survey.csv
 sleep 5
 lose_power

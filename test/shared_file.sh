@@ -1,25 +1,21 @@
 #!/bin/sh
 # Sample writers that share a file record every reading, whole and once.
 set -e
-here=$(dirname "$0")
-. "$here/helpers.sh"
+. "$(dirname "$0")/helpers.sh"
 
-mkdir bin
-ln -s "$PROGRAM" bin/drain
-PATH=$PWD/bin:$PATH
+use_samples
 
 resume_beside_survey() {
-  start_chain "$here/../samples/overrun.json"
+  start_chain "$samples/overrun.json"
   await test -s survey.csv
   sleep 5
   lose_power
   expect_exit 1
 
-  drain resume "$here/../samples/overrun.json" --run 1 --out runs > out 2> err &
+  drain resume "$samples/overrun.json" --run 1 --out runs > out 2> err &
   resume=$!
   await test -d runs/0002
-  drain run "$here/../samples/survey.json" --out runs > survey.out 2>&1 &
-  supervisor=$!
+  start_supervisor drain run "$samples/survey.json" --out runs > survey.out 2>&1
   sleep 5
   lose_power
   expect_exit 0

@@ -13,9 +13,7 @@ mkdir runs
 exec 4< runs
 flock 4
 mkfifo chain.pipe
-"$PROGRAM" run chain.pipe --out runs > out 2> err 4<&- &
-supervisor=$!
-trap 'kill -KILL "$supervisor" 2>/dev/null || true' EXIT
+start_drain run chain.pipe --out runs 4<&-
 cat chain.json > chain.pipe  # drain is catching signals by the time that it opens this.
 lose_power
 sleep 1
@@ -32,10 +30,8 @@ fi
 printf '#!/bin/sh\nexec sleep 100\n' > sonar
 chmod +x sonar
 sed -i 's|"sh", "source.sh"|"./sonar"|' chain.json
-strace -D -f -o trace -P ./sonar -e inject=execve:delay_enter=8s \
-  "$PROGRAM" run chain.json --out runs > out 2> err &
-supervisor=$!
-trap 'kill -KILL "$supervisor" 2>/dev/null || true' EXIT
+start_supervisor strace -D -f -o trace -P ./sonar -e inject=execve:delay_enter=8s \
+  "$PROGRAM" run chain.json --out runs > out 2> err
 await test -s pids
 lose_power
 sleep 5

@@ -14,10 +14,8 @@ write_chain '"deadline_seconds": 6, "save_seconds": 2' source writer
 
 # Each write to the log but the first takes 8 s.
 : > err
-strace -D -f -o trace -P err -e inject=write:delay_enter=8s:when=2+ \
-  "$PROGRAM" run chain.json --out runs > out 2> err &
-supervisor=$!
-trap 'kill -KILL "$supervisor" 2>/dev/null || true' EXIT
+start_supervisor strace -D -f -o trace -P err -e inject=write:delay_enter=8s:when=2+ \
+  "$PROGRAM" run chain.json --out runs > out 2> err
 await test -s pids
 lose_power
 sleep 6
