@@ -7,20 +7,10 @@ set -e
 . "$(dirname "$0")/../test/helpers.sh"
 
 # The arguments are the deadline and the pause.
-run_survey() {
-  cat > chain.json <<END
-{"deadline_seconds": $1, "stages": [
-  {"name": "sonar", "command": ["sh", "-c", "trap '' TERM; seq 2000000; sleep 2"]},
-  {"name": "shuffle", "command": ["sh", "-c", "sort -R"]},
-  {"name": "record", "command": ["sh", "-c", "read x; sleep $2; echo \$x; cat"]}
-]}
-END
-  start_chain
-  sleep 1
-  lose_power
-  expect_exit 0
-  [ "$(wc -l < runs/0001/output)" = 2000000 ] || fail "lines are missing"
+pause() {
+  run_survey "$1" 1 'sort -R' "read x; sleep $2; echo \$x; cat"
+  expect_lines 2000000
 }
 
-run_survey 300 0.5
-run_survey 60 0.1
+pause 300 0.5
+pause 60 0.1

@@ -3,17 +3,12 @@
 set -e
 . "$(dirname "$0")/helpers.sh"
 
-# The arguments are the stages below a source that writes 1,000 lines, and ends a second later.
-prepare() {
-  echo 'seq 1000; sleep 1' > sonar.sh
-  write_chain '"deadline_seconds": 30, "save_seconds": 1' sonar "$@"
-  sed -i 's/"grace_seconds": 0.5/"grace_seconds": 4/g' chain.json
-}
+sonar='seq 1000; sleep 1'
 
 # The arguments are the writer, and the size of what it records.
 writer() {
-  echo "$1" > record.sh
-  prepare record
+  write_pair "$sonar" "$1"
+  set_grace 4
   run_chain 1
   expect_whole_report <<END
 The chain ended by itself, with no countdown.
@@ -35,9 +30,11 @@ child_lingers() { writer 'sleep 2 & exec head -n 1' 2; }
 child_reads_on() { writer 'exec 3<&0; cat <&3 &' 3,893; }
 
 line_for_line() {
+  echo "$sonar" > sonar.sh
   echo 'sleep 2 & exec head -n 1' > despike.sh
   echo cat > record.sh
-  prepare despike record
+  write_chain '"deadline_seconds": 30, "save_seconds": 1' sonar despike record
+  set_grace 4
   label despike
   run_chain 1
   expect_whole_report <<'END'
@@ -59,9 +56,8 @@ END
 
 # The writer never saw its input end, so its last line isn't known to be whole.
 unfinished_last_line() {
-  echo 'sleep 2 & exec head -n 1' > record.sh
-  prepare record
-  echo 'printf "1\n2"; sleep 1' > sonar.sh
+  write_pair 'printf "1\n2"; sleep 1' 'sleep 2 & exec head -n 1'
+  set_grace 4
   label record
   run_chain 1
   printf 2 | cmp - runs/0001/record.undelivered

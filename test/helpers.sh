@@ -23,6 +23,16 @@ write_chain() {
   echo "{$fields, \"stages\": [$stages]}" > chain.json
 }
 
+# Writes a chain of sonar.sh and record.sh. The arguments are those two scripts, and any files.
+write_pair() {
+  echo "$1" > sonar.sh
+  echo "$2" > record.sh
+  write_chain "\"deadline_seconds\": 30, \"save_seconds\": 1, \"files\": [$3]" sonar record
+}
+
+# Gives every stage that write_chain wrote this many seconds of grace.
+set_grace() { sed -i "s/\"grace_seconds\": 0.5/\"grace_seconds\": $1/g" chain.json; }
+
 # Marks these stages of chain.json as line-for-line.
 label() {
   for name in "$@"; do
@@ -127,6 +137,28 @@ expect_gone() {
   for pid in $(cat "$1"); do
     if kill -0 "$pid" 2>/dev/null; then fail "process $pid is still running"; fi
   done
+}
+
+# Sends 2,000,000 lines down a chain that loses power, and expects every stage to be clean.
+# The arguments are the deadline, when the power fails, the middle stage and the writer.
+run_survey() {
+  cat > chain.json <<END
+{"deadline_seconds": $1, "stages": [
+  {"name": "sonar",
+   "command": ["sh", "-c", "trap '' TERM; touch ready; seq 2000000; sleep $(($2 + 1))"]},
+  {"name": "middle", "command": ["sh", "-c", "$3"]},
+  {"name": "record", "command": ["sh", "-c", "$4"]}
+]}
+END
+  start_chain
+  await test -e ready
+  sleep "$2"
+  lose_power
+  expect_exit 0
+}
+
+expect_lines() {
+  [ "$(wc -l < runs/0001/output)" = "$1" ] || fail "the output doesn't have $1 lines"
 }
 
 # Runs the sample stages with a despike that can't finish, and expects no reading to be lost. The

@@ -3,11 +3,7 @@
 set -e
 . "$(dirname "$0")/helpers.sh"
 
-# Writes a chain that records three readings, and makes ended runs with these names.
-prepare() {
-  echo 'seq 3' > sonar.sh
-  echo 'cat' > record.sh
-  write_chain '"deadline_seconds": 20, "save_seconds": 1' sonar record
+make_ended_runs() {
   for name in "$@"; do
     mkdir -p "runs/$name"
     echo "Every stage was clean, and every file is on disk." > "runs/$name/report.txt"
@@ -16,7 +12,8 @@ prepare() {
 }
 
 clean_run() {
-  prepare 0001 0002 0003
+  write_pair 'seq 3' cat
+  make_ended_runs 0001 0002 0003
   run_chain 0 --keep 2
   expect_whole_report 0004 <<'END'
 The chain ended by itself, with no countdown.
@@ -37,7 +34,8 @@ END
 }
 
 gaps_and_other_names() {
-  prepare 0002 0007 9999 leg-1
+  write_pair 'seq 3' cat
+  make_ended_runs 0002 0007 9999 leg-1
   echo "calm sea" > runs/notes.txt
   echo 'seq 3; exit 1' > sonar.sh
   run_chain 1 --keep 3
@@ -65,7 +63,8 @@ END
 }
 
 bad_count() {
-  prepare 0001
+  write_pair 'seq 3' cat
+  make_ended_runs 0001
   for count in 0 -1 1.5 two ""; do
     run_chain 2 --keep "$count"
     grep -q keep err && [ ! -s out ] || fail "--keep $count wasn't explained"
@@ -74,7 +73,8 @@ bad_count() {
 }
 
 resumed_run() {
-  prepare 0001 0002
+  write_pair 'seq 3' cat
+  make_ended_runs 0001 0002
   seq 2 3 > runs/0002/record.undelivered
   start_resume 2 --keep 2
   expect_exit 0
@@ -102,7 +102,8 @@ END
 links() {
   mkdir disk survey
   ln -s disk runs
-  prepare 0002
+  write_pair 'seq 3' cat
+  make_ended_runs 0002
   echo precious > survey/depths
   ln -s ../survey runs/0001
   ln -s 0002 runs/0003
@@ -116,7 +117,8 @@ links() {
 
 # Standard error is a pipe that's full, a pipe whose reader has gone, or a full disk.
 unread_messages() {
-  prepare $(seq -f %04g 30)
+  write_pair 'seq 3' cat
+  make_ended_runs $(seq -f %04g 30)
   mkfifo pipe
   exec 4<> pipe 5> pipe
   case $1 in

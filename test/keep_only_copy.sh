@@ -3,18 +3,11 @@
 set -e
 . "$(dirname "$0")/helpers.sh"
 
-# The arguments are the writer, and the chain's files.
-prepare() {
-  echo 'seq 3' > sonar.sh
-  echo "$1" > record.sh
-  write_chain "\"deadline_seconds\": 30, \"save_seconds\": 1, \"files\": [$2]" sonar record
-}
-
 failed_resume() {
-  prepare 'sleep 1; exit 1'
+  write_pair 'seq 3' 'sleep 1; exit 1'
   run_chain 1
 
-  prepare 'cat > /dev/null; exit 1'
+  write_pair 'seq 3' 'cat > /dev/null; exit 1'
   start_resume 1
   expect_exit 1
   expect_whole_report 0002 <<'END'
@@ -30,7 +23,7 @@ On disk:
 Data may be missing at: record.
 END
 
-  prepare cat
+  write_pair 'seq 3' cat
   run_chain 0 --keep 2
   grep -q "^drain: kept run 1: it has saved input" err || fail "run 1 wasn't kept"
 
@@ -45,14 +38,14 @@ END
 
 # Run 1's readings reach the disk through runs 2 and 3, so no resume of run 1 itself is clean.
 several_resumes() {
-  prepare 'sleep 1; exit 1'
+  write_pair 'seq 3' 'sleep 1; exit 1'
   run_chain 1
 
-  prepare 'read -r line; echo "$line"; exit 1'
+  write_pair 'seq 3' 'read -r line; echo "$line"; exit 1'
   start_resume 1
   expect_exit 1
 
-  prepare cat
+  write_pair 'seq 3' cat
   start_resume 2
   expect_exit 0
   expect_whole_report 0003 <<'END'
@@ -78,7 +71,7 @@ listed_file() {
   mkdir -p runs/2026 runs/2027
   echo 1 > runs/2026/output
   echo 0 > runs/2027/survey.csv
-  prepare 'ln -s runs/2027/survey.csv today.csv; cat >> today.csv' '"today.csv"'
+  write_pair 'seq 3' 'ln -s runs/2027/survey.csv today.csv; cat >> today.csv' '"today.csv"'
   run_chain 0 --keep 1
   expect_whole_report 2028 <<'END'
 The chain ended by itself, with no countdown.
@@ -101,7 +94,7 @@ END
 # The listed name doesn't mention the old run, since drain was started inside it.
 working_folder() {
   mkdir -p runs/0001/leg
-  prepare 'cat > survey.csv' '"survey.csv"'
+  write_pair 'seq 3' 'cat > survey.csv' '"survey.csv"'
   mv sonar.sh record.sh runs/0001/leg
   top=$PWD
   (cd runs/0001/leg; "$PROGRAM" run "$top/chain.json" --out "$top/runs" --keep 1) > out 2> err ||

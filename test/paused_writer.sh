@@ -3,27 +3,6 @@
 set -e
 . "$(dirname "$0")/helpers.sh"
 
-# The arguments are the deadline, when the power fails, the middle stage and the writer.
-run_survey() {
-  cat > chain.json <<END
-{"deadline_seconds": $1, "stages": [
-  {"name": "sonar",
-   "command": ["sh", "-c", "trap '' TERM; touch ready; seq 2000000; sleep $(($2 + 1))"]},
-  {"name": "middle", "command": ["sh", "-c", "$3"]},
-  {"name": "record", "command": ["sh", "-c", "$4"]}
-]}
-END
-  start_chain
-  await test -e ready
-  sleep "$2"
-  lose_power
-  expect_exit 0
-}
-
-expect_lines() {
-  [ "$(wc -l < runs/0001/output)" = "$1" ] || fail "the output doesn't have $1 lines"
-}
-
 # The middle stage stands in for a `sort -R`, whose time depends on how busy the machine is.
 pause() {
   run_survey "$1" 1 'cat > hoard; sleep 4; tac hoard' "read x; sleep $2; echo \$x; cat"

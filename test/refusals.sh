@@ -5,7 +5,7 @@ set -e
 . "$(dirname "$0")/helpers.sh"
 
 # The arguments are the deadline, the source's command, the writer's and the files.
-write_pair() {
+write_commands() {
   cat > chain.json <<END
 {"deadline_seconds": $1, "files": [$4],
  "stages": [{"name": "sonar", "command": [$2]}, {"name": "record", "command": [$3]}]}
@@ -18,11 +18,11 @@ expect_no_run() {
 }
 
 shortest_deadline() {
-  write_pair 11.87 '"seq", "3"' '"cat"'
+  write_commands 11.87 '"seq", "3"' '"cat"'
   run_chain 2
   expect_no_run deadline
 
-  write_pair 11.875 '"seq", "3"' '"cat"' '"gone.csv", "/dev/null"'
+  write_commands 11.875 '"seq", "3"' '"cat"' '"gone.csv", "/dev/null"'
   run_chain 1
   expect_whole_report <<'END'
 The chain ended by itself, with no countdown.
@@ -41,14 +41,14 @@ END
 
 missing_program() {
   echo 1,42000 > o.csv
-  write_pair 30 '"no-such-sonar"' '"sh", "-c", "cat > o.csv"'
+  write_commands 30 '"no-such-sonar"' '"sh", "-c", "cat > o.csv"'
   run_chain 2
   expect_no_run no-such-sonar
   [ "$(cat o.csv)" = 1,42000 ] || fail "the writer was started"
 }
 
 nested_input() {
-  write_pair 30 '"seq", "3"' '"cat"'
+  write_commands 30 '"seq", "3"' '"cat"'
   mkdir -p runs/0001 runs/0002/leg-1
   echo "Data may be missing at: archive." > runs/0001/report.txt
   seq 3 > runs/0001/archive.undelivered

@@ -3,15 +3,8 @@
 set -e
 . "$(dirname "$0")/helpers.sh"
 
-# The arguments are the source and the writer.
-prepare() {
-  echo "$1" > sonar.sh
-  echo "$2" > record.sh
-  write_chain '"deadline_seconds": 30, "save_seconds": 1' sonar record
-}
-
 renamed_and_resumed() {
-  prepare 'mv runs/0001 runs/0007; seq 3' 'sleep 2; exit 1'
+  write_pair 'mv runs/0001 runs/0007; seq 3' 'sleep 2; exit 1'
   run_chain 1
   expect_whole_report 0007 <<'END'
 The chain ended by itself, with no countdown.
@@ -29,7 +22,7 @@ Data may be missing at: record.
 END
   expect_runs 0007
 
-  prepare 'seq 3' cat
+  write_pair 'seq 3' cat
   start_resume 7
   expect_exit 0
   seq 3 | cmp - runs/0008/output
@@ -38,7 +31,7 @@ END
 # The first run has this writer, and its folder meets this fate. A second run then takes its name,
 # and has ended before the first does. The third argument is the first run's exit code.
 take_name() {
-  prepare 'seq 1000; touch sent' "until [ -e go ]; do sleep 0.05; done; $1"
+  write_pair 'seq 1000; touch sent' "until [ -e go ]; do sleep 0.05; done; $1"
   start_chain
   await test -e sent
   $2
@@ -46,7 +39,7 @@ take_name() {
   mkdir second
   (
     cd second
-    prepare 'seq 7' 'sleep 1; exit 1'
+    write_pair 'seq 7' 'sleep 1; exit 1'
     ln -s ../runs runs
     run_chain 1
   )
@@ -76,7 +69,7 @@ name_taken_from_removed_run() {
 
 # The writer is started first, so the other stages' logs are made after the rename.
 renamed_during_launch() {
-  prepare 'seq 3; echo hello >&2' 'mv runs/0001 runs/leg-1; cat'
+  write_pair 'seq 3; echo hello >&2' 'mv runs/0001 runs/leg-1; cat'
   for n in $(seq 30); do echo cat > "relay$n.sh"; done
   write_chain '"deadline_seconds": 90' sonar $(seq -f relay%g 30) record
   run_chain 0
@@ -88,7 +81,7 @@ renamed_during_launch() {
 # The run lands inside an old one, which --keep would otherwise remove.
 moved_into_old_run() {
   mkdir -p runs/0001 runs/0002
-  prepare 'mv runs/0003 runs/0001; seq 3' cat
+  write_pair 'mv runs/0003 runs/0001; seq 3' cat
   run_chain 0 --keep 1
   seq 3 | cmp - runs/0001/0003/output
 }

@@ -25,7 +25,7 @@ END
   echo "$start & until [ -s pids ]; do sleep 0.1; done
     $(cat "$stage.sh"); date +%s%N > ended; $ending" > "$stage.sh"
   write_chain '"deadline_seconds": 14, "save_seconds": 2' source middle writer
-  sed -i 's/"grace_seconds": 0.5/"grace_seconds": 2/' chain.json
+  set_grace 2
 }
 
 # Standard input has a time in nanoseconds.
