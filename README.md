@@ -52,8 +52,10 @@ You can rename a run within `--out` even while it's running. It goes on saving i
 though its report uses the name that it began with. If the folder is removed, saving fails, even if
 another run has taken the name.
 
-If drain itself is killed, a stage may see an end of input just before it's killed too. A writer's
-closing line is then no proof of a whole run. Only `report.txt` is.
+Other signals, such as SIGKILL, SIGQUIT and SIGUSR1, kill drain and its stages with no input saved.
+A stage may see an end of input just before it's killed, so a writer's closing line is no proof of a
+whole run. Only `report.txt` is. A stage's descendants can survive if drain's helper processes get
+SIGKILL along with it.
 
 ## Line-for-line stages
 Most programs read ahead, and lose what they had read when they're stopped. Give a stage
@@ -89,7 +91,16 @@ A resume never changes run N's saved input or report. Each adds an empty file to
 
 The limits are these.
 - drain trusts the label, so a line-for-line stage that drops or adds lines can repeat or lose some.
-- What a stopped writer or ordinary stage had read may still be lost.
+- What a stopped ordinary stage or writer had read may still be lost, even if the writer is
+  line-for-line.
+- An ordinary stage that stopped in the middle of a line leaves that part in the file, and a resume
+  can join it to a part of another reading.
+- If the battery dies or drain is killed while it's saving, half-saved input is left in a hidden
+  file. A resume doesn't feed that, and `--keep` doesn't keep the run for it.
+- A resume doesn't notice that saved input is incomplete, as when one stage's file was never saved
+  or has been cut short. It feeds what it finds, and can exit with 0.
+- A line that makes a stage fail can make every resume fail too, as an empty line does with the
+  sample despike. The readings after it stay saved until you mend the stage or take the line out.
 - A resumed stage starts with no memory. The sample despike, for one, has no earlier depth to
   compare its first reading with.
 - The writer must add to its file. One that replaces it wipes out what the earlier run recorded.
@@ -98,7 +109,8 @@ The limits are these.
   enough to write it out again.
 
 ## Clearing out old runs
-`drain run` and `drain resume` both take `--keep K`, where K is a whole number, 1 or more.
+`drain run` and `drain resume` both take `--keep K`, where K is a whole number, 1 or more. If it's
+given twice, the last one counts.
 
     drain run ../samples/survey.json --out runs --keep 10
 
@@ -109,6 +121,10 @@ removes nothing. The report and the exit code are the same as without the option
 Only folders that are named as drain names its runs count, such as `0007` or `10000`. Anything else
 is left alone, links included, so you can rename a run to keep it. A link inside an old run is
 removed, and what it points to isn't.
+
+**A folder that's named by a year or a date, such as `2026` or `20270106`, counts as a run,**
+whatever is in it, so `--keep` can remove it. To keep one, give it a name with a letter, such as
+`leg-1`.
 
 Standard error names each older run, oldest first.
 
@@ -121,7 +137,8 @@ An older run stays, and the rest are still removed, if:
 - it's still running, or is being resumed
 - it has saved input, and no resume of it has reported every stage clean and every file on disk.
   Resume it, with `--again` if its readings never reached the disk, or remove it by hand. drain goes
-  by the resume's report, so the run also stays if that has been removed or renamed.
+  by the resume's report, so the run also stays if that has been removed or renamed. Remove such a
+  run by hand, since `--again` would record its readings twice.
 - a folder inside it has saved input, as when another run was moved there
 - one of this chain's `files` is in it, or is reached through it, with or without links. If drain
   can't see the way to one of them, it says so and removes nothing.
@@ -146,8 +163,15 @@ The countdown comes first. Strays never put off a stage's cutoff or its kill, ev
 time for their own SIGTERM. If they're still there at the cutoff, the stage has overrun. The SIGTERM
 that tells the source to stop reaches its descendants too, and those that it ends aren't strays.
 
+So a source in a wrapper script can lose what its children had buffered, and still be clean if the
+script exits with 0. Make the program that takes the readings the source itself, and any filter a
+stage of its own. For the same reason, a drain that's the source of another can't stop in order,
+since all of its stages get that SIGTERM at once.
+
 ## The chain file
 It's JSON, as in [samples/survey.json](samples/survey.json). Paths start from the working folder.
+The chain file can't be inside `--out`, so `--out .` is refused if the file is in the working
+folder.
 
 | Field | Default | Meaning |
 |-|-|-|
@@ -162,6 +186,13 @@ It's JSON, as in [samples/survey.json](samples/survey.json). Paths start from th
 | `grace_seconds` | 1 | The time from SIGTERM to SIGKILL, for the stage and for its strays |
 | `line_for_line` | false | It writes one line for each that it reads, in order. The source can't have this |
 
+Saving takes about three times the backlog in memory, so allow for that if you raise
+`backlog_bytes`.
+
+The source doesn't get drain's standard input. If a stage's program is missing, no stage is started.
+A script with a bad `#!` line is found only as it's started, and is reported as "no such file or
+folder". By then the writer may have emptied its file.
+
 List the files themselves under `files`. An entry that's a folder when the report is made, or a link
 to one, reads "NAME: is a folder, so its files are not confirmed". It's named under "Data may be
 missing at", and the exit code is 1. The other entries are still synced and reported. A pipe or a
@@ -170,6 +201,10 @@ folder on the way to the file is synced too.
 
 Keep those files and `--out` on a disk. A file on a tmpfs, as /tmp often is, reads "is only in
 memory, and won't survive a power cut", and the exit code is 1.
+
+drain knows a listed file only by its name. If it's replaced during the run, as some editors do when
+they save, that goes unnoticed: the new file is reported as synced, though the readings aren't in
+it.
 
 ## How the time is divided
 The stages take turns to finish, from the source down, and all of them keep working meanwhile. The
