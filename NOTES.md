@@ -57,33 +57,30 @@
     another to end. That needs a local disk, since appends over NFS can overwrite each other.
 
 ## Other rules
-- Only the first signal counts. Later ones neither restart the countdown nor hurry it.
+### Starting and signals
+- The source is started last. A resume checks the whole chain file, but looks only for the programs
+  of the stages that it starts. `"line_for_line": false` is accepted on the source.
 - If a signal comes before any stage has been started, none is, and the exit code is 2. If it comes
   while they're being started, they get 0.5 s more to start, and it counts from when drain was
   started. If that isn't enough, those that had started are killed, and the exit code is 2.
-- Ctrl-Z is ignored, so that the supervisor isn't suspended while the battery runs down.
-- If the supervisor itself is killed, as by SIGKILL or SIGQUIT, the stages are killed and their
-  backlogs are lost. Until a run ends, its report.txt says that data may be missing everywhere.
+- Only the first signal counts. Later ones neither restart the countdown nor hurry it. Ctrl-Z is
+  ignored, so that the supervisor isn't suspended while the battery runs down.
 - A source that ends by itself starts no countdown, and the rest of the chain takes as long as it
-  needs. A stage that ends while an earlier one is still running does start it, once its
-  descendants have gone too.
-- A stage that ends before its input does isn't clean, even with exit code 0 and an empty pipe. If
-  its children then overrun, the report says both. Seeing that it has exited while they're still
-  there takes /proc.
-- Each stage is judged by itself, so one can be clean below a stage that lost data, and whose last
-  line may have been cut short.
+  needs. A stage that ends while an earlier one is still running does start it.
+
+### Stopping
 - SIGTERM goes to a stage and all its descendants, with SIGCONT to its process group in case it's
-  suspended. A source that overruns gets a second SIGTERM before it's killed.
+  suspended. A source that overruns gets a second SIGTERM before it's killed. The strays' own
+  SIGTERM comes with no SIGCONT, so one that's suspended is only killed.
 - Once the source has been told to stop, the descendants that got that signal have the rest of its
   turn to exit, up to 60 s, and it's reported as overrunning if they use all of that turn. Those
-  that end at that signal don't count as strays, even if the source itself had already exited.
-- Strays that are still there at their stage's cutoff make it overrun. Their own SIGTERM comes with
-  no SIGCONT, so one that's suspended is only killed.
-- A stage counts as blocked whenever the next backlog is at its limit, even if it has nothing to
-  write or the next stage has ended. That puts off its cutoff, but not its kill once it has been
-  asked to stop.
-- A stage that's still there 0.2 s after SIGKILL is reported, and the chain goes on without it.
-  Its input is closed when the others have ended, so that what's in its pipe can be saved.
+  that end at that signal aren't strays even if the source itself had already exited.
+- A stage counts as blocked even if it has nothing to write, or the next stage has ended. That puts
+  off its cutoff, but not its kill once it has been asked to stop.
+- A stage that's still there 0.2 s after SIGKILL is reported, and the chain goes on without it. Its
+  input is closed when the others have ended, so that what's in its pipe can be saved.
+
+### Measuring
 - To count a pipe that's partly full, drain takes its bytes out and puts them straight back, at most
   every 50 ms. A stage that reads without waiting may find it empty for that instant.
 - Progress of under 4 KiB can't be seen, and a pipe that has filled isn't counted again until it has
@@ -97,36 +94,42 @@
   that long.
 - The writer's backlog time covers what has reached it. What the stages above it will go on to write
   during their own finish and grace times isn't foreseen.
-- If a stage's program is missing, no stage is started. The source is always started last.
-- A listed file is synced along with every name on the way to it, from the working folder or the
-  root and through any links. If drain's user may write one of those folders but not read it, the
-  file isn't called synced. A folder that the user may only enter is passed over, and so is one
-  whose disk can't sync folders.
+
+### The report
+- Until a run ends, its report.txt says that data may be missing everywhere. A first full report is
+  saved before the writer's files are synced, and lists them as "not confirmed".
+- Each stage is judged by itself, so one can be clean below a stage that lost data, and whose last
+  line may have been cut short.
+- If a stage ends before its input does and its children then overrun, the report says both. Seeing
+  that it has exited while they're still there takes /proc.
+- The way to a listed file starts from the working folder or the root. If drain's user may write one
+  of its folders but not read it, the file isn't called synced. A folder that the user may only
+  enter is passed over, and so is one whose disk can't sync folders.
 - A file counts as only in memory if /proc lists its file system as a tmpfs or a ramfs. An overlay
   on top of one, or a RAM disk, isn't noticed.
-- A first report is saved before the writer's files are synced, and lists them as "not confirmed".
-- Messages and the printed report are dropped if nobody is reading them. report.txt is the record.
-- "shutting down within" isn't printed if standard error is a file, since its disk may have hung.
-- A line ends at a newline. `"line_for_line": false` is accepted on the source.
-- The 16 MiB covers a stage's unhandled input from when it goes into the pipe, and its unfinished
-  line of output. When a stage becomes ordinary, that line is passed on, and only the word "unread"
-  in the report shows the change.
-- A resume checks the whole chain file, but looks only for the programs of the stages that it
-  starts.
-- Saved input counts toward its stage's backlog, so it can block the stage above. It doesn't
-  count as something that the stage above has written. An empty file isn't saved input.
-- A resume that's killed before it has saved has nothing to resume. `--again` on the earlier run
-  recovers its input.
-- A resume whose stages couldn't be started leaves a run with nothing to resume. If the disk won't
-  let it take back its mark, it says so, and the next try needs `--again`.
+- Messages and the printed report are dropped if nobody is reading them, since report.txt is the
+  record. Those about clearing out wait 1 s for a reader, but only once. "shutting down within"
+  isn't printed if standard error is a file, since its disk may have hung.
+
+### Lines and resumes
+- A line ends at a newline. The 16 MiB covers a stage's unhandled input from when it goes into the
+  pipe, and its unfinished line of output. When a stage becomes ordinary, that line is passed on,
+  and only the word "unread" in the report shows the change.
+- An empty file isn't saved input. A resume follows a link to saved input, and feeds nothing from a
+  folder inside the run.
+- Saved input counts toward its stage's backlog, so it can block the stage above. It doesn't count
+  as something that the stage above has written.
+- A resume that's killed before it has saved, or whose stages couldn't be started, leaves a run with
+  nothing to resume. After a kill, `--again` on the earlier run recovers its input. After a failed
+  start that's needed only if the disk won't let drain take back its mark, and drain says so.
 - If a run has been resumed several times, the refusal names each of those runs.
+
+### Clearing out
 - `--keep` refuses a K of 2^63 or more as out of range.
 - A run's name is its number, from 1 up, padded with zeros to four digits. So `--keep` leaves `7`,
-  `00007` and `0000` alone. A folder with a run's name counts whatever is in it, even nothing.
+  `00007` and `0000` alone, and a renamed run counts by its new name.
 - An old run stays if a listed name leads through it, even to a file that's missing. It doesn't stay
-  for a hard link to a listed file, since removing that loses nothing.
-- A renamed run counts toward `--keep` by its new name. An old run stays if this run has been moved
-  into it, and the reason that's given is a listed file.
+  for a hard link to a listed file, since removing that loses nothing. It also stays if this run has
+  been moved into it, and the reason that's given is a listed file.
 - A signal doesn't stop the clearing out, which may go on past the deadline.
-- If a message about clearing out waits 1 s for a reader, it and the later ones are dropped.
 - An old run that someone else removes first isn't mentioned.
